@@ -1,0 +1,29 @@
+// Small numerical helpers.
+
+import math
+
+pub fn largest_magnitude(xs: [F64]) -> F64 {
+  var largest = 0.0
+  for x in xs { largest = max(largest, x.abs()) }
+  largest
+}
+
+// Returns the square root of the sum of squares. The numbers are scaled first, since a square that
+// underflowed would turn a small standard error into none at all.
+pub fn norm(xs: [F64]) -> F64 {
+  scale = largest_magnitude(xs)
+  if scale == 0.0 { return 0.0 }
+  scale * math.sum_of(xs, x => (x / scale) * (x / scale)).sqrt()
+}
+
+// Adds `factor` times each of `xs` to the matching item of `totals`.
+pub fn add_scaled(edit totals: [F64], factor: F64, xs: [F64]) {
+  require totals.size == xs.size
+
+  for i, x in xs { totals[i] += factor * x }
+}
+
+expect norm([3.0, -4.0]).is_near(5.0, 1e-15)
+expect norm([3e-200, 4e-200]).is_near(5e-200, 1e-214)
+expect norm([3e200, 4e200]).is_near(5e200, 1e186)
+expect norm([0.0, 0.0]) == 0.0

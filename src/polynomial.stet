@@ -1,0 +1,121 @@
+// Fits a polynomial by weighted least squares, with weights that fall in a straight line from 1 at
+// the cutoff to 0 at the window's edge (the triangular kernel).
+//
+// A record's position is its distance from the cutoff as a share of the window's width. The fit is
+// made in a basis that's orthogonal on those positions, since the normal equations would lose half
+// of the digits when the scores are clustered.
+
+import math
+import ./numbers { add_scaled, largest_magnitude }
+
+// A quantity that has canceled down to this share of its size is mostly rounding error.
+const rounding_level = 1e-10
+
+// One polynomial of the basis: its coefficients from the constant up, and its value at each record.
+type Term { coefficients: List<F64>, values: List<F64> }
+
+// The part of a fit that depends only on the positions, and so serves any column of values.
+pub type Basis { weights: List<F64>, terms: List<Term> }
+
+// Returns none if the positions are too few or too close together to fix such a polynomial.
+pub fn Basis.new(positions: [F64], degree: Size) -> Basis? {
+  var basis = Basis { weights: positions.map(position => 1.0 - position), terms: [] }
+  var next = Term {
+    coefficients: [1.0] + List.filled(degree, 0.0),
+    values: List.filled(positions.size, 1.0),
+  }
+
+  for _ in 0..=degree {
+    term = try basis.orthonormalize(next)
+    next = term.times_position(positions)
+    basis.terms.push(term)
+  }
+
+  basis
+}
+
+fn Term.times_position(self, positions: [F64]) -> Term {
+  Term {
+    coefficients: [0.0] + @coefficients[..@coefficients.size - 1],
+    values: List.filled_by(positions.size, i => positions[i] * @values[i]),
+  }
+}
+
+fn Basis.orthonormalize(self, take term: Term) -> Term? {
+  original_length = @inner_product(term.values, term.values).sqrt()
+
+  // The second pass removes what rounding left of the earlier terms in the first.
+  for _ in 0..2 {
+    for earlier in @terms {
+      overlap = @inner_product(earlier.values, term.values)
+      add_scaled(edit term.values, -overlap, earlier.values)
+      add_scaled(edit term.coefficients, -overlap, earlier.coefficients)
+    }
+  }
+
+  length = @inner_product(term.values, term.values).sqrt()
+  if not (length > rounding_level * original_length) { return none }
+  Term {
+    coefficients: term.coefficients.map(coefficient => coefficient / length),
+    values: term.values.map(value => value / length),
+  }
+}
+
+fn Basis.inner_product(self, a: [F64], b: [F64]) -> F64 {
+  var total = 0.0
+  for i, weight in @weights { total += weight * a[i] * b[i] }
+  total
+}
+
+// Returns how much each record's value counts toward the coefficient of a power.
+pub fn Basis.influences(self, power: Size) -> List<F64> {
+  var influences = List.filled(@weights.size, 0.0)
+  for term in @terms {
+    add_scaled(edit influences, term.coefficients[power], term.values)
+  }
+
+  for i, weight in @weights { influences[i] *= weight }
+  influences
+}
+
+// Returns the coefficient of a power in the polynomial that best fits the values.
+pub fn Basis.coefficient(self, power: Size, values: [F64]) -> F64 {
+  baseline = if power == 0 { values[0] } else { 0.0 }
+  baseline + math.dot(@influences(power), less_first(values))
+}
+
+// Fits are made to these differences, so that a constant column is fitted exactly.
+fn less_first(values: [F64]) -> List<F64> { values.map(value => value - values[0]) }
+
+fn Basis.residuals(self, values: [F64]) -> List<F64> {
+  var residuals = less_first(values)
+  for term in @terms {
+    add_scaled(edit residuals, -@inner_product(term.values, residuals), term.values)
+  }
+
+  residuals
+}
+
+// Returns how much each record's own value counts toward its fitted value, from 0 to 1.
+fn Basis.leverages(self) -> List<F64> {
+  List.filled_by(
+    @weights.size,
+    i => @weights[i] * @terms.sum(term => term.values[i] * term.values[i]),
+  )
+}
+
+// Returns independent errors whose norm is the standard error of the fit at the cutoff (HC3). There
+// is one for each record, which is how far leaving it out would move the fit, and one for rounding.
+// Returns none if the fit can't be made without some record.
+pub fn Basis.intercept_errors(self, values: [F64]) -> List<F64>? {
+  leverages = @leverages()
+  if leverages.any(leverage => not (leverage < 1.0 - rounding_level)) { return none }
+
+  var errors = @influences(0)
+  for i, residual in @residuals(values) { errors[i] *= residual / (1.0 - leverages[i]) }
+  errors.push(rounding_error(values))
+  errors
+}
+
+// Without this, rounding alone could look like a significant jump in values that have no noise.
+fn rounding_error(values: [F64]) -> F64 { rounding_level * largest_magnitude(less_first(values)) }
