@@ -39,3 +39,49 @@ export fn Cutoff.side_of(self, score: F64) -> Side {
 pub fn records_on(side: Side, records: [Record], cutoff: Cutoff) -> List<Record> {
   records.filter(record => cutoff.side_of(record.score) == side)
 }
+
+// Why there's no answer.
+pub type Problem =
+  // A NaN or an infinity was given.
+  | cutoff_not_finite
+  | score_not_finite(Int)
+  | outcome_not_finite(Int)
+  | too_few_scores(Shortage)
+  // The scores in a window are distinct, but too nearly equal to fix a curve.
+  | scores_too_clustered(Side)
+  // The numbers are so large, or so near zero, that the answer doesn't fit in a float.
+  | out_of_range
+
+// A side has fewer distinct scores than a window has to hold.
+pub data Shortage { side: Side, found: Int, needed: Int }
+
+Problem is Shown {
+  fn text(self) -> Text {
+    match self {
+      :cutoff_not_finite => "the cutoff isn't a finite number"
+      :score_not_finite(index) => "the score at index {index} isn't a finite number"
+      :outcome_not_finite(index) => "the outcome at index {index} isn't a finite number"
+      :too_few_scores(Shortage { side, found, needed }) =>
+        "the {side.name} side has {found.with_noun("distinct score", "distinct scores")}, and "
+          + "min_distinct_scores is {needed}"
+      :scores_too_clustered(side) => "the scores on the {side.name} side are too tightly clustered to fit a line with an interval"
+      :out_of_range => "the numbers are too large or too small to work with, so rescale them"
+    }
+  }
+}
+
+// Refuses a NaN or an infinity, since dropping its record in silence could bias the answer.
+pub fn check_finite(records: [Record], cutoff: Cutoff) fails Problem {
+  claim succeeds
+    == (cutoff.score.is_finite()
+      and records.all(record => record.score.is_finite() and record.outcome.is_finite()))
+
+  if not cutoff.score.is_finite() { fail :cutoff_not_finite }
+  if records.find_where(record => not record.score.is_finite()) is some(index) {
+    fail :score_not_finite(index)
+  }
+
+  if records.find_where(record => not record.outcome.is_finite()) is some(index) {
+    fail :outcome_not_finite(index)
+  }
+}

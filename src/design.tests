@@ -24,3 +24,16 @@ test "each record is on exactly one side" (scores: List<i8>, threshold: i8, rule
   expect eligible.size + ineligible.size == records.size
   expect not eligible.any(record => ineligible.has(record))
 }
+
+test "a number that isn't finite is refused, and its record is named" {
+  bad = each(F64.nan(), F64.infinity(), -F64.infinity())
+  cutoff = Cutoff { score: 0.0, rule: :above }
+  good = Record { score: 1.0, outcome: 2.0, is_treated: true }
+  check_finite([good, good], cutoff)
+  expect check_finite([good], Cutoff { ..cutoff, score: bad }) fails :cutoff_not_finite
+  expect check_finite([good, Record { ..good, score: bad }], cutoff) fails :score_not_finite(1)
+  expect check_finite([good, Record { ..good, outcome: bad }], cutoff) fails :outcome_not_finite(1)
+}
+
+expect "{Problem.too_few_scores(Shortage { side: :eligible, found: 1, needed: 10 })}"
+  == "the eligible side has 1 distinct score, and min_distinct_scores is 10"
