@@ -36,6 +36,11 @@ export fn Cutoff.side_of(self, score: F64) -> Side {
   if is_eligible { :eligible } else { :ineligible }
 }
 
+// Returns the side that has the higher scores.
+pub fn Cutoff.side_above(self) -> Side {
+  if @rule is :above | :at_or_above { :eligible } else { :ineligible }
+}
+
 pub fn records_on(side: Side, records: [Record], cutoff: Cutoff) -> List<Record> {
   records.filter(record => cutoff.side_of(record.score) == side)
 }

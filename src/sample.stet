@@ -42,6 +42,8 @@ pub fn distance(record: Record, cutoff: Cutoff) -> F64 { (record.score - cutoff.
 
 // The records that are nearer to the cutoff than some width.
 pub type Window {
+  pub readonly side: Side,
+  pub readonly is_above_cutoff: Bool,
   pub readonly width: F64,
   pub readonly records: List<Record>,
   // Each record's distance from the cutoff, as a share of the width.
@@ -54,6 +56,8 @@ pub fn Sample.window(self, wanted_width: F64) -> Window {
   width = if wanted_width > @min_width { wanted_width } else { @min_width }
   records = @records.filter(record => distance(record, @cutoff) < width)
   Window {
+    side: @side,
+    is_above_cutoff: @cutoff.side_above() == @side,
     width,
     records,
     positions: records.map(record => distance(record, @cutoff) / width),

@@ -1,0 +1,94 @@
+// Fits a line in a window, and compares the two sides' lines at the cutoff.
+
+import ./design { Problem, Side }
+import ./normal { Confidence }
+import ./numbers { norm }
+import ./polynomial { Basis }
+import ./sample { Window }
+
+// A line through one side's outcomes.
+pub data Line {
+  // The line's height at the cutoff.
+  level: F64,
+  // The change in the outcome for each unit that the score rises.
+  slope: F64,
+  // The line is fitted to the side's records that are less than this far from the cutoff.
+  width: F64,
+  record_count: Int,
+  distinct_scores: Int,
+}
+
+// Where one side's values are heading as its scores approach the cutoff.
+pub data Limit {
+  level: F64,
+  // The level of a quadratic, which is the line's level less the bias that curvature gives it.
+  corrected: F64,
+  // The independent errors in `corrected`.
+  errors: List<F64>,
+}
+
+// One side's fit.
+pub data Fit { line: Line, outcome: Limit }
+
+pub fn Fit.new(window: Window) -> Fit fails Problem {
+  linear = Basis.new(window.positions, 1) else fail :scores_too_clustered(window.side)
+  quadratic = Basis.new(window.positions, 2) else fail :scores_too_clustered(window.side)
+  outcomes = window.records.map(record => record.outcome)
+  outcome = limit(linear, quadratic, outcomes) else fail :scores_too_clustered(window.side)
+  rise = linear.coefficient(1, outcomes) / window.width
+  if not rise.is_finite() { fail :out_of_range }
+  line = Line {
+    level: outcome.level,
+    slope: if window.is_above_cutoff { rise } else { -rise },
+    width: window.width,
+    record_count: window.records.size,
+    distinct_scores: window.distinct_scores,
+  }
+
+  Fit { line, outcome }
+}
+
+fn limit(linear: Basis, quadratic: Basis, values: [F64]) -> Limit? {
+  Limit {
+    level: linear.coefficient(0, values),
+    corrected: quadratic.coefficient(0, values),
+    errors: try quadratic.intercept_errors(values),
+  }
+}
+
+// The eligible side less the ineligible side, at the cutoff.
+pub data Jump {
+  // The gap between the two lines.
+  value: F64,
+  // The interval. It allows for the lines' bias, so `value` is in it but seldom at its middle.
+  low: F64,
+  high: F64,
+  // The gap once the lines' bias is taken out, and the standard error of that.
+  corrected: F64,
+  standard_error: F64,
+  // The chance of a corrected gap this large if there's really no jump.
+  p_value: F64,
+}
+
+pub fn between(ineligible: Limit, eligible: Limit, confidence: Confidence) -> Jump fails Problem {
+  claim if succeeds { result.low <= result.value <= result.high }
+  claim if succeeds { result.low.is_finite() and result.high.is_finite() }
+
+  value = eligible.level - ineligible.level
+  corrected = eligible.corrected - ineligible.corrected
+  standard_error = norm(ineligible.errors).hypot(norm(eligible.errors))
+  (low, high) = interval_holding(
+    value,
+    corrected - normal.critical_value(confidence) * standard_error,
+    corrected + normal.critical_value(confidence) * standard_error,
+  )
+
+  p_value = normal.p_value(corrected, standard_error)
+  Jump { value, low, high, corrected, standard_error, p_value }
+}
+
+// Stretches an interval to reach its estimate, which a large correction can leave outside.
+pub fn interval_holding(value: F64, low: F64, high: F64) -> (F64, F64) fails Problem {
+  if not (value.is_finite() and low.is_finite() and high.is_finite()) { fail :out_of_range }
+  (min(low, value), max(high, value))
+}

@@ -1,0 +1,30 @@
+// Made-up studies for the other tests.
+
+import discontinuity { Cutoff, Record }
+import random
+
+pub const zero = Cutoff { score: 0.0, rule: :at_or_above }
+
+pub fn uniform_scores(edit rng: random.Rng, count: Size) -> List<F64> {
+  List.filled_by(count, _ => 2.0 * rng.float() - 1.0)
+}
+
+// Everyone at or above zero is treated, and nobody else.
+pub fn sharp(scores: [F64], outcome_at: fn(F64) -> F64) -> List<Record> {
+  scores.map(score => Record { score, outcome: outcome_at(score), is_treated: score >= 0.0 })
+}
+
+pub fn step(score: F64) -> F64 {
+  if score >= 0.0 { 1.0 } else { 0.0 }
+}
+
+// A curve with a jump of 2, and noise.
+pub fn noisy_study(seed: Int, count: Size) -> List<Record> {
+  var rng = random.new(seed)
+  scores = uniform_scores(edit rng, count)
+  sharp(scores, x => (3.0 * x).sin() + 2.0 * step(x) + 0.3 * rng.normal())
+}
+
+pub fn whole_numbers(from: Int, to: Int) -> List<F64> {
+  List.filled_by(to - from + 1, i => F64(from + i))
+}
