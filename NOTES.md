@@ -2,7 +2,7 @@
 
 ## Open questions
 - **Does "no record influences the line on the other side" cover the choice of the window?** I took it to. A shared window would let a record move the other side's line by changing its width, so each side chooses its own width from its own records.
-- **What is "the minimum number of distinct scores"?** The spec gives no number. It's an option, 10 by default and never under 4.
+- **What is "the minimum number of distinct scores"?** The spec gives no number. It's an option, 5 by default and never under 4. With 10, whole-number scores forced windows so wide that intervals missed the truth.
 - **When does treatment "barely change"?** I took it to mean a jump in the treated share of under 5 points (an option), or one whose interval includes zero.
 
 ## Rules that must always hold
@@ -13,3 +13,8 @@
 5. An interval holds the true value about as often as its confidence says.
 6. A check that couldn't be run never looks like one that passed, and the real jump never sets off a false cutoff.
 7. Bad data is refused with a reason. I never get a NaN or an infinity as an answer.
+
+## Other rules
+- A window that's chosen from the data holds at least 10 records on each side, if the side has that many. It doesn't reach for outlying scores (past the upper quartile of the distances by three times their spread), unless it needs them for a minimum.
+- If a side's data can't show how its curve bends, because it has under 6 records or a constant outcome, the window takes in the whole side.
+- Scores so close that they round to the same distance from the cutoff count as one.

@@ -6,21 +6,20 @@ pub module
 import ./src/design
 import ./src/estimate as estimation
 import ./src/jump
+import ./src/normal
 import ./src/options as settings
 import ./src/sample
-import ./src/normal
-
-pub type Confidence = normal.Confidence
-
-pub type Width = settings.Width
-
-pub type MinDistinctScores = sample.MinDistinctScores
 
 pub type Record = design.Record
 pub type Rule = design.Rule
 pub type Cutoff = design.Cutoff
 pub type Side = design.Side
+
 pub type Options = settings.Options
+pub type Confidence = normal.Confidence
+pub type MinDistinctScores = sample.MinDistinctScores
+pub type Width = settings.Width
+
 pub type Problem = design.Problem
 pub type Shortage = design.Shortage
 
@@ -29,6 +28,7 @@ pub type Line = jump.Line
 pub type Jump = jump.Jump
 
 // Fits a line on each side of the cutoff, and returns the jump between them.
-export fn estimate(records: [Record], cutoff: Cutoff, options: Options) -> Estimate fails Problem {
+export fn estimate(records: [Record], cutoff: Cutoff, options: Options = Options {}) -> Estimate
+    fails Problem {
   estimation.estimate(records, cutoff, options)
 }

@@ -1,5 +1,6 @@
 // Estimates the jump at a cutoff.
 
+import ./bandwidth { choose_width }
 import ./design { Cutoff, Problem, Record, Side, check_finite }
 import ./jump { Fit, Jump, Line }
 import ./options { Options }
@@ -25,5 +26,5 @@ pub fn estimate(records: [Record], cutoff: Cutoff, options: Options) -> Estimate
 
 fn fit_side(side: Side, records: [Record], cutoff: Cutoff, options: Options) -> Fit fails Problem {
   sample = Sample.new(side, records, cutoff, options.min_distinct_scores)
-  Fit.new(sample.window(options.width))
+  Fit.new(sample.window(options.width else choose_width(sample)))
 }

@@ -6,7 +6,7 @@
 // of the digits when the scores are clustered.
 
 import math
-import ./numbers { add_scaled, largest_magnitude }
+import ./numbers { add_scaled, largest_magnitude, norm }
 
 // A quantity that has canceled down to this share of its size is mostly rounding error.
 const rounding_level = 1e-10
@@ -102,6 +102,17 @@ fn Basis.leverages(self) -> List<F64> {
     @weights.size,
     i => @weights[i] * @terms.sum(term => term.values[i] * term.values[i]),
   )
+}
+
+// Returns the standard deviation of the values around the fit, taking it to be the same throughout.
+// Returns none if the fit passes through every record.
+pub fn Basis.noise(self, values: [F64]) -> F64? {
+  if values.size <= @terms.size { return none }
+  freedom =
+    math.sum_of_pairs(@weights, @leverages(), (weight, leverage) => weight * (1.0 - leverage))
+  var residuals = @residuals(values)
+  for i, weight in @weights { residuals[i] *= weight.sqrt() }
+  (norm(residuals) / freedom.sqrt()).hypot(rounding_error(values))
 }
 
 // Returns independent errors whose norm is the standard error of the fit at the cutoff (HC3). There

@@ -1,5 +1,4 @@
 import random
-import ./numbers { norm }
 
 fn basis_of(positions: [F64], degree: Size) -> Basis {
   Basis.new(positions, degree) else panic("the test's positions are well spread")
@@ -57,4 +56,12 @@ test "too few distinct positions fix no polynomial" {
 
 test "there's no standard error when the fit has to pass through a record" {
   expect basis_of([0.1, 0.1, 0.4, 0.4, 0.7], 2).intercept_errors([1.0, 2.0, 3.0, 4.0, 5.0]) is none
+}
+
+test "the noise is measured around the curve" {
+  var rng = random.new(1)
+  positions = List.filled_by(5000, _ => rng.float())
+  values = positions.map(position => 50.0 * position * position + 2.0 * rng.normal())
+  expect basis_of(positions, 2).noise(values) is some(noise) and noise.is_near(2.0, 0.06)
+  expect basis_of([0.1, 0.5], 1).noise([1.0, 2.0]) is none
 }

@@ -32,13 +32,15 @@ pub fn Sample.new(
   // A window reaches past its farthest score, so there has to be room beyond that.
   if not (2.0 * distances[distances.size - 1]).is_finite() { fail :out_of_range }
 
-  // A record on the window's edge has no weight, so the edge goes one average gap further out.
-  last_needed = distances[minimum - 1]
-  min_width = last_needed + last_needed / F64(minimum)
+  min_width = width_to_hold(distances[minimum - 1], minimum)
   Sample { side, cutoff, records, distances, min_width }
 }
 
 pub fn distance(record: Record, cutoff: Cutoff) -> F64 { (record.score - cutoff.score).abs() }
+
+// Returns a width for `count` scores, the last of which is at distance `farthest`. A record on a
+// window's edge has no weight, so the edge goes one average gap further out.
+pub fn width_to_hold(farthest: F64, count: Int) -> F64 { farthest + farthest / F64(count) }
 
 // The records that are nearer to the cutoff than some width.
 pub type Window {

@@ -39,15 +39,16 @@ test "rounding isn't taken for a jump" {
 }
 
 test "a side with too few scores is refused" {
-  expect estimate([], zero, Options { width: 1.0 }) fails :too_few_scores(Shortage {
+  expect estimate([], zero) fails :too_few_scores(Shortage {
     side: :ineligible,
     found: 0,
-    needed: 10,
+    needed: 5,
   })
 
-  expect estimate(sharp(whole_numbers(-20, 8), step), zero, Options {
-    width: 1.0,
-  }) fails :too_few_scores(Shortage { side: :eligible, found: 9, needed: 10 })
+  records = sharp(whole_numbers(-20, 8), step)
+  expect estimate(records, zero, Options { min_distinct_scores: 10 }) fails :too_few_scores(
+    Shortage { side: :eligible, found: 9, needed: 10 }
+  )
 }
 
 test "scores that differ only by rounding are refused" {
