@@ -18,3 +18,4 @@
 - A window that's chosen from the data holds at least 10 records on each side, if the side has that many. It doesn't reach for outlying scores (past the upper quartile of the distances by three times their spread), unless it needs them for a minimum.
 - If a side's data can't show how its curve bends, because it has under 6 records or a constant outcome, the window takes in the whole side.
 - Scores so close that they round to the same distance from the cutoff count as one.
+- The treated share is fitted in the outcome's window. Both its jump and its bias-corrected jump have to reach `min_treatment_jump`. A share that falls at the cutoff counts as much as one that rises.

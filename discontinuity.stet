@@ -4,6 +4,7 @@
 pub module
 
 import ./src/design
+import ./src/effect
 import ./src/estimate as estimation
 import ./src/jump
 import ./src/normal
@@ -18,6 +19,7 @@ pub type Side = design.Side
 pub type Options = settings.Options
 pub type Confidence = normal.Confidence
 pub type MinDistinctScores = sample.MinDistinctScores
+pub type MinTreatmentJump = settings.MinTreatmentJump
 pub type Width = settings.Width
 
 pub type Problem = design.Problem
@@ -26,8 +28,12 @@ pub type Shortage = design.Shortage
 pub type Estimate = estimation.Estimate
 pub type Line = jump.Line
 pub type Jump = jump.Jump
+pub type Effect = effect.Effect
+pub type EffectSize = effect.EffectSize
+pub type Weakness = effect.Weakness
 
-// Fits a line on each side of the cutoff, and returns the jump between them.
+// Fits a line on each side of the cutoff, and returns the jump between them and the treatment's
+// effect.
 export fn estimate(records: [Record], cutoff: Cutoff, options: Options = Options {}) -> Estimate
     fails Problem {
   estimation.estimate(records, cutoff, options)

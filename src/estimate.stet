@@ -2,6 +2,7 @@
 
 import ./bandwidth { choose_width }
 import ./design { Cutoff, Problem, Record, Side, check_finite }
+import ./effect { Effect, effect_size, weakness }
 import ./jump { Fit, Jump, Line }
 import ./options { Options }
 import ./sample { Sample }
@@ -11,16 +12,26 @@ pub data Estimate {
   eligible_line: Line,
   // What being eligible does to the outcome.
   outcome_jump: Jump,
+  // What being eligible does to the share that really gets the treatment.
+  treatment_jump: Jump,
+  effect: Effect,
 }
 
 pub fn estimate(records: [Record], cutoff: Cutoff, options: Options) -> Estimate fails Problem {
   check_finite(records, cutoff)
   ineligible = fit_side(:ineligible, records, cutoff, options)
   eligible = fit_side(:eligible, records, cutoff, options)
+  outcome_jump = jump.between(ineligible.outcome, eligible.outcome, options.confidence)
+  treatment_jump = jump.between(ineligible.treatment, eligible.treatment, options.confidence)
   Estimate {
     ineligible_line: ineligible.line,
     eligible_line: eligible.line,
-    outcome_jump: jump.between(ineligible.outcome, eligible.outcome, options.confidence),
+    outcome_jump,
+    treatment_jump,
+    effect: match weakness(treatment_jump, options) {
+      some(reason) => :withheld(reason)
+      none => :estimated(effect_size(outcome_jump, treatment_jump, ineligible, eligible, options))
+    },
   }
 }
 

@@ -27,14 +27,16 @@ pub data Limit {
   errors: List<F64>,
 }
 
-// One side's fit.
-pub data Fit { line: Line, outcome: Limit }
+// One side's fit. The treatment shares the outcome's window, so that their jumps can be divided.
+pub data Fit { line: Line, outcome: Limit, treatment: Limit }
 
 pub fn Fit.new(window: Window) -> Fit fails Problem {
   linear = Basis.new(window.positions, 1) else fail :scores_too_clustered(window.side)
   quadratic = Basis.new(window.positions, 2) else fail :scores_too_clustered(window.side)
   outcomes = window.records.map(record => record.outcome)
   outcome = limit(linear, quadratic, outcomes) else fail :scores_too_clustered(window.side)
+  treated = window.records.map(record => if record.is_treated { 1.0 } else { 0.0 })
+  treatment = limit(linear, quadratic, treated) else fail :scores_too_clustered(window.side)
   rise = linear.coefficient(1, outcomes) / window.width
   if not rise.is_finite() { fail :out_of_range }
   line = Line {
@@ -45,7 +47,7 @@ pub fn Fit.new(window: Window) -> Fit fails Problem {
     distinct_scores: window.distinct_scores,
   }
 
-  Fit { line, outcome }
+  Fit { line, outcome, treatment }
 }
 
 fn limit(linear: Basis, quadratic: Basis, values: [F64]) -> Limit? {

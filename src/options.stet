@@ -2,12 +2,15 @@ import ./normal { Confidence }
 import ./sample { MinDistinctScores }
 
 pub type Width = F64 where 0.0 < it <= F64.max_value()
+pub type MinTreatmentJump = F64 where 0.0 < it <= 1.0
 
 pub data Options {
   confidence: Confidence = 0.95,
   // Every window holds at least this many distinct scores on each side. If scores are coarse, a
   // higher minimum forces a wide window, and with it a bias that the interval can't allow for.
   min_distinct_scores: MinDistinctScores = 5,
+  // The effect is withheld if the treated share changes by less than this at the cutoff.
+  min_treatment_jump: MinTreatmentJump = 0.05,
   // How far the lines' window reaches on each side, or none to have each side choose from its data.
   // It's widened on a side where it would hold too few scores.
   width: Width? = none,

@@ -1,0 +1,72 @@
+// The effect of really getting the treatment: the outcome's jump over the treated share's jump.
+
+import math
+import ./design { Problem }
+import ./jump { Fit, Jump, interval_holding }
+import ./normal
+import ./numbers { add_scaled, norm }
+import ./options { Options }
+
+pub type Effect = estimated(EffectSize) | withheld(Weakness)
+
+// What the treatment does to the outcome, for those at the cutoff whose treatment the rule decides.
+pub data EffectSize { value: F64, low: F64, high: F64 }
+
+// Why an effect is withheld.
+pub type Weakness =
+  // The treated share jumps by less than `min_treatment_jump`.
+  | small_treatment_jump
+  // The interval for the treated share's jump includes zero.
+  | uncertain_treatment_jump
+
+// Returns why this jump is unfit to divide by, or none if it's fit.
+pub fn weakness(treatment: Jump, options: Options) -> Weakness? {
+  least = options.min_treatment_jump
+  if not (treatment.value.abs() >= least) { return :small_treatment_jump }
+  if not (treatment.low > 0.0 or treatment.high < 0.0) { return :uncertain_treatment_jump }
+
+  // The lines alone can make a jump out of a curve, which the correction then takes away.
+  if not (treatment.corrected.abs() >= least) { return :small_treatment_jump }
+  none
+}
+
+// The interval is Fieller's, also known as Anderson and Rubin's. It holds each effect e for which
+// the outcome less e times the treatment shows no significant jump. Unlike the usual approximation,
+// it stays honest when the treatment's jump is noisy.
+pub fn effect_size(
+  outcome: Jump,
+  treatment: Jump,
+  ineligible: Fit,
+  eligible: Fit,
+  options: Options,
+) -> EffectSize fails Problem {
+  ratio = outcome.corrected / treatment.corrected
+  treatment_errors = ineligible.treatment.errors + eligible.treatment.errors
+  var errors = ineligible.outcome.errors + eligible.outcome.errors
+  add_scaled(edit errors, -ratio, treatment_errors)
+
+  // `reach` would be half the interval's length if the treatment's jump were known exactly, and
+  // `doubt` is the margin of that jump as a share of its size.
+  scale = normal.critical_value(options.confidence) / treatment.corrected.abs()
+  reach = scale * norm(errors)
+  doubt = scale * treatment.standard_error
+  lean = doubt * correlation(errors, treatment_errors)
+
+  // The ends are ratio + reach * t, for the roots of (1 - doubt^2) t^2 + 2 lean t - 1 = 0.
+  firmness = 1.0 - doubt * doubt
+  root = (lean * lean + firmness).sqrt()
+  value = outcome.value / treatment.value
+  (low, high) = interval_holding(
+    value,
+    ratio - reach * (root + lean) / firmness,
+    ratio + reach * (root - lean) / firmness,
+  )
+
+  EffectSize { value, low, high }
+}
+
+fn correlation(a: [F64], b: [F64]) -> F64 {
+  (a_norm, b_norm) = (norm(a), norm(b))
+  if a_norm == 0.0 or b_norm == 0.0 { return 0.0 }
+  math.sum_of_pairs(a, b, (x, y) => (x / a_norm) * (y / b_norm))
+}
