@@ -19,3 +19,4 @@
 - If a side's data can't show how its curve bends, because it has under 6 records or a constant outcome, the window takes in the whole side.
 - Scores so close that they round to the same distance from the cutoff count as one.
 - The treated share is fitted in the outcome's window. Both its jump and its bias-corrected jump have to reach `min_treatment_jump`. A share that falls at the cutoff counts as much as one that rises.
+- The check for bunching flags an excess on either side. It uses one width for both sides, which it chooses itself, whatever `width` says.

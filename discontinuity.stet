@@ -3,6 +3,7 @@
 
 pub module
 
+import ./src/bunching
 import ./src/design
 import ./src/effect
 import ./src/estimate as estimation
@@ -32,9 +33,20 @@ pub type Effect = effect.Effect
 pub type EffectSize = effect.EffectSize
 pub type Weakness = effect.Weakness
 
+pub type Bunching = bunching.Bunching
+
 // Fits a line on each side of the cutoff, and returns the jump between them and the treatment's
 // effect.
 export fn estimate(records: [Record], cutoff: Cutoff, options: Options = Options {}) -> Estimate
     fails Problem {
   estimation.estimate(records, cutoff, options)
+}
+
+// Tests whether scores are denser on one side of the cutoff, which suggests that they were gamed.
+export fn check_bunching(
+  records: [Record],
+  cutoff: Cutoff,
+  options: Options = Options {},
+) -> Bunching fails Problem {
+  bunching.check_bunching(records, cutoff, options)
 }

@@ -36,7 +36,7 @@ pub fn choose_width(sample: Sample) -> F64 {
 }
 
 // A rule of thumb, for a window in which to measure how the scores are laid out near the cutoff.
-fn pilot_width(sample: Sample) -> F64 {
+pub fn pilot_width(sample: Sample) -> F64 {
   median = sample.distances[sample.distances.size / 2]
   2.6 * F64(sample.records.size).pow(-0.2) * median
 }

@@ -9,6 +9,12 @@ pub fn p_value(estimate: F64, standard_error: F64) -> F64 {
   ((estimate / standard_error).abs() / 2.0.sqrt()).erfc()
 }
 
+// Judges one of `test_count` tests. They share the chance of a false alarm (Bonferroni's rule), so
+// that running more of them doesn't make honest data look worse.
+pub fn is_significant(p_value: F64, test_count: Int, confidence: Confidence) -> Bool {
+  p_value * F64(test_count) < 1.0 - confidence
+}
+
 // Returns how many standard errors an interval reaches on each side.
 pub fn critical_value(confidence: Confidence) -> F64 {
   // The largest float below 1 needs about 8.3.
@@ -26,3 +32,4 @@ expect critical_value(0.99).is_near(2.575829303548901, 1e-12)
 expect p_value(-2.0, 2.0).is_near(0.3173105078629141, 1e-14)
 expect p_value(0.0, 0.0) == 1.0
 expect p_value(1.0, 0.0) == 0.0
+expect is_significant(0.03, 1, 0.95) and not is_significant(0.03, 2, 0.95)

@@ -1,0 +1,108 @@
+// Checks for scores that are bunched on one side of the cutoff, as they are when people can nudge
+// theirs across it.
+//
+// This is McCrary's (2008) test without its bins: a local line is fitted to the density of scores
+// on each side. Both sides have the same width, so that a smooth density biases them equally.
+
+import math
+import ./bandwidth { pilot_width }
+import ./design { Cutoff, Problem, Record, check_finite }
+import ./normal
+import ./numbers { norm }
+import ./options { Options }
+import ./sample { Sample, distance }
+
+pub data Bunching {
+  // Records for each unit of score, at the cutoff. Each is a line's height, so it can be below zero
+  // on a side that has a hole next to the cutoff.
+  ineligible_density: F64,
+  eligible_density: F64,
+  // How far the test looked on each side.
+  width: F64,
+  // The chance of a gap this large between the densities, if there's really none.
+  p_value: F64,
+  is_suspicious: Bool,
+}
+
+pub fn check_bunching(records: [Record], cutoff: Cutoff, options: Options) -> Bunching
+    fails Problem {
+  check_finite(records, cutoff)
+  ineligible = Sample.new(:ineligible, records, cutoff, options.min_distinct_scores)
+  eligible = Sample.new(:eligible, records, cutoff, options.min_distinct_scores)
+  gap = typical_gap(ineligible, eligible)
+  shift = boundary_shift(ineligible, eligible, gap)
+  width = max(
+    min(preferred_width(ineligible), preferred_width(eligible)),
+    max(ineligible.min_width + shift, eligible.min_width - shift),
+  )
+
+  kernel = Kernel.new(gap / width)
+  ineligible_weights = kernel.weights(ineligible, -shift, width)
+  eligible_weights = kernel.weights(eligible, shift, width)
+  ineligible_density = math.sum(ineligible_weights) / width
+  eligible_density = math.sum(eligible_weights) / width
+  if not (ineligible_density.is_finite() and eligible_density.is_finite()) { fail :out_of_range }
+
+  // Each record arrives independently, so it adds its weight squared to the variance.
+  p_value = normal.p_value(
+    math.sum(eligible_weights) - math.sum(ineligible_weights),
+    norm(eligible_weights).hypot(norm(ineligible_weights)),
+  )
+
+  is_suspicious = normal.is_significant(p_value, 1, options.confidence)
+  Bunching { ineligible_density, eligible_density, width, p_value, is_suspicious }
+}
+
+// Stops at the side's last score, since the empty space past it would look like a fall in density.
+fn preferred_width(sample: Sample) -> F64 {
+  min(pilot_width(sample), sample.distances[sample.distances.size - 1])
+}
+
+// Returns how far into the eligible side the two sides really meet. With whole-number scores and a
+// rule of "50 or more", they meet at 49.5, and measuring from 50 would make the 50s look like a
+// heap. The shift is at most half of a typical gap between scores, so that it can't hide a hole.
+fn boundary_shift(ineligible: Sample, eligible: Sample, gap: F64) -> F64 {
+  ((eligible.distances[0] - ineligible.distances[0]) / 2.0).clamp(-gap / 2.0, gap / 2.0)
+}
+
+// Returns the median gap between the scores that every window holds. For scores on a grid, such as
+// whole numbers, it's the grid's step, and for others it's too small to matter.
+fn typical_gap(ineligible: Sample, eligible: Sample) -> F64 {
+  gaps = (nearest_gaps(ineligible) + nearest_gaps(eligible)).sorted()
+  gaps[gaps.size / 2]
+}
+
+fn nearest_gaps(sample: Sample) -> List<F64> {
+  nearest = sample.distances.filter(each => each < sample.min_width)
+  List.filled_by(nearest.size - 1, i => nearest[i + 1] - nearest[i])
+}
+
+// A record at position u in the window adds (base - tilt * u) * (1 - u) to the line's height.
+type Kernel { base: F64, tilt: F64 }
+
+// Makes the kernel that's exact for any straight density on a grid with this step, whose first
+// point is half a step in. As the step shrinks, `base` tends to 6 and `tilt` to 12, but with those
+// a steep density on a coarse grid would look bunched.
+fn Kernel.new(step: F64) -> Kernel {
+  // These are the sums of step * u^k over the grid points in the window, for k from 0 to 3.
+  span = (1.0 / step).round() * step
+  sums = [
+    span,
+    span.powi(2) / 2.0,
+    span.powi(3) / 3.0 - span * step * step / 12.0,
+    span.powi(4) / 4.0 - (span * step).powi(2) / 8.0,
+  ]
+
+  // The same sums weighted by 1 - u make the line's normal equations.
+  (m0, m1, m2) = (sums[0] - sums[1], sums[1] - sums[2], sums[2] - sums[3])
+  determinant = m0 * m2 - m1 * m1
+  Kernel { base: m2 / determinant, tilt: m1 / determinant }
+}
+
+// Returns what each record adds, in a window that begins at distance `start` from the cutoff.
+fn Kernel.weights(self, sample: Sample, start: F64, width: F64) -> List<F64> {
+  sample.window(start + width).records.map(record => {
+    position = (distance(record, sample.cutoff) - start) / width
+    (@base - @tilt * position) * (1.0 - position)
+  })
+}
