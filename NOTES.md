@@ -20,3 +20,4 @@
 - Scores so close that they round to the same distance from the cutoff count as one.
 - The treated share is fitted in the outcome's window. Both its jump and its bias-corrected jump have to reach `min_treatment_jump`. A share that falls at the cutoff counts as much as one that rises.
 - The check for bunching flags an excess on either side. It uses one width for both sides, which it chooses itself, whatever `width` says.
+- A false cutoff takes the real cutoff's rule, and chooses its own window unless `width` is given. One that's exactly at the real cutoff is reported as untested.

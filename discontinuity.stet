@@ -10,6 +10,7 @@ import ./src/estimate as estimation
 import ./src/jump
 import ./src/normal
 import ./src/options as settings
+import ./src/placebo
 import ./src/sample
 
 pub type Record = design.Record
@@ -34,6 +35,8 @@ pub type EffectSize = effect.EffectSize
 pub type Weakness = effect.Weakness
 
 pub type Bunching = bunching.Bunching
+pub type Finding = placebo.Finding
+pub type FalseCutoff = placebo.FalseCutoff
 
 // Fits a line on each side of the cutoff, and returns the jump between them and the treatment's
 // effect.
@@ -49,4 +52,14 @@ export fn check_bunching(
   options: Options = Options {},
 ) -> Bunching fails Problem {
   bunching.check_bunching(records, cutoff, options)
+}
+
+// Looks for jumps in the outcome at scores where no rule applies. One would suggest that the
+// outcome isn't smooth enough for the real jump to mean much.
+export fn check_false_cutoffs(
+  records: [Record],
+  cutoff: Cutoff,
+  options: Options = Options {},
+) -> List<FalseCutoff> fails Problem {
+  placebo.check_false_cutoffs(records, cutoff, options)
 }

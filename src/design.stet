@@ -63,7 +63,7 @@ pub data Shortage { side: Side, found: Int, needed: Int }
 Problem is Shown {
   fn text(self) -> Text {
     match self {
-      :cutoff_not_finite => "the cutoff isn't a finite number"
+      :cutoff_not_finite => "a cutoff isn't a finite number"
       :score_not_finite(index) => "the score at index {index} isn't a finite number"
       :outcome_not_finite(index) => "the outcome at index {index} isn't a finite number"
       :too_few_scores(Shortage { side, found, needed }) =>

@@ -35,6 +35,13 @@ pub fn estimate(records: [Record], cutoff: Cutoff, options: Options) -> Estimate
   }
 }
 
+// Estimates just the outcome's jump, from records that are known to be finite.
+pub fn jump_in_outcome(records: [Record], cutoff: Cutoff, options: Options) -> Jump fails Problem {
+  ineligible = fit_side(:ineligible, records, cutoff, options)
+  eligible = fit_side(:eligible, records, cutoff, options)
+  jump.between(ineligible.outcome, eligible.outcome, options.confidence)
+}
+
 fn fit_side(side: Side, records: [Record], cutoff: Cutoff, options: Options) -> Fit fails Problem {
   sample = Sample.new(side, records, cutoff, options.min_distinct_scores)
   Fit.new(sample.window(options.width else choose_width(sample)))

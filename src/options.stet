@@ -14,4 +14,6 @@ pub data Options {
   // How far the lines' window reaches on each side, or none to have each side choose from its data.
   // It's widened on a side where it would hold too few scores.
   width: Width? = none,
+  // The scores at which to try false cutoffs, or none for the middle of each side.
+  false_cutoffs: List<F64>? = none,
 }

@@ -1,0 +1,65 @@
+// Looks for jumps where there should be none.
+
+import ./design { Cutoff, Problem, Record, Side, check_finite, records_on }
+import ./estimate { jump_in_outcome }
+import ./jump { Jump }
+import ./normal { Confidence }
+import ./options { Options }
+import ./sample { Sample }
+
+pub type Finding =
+  // No jump was found. Its interval says how large a one could have been missed.
+  | passed(Jump)
+  | suspicious(Jump)
+  | untested(Problem)
+
+pub data FalseCutoff { score: F64, finding: Finding }
+
+pub fn check_false_cutoffs(records: [Record], cutoff: Cutoff, options: Options) -> List<FalseCutoff>
+    fails Problem {
+  check_finite(records, cutoff)
+  scores = options.false_cutoffs else middle_scores(records, cutoff, options)
+  if not scores.all(score => score.is_finite()) { fail :cutoff_not_finite }
+  attempts = scores.map(score => attempt_false_cutoff(score, records, cutoff, options))
+  findings = judge(attempts, options.confidence)
+  List.filled_by(scores.size, i => FalseCutoff { score: scores[i], finding: findings[i] })
+}
+
+// Uses the records on just one side of the real cutoff, so that the real jump can't show up here.
+fn attempt_false_cutoff(
+  score: F64,
+  records: [Record],
+  cutoff: Cutoff,
+  options: Options,
+) -> Attempt {
+  attempt(records_on(cutoff.side_of(score), records, cutoff), Cutoff { ..cutoff, score }, options)
+}
+
+// Returns the middle of each side's distinct scores, where a false cutoff has the most on both
+// sides.
+fn middle_scores(records: [Record], cutoff: Cutoff, options: Options) -> List<F64> fails Problem {
+  Side.all
+    .map(side => {
+      distances = Sample.new(side, records, cutoff, options.min_distinct_scores).distances
+      middle = (distances[distances.size / 2 - 1] + distances[distances.size / 2]) / 2.0
+      if side == cutoff.side_above() { cutoff.score + middle } else { cutoff.score - middle }
+    })
+    .sorted()
+}
+
+type Attempt = measured(Jump) | refused(Problem)
+
+fn attempt(records: [Record], cutoff: Cutoff, options: Options) -> Attempt {
+  jump = jump_in_outcome(records, cutoff, options) catch problem { return :refused(problem) }
+  :measured(jump)
+}
+
+fn judge(attempts: [Attempt], confidence: Confidence) -> List<Finding> {
+  test_count = attempts.count(each => each is :measured(_))
+  attempts.map(each => match each {
+    :measured(jump) if normal.is_significant(jump.p_value, test_count, confidence) =>
+      :suspicious(jump)
+    :measured(jump) => :passed(jump)
+    :refused(problem) => :untested(problem)
+  })
+}
