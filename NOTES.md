@@ -21,3 +21,4 @@
 - The treated share is fitted in the outcome's window. Both its jump and its bias-corrected jump have to reach `min_treatment_jump`. A share that falls at the cutoff counts as much as one that rises.
 - The check for bunching flags an excess on either side. It uses one width for both sides, which it chooses itself, whatever `width` says.
 - A false cutoff takes the real cutoff's rule, and chooses its own window unless `width` is given. One that's exactly at the real cutoff is reported as untested.
+- Each trait chooses its own window unless `width` is given. A record whose value is unknown is left out of that trait's check alone.

@@ -8,9 +8,10 @@ import ./src/design
 import ./src/effect
 import ./src/estimate as estimation
 import ./src/jump
-import ./src/normal
+import ./src/significance
 import ./src/options as settings
 import ./src/placebo
+import ./src/report
 import ./src/sample
 
 pub type Record = design.Record
@@ -19,7 +20,7 @@ pub type Cutoff = design.Cutoff
 pub type Side = design.Side
 
 pub type Options = settings.Options
-pub type Confidence = normal.Confidence
+pub type Confidence = significance.Confidence
 pub type MinDistinctScores = sample.MinDistinctScores
 pub type MinTreatmentJump = settings.MinTreatmentJump
 pub type Width = settings.Width
@@ -37,6 +38,20 @@ pub type Weakness = effect.Weakness
 pub type Bunching = bunching.Bunching
 pub type Finding = placebo.Finding
 pub type FalseCutoff = placebo.FalseCutoff
+pub type Trait = placebo.Trait
+pub type TraitCheck = placebo.TraitCheck
+pub type Report = report.Report
+pub type Verdict = report.Verdict
+
+// Makes the estimate and runs all three checks. The functions below each do one of those jobs.
+export fn analyze(
+  records: [Record],
+  cutoff: Cutoff,
+  traits: [Trait] = [],
+  options: Options = Options {},
+) -> Report fails Problem {
+  report.analyze(records, cutoff, traits, options)
+}
 
 // Fits a line on each side of the cutoff, and returns the jump between them and the treatment's
 // effect.
@@ -62,4 +77,15 @@ export fn check_false_cutoffs(
   options: Options = Options {},
 ) -> List<FalseCutoff> fails Problem {
   placebo.check_false_cutoffs(records, cutoff, options)
+}
+
+// Looks for jumps in traits that the treatment can't have changed. One would suggest that those on
+// the two sides weren't alike to begin with.
+export fn check_traits(
+  records: [Record],
+  traits: [Trait],
+  cutoff: Cutoff,
+  options: Options = Options {},
+) -> List<TraitCheck> fails Problem {
+  placebo.check_traits(records, traits, cutoff, options)
 }

@@ -7,7 +7,7 @@
 import math
 import ./bandwidth { pilot_width }
 import ./design { Cutoff, Problem, Record, check_finite }
-import ./normal
+import ./significance
 import ./numbers { norm }
 import ./options { Options }
 import ./sample { Sample, distance }
@@ -44,12 +44,12 @@ pub fn check_bunching(records: [Record], cutoff: Cutoff, options: Options) -> Bu
   if not (ineligible_density.is_finite() and eligible_density.is_finite()) { fail :out_of_range }
 
   // Each record arrives independently, so it adds its weight squared to the variance.
-  p_value = normal.p_value(
+  p_value = significance.normal_p_value(
     math.sum(eligible_weights) - math.sum(ineligible_weights),
     norm(eligible_weights).hypot(norm(ineligible_weights)),
   )
 
-  is_suspicious = normal.is_significant(p_value, 1, options.confidence)
+  is_suspicious = significance.is_significant(p_value, 1, options.confidence)
   Bunching { ineligible_density, eligible_density, width, p_value, is_suspicious }
 }
 

@@ -47,10 +47,13 @@ pub fn records_on(side: Side, records: [Record], cutoff: Cutoff) -> List<Record>
 
 // Why there's no answer.
 pub type Problem =
-  // A NaN or an infinity was given.
+  // A NaN or an infinity was given. These hold the record's index or the trait's name.
   | cutoff_not_finite
   | score_not_finite(Int)
   | outcome_not_finite(Int)
+  | trait_not_finite(Text)
+  // The trait with this name doesn't have one value for each record.
+  | trait_size_differs(Text)
   | too_few_scores(Shortage)
   // The scores in a window are distinct, but too nearly equal to fix a curve.
   | scores_too_clustered(Side)
@@ -66,6 +69,8 @@ Problem is Shown {
       :cutoff_not_finite => "a cutoff isn't a finite number"
       :score_not_finite(index) => "the score at index {index} isn't a finite number"
       :outcome_not_finite(index) => "the outcome at index {index} isn't a finite number"
+      :trait_not_finite(name) => "a value of the trait {name} isn't a finite number"
+      :trait_size_differs(name) => "the trait {name} doesn't have one value for each record"
       :too_few_scores(Shortage { side, found, needed }) =>
         "the {side.name} side has {found.with_noun("distinct score", "distinct scores")}, and "
           + "min_distinct_scores is {needed}"

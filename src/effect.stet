@@ -3,7 +3,7 @@
 import math
 import ./design { Problem }
 import ./jump { Fit, Jump, interval_holding }
-import ./normal
+import ./significance
 import ./numbers { add_scaled, norm }
 import ./options { Options }
 
@@ -47,7 +47,8 @@ pub fn effect_size(
 
   // `reach` would be half the interval's length if the treatment's jump were known exactly, and
   // `doubt` is the margin of that jump as a share of its size.
-  scale = normal.critical_value(options.confidence) / treatment.corrected.abs()
+  scale = significance.critical_value(options.confidence, treatment.degrees_of_freedom)
+    / treatment.corrected.abs()
   reach = scale * norm(errors)
   doubt = scale * treatment.standard_error
   lean = doubt * correlation(errors, treatment_errors)

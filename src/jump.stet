@@ -1,7 +1,7 @@
 // Fits a line in a window, and compares the two sides' lines at the cutoff.
 
 import ./design { Problem, Side }
-import ./normal { Confidence }
+import ./significance { Confidence }
 import ./numbers { norm }
 import ./polynomial { Basis }
 import ./sample { Window }
@@ -25,6 +25,8 @@ pub data Limit {
   corrected: F64,
   // The independent errors in `corrected`.
   errors: List<F64>,
+  // The share of each record's variance that passes into `corrected`.
+  variance_shares: List<F64>,
 }
 
 // One side's fit. The treatment shares the outcome's window, so that their jumps can be divided.
@@ -55,6 +57,7 @@ fn limit(linear: Basis, quadratic: Basis, values: [F64]) -> Limit? {
     level: linear.coefficient(0, values),
     corrected: quadratic.coefficient(0, values),
     errors: try quadratic.intercept_errors(values),
+    variance_shares: quadratic.influences(0).map(influence => influence * influence),
   }
 }
 
@@ -68,6 +71,8 @@ pub data Jump {
   // The gap once the lines' bias is taken out, and the standard error of that.
   corrected: F64,
   standard_error: F64,
+  // Those of the Student's distribution that gives the interval and the p-value.
+  degrees_of_freedom: F64,
   // The chance of a corrected gap this large if there's really no jump.
   p_value: F64,
 }
@@ -79,15 +84,16 @@ pub fn between(ineligible: Limit, eligible: Limit, confidence: Confidence) -> Ju
   value = eligible.level - ineligible.level
   corrected = eligible.corrected - ineligible.corrected
   standard_error = norm(ineligible.errors).hypot(norm(eligible.errors))
-  (low, high) = interval_holding(
-    value,
-    corrected - normal.critical_value(confidence) * standard_error,
-    corrected + normal.critical_value(confidence) * standard_error,
-  )
-
-  p_value = normal.p_value(corrected, standard_error)
-  Jump { value, low, high, corrected, standard_error, p_value }
+  degrees_of_freedom = effective_count(ineligible.variance_shares + eligible.variance_shares)
+  margin = significance.critical_value(confidence, degrees_of_freedom) * standard_error
+  (low, high) = interval_holding(value, corrected - margin, corrected + margin)
+  p_value = significance.student_p_value(corrected, standard_error, degrees_of_freedom)
+  Jump { value, low, high, corrected, standard_error, degrees_of_freedom, p_value }
 }
+
+// Satterthwaite's degrees of freedom. The few records nearest the cutoff supply most of the
+// standard error, so it's far less certain than the size of the window suggests.
+fn effective_count(shares: [F64]) -> F64 { (shares.sum() / norm(shares)).powi(2) }
 
 // Stretches an interval to reach its estimate, which a large correction can leave outside.
 pub fn interval_holding(value: F64, low: F64, high: F64) -> (F64, F64) fails Problem {

@@ -1,4 +1,4 @@
-import ./normal { Confidence }
+import ./significance { Confidence }
 import ./sample { MinDistinctScores }
 
 pub type Width = F64 where 0.0 < it <= F64.max_value()

@@ -3,7 +3,7 @@
 import ./design { Cutoff, Problem, Record, Side, check_finite, records_on }
 import ./estimate { jump_in_outcome }
 import ./jump { Jump }
-import ./normal { Confidence }
+import ./significance { Confidence }
 import ./options { Options }
 import ./sample { Sample }
 
@@ -47,6 +47,36 @@ fn middle_scores(records: [Record], cutoff: Cutoff, options: Options) -> List<F6
     .sorted()
 }
 
+// Something that was settled before the treatment, such as age. It has a value for each record, in
+// the records' order, or none where that's unknown.
+pub data Trait { name: Text, values: List<F64?> }
+
+pub data TraitCheck { name: Text, finding: Finding }
+
+pub fn check_traits(
+  records: [Record],
+  traits: [Trait],
+  cutoff: Cutoff,
+  options: Options,
+) -> List<TraitCheck> fails Problem {
+  check_finite(records, cutoff)
+  attempts = traits.map(each => attempt(with_trait_as_outcome(records, each), cutoff, options))
+  findings = judge(attempts, options.confidence)
+  List.filled_by(traits.size, i => TraitCheck { name: traits[i].name, finding: findings[i] })
+}
+
+fn with_trait_as_outcome(records: [Record], column: Trait) -> List<Record> fails Problem {
+  if column.values.size != records.size { fail :trait_size_differs(column.name) }
+  var known = List<Record>()
+  for i, value in column.values {
+    outcome = value else continue
+    if not outcome.is_finite() { fail :trait_not_finite(column.name) }
+    known.push(Record { ..records[i], outcome })
+  }
+
+  known
+}
+
 type Attempt = measured(Jump) | refused(Problem)
 
 fn attempt(records: [Record], cutoff: Cutoff, options: Options) -> Attempt {
@@ -57,7 +87,7 @@ fn attempt(records: [Record], cutoff: Cutoff, options: Options) -> Attempt {
 fn judge(attempts: [Attempt], confidence: Confidence) -> List<Finding> {
   test_count = attempts.count(each => each is :measured(_))
   attempts.map(each => match each {
-    :measured(jump) if normal.is_significant(jump.p_value, test_count, confidence) =>
+    :measured(jump) if significance.is_significant(jump.p_value, test_count, confidence) =>
       :suspicious(jump)
     :measured(jump) => :passed(jump)
     :refused(problem) => :untested(problem)

@@ -1,4 +1,5 @@
 import discontinuity { Cutoff, Options, Record, Rule, Shortage, estimate }
+import ../src/significance
 import ./studies { noisy_study, sharp, step, whole_numbers, zero }
 
 test "two exact lines are recovered, and the jump is the eligible side less the other" {
@@ -92,6 +93,17 @@ fn textbook_variance(records: [Record], width: F64) -> F64 {
     .sum()
 }
 
+// A record's weight in the quadratic's level is the level when only its own outcome is 1.
+fn textbook_freedom(sides: [List<Record>], width: F64) -> F64 {
+  weights = sides.flat_map(records => List.filled_by(records.size, i => {
+    var impulse = records.map(record => Record { ..record, outcome: 0.0 })
+    impulse[i].outcome = 1.0
+    textbook_fit(impulse, width, 2)[0]
+  }))
+
+  weights.sum(weight => weight.powi(2)).powi(2) / weights.sum(weight => weight.powi(4))
+}
+
 test "the jump and its interval match the textbook formulas" {
   records = noisy_study(each(0..5), 100)
   found = estimate(records, zero, Options { width: 0.7, confidence: 0.9 })
@@ -104,8 +116,9 @@ test "the jump and its interval match the textbook formulas" {
 
   value = right[0] - left[0]
   middle = textbook_fit(above, 0.7, 2)[0] - textbook_fit(below, 0.7, 2)[0]
-  reach =
-    1.6448536269514722 * (textbook_variance(below, 0.7) + textbook_variance(above, 0.7)).sqrt()
+  freedom = textbook_freedom([below, above], 0.7)
+  reach = significance.critical_value(0.9, freedom)
+    * (textbook_variance(below, 0.7) + textbook_variance(above, 0.7)).sqrt()
   expect found.outcome_jump.value.is_near(value, 1e-9)
   expect found.outcome_jump.low.is_near(min(middle - reach, value), 1e-9)
   expect found.outcome_jump.high.is_near(max(middle + reach, value), 1e-9)

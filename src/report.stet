@@ -1,0 +1,119 @@
+// Runs the estimate and all of the checks, and words them for a reader.
+
+import ./bunching { Bunching, check_bunching }
+import ./design { Cutoff, Problem, Record }
+import ./effect { Effect }
+import ./estimate { Estimate, estimate }
+import ./jump { Jump, Line }
+import ./options { Options }
+import ./placebo { FalseCutoff, Finding, Trait, TraitCheck, check_false_cutoffs, check_traits }
+
+pub data Report {
+  estimate: Estimate,
+  bunching: Bunching,
+  false_cutoffs: List<FalseCutoff>,
+  traits: List<TraitCheck>,
+}
+
+pub fn analyze(records: [Record], cutoff: Cutoff, traits: [Trait], options: Options) -> Report
+    fails Problem {
+  Report {
+    estimate: estimate(records, cutoff, options),
+    bunching: check_bunching(records, cutoff, options),
+    false_cutoffs: check_false_cutoffs(records, cutoff, options),
+    traits: check_traits(records, traits, cutoff, options),
+  }
+}
+
+// What the checks come to. It's `incomplete` if none was suspicious, but some couldn't be run.
+pub type Verdict = passed | suspicious | incomplete
+
+export fn Report.verdict(self) -> Verdict {
+  claim (result == :passed)
+    == (not @bunching.is_suspicious
+      and @false_cutoffs.all(check => check.finding is :passed(_))
+      and @traits.all(check => check.finding is :passed(_)))
+
+  if @bunching.is_suspicious or @has_finding(finding => finding is :suspicious(_)) {
+    return :suspicious
+  }
+
+  if @has_finding(finding => finding is :untested(_)) { :incomplete } else { :passed }
+}
+
+fn Report.has_finding(self, matches: fn(Finding) -> Bool) -> Bool {
+  @false_cutoffs.any(check => matches(check.finding))
+    or @traits.any(check => matches(check.finding))
+}
+
+Report is Shown {
+  fn text(self) -> Text {
+    var lines: List<Text> = [
+      "Effect of treatment: {effect_text(@estimate.effect)}",
+      "Jump in outcome: {jump_text(@estimate.outcome_jump)}",
+      "Jump in treated share: {jump_text(@estimate.treatment_jump)}",
+      "Ineligible window: {window_text(@estimate.ineligible_line)}",
+      "Eligible window: {window_text(@estimate.eligible_line)}",
+      "Checks: {@verdict().name}",
+      "  Bunching: {bunching_text(@bunching)}",
+    ]
+
+    for check in @false_cutoffs {
+      lines.push("  False cutoff at {rounded(check.score, 6)}: {finding_text(check.finding)}")
+    }
+
+    for check in @traits {
+      lines.push("  Trait {check.name}: {finding_text(check.finding)}")
+    }
+
+    lines.join("\n")
+  }
+}
+
+fn effect_text(effect: Effect) -> Text {
+  match effect {
+    :estimated(size) => interval_text(size.value, size.low, size.high)
+    :withheld(:small_treatment_jump) => "withheld, since treatment barely changes at the cutoff"
+    :withheld(:uncertain_treatment_jump) =>
+      "withheld, since the change in treatment could be chance"
+  }
+}
+
+fn window_text(line: Line) -> Text {
+  "width {rounded(line.width)}, {line.record_count} records, {line.distinct_scores} distinct scores"
+}
+
+fn bunching_text(bunching: Bunching) -> Text {
+  verdict = if bunching.is_suspicious { "suspicious" } else { "passed" }
+  "{verdict}, density {rounded(bunching.ineligible_density)} ineligible and "
+    + "{rounded(bunching.eligible_density)} eligible, {p_text(bunching.p_value)}"
+}
+
+fn finding_text(finding: Finding) -> Text {
+  match finding {
+    :passed(jump) => "passed, jump {jump_text(jump)}, {p_text(jump.p_value)}"
+    :suspicious(jump) => "suspicious, jump {jump_text(jump)}, {p_text(jump.p_value)}"
+    :untested(problem) => "untested, since {problem}"
+  }
+}
+
+fn jump_text(jump: Jump) -> Text { interval_text(jump.value, jump.low, jump.high) }
+
+fn interval_text(value: F64, low: F64, high: F64) -> Text {
+  "{rounded(value)} ({rounded(low)} to {rounded(high)})"
+}
+
+fn p_text(p_value: F64) -> Text {
+  if p_value < 0.001 { "p < 0.001" } else { "p = {p_value.to_fixed(3)}" }
+}
+
+// Rounds to significant digits, since the numbers may be in any unit. Whole digits are all kept.
+fn rounded(x: F64, digits: Int = 4) -> F64 {
+  magnitude = x.abs().log10().floor().to_int() else return x  // Zero has no magnitude.
+  places = max(digits - 1 - magnitude, 0)
+  significand = (x * 10.0.powi(places)).round().to_int() else return x
+  F64.from_decimal(significand, -places)
+}
+
+expect [0.0, 1.23456, -0.000123456, 123456.7, 1.23456e-30, 1e300].map(x => "{rounded(x)}")
+  == ["0", "1.235", "-0.0001235", "123457", "1.235e-30", "{1e300}"]
