@@ -6,7 +6,7 @@
 
 import math
 import ./bandwidth { pilot_width }
-import ./design { Cutoff, Problem, Record, check_finite }
+import ./design { Cutoff, Problem, Record, check_finite, records_on }
 import ./significance
 import ./numbers { norm }
 import ./options { Options }
@@ -27,8 +27,18 @@ pub data Bunching {
 pub fn check_bunching(records: [Record], cutoff: Cutoff, options: Options) -> Bunching
     fails Problem {
   check_finite(records, cutoff)
-  ineligible = Sample.new(:ineligible, records, cutoff, options.min_distinct_scores)
-  eligible = Sample.new(:eligible, records, cutoff, options.min_distinct_scores)
+  ineligible = Sample.new(
+    :ineligible,
+    records_on(:ineligible, records, cutoff),
+    cutoff,
+    options.min_distinct_scores,
+  )
+  eligible = Sample.new(
+    :eligible,
+    records_on(:eligible, records, cutoff),
+    cutoff,
+    options.min_distinct_scores,
+  )
   gap = typical_gap(ineligible, eligible)
   shift = boundary_shift(ineligible, eligible, gap)
   width = max(

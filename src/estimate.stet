@@ -1,7 +1,7 @@
 // Estimates the jump at a cutoff.
 
 import ./bandwidth { choose_width }
-import ./design { Cutoff, Problem, Record, Side, check_finite }
+import ./design { Cutoff, Problem, Record, Side, check_finite, records_on }
 import ./effect { Effect, effect_size, weakness }
 import ./jump { Fit, Jump, Line }
 import ./options { Options }
@@ -19,8 +19,8 @@ pub data Estimate {
 
 pub fn estimate(records: [Record], cutoff: Cutoff, options: Options) -> Estimate fails Problem {
   check_finite(records, cutoff)
-  ineligible = fit_side(:ineligible, records, cutoff, options)
-  eligible = fit_side(:eligible, records, cutoff, options)
+  ineligible = fit_side(:ineligible, records_on(:ineligible, records, cutoff), cutoff, options)
+  eligible = fit_side(:eligible, records_on(:eligible, records, cutoff), cutoff, options)
   outcome_jump = jump.between(ineligible.outcome, eligible.outcome, options.confidence)
   treatment_jump = jump.between(ineligible.treatment, eligible.treatment, options.confidence)
   Estimate {
@@ -37,12 +37,13 @@ pub fn estimate(records: [Record], cutoff: Cutoff, options: Options) -> Estimate
 
 // Estimates just the outcome's jump, from records that are known to be finite.
 pub fn jump_in_outcome(records: [Record], cutoff: Cutoff, options: Options) -> Jump fails Problem {
-  ineligible = fit_side(:ineligible, records, cutoff, options)
-  eligible = fit_side(:eligible, records, cutoff, options)
+  ineligible = fit_side(:ineligible, records_on(:ineligible, records, cutoff), cutoff, options)
+  eligible = fit_side(:eligible, records_on(:eligible, records, cutoff), cutoff, options)
   jump.between(ineligible.outcome, eligible.outcome, options.confidence)
 }
 
-fn fit_side(side: Side, records: [Record], cutoff: Cutoff, options: Options) -> Fit fails Problem {
+fn fit_side(side: Side, take records: List<Record>, cutoff: Cutoff, options: Options) -> Fit
+    fails Problem {
   sample = Sample.new(side, records, cutoff, options.min_distinct_scores)
   Fit.new(sample.window(options.width else choose_width(sample)))
 }

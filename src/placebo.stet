@@ -40,7 +40,12 @@ fn attempt_false_cutoff(
 fn middle_scores(records: [Record], cutoff: Cutoff, options: Options) -> List<F64> fails Problem {
   Side.all
     .map(side => {
-      distances = Sample.new(side, records, cutoff, options.min_distinct_scores).distances
+      distances = Sample.new(
+        side,
+        records_on(side, records, cutoff),
+        cutoff,
+        options.min_distinct_scores,
+      ).distances
       middle = (distances[distances.size / 2 - 1] + distances[distances.size / 2]) / 2.0
       if side == cutoff.side_above() { cutoff.score + middle } else { cutoff.score - middle }
     })

@@ -1,6 +1,6 @@
 // The records on one side of a cutoff, and the windows that they allow.
 
-import ./design { Cutoff, Problem, Record, Shortage, Side, records_on }
+import ./design { Cutoff, Problem, Record, Shortage, Side }
 
 // The interval comes from a quadratic, which takes three scores to fix and a fourth to show noise.
 pub type MinDistinctScores = Int where it >= 4
@@ -15,32 +15,63 @@ pub type Sample {
   pub readonly min_width: F64,
 }
 
+// It's given only its own side's records, so nothing that's made from it can depend on the others.
 pub fn Sample.new(
   side: Side,
-  all_records: [Record],
+  take records: List<Record>,
   cutoff: Cutoff,
   minimum: MinDistinctScores,
 ) -> Sample fails Problem {
-  records = records_on(side, all_records, cutoff)
-  var distances = records.map(record => distance(record, cutoff))
-  distances.sort()
-  distances.dedup()
+  claim if succeeds {
+    identical(result.records, old records)
+      and identical(result.cutoff, cutoff)
+      and holds_distinct(old records, cutoff, result.min_width, minimum)
+  }
+
+  // A window reaches past its farthest score, so there has to be room beyond that.
+  if not records.all(record => distance(record, cutoff) < F64.max_value() / 2.0) {
+    fail :out_of_range
+  }
+
+  distances = distinct_distances(records, cutoff)
   if distances.size < minimum {
     fail :too_few_scores(Shortage { side, found: distances.size, needed: minimum })
   }
 
-  // A window reaches past its farthest score, so there has to be room beyond that.
-  if not (2.0 * distances[distances.size - 1]).is_finite() { fail :out_of_range }
-
   min_width = width_to_hold(distances[minimum - 1], minimum)
   Sample { side, cutoff, records, distances, min_width }
+}
+
+// Says that `count` of the records are at different distances from the cutoff, all under `width`.
+pub spec fn holds_distinct(records: [Record], cutoff: Cutoff, width: F64, count: Int) -> Bool {
+  distances = distinct_distances(records, cutoff)
+  0 < count <= distances.size and distances[count - 1] < width
+}
+
+fn distinct_distances(records: [Record], cutoff: Cutoff) -> List<F64> {
+  claim if records.all(record => not distance(record, cutoff).is_nan()) {
+    every i in 1..result.size { result[i - 1] < result[i] }
+  }
+
+  claim every each in result {
+    any record in records { identical(distance(record, cutoff), each) }
+  }
+
+  var distances = records.map(record => distance(record, cutoff))
+  distances.sort()
+  distances.dedup()
+  distances
 }
 
 pub fn distance(record: Record, cutoff: Cutoff) -> F64 { (record.score - cutoff.score).abs() }
 
 // Returns a width for `count` scores, the last of which is at distance `farthest`. A record on a
 // window's edge has no weight, so the edge goes one average gap further out.
-pub fn width_to_hold(farthest: F64, count: Int) -> F64 { farthest + farthest / F64(count) }
+pub fn width_to_hold(farthest: F64, count: Int) -> F64 {
+  claim if 0.0 <= farthest < F64.max_value() and count > 0 { result > farthest }
+
+  max(farthest + farthest / F64(count), farthest.nextafter(F64.infinity()))
+}
 
 // The records that are nearer to the cutoff than some width.
 pub type Window {

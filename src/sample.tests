@@ -1,4 +1,4 @@
-import ./design
+import ./design { records_on }
 
 const zero = Cutoff { score: 0.0, rule: :at_or_above }
 
@@ -17,16 +17,14 @@ test "a window holds the minimum of distinct scores, or the side doesn't have th
   available = Set.of(scores.filter(score => cutoff.side_of(F64(score)) == side)).size
   records = records_at(scores.map(score => F64(score)))
   if available < 4 {
-    expect Sample.new(side, records, cutoff, 4) fails :too_few_scores(Shortage {
-      side,
-      found: available,
-      needed: 4,
-    })
+    expect Sample.new(side, records_on(side, records, cutoff), cutoff, 4) fails :too_few_scores(
+      Shortage { side, found: available, needed: 4 }
+    )
 
     return
   }
 
-  window = Sample.new(side, records, cutoff, 4).window(width)
+  window = Sample.new(side, records_on(side, records, cutoff), cutoff, 4).window(width)
   expect window.distinct_scores >= 4
   expect window.distinct_scores == Set.of(window.records.map(record => record.score.bits())).size
   expect window.records.all(record => cutoff.side_of(record.score) == side)

@@ -1,0 +1,79 @@
+// The package's promises, stated of its public functions. This file is only here for its proofs.
+
+import ./discontinuity { Cutoff, Estimate, Line, Options, Record, Side, estimate }
+import ./src/sample { holds_distinct }
+
+fn line_on(side: Side, found: Estimate) -> Line {
+  match side {
+    :ineligible => found.ineligible_line
+    :eligible => found.eligible_line
+  }
+}
+
+// Two studies that have the same records on one side get the same line and window there, to the
+// last bit, whatever they have on the other side.
+pub fn other_side_is_ignored(
+  side: Side,
+  a: [Record],
+  b: [Record],
+  cutoff: Cutoff,
+  options: Options,
+) -> (Line, Line) {
+  proved require identical(
+    a.filter(record => cutoff.side_of(record.score) == side),
+    b.filter(record => cutoff.side_of(record.score) == side),
+  )
+
+  claim if succeeds { identical(result.0, result.1) }
+
+  (line_on(side, estimate(a, cutoff, options)), line_on(side, estimate(b, cutoff, options)))
+}
+
+// A line is fitted to just the records on its side that are within its width, and those have at
+// least the minimum of distinct scores.
+pub fn window_holds_minimum(
+  side: Side,
+  records: [Record],
+  cutoff: Cutoff,
+  options: Options,
+) -> Line {
+  spec own = records.filter(record => cutoff.side_of(record.score) == side)
+
+  claim if succeeds {
+    holds_distinct(own, cutoff, result.width, options.min_distinct_scores)
+  }
+
+  claim if succeeds {
+    result.record_count == own.count(record => (record.score - cutoff.score).abs() < result.width)
+  }
+
+  line_on(side, estimate(records, cutoff, options))
+}
+
+// An effect is given exactly when the treated share's jump is both large enough and clearly there.
+pub fn weak_effect_is_withheld(records: [Record], cutoff: Cutoff, options: Options) -> Estimate {
+  claim if succeeds {
+    jump = result.treatment_jump
+    (result.effect is :estimated(_))
+      == (jump.value.abs() >= options.min_treatment_jump
+        and jump.corrected.abs() >= options.min_treatment_jump
+        and not (jump.low <= 0.0 <= jump.high))
+  }
+
+  // Whatever the options, nothing is ever divided by a change in treatment of zero.
+  claim if succeeds and result.treatment_jump.value == 0.0 { result.effect is :withheld(_) }
+  claim if succeeds and result.effect is :estimated(size) {
+    size.low.is_finite() and size.high.is_finite() and size.low <= size.value <= size.high
+  }
+
+  estimate(records, cutoff, options)
+}
+
+pub fn bad_numbers_are_refused(records: [Record], cutoff: Cutoff, options: Options) -> Estimate {
+  claim if not cutoff.score.is_finite() { fails }
+  claim if records.any(record => not record.score.is_finite() or not record.outcome.is_finite()) {
+    fails
+  }
+
+  estimate(records, cutoff, options)
+}
