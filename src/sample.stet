@@ -48,19 +48,23 @@ pub spec fn holds_distinct(records: [Record], cutoff: Cutoff, width: F64, count:
   0 < count <= distances.size and distances[count - 1] < width
 }
 
+// Scores that differ only by rounding, as 0.1 + 0.2 and 0.3 do, count as one. They'd fill a
+// window's minimum without helping to fix its line, and would hide a grid from the check for
+// bunching.
 fn distinct_distances(records: [Record], cutoff: Cutoff) -> List<F64> {
-  claim if records.all(record => not distance(record, cutoff).is_nan()) {
-    every i in 1..result.size { result[i - 1] < result[i] }
-  }
-
+  claim every i in 1..result.size { result[i - 1] < result[i] }
   claim every each in result {
     any record in records { identical(distance(record, cutoff), each) }
   }
 
-  var distances = records.map(record => distance(record, cutoff))
-  distances.sort()
-  distances.dedup()
-  distances
+  var distinct = List<F64>()
+  for each in records.map(record => distance(record, cutoff)).sorted() {
+    rounding = 1e-10 * each + 8.0 * F64.epsilon() * cutoff.score.abs()
+    if distinct.last() is some(last) and not (each > last and each - last > rounding) { continue }
+    distinct.push(each)
+  }
+
+  distinct
 }
 
 pub fn distance(record: Record, cutoff: Cutoff) -> F64 { (record.score - cutoff.score).abs() }

@@ -80,3 +80,12 @@ test "about 5 of 100 honest studies raise a false alarm" {
 
   expect 8 <= alarms <= 34
 }
+
+test "scores on a grid aren't bunched just because arithmetic left them slightly uneven" {
+  // The same average of three marks comes out differently in its last digits.
+  marks = whole_numbers(0, 40)
+  scores = marks.flat_map(a => marks.flat_map(b => marks.map(c => 0.1 * a + 0.1 * b + 0.1 * c)))
+  cutoff = Cutoff { score: 4.99, rule: :at_or_above }
+  expect check(scores, cutoff).p_value
+    .is_near(check(scores.map(x => x.round_to(1)), cutoff).p_value, 1e-6)
+}

@@ -54,9 +54,14 @@ test "a side with too few scores is refused" {
 
 test "scores that differ only by rounding are refused" {
   scores = whole_numbers(-20, -1) + List.filled_by(10, i => 1.0 + F64(i) * F64.epsilon())
-  expect estimate(sharp(scores, step), zero, Options { width: 5.0 }) fails :scores_too_clustered(
-    :eligible
+  expect estimate(sharp(scores, step), zero, Options { width: 5.0 }) fails :too_few_scores(
+    Shortage { side: :eligible, found: 1, needed: 5 }
   )
+}
+
+test "a side whose curve would hang on a single record is refused" {
+  scores = whole_numbers(-20, 3) + [1e9]
+  expect estimate(sharp(scores, step), zero) fails :scores_too_clustered(:eligible)
 }
 
 test "a jump too large for a float is refused" {

@@ -119,3 +119,10 @@ test "about 95 of 100 intervals hold the true jump, with fine or coarse scores" 
 
   expect 455 <= hits <= 490
 }
+
+test "scores that differ only by rounding count as one toward the minimum" {
+  scores = whole_numbers(-30, 29)
+    .flat_map(x => [x + 0.5, (x + 0.5).nextafter(99.0), (x + 0.5).nextafter(-99.0)])
+  found = estimate(sharp(scores, x => x * x), zero)
+  expect (found.eligible_line.distinct_scores, found.eligible_line.record_count) == (5, 15)
+}
