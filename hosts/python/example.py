@@ -1,0 +1,18 @@
+"""Uses the package from Python."""
+
+import random
+
+from stet_discontinuity import Cutoff, Options, Record, Rule, analyze
+
+random.seed(1)
+scores = [random.uniform(0, 100) for _ in range(5000)]
+records = [
+    Record(score=score, outcome=0.3 * score + 5 * (score >= 70) + random.gauss(0, 1), is_treated=score >= 70)
+    for score in scores
+]
+
+report = analyze(records, Cutoff(score=70, rule=Rule.at_or_above), options=Options(confidence=0.99))
+print(report)
+
+jump = report.estimate.outcome_jump
+assert jump.low < 5 < jump.high and jump.high - jump.low < 2
