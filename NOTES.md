@@ -16,7 +16,7 @@
 
 ## Other rules
 - A window that's chosen from the data holds at least 10 records on each side, if the side has that many. It doesn't reach for outlying scores (past the upper quartile of the distances by three times their spread), unless it needs them for a minimum.
-- If a side's data can't show how its curve bends, because it has under 6 records or a constant outcome, the window takes in the whole side.
+- If a side's outcome is constant, its window takes in the whole side.
 - Scores that differ only by rounding count as one distinct score: their distances from the cutoff agree to 10 digits, or to the last few bits of the cutoff. The side of a score is still decided exactly.
 - The treated share is fitted in the outcome's window. Both its jump and its bias-corrected jump have to reach `min_treatment_jump`. A share that falls at the cutoff counts as much as one that rises.
 - The check for bunching flags an excess on either side. It uses one width for both sides, which it chooses itself, whatever `width` says.

@@ -1,2 +1,92 @@
 # discontinuity
-A Stet package that estimates the jump in an outcome where a threshold rule begins to apply. SPEC.md describes it.
+When a scholarship or a discount goes to everyone past some score, those just either side of the cutoff make a natural experiment. This Stet package estimates the jump in their outcome (a regression discontinuity). It chooses the window from the data, gives an interval, and checks for signs that the scores were gamed.
+
+## Using it
+Add it to a project with `stet add PATH/TO/THIS/FOLDER stats/discontinuity`.
+
+```stet
+import random
+import stats/discontinuity { Cutoff, Record, Trait }
+
+fn main() {
+  // Made-up data, in which the treatment adds 5 to the outcome.
+  var rng = random.new(1)
+  records = List.filled_by(5000, _ => {
+    score = 100.0 * rng.float()
+    is_treated = rng.chance(if score >= 70.0 { 0.9 } else { 0.1 })
+    outcome = 0.3 * score + (if is_treated { 5.0 } else { 0.0 }) + rng.normal()
+    Record { score, outcome, is_treated }
+  })
+
+  age = Trait { name: "age", values: records.map(_ => 18.0 + rng.normal()) }
+  report = discontinuity.analyze(records, Cutoff { score: 70.0, rule: :at_or_above }, [age])
+  Console.print("{report}")
+
+  match report.estimate.effect {
+    :estimated(size) => Console.print("It adds {size.low.to_fixed(1)} to {size.high.to_fixed(1)}.")
+    :withheld(_) => Console.print("The rule hardly changes who's treated.")
+  }
+}
+```
+```text
+Effect of treatment: 4.854 (4.457 to 5.202)
+Jump in outcome: 4.224 (3.851 to 4.819)
+Jump in treated share: 0.8702 (0.8241 to 0.9713)
+Ineligible window: width 24.83, 1235 records, 1235 distinct scores
+Eligible window: width 9.538, 468 records, 468 distinct scores
+Checks: passed
+  Bunching: passed, density 51.3 ineligible and 59.24 eligible, p = 0.306
+  False cutoff at 34.644: passed, jump 0.2676 (-0.4062 to 1.137), p = 0.350
+  False cutoff at 84.9333: passed, jump -0.373 (-1.308 to 0.466), p = 0.348
+  Trait age: passed, jump -0.1109 (-0.575 to 0.1238), p = 0.204
+It adds 4.5 to 5.2.
+```
+
+demo/main.stet compares an honest exam with a gamed one. Build it with `stet build demo/main.stet -o tmp/demo`, and run tmp/demo. For Python, build a wheel with `stet build --lib python discontinuity.stet -o dist/python`, and start from hosts/python/example.py.
+
+| Call | What it returns |
+|-|-|
+| `analyze(records, cutoff, traits, options)` | All of the below. Its `verdict()` on the checks is `:passed`, `:suspicious`, or `:incomplete` if one couldn't be run. |
+| `estimate(records, cutoff, options)` | Each side's line and window, the jumps in the outcome and in the treated share, and the effect, which is their ratio. |
+| `check_bunching(records, cutoff, options)` | Whether scores are denser on one side of the cutoff. |
+| `check_false_cutoffs(records, cutoff, options)` | Whether the outcome also jumps where no rule applies. |
+| `check_traits(records, traits, cutoff, options)` | Whether something that the treatment can't have changed jumps too. A trait has a value, or none, for each record. |
+
+A cutoff's rule says who is eligible: `:above`, `:at_or_above`, `:below` or `:at_or_below`. Every jump is the eligible side less the other. A call fails with a `Problem` that says why if it's given a NaN or an infinity, or if a side has too few scores to fit. You can leave out `options`, and `analyze`'s `traits`.
+
+| Option | Default | What it sets |
+|-|-|-|
+| `confidence` | 0.95 | The level of the intervals. Each of the three checks raises a false alarm about `1 - confidence` of the time, however many cutoffs or traits it tries. |
+| `min_distinct_scores` | 5 | How many each side's window must hold, from 4 up. |
+| `min_treatment_jump` | 0.05 | The effect is withheld if the treated share jumps by less, or if that jump's interval includes zero. |
+| `width` | from the data | A fixed reach for the lines' window on each side. It's widened if it holds too few scores. |
+| `false_cutoffs` | the middle of each side | The scores at which to try false cutoffs. |
+
+## How it works
+- **Lines** are fitted by least squares, with weights that fall to zero at the window's edge. Each side chooses its own width to minimize the estimated squared bias plus variance, after Calonico, Cattaneo and Titiunik (2014).
+- **A jump's interval** is built around a quadratic in the same window, which corrects for the lines' bias. So the estimate is seldom in the middle, and the interval is stretched to reach it if need be. It uses HC3 standard errors and Student's distribution. The effect's interval is Fieller's.
+- **Bunching** compares local lines through the density of scores, after McCrary (2008). It allows for scores on an even grid, such as whole numbers.
+- **A false cutoff** uses only the records on its side of the real one.
+
+## Limits
+- Records are taken to be independent. There's no allowance for clusters, such as pupils in one class.
+- With about 50 records on a side, intervals are wider than they need be. With coarse scores and a large `min_distinct_scores`, they can be too narrow, since the window is forced wider than the curve allows.
+- Scores that heap at round numbers, or lie on an uneven grid, can look bunched without any gaming.
+- With three checks at 0.95, about one honest study in seven has a `:suspicious` verdict. And a check that passes doesn't show that nobody gamed the rule.
+
+## What's proved
+These hold for every input on which `estimate` gives an answer. Most are in proved.stet.
+- A side's line and window are the same to the last bit, whatever the records on the other side are.
+- A score exactly at the cutoff is on the side that the rule names.
+- Each line's window holds at least the minimum number of distinct scores from its own side.
+- An effect is given exactly when the treated share's jump, before and after correction, reaches `min_treatment_jump`, and its interval excludes zero.
+- The interval of a jump or an effect is finite and contains its estimate. That's checked on every call, which fails if a number has overflowed.
+
+It's also proved that `estimate` refuses a score, an outcome or a cutoff that isn't finite, and that a report's verdict is `:passed` exactly when each check in it passed.
+
+## What's only tested
+- That usable data gets an answer, and that no input causes a panic. Indexes are checked at run time.
+- The arithmetic of the lines and intervals, against textbook formulas, and the chosen width, against the best one for known curves.
+- That intervals hold the truth about 95% of the time, by simulation.
+- All three checks: that they find planted faults, seldom raise false alarms and keep the minimum of scores, and that the real jump doesn't show at a false cutoff.
+- Size: `analyze` takes under a second and about 150 MB for a million records with one trait.

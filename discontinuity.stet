@@ -8,11 +8,11 @@ import ./src/design
 import ./src/effect
 import ./src/estimate as estimation
 import ./src/jump
-import ./src/significance
 import ./src/options as settings
 import ./src/placebo
 import ./src/report
 import ./src/sample
+import ./src/significance
 
 pub type Record = design.Record
 pub type Rule = design.Rule

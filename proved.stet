@@ -77,3 +77,17 @@ pub fn bad_numbers_are_refused(records: [Record], cutoff: Cutoff, options: Optio
 
   estimate(records, cutoff, options)
 }
+
+pub fn jumps_are_in_their_intervals(
+  records: [Record],
+  cutoff: Cutoff,
+  options: Options,
+) -> Estimate {
+  claim if succeeds {
+    every jump in [result.outcome_jump, result.treatment_jump] {
+      jump.low.is_finite() and jump.high.is_finite() and jump.low <= jump.value <= jump.high
+    }
+  }
+
+  estimate(records, cutoff, options)
+}

@@ -7,10 +7,10 @@
 import math
 import ./bandwidth { pilot_width }
 import ./design { Cutoff, Problem, Record, check_finite, records_on }
-import ./significance
 import ./numbers { norm }
 import ./options { Options }
 import ./sample { Sample, distance }
+import ./significance
 
 pub data Bunching {
   // Records for each unit of score, at the cutoff. Each is a line's height, so it can be below zero

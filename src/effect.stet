@@ -3,9 +3,9 @@
 import math
 import ./design { Problem }
 import ./jump { Fit, Jump, interval_holding }
-import ./significance
 import ./numbers { add_scaled, norm }
 import ./options { Options }
+import ./significance
 
 pub type Effect = estimated(EffectSize) | withheld(Weakness)
 

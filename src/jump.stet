@@ -1,10 +1,10 @@
 // Fits a line in a window, and compares the two sides' lines at the cutoff.
 
 import ./design { Problem, Side }
-import ./significance { Confidence }
 import ./numbers { norm }
 import ./polynomial { Basis }
 import ./sample { Window }
+import ./significance { Confidence }
 
 // A line through one side's outcomes.
 pub data Line {

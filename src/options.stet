@@ -1,5 +1,5 @@
-import ./significance { Confidence }
 import ./sample { MinDistinctScores }
+import ./significance { Confidence }
 
 pub type Width = F64 where 0.0 < it <= F64.max_value()
 pub type MinTreatmentJump = F64 where 0.0 < it <= 1.0

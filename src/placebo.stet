@@ -3,9 +3,9 @@
 import ./design { Cutoff, Problem, Record, Side, check_finite, records_on }
 import ./estimate { jump_in_outcome }
 import ./jump { Jump }
-import ./significance { Confidence }
 import ./options { Options }
 import ./sample { Sample }
+import ./significance { Confidence }
 
 pub type Finding =
   // No jump was found. Its interval says how large a one could have been missed.
