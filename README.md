@@ -65,13 +65,13 @@ A cutoff's rule says who is eligible: `:above`, `:at_or_above`, `:below` or `:at
 ## How it works
 - **Lines** are fitted by least squares, with weights that fall to zero at the window's edge. Each side chooses its own width to minimize the estimated squared bias plus variance, after Calonico, Cattaneo and Titiunik (2014).
 - **A jump's interval** is built around a quadratic in the same window, which corrects for the lines' bias. So the estimate is seldom in the middle, and the interval is stretched to reach it if need be. It uses HC3 standard errors and Student's distribution. The effect's interval is Fieller's.
-- **Bunching** compares local lines through the density of scores, after McCrary (2008). It allows for scores on an even grid, such as whole numbers.
+- **Bunching** compares local lines through the density of scores, after McCrary (2008). It allows for scores on an even grid, such as whole numbers, and fits quadratics if they force a wide window.
 - **A false cutoff** uses only the records on its side of the real one.
 
 ## Limits
 - Records are taken to be independent. There's no allowance for clusters, such as pupils in one class.
 - With about 50 records on a side, intervals are wider than they need be. With coarse scores and a large `min_distinct_scores`, they can be too narrow, since the window is forced wider than the curve allows.
-- Scores that heap at round numbers, or lie on an uneven grid, can look bunched without any gaming.
+- Scores can look bunched without any gaming if they heap at round numbers or lie on an uneven grid, or if a very large study has only a dozen or so distinct ones.
 - With three checks at 0.95, about one honest study in seven has a `:suspicious` verdict. And a check that passes doesn't show that nobody gamed the rule.
 
 ## What's proved

@@ -9,6 +9,7 @@ import ./bandwidth { pilot_width }
 import ./design { Cutoff, Problem, Record, check_finite, records_on }
 import ./numbers { norm }
 import ./options { Options }
+import ./polynomial { Basis }
 import ./sample { Sample, distance }
 import ./significance
 
@@ -41,12 +42,11 @@ pub fn check_bunching(records: [Record], cutoff: Cutoff, options: Options) -> Bu
   )
   gap = typical_gap(ineligible, eligible)
   shift = boundary_shift(ineligible, eligible, gap)
-  width = max(
-    min(preferred_width(ineligible), preferred_width(eligible)),
-    max(ineligible.min_width + shift, eligible.min_width - shift),
-  )
+  preferred = min(preferred_width(ineligible), preferred_width(eligible))
+  width = max(preferred, max(ineligible.min_width + shift, eligible.min_width - shift))
 
-  kernel = Kernel.new(gap / width)
+  // Coarse scores can force a window so wide that the density's own curve would look like a step.
+  kernel = Kernel.new(gap / width, if width > preferred { 2 } else { 1 })
   ineligible_weights = kernel.weights(ineligible, -shift, width)
   eligible_weights = kernel.weights(eligible, shift, width)
   ineligible_density = math.sum(ineligible_weights) / width
@@ -87,32 +87,28 @@ fn nearest_gaps(sample: Sample) -> List<F64> {
   List.filled_by(nearest.size - 1, i => nearest[i + 1] - nearest[i])
 }
 
-// A record at position u in the window adds (base - tilt * u) * (1 - u) to the line's height.
-type Kernel { base: F64, tilt: F64 }
+// A record at position u in the window adds (1 - u) times this polynomial to the density.
+type Kernel { coefficients: List<F64> }
 
-// Makes the kernel that's exact for any straight density on a grid with this step, whose first
-// point is half a step in. As the step shrinks, `base` tends to 6 and `tilt` to 12, but with those
-// a steep density on a coarse grid would look bunched.
-fn Kernel.new(step: F64) -> Kernel {
-  // These are the sums of step * u^k over the grid points in the window, for k from 0 to 3.
-  span = (1.0 / step).round() * step
-  sums = [
-    span,
-    span.powi(2) / 2.0,
-    span.powi(3) / 3.0 - span * step * step / 12.0,
-    span.powi(4) / 4.0 - (span * step).powi(2) / 8.0,
-  ]
+// Makes the kernel that's exact for any density of this degree, on a grid whose first point is half
+// a step in. A kernel for continuous scores would make a steep density on a coarse grid look
+// bunched.
+fn Kernel.new(typical_step: F64, degree: Size) -> Kernel {
+  // A finer grid makes no difference, and only unevenly spaced scores can suggest a coarser one.
+  step = typical_step.clamp(0.001, 0.25)
+  count = (1.0 / step).round().to_int(4, 1000) else panic("the step was clamped")
+  basis = Basis.new(List.filled_by(count, i => (F64(i) + 0.5) * step), degree)
+    else panic("four evenly spaced points fix a quadratic")
 
-  // The same sums weighted by 1 - u make the line's normal equations.
-  (m0, m1, m2) = (sums[0] - sums[1], sums[1] - sums[2], sums[2] - sums[3])
-  determinant = m0 * m2 - m1 * m1
-  Kernel { base: m2 / determinant, tilt: m1 / determinant }
+  Kernel { coefficients: basis.intercept_polynomial().map(coefficient => coefficient / step) }
 }
 
 // Returns what each record adds, in a window that begins at distance `start` from the cutoff.
 fn Kernel.weights(self, sample: Sample, start: F64, width: F64) -> List<F64> {
   sample.window(start + width).records.map(record => {
     position = (distance(record, sample.cutoff) - start) / width
-    (@base - @tilt * position) * (1.0 - position)
+    var total = 0.0
+    for _, coefficient in reverse @coefficients { total = total * position + coefficient }
+    total * (1.0 - position)
   })
 }

@@ -78,6 +78,17 @@ pub fn Basis.influences(self, power: Size) -> List<F64> {
   influences
 }
 
+// Returns the polynomial, from its constant up, that gives a record's influence on the fit at the
+// cutoff when it's multiplied by the record's weight.
+pub fn Basis.intercept_polynomial(self) -> List<F64> {
+  var coefficients = List.filled(@terms.size, 0.0)
+  for term in @terms {
+    add_scaled(edit coefficients, term.coefficients[0], term.coefficients)
+  }
+
+  coefficients
+}
+
 // Returns the coefficient of a power in the polynomial that best fits the values.
 pub fn Basis.coefficient(self, power: Size, values: [F64]) -> F64 {
   baseline = if power == 0 { values[0] } else { 0.0 }

@@ -61,7 +61,7 @@ test "the check's window holds the minimum of distinct scores too" {
   expect check_bunching(records, zero, Options { min_distinct_scores: 41 }) fails :too_few_scores(_)
 }
 
-type Shape = bell | bell_tail | whole_bell | skewed
+type Shape = bell | bell_tail | whole_bell | coarse_bell | skewed
 
 test "about 5 of 100 honest studies raise a false alarm" {
   set_time_limit(120s)
@@ -72,6 +72,7 @@ test "about 5 of 100 honest studies raise a false alarm" {
       :bell => rng.normal()
       :bell_tail => rng.normal() - 1.5
       :whole_bell => (15.0 * rng.normal() - 10.0).round()
+      :coarse_bell => (2.5 * rng.normal() - 1.0).round()
       :skewed => rng.normal().exp() - 0.5
     })
 
