@@ -1,15 +1,13 @@
 # Notes
 
 ## Open questions
-- **Does "no record influences the line on the other side" cover the choice of the window?** I took it to. A shared window would let a record move the other side's line by changing its width, so each side chooses its own width from its own records.
-- **What is "the minimum number of distinct scores"?** The spec gives no number. It's an option, 5 by default and never under 4. With 10, whole-number scores forced windows so wide that intervals missed the truth.
-- **When does treatment "barely change"?** I took it to mean a jump in the treated share of under 5 points (an option), or one whose interval includes zero.
+None.
 
 ## Rules that must always hold
-1. No record influences the line on the other side of the cutoff.
+1. No record influences the line on the other side of the cutoff. That covers its window, so each side chooses its own width from its own records.
 2. A record exactly at the cutoff goes to the side that the declared rule names.
-3. The window holds the minimum number of distinct scores on each side, or there's no estimate.
-4. I'm given no effect when treatment barely changes at the cutoff.
+3. The window holds the minimum number of distinct scores on each side, or there's no estimate. The minimum is an option, 5 by default and never under 4.
+4. I'm given no effect when treatment barely changes at the cutoff: when the treated share jumps by under 0.05 (an option), or its jump could be chance.
 5. An interval holds the true value about as often as its confidence says.
 6. A check that couldn't be run never looks like one that passed, and the real jump never sets off a false cutoff.
 7. Bad data is refused with a reason. I never get a NaN or an infinity as an answer.
