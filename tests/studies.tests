@@ -28,3 +28,10 @@ pub fn noisy_study(seed: Int, count: Size) -> List<Record> {
 pub fn whole_numbers(from: Int, to: Int) -> List<F64> {
   List.filled_by(to - from + 1, i => F64(from + i))
 }
+
+// The rest are scored out of 100.
+pub const fifty = Cutoff { score: 50.0, rule: :at_or_above }
+
+pub fn one_if(has_event: Bool) -> F64 {
+  if has_event { 1.0 } else { 0.0 }
+}
