@@ -1,4 +1,6 @@
-import discontinuity { Jump, Record, Trait, check_false_cutoffs, check_traits, estimate }
+import discontinuity
+import discontinuity { Jump, Options, Record, Trait, check_false_cutoffs, check_traits, estimate }
+import random
 import ./studies { fifty, one_if }
 
 // Record i of 200 has the score i / 2, and everyone follows the rule.
@@ -40,4 +42,124 @@ test "a rare yes/no trait passes, without certainty" {
   records = five_events()
   rare = Trait { name: "rare", values: records.map(record => record.outcome) }
   expect check_traits(records, [rare], fifty)[0].finding is :passed(jump) and reaches(jump, 0.03)
+}
+
+test "an outcome isn't yes/no if any value is something else, even on the other side" {
+  records = evenly_scored(i => if i == 199 { 2.0 } else { 0.0 })
+  options = Options { width: 10.0 }
+  expect estimate(records, fifty, options).outcome_jump.high == 0.0
+  expect check_false_cutoffs(records, fifty, options)[0].finding is :passed(jump)
+    and jump.high == 0.0
+}
+
+type Percent = u8 where 1 <= it <= 99
+
+// What decides the outcome, apart from a few exceptions.
+type Pattern = nobody | everybody | the_treated | the_untreated | the_eligible
+
+test "no yes/no interval has zero length, and each p-value goes with its interval" (
+  pattern: Pattern,
+  exceptions: List<u8>,
+  rule_breakers: List<u8>,
+  percent: Percent,
+) {
+  records = List.filled_by(256, i => {
+    is_treated = (i >= 128) != rule_breakers.has(u8(i))
+    is_usual = match pattern {
+      :nobody => false
+      :everybody => true
+      :the_treated => is_treated
+      :the_untreated => not is_treated
+      :the_eligible => i >= 128
+    }
+
+    Record { score: F64(i - 78), outcome: one_if(is_usual != exceptions.has(u8(i))), is_treated }
+  })
+
+  options = Options { confidence: F64(percent) / 100.0 }
+  column = Trait { name: "same", values: records.map(record => record.outcome) }
+  report = discontinuity.analyze(records, fifty, [column], options)
+  var jumps: List<Jump> = [report.estimate.outcome_jump]
+  for finding in report.false_cutoffs.map(check => check.finding) + [report.traits[0].finding] {
+    match finding {
+      :passed(jump) | :suspicious(jump) => jumps.push(jump)
+      :untested(problem) => panic("untested, since {problem}")
+    }
+  }
+
+  for jump in jumps {
+    expect jump.low < jump.high
+    expect (jump.p_value < 1.0 - options.confidence) == not (jump.low <= 0.0 <= jump.high)
+  }
+
+  if report.estimate.effect is :estimated(size) { expect size.low < size.high }
+}
+
+// Made-up studies, with scores that are uniform from 0 to 100.
+data Population {
+  count: Size,
+  // The chance of the event at the cutoff, without and with the treatment.
+  rates: (F64, F64),
+  // The chance of treatment below the cutoff, and from it up.
+  treated: (F64, F64) = (0.0, 1.0),
+  // The chance of the event falls by this share for each point away from the cutoff.
+  decay: F64 = 0.0,
+}
+
+fn Population.draw(self, edit rng: random.Rng) -> List<Record> {
+  List.filled_by(@count, _ => {
+    score = 100.0 * rng.float()
+    is_treated = rng.chance(if score >= 50.0 { @treated.1 } else { @treated.0 })
+    rate = if is_treated { @rates.1 } else { @rates.0 }
+    has_event = rng.chance(rate * (-@decay * (score - 50.0).abs()).exp())
+    Record { score, outcome: one_if(has_event), is_treated }
+  })
+}
+
+// Expects the intervals of 500 studies to hold the truth at most 2 in 100 less often than they say,
+// and returns the median length of the jump's.
+fn expect_honest(population: Population, confidence: discontinuity.Confidence = 0.95) -> F64 {
+  effect = population.rates.1 - population.rates.0
+  jump = effect * (population.treated.1 - population.treated.0)
+  var rng = random.new(2027)
+  studies =
+    List.filled_by(500, _ => estimate(population.draw(edit rng), fifty, Options { confidence }))
+  jumps = studies.map(found => found.outcome_jump)
+  sizes = studies.filter_map(found => if found.effect is :estimated(size) { size } else { none })
+  least = confidence - 0.02
+  expect F64(jumps.count(each => each.low <= jump <= each.high)) >= least * 500.0
+  expect sizes.size >= 450
+  expect F64(sizes.count(each => each.low <= effect <= each.high)) >= least * F64(sizes.size)
+  jumps.map(each => each.high - each.low).sorted()[250]
+}
+
+test "yes/no intervals hold the truth, and are short enough to be useful" {
+  set_time_limit(120s)
+  (count, below, above, longest) = each(
+    (1000, 0.05, 0.01, 0.40),
+    (1000, 0.03, 0.0, 0.30),
+    (1000, 0.9, 0.98, 0.55),
+    (5000, 0.02, 0.005, 0.11),
+    (1000, 0.4, 0.5, 0.84),
+  )
+
+  expect expect_honest(Population { count, rates: (below, above) }) <= longest
+}
+
+test "yes/no intervals hold the truth at any rate and confidence, even in a small study" {
+  set_time_limit(120s)
+  rates = each((0.005, 0.0), (0.1, 0.0), (0.03, 1.0), (0.99, 0.7))
+  _ = expect_honest(Population { count: each(60, 400), rates }, each(0.8, 0.99))
+}
+
+test "yes/no intervals hold the truth when events are commonest at the cutoff" {
+  set_time_limit(120s)
+  _ = expect_honest(Population { count: 1000, rates: (each(0.05, 0.2), 0.0), decay: 0.1 })
+}
+
+// Where the treatment nearly settles the outcome, it's the exceptions that are rare.
+test "a yes/no effect's interval holds the truth when not everyone follows the rule" {
+  set_time_limit(120s)
+  rates = each((0.0, 0.05), (0.0, 0.97), (0.98, 0.01))
+  _ = expect_honest(Population { count: 1500, rates, treated: (0.05, 0.75) })
 }
