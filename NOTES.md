@@ -1,14 +1,14 @@
 # Notes
 
 ## Open questions
-None.
+- **Should the treated share's own interval be widened like a yes/no outcome's?** I left it as it was. It's too narrow when very few break the rule: from 2% to 98% with 1,000 records, it holds the truth in about 74 of 100 studies. Widening it would withhold real effects in small studies, and it has to stay 1 to 1 when everyone follows the rule. Until that's settled, it's an exception to rule 5.
 
 ## Rules that must always hold
 1. No record influences the line on the other side of the cutoff. That covers its window, so each side chooses its own width from its own records.
 2. A record exactly at the cutoff goes to the side that the declared rule names.
 3. The window holds the minimum number of distinct scores on each side, or there's no estimate. The minimum is an option, 5 by default and never under 4.
 4. I'm given no effect when treatment barely changes at the cutoff: when the treated share jumps by under 0.05 (an option), or its jump could be chance.
-5. An interval holds the true value about as often as its confidence says.
+5. An interval holds the true value at least about as often as its confidence says, for yes/no outcomes too. A yes/no outcome's intervals never have zero length, and its p-value goes with its interval.
 6. A check that couldn't be run never looks like one that passed, and the real jump never sets off a false cutoff.
 7. Bad data is refused with a reason. I never get a NaN or an infinity as an answer.
 
@@ -20,3 +20,4 @@ None.
 - The check for bunching flags an excess on either side. It uses one width for both sides, which it chooses itself, whatever `width` says.
 - A false cutoff takes the real cutoff's rule, and chooses its own window unless `width` is given. One that's exactly at the real cutoff is reported as untested.
 - Each trait chooses its own window unless `width` is given. A record whose value is unknown is left out of that trait's check alone.
+- Whether an outcome is yes/no is decided from all of the records, for a false cutoff too. For a trait, it's decided from its known values.

@@ -54,6 +54,8 @@ demo/main.stet compares an honest exam with a gamed one. Build it with `stet bui
 
 A cutoff's rule says who is eligible: `:above`, `:at_or_above`, `:below` or `:at_or_below`. Every jump is the eligible side less the other. A call fails with a `Problem` that says why if it's given a NaN or an infinity, or if a side has too few scores to fit. You can leave out `options`, and `analyze`'s `traits`.
 
+**Record a yes/no outcome or trait as 0 or 1.** It then gets intervals that stay honest when events are rare or nearly universal. Only 0 and 1 are recognized, so recode 1 and 2, or 0 and 100, first. A single other value, such as -1 for unknown, makes it an ordinary number, whose intervals are too narrow for rare events.
+
 | Option | Default | What it sets |
 |-|-|-|
 | `confidence` | 0.95 | The level of the intervals. Each of the three checks raises a false alarm about `1 - confidence` of the time, however many cutoffs or traits it tries. |
@@ -65,12 +67,14 @@ A cutoff's rule says who is eligible: `:above`, `:at_or_above`, `:below` or `:at
 ## How it works
 - **Lines** are fitted by least squares, with weights that fall to zero at the window's edge. Each side chooses its own width to minimize the estimated squared bias plus variance, after Calonico, Cattaneo and Titiunik (2014).
 - **A jump's interval** is built around a quadratic in the same window, which corrects for the lines' bias. So the estimate is seldom in the middle, and the interval is stretched to reach it if need be. It uses HC3 standard errors and Student's distribution. The effect's interval is Fieller's.
+- **A yes/no outcome's standard error** is never less than its rate in the window implies, counting two more records with the event and two more without. So its intervals err on the wide side, and have some length even if nobody has the event. Its p-value is under `1 - confidence` just when its interval excludes zero.
 - **Bunching** compares local lines through the density of scores, after McCrary (2008). It allows for scores on an even grid, such as whole numbers, and fits quadratics if they force a wide window.
 - **A false cutoff** uses only the records on its side of the real one.
 
 ## Limits
 - Records are taken to be independent. There's no allowance for clusters, such as pupils in one class.
 - With about 50 records on a side, intervals are wider than they need be. With coarse scores and a large `min_distinct_scores`, they can be too narrow, since the window is forced wider than the curve allows.
+- The treated share's own interval isn't widened as a yes/no outcome's is, so it's too narrow when only a handful of records break the rule.
 - Scores can look bunched without any gaming if they heap at round numbers or lie on an uneven grid, or if a very large study has only a dozen or so distinct ones.
 - With three checks at 0.95, about one honest study in seven has a `:suspicious` verdict. And a check that passes doesn't show that nobody gamed the rule.
 
@@ -87,6 +91,6 @@ It's also proved that `estimate` refuses a score, an outcome or a cutoff that is
 ## What's only tested
 - That usable data gets an answer, and that no input causes a panic. Indexes are checked at run time.
 - The arithmetic of the lines and intervals, against textbook formulas, and the chosen width, against the best one for known curves.
-- That intervals hold the truth about 95% of the time, by simulation.
+- That intervals hold the truth about 95% of the time, by simulation, and at least that for yes/no outcomes. Also that a yes/no interval has some length, and agrees with its p-value.
 - All three checks: that they find planted faults, seldom raise false alarms and keep the minimum of scores, and that the real jump doesn't show at a false cutoff.
 - Size: `analyze` takes under a second and about 150 MB for a million records with one trait.

@@ -44,14 +44,18 @@ pub fn effect_size(
   treatment_errors = ineligible.treatment.errors + eligible.treatment.errors
   var errors = ineligible.outcome.errors + eligible.outcome.errors
   add_scaled(edit errors, -ratio, treatment_errors)
+  error = max(
+    norm(errors).hypot(ineligible.outcome.unseen_error.hypot(eligible.outcome.unseen_error)),
+    ineligible.least_net_error.hypot(eligible.least_net_error),
+  )
 
   // `reach` would be half the interval's length if the treatment's jump were known exactly, and
   // `doubt` is the margin of that jump as a share of its size.
   scale = significance.critical_value(options.confidence, treatment.degrees_of_freedom)
     / treatment.corrected.abs()
-  reach = scale * norm(errors)
+  reach = scale * error
   doubt = scale * treatment.standard_error
-  lean = doubt * correlation(errors, treatment_errors)
+  lean = doubt * correlation(errors, error, treatment_errors)
 
   // The ends are ratio + reach * t, for the roots of (1 - doubt^2) t^2 + 2 lean t - 1 = 0.
   firmness = 1.0 - doubt * doubt
@@ -66,8 +70,9 @@ pub fn effect_size(
   EffectSize { value, low, high }
 }
 
-fn correlation(a: [F64], b: [F64]) -> F64 {
-  (a_norm, b_norm) = (norm(a), norm(b))
+// `a_norm` can take in further errors, which are independent of `b`.
+fn correlation(a: [F64], a_norm: F64, b: [F64]) -> F64 {
+  b_norm = norm(b)
   if a_norm == 0.0 or b_norm == 0.0 { return 0.0 }
   math.sum_of_pairs(a, b, (x, y) => (x / a_norm) * (y / b_norm))
 }

@@ -6,6 +6,7 @@ import ./effect { Effect, effect_size, weakness }
 import ./jump { Fit, Jump, Line }
 import ./options { Options }
 import ./sample { Sample }
+import ./yes_no { OutcomeKind, outcome_kind }
 
 pub data Estimate {
   ineligible_line: Line,
@@ -19,10 +20,13 @@ pub data Estimate {
 
 pub fn estimate(records: [Record], cutoff: Cutoff, options: Options) -> Estimate fails Problem {
   check_finite(records, cutoff)
-  ineligible = fit_side(:ineligible, records_on(:ineligible, records, cutoff), cutoff, options)
-  eligible = fit_side(:eligible, records_on(:eligible, records, cutoff), cutoff, options)
-  outcome_jump = jump.between(ineligible.outcome, eligible.outcome, options.confidence)
-  treatment_jump = jump.between(ineligible.treatment, eligible.treatment, options.confidence)
+  kind = outcome_kind(records)
+  ineligible =
+    fit_side(:ineligible, records_on(:ineligible, records, cutoff), kind, cutoff, options)
+  eligible = fit_side(:eligible, records_on(:eligible, records, cutoff), kind, cutoff, options)
+  outcome_jump = jump.between(ineligible.outcome, eligible.outcome, kind, options.confidence)
+  treatment_jump =
+    jump.between(ineligible.treatment, eligible.treatment, :other, options.confidence)
   Estimate {
     ineligible_line: ineligible.line,
     eligible_line: eligible.line,
@@ -36,14 +40,25 @@ pub fn estimate(records: [Record], cutoff: Cutoff, options: Options) -> Estimate
 }
 
 // Estimates just the outcome's jump, from records that are known to be finite.
-pub fn jump_in_outcome(records: [Record], cutoff: Cutoff, options: Options) -> Jump fails Problem {
-  ineligible = fit_side(:ineligible, records_on(:ineligible, records, cutoff), cutoff, options)
-  eligible = fit_side(:eligible, records_on(:eligible, records, cutoff), cutoff, options)
-  jump.between(ineligible.outcome, eligible.outcome, options.confidence)
+pub fn jump_in_outcome(
+  records: [Record],
+  kind: OutcomeKind,
+  cutoff: Cutoff,
+  options: Options,
+) -> Jump fails Problem {
+  ineligible =
+    fit_side(:ineligible, records_on(:ineligible, records, cutoff), kind, cutoff, options)
+  eligible = fit_side(:eligible, records_on(:eligible, records, cutoff), kind, cutoff, options)
+  jump.between(ineligible.outcome, eligible.outcome, kind, options.confidence)
 }
 
-fn fit_side(side: Side, take records: List<Record>, cutoff: Cutoff, options: Options) -> Fit
-    fails Problem {
+fn fit_side(
+  side: Side,
+  take records: List<Record>,
+  kind: OutcomeKind,
+  cutoff: Cutoff,
+  options: Options,
+) -> Fit fails Problem {
   sample = Sample.new(side, records, cutoff, options.min_distinct_scores)
-  Fit.new(sample.window(options.width else choose_width(sample)))
+  Fit.new(sample.window(options.width else choose_width(sample)), kind)
 }

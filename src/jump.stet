@@ -5,6 +5,7 @@ import ./numbers { norm }
 import ./polynomial { Basis }
 import ./sample { Window }
 import ./significance { Confidence }
+import ./yes_no { OutcomeKind }
 
 // A line through one side's outcomes.
 pub data Line {
@@ -27,16 +28,29 @@ pub data Limit {
   errors: List<F64>,
   // The share of each record's variance that passes into `corrected`.
   variance_shares: List<F64>,
+  // One more independent error, for the noise in a yes/no outcome that its residuals don't show.
+  unseen_error: F64 = 0.0,
 }
 
-// One side's fit. The treatment shares the outcome's window, so that their jumps can be divided.
-pub data Fit { line: Line, outcome: Limit, treatment: Limit }
+fn Limit.standard_error(self) -> F64 { norm(@errors).hypot(@unseen_error) }
 
-pub fn Fit.new(window: Window) -> Fit fails Problem {
+// Returns what the standard error would be if each record had this variance.
+fn Limit.error_at(self, variance: F64) -> F64 { (variance * @variance_shares.sum()).sqrt() }
+
+// One side's fit. The treatment shares the outcome's window, so that their jumps can be divided.
+pub data Fit {
+  line: Line,
+  outcome: Limit,
+  treatment: Limit,
+  // The least standard error of the outcome's limit, once any effect of the treatment is taken out.
+  least_net_error: F64,
+}
+
+pub fn Fit.new(window: Window, kind: OutcomeKind) -> Fit fails Problem {
   linear = Basis.new(window.positions, 1) else fail :scores_too_clustered(window.side)
   quadratic = Basis.new(window.positions, 2) else fail :scores_too_clustered(window.side)
   outcomes = window.records.map(record => record.outcome)
-  outcome = limit(linear, quadratic, outcomes) else fail :scores_too_clustered(window.side)
+  var outcome = limit(linear, quadratic, outcomes) else fail :scores_too_clustered(window.side)
   treated = window.records.map(record => if record.is_treated { 1.0 } else { 0.0 })
   treatment = limit(linear, quadratic, treated) else fail :scores_too_clustered(window.side)
   rise = linear.coefficient(1, outcomes) / window.width
@@ -49,7 +63,14 @@ pub fn Fit.new(window: Window) -> Fit fails Problem {
     distinct_scores: window.distinct_scores,
   }
 
-  Fit { line, outcome, treatment }
+  var least_net_error = 0.0
+  if kind == :yes_no {
+    least_error = outcome.error_at(yes_no.least_variance(window, outcome.level))
+    outcome.unseen_error = max(least_error.powi(2) - norm(outcome.errors).powi(2), 0.0).sqrt()
+    least_net_error = outcome.error_at(yes_no.least_variance_given_treatment(window))
+  }
+
+  Fit { line, outcome, treatment, least_net_error }
 }
 
 fn limit(linear: Basis, quadratic: Basis, values: [F64]) -> Limit? {
@@ -77,17 +98,25 @@ pub data Jump {
   p_value: F64,
 }
 
-pub fn between(ineligible: Limit, eligible: Limit, confidence: Confidence) -> Jump fails Problem {
+pub fn between(
+  ineligible: Limit,
+  eligible: Limit,
+  kind: OutcomeKind,
+  confidence: Confidence,
+) -> Jump fails Problem {
   claim if succeeds { result.low <= result.value <= result.high }
   claim if succeeds { result.low.is_finite() and result.high.is_finite() }
 
   value = eligible.level - ineligible.level
   corrected = eligible.corrected - ineligible.corrected
-  standard_error = norm(ineligible.errors).hypot(norm(eligible.errors))
+  standard_error = ineligible.standard_error().hypot(eligible.standard_error())
   degrees_of_freedom = effective_count(ineligible.variance_shares + eligible.variance_shares)
   margin = significance.critical_value(confidence, degrees_of_freedom) * standard_error
   (low, high) = interval_holding(value, corrected - margin, corrected + margin)
-  p_value = significance.student_p_value(corrected, standard_error, degrees_of_freedom)
+  var p_value = significance.student_p_value(corrected, standard_error, degrees_of_freedom)
+
+  // The interval may have been stretched across zero, and a yes/no outcome's p-value goes with it.
+  if kind == :yes_no and low <= 0.0 <= high { p_value = max(p_value, 1.0 - confidence) }
   Jump { value, low, high, corrected, standard_error, degrees_of_freedom, p_value }
 }
 

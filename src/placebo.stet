@@ -6,6 +6,7 @@ import ./jump { Jump }
 import ./options { Options }
 import ./sample { Sample }
 import ./significance { Confidence }
+import ./yes_no { OutcomeKind, outcome_kind }
 
 pub type Finding =
   // No jump was found. Its interval says how large a one could have been missed.
@@ -32,7 +33,8 @@ fn attempt_false_cutoff(
   cutoff: Cutoff,
   options: Options,
 ) -> Attempt {
-  attempt(records_on(cutoff.side_of(score), records, cutoff), Cutoff { ..cutoff, score }, options)
+  one_side = records_on(cutoff.side_of(score), records, cutoff)
+  attempt(one_side, outcome_kind(records), Cutoff { ..cutoff, score }, options)
 }
 
 // Returns the middle of each side's distinct scores, where a false cutoff has the most on both
@@ -65,7 +67,11 @@ pub fn check_traits(
   options: Options,
 ) -> List<TraitCheck> fails Problem {
   check_finite(records, cutoff)
-  attempts = traits.map(each => attempt(with_trait_as_outcome(records, each), cutoff, options))
+  attempts = traits.map(each => {
+    known = with_trait_as_outcome(records, each)
+    attempt(known, outcome_kind(known), cutoff, options)
+  })
+
   findings = judge(attempts, options.confidence)
   List.filled_by(traits.size, i => TraitCheck { name: traits[i].name, finding: findings[i] })
 }
@@ -84,8 +90,8 @@ fn with_trait_as_outcome(records: [Record], column: Trait) -> List<Record> fails
 
 type Attempt = measured(Jump) | refused(Problem)
 
-fn attempt(records: [Record], cutoff: Cutoff, options: Options) -> Attempt {
-  jump = jump_in_outcome(records, cutoff, options) catch problem { return :refused(problem) }
+fn attempt(records: [Record], kind: OutcomeKind, cutoff: Cutoff, options: Options) -> Attempt {
+  jump = jump_in_outcome(records, kind, cutoff, options) catch problem { return :refused(problem) }
   :measured(jump)
 }
 

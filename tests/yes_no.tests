@@ -1,7 +1,7 @@
 import discontinuity
 import discontinuity { Jump, Options, Record, Trait, check_false_cutoffs, check_traits, estimate }
 import random
-import ./studies { fifty, one_if }
+import ./studies { fifty, one_if, whole_numbers, zero }
 
 // Record i of 200 has the score i / 2, and everyone follows the rule.
 fn evenly_scored(outcome_of: fn(Int) -> F64) -> List<Record> {
@@ -50,6 +50,25 @@ test "an outcome isn't yes/no if any value is something else, even on the other 
   expect estimate(records, fifty, options).outcome_jump.high == 0.0
   expect check_false_cutoffs(records, fifty, options)[0].finding is :passed(jump)
     and jump.high == 0.0
+}
+
+test "a yes/no interval that's stretched across zero isn't significant" {
+  records = whole_numbers(-10, 9).flat_map(score => List.filled_by(1000, i => {
+    has_event = score >= 0.0 and F64(i) < 40.0 + 10.0 * score * score
+    Record { score, outcome: one_if(has_event), is_treated: score >= 0.0 }
+  }))
+
+  jump = estimate(records, zero, Options { width: 10.0 }).outcome_jump
+  expect jump.corrected > 3.0 * jump.standard_error and jump.low < 0.0
+  expect jump.p_value >= 0.05
+}
+
+test "when everyone follows the rule, a yes/no effect has the jump's interval" {
+  period = each(3, 40)
+  found = estimate(evenly_scored(i => one_if(i % period == 0)), fifty)
+  expect found.effect is :estimated(size)
+    and size.low.is_near(found.outcome_jump.low, 1e-12)
+    and size.high.is_near(found.outcome_jump.high, 1e-12)
 }
 
 type Percent = u8 where 1 <= it <= 99

@@ -1,0 +1,61 @@
+// The least noise that a yes/no outcome can be taken to have.
+//
+// A standard error comes mostly from the residuals of the few records nearest the cutoff. If events
+// are rare, those often have none, and the outcome looks free of noise. But a yes/no outcome's
+// variance follows from its rate, which the whole window can measure.
+
+import ./design { Record }
+import ./sample { Window }
+
+pub type OutcomeKind = yes_no | other
+
+// It has to be given all of the study's records, since any outcome can be 0 throughout one side.
+pub fn outcome_kind(records: [Record]) -> OutcomeKind {
+  if records.all(record => record.outcome == 0.0 or record.outcome == 1.0) {
+    :yes_no
+  } else {
+    :other
+  }
+}
+
+// A rate is measured as if the window also had this many records with the event and this many
+// without, after Agresti and Coull (1998). So it's never 0 or 1.
+const padding = 2.0
+
+// Returns the least variance of a record's outcome. `level` is the line's height at the cutoff,
+// which is the better guide if events are commonest there.
+pub fn least_variance(window: Window, level: F64) -> F64 {
+  all = tally(window, _ => true)
+  max(all.variance_at(all.rate()), all.variance_at(level.clamp(0.0, 1.0)))
+}
+
+// Returns the least variance that's left once a record's treatment is known. If the treatment
+// nearly settles the outcome, it's the exceptions that are rare, however common events are.
+pub fn least_variance_given_treatment(window: Window) -> F64 {
+  all = tally(window, _ => true)
+  [false, true]
+    .map(is_treated => tally(window, record => record.is_treated == is_treated))
+    .filter(group => group.weight > 0.0)
+    .sum(group => group.weight / all.weight * all.variance_at(group.rate()))
+}
+
+// Counts of records and of their events, in which each has the weight that it has in the line.
+type Tally { weight: F64, events: F64 }
+
+fn tally(window: Window, is_counted: fn(Record) -> Bool) -> Tally {
+  var weight = 0.0, events = 0.0
+  for i, record in window.records {
+    if not is_counted(record) { continue }
+    weight += 1.0 - window.positions[i]
+    events += (1.0 - window.positions[i]) * record.outcome
+  }
+
+  Tally { weight, events }
+}
+
+fn Tally.rate(self) -> F64 { @events / @weight }
+
+fn Tally.variance_at(self, rate: F64) -> F64 {
+  padded = (rate * @weight + padding) / (@weight + 2.0 * padding)
+  padded * (1.0 - padded)
+}
