@@ -1,5 +1,7 @@
-import discontinuity { Record, estimate }
-import ./studies { fifty, whole_numbers }
+import discontinuity
+import discontinuity { Cutoff, Options, Record, Rule, estimate }
+import random
+import ./studies { fifty, one_if, whole_numbers }
 
 fn logistic(x: F64) -> F64 { 1.0 / (1.0 + (-x).exp()) }
 
@@ -16,4 +18,85 @@ test "the effect is withheld when treatment climbs smoothly through the cutoff" 
   found = estimate(committee(), fifty)
   expect found.treatment_jump.value.is_near(0.43, 0.005)
   expect found.effect is :withheld(_)
+}
+
+// Returns the share of 500 drawn studies that are given an effect. `chance_at` is the chance of
+// treatment, by how far a score is above the cutoff.
+fn share_given(count: Size, chance_at: fn(F64) -> F64, options: Options = Options {}) -> F64 {
+  var rng = random.new(2027), given = 0
+  for _ in 0..500 {
+    records = List.filled_by(count, _ => {
+      score = 100.0 * rng.float()
+      is_treated = rng.chance(chance_at(score - 50.0))
+      Record { score, outcome: 0.3 * score + one_if(is_treated) + 5.0 * rng.normal(), is_treated }
+    })
+
+    if estimate(records, fifty, options).effect is :estimated(_) { given += 1 }
+  }
+
+  F64(given) / 500.0
+}
+
+test "a guideline with no firm rule seldom gives an effect, with few records or many" {
+  set_time_limit(120s)
+  expect share_given(each(200, 1000, 5000), x => logistic(x / 2.0)) <= 0.08
+}
+
+test "a guideline with no firm rule seldom gives an effect with 20,000 records" {
+  set_time_limit(120s)
+  expect share_given(20_000, x => logistic(x / 2.0)) <= 0.08
+}
+
+// Ways for the chance of treatment to change without a jump.
+type Curve = steep | falling | partial | off_center | ramp | one_sided
+
+fn Curve.chance_at(self, x: F64) -> F64 {
+  match self {
+    :steep => logistic(2.0 * x)
+    :falling => logistic(-x)
+    :partial => 0.2 + 0.6 * logistic(x / 1.5)
+    :off_center => logistic(x - 1.0)
+    :ramp => (0.4 + 0.1 * x).clamp(0.1, 0.7)
+    :one_sided => (0.3 * x).clamp(0.0, 0.9)
+  }
+}
+
+test "a smooth change of any shape seldom gives an effect" {
+  set_time_limit(120s)
+  curve = each(Curve.all)
+  expect share_given(4000, x => curve.chance_at(x)) <= 0.08
+}
+
+test "a wide window for the outcome doesn't make a jump of a climb" {
+  set_time_limit(120s)
+  expect share_given(each(300, 2000), x => logistic(x / 2.0), Options { width: 50.0 }) <= 0.08
+}
+
+// Each score has 200 records, of which exactly the expected share is treated.
+test "a smooth change without noise gives no effect, whatever the rule and the window" (
+  curve: Curve,
+  rule: Rule,
+  width: discontinuity.Width?,
+) {
+  records = whole_numbers(-40, 40).flat_map(index => List.filled_by(200, i => {
+    score = index / 4.0
+    Record { score, outcome: F64(i % 7), is_treated: F64(i) + 0.5 < 200.0 * curve.chance_at(score) }
+  }))
+
+  expect estimate(records, Cutoff { score: 0.0, rule }, Options { width }).effect is :withheld(_)
+}
+
+test "a real jump in treatment still gives its effect" {
+  set_time_limit(120s)
+  expect share_given(5000, x => if x >= 0.0 { 0.6 } else { 0.2 }) >= 0.97
+}
+
+test "a real jump gives its effect when the treated share also slopes or curves" {
+  set_time_limit(120s)
+  expect share_given(5000, x => 0.3 + 0.006 * x + 0.4 * one_if(x >= 0.0)) >= 0.97
+  expect share_given(5000, x => 0.3 * logistic(x / 2.0) + 0.7 * one_if(x >= 0.0)) >= 0.97
+}
+
+test "a large jump gives its effect in a small study" {
+  expect share_given(500, x => if x >= 0.0 { 0.95 } else { 0.05 }) >= 0.95
 }
