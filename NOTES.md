@@ -1,13 +1,13 @@
 # Notes
 
 ## Open questions
-- **Should the treated share's own interval be widened like a yes/no outcome's?** I left it as it was. It's too narrow when very few break the rule: from 2% to 98% with 1,000 records, it holds the truth in about 74 of 100 studies. Widening it would withhold real effects in small studies, and it has to stay 1 to 1 when everyone follows the rule. Until that's settled, it's an exception to rule 5.
+- **Should the treated share's own interval be widened like a yes/no outcome's?** I left it as it was. It's too narrow when very few break the rule: from 2% to 98% with 1,000 records, it holds the truth in about 74 of 100 studies. It can also miss zero on a steep, smooth climb, where the effect is withheld. Widening it would withhold real effects in small studies, and it has to stay 1 to 1 when everyone follows the rule. Until that's settled, it's an exception to rule 5.
 
 ## Rules that must always hold
 1. No record influences the line on the other side of the cutoff. That covers its window, so each side chooses its own width from its own records.
 2. A record exactly at the cutoff goes to the side that the declared rule names.
 3. The window holds the minimum number of distinct scores on each side, or there's no estimate. The minimum is an option, 5 by default and never under 4.
-4. I'm given no effect when treatment barely changes at the cutoff: when the treated share jumps by under 0.05 (an option), or its jump could be chance.
+4. I'm given no effect when treatment barely changes at the cutoff: when the treated share jumps by under 0.05 (an option), or its jump could be chance. Nor am I given one when treatment changes smoothly through the cutoff, however few or many records I have, beyond the false alarms that the confidence allows and README.md's limit on steepness. The reason that's given never contradicts the numbers beside it.
 5. An interval holds the true value at least about as often as its confidence says, for yes/no outcomes too. A yes/no outcome's intervals never have zero length, and its p-value goes with its interval.
 6. A check that couldn't be run never looks like one that passed, and the real jump never sets off a false cutoff.
 7. Bad data is refused with a reason. I never get a NaN or an infinity as an answer.
@@ -17,6 +17,7 @@
 - If a side's outcome is constant, its window takes in the whole side.
 - Scores that differ only by rounding count as one distinct score: their distances from the cutoff agree to 10 digits, or to the last few bits of the cutoff. The side of a score is still decided exactly.
 - The treated share is fitted in the outcome's window. Both its jump and its bias-corrected jump have to reach `min_treatment_jump`. A share that falls at the cutoff counts as much as one that rises.
+- Where the treated share isn't level, its jump is also tested in a window of its own, whatever `width` says. That window has one width for both sides and holds the minimum of scores, and it moves no line. The jump there must go the same way, exclude zero, reach `min_treatment_jump`, and keep half of its size after correction. Otherwise, or if that window can't be fitted, the effect is withheld as `:smooth_treatment_change`.
 - The check for bunching flags an excess on either side. It uses one width for both sides, which it chooses itself, whatever `width` says.
 - A false cutoff takes the real cutoff's rule, and chooses its own window unless `width` is given. One that's exactly at the real cutoff is reported as untested.
 - Each trait chooses its own window unless `width` is given. A record whose value is unknown is left out of that trait's check alone.

@@ -24,7 +24,7 @@ fn main() {
 
   match report.estimate.effect {
     :estimated(size) => Console.print("It adds {size.low.to_fixed(1)} to {size.high.to_fixed(1)}.")
-    :withheld(_) => Console.print("The rule hardly changes who's treated.")
+    :withheld(_) => Console.print("The rule makes no clear jump in who's treated.")
   }
 }
 ```
@@ -60,7 +60,7 @@ A cutoff's rule says who is eligible: `:above`, `:at_or_above`, `:below` or `:at
 |-|-|-|
 | `confidence` | 0.95 | The level of the intervals. Each of the three checks raises a false alarm about `1 - confidence` of the time, however many cutoffs or traits it tries. |
 | `min_distinct_scores` | 5 | How many each side's window must hold, from 4 up. |
-| `min_treatment_jump` | 0.05 | The effect is withheld if the treated share jumps by less, or if that jump's interval includes zero. |
+| `min_treatment_jump` | 0.05 | The effect is withheld if the treated share jumps by less, or if that jump's interval includes zero. It's also withheld if the jump could be a smooth change. |
 | `width` | from the data | A fixed reach for the lines' window on each side. It's widened if it holds too few scores. |
 | `false_cutoffs` | the middle of each side | The scores at which to try false cutoffs. |
 
@@ -68,13 +68,16 @@ A cutoff's rule says who is eligible: `:above`, `:at_or_above`, `:below` or `:at
 - **Lines** are fitted by least squares, with weights that fall to zero at the window's edge. Each side chooses its own width to minimize the estimated squared bias plus variance, after Calonico, Cattaneo and Titiunik (2014).
 - **A jump's interval** is built around a quadratic in the same window, which corrects for the lines' bias. So the estimate is seldom in the middle, and the interval is stretched to reach it if need be. It uses HC3 standard errors and Student's distribution. The effect's interval is Fieller's.
 - **A yes/no outcome's standard error** is never less than its rate in the window implies, counting two more records with the event and two more without. So its intervals err on the wide side, and have some length even if nobody has the event. Its p-value is under `1 - confidence` just when its interval excludes zero.
+- **A smooth climb in treatment** can look like a jump in the outcome's window, which is where the treated share's reported jump is measured. So the share near the cutoff is compared with the share further out. If they differ, the window is narrowed until the share is about level, and the jump has to show there too. If it doesn't, the effect is withheld as `:smooth_treatment_change`.
 - **Bunching** compares local lines through the density of scores, after McCrary (2008). It allows for scores on an even grid, such as whole numbers, and fits quadratics if they force a wide window.
 - **A false cutoff** uses only the records on its side of the real one.
 
 ## Limits
 - Records are taken to be independent. There's no allowance for clusters, such as pupils in one class.
 - With about 50 records on a side, intervals are wider than they need be. With coarse scores and a large `min_distinct_scores`, they can be too narrow, since the window is forced wider than the curve allows.
-- The treated share's own interval isn't widened as a yes/no outcome's is, so it's too narrow when only a handful of records break the rule.
+- **No data can tell a jump from a climb that's steeper than its scores can show,** and such a climb may be given an effect. That's one that is over within about three distinct scores, or that too few records fall on. A climb from 12% to 88% needs about 15 records on it, and one that's half as high needs a few hundred.
+- A real jump is withheld more often if the treated share also climbs steeply beside it, since only the nearest records can tell the two apart. With 5,000 records, a jump of 0.4 in the middle of a steep climb of 0.6 gives its effect about three times in four.
+- The treated share's own interval isn't widened as a yes/no outcome's is, so it's too narrow when only a handful of records break the rule. It doesn't allow for a steep climb either, so don't quote it when the effect is withheld for that.
 - Scores can look bunched without any gaming if they heap at round numbers or lie on an uneven grid, or if a very large study has only a dozen or so distinct ones.
 - With three checks at 0.95, about one honest study in seven has a `:suspicious` verdict. And a check that passes doesn't show that nobody gamed the rule.
 
@@ -83,7 +86,7 @@ These hold for every input on which `estimate` gives an answer. Most are in prov
 - A side's line and window are the same to the last bit, whatever the records on the other side are.
 - A score exactly at the cutoff is on the side that the rule names.
 - Each line's window holds at least the minimum number of distinct scores from its own side.
-- An effect is given exactly when the treated share's jump, before and after correction, reaches `min_treatment_jump`, and its interval excludes zero.
+- An effect is given only when the treated share's jump, before and after correction, reaches `min_treatment_jump`, and its interval excludes zero. Such a jump gives its effect unless it's withheld as a possible smooth change. Telling those apart is only tested.
 - The interval of a jump or an effect is finite and contains its estimate. That's checked on every call, which fails if a number has overflowed.
 
 It's also proved that `estimate` refuses a score, an outcome or a cutoff that isn't finite, and that a report's verdict is `:passed` exactly when each check in it passed.
@@ -92,5 +95,6 @@ It's also proved that `estimate` refuses a score, an outcome or a cutoff that is
 - That usable data gets an answer, and that no input causes a panic. Indexes are checked at run time.
 - The arithmetic of the lines and intervals, against textbook formulas, and the chosen width, against the best one for known curves.
 - That intervals hold the truth about 95% of the time, by simulation, and at least that for yes/no outcomes. Also that a yes/no interval has some length, and agrees with its p-value.
+- That smooth changes in treatment seldom give an effect, and that real jumps nearly always do, by simulation.
 - All three checks: that they find planted faults, seldom raise false alarms and keep the minimum of scores, and that the real jump doesn't show at a false cutoff.
 - Size: `analyze` takes under a second and about 150 MB for a million records with one trait.

@@ -50,14 +50,21 @@ pub fn window_holds_minimum(
   line_on(side, estimate(records, cutoff, options))
 }
 
-// An effect is given exactly when the treated share's jump is both large enough and clearly there.
+// An effect is given only if the treated share's jump is both large enough and clearly there. Such
+// a jump gives its effect unless it could be a smooth change, and each reason fits the jump's
+// numbers.
 pub fn weak_effect_is_withheld(records: [Record], cutoff: Cutoff, options: Options) -> Estimate {
   claim if succeeds {
     jump = result.treatment_jump
-    (result.effect is :estimated(_))
-      == (jump.value.abs() >= options.min_treatment_jump
-        and jump.corrected.abs() >= options.min_treatment_jump
-        and not (jump.low <= 0.0 <= jump.high))
+    least = options.min_treatment_jump
+    is_large = jump.value.abs() >= least and jump.corrected.abs() >= least
+    is_clear = not (jump.low <= 0.0 <= jump.high)
+    match result.effect {
+      :estimated(_) => is_large and is_clear
+      :withheld(:small_treatment_jump) => not is_large
+      :withheld(:uncertain_treatment_jump) => not is_clear
+      :withheld(:smooth_treatment_change) => jump.value.abs() >= least and is_clear
+    }
   }
 
   // Whatever the options, nothing is ever divided by a change in treatment of zero.

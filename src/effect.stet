@@ -18,12 +18,15 @@ pub type Weakness =
   | small_treatment_jump
   // The interval for the treated share's jump includes zero.
   | uncertain_treatment_jump
+  // The treated share changes near the cutoff, and the closest records don't bear out its jump.
+  | smooth_treatment_change
 
 // Returns why this jump is unfit to divide by, or none if it's fit.
-pub fn weakness(treatment: Jump, options: Options) -> Weakness? {
+pub fn weakness(treatment: Jump, could_be_smooth: Bool, options: Options) -> Weakness? {
   least = options.min_treatment_jump
   if not (treatment.value.abs() >= least) { return :small_treatment_jump }
   if not (treatment.low > 0.0 or treatment.high < 0.0) { return :uncertain_treatment_jump }
+  if could_be_smooth { return :smooth_treatment_change }
 
   // The lines alone can make a jump out of a curve, which the correction then takes away.
   if not (treatment.corrected.abs() >= least) { return :small_treatment_jump }

@@ -1,6 +1,7 @@
 // Estimates the jump at a cutoff.
 
 import ./bandwidth { choose_width }
+import ./climb { close_width }
 import ./design { Cutoff, Problem, Record, Side, check_finite, records_on }
 import ./effect { Effect, effect_size, weakness }
 import ./jump { Fit, Jump, Line }
@@ -25,18 +26,40 @@ pub fn estimate(records: [Record], cutoff: Cutoff, options: Options) -> Estimate
     fit_side(:ineligible, records_on(:ineligible, records, cutoff), kind, cutoff, options)
   eligible = fit_side(:eligible, records_on(:eligible, records, cutoff), kind, cutoff, options)
   outcome_jump = jump.between(ineligible.outcome, eligible.outcome, kind, options.confidence)
+
+  // The treated share isn't widened as a yes/no outcome is, so that it can jump by exactly 1.
   treatment_jump =
     jump.between(ineligible.treatment, eligible.treatment, :other, options.confidence)
+  is_doubtful = could_be_smooth(treatment_jump, records, cutoff, options)
   Estimate {
     ineligible_line: ineligible.line,
     eligible_line: eligible.line,
     outcome_jump,
     treatment_jump,
-    effect: match weakness(treatment_jump, options) {
+    effect: match weakness(treatment_jump, is_doubtful, options) {
       some(reason) => :withheld(reason)
       none => :estimated(effect_size(outcome_jump, treatment_jump, ineligible, eligible, options))
     },
   }
+}
+
+// Where the treated share isn't level, its jump has to show again in a window of its own: the same
+// way up, large enough and beyond chance. A window that can't be fitted shows nothing.
+fn could_be_smooth(treatment: Jump, records: [Record], cutoff: Cutoff, options: Options) -> Bool {
+  direction = 1.0.copysign(treatment.value)
+  width = close_width(records, cutoff, direction) else return false
+  treated = records.map(record => {
+    Record { ..record, outcome: if record.is_treated { 1.0 } else { 0.0 } }
+  })
+
+  close = jump_in_outcome(treated, :yes_no, cutoff, Options { ..options, width }) catch _ {
+    return true
+  }
+
+  // Coarse scores can force even this window around a bend. If the correction then takes away most
+  // of the lines' jump, what's left is no surer than the correction.
+  least = max(options.min_treatment_jump, close.value.abs() / 2.0)
+  close.low <= 0.0 <= close.high or direction * close.corrected < least
 }
 
 // Estimates just the outcome's jump, from records that are known to be finite.

@@ -76,6 +76,8 @@ fn effect_text(effect: Effect) -> Text {
     :withheld(:small_treatment_jump) => "withheld, since treatment barely changes at the cutoff"
     :withheld(:uncertain_treatment_jump) =>
       "withheld, since the change in treatment could be chance"
+    :withheld(:smooth_treatment_change) =>
+      "withheld, since the jump in treated share could be a steep but smooth change"
   }
 }
 

@@ -1,5 +1,5 @@
 import discontinuity
-import discontinuity { Cutoff, Options, Record, Rule, estimate }
+import discontinuity { Cutoff, Options, Record, Rule, analyze, estimate }
 import random
 import ./studies { fifty, one_if, whole_numbers }
 
@@ -17,7 +17,14 @@ fn committee() -> List<Record> {
 test "the effect is withheld when treatment climbs smoothly through the cutoff" {
   found = estimate(committee(), fifty)
   expect found.treatment_jump.value.is_near(0.43, 0.005)
-  expect found.effect is :withheld(_)
+  expect found.effect == :withheld(:smooth_treatment_change)
+}
+
+test "the report's reason for withholding fits the numbers beside it" {
+  expect "{analyze(committee(), fifty)}".lines().filter(line => line.contains("treat")) == [
+    "Effect of treatment: withheld, since the jump in treated share could be a steep but smooth change",
+    "Jump in treated share: 0.4273 (0.06289 to 0.4273)",
+  ]
 }
 
 // Returns the share of 500 drawn studies that are given an effect. `chance_at` is the chance of
@@ -83,7 +90,27 @@ test "a smooth change without noise gives no effect, whatever the rule and the w
     Record { score, outcome: F64(i % 7), is_treated: F64(i) + 0.5 < 200.0 * curve.chance_at(score) }
   }))
 
-  expect estimate(records, Cutoff { score: 0.0, rule }, Options { width }).effect is :withheld(_)
+  found = estimate(records, Cutoff { score: 0.0, rule }, Options { width }) catch problem {
+    // In so vast a window the scores' positions underflow, and no line is fitted.
+    expect problem is :scores_too_clustered(_) and width is some(vast) and vast > 1e50
+    return
+  }
+
+  jump = found.treatment_jump
+  expect found.effect is :withheld(reason) and match reason {
+    :small_treatment_jump => jump.value.abs() < 0.05
+    :uncertain_treatment_jump => jump.low <= 0.0 <= jump.high
+    :smooth_treatment_change => jump.value.abs() >= 0.05 and not (jump.low <= 0.0 <= jump.high)
+  }
+}
+
+test "a climb over a few whole scores gives no effect, though each has many records" {
+  middle = each(49.0, 49.5, 50.0, 51.0)
+  records = whole_numbers(35, 64).flat_map(score => List.filled_by(5000, i => {
+    Record { score, outcome: F64(i % 7), is_treated: F64(i) < 5000.0 * logistic(score - middle) }
+  }))
+
+  expect estimate(records, fifty).effect is :withheld(_)
 }
 
 test "a real jump in treatment still gives its effect" {
@@ -99,4 +126,11 @@ test "a real jump gives its effect when the treated share also slopes or curves"
 
 test "a large jump gives its effect in a small study" {
   expect share_given(500, x => if x >= 0.0 { 0.95 } else { 0.05 }) >= 0.95
+}
+
+test "a real jump gives its effect if the scores are whole, and those at the cutoff are split" {
+  rule = each(Rule.at_or_above, Rule.below)
+  records = committee().map(record => Record { ..record, is_treated: record.score >= 50.0 })
+  split = List.filled_by(100, _ => Record { score: 50.0, outcome: 15.0, is_treated: false })
+  expect estimate(records + split, Cutoff { score: 50.0, rule }).effect is :estimated(_)
 }

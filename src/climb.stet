@@ -1,0 +1,98 @@
+// Finds how close to the cutoff the treated share has to be looked at, to tell a jump from a climb.
+//
+// The outcome's window knows nothing of the treatment. If the treated share climbs steeply through
+// the cutoff and then levels off, lines that span the bend miss each other, as they would at a
+// jump. The usual choice of width is no cure, since its polynomials miss a narrow climb too. So
+// this compares plain counts, which show a climb even among a few dozen records.
+
+import ./design { Cutoff, Record, Side }
+import ./sample { distance }
+
+// How many standard errors it takes to believe that the share isn't level. Many bands are compared,
+// and a false alarm can cost a real jump its effect, so it's high. It's higher still for narrowing
+// again, or a gentle slope would give chance one try after another.
+const first_evidence = 3.0
+const further_evidence = 4.8
+
+// Returns a width in which the treated share has no room to bend, or none if it's level throughout
+// each side. `direction` is the sign of the share's apparent jump.
+pub fn close_width(records: [Record], cutoff: Cutoff, direction: F64) -> F64? {
+  bands = nested_bands(records, cutoff)
+  var level = try inner_band(bands, 0, direction, first_evidence)
+  while inner_band(bands, level, direction, further_evidence) is some(inner) { level = inner }
+
+  // A quadratic can follow the share a little past where it's level. The reach may be zero.
+  (1.5 * bands[level].reach).nextafter(F64.infinity())
+}
+
+// Returns the band whose treated share differs most from the rest of the band at `outer`, or none
+// if none differs by `evidence` standard errors.
+fn inner_band(bands: [Band], outer: Int, direction: F64, evidence: F64) -> Int? {
+  contrasts = bands[outer + 1..].map(inner => inner.contrast(bands[outer], direction))
+  best = try contrasts.find_max_by(contrast => contrast)
+  if contrasts[best] > evidence { outer + 1 + best } else { none }
+}
+
+// The records that are at most `reach` from the cutoff.
+type Band { reach: F64, ineligible: Count, eligible: Count }
+
+type Count { treated: Int, untreated: Int }
+
+// The first band has all of the records, and each of the rest stops short of three quarters of the
+// last one's reach.
+fn nested_bands(records: [Record], cutoff: Cutoff) -> List<Band> {
+  var bands = List<Band>()
+  var rest = records.map(record => Point {
+    distance: distance(record, cutoff),
+    side: cutoff.side_of(record.score),
+    is_treated: record.is_treated,
+  })
+
+  while rest.max_by(point => point.distance).map(point => point.distance) is some(reach) {
+    bands.push(Band {
+      reach,
+      ineligible: count_on(:ineligible, rest),
+      eligible: count_on(:eligible, rest),
+    })
+
+    rest.retain(point => point.distance < 0.75 * reach)
+  }
+
+  bands
+}
+
+type Point { distance: F64, side: Side, is_treated: Bool }
+
+fn count_on(side: Side, points: [Point]) -> Count {
+  Count {
+    treated: points.count(point => point.side == side and point.is_treated),
+    untreated: points.count(point => point.side == side and not point.is_treated),
+  }
+}
+
+// A climb through the cutoff draws the two sides' shares toward each other, so their evidence of
+// that is pooled. One side's change counts by itself too, either way up, but has to be clearer.
+fn Band.contrast(self, outer: Band, direction: F64) -> F64 {
+  ineligible = @ineligible.excess(outer.ineligible)
+  eligible = @eligible.excess(outer.eligible)
+  pooled = direction * (ineligible - eligible) / 2.0.sqrt()
+  max(pooled, 0.8 * max(ineligible.abs(), eligible.abs()))
+}
+
+// Returns how many standard errors the treated share here is above that in the rest of `outer`. It
+// goes by the likelihood ratio, since a plain z-test makes too much of one rare exception.
+fn Count.excess(self, outer: Count) -> F64 {
+  rest = Count { treated: outer.treated - @treated, untreated: outer.untreated - @untreated }
+  gain = @log_likelihood() + rest.log_likelihood() - outer.log_likelihood()
+  lead = F64(@treated) * F64(rest.untreated) - F64(@untreated) * F64(rest.treated)
+  (2.0 * gain.abs()).sqrt().copysign(lead)
+}
+
+fn Count.log_likelihood(self) -> F64 {
+  size = F64(@treated + @untreated)
+  [@treated, @untreated].sum(count => if count == 0 {
+    0.0
+  } else {
+    F64(count) * (F64(count) / size).ln()
+  })
+}
