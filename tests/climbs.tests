@@ -134,3 +134,14 @@ test "a real jump gives its effect if the scores are whole, and those at the cut
   split = List.filled_by(100, _ => Record { score: 50.0, outcome: 15.0, is_treated: false })
   expect estimate(records + split, Cutoff { score: 50.0, rule }).effect is :estimated(_)
 }
+
+test "one record that breaks the rule, wherever it is, doesn't cost a real jump its effect" {
+  count = each(500, 5000, 50_000)
+  breaker = count / 2 + each(-100, -3, -1, 0, 1, 10)
+  records = List.filled_by(count, i => {
+    is_treated = (i >= count / 2) != (i == breaker)
+    Record { score: 100.0 * F64(i) / F64(count), outcome: F64(i % 7), is_treated }
+  })
+
+  expect estimate(records, fifty).effect is :estimated(_)
+}
