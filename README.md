@@ -75,8 +75,8 @@ A cutoff's rule says who is eligible: `:above`, `:at_or_above`, `:below` or `:at
 ## Limits
 - Records are taken to be independent. There's no allowance for clusters, such as pupils in one class.
 - With about 50 records on a side, intervals are wider than they need be. With coarse scores and a large `min_distinct_scores`, they can be too narrow, since the window is forced wider than the curve allows.
-- **No data can tell a jump from a climb that's steeper than its scores can show,** and such a climb may be given an effect. That's one that is over within about three distinct scores, or that too few records fall on. A climb from 12% to 88% needs about 15 records on it, and one that's half as high needs a few hundred.
-- A real jump is withheld more often if the treated share also climbs steeply beside it, since only the nearest records can tell the two apart. With 5,000 records, a jump of 0.4 in the middle of a steep climb of 0.6 gives its effect about three times in four.
+- **No data can tell a jump from a climb that's steeper than its scores can show,** and such a climb may be given an effect. That's one that is over within about three distinct scores, or that too few records fall on. A climb from 12% to 88% needs about 15 records on it, and one that's half as high needs several hundred.
+- A real jump is withheld more often if the treated share also climbs steeply beside it, since only the nearest records can tell the two apart. With 5,000 records, a jump of 0.4 in the middle of a steep climb of 0.6 gives its effect about three times in four. And a firm rule looks like a climb if several of the very nearest records break it.
 - The treated share's own interval isn't widened as a yes/no outcome's is, so it's too narrow when only a handful of records break the rule. It doesn't allow for a steep climb either, so don't quote it when the effect is withheld for that.
 - Scores can look bunched without any gaming if they heap at round numbers or lie on an uneven grid, or if a very large study has only a dozen or so distinct ones.
 - With three checks at 0.95, about one honest study in seven has a `:suspicious` verdict. And a check that passes doesn't show that nobody gamed the rule.

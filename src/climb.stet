@@ -14,6 +14,9 @@ import ./sample { distance }
 const first_evidence = 3.0
 const further_evidence = 4.8
 
+// A lone exception beside the cutoff is very unlikely by chance, but one record shows no climb.
+const most_from_one_record = 2.5
+
 // Returns a width in which the treated share has no room to bend, or none if it's level throughout
 // each side. `direction` is the sign of the share's apparent jump.
 pub fn close_width(records: [Record], cutoff: Cutoff, direction: F64) -> F64? {
@@ -85,14 +88,14 @@ fn Count.excess(self, outer: Count) -> F64 {
   rest = Count { treated: outer.treated - @treated, untreated: outer.untreated - @untreated }
   gain = @log_likelihood() + rest.log_likelihood() - outer.log_likelihood()
   lead = F64(@treated) * F64(rest.untreated) - F64(@untreated) * F64(rest.treated)
-  (2.0 * gain.abs()).sqrt().copysign(lead)
+  evidence = (2.0 * gain.abs()).sqrt()
+  witnesses = if lead > 0.0 { @treated } else { @untreated }
+  (if witnesses > 1 { evidence } else { min(evidence, most_from_one_record) }).copysign(lead)
 }
 
 fn Count.log_likelihood(self) -> F64 {
   size = F64(@treated + @untreated)
-  [@treated, @untreated].sum(count => if count == 0 {
-    0.0
-  } else {
-    F64(count) * (F64(count) / size).ln()
-  })
+  [@treated, @untreated]
+    .filter(count => count > 0)
+    .sum(count => F64(count) * (F64(count) / size).ln())
 }
