@@ -83,7 +83,7 @@ fn balanced_width(stage: Stage, pilot: Window, wide: Window) -> F64? {
   // These are what the fit's bias and standard error would be in the pilot window.
   basis = try Basis.new(pilot.positions, stage.degree)
   omitted_shape = pilot.positions.map(position => position.powi(omitted_power))
-  bias = omitted_term * (pilot.width / wide.width).powi(omitted_power)
+  bias = omitted_term * (pilot.scale / wide.scale).powi(omitted_power)
     * basis.coefficient(stage.power, omitted_shape).abs()
   standard_error = norm(basis.influences(stage.power))
 
@@ -91,6 +91,6 @@ fn balanced_width(stage: Stage, pilot: Window, wide: Window) -> F64? {
   // is least where t^(a + b) = (a * variance) / (b * squared bias).
   a = F64(2 * stage.power + 1)
   b = F64(2 * (omitted_power - stage.power))
-  width = pilot.width * ((a / b).sqrt() * standard_error / bias).pow(2.0 / (a + b))
+  width = pilot.scale * ((a / b).sqrt() * standard_error / bias).pow(2.0 / (a + b))
   if width.is_nan() { none } else { width }
 }

@@ -53,7 +53,7 @@ pub fn Fit.new(window: Window, kind: OutcomeKind) -> Fit fails Problem {
   var outcome = limit(linear, quadratic, outcomes) else fail :scores_too_clustered(window.side)
   treated = window.records.map(record => if record.is_treated { 1.0 } else { 0.0 })
   treatment = limit(linear, quadratic, treated) else fail :scores_too_clustered(window.side)
-  rise = linear.coefficient(1, outcomes) / window.width
+  rise = linear.coefficient(1, outcomes) / window.scale
   if not rise.is_finite() { fail :out_of_range }
   line = Line {
     level: outcome.level,

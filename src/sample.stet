@@ -83,7 +83,9 @@ pub type Window {
   pub readonly is_above_cutoff: Bool,
   pub readonly width: F64,
   pub readonly records: List<Record>,
-  // Each record's distance from the cutoff, as a share of the width.
+  // The width, unless that's so vast that a narrower one gives every record the same full weight.
+  pub readonly scale: F64,
+  // Each record's distance from the cutoff, as a share of the scale.
   pub readonly positions: List<F64>,
   pub readonly distinct_scores: Int,
 }
@@ -92,12 +94,17 @@ pub type Window {
 pub fn Sample.window(self, wanted_width: F64) -> Window {
   width = if wanted_width > @min_width { wanted_width } else { @min_width }
   records = @records.filter(record => distance(record, @cutoff) < width)
+  distinct_scores = @distances.count(each => each < width)
+
+  // As shares of a vast width, positions would be so small that their squares lost their digits.
+  scale = min(width, 1e20 * @distances[distinct_scores - 1])
   Window {
     side: @side,
     is_above_cutoff: @cutoff.side_above() == @side,
     width,
     records,
-    positions: records.map(record => distance(record, @cutoff) / width),
-    distinct_scores: @distances.count(each => each < width),
+    scale,
+    positions: records.map(record => distance(record, @cutoff) / scale),
+    distinct_scores,
   }
 }

@@ -90,12 +90,7 @@ test "a smooth change without noise gives no effect, whatever the rule and the w
     Record { score, outcome: F64(i % 7), is_treated: F64(i) + 0.5 < 200.0 * curve.chance_at(score) }
   }))
 
-  found = estimate(records, Cutoff { score: 0.0, rule }, Options { width }) catch problem {
-    // In so vast a window the scores' positions underflow, and no line is fitted.
-    expect problem is :scores_too_clustered(_) and width is some(vast) and vast > 1e50
-    return
-  }
-
+  found = estimate(records, Cutoff { score: 0.0, rule }, Options { width })
   jump = found.treatment_jump
   expect found.effect is :withheld(reason) and match reason {
     :small_treatment_jump => jump.value.abs() < 0.05

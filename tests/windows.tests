@@ -126,3 +126,15 @@ test "scores that differ only by rounding count as one toward the minimum" {
   found = estimate(sharp(scores, x => x * x), zero)
   expect (found.eligible_line.distinct_scores, found.eligible_line.record_count) == (5, 15)
 }
+
+// At 1e160 the positions' squares once lost most of their digits, and the answer was wrong.
+test "however vast a width is, its records weigh the same" {
+  width = each(1e30, 1e155, 1e160, 1e300, F64.max_value())
+  records = noisy_study(1, 200)
+  plain = estimate(records, zero, Options { width: 1e15 })
+  found = estimate(records, zero, Options { width })
+  expect found.eligible_line.width == width
+  expect found.eligible_line.slope.is_near(plain.eligible_line.slope, 1e-12)
+  expect found.outcome_jump.value.is_near(plain.outcome_jump.value, 1e-12)
+  expect found.outcome_jump.low.is_near(plain.outcome_jump.low, 1e-12)
+}
