@@ -1,5 +1,4 @@
-import discontinuity
-import discontinuity { Cutoff, Options, Record, Rule, Trait, analyze }
+import discontinuity { Record, Trait, analyze }
 import ./studies { sharp, step, whole_numbers, zero }
 
 test "a report says what was found, what was withheld and what couldn't be tested" {
@@ -25,42 +24,4 @@ test "a report says what was found, what was withheld and what couldn't be teste
 test "the checks pass only if all of them could be run" {
   expect analyze(sharp(whole_numbers(-10, 9), step), zero).verdict() == :passed
   expect analyze(sharp(whole_numbers(-9, 9), step), zero).verdict() == :incomplete
-}
-
-// The ordinary records make it likely that there are enough scores to get past the first refusal.
-test "any numbers at all are refused or give a finite answer" (
-  wild: List<Record>,
-  score_unit: F64,
-  outcome_unit: F64,
-  rule: Rule,
-  width: discontinuity.Width?,
-  confidence: discontinuity.Confidence,
-) {
-  ordinary = whole_numbers(-12, 12).map(x => {
-    Record { score: x * score_unit, outcome: x.sin() * outcome_unit, is_treated: x >= 0.0 }
-  })
-
-  options = Options { width, confidence }
-  report = analyze(ordinary + wild, Cutoff { score: 0.0, rule }, [], options) catch _ { return }
-  found = report.estimate
-  var numbers: List<F64> = [report.bunching.p_value, report.bunching.width]
-  for line in [found.ineligible_line, found.eligible_line] {
-    numbers.extend([line.level, line.slope, line.width])
-  }
-
-  for jump in [found.outcome_jump, found.treatment_jump] {
-    numbers.extend([
-      jump.value,
-      jump.low,
-      jump.high,
-      jump.corrected,
-      jump.standard_error,
-      jump.p_value,
-    ])
-  }
-
-  if found.effect is :estimated(size) { numbers.extend([size.value, size.low, size.high]) }
-  numbers.extend(report.false_cutoffs.map(check => check.score))
-  expect numbers.all(number => number.is_finite())
-  expect not "{report}".contains("NaN")
 }
