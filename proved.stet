@@ -1,6 +1,7 @@
 // The package's promises, stated of its public functions. This file is only here for its proofs.
 
-import ./discontinuity { Cutoff, Estimate, Line, Options, Record, Side, estimate }
+import ./discontinuity { Cutoff, Estimate, Line, Options, Record, Report, Side, Trait }
+import ./discontinuity { analyze, check_bunching, check_false_cutoffs, check_traits, estimate }
 import ./src/sample { holds_distinct }
 
 fn line_on(side: Side, found: Estimate) -> Line {
@@ -97,4 +98,28 @@ pub fn jumps_are_in_their_intervals(
   }
 
   estimate(records, cutoff, options)
+}
+
+// A report holds just what the four separate calls give, and there's one whenever they all answer.
+// So each promise about one of those holds for `analyze` too.
+pub fn analyze_is_the_four_calls(
+  records: [Record],
+  cutoff: Cutoff,
+  traits: [Trait],
+  options: Options,
+) -> Report {
+  claim succeeds
+    == (estimate(records, cutoff, options) succeeds
+      and check_bunching(records, cutoff, options) succeeds
+      and check_false_cutoffs(records, cutoff, options) succeeds
+      and check_traits(records, traits, cutoff, options) succeeds)
+
+  claim if succeeds {
+    identical(result.estimate, estimate(records, cutoff, options))
+      and identical(result.bunching, check_bunching(records, cutoff, options))
+      and identical(result.false_cutoffs, check_false_cutoffs(records, cutoff, options))
+      and identical(result.traits, check_traits(records, traits, cutoff, options))
+  }
+
+  analyze(records, cutoff, traits, options)
 }
