@@ -2,7 +2,7 @@
 
 import ./discontinuity { Cutoff, Estimate, Line, Options, Record, Report, Side, Trait }
 import ./discontinuity { analyze, check_bunching, check_false_cutoffs, check_traits, estimate }
-import ./src/sample { holds_distinct }
+import ./src/distinct { has_distinct }
 
 fn line_on(side: Side, found: Estimate) -> Line {
   match side {
@@ -41,7 +41,8 @@ pub fn window_holds_minimum(
   spec own = records.filter(record => cutoff.side_of(record.score) == side)
 
   claim if succeeds {
-    holds_distinct(own, cutoff, result.width, options.min_distinct_scores)
+    has_distinct(own, cutoff, result.width, result.distinct_scores)
+      and result.distinct_scores >= options.min_distinct_scores
   }
 
   claim if succeeds {

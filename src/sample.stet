@@ -1,6 +1,7 @@
 // The records on one side of a cutoff, and the windows that they allow.
 
 import ./design { Cutoff, Problem, Record, Shortage, Side }
+import ./distinct { are_marks, has_distinct, how_far, is_clearly_past, is_on_a_mark, nearest_marks }
 
 // The interval comes from a quadratic, which takes three scores to fix and a fourth to show noise.
 pub type MinDistinctScores = Int where it >= 4
@@ -11,9 +12,12 @@ pub type Sample {
   pub readonly records: List<Record>,
   // The distinct distances from the cutoff, nearest first.
   pub readonly distances: List<F64>,
+  pub readonly minimum: MinDistinctScores,
   // The width of the narrowest window that holds the minimum number of distinct scores.
   pub readonly min_width: F64,
 }
+  claim are_marks(@distances, @records, @cutoff, F64.infinity())
+  claim @minimum <= @distances.size and @distances[@minimum - 1] < @min_width
 
 // It's given only its own side's records, so nothing that's made from it can depend on the others.
 pub fn Sample.new(
@@ -25,7 +29,7 @@ pub fn Sample.new(
   claim if succeeds {
     identical(result.records, old records)
       and identical(result.cutoff, cutoff)
-      and holds_distinct(old records, cutoff, result.min_width, minimum)
+      and result.minimum == minimum
   }
 
   // A window reaches past its farthest score, so there has to be room beyond that.
@@ -39,26 +43,27 @@ pub fn Sample.new(
   }
 
   min_width = width_to_hold(distances[minimum - 1], minimum)
-  Sample { side, cutoff, records, distances, min_width }
-}
-
-// Says that `count` of the records are at different distances from the cutoff, all under `width`.
-pub spec fn holds_distinct(records: [Record], cutoff: Cutoff, width: F64, count: Int) -> Bool {
-  distances = distinct_distances(records, cutoff)
-  0 < count <= distances.size and distances[count - 1] < width
+  Sample { side, cutoff, records, distances, minimum, min_width }
 }
 
 // Scores that differ only by rounding, as 0.1 + 0.2 and 0.3 do, count as one. They'd fill a
 // window's minimum without helping to fix its line, and would hide a grid from the check for
 // bunching.
 fn distinct_distances(records: [Record], cutoff: Cutoff) -> List<F64> {
-  claim every i in 1..result.size { result[i - 1] < result[i] }
-  claim every each in result {
-    any record in records { identical(distance(record, cutoff), each) }
-  }
+  proved require every record in records { how_far(record, cutoff) < F64.infinity() }
 
+  claim are_marks(result, records, cutoff, F64.infinity())
+
+  sorted = records.map(record => distance(record, cutoff)).sorted()
   var distinct = List<F64>()
-  for each in records.map(record => distance(record, cutoff)).sorted() {
+  for at, each in sorted {
+    invariant every i in 1..distinct.size { is_clearly_past(distinct[i], distinct[i - 1], cutoff) }
+    invariant every mark in distinct {
+      any i in 0..at { identical(sorted[i], mark) }
+    }
+
+    invariant every i in 0..at { is_on_a_mark(sorted[i], distinct, cutoff) }
+
     rounding = 1e-10 * each + 8.0 * F64.epsilon() * cutoff.score.abs()
     if distinct.last() is some(last) and not (each > last and each - last > rounding) { continue }
     distinct.push(each)
@@ -92,9 +97,17 @@ pub type Window {
 
 // Returns the window of this width, or the narrowest allowed if that would hold too few scores.
 pub fn Sample.window(self, wanted_width: F64) -> Window {
+  claim result.distinct_scores >= @minimum
+  claim has_distinct(@records, @cutoff, result.width, result.distinct_scores)
+  claim identical(
+    result.records,
+    @records.filter(record => how_far(record, @cutoff) < result.width),
+  )
+
   width = if wanted_width > @min_width { wanted_width } else { @min_width }
   records = @records.filter(record => distance(record, @cutoff) < width)
   distinct_scores = @distances.count(each => each < width)
+  proof nearest_marks(@distances, @records, @cutoff, width)
 
   // As shares of a vast width, positions would be so small that their squares lost their digits.
   scale = min(width, 1e20 * @distances[distinct_scores - 1])

@@ -1,0 +1,60 @@
+// What it means for records to have some number of distinct scores. It's only used by claims, and
+// it calls none of the code that counts them, so that a slip there can't change both.
+
+import ./design { Cutoff, Record }
+
+// Says that the records which are less than `width` from the cutoff have exactly `count` distinct
+// scores.
+pub spec fn has_distinct(records: [Record], cutoff: Cutoff, width: F64, count: Int) -> Bool {
+  any marks: List<F64> {
+    marks.size == count and are_marks(marks, records, cutoff, width)
+  }
+}
+
+// Says that there's one mark for each distinct score within the width. Each is some record's
+// distance, each is clearly past the last, and every record is on a mark but for rounding.
+pub spec fn are_marks(marks: [F64], records: [Record], cutoff: Cutoff, width: F64) -> Bool {
+  (every mark in marks {
+    mark < width and any record in records { identical(how_far(record, cutoff), mark) }
+  })
+    and (every i in 1..marks.size { is_clearly_past(marks[i], marks[i - 1], cutoff) })
+    and (every record in records {
+      if how_far(record, cutoff) < width { is_on_a_mark(how_far(record, cutoff), marks, cutoff) }
+    })
+}
+
+pub spec fn is_on_a_mark(distance: F64, marks: [F64], cutoff: Cutoff) -> Bool {
+  any mark in marks {
+    mark <= distance and not is_clearly_past(distance, mark, cutoff)
+  }
+}
+
+// Two distances differ only by rounding if they agree to 10 digits, or to the cutoff's last bits.
+pub spec fn is_clearly_past(far: F64, near: F64, cutoff: Cutoff) -> Bool {
+  far > near and far - near > 1e-10 * far + 8.0 * F64.epsilon() * cutoff.score.abs()
+}
+
+pub spec fn how_far(record: Record, cutoff: Cutoff) -> F64 { (record.score - cutoff.score).abs() }
+
+// A window's marks are the first few of its side's.
+pub proof fn nearest_marks(marks: [F64], records: [Record], cutoff: Cutoff, width: F64) {
+  require are_marks(marks, records, cutoff, F64.infinity()), marks.size <= 1 << 48
+
+  spec count = marks.count(mark => mark < width)
+
+  claim every i in 0..marks.size { (marks[i] < width) == (i < count) }
+  claim has_distinct(records, cutoff, width, count)
+
+  rising_count(marks, width)
+  prove are_marks(marks[..count], records, cutoff, width)
+}
+
+proof fn rising_count(marks: [F64], width: F64) {
+  require every i in 1..marks.size { marks[i - 1] < marks[i] }
+
+  claim every i in 0..marks.size {
+    (marks[i] < width) == (i < marks.count(mark => mark < width))
+  }
+
+  if marks.size > 0 { rising_count(marks[..marks.size - 1], width) }
+}
