@@ -3,6 +3,8 @@
 import ./discontinuity { Cutoff, Estimate, Line, Options, Record, Report, Side, Trait }
 import ./discontinuity { analyze, check_bunching, check_false_cutoffs, check_traits, estimate }
 import ./src/distinct { has_distinct }
+import ./src/jump { Fit }
+import ./src/sample { Sample }
 
 fn line_on(side: Side, found: Estimate) -> Line {
   match side {
@@ -121,6 +123,21 @@ pub fn analyze_is_the_four_calls(
       and identical(result.false_cutoffs, check_false_cutoffs(records, cutoff, options))
       and identical(result.traits, check_traits(records, traits, cutoff, options))
   }
+
+  analyze(records, cutoff, traits, options)
+}
+
+// Every window holds the minimum: the lines', the bunching check's, each false cutoff's and
+// trait's, the one that tells a jump from a climb, and those that a width is chosen in.
+// `Sample.window` makes them all, and claims that it holds its sample's minimum.
+pub fn every_window_holds_minimum(
+  records: [Record],
+  cutoff: Cutoff,
+  traits: [Trait],
+  options: Options,
+) -> Report {
+  claim before Sample.window(sample, _) { sample.minimum == options.min_distinct_scores }
+  claim before Fit.new(window, _) { window.distinct_scores >= options.min_distinct_scores }
 
   analyze(records, cutoff, traits, options)
 }
