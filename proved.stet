@@ -1,9 +1,14 @@
 // The package's promises, stated of its public functions. This file is only here for its proofs.
 
-import ./discontinuity { Cutoff, Estimate, Line, Options, Record, Report, Side, Trait }
+import ./discontinuity { Cutoff, Estimate, FalseCutoff, Finding, Jump, Line, Options, Record }
+import ./discontinuity { Report, Side, Trait, TraitCheck }
 import ./discontinuity { analyze, check_bunching, check_false_cutoffs, check_traits, estimate }
+import ./src/design { records_on }
+import ./src/estimate as estimation { kind_moves_no_gap }
+import ./src/yes_no { outcome_kind }
+import ./src/placebo { measured }
 import ./src/distinct { has_distinct }
-import ./src/jump { Fit }
+import ./src/jump { Fit, has_same_gap }
 import ./src/sample { Sample }
 
 fn line_on(side: Side, found: Estimate) -> Line {
@@ -140,4 +145,58 @@ pub fn every_window_holds_minimum(
   claim before Fit.new(window, _) { window.distinct_scores >= options.min_distinct_scores }
 
   analyze(records, cutoff, traits, options)
+}
+
+spec fn is_yes_no(records: [Record]) -> Bool {
+  every record in records { record.outcome == 0.0 or record.outcome == 1.0 }
+}
+
+// Two studies that have the same records on one side of the real cutoff get the same gap between
+// the lines at a false cutoff there, to the last bit. So the real jump can't show in it. The other
+// side only has a say in whether the outcome is yes/no, which can widen the interval.
+pub fn false_cutoff_ignores_other_side(
+  side: Side,
+  a: [Record],
+  b: [Record],
+  cutoff: Cutoff,
+  options: Options,
+  i: Int,
+  j: Int,
+) -> (FalseCutoff, FalseCutoff) {
+  proved require identical(
+    a.filter(record => cutoff.side_of(record.score) == side),
+    b.filter(record => cutoff.side_of(record.score) == side),
+  )
+
+  claim if succeeds {
+    (x, y) = result
+    if identical(x.score, y.score) and cutoff.side_of(x.score) == side {
+      (if is_yes_no(a) == is_yes_no(b) { identical(measured(x.finding), measured(y.finding)) })
+        and (if measured(x.finding) is some(p) and measured(y.finding) is some(q) {
+          has_same_gap(p, q)
+        })
+    }
+  }
+
+  x = check_false_cutoffs(a, cutoff, options)[i]
+  y = check_false_cutoffs(b, cutoff, options)[j]
+  spec own = records_on(side, a, cutoff)
+  spec there = Cutoff { ..cutoff, score: x.score }
+  proof kind_moves_no_gap(own, outcome_kind(a), outcome_kind(b), there, options)
+  (x, y)
+}
+
+// The real cutoff can't be passed off as a false one.
+pub fn real_cutoff_is_untested(
+  records: [Record],
+  cutoff: Cutoff,
+  options: Options,
+) -> List<FalseCutoff> {
+  claim if succeeds {
+    every check in result {
+      if check.score == cutoff.score { check.finding is :untested(_) }
+    }
+  }
+
+  check_false_cutoffs(records, cutoff, options)
 }

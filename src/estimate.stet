@@ -4,7 +4,7 @@ import ./bandwidth { choose_width }
 import ./climb { close_width }
 import ./design { Cutoff, Problem, Record, Side, check_finite, records_on }
 import ./effect { Effect, effect_size, weakness }
-import ./jump { Fit, Jump, Line }
+import ./jump { Fit, Jump, Line, has_same_gap }
 import ./options { Options }
 import ./sample { Sample }
 import ./yes_no { OutcomeKind, outcome_kind }
@@ -69,10 +69,25 @@ pub fn jump_in_outcome(
   cutoff: Cutoff,
   options: Options,
 ) -> Jump fails Problem {
+  claim if succeeds {
+    records.any(record => cutoff.side_of(record.score) == :ineligible)
+      and records.any(record => cutoff.side_of(record.score) == :eligible)
+  }
+
   ineligible =
     fit_side(:ineligible, records_on(:ineligible, records, cutoff), kind, cutoff, options)
   eligible = fit_side(:eligible, records_on(:eligible, records, cutoff), kind, cutoff, options)
   jump.between(ineligible.outcome, eligible.outcome, kind, options.confidence)
+}
+
+// The same, in the form that claims can use.
+pub fn jump_if_any(
+  records: [Record],
+  kind: OutcomeKind,
+  cutoff: Cutoff,
+  options: Options,
+) -> Jump? {
+  jump_in_outcome(records, kind, cutoff, options) catch _ { return none }
 }
 
 fn fit_side(
@@ -84,4 +99,37 @@ fn fit_side(
 ) -> Fit fails Problem {
   sample = Sample.new(side, records, cutoff, options.min_distinct_scores)
   Fit.new(sample.window(options.width else choose_width(sample)), kind)
+}
+
+// Whether the outcome is yes/no is decided from both sides, so it mustn't move a line.
+pub proof fn kind_moves_no_gap(
+  records: [Record],
+  a: OutcomeKind,
+  b: OutcomeKind,
+  cutoff: Cutoff,
+  options: Options,
+) {
+  claim if jump_if_any(records, a, cutoff, options) is some(p)
+      and jump_if_any(records, b, cutoff, options) is some(q) {
+    has_same_gap(p, q)
+  }
+
+  kind_moves_no_line(:ineligible, records_on(:ineligible, records, cutoff), a, b, cutoff, options)
+  kind_moves_no_line(:eligible, records_on(:eligible, records, cutoff), a, b, cutoff, options)
+}
+
+proof fn kind_moves_no_line(
+  side: Side,
+  records: List<Record>,
+  a: OutcomeKind,
+  b: OutcomeKind,
+  cutoff: Cutoff,
+  options: Options,
+) {
+  claim if fit_side(side, records, a, cutoff, options) returns p
+      and fit_side(side, records, b, cutoff, options) returns q {
+    identical(p.line, q.line)
+      and identical(p.outcome.level, q.outcome.level)
+      and identical(p.outcome.corrected, q.outcome.corrected)
+  }
 }

@@ -98,6 +98,10 @@ pub data Jump {
   p_value: F64,
 }
 
+pub spec fn has_same_gap(a: Jump, b: Jump) -> Bool {
+  identical(a.value, b.value) and identical(a.corrected, b.corrected)
+}
+
 pub fn between(
   ineligible: Limit,
   eligible: Limit,

@@ -1,7 +1,7 @@
 // Looks for jumps where there should be none.
 
 import ./design { Cutoff, Problem, Record, Side, check_finite, records_on }
-import ./estimate { jump_in_outcome }
+import ./estimate { jump_if_any, jump_in_outcome }
 import ./jump { Jump }
 import ./options { Options }
 import ./sample { Sample }
@@ -14,10 +14,25 @@ pub type Finding =
   | suspicious(Jump)
   | untested(Problem)
 
+pub spec fn measured(finding: Finding) -> Jump? {
+  match finding {
+    :passed(jump) | :suspicious(jump) => jump
+    :untested(_) => none
+  }
+}
+
 pub data FalseCutoff { score: F64, finding: Finding }
 
 pub fn check_false_cutoffs(records: [Record], cutoff: Cutoff, options: Options) -> List<FalseCutoff>
     fails Problem {
+  claim if succeeds {
+    every check in result {
+      own = records_on(cutoff.side_of(check.score), records, cutoff)
+      there = Cutoff { ..cutoff, score: check.score }
+      identical(measured(check.finding), jump_if_any(own, outcome_kind(records), there, options))
+    }
+  }
+
   check_finite(records, cutoff)
   scores = options.false_cutoffs else middle_scores(records, cutoff, options)
   if not scores.all(score => score.is_finite()) { fail :cutoff_not_finite }
@@ -33,6 +48,8 @@ fn attempt_false_cutoff(
   cutoff: Cutoff,
   options: Options,
 ) -> Attempt {
+  claim if score == cutoff.score { result is :refused(_) }
+
   one_side = records_on(cutoff.side_of(score), records, cutoff)
   attempt(one_side, outcome_kind(records), Cutoff { ..cutoff, score }, options)
 }

@@ -18,6 +18,22 @@ test "the real jump doesn't show at a false cutoff, even one whose window would 
   expect checks.all(check => check.finding is :passed(jump) and jump.value == 0.0)
 }
 
+test "a false cutoff takes the real one's rule" {
+  rule = each(Rule.all)
+  records = sharp(whole_numbers(-30, 30), x => if x > 15.0 { 7.0 } else { 0.0 })
+  options = Options { width: 10.0, false_cutoffs: [15.0] }
+  [check] = check_false_cutoffs(records, Cutoff { score: 0.0, rule }, options)
+    else panic("one was asked for")
+
+  // The jump is exact only if the record at 15 goes with the lower scores.
+  expect check.finding is :passed(jump) | :suspicious(jump) and match rule {
+    :above => jump.value == 7.0
+    :at_or_below => jump.value == -7.0
+    :at_or_above => 0.0 < jump.value < 6.0
+    :below => -6.0 < jump.value < 0.0
+  }
+}
+
 test "a second jump is found" {
   records = noisy_study(1, 4000).map(record => {
     Record { ..record, outcome: record.outcome + step(record.score - 0.4) }
