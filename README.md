@@ -52,6 +52,8 @@ demo/main.stet compares an honest exam with a gamed one. Build it with `stet bui
 | `check_false_cutoffs(records, cutoff, options)` | Whether the outcome also jumps where no rule applies. |
 | `check_traits(records, traits, cutoff, options)` | Whether something that the treatment can't have changed jumps too. A trait has a value, or none, for each record. |
 
+**The verdict covers only the checks that you asked for.** With an empty list of `false_cutoffs`, none is tried, and the verdict can still be `:passed`. The same goes for traits. With neither, it rests on the check for bunching alone.
+
 A cutoff's rule says who is eligible: `:above`, `:at_or_above`, `:below` or `:at_or_below`. Every jump is the eligible side less the other. A call fails with a `Problem` that says why if it's given a NaN or an infinity, or if a side has too few scores to fit. You can leave out `options`, and `analyze`'s `traits`.
 
 **Record a yes/no outcome or trait as 0 or 1.** It then gets intervals that stay honest when events are rare or nearly universal. Only 0 and 1 are recognized, so recode 1 and 2, or 0 and 100, first. A single other value, such as -1 for unknown, makes it an ordinary number, whose intervals are too narrow for rare events.
@@ -62,7 +64,7 @@ A cutoff's rule says who is eligible: `:above`, `:at_or_above`, `:below` or `:at
 | `min_distinct_scores` | 5 | How many each side's window must hold, from 4 up. |
 | `min_treatment_jump` | 0.05 | The effect is withheld if the treated share jumps by less, or if that jump's interval includes zero. It's also withheld if the jump could be a smooth change. |
 | `width` | from the data | A fixed reach for the lines' window on each side. It's widened if it holds too few scores. |
-| `false_cutoffs` | the middle of each side | The scores at which to try false cutoffs. |
+| `false_cutoffs` | the middle of each side | The scores at which to try false cutoffs. An empty list turns that check off. |
 
 ## How it works
 - **Lines** are fitted by least squares, with weights that fall to zero at the window's edge. Each side chooses its own width to minimize the estimated squared bias plus variance, after Calonico, Cattaneo and Titiunik (2014).

@@ -200,3 +200,26 @@ pub fn real_cutoff_is_untested(
 
   check_false_cutoffs(records, cutoff, options)
 }
+
+// A check can't go missing from the verdict: each one that's asked for has its finding, in order.
+pub fn no_check_is_dropped(
+  records: [Record],
+  cutoff: Cutoff,
+  traits: [Trait],
+  options: Options,
+) -> Report {
+  claim if succeeds {
+    match options.false_cutoffs {
+      some(scores) => result.false_cutoffs.size == scores.size
+        and every i, check in result.false_cutoffs { identical(check.score, scores[i]) }
+      none => result.false_cutoffs.size == 2
+    }
+  }
+
+  claim if succeeds {
+    result.traits.size == traits.size
+      and every i, check in result.traits { check.name == traits[i].name }
+  }
+
+  analyze(records, cutoff, traits, options)
+}

@@ -27,6 +27,10 @@ pub data Bunching {
 
 pub fn check_bunching(records: [Record], cutoff: Cutoff, options: Options) -> Bunching
     fails Problem {
+  claim if succeeds {
+    result.is_suspicious == (result.p_value < 1.0 - options.confidence)
+  }
+
   check_finite(records, cutoff)
   ineligible = Sample.new(
     :ineligible,

@@ -21,10 +21,25 @@ pub spec fn measured(finding: Finding) -> Jump? {
   }
 }
 
+// Says that each finding goes by its p-value, and that those which were tested share the chance of
+// a false alarm equally.
+spec fn are_fairly_judged(findings: [Finding], confidence: F64) -> Bool {
+  test_count = findings.count(finding => finding is not :untested(_))
+  every finding in findings {
+    if measured(finding) is some(jump) {
+      (finding is :suspicious(_)) == (jump.p_value * F64(test_count) < 1.0 - confidence)
+    }
+  }
+}
+
 pub data FalseCutoff { score: F64, finding: Finding }
 
 pub fn check_false_cutoffs(records: [Record], cutoff: Cutoff, options: Options) -> List<FalseCutoff>
     fails Problem {
+  claim if succeeds {
+    are_fairly_judged(result.map(check => check.finding), options.confidence)
+  }
+
   claim if succeeds {
     every check in result {
       own = records_on(cutoff.side_of(check.score), records, cutoff)
@@ -83,6 +98,20 @@ pub fn check_traits(
   cutoff: Cutoff,
   options: Options,
 ) -> List<TraitCheck> fails Problem {
+  claim if succeeds { result.size == traits.size }
+  claim if succeeds {
+    are_fairly_judged(result.map(check => check.finding), options.confidence)
+  }
+
+  claim if succeeds {
+    every i, check in result {
+      if with_trait_as_outcome(records, traits[i]) returns known
+          and jump_if_any(known, outcome_kind(known), cutoff, options) returns jump {
+        identical(measured(check.finding), jump)
+      }
+    }
+  }
+
   check_finite(records, cutoff)
   attempts = traits.map(each => {
     known = with_trait_as_outcome(records, each)
@@ -113,6 +142,8 @@ fn attempt(records: [Record], kind: OutcomeKind, cutoff: Cutoff, options: Option
 }
 
 fn judge(attempts: [Attempt], confidence: Confidence) -> List<Finding> {
+  claim are_fairly_judged(result, confidence)
+
   test_count = attempts.count(each => each is :measured(_))
   attempts.map(each => match each {
     :measured(jump) if significance.is_significant(jump.p_value, test_count, confidence) =>

@@ -34,6 +34,11 @@ export fn Report.verdict(self) -> Verdict {
       and @false_cutoffs.all(check => check.finding is :passed(_))
       and @traits.all(check => check.finding is :passed(_)))
 
+  claim (result == :suspicious)
+    == (@bunching.is_suspicious
+      or @false_cutoffs.any(check => check.finding is :suspicious(_))
+      or @traits.any(check => check.finding is :suspicious(_)))
+
   if @bunching.is_suspicious or @has_finding(finding => finding is :suspicious(_)) {
     return :suspicious
   }

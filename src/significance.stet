@@ -58,5 +58,7 @@ pub fn critical_value(confidence: Confidence, freedom: F64) -> F64 {
 // Judges one of `test_count` tests. They share the chance of a false alarm (Bonferroni's rule), so
 // that running more of them doesn't make honest data look worse.
 pub fn is_significant(p_value: F64, test_count: Int, confidence: Confidence) -> Bool {
+  claim if test_count == 1 { result == (p_value < 1.0 - confidence) }
+
   p_value * F64(test_count) < 1.0 - confidence
 }

@@ -1,4 +1,4 @@
-import discontinuity { Record, Trait, analyze }
+import discontinuity { Options, Record, Trait, analyze }
 import ./studies { sharp, step, whole_numbers, zero }
 
 test "a report says what was found, what was withheld and what couldn't be tested" {
@@ -24,4 +24,19 @@ test "a report says what was found, what was withheld and what couldn't be teste
 test "the checks pass only if all of them could be run" {
   expect analyze(sharp(whole_numbers(-10, 9), step), zero).verdict() == :passed
   expect analyze(sharp(whole_numbers(-9, 9), step), zero).verdict() == :incomplete
+}
+
+test "the verdict covers only the checks that were asked for, and the report shows no others" {
+  report = analyze(sharp(whole_numbers(-9, 9), step), zero, [], Options { false_cutoffs: [] })
+  expect report.verdict() == :passed
+  expect report.false_cutoffs.is_empty() and not "{report}".contains("False cutoff")
+}
+
+test "one suspicious check decides the verdict, even if others couldn't be run" {
+  records = sharp(whole_numbers(-9, 9), step)
+  unknown = Trait { name: "unknown", values: records.map(_ => none) }
+  expect analyze(records, zero, [unknown], Options { false_cutoffs: [] }).verdict() == :incomplete
+
+  heaped = records + sharp(List.filled(200, 0.0), step)
+  expect analyze(heaped, zero).verdict() == :suspicious
 }
