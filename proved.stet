@@ -4,7 +4,7 @@ import ./discontinuity { Cutoff, Estimate, FalseCutoff, Finding, Jump, Line, Opt
 import ./discontinuity { Report, Side, Trait, TraitCheck }
 import ./discontinuity { analyze, check_bunching, check_false_cutoffs, check_traits, estimate }
 import ./src/design { records_on }
-import ./src/estimate as estimation { kind_moves_no_gap }
+import ./src/estimate as estimation { kind_moves_no_gap, kind_moves_no_line }
 import ./src/yes_no { outcome_kind }
 import ./src/placebo { measured }
 import ./src/distinct { has_distinct }
@@ -34,6 +34,14 @@ pub fn other_side_is_ignored(
 
   claim if succeeds { identical(result.0, result.1) }
 
+  proof kind_moves_no_line(
+    side,
+    records_on(side, a, cutoff),
+    outcome_kind(a),
+    outcome_kind(b),
+    cutoff,
+    options,
+  )
   (line_on(side, estimate(a, cutoff, options)), line_on(side, estimate(b, cutoff, options)))
 }
 
@@ -81,6 +89,26 @@ pub fn weak_effect_is_withheld(records: [Record], cutoff: Cutoff, options: Optio
   claim if succeeds and result.effect is :estimated(size) {
     size.low.is_finite() and size.high.is_finite() and size.low <= size.value <= size.high
   }
+
+  claim if succeeds and result.effect is :estimated(size) {
+    size.value == result.outcome_jump.value / result.treatment_jump.value
+  }
+
+  estimate(records, cutoff, options)
+}
+
+// When everyone follows the rule, the effect is never withheld, whatever the options.
+pub fn followed_rule_gives_effect(records: [Record], cutoff: Cutoff, options: Options) -> Estimate {
+  proved require every record in records {
+    record.is_treated == (cutoff.side_of(record.score) == :eligible)
+  }
+
+  claim if succeeds {
+    jump = result.treatment_jump
+    jump.value == 1.0 and jump.low == 1.0 and jump.high == 1.0
+  }
+
+  claim if succeeds { result.effect is :estimated(_) }
 
   estimate(records, cutoff, options)
 }

@@ -5,7 +5,7 @@
 // jump. The usual choice of width is no cure, since its polynomials miss a narrow climb too. So
 // this compares plain counts, which show a climb even among a few dozen records.
 
-import ./design { Cutoff, Record, Side }
+import ./design { Cutoff, Record, Side, all_follow_rule }
 import ./sample { distance }
 
 // How many standard errors it takes to believe that the share isn't level. Many bands are compared,
@@ -20,6 +20,8 @@ const most_from_one_record = 2.5
 // Returns a width in which the treated share has no room to bend, or none if it's level throughout
 // each side. `direction` is the sign of the share's apparent jump.
 pub fn close_width(records: [Record], cutoff: Cutoff, direction: F64) -> F64? {
+  claim if all_follow_rule(records, cutoff) { result is none }
+
   bands = nested_bands(records, cutoff)
   var level = try inner_band(bands, 0, direction, first_evidence)
   while inner_band(bands, level, direction, further_evidence) is some(inner) { level = inner }
@@ -31,6 +33,8 @@ pub fn close_width(records: [Record], cutoff: Cutoff, direction: F64) -> F64? {
 // Returns the band whose treated share differs most from the rest of the band at `outer`, or none
 // if none differs by `evidence` standard errors.
 fn inner_band(bands: [Band], outer: Int, direction: F64, evidence: F64) -> Int? {
+  claim if evidence > 0.0 and (every band in bands { band.follows_rule() }) { result is none }
+
   contrasts = bands[outer + 1..].map(inner => inner.contrast(bands[outer], direction))
   best = try contrasts.find_max_by(contrast => contrast)
   if contrasts[best] > evidence { outer + 1 + best } else { none }
@@ -39,11 +43,17 @@ fn inner_band(bands: [Band], outer: Int, direction: F64, evidence: F64) -> Int? 
 // The records that are at most `reach` from the cutoff.
 type Band { reach: F64, ineligible: Count, eligible: Count }
 
+spec fn Band.follows_rule(self) -> Bool { @ineligible.treated == 0 and @eligible.untreated == 0 }
+
 type Count { treated: Int, untreated: Int }
 
 // The first band has all of the records, and each of the rest stops short of three quarters of the
 // last one's reach.
 fn nested_bands(records: [Record], cutoff: Cutoff) -> List<Band> {
+  claim if all_follow_rule(records, cutoff) {
+    every band in result { band.follows_rule() }
+  }
+
   var bands = List<Band>()
   var rest = records.map(record => Point {
     distance: distance(record, cutoff),
@@ -52,6 +62,11 @@ fn nested_bands(records: [Record], cutoff: Cutoff) -> List<Band> {
   })
 
   while rest.max_by(point => point.distance).map(point => point.distance) is some(reach) {
+    invariant if all_follow_rule(records, cutoff) {
+      (every point in rest { point.is_treated == (point.side == :eligible) })
+        and every band in bands { band.follows_rule() }
+    }
+
     bands.push(Band {
       reach,
       ineligible: count_on(:ineligible, rest),
@@ -76,6 +91,8 @@ fn count_on(side: Side, points: [Point]) -> Count {
 // A climb through the cutoff draws the two sides' shares toward each other, so their evidence of
 // that is pooled. One side's change counts by itself too, either way up, but has to be clearer.
 fn Band.contrast(self, outer: Band, direction: F64) -> F64 {
+  claim if @follows_rule() and outer.follows_rule() { not (result > 0.0) }
+
   ineligible = @ineligible.excess(outer.ineligible)
   eligible = @eligible.excess(outer.eligible)
   pooled = direction * (ineligible - eligible) / 2.0.sqrt()
@@ -86,8 +103,9 @@ fn Band.contrast(self, outer: Band, direction: F64) -> F64 {
 // goes by the likelihood ratio, since a plain z-test makes too much of one rare exception.
 fn Count.excess(self, outer: Count) -> F64 {
   rest = Count { treated: outer.treated - @treated, untreated: outer.untreated - @untreated }
-  gain = @log_likelihood() + rest.log_likelihood() - outer.log_likelihood()
   lead = F64(@treated) * F64(rest.untreated) - F64(@untreated) * F64(rest.treated)
+  if lead == 0.0 { return 0.0 }
+  gain = @log_likelihood() + rest.log_likelihood() - outer.log_likelihood()
   evidence = (2.0 * gain.abs()).sqrt()
   witnesses = if lead > 0.0 { @treated } else { @untreated }
   (if witnesses > 1 { evidence } else { min(evidence, most_from_one_record) }).copysign(lead)

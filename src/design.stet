@@ -45,6 +45,13 @@ pub fn records_on(side: Side, records: [Record], cutoff: Cutoff) -> List<Record>
   records.filter(record => cutoff.side_of(record.score) == side)
 }
 
+// Says that those who are eligible are treated, and nobody else is.
+pub spec fn all_follow_rule(records: [Record], cutoff: Cutoff) -> Bool {
+  every record in records {
+    record.is_treated == (cutoff.side_of(record.score) == :eligible)
+  }
+}
+
 // Why there's no answer.
 pub type Problem =
   // A NaN or an infinity was given. These hold the record's index or the trait's name.

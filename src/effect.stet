@@ -43,6 +43,11 @@ pub fn effect_size(
   eligible: Fit,
   options: Options,
 ) -> EffectSize fails Problem {
+  claim if succeeds { result.value == outcome.value / treatment.value }
+  claim if succeeds {
+    result.low.is_finite() and result.high.is_finite() and result.low <= result.value <= result.high
+  }
+
   ratio = outcome.corrected / treatment.corrected
   treatment_errors = ineligible.treatment.errors + eligible.treatment.errors
   var errors = ineligible.outcome.errors + eligible.outcome.errors

@@ -97,6 +97,14 @@ fn fit_side(
   cutoff: Cutoff,
   options: Options,
 ) -> Fit fails Problem {
+  claim if succeeds and (old records).all(record => record.is_treated) {
+    result.treatment.is_exactly(1.0)
+  }
+
+  claim if succeeds and (old records).all(record => not record.is_treated) {
+    result.treatment.is_exactly(0.0)
+  }
+
   sample = Sample.new(side, records, cutoff, options.min_distinct_scores)
   Fit.new(sample.window(options.width else choose_width(sample)), kind)
 }
@@ -118,7 +126,7 @@ pub proof fn kind_moves_no_gap(
   kind_moves_no_line(:eligible, records_on(:eligible, records, cutoff), a, b, cutoff, options)
 }
 
-proof fn kind_moves_no_line(
+pub proof fn kind_moves_no_line(
   side: Side,
   records: List<Record>,
   a: OutcomeKind,

@@ -1,8 +1,8 @@
 // Fits a line in a window, and compares the two sides' lines at the cutoff.
 
 import ./design { Problem, Side }
-import ./numbers { norm }
-import ./polynomial { Basis }
+import ./numbers { are_nil, is_nil, nil_hypot, norm }
+import ./polynomial { Basis, is_constant }
 import ./sample { Window }
 import ./significance { Confidence }
 import ./yes_no { OutcomeKind }
@@ -32,7 +32,16 @@ pub data Limit {
   unseen_error: F64 = 0.0,
 }
 
-fn Limit.standard_error(self) -> F64 { norm(@errors).hypot(@unseen_error) }
+// Says that the limit is `level`, with no correction and no error.
+pub spec fn Limit.is_exactly(self, level: F64) -> Bool {
+  @level == level and @corrected == level and are_nil(@errors) and @unseen_error == 0.0
+}
+
+fn Limit.standard_error(self) -> F64 {
+  claim if are_nil(@errors) and @unseen_error == 0.0 { is_nil(result) }
+
+  norm(@errors).hypot(@unseen_error)
+}
 
 // Returns what the standard error would be if each record had this variance.
 fn Limit.error_at(self, variance: F64) -> F64 { (variance * @variance_shares.sum()).sqrt() }
@@ -47,6 +56,14 @@ pub data Fit {
 }
 
 pub fn Fit.new(window: Window, kind: OutcomeKind) -> Fit fails Problem {
+  claim if succeeds and window.records.all(record => record.is_treated) {
+    result.treatment.is_exactly(1.0)
+  }
+
+  claim if succeeds and window.records.all(record => not record.is_treated) {
+    result.treatment.is_exactly(0.0)
+  }
+
   linear = Basis.new(window.positions, 1) else fail :scores_too_clustered(window.side)
   quadratic = Basis.new(window.positions, 2) else fail :scores_too_clustered(window.side)
   outcomes = window.records.map(record => record.outcome)
@@ -74,6 +91,10 @@ pub fn Fit.new(window: Window, kind: OutcomeKind) -> Fit fails Problem {
 }
 
 fn limit(linear: Basis, quadratic: Basis, values: [F64]) -> Limit? {
+  claim if result is some(found) and is_constant(values) {
+    values.size > 0 and found.is_exactly(values[0])
+  }
+
   Limit {
     level: linear.coefficient(0, values),
     corrected: quadratic.coefficient(0, values),
@@ -98,6 +119,10 @@ pub data Jump {
   p_value: F64,
 }
 
+pub spec fn Jump.is_exactly(self, size: F64) -> Bool {
+  @value == size and @corrected == size and @low == size and @high == size
+}
+
 pub spec fn has_same_gap(a: Jump, b: Jump) -> Bool {
   identical(a.value, b.value) and identical(a.corrected, b.corrected)
 }
@@ -110,12 +135,18 @@ pub fn between(
 ) -> Jump fails Problem {
   claim if succeeds { result.low <= result.value <= result.high }
   claim if succeeds { result.low.is_finite() and result.high.is_finite() }
+  claim if succeeds and ineligible.is_exactly(0.0) and eligible.is_exactly(1.0) {
+    result.is_exactly(1.0)
+  }
 
   value = eligible.level - ineligible.level
   corrected = eligible.corrected - ineligible.corrected
   standard_error = ineligible.standard_error().hypot(eligible.standard_error())
   degrees_of_freedom = effective_count(ineligible.variance_shares + eligible.variance_shares)
   margin = significance.critical_value(confidence, degrees_of_freedom) * standard_error
+  proof nil_hypot(ineligible.standard_error(), eligible.standard_error())
+  prove if ineligible.is_exactly(0.0) and eligible.is_exactly(1.0) { is_nil(standard_error) }
+  prove if is_nil(standard_error) { is_nil(margin) }
   (low, high) = interval_holding(value, corrected - margin, corrected + margin)
   var p_value = significance.student_p_value(corrected, standard_error, degrees_of_freedom)
 

@@ -2,15 +2,36 @@
 
 import math
 
+// Says that x is zero or a NaN, as zero times any float is. A NaN is refused later on, so a proof
+// that something is exactly zero needn't show that nothing has overflowed.
+pub spec fn is_nil(x: F64) -> Bool { x == 0.0 or x != x }
+
+pub spec fn are_nil(xs: [F64]) -> Bool {
+  every x in xs { is_nil(x) }
+}
+
+pub proof fn nil_hypot(x: F64, y: F64) {
+  claim if is_nil(x) and is_nil(y) { is_nil(x.hypot(y)) }
+}
+
 pub fn largest_magnitude(xs: [F64]) -> F64 {
+  claim if are_nil(xs) { is_nil(result) }
+
   var largest = 0.0
-  for x in xs { largest = max(largest, x.abs()) }
+  for x in xs {
+    invariant if are_nil(xs) { is_nil(largest) }
+
+    largest = max(largest, x.abs())
+  }
+
   largest
 }
 
 // Returns the square root of the sum of squares. The numbers are scaled first, since a square that
 // underflowed would turn a small standard error into none at all.
 pub fn norm(xs: [F64]) -> F64 {
+  claim if are_nil(xs) { is_nil(result) }
+
   scale = largest_magnitude(xs)
   if scale == 0.0 { return 0.0 }
   scale * math.sum_of(xs, x => (x / scale) * (x / scale)).sqrt()
@@ -20,7 +41,13 @@ pub fn norm(xs: [F64]) -> F64 {
 pub fn add_scaled(edit totals: [F64], factor: F64, xs: [F64]) {
   require totals.size == xs.size
 
-  for i, x in xs { totals[i] += factor * x }
+  claim if are_nil(old totals) and is_nil(factor) { are_nil(totals) }
+
+  for i, x in xs {
+    invariant if are_nil(old totals) and is_nil(factor) { are_nil(totals) }
+
+    totals[i] += factor * x
+  }
 }
 
 expect norm([3.0, -4.0]).is_near(5.0, 1e-15)

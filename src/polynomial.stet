@@ -6,7 +6,7 @@
 // of the digits when the scores are clustered.
 
 import math
-import ./numbers { add_scaled, largest_magnitude, norm }
+import ./numbers { add_scaled, are_nil, is_nil, largest_magnitude, norm }
 
 // A quantity that has canceled down to this share of its size is mostly rounding error.
 const rounding_level = 1e-10
@@ -62,8 +62,15 @@ fn Basis.orthonormalize(self, take term: Term) -> Term? {
 }
 
 fn Basis.inner_product(self, a: [F64], b: [F64]) -> F64 {
+  claim if are_nil(b) { is_nil(result) }
+
   var total = 0.0
-  for i, weight in @weights { total += weight * a[i] * b[i] }
+  for i, weight in @weights {
+    invariant if are_nil(b) { is_nil(total) }
+
+    total += weight * a[i] * b[i]
+  }
+
   total
 }
 
@@ -91,16 +98,28 @@ pub fn Basis.intercept_polynomial(self) -> List<F64> {
 
 // Returns the coefficient of a power in the polynomial that best fits the values.
 pub fn Basis.coefficient(self, power: Size, values: [F64]) -> F64 {
+  claim if power == 0 and is_constant(values) { result == values[0] }
+
   baseline = if power == 0 { values[0] } else { 0.0 }
+  if values.all(value => value == values[0]) { return baseline }
   baseline + math.dot(@influences(power), less_first(values))
+}
+
+pub spec fn is_constant(values: [F64]) -> Bool {
+  every value in values { value == values[0] }
 }
 
 // Fits are made to these differences, so that a constant column is fitted exactly.
 fn less_first(values: [F64]) -> List<F64> { values.map(value => value - values[0]) }
 
 fn Basis.residuals(self, values: [F64]) -> List<F64> {
+  claim result.size == values.size
+  claim if is_constant(values) { are_nil(result) }
+
   var residuals = less_first(values)
   for term in @terms {
+    invariant if is_constant(values) { are_nil(residuals) }
+
     add_scaled(edit residuals, -@inner_product(term.values, residuals), term.values)
   }
 
@@ -130,11 +149,22 @@ pub fn Basis.noise(self, values: [F64]) -> F64? {
 // is one for each record, which is how far leaving it out would move the fit, and one for rounding.
 // Returns none if the fit can't be made without some record.
 pub fn Basis.intercept_errors(self, values: [F64]) -> List<F64>? {
+  require values.size == @weights.size
+
+  claim if is_constant(values) and result is some(errors) { are_nil(errors) }
+
   leverages = @leverages()
   if leverages.any(leverage => not (leverage < 1.0 - rounding_level)) { return none }
 
   var errors = @influences(0)
-  for i, residual in @residuals(values) { errors[i] *= residual / (1.0 - leverages[i]) }
+  for i, residual in @residuals(values) {
+    invariant if is_constant(values) {
+      every done in 0..i { is_nil(errors[done]) }
+    }
+
+    errors[i] *= residual / (1.0 - leverages[i])
+  }
+
   errors.push(rounding_error(values))
   errors
 }

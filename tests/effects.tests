@@ -1,4 +1,5 @@
-import discontinuity { Cutoff, EffectSize, Estimate, Options, Record, estimate }
+import discontinuity
+import discontinuity { Cutoff, EffectSize, Estimate, Options, Record, Rule, estimate }
 import random
 import ./studies { noisy_study, sharp, uniform_scores, whole_numbers, zero }
 
@@ -33,6 +34,24 @@ test "when everyone follows the rule, the effect is the outcome's jump" {
   expect size_of(found).value == found.outcome_jump.value
   expect size_of(found).low.is_near(found.outcome_jump.low, 1e-12)
   expect size_of(found).high.is_near(found.outcome_jump.high, 1e-12)
+}
+
+// The proof of this only covers the calls that answer, so here no refusal is accepted.
+test "when everyone follows the rule, a study with enough scores gets its effect" (
+  added: List<(i8, i16)>,
+  rule: Rule,
+  width: discontinuity.Width?,
+  min_treatment_jump: discontinuity.MinTreatmentJump,
+) {
+  cutoff = Cutoff { score: 0.0, rule }
+  points = whole_numbers(-5, 5).map(score => (score, score.sin()))
+    + added.map(((score, outcome)) => (F64(score), F64(outcome)))
+  records = points.map(((score, outcome)) => {
+    Record { score, outcome, is_treated: cutoff.side_of(score) == :eligible }
+  })
+
+  found = estimate(records, cutoff, Options { width, min_treatment_jump })
+  expect size_of(found).value == found.outcome_jump.value
 }
 
 test "when half follow the rule, the effect is twice the jump" {
