@@ -3,8 +3,9 @@
 import ./discontinuity { Cutoff, Estimate, FalseCutoff, Finding, Jump, Line, Options, Record }
 import ./discontinuity { Report, Side, Trait, TraitCheck }
 import ./discontinuity { analyze, check_bunching, check_false_cutoffs, check_traits, estimate }
+import ./src/climb { close_width }
 import ./src/design { records_on }
-import ./src/estimate as estimation { kind_moves_no_gap, kind_moves_no_line }
+import ./src/estimate as estimation { kind_moves_no_gap, kind_moves_no_line, treatment_jump_within }
 import ./src/yes_no { outcome_kind }
 import ./src/placebo { measured }
 import ./src/distinct { has_distinct }
@@ -92,6 +93,39 @@ pub fn weak_effect_is_withheld(records: [Record], cutoff: Cutoff, options: Optio
 
   claim if succeeds and result.effect is :estimated(size) {
     size.value == result.outcome_jump.value / result.treatment_jump.value
+  }
+
+  estimate(records, cutoff, options)
+}
+
+// Says that the closest records' jump goes this way, excludes zero, is large enough, and keeps half
+// of its size after correction.
+spec fn bears_out(close: Jump, direction: F64, options: Options) -> Bool {
+  not (close.low <= 0.0 <= close.high)
+    and direction * close.corrected >= options.min_treatment_jump
+    and direction * close.corrected >= close.value.abs() / 2.0
+}
+
+// An effect is given exactly when the treated share's jump is large and clear, and either the share
+// is level or a closer look bears the jump out.
+pub fn effect_is_given_exactly_when(
+  records: [Record],
+  cutoff: Cutoff,
+  options: Options,
+) -> Estimate {
+  claim if succeeds {
+    jump = result.treatment_jump
+    least = options.min_treatment_jump
+    direction = 1.0.copysign(jump.value)
+    (result.effect is :estimated(_))
+      == (jump.value.abs() >= least
+        and jump.corrected.abs() >= least
+        and not (jump.low <= 0.0 <= jump.high)
+        and match close_width(records, cutoff, direction) {
+          none => true
+          some(width) => treatment_jump_within(width, records, cutoff, options) is some(close)
+            and bears_out(close, direction, options)
+        })
   }
 
   estimate(records, cutoff, options)

@@ -48,18 +48,27 @@ pub fn estimate(records: [Record], cutoff: Cutoff, options: Options) -> Estimate
 fn could_be_smooth(treatment: Jump, records: [Record], cutoff: Cutoff, options: Options) -> Bool {
   direction = 1.0.copysign(treatment.value)
   width = close_width(records, cutoff, direction) else return false
+  close = treatment_jump_within(width, records, cutoff, options) else return true
+
+  // Coarse scores can force even this window around a bend. If the correction then takes away most
+  // of the lines' jump, what's left is no surer than the correction.
+  size = direction * close.corrected
+  is_large = size >= options.min_treatment_jump and size >= close.value.abs() / 2.0
+  close.low <= 0.0 <= close.high or not is_large
+}
+
+// Returns the treated share's jump in a window of this width, or none if that can't be fitted.
+pub fn treatment_jump_within(
+  width: F64,
+  records: [Record],
+  cutoff: Cutoff,
+  options: Options,
+) -> Jump? {
   treated = records.map(record => {
     Record { ..record, outcome: if record.is_treated { 1.0 } else { 0.0 } }
   })
 
-  close = jump_in_outcome(treated, :yes_no, cutoff, Options { ..options, width }) catch _ {
-    return true
-  }
-
-  // Coarse scores can force even this window around a bend. If the correction then takes away most
-  // of the lines' jump, what's left is no surer than the correction.
-  least = max(options.min_treatment_jump, close.value.abs() / 2.0)
-  close.low <= 0.0 <= close.high or direction * close.corrected < least
+  jump_if_any(treated, :yes_no, cutoff, Options { ..options, width })
 }
 
 // Estimates just the outcome's jump, from records that are known to be finite.
@@ -80,7 +89,7 @@ pub fn jump_in_outcome(
   jump.between(ineligible.outcome, eligible.outcome, kind, options.confidence)
 }
 
-// The same, in the form that claims can use.
+// The same, or none if there's a problem. Claims can use this form.
 pub fn jump_if_any(
   records: [Record],
   kind: OutcomeKind,
