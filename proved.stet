@@ -1,16 +1,16 @@
 // The package's promises, stated of its public functions. This file is only here for its proofs.
 
-import ./discontinuity { Cutoff, Estimate, FalseCutoff, Finding, Jump, Line, Options, Record }
+import ./discontinuity { Bunching, Cutoff, Estimate, FalseCutoff, Jump, Line, Options, Record }
 import ./discontinuity { Report, Side, Trait, TraitCheck }
 import ./discontinuity { analyze, check_bunching, check_false_cutoffs, check_traits, estimate }
 import ./src/climb { close_width }
 import ./src/design { records_on }
-import ./src/estimate as estimation { kind_moves_no_gap, kind_moves_no_line, treatment_jump_within }
-import ./src/yes_no { outcome_kind }
-import ./src/placebo { measured }
 import ./src/distinct { has_distinct }
+import ./src/estimate as estimation { kind_moves_no_gap, kind_moves_no_line, treatment_jump_within }
 import ./src/jump { Fit, has_same_gap }
+import ./src/placebo { fits, is_sound, measured }
 import ./src/sample { Sample }
+import ./src/yes_no { outcome_kind }
 
 fn line_on(side: Side, found: Estimate) -> Line {
   match side {
@@ -88,10 +88,6 @@ pub fn weak_effect_is_withheld(records: [Record], cutoff: Cutoff, options: Optio
   // Whatever the options, nothing is ever divided by a change in treatment of zero.
   claim if succeeds and result.treatment_jump.value == 0.0 { result.effect is :withheld(_) }
   claim if succeeds and result.effect is :estimated(size) {
-    size.low.is_finite() and size.high.is_finite() and size.low <= size.value <= size.high
-  }
-
-  claim if succeeds and result.effect is :estimated(size) {
     size.value == result.outcome_jump.value / result.treatment_jump.value
   }
 
@@ -147,27 +143,76 @@ pub fn followed_rule_gives_effect(records: [Record], cutoff: Cutoff, options: Op
   estimate(records, cutoff, options)
 }
 
-pub fn bad_numbers_are_refused(records: [Record], cutoff: Cutoff, options: Options) -> Estimate {
-  claim if not cutoff.score.is_finite() { fails }
-  claim if records.any(record => not record.score.is_finite() or not record.outcome.is_finite()) {
-    fails
+spec fn has_bad_number(records: [Record], cutoff: Cutoff) -> Bool {
+  not cutoff.score.is_finite()
+    or records.any(record => not record.score.is_finite() or not record.outcome.is_finite())
+}
+
+spec fn is_finite(line: Line) -> Bool {
+  line.level.is_finite() and line.slope.is_finite() and line.width.is_finite()
+}
+
+// Each of the four calls refuses a NaN or an infinity, and never gives one. And each jump or effect
+// is in its interval.
+pub fn estimate_is_finite(records: [Record], cutoff: Cutoff, options: Options) -> Estimate {
+  claim if has_bad_number(records, cutoff) { fails }
+  claim if succeeds {
+    result.outcome_jump.is_sound() and result.treatment_jump.is_sound()
+  }
+
+  claim if succeeds {
+    is_finite(result.ineligible_line) and is_finite(result.eligible_line)
+  }
+
+  claim if succeeds and result.effect is :estimated(size) {
+    size.low.is_finite() and size.high.is_finite() and size.low <= size.value <= size.high
   }
 
   estimate(records, cutoff, options)
 }
 
-pub fn jumps_are_in_their_intervals(
+pub fn bunching_is_finite(records: [Record], cutoff: Cutoff, options: Options) -> Bunching {
+  claim if has_bad_number(records, cutoff) { fails }
+  claim if succeeds {
+    result.ineligible_density.is_finite()
+      and result.eligible_density.is_finite()
+      and result.width.is_finite()
+      and result.p_value.is_finite()
+  }
+
+  check_bunching(records, cutoff, options)
+}
+
+pub fn false_cutoffs_are_finite(
   records: [Record],
   cutoff: Cutoff,
   options: Options,
-) -> Estimate {
-  claim if succeeds {
-    every jump in [result.outcome_jump, result.treatment_jump] {
-      jump.low.is_finite() and jump.high.is_finite() and jump.low <= jump.value <= jump.high
-    }
+) -> List<FalseCutoff> {
+  claim if has_bad_number(records, cutoff) { fails }
+  claim if options.false_cutoffs is some(scores) and scores.any(score => not score.is_finite()) {
+    fails
   }
 
-  estimate(records, cutoff, options)
+  claim if succeeds {
+    every check in result { check.score.is_finite() and is_sound(check.finding) }
+  }
+
+  check_false_cutoffs(records, cutoff, options)
+}
+
+pub fn traits_are_finite(
+  records: [Record],
+  traits: [Trait],
+  cutoff: Cutoff,
+  options: Options,
+) -> List<TraitCheck> {
+  claim if has_bad_number(records, cutoff) { fails }
+  claim if traits.any(column => not fits(column, records)) { fails }
+  claim if succeeds {
+    every check in result { is_sound(check.finding) }
+  }
+
+  check_traits(records, traits, cutoff, options)
 }
 
 // A report holds just what the four separate calls give, and there's one whenever they all answer.

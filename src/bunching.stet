@@ -55,13 +55,16 @@ pub fn check_bunching(records: [Record], cutoff: Cutoff, options: Options) -> Bu
   eligible_weights = kernel.weights(eligible, shift, width)
   ineligible_density = math.sum(ineligible_weights) / width
   eligible_density = math.sum(eligible_weights) / width
-  if not (ineligible_density.is_finite() and eligible_density.is_finite()) { fail :out_of_range }
 
   // Each record arrives independently, so it adds its weight squared to the variance.
   p_value = significance.normal_p_value(
     math.sum(eligible_weights) - math.sum(ineligible_weights),
     norm(eligible_weights).hypot(norm(ineligible_weights)),
   )
+
+  if not [ineligible_density, eligible_density, width, p_value].all(number => number.is_finite()) {
+    fail :out_of_range
+  }
 
   is_suspicious = significance.is_significant(p_value, 1, options.confidence)
   Bunching { ineligible_density, eligible_density, width, p_value, is_suspicious }

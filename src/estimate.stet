@@ -106,6 +106,12 @@ fn fit_side(
   cutoff: Cutoff,
   options: Options,
 ) -> Fit fails Problem {
+  claim if succeeds {
+    result.line.slope.is_finite()
+      and result.line.width.is_finite()
+      and identical(result.line.level, result.outcome.level)
+  }
+
   claim if succeeds and (old records).all(record => record.is_treated) {
     result.treatment.is_exactly(1.0)
   }

@@ -56,6 +56,12 @@ pub data Fit {
 }
 
 pub fn Fit.new(window: Window, kind: OutcomeKind) -> Fit fails Problem {
+  claim if succeeds {
+    result.line.slope.is_finite()
+      and result.line.width.is_finite()
+      and identical(result.line.level, result.outcome.level)
+  }
+
   claim if succeeds and window.records.all(record => record.is_treated) {
     result.treatment.is_exactly(1.0)
   }
@@ -71,7 +77,7 @@ pub fn Fit.new(window: Window, kind: OutcomeKind) -> Fit fails Problem {
   treated = window.records.map(record => if record.is_treated { 1.0 } else { 0.0 })
   treatment = limit(linear, quadratic, treated) else fail :scores_too_clustered(window.side)
   rise = linear.coefficient(1, outcomes) / window.scale
-  if not rise.is_finite() { fail :out_of_range }
+  if not (rise.is_finite() and window.width.is_finite()) { fail :out_of_range }
   line = Line {
     level: outcome.level,
     slope: if window.is_above_cutoff { rise } else { -rise },
@@ -119,6 +125,18 @@ pub data Jump {
   p_value: F64,
 }
 
+// Says that all of its numbers are finite, and that its interval holds its value.
+pub spec fn Jump.is_sound(self) -> Bool {
+  @low <= @value <= @high
+    and @value.is_finite()
+    and @low.is_finite()
+    and @high.is_finite()
+    and @corrected.is_finite()
+    and @standard_error.is_finite()
+    and @degrees_of_freedom.is_finite()
+    and @p_value.is_finite()
+}
+
 pub spec fn Jump.is_exactly(self, size: F64) -> Bool {
   @value == size and @corrected == size and @low == size and @high == size
 }
@@ -133,8 +151,8 @@ pub fn between(
   kind: OutcomeKind,
   confidence: Confidence,
 ) -> Jump fails Problem {
-  claim if succeeds { result.low <= result.value <= result.high }
-  claim if succeeds { result.low.is_finite() and result.high.is_finite() }
+  claim if succeeds { result.is_sound() }
+  claim if succeeds { ineligible.level.is_finite() and eligible.level.is_finite() }
   claim if succeeds and ineligible.is_exactly(0.0) and eligible.is_exactly(1.0) {
     result.is_exactly(1.0)
   }
@@ -152,6 +170,9 @@ pub fn between(
 
   // The interval may have been stretched across zero, and a yes/no outcome's p-value goes with it.
   if kind == :yes_no and low <= 0.0 <= high { p_value = max(p_value, 1.0 - confidence) }
+
+  // A p-value that's a NaN is never significant, so its check would seem to have passed.
+  if not (p_value.is_finite() and degrees_of_freedom.is_finite()) { fail :out_of_range }
   Jump { value, low, high, corrected, standard_error, degrees_of_freedom, p_value }
 }
 

@@ -21,6 +21,10 @@ pub spec fn measured(finding: Finding) -> Jump? {
   }
 }
 
+pub spec fn is_sound(finding: Finding) -> Bool {
+  if measured(finding) is some(jump) { jump.is_sound() } else { true }
+}
+
 // Says that each finding goes by its p-value, and that those which were tested share the chance of
 // a false alarm equally.
 spec fn are_fairly_judged(findings: [Finding], confidence: F64) -> Bool {
@@ -90,6 +94,13 @@ fn middle_scores(records: [Record], cutoff: Cutoff, options: Options) -> List<F6
 // the records' order, or none where that's unknown.
 pub data Trait { name: Text, values: List<F64?> }
 
+// Says that a trait has a value for each record, and that those which are known are finite.
+pub spec fn fits(column: Trait, records: [Record]) -> Bool {
+  column.values.size == records.size and every value in column.values {
+    if value is some(number) { number.is_finite() }
+  }
+}
+
 pub data TraitCheck { name: Text, finding: Finding }
 
 pub fn check_traits(
@@ -99,6 +110,14 @@ pub fn check_traits(
   options: Options,
 ) -> List<TraitCheck> fails Problem {
   claim if succeeds { result.size == traits.size }
+  claim if succeeds {
+    every check in result { is_sound(check.finding) }
+  }
+
+  claim if succeeds {
+    every column in traits { fits(column, records) }
+  }
+
   claim if succeeds {
     are_fairly_judged(result.map(check => check.finding), options.confidence)
   }
@@ -123,6 +142,8 @@ pub fn check_traits(
 }
 
 fn with_trait_as_outcome(records: [Record], column: Trait) -> List<Record> fails Problem {
+  claim succeeds == fits(column, records)
+
   if column.values.size != records.size { fail :trait_size_differs(column.name) }
   var known = List<Record>()
   for i, value in column.values {
@@ -137,6 +158,8 @@ fn with_trait_as_outcome(records: [Record], column: Trait) -> List<Record> fails
 type Attempt = measured(Jump) | refused(Problem)
 
 fn attempt(records: [Record], kind: OutcomeKind, cutoff: Cutoff, options: Options) -> Attempt {
+  claim if result is :measured(jump) { jump.is_sound() }
+
   jump = jump_in_outcome(records, kind, cutoff, options) catch problem { return :refused(problem) }
   :measured(jump)
 }
