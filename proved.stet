@@ -330,3 +330,13 @@ pub fn no_check_is_dropped(
 
   analyze(records, cutoff, traits, options)
 }
+
+// A yes/no outcome's jump and effect are never given as certain.
+pub fn yes_no_admits_doubt(records: [Record], cutoff: Cutoff, options: Options) -> Estimate {
+  claim if succeeds and is_yes_no(records) { result.outcome_jump.admits_doubt(options.confidence) }
+  claim if succeeds and is_yes_no(records) and result.effect is :estimated(size) {
+    size.low < size.high
+  }
+
+  estimate(records, cutoff, options)
+}

@@ -6,6 +6,7 @@ import ./jump { Fit, Jump, interval_holding }
 import ./numbers { add_scaled, norm }
 import ./options { Options }
 import ./significance
+import ./yes_no { OutcomeKind }
 
 pub type Effect = estimated(EffectSize) | withheld(Weakness)
 
@@ -41,9 +42,11 @@ pub fn effect_size(
   treatment: Jump,
   ineligible: Fit,
   eligible: Fit,
+  kind: OutcomeKind,
   options: Options,
 ) -> EffectSize fails Problem {
   claim if succeeds { result.value == outcome.value / treatment.value }
+  claim if succeeds and kind == :yes_no { result.low < result.high }
   claim if succeeds {
     result.low.is_finite() and result.high.is_finite() and result.low <= result.value <= result.high
   }
@@ -73,6 +76,7 @@ pub fn effect_size(
     value,
     ratio - reach * (root + lean) / firmness,
     ratio + reach * (root - lean) / firmness,
+    kind,
   )
 
   EffectSize { value, low, high }

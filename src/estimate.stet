@@ -38,7 +38,8 @@ pub fn estimate(records: [Record], cutoff: Cutoff, options: Options) -> Estimate
     treatment_jump,
     effect: match weakness(treatment_jump, is_doubtful, options) {
       some(reason) => :withheld(reason)
-      none => :estimated(effect_size(outcome_jump, treatment_jump, ineligible, eligible, options))
+      none =>
+        :estimated(effect_size(outcome_jump, treatment_jump, ineligible, eligible, kind, options))
     },
   }
 }

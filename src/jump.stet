@@ -137,6 +137,11 @@ pub spec fn Jump.is_sound(self) -> Bool {
     and @p_value.is_finite()
 }
 
+// Says that its interval has some length, and that it isn't significant if that includes zero.
+pub spec fn Jump.admits_doubt(self, confidence: F64) -> Bool {
+  @low < @high and if @low <= 0.0 <= @high { @p_value >= 1.0 - confidence } else { true }
+}
+
 pub spec fn Jump.is_exactly(self, size: F64) -> Bool {
   @value == size and @corrected == size and @low == size and @high == size
 }
@@ -152,6 +157,7 @@ pub fn between(
   confidence: Confidence,
 ) -> Jump fails Problem {
   claim if succeeds { result.is_sound() }
+  claim if succeeds and kind == :yes_no { result.admits_doubt(confidence) }
   claim if succeeds { ineligible.level.is_finite() and eligible.level.is_finite() }
   claim if succeeds and ineligible.is_exactly(0.0) and eligible.is_exactly(1.0) {
     result.is_exactly(1.0)
@@ -165,7 +171,7 @@ pub fn between(
   proof nil_hypot(ineligible.standard_error(), eligible.standard_error())
   prove if ineligible.is_exactly(0.0) and eligible.is_exactly(1.0) { is_nil(standard_error) }
   prove if is_nil(standard_error) { is_nil(margin) }
-  (low, high) = interval_holding(value, corrected - margin, corrected + margin)
+  (low, high) = interval_holding(value, corrected - margin, corrected + margin, kind)
   var p_value = significance.student_p_value(corrected, standard_error, degrees_of_freedom)
 
   // The interval may have been stretched across zero, and a yes/no outcome's p-value goes with it.
@@ -181,7 +187,11 @@ pub fn between(
 fn effective_count(shares: [F64]) -> F64 { (shares.sum() / norm(shares)).powi(2) }
 
 // Stretches an interval to reach its estimate, which a large correction can leave outside.
-pub fn interval_holding(value: F64, low: F64, high: F64) -> (F64, F64) fails Problem {
+pub fn interval_holding(value: F64, low: F64, high: F64, kind: OutcomeKind) -> (F64, F64)
+    fails Problem {
   if not (value.is_finite() and low.is_finite() and high.is_finite()) { fail :out_of_range }
+
+  // A yes/no outcome is never free of noise, so here the margin has been lost in rounding.
+  if kind == :yes_no and not (low < high) { fail :out_of_range }
   (min(low, value), max(high, value))
 }

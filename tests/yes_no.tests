@@ -71,6 +71,12 @@ test "when everyone follows the rule, a yes/no effect has the jump's interval" {
     and size.high.is_near(found.outcome_jump.high, 1e-12)
 }
 
+test "a yes/no interval that's too short for a float to show is refused" {
+  records = evenly_scored(i => one_if(i >= 100))
+  expect estimate(records, fifty, Options { confidence: each(1e-16, 1e-300) }) fails :out_of_range
+  expect estimate(records, fifty, Options { confidence: 1e-9 }).outcome_jump.low < 1.0
+}
+
 type Percent = u8 where 1 <= it <= 99
 
 // What decides the outcome, apart from a few exceptions.
