@@ -1,4 +1,5 @@
-import discontinuity { Options, Record, Trait, analyze }
+import discontinuity { Bunching, EffectSize, Estimate, FalseCutoff, Jump, Line, Options, Problem }
+import discontinuity { Record, Report, Trait, TraitCheck, Weakness, analyze }
 import ./studies { sharp, step, whole_numbers, zero }
 
 test "a report says what was found, what was withheld and what couldn't be tested" {
@@ -39,4 +40,87 @@ test "one suspicious check decides the verdict, even if others couldn't be run" 
 
   heaped = records + sharp(List.filled(200, 0.0), step)
   expect analyze(heaped, zero).verdict() == :suspicious
+}
+
+fn jump_from(low: F64, p_value: F64) -> Jump {
+  Jump {
+    value: low + 1.0,
+    low,
+    high: low + 3.0,
+    corrected: low + 1.5,
+    standard_error: 0.75,
+    degrees_of_freedom: 99.0,
+    p_value,
+  }
+}
+
+// No two of its numbers are alike, so that none can stand in for another.
+fn made_up_report() -> Report {
+  Report {
+    estimate: Estimate {
+      ineligible_line: Line {
+        level: 0.1,
+        slope: 0.2,
+        width: 51.0,
+        record_count: 53,
+        distinct_scores: 52,
+      },
+      eligible_line: Line {
+        level: 0.3,
+        slope: 0.4,
+        width: 61.0,
+        record_count: 63,
+        distinct_scores: 62,
+      },
+      outcome_jump: jump_from(10.0, 0.5),
+      treatment_jump: jump_from(20.0, 0.6),
+      effect: :estimated(EffectSize { value: 6.0, low: 5.0, high: 8.0 }),
+    },
+    bunching: Bunching {
+      ineligible_density: 71.0,
+      eligible_density: 72.0,
+      width: 73.0,
+      p_value: 0.012,
+      is_suspicious: true,
+    },
+    false_cutoffs: [FalseCutoff { score: 81.0, finding: :suspicious(jump_from(30.0, 0.002)) }],
+    traits: [TraitCheck { name: "age", finding: :passed(jump_from(-2.0, 0.7)) }],
+  }
+}
+
+test "a report prints each number and finding in its own place" {
+  expect "{made_up_report()}" == """
+    Effect of treatment: 6 (5 to 8)
+    Jump in outcome: 11 (10 to 13)
+    Jump in treated share: 21 (20 to 23)
+    Ineligible window: width 51, 53 records, 52 distinct scores
+    Eligible window: width 61, 63 records, 62 distinct scores
+    Checks: suspicious
+      Bunching: suspicious, density 71 ineligible and 72 eligible, p = 0.012
+      False cutoff at 81: suspicious, jump 31 (30 to 33), p = 0.002
+      Trait age: passed, jump -1 (-2 to 1), p = 0.700
+    """
+}
+
+test "a report gives the reason for which the effect was withheld" {
+  (reason, words) = each(
+    (Weakness.small_treatment_jump, "barely changes"),
+    (Weakness.uncertain_treatment_jump, "could be chance"),
+    (Weakness.smooth_treatment_change, "smooth change"),
+  )
+
+  var report = made_up_report()
+  report.estimate.effect = :withheld(reason)
+  expect "{report}".lines()[0].contains(words)
+}
+
+fn message(problem: Problem) -> Text { "{problem}" }
+
+test message {
+  :cutoff_not_finite         => "a cutoff isn't a finite number"
+  :score_not_finite(3)       => "the score at index 3 isn't a finite number"
+  :outcome_not_finite(4)     => "the outcome at index 4 isn't a finite number"
+  :trait_not_finite("age")   => "a value of the trait age isn't a finite number"
+  :trait_size_differs("age") => "the trait age doesn't have one value for each record"
+  :out_of_range              => "the numbers are too large or too small to work with, so rescale them"
 }
