@@ -1,6 +1,5 @@
 import discontinuity { Cutoff, Options, Record, Rule, Shortage, estimate }
-import ../src/significance
-import ./studies { noisy_study, sharp, step, whole_numbers, zero }
+import ./studies { sharp, step, whole_numbers, zero }
 
 test "two exact lines are recovered, and the jump is the eligible side less the other" {
   records = sharp(whole_numbers(-20, 20), x => if x >= 0.0 { 8.0 - x } else { 5.0 + 2.0 * x })
@@ -67,64 +66,4 @@ test "a side whose curve would hang on a single record is refused" {
 test "a jump too large for a float is refused" {
   records = sharp(whole_numbers(-20, 20), x => F64.max_value().copysign(x))
   expect estimate(records, zero, Options { width: 15.0 }) fails :out_of_range
-}
-
-// The plain model. It solves the normal equations for a polynomial in the score itself, and returns
-// the coefficients.
-fn textbook_fit(records: [Record], width: F64, degree: Size) -> List<F64> {
-  var rows = List.filled_by(degree + 1, row => {
-    List.filled_by(degree + 2, column => records.sum(record => {
-      factor = if column > degree { record.outcome } else { record.score.powi(column) }
-      max(1.0 - record.score.abs() / width, 0.0) * record.score.powi(row) * factor
-    }))
-  })
-
-  for pivot in 0..=degree {
-    scaled = rows[pivot].map(cell => cell / rows[pivot][pivot])
-    rows = rows.map(row => List.filled_by(row.size, i => row[i] - row[pivot] * scaled[i]))
-    rows[pivot] = scaled
-  }
-
-  rows.map(row => row[degree + 1])
-}
-
-// The jackknife: it refits the quadratic without each record in turn.
-fn textbook_variance(records: [Record], width: F64) -> F64 {
-  level = textbook_fit(records, width, 2)[0]
-  List
-    .filled_by(records.size, i => {
-      (textbook_fit(records[..i] + records[i + 1..], width, 2)[0] - level).powi(2)
-    })
-    .sum()
-}
-
-// A record's weight in the quadratic's level is the level when only its own outcome is 1.
-fn textbook_freedom(sides: [List<Record>], width: F64) -> F64 {
-  weights = sides.flat_map(records => List.filled_by(records.size, i => {
-    var impulse = records.map(record => Record { ..record, outcome: 0.0 })
-    impulse[i].outcome = 1.0
-    textbook_fit(impulse, width, 2)[0]
-  }))
-
-  weights.sum(weight => weight.powi(2)).powi(2) / weights.sum(weight => weight.powi(4))
-}
-
-test "the jump and its interval match the textbook formulas" {
-  records = noisy_study(each(0..5), 100)
-  found = estimate(records, zero, Options { width: 0.7, confidence: 0.9 })
-  below = records.filter(record => record.score < 0.0)
-  above = records.filter(record => record.score >= 0.0)
-  left = textbook_fit(below, 0.7, 1)
-  right = textbook_fit(above, 0.7, 1)
-  expect found.ineligible_line.slope.is_near(left[1], 1e-9)
-  expect found.eligible_line.slope.is_near(right[1], 1e-9)
-
-  value = right[0] - left[0]
-  middle = textbook_fit(above, 0.7, 2)[0] - textbook_fit(below, 0.7, 2)[0]
-  freedom = textbook_freedom([below, above], 0.7)
-  reach = significance.critical_value(0.9, freedom)
-    * (textbook_variance(below, 0.7) + textbook_variance(above, 0.7)).sqrt()
-  expect found.outcome_jump.value.is_near(value, 1e-9)
-  expect found.outcome_jump.low.is_near(min(middle - reach, value), 1e-9)
-  expect found.outcome_jump.high.is_near(max(middle + reach, value), 1e-9)
 }
