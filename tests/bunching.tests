@@ -61,6 +61,42 @@ test "the check's window holds the minimum of distinct scores too" {
   expect check_bunching(records, zero, Options { min_distinct_scores: 41 }) fails :too_few_scores(_)
 }
 
+test "the check's one width holds the minimum on the side with the coarser scores" {
+  direction = each(-1.0, 1.0)
+  scores = whole_numbers(1, 40).flat_map(x => [3.0 * x * direction, -x * direction])
+  found = check_bunching(sharp(scores, step), zero, Options { min_distinct_scores: 30 })
+
+  // The 30th is 90 away, and the edge is one gap further. The sides meet 1 toward the coarser one.
+  expect found.width.is_near(93.0 - 1.0, 1e-9)
+}
+
+test "the check chooses its own width, whatever the lines' is" {
+  var rng = random.new(1)
+  records = sharp(uniform_scores(edit rng, 500), step)
+  expect check_bunching(records, zero, Options { width: each(0.01, 5.0) })
+    == check_bunching(records, zero)
+}
+
+test "the check is the same if the rule is declared the other way round" {
+  var rng = random.new(1)
+  scores = uniform_scores(edit rng, 2000).filter(x => x >= 0.0 or rng.chance(0.7))
+  plain = check(scores)
+  mirrored = check(scores, Cutoff { score: 0.0, rule: :below })
+  expect (mirrored.eligible_density, mirrored.ineligible_density)
+    == (plain.ineligible_density, plain.eligible_density)
+  expect mirrored.width == plain.width and mirrored.p_value.is_near(plain.p_value, 1e-12)
+}
+
+test "a step in the density has the standard error that McCrary gives" {
+  scores = whole_numbers(1, 4000).map(x => (0.5 - x) / 4000.0)
+    + whole_numbers(1, 5000).map(x => (x - 0.5) / 5000.0)
+  found = check(scores)
+
+  // A local line's height has a variance of 24/5 times the density, over the width.
+  standard_error = (4.8 * (4000.0 + 5000.0) / found.width).sqrt()
+  expect (found.p_value / (1000.0 / standard_error / 2.0.sqrt()).erfc()).is_near(1.0, 0.02)
+}
+
 type Shape = bell | bell_tail | whole_bell | coarse_bell | skewed
 
 test "about 5 of 100 honest studies raise a false alarm" {

@@ -1,6 +1,7 @@
-import discontinuity { Record, Trait, check_traits }
+import discontinuity
+import discontinuity { Cutoff, Options, Record, Rule, Trait, check_traits, estimate }
 import random
-import ./studies { noisy_study, step, zero }
+import ./studies { noisy_study, sharp, step, whole_numbers, zero }
 
 fn trait_of(name: Str, records: [Record], value_at: fn(F64) -> F64?) -> Trait {
   Trait { name, values: records.map(record => value_at(record.score)) }
@@ -35,6 +36,31 @@ test "a trait that's known on only one side is reported as untested" {
   one_sided = trait_of("one-sided", records, x => if x < 0.0 { x } else { none })
   expect check_traits(records, [one_sided], zero)[0].finding is :untested(:too_few_scores(shortage))
     and shortage.side == :eligible
+}
+
+test "a trait's jump is the one that its known values would have as the outcome" (
+  rule: Rule,
+  width: discontinuity.Width?,
+  confidence: discontinuity.Confidence,
+  is_yes_no: Bool,
+) {
+  cutoff = Cutoff { score: 0.0, rule }
+  options = Options { width, confidence }
+  records = sharp(whole_numbers(-40, 40), x => x.cos())
+  known = sharp(whole_numbers(-20, 20).map(x => 2.0 * x), x => {
+    if is_yes_no { step(x.sin() - 0.9) } else { x.sin() }
+  })
+
+  column = trait_of("patchy", records, x => known.first_where(record => record.score == x)?.outcome)
+  finding = check_traits(records, [column], cutoff, options)[0].finding
+  found = estimate(known, cutoff, options) catch problem {
+    // Only a yes/no interval that's too short for a float is refused.
+    expect problem == :out_of_range and is_yes_no and confidence < 1e-12
+    expect finding == :untested(problem)
+    return
+  }
+
+  expect finding is :passed(jump) | :suspicious(jump) and jump == found.outcome_jump
 }
 
 test "a malformed trait is refused by name" {

@@ -1,4 +1,4 @@
-import discontinuity { Cutoff, Options, Record, Rule, Side, estimate }
+import discontinuity { Cutoff, MinDistinctScores, Options, Record, Rule, Side, estimate }
 import random
 import ./studies { noisy_study, sharp, step, uniform_scores, whole_numbers, zero }
 
@@ -77,6 +77,23 @@ test "a constant outcome has no jump, and its window is the whole side" {
   found = estimate(sharp(whole_numbers(-30, 29), _ => 0.3), zero)
   expect (found.outcome_jump.low, found.outcome_jump.high) == (0.0, 0.0)
   expect (found.outcome_jump.p_value, found.eligible_line.record_count) == (1.0, 30)
+}
+
+test "a chosen window stops at three spreads past the upper quartile, unless it needs more" {
+  // Among 40 distances the quartiles are 10 and 30, so the limit is 90.
+  records = sharp(whole_numbers(-30, 37) + [89.0, 91.0], _ => 0.3)
+  line = estimate(records, zero).eligible_line
+  expect (line.width, line.record_count) == (90.0, 39)
+
+  sparse = sharp(whole_numbers(-30, 8) + [60.0], _ => 0.3)
+  expect estimate(sparse, zero).eligible_line.record_count == 10
+}
+
+test "the defaults and the least minimum are the README's" {
+  options = Options {}
+  expect (options.confidence, options.min_distinct_scores, options.min_treatment_jump)
+    == (0.95, 5, 0.05)
+  expect MinDistinctScores.of(3) is none and MinDistinctScores.of(4) is not none
 }
 
 test "one wild score hardly moves the answer" {
