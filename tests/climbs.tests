@@ -130,6 +130,27 @@ test "a real jump gives its effect if the scores are whole, and those at the cut
   expect estimate(records + split, Cutoff { score: 50.0, rule }).effect is :estimated(_)
 }
 
+test "a share that falls at the cutoff is judged just as one that rises" {
+  var rng = random.new(each(0..20))
+  jump = each(0.0, 0.3)
+  records = List.filled_by(1000, _ => {
+    score = 100.0 * rng.float()
+    chance = (1.0 - jump) * logistic((score - 50.0) / 3.0) + jump * one_if(score >= 50.0)
+    Record { score, outcome: rng.normal(), is_treated: rng.chance(chance) }
+  })
+
+  rising = estimate(records, fifty).effect
+  falling = estimate(
+    records.map(record => Record { ..record, is_treated: not record.is_treated }),
+    fifty,
+  ).effect
+  match rising {
+    :estimated(size) =>
+      expect falling is :estimated(other) and other.value.is_near(-size.value, 1e-9)
+    :withheld(_) => expect falling == rising
+  }
+}
+
 test "one record that breaks the rule, wherever it is, doesn't cost a real jump its effect" {
   count = each(500, 5000, 50_000)
   breaker = count / 2 + each(-100, -3, -1, 0, 1, 10)

@@ -1,0 +1,51 @@
+import ./design { Rule }
+
+const zero = Cutoff { score: 0.0, rule: :at_or_above }
+
+// The scores are -99.5 to 99.5. Each has 100 records, of which this many are treated.
+fn study(treated_at: fn(F64) -> Int) -> List<Record> {
+  List.filled_by(20_000, i => {
+    score = F64(i / 100) - 99.5
+    Record { score, outcome: 0.0, is_treated: i % 100 < treated_at(score) }
+  })
+}
+
+// The share is 20% below the cutoff and 80% above it, but these at the nearest scores.
+fn with_nearest(below: Int, above: Int) -> List<Record> {
+  study(x => if x == -0.5 { below } else if x == 0.5 { above } else if x < 0.0 { 20 } else { 80 })
+}
+
+test "a share that's level on each side needs no closer look" {
+  expect close_width(with_nearest(20, 80), zero, 1.0) is none
+}
+
+test "a change on just one side is seen, whichever way it goes" {
+  (below, above) = each((38, 80), (5, 80), (20, 62), (20, 95))
+  expect close_width(with_nearest(below, above), zero, 1.0) is some(width) and width < 1.0
+}
+
+test "two small changes add up if they draw the sides together, and not if they part them" {
+  is_rising = each(true, false)
+  cutoff = Cutoff { score: 0.0, rule: if is_rising { Rule.at_or_above } else { Rule.below } }
+  direction = if is_rising { 1.0 } else { -1.0 }
+
+  // Each side is about 2.3 standard errors out, which come to 3.3.
+  expect close_width(with_nearest(30, 70), cutoff, direction) is not none
+  expect close_width(with_nearest(11, 89), cutoff, direction) is none
+  expect close_width(with_nearest(30, 80), cutoff, direction) is none
+}
+
+test "a narrow climb inside a wider one narrows the width again" {
+  records = study(x => {
+    away = if x.abs() < 1.0 { 50 } else if x.abs() < 30.0 { 25 } else { 0 }
+    if x < 0.0 { away } else { 100 - away }
+  })
+
+  expect close_width(records, zero, 1.0) is some(width) and width.is_near(0.75, 1e-12)
+}
+
+test "two records that break a firm rule beside the cutoff show a climb, and one doesn't" {
+  breakers = each(1, 2)
+  records = study(x => if x == -0.5 { breakers } else if x < 0.0 { 0 } else { 100 })
+  expect (close_width(records, zero, 1.0) is not none) == (breakers == 2)
+}
