@@ -3,6 +3,7 @@
 import ./bandwidth { choose_width }
 import ./climb { close_width }
 import ./design { Cutoff, Problem, Record, Side, check_finite, records_on }
+import ./distinct { has_distinct, how_far }
 import ./effect { Effect, effect_size, weakness }
 import ./jump { Fit, Jump, Line, has_same_gap }
 import ./options { Options }
@@ -107,6 +108,16 @@ fn fit_side(
   cutoff: Cutoff,
   options: Options,
 ) -> Fit fails Problem {
+  claim if succeeds {
+    has_distinct(old records, cutoff, result.line.width, result.line.distinct_scores)
+  }
+
+  claim if succeeds { result.line.distinct_scores >= options.min_distinct_scores }
+  claim if succeeds {
+    result.line.record_count
+      == (old records).count(record => how_far(record, cutoff) < result.line.width)
+  }
+
   claim if succeeds {
     result.line.slope.is_finite()
       and result.line.width.is_finite()

@@ -18,12 +18,7 @@ pub fn largest_magnitude(xs: [F64]) -> F64 {
   claim if are_nil(xs) { is_nil(result) }
 
   var largest = 0.0
-  for x in xs {
-    invariant if are_nil(xs) { is_nil(largest) }
-
-    largest = max(largest, x.abs())
-  }
-
+  for x in xs { largest = max(largest, x.abs()) }
   largest
 }
 
@@ -43,11 +38,7 @@ pub fn add_scaled(edit totals: [F64], factor: F64, xs: [F64]) {
 
   claim if are_nil(old totals) and is_nil(factor) { are_nil(totals) }
 
-  for i, x in xs {
-    invariant if are_nil(old totals) and is_nil(factor) { are_nil(totals) }
-
-    totals[i] += factor * x
-  }
+  for i, x in xs { totals[i] += factor * x }
 }
 
 expect norm([3.0, -4.0]).is_near(5.0, 1e-15)

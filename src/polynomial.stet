@@ -65,12 +65,7 @@ fn Basis.inner_product(self, a: [F64], b: [F64]) -> F64 {
   claim if are_nil(b) { is_nil(result) }
 
   var total = 0.0
-  for i, weight in @weights {
-    invariant if are_nil(b) { is_nil(total) }
-
-    total += weight * a[i] * b[i]
-  }
-
+  for i, weight in @weights { total += weight * a[i] * b[i] }
   total
 }
 
@@ -118,8 +113,6 @@ fn Basis.residuals(self, values: [F64]) -> List<F64> {
 
   var residuals = less_first(values)
   for term in @terms {
-    invariant if is_constant(values) { are_nil(residuals) }
-
     add_scaled(edit residuals, -@inner_product(term.values, residuals), term.values)
   }
 
