@@ -46,8 +46,8 @@ pub fn other_side_is_ignored(
   (line_on(side, estimate(a, cutoff, options)), line_on(side, estimate(b, cutoff, options)))
 }
 
-// A line is fitted to just the records on its side that are within its width, and those have at
-// least the minimum of distinct scores.
+// A line reports the true numbers of records and of distinct scores that its own side has within
+// its width, and the second is at least the minimum.
 pub fn window_holds_minimum(
   side: Side,
   records: [Record],

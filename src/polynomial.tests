@@ -63,5 +63,7 @@ test "the noise is measured around the curve" {
   positions = List.filled_by(5000, _ => rng.float())
   values = positions.map(position => 50.0 * position * position + 2.0 * rng.normal())
   expect basis_of(positions, 2).noise(values) is some(noise) and noise.is_near(2.0, 0.06)
+  expect basis_of([0.5, 0.5], 0).noise([1.0, 3.0]) is some(spread)
+    and spread.is_near(2.0.sqrt(), 1e-12)
   expect basis_of([0.1, 0.5], 1).noise([1.0, 2.0]) is none
 }
