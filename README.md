@@ -63,7 +63,7 @@ A cutoff's rule says who is eligible: `:above`, `:at_or_above`, `:below` or `:at
 | `confidence` | 0.95 | The level of the intervals. Each of the three checks raises a false alarm about `1 - confidence` of the time, however many cutoffs or traits it tries. |
 | `min_distinct_scores` | 5 | How many each side's window must hold, from 4 up. |
 | `min_treatment_jump` | 0.05 | The effect is withheld if the treated share jumps by less, or if that jump's interval includes zero. It's also withheld if the jump could be a smooth change. |
-| `width` | from the data | A fixed reach for the lines' window on each side. It's widened if it holds too few scores. |
+| `width` | from the data | A fixed reach for the lines' window on each side. It's widened if it holds too few scores. A vast one weighs all of the records alike. |
 | `false_cutoffs` | the middle of each side | The scores at which to try false cutoffs. An empty list turns that check off. |
 
 ## How it works
@@ -84,19 +84,41 @@ A cutoff's rule says who is eligible: `:above`, `:at_or_above`, `:below` or `:at
 - With three checks at 0.95, about one honest study in seven has a `:suspicious` verdict. And a check that passes doesn't show that nobody gamed the rule.
 
 ## What's proved
-These hold for every input on which `estimate` gives an answer. Most are in proved.stet.
+These hold for every input on which a call gives an answer. Most are in proved.stet. `analyze` is proved to give just what the four separate calls do, and to answer whenever they all do, so each promise holds for it too.
+
+**Sides**
 - A side's line and window are the same to the last bit, whatever the records on the other side are.
 - A score exactly at the cutoff is on the side that the rule names.
-- Each line's window holds at least the minimum number of distinct scores from its own side.
-- An effect is given only when the treated share's jump, before and after correction, reaches `min_treatment_jump`, and its interval excludes zero. Such a jump gives its effect unless it's withheld as a possible smooth change. Telling those apart is only tested.
-- The interval of a jump or an effect is finite and contains its estimate. That's checked on every call, which fails if a number has overflowed.
+- The gap between a false cutoff's lines is the same to the last bit, whatever the records across the real cutoff are. So is its interval, unless those records change whether the outcome is yes/no. One that's at the real cutoff is always untested.
 
-It's also proved that `estimate` refuses a score, an outcome or a cutoff that isn't finite, and that a report's verdict is `:passed` exactly when each check in it passed.
+**Windows**
+- A line's `record_count` and `distinct_scores` are the true counts for its side and its width, and the second is at least the minimum. The claim has its own definition of a distinct score, in src/distinct.stet.
+- Every other window holds the minimum too: each false cutoff's and trait's, the check for bunching's, and the one that tells a jump from a climb. That a window's records all count toward the numbers, and that `Bunching.width` describes its window, is only tested.
+
+**The effect**
+- If everyone follows the rule, the treated share jumps by exactly 1 and the effect is never withheld.
+- An effect is given exactly when the treated share's jump, before and after correction, reaches `min_treatment_jump`, its interval excludes zero, and it passes any closer look for a smooth change. To pass, the closest records' jump has to go the same way, exclude zero, reach that size and keep half of its own after correction. When that look is taken, how close it is and the jump that it measures are only tested.
+- The effect is the ratio of the two jumps. A reason for withholding it fits the treated share's numbers.
+
+**The checks**
+- Each false cutoff and trait that you ask for has a finding, in your order. By default there are two false cutoffs.
+- A check that's run is suspicious exactly when its p-value is under its share of `1 - confidence`. A false cutoff or a trait whose jump can't be measured is untested.
+- The verdict is `:suspicious` exactly when some check is, and `:passed` exactly when each one in the report passed. That can be bunching alone, if you asked for no other.
+
+**Numbers**
+- A score, an outcome, a cutoff or a trait's value that isn't finite is refused, and so is a trait of the wrong length.
+- A yes/no outcome's jump is never significant when its interval includes zero.
+
+## What's checked on every call
+These are proved too, but only because the code tests its own answer. Otherwise the call fails with `:out_of_range`, or that false cutoff or trait is untested.
+- No number in an answer is a NaN or an infinity. An interval is stretched to contain its estimate.
+- A yes/no outcome's jump and effect have intervals of some length. It takes a `confidence` of about 1e-15 or less to fail that.
 
 ## What's only tested
 - That usable data gets an answer, and that no input causes a panic. Indexes are checked at run time.
-- The arithmetic of the lines and intervals, against textbook formulas, and the chosen width, against the best one for known curves.
-- That intervals hold the truth about 95% of the time, by simulation, and at least that for yes/no outcomes. Also that a yes/no interval has some length, and agrees with its p-value.
-- That smooth changes in treatment seldom give an effect, and that real jumps nearly always do, by simulation.
-- All three checks: that they find planted faults, seldom raise false alarms and keep the minimum of scores, and that the real jump doesn't show at a false cutoff.
-- Size: `analyze` takes under a second and about 150 MB for a million records with one trait.
+- The arithmetic of the lines, the intervals and the least noise of a yes/no outcome, against textbook formulas, and the chosen width, against the best one for known curves.
+- That intervals hold the truth about 95% of the time, by simulation, and at least that for yes/no outcomes. Also that a yes/no jump is significant when its interval excludes zero.
+- That smooth changes in treatment seldom give an effect, and that real jumps nearly always do when not everyone follows the rule, by simulation.
+- That the three checks find planted faults and seldom raise false alarms, and where the default false cutoffs go.
+- That a report's text and a refusal's message say what was found.
+- Size: a million records with one trait get the right answer. Measured by hand, `analyze` takes under a second and about 150 MB for them.
