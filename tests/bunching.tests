@@ -126,3 +126,8 @@ test "scores on a grid aren't bunched just because arithmetic left them slightly
   expect check(scores, cutoff).p_value
     .is_near(check(scores.map(x => x.round_to(1)), cutoff).p_value, 1e-6)
 }
+
+test "a score that nobody has is a hole, even if it's the cutoff itself" {
+  found = check(whole_numbers(-50, 49).filter(x => x != 0.0).repeat(200))
+  expect found.is_suspicious and found.eligible_density < found.ineligible_density
+}
