@@ -1,4 +1,4 @@
-import discontinuity { Bunching, Cutoff, Options, Rule, check_bunching }
+import discontinuity { Bunching, Cutoff, Options, Rule, Side, check_bunching }
 import random
 import ./studies { sharp, step, uniform_scores, whole_numbers, zero }
 
@@ -130,4 +130,43 @@ test "scores on a grid aren't bunched just because arithmetic left them slightly
 test "a score that nobody has is a hole, even if it's the cutoff itself" {
   found = check(whole_numbers(-50, 49).filter(x => x != 0.0).repeat(200))
   expect found.is_suspicious and found.eligible_density < found.ineligible_density
+}
+
+type Hundredths = u8 where it <= 99
+type HoleSize = u8 where 1 <= it <= 3
+
+// An even grid of scores, and a cutoff that's on it or some hundredths of a step past it.
+data Grid { step_in_tenths: u8, origin: i8, past: Hundredths?, rule: Rule }
+
+fn Grid.score_at(self, place: F64) -> F64 {
+  (F64(@origin) + place) * (F64(@step_in_tenths) + 1.0) / 10.0
+}
+
+fn Grid.cutoff(self) -> Cutoff {
+  Cutoff { score: @score_at(F64(@past else 0) / 100.0), rule: @rule }
+}
+
+fn Grid.scores(self) -> List<F64> { whole_numbers(-30, 30).map(place => @score_at(place)) }
+
+// The scores on one side, nearest to the cutoff first.
+fn Grid.scores_on(self, side: Side) -> List<F64> {
+  @scores()
+    .filter(score => @cutoff().side_of(score) == side)
+    .sorted_by(score => (score - @cutoff().score).abs())
+}
+
+fn thinner_side(found: Bunching) -> Side {
+  if found.eligible_density < found.ineligible_density { :eligible } else { :ineligible }
+}
+
+test "empty scores next to the cutoff count against their own side, on any grid" (
+  grid: Grid,
+  side: Side,
+  size: HoleSize,
+) {
+  expect check(grid.scores().repeat(50), grid.cutoff()).p_value.is_near(1.0, 1e-6)
+
+  hole = grid.scores_on(side)[..size]
+  found = check(grid.scores().filter(score => not hole.has(score)).repeat(50), grid.cutoff())
+  expect found.is_suspicious and thinner_side(found) == side
 }
