@@ -45,7 +45,7 @@ pub fn check_bunching(records: [Record], cutoff: Cutoff, options: Options) -> Bu
     options.min_distinct_scores,
   )
   gap = typical_gap(ineligible, eligible)
-  shift = boundary_shift(ineligible, eligible, gap)
+  shift = boundary_shift(ineligible.distances[0], eligible.distances[0], gap, cutoff)
   preferred = min(preferred_width(ineligible), preferred_width(eligible))
   width = max(preferred, max(ineligible.min_width + shift, eligible.min_width - shift))
 
@@ -75,11 +75,20 @@ fn preferred_width(sample: Sample) -> F64 {
   min(pilot_width(sample), sample.distances[sample.distances.size - 1])
 }
 
-// Returns how far into the eligible side the two sides really meet. With whole-number scores and a
-// rule of "50 or more", they meet at 49.5, and measuring from 50 would make the 50s look like a
-// heap. The shift is at most half of a typical gap between scores, so that it can't hide a hole.
-fn boundary_shift(ineligible: Sample, eligible: Sample, gap: F64) -> F64 {
-  ((eligible.distances[0] - ineligible.distances[0]) / 2.0).clamp(-gap / 2.0, gap / 2.0)
+// Returns how far into the eligible side the two sides really meet, given each one's nearest
+// distance. With whole-number scores and a rule of "50 or more", they meet at 49.5, and measuring
+// from 50 would make the 50s look like a heap. They meet there even if nobody scores 50, or the
+// sides would share that hole and it wouldn't show.
+fn boundary_shift(ineligible: F64, eligible: F64, gap: F64, cutoff: Cutoff) -> F64 {
+  // The grid goes on evenly between the two. A float can't count more steps than this.
+  steps = ((ineligible + eligible) / gap).round().clamp(1.0, 1e15)
+  step = (ineligible + eligible) / steps
+
+  // A place on it that's at the cutoff, but for rounding, goes to the side that the rule names.
+  tie = if cutoff.side_of(cutoff.score) == :eligible { 1e-6 } else { -1e-6 }
+  first_eligible = eligible - step * (eligible / step + tie).floor().clamp(0.0, steps - 1.0)
+  first_ineligible = ineligible - step * (ineligible / step - tie).floor().clamp(0.0, steps - 1.0)
+  ((first_eligible - first_ineligible) / 2.0).clamp(-gap / 2.0, gap / 2.0)
 }
 
 // Returns the median gap between the scores that every window holds. For scores on a grid, such as
