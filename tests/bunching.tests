@@ -170,3 +170,15 @@ test "empty scores next to the cutoff count against their own side, on any grid"
   found = check(grid.scores().filter(score => not hole.has(score)).repeat(50), grid.cutoff())
   expect found.is_suspicious and thinner_side(found) == side
 }
+
+test "one record between two whole scores neither raises an alarm nor silences one" {
+  honest = whole_numbers(-50, 49).repeat(200)
+  expect check(honest + [-0.5]).p_value > 0.9
+
+  // Sixty of the 200 who scored 0 got themselves moved just under the cutoff.
+  gamed = List.filled_by(honest.size, i => {
+    if honest[i] == 0.0 and i < 6000 { -1.0 } else { honest[i] }
+  })
+
+  expect check(gamed).is_suspicious and check(gamed + [-0.5]).is_suspicious
+}
