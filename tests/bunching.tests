@@ -182,3 +182,44 @@ test "one record between two whole scores neither raises an alarm nor silences o
 
   expect check(gamed).is_suspicious and check(gamed + [-0.5]).is_suspicious
 }
+
+// Each stray is within four steps of the cutoff. One weighs about as much as any other record.
+test "a few records off the grid barely move the densities, wherever they are" (
+  grid: Grid,
+  places: [i8?; 8],
+  gamed_side: Side?,
+) {
+  var scores = grid.scores().repeat(200)
+  if gamed_side is some(side) { scores.grow_by(200, grid.scores_on(side)[0]) }
+  strays = places.filter_map(place => grid.score_at(F64(try place) / 32.0))
+  found = check(scores + strays, grid.cutoff())
+  match gamed_side {
+    some(side) => expect found.is_suspicious and thinner_side(found) != side
+    none => {
+      density = 200.0 / (grid.score_at(1.0) - grid.score_at(0.0))
+      expect found.eligible_density.is_near(density, 0.04 * density)
+      expect found.ineligible_density.is_near(density, 0.04 * density)
+      expect not found.is_suspicious
+    }
+  }
+}
+
+// Ways for some scores to be recorded more finely than the whole numbers that most are.
+type Mixture = few_fine | few_fine_in_coarse_bell | fine_near_cutoff
+
+test "whole scores with some finer ones raise about 5 false alarms in 100" {
+  set_time_limit(120s)
+  mixture = each(Mixture.all)
+  var rng = random.new(5), alarms = 0
+  for _ in 0..200 {
+    scores = List.filled_by(8000, _ => {
+      x = (if mixture == :few_fine_in_coarse_bell { 2.5 } else { 20.0 }) * rng.normal() - 1.0
+      is_fine = if mixture == :fine_near_cutoff { x.abs() < 2.5 } else { rng.chance(0.005) }
+      if is_fine { x } else { x.round() }
+    })
+
+    if check(scores).is_suspicious { alarms += 1 }
+  }
+
+  expect 3 <= alarms <= 20
+}
