@@ -44,10 +44,15 @@ pub fn check_bunching(records: [Record], cutoff: Cutoff, options: Options) -> Bu
     cutoff,
     options.min_distinct_scores,
   )
-  gap = typical_gap(ineligible, eligible)
-  shift = boundary_shift(ineligible.distances[0], eligible.distances[0], gap, cutoff)
+  ineligible_grid = nearest_on_grid(ineligible)
+  eligible_grid = nearest_on_grid(eligible)
+  gap = typical_gap(ineligible_grid, eligible_grid)
+  shift = boundary_shift(ineligible_grid[0], eligible_grid[0], gap, cutoff)
   preferred = min(preferred_width(ineligible), preferred_width(eligible))
-  width = max(preferred, max(ineligible.min_width + shift, eligible.min_width - shift))
+
+  // Strays can fill the minimum of scores, but the kernel needs four steps of the grid itself.
+  least = max(preferred, 4.0 * gap)
+  width = max(least, max(ineligible.min_width + shift, eligible.min_width - shift))
 
   // Coarse scores can force a window so wide that the density's own curve would look like a step.
   kernel = Kernel.new(gap / width, if width > preferred { 2 } else { 1 })
@@ -91,16 +96,55 @@ fn boundary_shift(ineligible: F64, eligible: F64, gap: F64, cutoff: Cutoff) -> F
   ((first_eligible - first_ineligible) / 2.0).clamp(-gap / 2.0, gap / 2.0)
 }
 
-// Returns the median gap between the scores that every window holds. For scores on a grid, such as
-// whole numbers, it's the grid's step, and for others it's too small to matter.
-fn typical_gap(ineligible: Sample, eligible: Sample) -> F64 {
-  gaps = (nearest_gaps(ineligible) + nearest_gaps(eligible)).sorted()
+// Returns the median gap between the nearest scores. For scores on a grid, such as whole numbers,
+// it's the grid's step, and for others it's too small to matter.
+fn typical_gap(ineligible: [F64], eligible: [F64]) -> F64 {
+  gaps = (gaps_in(ineligible) + gaps_in(eligible)).sorted()
   gaps[gaps.size / 2]
 }
 
-fn nearest_gaps(sample: Sample) -> List<F64> {
-  nearest = sample.distances.filter(each => each < sample.min_width)
-  List.filled_by(nearest.size - 1, i => nearest[i + 1] - nearest[i])
+fn gaps_in(distances: [F64]) -> List<F64> {
+  List.filled_by(distances.size - 1, i => distances[i + 1] - distances[i])
+}
+
+// Returns two or more of the nearest distances, passing over strays, such as one 49.5 among
+// thousands of whole scores. Strays still count toward the density, but they can't move the grid.
+fn nearest_on_grid(sample: Sample) -> List<F64> {
+  counts = records_per_score(sample)
+  usual = usual_count(counts)
+  var grid = List<F64>(), strays = 0
+  for i, count in counts {
+    strays = if 4 * count >= usual { 0 } else { strays + count }
+
+    // Rare scores that add up to a common one aren't strays, but a finer grid or a thin tail.
+    if 4 * strays >= usual or grid.size == sample.minimum { break }
+    if strays == 0 { grid.push(sample.distances[i]) }
+  }
+
+  if grid.size >= 2 { grid } else { copy sample.distances[..sample.minimum] }
+}
+
+// Returns how many records there are at each of the sample's distances.
+fn records_per_score(sample: Sample) -> List<Int> {
+  var counts = List.filled(sample.distances.size, 0)
+  for record in sample.records {
+    own = distance(record, sample.cutoff)
+    counts[sample.distances.partition_point(each => each <= own) - 1] += 1
+  }
+
+  counts
+}
+
+// Returns how many records have the same score as a typical one among the nearest fifth.
+fn usual_count(counts: [Int]) -> Int {
+  total = counts.sum()
+  var by_record = List<Int>()
+  for count in counts {
+    if 5 * by_record.size >= total { break }
+    by_record.grow_by(count, count)
+  }
+
+  by_record.sorted()[by_record.size / 2]
 }
 
 // A record at position u in the window adds (1 - u) times this polynomial to the density.
@@ -110,7 +154,7 @@ type Kernel { coefficients: List<F64> }
 // a step in. A kernel for continuous scores would make a steep density on a coarse grid look
 // bunched.
 fn Kernel.new(typical_step: F64, degree: Size) -> Kernel {
-  // A finer grid makes no difference, and only unevenly spaced scores can suggest a coarser one.
+  // A finer grid makes no difference, and every window spans four steps.
   step = typical_step.clamp(0.001, 0.25)
   count = (1.0 / step).round().to_int(4, 1000) else panic("the step was clamped")
   basis = Basis.new(List.filled_by(count, i => (F64(i) + 0.5) * step), degree)

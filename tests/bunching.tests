@@ -183,8 +183,8 @@ test "one record between two whole scores neither raises an alarm nor silences o
   expect check(gamed).is_suspicious and check(gamed + [-0.5]).is_suspicious
 }
 
-// Each stray is within four steps of the cutoff. One weighs about as much as any other record.
-test "a few records off the grid barely move the densities, wherever they are" (
+// Each stray is within four steps of the cutoff.
+test "a few records off the grid add only their own weight, wherever they are" (
   grid: Grid,
   places: [i8?; 8],
   gamed_side: Side?,
@@ -197,8 +197,11 @@ test "a few records off the grid barely move the densities, wherever they are" (
     some(side) => expect found.is_suspicious and thinner_side(found) != side
     none => {
       density = 200.0 / (grid.score_at(1.0) - grid.score_at(0.0))
-      expect found.eligible_density.is_near(density, 0.04 * density)
-      expect found.ineligible_density.is_near(density, 0.04 * density)
+
+      // A record adds 6 over the width where the sides meet, and under 8 half a step past that.
+      own_weight = 8.0 * F64(strays.size) / found.width + 1e-6 * density
+      expect found.eligible_density.is_near(density, own_weight)
+      expect found.ineligible_density.is_near(density, own_weight)
       expect not found.is_suspicious
     }
   }
