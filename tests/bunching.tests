@@ -226,3 +226,8 @@ test "whole scores with some finer ones raise about 5 false alarms in 100" {
 
   expect 3 <= alarms <= 20
 }
+
+test "firms whose sizes thin out smoothly aren't bunched at a cutoff of 20 staff" {
+  sizes = whole_numbers(1, 120).map(rank => (120.0 / rank).floor())
+  expect not check(sizes, Cutoff { score: 20.0, rule: :at_or_above }).is_suspicious
+}
