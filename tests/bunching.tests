@@ -231,3 +231,35 @@ test "firms whose sizes thin out smoothly aren't bunched at a cutoff of 20 staff
   sizes = whole_numbers(1, 120).map(rank => (120.0 / rank).floor())
   expect not check(sizes, Cutoff { score: 20.0, rule: :at_or_above }).is_suspicious
 }
+
+test "a side's density is measured right, however sparse the other side is" (
+  gaps: [u8; 6],
+  is_above: Bool,
+) {
+  direction = if is_above { 1.0 } else { -1.0 }
+  even = whole_numbers(0, 19).map(x => direction * (x + 0.5)).repeat(10)
+  var sparse: List<F64> = [-0.5 * direction]
+  for gap in gaps {
+    sparse.push(sparse[sparse.size - 1] - direction * (F64(gap) + 1.0))
+  }
+
+  found = check(even + sparse)
+  expect (if is_above { found.eligible_density } else { found.ineligible_density }).is_near(
+    10.0,
+    1e-6,
+  )
+}
+
+test "about 5 of 100 honest studies raise a false alarm, with 15 records in a long tail" {
+  var rng = random.new(5), alarms = 0
+  for _ in 0..400 {
+    sizes = List.filled_by(300, _ => (1.0 / (1.0 - rng.float())).floor())
+    found = check(sizes, Cutoff { score: 20.0, rule: :at_or_above }) catch :too_few_scores(_) {
+      continue
+    }
+
+    if found.is_suspicious { alarms += 1 }
+  }
+
+  expect 8 <= alarms <= 34
+}
