@@ -18,7 +18,7 @@
 - Scores that differ only by rounding count as one distinct score: their distances from the cutoff agree to 10 digits, or to the last few bits of the cutoff. The side of a score is still decided exactly.
 - The treated share is fitted in the outcome's window. Both its jump and its bias-corrected jump have to reach `min_treatment_jump`. A share that falls at the cutoff counts as much as one that rises.
 - Where the treated share isn't level, its jump is also tested in a window of its own, whatever `width` says. That window has one width for both sides and holds the minimum of scores, and it moves no line. The jump there must go the same way, exclude zero, reach `min_treatment_jump`, and keep half of its size after correction. Otherwise, or if that window can't be fitted, the effect is withheld as `:smooth_treatment_change`.
-- The check for bunching flags an excess on either side. It uses one width for both sides, which it chooses itself, whatever `width` says.
+- The check for bunching flags an excess on either side. It uses one width for both sides, which it chooses itself, whatever `width` says. If one side needs more to hold the minimum, the other follows by at most one gap between scores, and the wider is reported.
 - The check for bunching reads the grid from the scores that are common near the cutoff. Those between them are passed over while they hold under a quarter as many records, but their records still count.
 - On a grid, a score next to the cutoff that nobody has is a hole in the side that the rule gives it to. So a large study looks bunched if its records at the cutoff were dropped, or its scale skips that score.
 - A false cutoff takes the real cutoff's rule, and chooses its own window unless `width` is given. One that's exactly at the real cutoff is reported as untested.

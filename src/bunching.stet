@@ -2,7 +2,8 @@
 // theirs across it.
 //
 // This is McCrary's (2008) test without its bins: a local line is fitted to the density of scores
-// on each side. Both sides have the same width, so that a smooth density biases them equally.
+// on each side. Both sides have the same width, so that a smooth density biases them equally,
+// unless one is so sparse that it needs a much wider window.
 
 import math
 import ./bandwidth { pilot_width }
@@ -18,7 +19,7 @@ pub data Bunching {
   // on a side that has a hole next to the cutoff.
   ineligible_density: F64,
   eligible_density: F64,
-  // How far the test looked on each side.
+  // How far the test looked. If a sparse side needed this much, it looked less far on the other.
   width: F64,
   // The chance of a gap this large between the densities, if there's really none.
   p_value: F64,
@@ -46,18 +47,18 @@ pub fn check_bunching(records: [Record], cutoff: Cutoff, options: Options) -> Bu
   )
   ineligible_grid = nearest_on_grid(ineligible)
   eligible_grid = nearest_on_grid(eligible)
-  gap = typical_gap(ineligible_grid, eligible_grid)
+  gap = median(gaps_in(ineligible_grid) + gaps_in(eligible_grid))
   shift = boundary_shift(ineligible_grid[0], eligible_grid[0], gap, cutoff)
+  ineligible_layout = Layout.new(ineligible_grid, -shift, gap)
+  eligible_layout = Layout.new(eligible_grid, shift, gap)
   preferred = min(preferred_width(ineligible), preferred_width(eligible))
+  width = max(
+    ineligible_layout.needed_width(ineligible, preferred),
+    eligible_layout.needed_width(eligible, preferred),
+  )
 
-  // Strays can fill the minimum of scores, but the kernel needs four steps of the grid itself.
-  least = max(preferred, 4.0 * gap)
-  width = max(least, max(ineligible.min_width + shift, eligible.min_width - shift))
-
-  // Coarse scores can force a window so wide that the density's own curve would look like a step.
-  kernel = Kernel.new(gap / width, if width > preferred { 2 } else { 1 })
-  ineligible_weights = kernel.weights(ineligible, -shift, width)
-  eligible_weights = kernel.weights(eligible, shift, width)
+  ineligible_weights = ineligible_layout.weights(ineligible, preferred, width)
+  eligible_weights = eligible_layout.weights(eligible, preferred, width)
   ineligible_density = math.sum(ineligible_weights) / width
   eligible_density = math.sum(eligible_weights) / width
 
@@ -93,15 +94,10 @@ fn boundary_shift(ineligible: F64, eligible: F64, gap: F64, cutoff: Cutoff) -> F
   tie = if cutoff.side_of(cutoff.score) == :eligible { 1e-6 } else { -1e-6 }
   first_eligible = eligible - step * (eligible / step + tie).floor().clamp(0.0, steps - 1.0)
   first_ineligible = ineligible - step * (ineligible / step - tie).floor().clamp(0.0, steps - 1.0)
-  ((first_eligible - first_ineligible) / 2.0).clamp(-gap / 2.0, gap / 2.0)
+  (first_eligible - first_ineligible) / 2.0
 }
 
-// Returns the median gap between the nearest scores. For scores on a grid, such as whole numbers,
-// it's the grid's step, and for others it's too small to matter.
-fn typical_gap(ineligible: [F64], eligible: [F64]) -> F64 {
-  gaps = (gaps_in(ineligible) + gaps_in(eligible)).sorted()
-  gaps[gaps.size / 2]
-}
+fn median(xs: [F64]) -> F64 { xs.sorted()[xs.size / 2] }
 
 fn gaps_in(distances: [F64]) -> List<F64> {
   List.filled_by(distances.size - 1, i => distances[i + 1] - distances[i])
@@ -145,6 +141,35 @@ fn usual_count(counts: [Int]) -> Int {
   }
 
   by_record.sorted()[by_record.size / 2]
+}
+
+// How one side's scores lie.
+type Layout {
+  // The distance from the cutoff at which the side really begins.
+  start: F64,
+  // The step of a grid, such as whole numbers. For other scores it's too small to matter.
+  gap: F64,
+}
+
+// A side whose scores are finer than the two sides' together goes by its own gap.
+fn Layout.new(grid: [F64], start: F64, shared_gap: F64) -> Layout {
+  gap = min(shared_gap, median(gaps_in(grid)))
+  Layout { start: start.clamp(-gap / 2.0, gap / 2.0), gap }
+}
+
+// Strays can fill the minimum of scores, but the kernel needs four steps of the grid itself.
+fn Layout.needed_width(self, sample: Sample, preferred: F64) -> F64 {
+  max(preferred, max(sample.min_width - @start, 4.0 * @gap))
+}
+
+// Returns what each record adds to the side's density, times `width`.
+fn Layout.weights(self, sample: Sample, preferred: F64, width: F64) -> List<F64> {
+  // A sparse side's width could take this one past its last score, or around all of its curve.
+  own_width = min(width, @needed_width(sample, preferred) + @gap)
+
+  // Coarse scores can force a window so wide that the density's own curve would look like a step.
+  kernel = Kernel.new(@gap / own_width, if width > preferred { 2 } else { 1 })
+  kernel.weights(sample, @start, own_width).map(weight => weight * (width / own_width))
 }
 
 // A record at position u in the window adds (1 - u) times this polynomial to the density.

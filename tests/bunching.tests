@@ -250,6 +250,17 @@ test "a side's density is measured right, however sparse the other side is" (
   )
 }
 
+test "a crowded side is found, though all of it would fit in one of the other side's gaps" (
+  gap: u8,
+  rule: Rule,
+) {
+  crowded = whole_numbers(0, 1000).map(x => x / 1000.0)
+  sparse = whole_numbers(1, 20).map(x => -x * (F64(gap) + 1.0))
+  found = check(crowded + sparse, Cutoff { score: 0.0, rule })
+  expect found.is_suspicious
+  expect max(found.eligible_density, found.ineligible_density).is_near(1000.0, 1e-6)
+}
+
 test "about 5 of 100 honest studies raise a false alarm, with 15 records in a long tail" {
   var rng = random.new(5), alarms = 0
   for _ in 0..400 {
