@@ -155,3 +155,13 @@ test "however vast a width is, its records weigh the same" {
   expect found.outcome_jump.value.is_near(plain.outcome_jump.value, 1e-12)
   expect found.outcome_jump.low.is_near(plain.outcome_jump.low, 1e-12)
 }
+
+test "scores that differ only by rounding count as one when they're centered on the cutoff" {
+  marks = whole_numbers(0, 10)
+  totals = marks.flat_map(a => marks.flat_map(b => marks.map(c => 0.1 * a + 0.1 * b + 0.1 * c)))
+  records = sharp(totals.map(total => total - 1.4), x => x * x)
+  line = estimate(records, zero, Options { width: 0.01 }).eligible_line
+
+  // The fifth score is 0.4, and the edge is one average gap further.
+  expect line.distinct_scores == 5 and line.width.is_near(0.48, 1e-9)
+}
