@@ -1,3 +1,4 @@
+import discontinuity
 import discontinuity { Cutoff, MinDistinctScores, Options, Record, Rule, Side, estimate }
 import random
 import ./studies { noisy_study, sharp, step, uniform_scores, whole_numbers, zero }
@@ -164,4 +165,30 @@ test "scores that differ only by rounding count as one when they're centered on 
 
   // The fifth score is 0.4, and the edge is one average gap further.
   expect line.distinct_scores == 5 and line.width.is_near(0.48, 1e-9)
+}
+
+type Ulps = u8 where it <= 4
+
+// Each of the 20 scores on a side is recorded four times, with errors in its last bits.
+test "rounding adds no distinct scores, wherever the scores' origin is put" (
+  threshold: u16,
+  errors: [Ulps; 3],
+  is_centered: Bool,
+  width: discontinuity.Width?,
+) {
+  origin = if is_centered { F64(threshold) / 10.0 } else { 0.0 }
+  records = whole_numbers(-20, 19).flat_map(place => {
+    exact = (F64(threshold) + place) / 10.0
+    ([0.0] + errors.map(ulps => F64(ulps))).map(ulps => Record {
+      score: exact + ulps * F64.epsilon() * exact.abs() - origin,
+      outcome: place * place,
+      is_treated: place >= 0.0,
+    })
+  })
+
+  cutoff = Cutoff { ..zero, score: F64(threshold) / 10.0 - origin }
+  found = estimate(records, cutoff, Options { width })
+  for line in [found.ineligible_line, found.eligible_line] {
+    expect line.distinct_scores == line.record_count.ceil_div(4) and line.distinct_scores >= 5
+  }
 }
