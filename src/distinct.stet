@@ -17,21 +17,33 @@ pub spec fn are_marks(marks: [F64], records: [Record], cutoff: Cutoff, width: F6
   (every mark in marks {
     mark < width and any record in records { identical(how_far(record, cutoff), mark) }
   })
-    and (every i in 1..marks.size { is_clearly_past(marks[i], marks[i - 1], cutoff) })
+    and (every i in 1..marks.size {
+      is_clearly_past(marks[i], marks[i - 1], blur(records, cutoff))
+    })
     and (every record in records {
-      if how_far(record, cutoff) < width { is_on_a_mark(how_far(record, cutoff), marks, cutoff) }
+      if how_far(record, cutoff) < width {
+        is_on_a_mark(how_far(record, cutoff), marks, blur(records, cutoff))
+      }
     })
 }
 
-pub spec fn is_on_a_mark(distance: F64, marks: [F64], cutoff: Cutoff) -> Bool {
+pub spec fn is_on_a_mark(distance: F64, marks: [F64], least_gap: F64) -> Bool {
   any mark in marks {
-    mark <= distance and not is_clearly_past(distance, mark, cutoff)
+    mark <= distance and not is_clearly_past(distance, mark, least_gap)
   }
 }
 
-// Two distances differ only by rounding if they agree to 10 digits, or to the cutoff's last bits.
-pub spec fn is_clearly_past(far: F64, near: F64, cutoff: Cutoff) -> Bool {
-  far > near and far - near > 1e-10 * far + 8.0 * F64.epsilon() * cutoff.score.abs()
+// Two distances differ only by rounding if they agree to 10 digits, or to within `least_gap`.
+pub spec fn is_clearly_past(far: F64, near: F64, least_gap: F64) -> Bool {
+  far > near and far - near > 1e-10 * far + least_gap
+}
+
+// The rounding in a side's scores: the cutoff's last bits, and the tenth digit of the upper
+// quartile of the side's different distances.
+pub spec fn blur(records: [Record], cutoff: Cutoff) -> F64 {
+  distances = records.map(record => how_far(record, cutoff)).sorted().deduped()
+  upper_quartile = if distances.is_empty() { 0.0 } else { distances[distances.size * 3 / 4] }
+  8.0 * F64.epsilon() * cutoff.score.abs() + 1e-10 * upper_quartile
 }
 
 pub spec fn how_far(record: Record, cutoff: Cutoff) -> F64 { (record.score - cutoff.score).abs() }

@@ -1,7 +1,8 @@
 // The records on one side of a cutoff, and the windows that they allow.
 
 import ./design { Cutoff, Problem, Record, Shortage, Side }
-import ./distinct { are_marks, has_distinct, how_far, is_clearly_past, is_on_a_mark, nearest_marks }
+import ./distinct { are_marks, blur, has_distinct, how_far, is_clearly_past, is_on_a_mark }
+import ./distinct { nearest_marks }
 
 // The interval comes from a quadratic, which takes three scores to fix and a fourth to show noise.
 pub type MinDistinctScores = Int where it >= 4
@@ -55,16 +56,27 @@ fn distinct_distances(records: [Record], cutoff: Cutoff) -> List<F64> {
   claim are_marks(result, records, cutoff, F64.infinity())
 
   sorted = records.map(record => distance(record, cutoff)).sorted()
+  var different = copy sorted
+  different.dedup()
+
+  // Scores that were centered on the cutoff keep the errors that they had before, so beside it only
+  // the side's other distances can say how small a gap is.
+  upper_quartile = if different.is_empty() { 0.0 } else { different[different.size * 3 / 4] }
+  least_gap = 8.0 * F64.epsilon() * cutoff.score.abs() + 1e-10 * upper_quartile
+  prove identical(least_gap, blur(records, cutoff))
   var distinct = List<F64>()
   for at, each in sorted {
-    invariant every i in 1..distinct.size { is_clearly_past(distinct[i], distinct[i - 1], cutoff) }
+    invariant every i in 1..distinct.size {
+      is_clearly_past(distinct[i], distinct[i - 1], least_gap)
+    }
+
     invariant every mark in distinct {
       any i in 0..at { identical(sorted[i], mark) }
     }
 
-    invariant every i in 0..at { is_on_a_mark(sorted[i], distinct, cutoff) }
+    invariant every i in 0..at { is_on_a_mark(sorted[i], distinct, least_gap) }
 
-    rounding = 1e-10 * each + 8.0 * F64.epsilon() * cutoff.score.abs()
+    rounding = 1e-10 * each + least_gap
     if distinct.last() is some(last) and not (each > last and each - last > rounding) { continue }
     distinct.push(each)
   }
