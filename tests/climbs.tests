@@ -20,6 +20,11 @@ test "the effect is withheld when treatment climbs smoothly through the cutoff" 
   expect found.effect == :withheld(:smooth_treatment_change)
 }
 
+test "asking for more distinct scores doesn't make a jump of the climb" {
+  expect estimate(committee(), fifty, Options { min_distinct_scores: each(10, 20, 30, 50) }).effect
+    is :withheld(_)
+}
+
 test "the report's reason for withholding fits the numbers beside it" {
   expect "{analyze(committee(), fifty)}".lines().filter(line => line.contains("treat")) == [
     "Effect of treatment: withheld, since the jump in treated share could be a steep but smooth change",
