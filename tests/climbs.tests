@@ -84,18 +84,22 @@ test "a wide window for the outcome doesn't make a jump of a climb" {
   expect share_given(each(300, 2000), x => logistic(x / 2.0), Options { width: 50.0 }) <= 0.08
 }
 
+type Minimum = u8 where 4 <= it <= 40
+
 // Each score has 200 records, of which exactly the expected share is treated.
 test "a smooth change without noise gives no effect, whatever the rule and the window" (
   curve: Curve,
   rule: Rule,
   width: discontinuity.Width?,
+  minimum: Minimum,
 ) {
   records = whole_numbers(-40, 40).flat_map(index => List.filled_by(200, i => {
     score = index / 4.0
     Record { score, outcome: F64(i % 7), is_treated: F64(i) + 0.5 < 200.0 * curve.chance_at(score) }
   }))
 
-  found = estimate(records, Cutoff { score: 0.0, rule }, Options { width })
+  options = Options { width, min_distinct_scores: Int(minimum) }
+  found = estimate(records, Cutoff { score: 0.0, rule }, options)
   jump = found.treatment_jump
   expect found.effect is :withheld(reason) and match reason {
     :small_treatment_jump => jump.value.abs() < 0.05
@@ -122,6 +126,16 @@ test "a real jump gives its effect when the treated share also slopes or curves"
   set_time_limit(120s)
   expect share_given(5000, x => 0.3 + 0.006 * x + 0.4 * one_if(x >= 0.0)) >= 0.97
   expect share_given(5000, x => 0.3 * logistic(x / 2.0) + 0.7 * one_if(x >= 0.0)) >= 0.97
+}
+
+test "a real jump beside a climb gives its effect, whatever the minimum" (minimum: Minimum) {
+  records = whole_numbers(0, 99).flat_map(score => List.filled_by(100, i => {
+    chance = 0.3 * logistic((score - 49.5) / 2.0) + 0.7 * one_if(score >= 50.0)
+    Record { score, outcome: F64(i % 7), is_treated: F64(i) + 0.5 < 100.0 * chance }
+  }))
+
+  options = Options { min_distinct_scores: Int(minimum) }
+  expect estimate(records, fifty, options).effect is :estimated(_)
 }
 
 test "a large jump gives its effect in a small study" {
