@@ -2,6 +2,7 @@
 
 ## Open questions
 - **Should the treated share's own interval be widened like a yes/no outcome's?** I left it as it was. It's too narrow when very few break the rule: from 2% to 98% with 1,000 records, it holds the truth in about 74 of 100 studies. It can also miss zero on a steep, smooth climb, where the effect is withheld. Widening it would withhold real effects in small studies, and it has to stay 1 to 1 when everyone follows the rule. Until that's settled, it's an exception to rule 5.
+- **May the look for a smooth climb use fewer scores than a raised minimum?** I took it that it may, so long as that can only withhold an effect. With whole scores and a minimum of 20, a window that holds them all spans the climb, so rules 3 and 4 can't both cover that look. The alternative is to withhold whenever a raised minimum widens it, which would cost real jumps their effects.
 
 ## Rules that must always hold
 1. No record influences the line on the other side of the cutoff. That covers its window, so each side chooses its own width from its own records.
@@ -17,7 +18,7 @@
 - If a side's outcome is constant, its window takes in the whole side.
 - Scores that differ only by rounding count as one distinct score: their distances from the cutoff agree to 10 digits, or to the tenth digit of the side's upper quartile of distances, or to the last few bits of the cutoff. The side of a score is still decided exactly.
 - The treated share is fitted in the outcome's window. Both its jump and its bias-corrected jump have to reach `min_treatment_jump`. A share that falls at the cutoff counts as much as one that rises.
-- Where the treated share isn't level, its jump is also tested in a window of its own, whatever `width` says. That window has one width for both sides and holds the minimum of scores, and it moves no line. The jump there must go the same way, exclude zero, reach `min_treatment_jump`, and keep half of its size after correction. Otherwise, or if that window can't be fitted, the effect is withheld as `:smooth_treatment_change`.
+- Where the treated share isn't level, its jump is also tested in a window of its own, whatever `width` says. That window has one width for both sides and holds the minimum of scores, and it moves no line. The jump there must go the same way, exclude zero, reach `min_treatment_jump`, and keep half of its size after correction. If the minimum is over 5, the jump must also do all that in a window that needs only 5. Otherwise, or if a window can't be fitted, the effect is withheld as `:smooth_treatment_change`.
 - The check for bunching flags an excess on either side. It uses one width for both sides, which it chooses itself, whatever `width` says. If one side needs more to hold the minimum, the other follows by at most one gap between scores, and the wider is reported.
 - The check for bunching reads the grid from the scores that are common near the cutoff. Those between them are passed over while they hold under a quarter as many records, but their records still count.
 - On a grid, a score next to the cutoff that nobody has is a hole in the side that the rule gives it to. So a large study looks bunched if its records at the cutoff were dropped, or its scale skips that score.

@@ -70,7 +70,7 @@ A cutoff's rule says who is eligible: `:above`, `:at_or_above`, `:below` or `:at
 - **Lines** are fitted by least squares, with weights that fall to zero at the window's edge. Each side chooses its own width to minimize the estimated squared bias plus variance, after Calonico, Cattaneo and Titiunik (2014).
 - **A jump's interval** is built around a quadratic in the same window, which corrects for the lines' bias. So the estimate is seldom in the middle, and the interval is stretched to reach it if need be. It uses HC3 standard errors and Student's distribution. The effect's interval is Fieller's.
 - **A yes/no outcome's standard error** is never less than its rate in the window implies, counting two more records with the event and two more without. So its intervals err on the wide side, and have some length even if nobody has the event. Its p-value is under `1 - confidence` just when its interval excludes zero.
-- **A smooth climb in treatment** can look like a jump in the outcome's window, which is where the treated share's reported jump is measured. So the share near the cutoff is compared with the share further out. If they differ, the window is narrowed until the share is about level, and the jump has to show there too. If it doesn't, the effect is withheld as `:smooth_treatment_change`.
+- **A smooth climb in treatment** can look like a jump in the outcome's window, which is where the treated share's reported jump is measured. So the share near the cutoff is compared with the share further out. If they differ, the window is narrowed until the share is about level, and the jump has to show there too. If you raise `min_distinct_scores`, it has to show with the default as well, since a wide window can span the whole climb. If it doesn't, the effect is withheld as `:smooth_treatment_change`.
 - **Bunching** compares local lines through the density of scores, after McCrary (2008). It allows for scores on an even grid, such as whole numbers, and fits quadratics if they force a wide window.
 - **A false cutoff** uses only the records on its side of the real one.
 
@@ -93,11 +93,11 @@ These hold for every input on which a call gives an answer. Most are in proved.s
 
 **Windows**
 - A line's `record_count` and `distinct_scores` are the true counts for its side and its width, and the second is at least the minimum. The claim has its own definition of a distinct score, in src/distinct.stet.
-- Every other window holds the minimum too: each false cutoff's and trait's, the check for bunching's, and the one that tells a jump from a climb. That a window's records all count toward the numbers, and that `Bunching.width` describes its window, is only tested.
+- Every other window holds the minimum too: each false cutoff's and trait's, the check for bunching's, and the one that tells a jump from a climb. The one exception is that a minimum over 5 has that last look taken a second time with 5, which can only withhold the effect. That a window's records all count toward the numbers, and that `Bunching.width` describes its window, is only tested.
 
 **The effect**
 - If everyone follows the rule, the treated share jumps by exactly 1 and the effect is never withheld.
-- An effect is given exactly when the treated share's jump, before and after correction, reaches `min_treatment_jump`, its interval excludes zero, and it passes any closer look for a smooth change. To pass, the closest records' jump has to go the same way, exclude zero, reach that size and keep half of its own after correction. When that look is taken, how close it is and the jump that it measures are only tested.
+- An effect is given exactly when the treated share's jump, before and after correction, reaches `min_treatment_jump`, its interval excludes zero, and it passes any closer look for a smooth change. To pass, the closest records' jump has to go the same way, exclude zero, reach that size and keep half of its own after correction, both with your minimum and with 5 if that's less. When that look is taken, how close it is and the jump that it measures are only tested.
 - The effect is the ratio of the two jumps. A reason for withholding it fits the treated share's numbers.
 
 **The checks**

@@ -103,7 +103,7 @@ spec fn bears_out(close: Jump, direction: F64, options: Options) -> Bool {
 }
 
 // An effect is given exactly when the treated share's jump is large and clear, and either the share
-// is level or a closer look bears the jump out.
+// is level or a closer look bears the jump out. If the minimum is over 5, it has to with 5 as well.
 pub fn effect_is_given_exactly_when(
   records: [Record],
   cutoff: Cutoff,
@@ -113,6 +113,7 @@ pub fn effect_is_given_exactly_when(
     jump = result.treatment_jump
     least = options.min_treatment_jump
     direction = 1.0.copysign(jump.value)
+    with_five = Options { ..options, min_distinct_scores: 5 }
     (result.effect is :estimated(_))
       == (jump.value.abs() >= least
         and jump.corrected.abs() >= least
@@ -121,6 +122,9 @@ pub fn effect_is_given_exactly_when(
           none => true
           some(width) => treatment_jump_within(width, records, cutoff, options) is some(close)
             and bears_out(close, direction, options)
+            and (options.min_distinct_scores <= 5
+              or (treatment_jump_within(width, records, cutoff, with_five) is some(closer)
+                and bears_out(closer, direction, options)))
         })
   }
 
@@ -239,19 +243,44 @@ pub fn analyze_is_the_four_calls(
   analyze(records, cutoff, traits, options)
 }
 
-// Every window holds the minimum: the lines', the bunching check's, each false cutoff's and
-// trait's, the one that tells a jump from a climb, and those that a width is chosen in.
+// Every window of the three checks holds the minimum, as do those that their widths are chosen in.
 // `Sample.window` makes them all, and claims that it holds its sample's minimum.
-pub fn every_window_holds_minimum(
+pub fn check_windows_hold_minimum(
   records: [Record],
   cutoff: Cutoff,
   traits: [Trait],
   options: Options,
-) -> Report {
+) -> (Bunching, List<FalseCutoff>, List<TraitCheck>) {
   claim before Sample.window(sample, _) { sample.minimum == options.min_distinct_scores }
   claim before Fit.new(window, _) { window.distinct_scores >= options.min_distinct_scores }
 
-  analyze(records, cutoff, traits, options)
+  (
+    check_bunching(records, cutoff, options),
+    check_false_cutoffs(records, cutoff, options),
+    check_traits(records, traits, cutoff, options),
+  )
+}
+
+// So does every window of an estimate, but for one. Once the closer look at the treated share has
+// been taken with a minimum over 5, it may be taken again with 5.
+pub fn estimate_windows_hold_minimum(
+  records: [Record],
+  cutoff: Cutoff,
+  options: Options,
+) -> Estimate {
+  spec asked = options.min_distinct_scores
+
+  claim before Sample.window(sample, _) {
+    sample.minimum == asked
+      or (sample.minimum == 5 and asked > 5 and treatment_jump_within returned _)
+  }
+
+  claim before Fit.new(window, _) {
+    window.distinct_scores >= asked
+      or (window.distinct_scores >= 5 and treatment_jump_within returned _)
+  }
+
+  estimate(records, cutoff, options)
 }
 
 spec fn is_yes_no(records: [Record]) -> Bool {

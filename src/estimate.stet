@@ -6,7 +6,7 @@ import ./design { Cutoff, Problem, Record, Side, check_finite, records_on }
 import ./distinct { has_distinct, how_far }
 import ./effect { Effect, effect_size, weakness }
 import ./jump { Fit, Jump, Line, has_same_gap }
-import ./options { Options }
+import ./options { Options, default_minimum }
 import ./sample { Sample }
 import ./yes_no { OutcomeKind, outcome_kind }
 
@@ -45,11 +45,27 @@ pub fn estimate(records: [Record], cutoff: Cutoff, options: Options) -> Estimate
   }
 }
 
-// Where the treated share isn't level, its jump has to show again in a window of its own: the same
-// way up, large enough and beyond chance. A window that can't be fitted shows nothing.
+// Where the treated share isn't level, its jump has to show again in a window of its own.
 fn could_be_smooth(treatment: Jump, records: [Record], cutoff: Cutoff, options: Options) -> Bool {
   direction = 1.0.copysign(treatment.value)
   width = close_width(records, cutoff, direction) else return false
+  if lacks_jump(width, direction, records, cutoff, options) { return true }
+
+  // A raised minimum can stretch that window over the whole climb, so it can't have the last word.
+  if options.min_distinct_scores <= default_minimum { return false }
+  usual = Options { ..options, min_distinct_scores: default_minimum }
+  lacks_jump(width, direction, records, cutoff, usual)
+}
+
+// The jump has to be the same way up, large enough and beyond chance. A window that can't be fitted
+// shows nothing.
+fn lacks_jump(
+  width: F64,
+  direction: F64,
+  records: [Record],
+  cutoff: Cutoff,
+  options: Options,
+) -> Bool {
   close = treatment_jump_within(width, records, cutoff, options) else return true
 
   // Coarse scores can force even this window around a bend. If the correction then takes away most

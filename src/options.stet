@@ -4,11 +4,14 @@ import ./significance { Confidence }
 pub type Width = F64 where 0.0 < it <= F64.max_value()
 pub type MinTreatmentJump = F64 where 0.0 < it <= 1.0
 
+pub const default_minimum = 5
+
 pub data Options {
   confidence: Confidence = 0.95,
-  // Every window holds at least this many distinct scores on each side. If scores are coarse, a
-  // higher minimum forces a wide window, and with it a bias that the interval can't allow for.
-  min_distinct_scores: MinDistinctScores = 5,
+  // The window behind each reported number holds at least this many distinct scores on each side.
+  // If scores are coarse, a higher minimum forces a wide window, and with it a bias that the
+  // interval can't allow for.
+  min_distinct_scores: MinDistinctScores = default_minimum,
   // The effect is withheld if the treated share changes by less than this at the cutoff.
   min_treatment_jump: MinTreatmentJump = 0.05,
   // How far the lines' window reaches on each side, or none to have each side choose from its data.
