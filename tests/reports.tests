@@ -124,3 +124,9 @@ test message {
   :trait_size_differs("age") => "the trait age doesn't have one value for each record"
   :out_of_range              => "the numbers are too large or too small to work with, so rescale them"
 }
+
+test "a precise interval isn't printed as a single number" {
+  var report = made_up_report()
+  report.estimate.effect = :estimated(EffectSize { value: 2000.25, low: 2000.11, high: 2000.42 })
+  expect "{report}".lines()[0] == "Effect of treatment: 2000.25 (2000.11 to 2000.42)"
+}
