@@ -130,3 +130,35 @@ test "a precise interval isn't printed as a single number" {
   report.estimate.effect = :estimated(EffectSize { value: 2000.25, low: 2000.11, high: 2000.42 })
   expect "{report}".lines()[0] == "Effect of treatment: 2000.25 (2000.11 to 2000.42)"
 }
+
+// Returns the numbers among a line's words.
+fn numbers_in(line: Str) -> List<F64> {
+  line.words().filter_map(word => word.trim_chars(ascii_set("(),:")).to_float())
+}
+
+type Power = i8 where -12 <= it <= 12
+
+test "a report's numbers read back to a tenth of their interval, or of the window for a score" (
+  digits: i32,
+  size_power: Power,
+  length_power: Power,
+  is_effect: Bool,
+) {
+  low = F64(digits) / 7e6 * 10.0.powi(Int(size_power))
+  length = 10.0.powi(Int(length_power)) / 3.0
+  jump = Jump { ..jump_from(0.0, 0.5), value: low + length / 3.0, low, high: low + length }
+  var report = made_up_report()
+  report.estimate.effect = :estimated(EffectSize { value: jump.value, low, high: jump.high })
+  report.estimate.eligible_line.width = length
+  report.false_cutoffs = [FalseCutoff { score: low, finding: :passed(jump) }]
+
+  text = "{report}"
+  printed = numbers_in(text.lines()[if is_effect { 0 } else { 7 }])
+  wanted: List<F64> = if is_effect {
+    [jump.value, low, jump.high]
+  } else {
+    [low, jump.value, low, jump.high]
+  }
+
+  for i, number in wanted { expect printed[i].is_near(number, length / 10.0) }
+}
