@@ -25,3 +25,4 @@
 - A false cutoff takes the real cutoff's rule, and chooses its own window unless `width` is given. One that's exactly at the real cutoff is reported as untested.
 - Each trait chooses its own window unless `width` is given. A record whose value is unknown is left out of that trait's check alone.
 - Whether an outcome is yes/no is decided from all of the records, for a false cutoff too. For a trait, it's decided from its known values.
+- A report prints four significant digits, or more if it takes more to show two digits of an interval's length. An interval of zero length is printed in full. A false cutoff's score gets six, or enough for two digits of the lines' narrower window.

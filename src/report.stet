@@ -63,8 +63,10 @@ Report is Shown {
       "  Bunching: {bunching_text(@bunching)}",
     ]
 
+    width = min(@estimate.ineligible_line.width, @estimate.eligible_line.width)
     for check in @false_cutoffs {
-      lines.push("  False cutoff at {rounded(check.score, 6)}: {finding_text(check.finding)}")
+      score = rounded(check.score, 6, span: width)
+      lines.push("  False cutoff at {score}: {finding_text(check.finding)}")
     }
 
     for check in @traits {
@@ -107,20 +109,27 @@ fn finding_text(finding: Finding) -> Text {
 fn jump_text(jump: Jump) -> Text { interval_text(jump.value, jump.low, jump.high) }
 
 fn interval_text(value: F64, low: F64, high: F64) -> Text {
-  "{rounded(value)} ({rounded(low)} to {rounded(high)})"
+  span = high - low
+  "{rounded(value, span: span)} ({rounded(low, span: span)} to {rounded(high, span: span)})"
 }
 
 fn p_text(p_value: F64) -> Text {
   if p_value < 0.001 { "p < 0.001" } else { "p = {p_value.to_fixed(3)}" }
 }
 
-// Rounds to significant digits, since the numbers may be in any unit. Whole digits are all kept.
-fn rounded(x: F64, digits: Int = 4) -> F64 {
-  magnitude = x.abs().log10().floor().to_int() else return x  // Zero has no magnitude.
-  places = max(digits - 1 - magnitude, 0)
+// Rounds to significant digits, since the numbers may be in any unit. Whole digits are all kept,
+// and so are enough places to show two digits of `span`, the range that the number is read against.
+fn rounded(x: F64, digits: Int = 4, span: F64 = F64.infinity()) -> F64 {
+  if span == 0.0 { return x }
+  magnitude = magnitude_of(x) else return x
+  places = max(max(digits - 1 - magnitude, 1 - (magnitude_of(span) else 1)), 0)
+  if magnitude + places >= 15 { return x }  // A float has no more digits to drop.
   significand = (x * 10.0.powi(places)).round().to_int() else return x
   F64.from_decimal(significand, -places)
 }
+
+// Returns the power of ten of the first digit, or none for zero or an infinity.
+fn magnitude_of(x: F64) -> Int? { x.abs().log10().floor().to_int() }
 
 expect [0.0, 1.23456, -0.000123456, 123456.7, 1.23456e-30, 1e300].map(x => "{rounded(x)}")
   == ["0", "1.235", "-0.0001235", "123457", "1.235e-30", "{1e300}"]
