@@ -71,16 +71,19 @@ A cutoff's rule says who is eligible: `:above`, `:at_or_above`, `:below` or `:at
 - **A jump's interval** is built around a quadratic in the same window, which corrects for the lines' bias. So the estimate is seldom in the middle, and the interval is stretched to reach it if need be. It uses HC3 standard errors and Student's distribution. The effect's interval is Fieller's.
 - **A yes/no outcome's standard error** is never less than its rate in the window implies, counting two more records with the event and two more without. So its intervals err on the wide side, and have some length even if nobody has the event. Its p-value is under `1 - confidence` just when its interval excludes zero.
 - **A smooth climb in treatment** can look like a jump in the outcome's window, which is where the treated share's reported jump is measured. So the share near the cutoff is compared with the share further out. If they differ, the window is narrowed until the share is about level, and the jump has to show there too. If you raise `min_distinct_scores`, it has to show with the default as well, since a wide window can span the whole climb. If it doesn't, the effect is withheld as `:smooth_treatment_change`.
-- **Bunching** compares local lines through the density of scores, after McCrary (2008). It allows for scores on an even grid, such as whole numbers, and fits quadratics if they force a wide window.
+- **Bunching** compares local lines through the density of scores, after McCrary (2008). It allows for scores on an even grid, such as whole numbers, and fits quadratics if a side's scores force a wide window. A place on the grid that nobody has is a hole, so don't drop the records at the cutoff before this check.
 - **A false cutoff** uses only the records on its side of the real one.
 
 ## Limits
 - Records are taken to be independent. There's no allowance for clusters, such as pupils in one class.
-- With about 50 records on a side, intervals are wider than they need be. With coarse scores and a large `min_distinct_scores`, they can be too narrow, since the window is forced wider than the curve allows.
+- With about 50 records on a side, intervals are wider than they need be.
+- **With coarse scores, intervals can be far too narrow,** since `min_distinct_scores` forces the window wider than the curve allows. That happens at the default too, with about ten scores on a side and a strong curve, and more records make it worse.
+- Intervals can also be too narrow if the outcome wiggles near the cutoff and the scores reach many times further. Leave out the far records, or give a `width`.
+- **An outcome that's nearly always one value,** such as a cost that few have, gets intervals that are too narrow unless it's 0 or 1. With 300 records and a rate of 3% or less, they hold the truth in about 6 studies of 10.
 - **No data can tell a jump from a climb that's steeper than its scores can show,** and such a climb may be given an effect. That's one that is over within about three distinct scores, or that too few records fall on. A climb from 12% to 88% needs about 15 records on it, and one that's half as high needs several hundred.
 - A real jump is withheld more often if the treated share also climbs steeply beside it, since only the nearest records can tell the two apart. With 5,000 records, a jump of 0.4 in the middle of a steep climb of 0.6 gives its effect about three times in four. And a firm rule looks like a climb if several of the very nearest records break it.
 - The treated share's own interval isn't widened as a yes/no outcome's is, so it's too narrow when only a handful of records break the rule. It doesn't allow for a steep climb either, so don't quote it when the effect is withheld for that.
-- Scores can look bunched without any gaming if they heap at round numbers or lie on an uneven grid, or if a very large study has only a dozen or so distinct ones.
+- Scores can look bunched without any gaming if they heap at round numbers or lie on an uneven grid, or if a very large study has only a dozen or so distinct ones. A few records off the grid do no harm, but a tenth of a large study does. With under about 20 records on a side, in a steep tail, up to one honest study in four looks bunched.
 - With three checks at 0.95, about one honest study in seven has a `:suspicious` verdict. And a check that passes doesn't show that nobody gamed the rule.
 
 ## What's proved
@@ -92,8 +95,8 @@ These hold for every input on which a call gives an answer. Most are in proved.s
 - The gap between a false cutoff's lines is the same to the last bit, whatever the records across the real cutoff are. So is its interval, unless those records change whether the outcome is yes/no. One that's at the real cutoff is always untested.
 
 **Windows**
-- A line's `record_count` and `distinct_scores` are the true counts for its side and its width, and the second is at least the minimum. The claim has its own definition of a distinct score, in src/distinct.stet.
-- Every other window holds the minimum too: each false cutoff's and trait's, the check for bunching's, and the one that tells a jump from a climb. The one exception is that a minimum over 5 has that last look taken a second time with 5, which can only withhold the effect. That a window's records all count toward the numbers, and that `Bunching.width` describes its window, is only tested.
+- A line's `record_count` and `distinct_scores` are the true counts for its side and its width, and the second is at least the minimum. The claim has its own definition of a distinct score, in src/distinct.stet. That its allowance for rounding is enough for real scores is only tested.
+- Every other window holds the minimum too: each false cutoff's and trait's, the check for bunching's, and the one that tells a jump from a climb. The one exception is that a minimum over 5 has that last look taken a second time with 5, which can only withhold the effect. That a window's records all count toward the numbers, and that `Bunching.width` describes its wider window, is only tested.
 
 **The effect**
 - If everyone follows the rule, the treated share jumps by exactly 1 and the effect is never withheld.
@@ -119,6 +122,6 @@ These are proved too, but only because the code tests its own answer. Otherwise 
 - The arithmetic of the lines, the intervals and the least noise of a yes/no outcome, against textbook formulas, and the chosen width, against the best one for known curves.
 - That intervals hold the truth about 95% of the time, by simulation, and at least that for yes/no outcomes. Also that a yes/no jump is significant when its interval excludes zero.
 - That smooth changes in treatment seldom give an effect, and that real jumps nearly always do when not everyone follows the rule, by simulation.
-- That the three checks find planted faults and seldom raise false alarms, and where the default false cutoffs go.
-- That a report's text and a refusal's message say what was found.
+- That the three checks find planted faults and seldom raise false alarms, and where the default false cutoffs go. No claim says that the densities or a check's p-value are right.
+- That a report's text and a refusal's message say what was found, with enough digits.
 - Size: a million records with one trait get the right answer. Measured by hand, `analyze` takes under a second and about 150 MB for them.
