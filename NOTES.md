@@ -1,7 +1,7 @@
 # Notes
 
 ## Open questions
-- **Should the treated share's own interval be widened like a yes/no outcome's?** I left it as it was. It's too narrow when very few break the rule: from 2% to 98% with 1,000 records, it holds the truth in about 74 of 100 studies. It can also miss zero on a steep, smooth climb, where the effect is withheld. Widening it unless everyone follows the rule makes that nearly 100, and costs no effects there. But with 200 records it gives the effect in 67 of 100 studies and not 91, and with 60 records in 25 and not 79. Until that's settled, it's an exception to rule 5.
+- **Should the treated share's own interval be widened like a yes/no outcome's?** I left it as it was. It's too narrow when very few break the rule: from 2% to 98% with 1,000 records, it holds the truth in about 74 of 100 studies. Widening it unless everyone follows the rule makes that nearly 100, and costs no effects there. But with 200 records it gives the effect in 67 of 100 studies and not 91, and with 60 records in 25 and not 79. Either way it can miss zero on a steep, smooth climb, where the effect is withheld. Until this is settled, it's an exception to rule 5.
 - **Should an outcome that's nearly always one value get wider intervals, though it isn't yes/no?** I left it, since only 0 and 1 were to be recognized. If 3% have any cost at all, falling to 0.5%, the interval holds the truth in about 61 of 100 studies of 300 records, and 83 with 3,000. A floor on the noise would have to guess how large an unseen value is. It's an exception to rule 5.
 - **Should a large study with very coarse scores be refused, or warned?** It's answered as usual. With ten scores on a side and a strong curve, the minimum keeps the window too wide, and with 3,000 records the interval can miss the truth most of the time. A test of the quadratic's fit could flag many of these, but would be a fourth check. It's an exception to rule 5.
 - **May the look for a smooth climb use fewer scores than a raised minimum?** I took it that it may, so long as that can only withhold an effect. With whole scores and a minimum of 20, a window that holds them all spans the climb, so rules 3 and 4 can't both cover that look. The alternative is to withhold whenever a raised minimum widens it, which would cost real jumps their effects.
