@@ -35,3 +35,10 @@ pub const fifty = Cutoff { score: 50.0, rule: :at_or_above }
 pub fn one_if(has_event: Bool) -> F64 {
   if has_event { 1.0 } else { 0.0 }
 }
+
+// Record i of 200 has the score i / 2, and everyone follows the rule.
+pub fn evenly_scored(outcome_of: fn(Int) -> F64) -> List<Record> {
+  List.filled_by(200, i => {
+    Record { score: F64(i) / 2.0, outcome: outcome_of(i), is_treated: i >= 100 }
+  })
+}

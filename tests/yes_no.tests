@@ -1,14 +1,7 @@
 import discontinuity
 import discontinuity { Jump, Options, Record, Trait, check_false_cutoffs, check_traits, estimate }
 import random
-import ./studies { fifty, one_if, whole_numbers, zero }
-
-// Record i of 200 has the score i / 2, and everyone follows the rule.
-fn evenly_scored(outcome_of: fn(Int) -> F64) -> List<Record> {
-  List.filled_by(200, i => {
-    Record { score: F64(i) / 2.0, outcome: outcome_of(i), is_treated: i >= 100 }
-  })
-}
+import ./studies { evenly_scored, fifty, one_if, whole_numbers, zero }
 
 fn five_events() -> List<Record> { evenly_scored(i => one_if([5, 20, 40, 160, 190].has(i))) }
 
