@@ -1,5 +1,6 @@
-import discontinuity { Record, analyze }
-import ./studies { evenly_scored, fifty, one_if }
+import discontinuity { Cutoff, Line, Options, Record, Rule, Side, analyze }
+import random
+import ./studies { evenly_scored, fifty, one_if, whole_numbers }
 
 fn five_costs(cost: F64) -> List<Record> {
   evenly_scored(i => cost * one_if([5, 20, 40, 160, 190].has(i)))
@@ -14,4 +15,94 @@ test "a cost that five of 200 people have is warned of on both sides, and its ch
     "Warning: intervals may be too narrow, since few outcomes in the eligible window differ from the rest",
     "Checks: passed",
   ]
+}
+
+// The rule in the plainest way. `line` only says how far the side's window reaches.
+fn should_warn(side: Side, line: Line, records: [Record], cutoff: Cutoff) -> Bool {
+  window = records.filter(record => {
+    cutoff.side_of(record.score) == side and (record.score - cutoff.score).abs() < line.width
+  })
+
+  is_yes_no = records.all(record => record.outcome == 0.0 or record.outcome == 1.0)
+  not is_yes_no and window.any(usual => {
+    same = window.count(record => record.outcome == usual.outcome)
+    F64(same) > F64(window.size) / 2.0 and window.size - same < 10
+  })
+}
+
+type Minimum = u8 where 4 <= it <= 8
+
+test "a side is warned just when its window meets the rule" (
+  seed: u16,
+  rule: Rule,
+  minimum: Minimum,
+) {
+  var rng = random.new(seed)
+  cutoff = Cutoff { score: 0.0, rule }
+  for _ in 0..20 {
+    // Small studies with few values often land on the rule's edges, and some are yes/no.
+    values = [0.0, -0.0, 1.0, 0.3, 0.1 + 0.2].first_items(3 + rng.below(3))
+    usual = values[rng.below(values.size)]
+    odd_share = rng.float()
+    var scores = whole_numbers(-15, 15).flat_map(score => List.filled(1 + rng.below(3), score))
+    rng.shuffle(edit scores)
+    records = scores.map(score => Record {
+      score,
+      outcome: if rng.chance(odd_share) { values[rng.below(values.size)] } else { usual },
+      is_treated: rng.chance(if cutoff.side_of(score) == :eligible { 0.9 } else { 0.1 }),
+    })
+
+    var options = Options { min_distinct_scores: Int(minimum) }
+    if rng.chance(0.5) { options.width = F64(1 + rng.below(16)) }
+    report = analyze(records, cutoff, [], options)
+    found = report.estimate
+    for (side, line) in [
+      (Side.ineligible, found.ineligible_line),
+      (Side.eligible, found.eligible_line),
+    ] {
+      expect "{report}".contains("few outcomes in the {side.name} window")
+        == should_warn(side, line, records, cutoff)
+    }
+  }
+}
+
+// How many of 100 studies get a warning, and how many miss the truth without one.
+type Rates { warned: F64, silent_misses: F64 }
+
+fn rates(count: Size, true_jump: F64, draw: fn(edit random.Rng) -> (F64, F64)) -> Rates {
+  var rng = random.new(2027), warned = 0, silent_misses = 0
+  for _ in 0..500 {
+    records = List.filled_by(count, _ => {
+      (score, outcome) = draw(edit rng)
+      Record { score, outcome, is_treated: score >= 50.0 }
+    })
+
+    report = analyze(records, fifty, [], Options { false_cutoffs: [] })
+    jump = report.estimate.outcome_jump
+    if "{report}".contains("Warning") {
+      warned += 1
+    } else if not (jump.low <= true_jump <= jump.high) {
+      silent_misses += 1
+    }
+  }
+
+  Rates { warned: F64(warned) / 5.0, silent_misses: F64(silent_misses) / 5.0 }
+}
+
+// Returns a score and a cost. The cost averages 1,000, so its true jump is -25.
+fn rare_cost(edit rng: random.Rng) -> (F64, F64) {
+  score = 100.0 * rng.float()
+  has_cost = rng.chance(if score < 50.0 { 0.03 } else { 0.005 })
+  (score, if has_cost { 1000.0 * (0.5 * rng.normal() - 0.125).exp() } else { 0.0 })
+}
+
+test "a rare cost's interval seldom misses without a warning" {
+  set_time_limit(120s)
+  expect rates(each(300, 3000), -25.0, rare_cost).silent_misses <= 8.0
+}
+
+test "a rare cost is seldom warned of in a study that's large enough for it" {
+  set_time_limit(120s)
+  found = rates(30_000, -25.0, rare_cost)
+  expect found.silent_misses <= 8.0 and found.warned <= 5.0
 }
