@@ -47,7 +47,7 @@ demo/main.stet compares an honest exam with a gamed one. Build it with `stet bui
 | Call | What it returns |
 |-|-|
 | `analyze(records, cutoff, traits, options)` | All of the below. Its `verdict()` on the checks is `:passed`, `:suspicious`, or `:incomplete` if one couldn't be run. |
-| `estimate(records, cutoff, options)` | Each side's line and window, the jumps in the outcome and in the treated share, and the effect, which is their ratio. |
+| `estimate(records, cutoff, options)` | Each side's line and window, the jumps in the outcome and in the treated share, the effect, which is their ratio, and any warnings. |
 | `check_bunching(records, cutoff, options)` | Whether scores are denser on one side of the cutoff. |
 | `check_false_cutoffs(records, cutoff, options)` | Whether the outcome also jumps where no rule applies. |
 | `check_traits(records, traits, cutoff, options)` | Whether something that the treatment can't have changed jumps too. A trait has a value, or none, for each record. |
@@ -65,6 +65,15 @@ A cutoff's rule says who is eligible: `:above`, `:at_or_above`, `:below` or `:at
 | `min_treatment_jump` | 0.05 | The effect is withheld if the treated share jumps by less, or if that jump's interval includes zero. It's also withheld if the jump could be a smooth change. |
 | `width` | from the data | A fixed reach for the lines' window on each side. It's widened if it holds too few scores. A vast one weighs all of the records alike. |
 | `false_cutoffs` | the middle of each side | The scores at which to try false cutoffs. An empty list turns that check off. |
+
+## Warnings
+Some studies can't show how wide their intervals should be. The estimate's `warnings` then list each reason's `kind` and `side`, even if the effect is withheld, and a report prints a line for each. A warning changes no number, no check and no verdict, so **look at the warnings as well as the verdict.** False cutoffs and traits get none.
+
+**Many warned studies are sound.** A warning says that the interval can't be vouched for, and not that it's wrong.
+
+**`:few_outcomes`** means that more than half of the records in a side's window have exactly the same outcome, and fewer than 10 have any other, as with a cost that few people have. The noise is measured from those few, so the intervals may be far too narrow, or have no length at all. A yes/no outcome never gets this warning.
+- Get more records, if you can.
+- Or study whether there was any cost at all, as 0 or 1. Those intervals allow for rare events.
 
 ## How it works
 - **Lines** are fitted by least squares, with weights that fall to zero at the window's edge. Each side chooses its own width to minimize the estimated squared bias plus variance, after Calonico, Cattaneo and Titiunik (2014).

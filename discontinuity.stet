@@ -13,6 +13,7 @@ import ./src/placebo
 import ./src/report
 import ./src/sample
 import ./src/significance
+import ./src/warning
 
 pub type Record = design.Record
 pub type Rule = design.Rule
@@ -34,6 +35,8 @@ pub type Jump = jump.Jump
 pub type Effect = effect.Effect
 pub type EffectSize = effect.EffectSize
 pub type Weakness = effect.Weakness
+pub type Warning = warning.Warning
+pub type WarningKind = warning.WarningKind
 
 pub type Bunching = bunching.Bunching
 pub type Finding = placebo.Finding
@@ -54,7 +57,7 @@ export fn analyze(
 }
 
 // Fits a line on each side of the cutoff, and returns the jump between them and the treatment's
-// effect.
+// effect, with any warnings that their intervals can't be trusted.
 export fn estimate(records: [Record], cutoff: Cutoff, options: Options = Options {}) -> Estimate
     fails Problem {
   estimation.estimate(records, cutoff, options)

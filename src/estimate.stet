@@ -8,6 +8,7 @@ import ./effect { Effect, effect_size, weakness }
 import ./jump { Fit, Jump, Line, has_same_gap }
 import ./options { Options, default_minimum }
 import ./sample { Sample }
+import ./warning { Warning, warnings_on }
 import ./yes_no { OutcomeKind, outcome_kind }
 
 pub data Estimate {
@@ -18,6 +19,8 @@ pub data Estimate {
   // What being eligible does to the share that really gets the treatment.
   treatment_jump: Jump,
   effect: Effect,
+  // Reasons to doubt the intervals, with the ineligible side's first.
+  warnings: List<Warning>,
 }
 
 pub fn estimate(records: [Record], cutoff: Cutoff, options: Options) -> Estimate fails Problem {
@@ -42,6 +45,7 @@ pub fn estimate(records: [Record], cutoff: Cutoff, options: Options) -> Estimate
       none =>
         :estimated(effect_size(outcome_jump, treatment_jump, ineligible, eligible, kind, options))
     },
+    warnings: warnings_on(:ineligible, ineligible, kind) + warnings_on(:eligible, eligible, kind),
   }
 }
 

@@ -49,6 +49,8 @@ fn Limit.error_at(self, variance: F64) -> F64 { (variance * @variance_shares.sum
 // One side's fit. The treatment shares the outcome's window, so that their jumps can be divided.
 pub data Fit {
   line: Line,
+  // The outcomes that the line is fitted to.
+  outcomes: List<F64>,
   outcome: Limit,
   treatment: Limit,
   // The least standard error of the outcome's limit, once any effect of the treatment is taken out.
@@ -93,7 +95,7 @@ pub fn Fit.new(window: Window, kind: OutcomeKind) -> Fit fails Problem {
     least_net_error = outcome.error_at(yes_no.least_variance_given_treatment(window))
   }
 
-  Fit { line, outcome, treatment, least_net_error }
+  Fit { line, outcomes, outcome, treatment, least_net_error }
 }
 
 fn limit(linear: Basis, quadratic: Basis, values: [F64]) -> Limit? {

@@ -7,6 +7,7 @@ import ./estimate { Estimate, estimate }
 import ./jump { Jump, Line }
 import ./options { Options }
 import ./placebo { FalseCutoff, Finding, Trait, TraitCheck, check_false_cutoffs, check_traits }
+import ./warning { Warning }
 
 pub data Report {
   estimate: Estimate,
@@ -59,9 +60,11 @@ Report is Shown {
       "Jump in treated share: {jump_text(@estimate.treatment_jump)}",
       "Ineligible window: {window_text(@estimate.ineligible_line)}",
       "Eligible window: {window_text(@estimate.eligible_line)}",
-      "Checks: {@verdict().name}",
-      "  Bunching: {bunching_text(@bunching)}",
     ]
+
+    for warning in @estimate.warnings { lines.push("Warning: {warning_text(warning)}") }
+    lines.push("Checks: {@verdict().name}")
+    lines.push("  Bunching: {bunching_text(@bunching)}")
 
     width = min(@estimate.ineligible_line.width, @estimate.eligible_line.width)
     for check in @false_cutoffs {
@@ -90,6 +93,14 @@ fn effect_text(effect: Effect) -> Text {
 
 fn window_text(line: Line) -> Text {
   "width {rounded(line.width)}, {line.record_count} records, {line.distinct_scores} distinct scores"
+}
+
+fn warning_text(warning: Warning) -> Text {
+  window = "the {warning.side.name} window"
+  match warning.kind {
+    :few_outcomes =>
+      "intervals may be too narrow, since few outcomes in {window} differ from the rest"
+  }
 }
 
 fn bunching_text(bunching: Bunching) -> Text {

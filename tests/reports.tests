@@ -14,6 +14,8 @@ test "a report says what was found, what was withheld and what couldn't be teste
     Jump in treated share: 0 (0 to 0)
     Ineligible window: width 7, 6 records, 6 distinct scores
     Eligible window: width 13.93, 14 records, 14 distinct scores
+    Warning: intervals may be too narrow, since few outcomes in the ineligible window differ from the rest
+    Warning: intervals may be too narrow, since few outcomes in the eligible window differ from the rest
     Checks: suspicious
       Bunching: passed, density 1 ineligible and 1 eligible, p = 1.000
       False cutoff at -3.5: untested, since the ineligible side has 3 distinct scores, and min_distinct_scores is 5
@@ -75,6 +77,7 @@ fn made_up_report() -> Report {
       outcome_jump: jump_from(10.0, 0.5),
       treatment_jump: jump_from(20.0, 0.6),
       effect: :estimated(EffectSize { value: 6.0, low: 5.0, high: 8.0 }),
+      warnings: [],
     },
     bunching: Bunching {
       ineligible_density: 71.0,

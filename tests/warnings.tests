@@ -1,4 +1,4 @@
-import discontinuity { Cutoff, Line, Options, Record, Rule, Side, analyze }
+import discontinuity { Cutoff, Line, Options, Record, Rule, Side, Warning, analyze, estimate }
 import random
 import ./studies { evenly_scored, fifty, one_if, whole_numbers }
 
@@ -17,17 +17,51 @@ test "a cost that five of 200 people have is warned of on both sides, and its ch
   ]
 }
 
+test "a rare yes/no outcome gets no warning" {
+  expect estimate(five_costs(1.0), fifty).warnings.is_empty()
+}
+
+fn few_outcomes(side: Side) -> Warning { Warning { kind: :few_outcomes, side } }
+
+test "one outcome that isn't 0 or 1 brings the warning to both sides" {
+  var records = five_costs(1.0)
+  records[199].outcome = 2.0
+  expect estimate(records, fifty).warnings == [few_outcomes(:ineligible), few_outcomes(:eligible)]
+}
+
+test "nine outcomes that differ from the rest are few, and ten aren't" {
+  records = evenly_scored(i => 1200.0 * one_if(i % 5 == 2 and i != 147))
+  found = estimate(records, fifty, Options { width: 25.0 })
+  expect (found.ineligible_line.record_count, found.eligible_line.record_count) == (49, 50)
+  expect found.warnings == [few_outcomes(:eligible)]
+}
+
+test "the nine that differ may be the first nine records" {
+  records = evenly_scored(i => if i < 109 { F64(i) } else { 0.0 })
+  expect estimate(records, fifty, Options { width: 25.0 }).warnings == [few_outcomes(:eligible)]
+}
+
+test "the same outcome in just half of a window isn't enough for a warning" {
+  found = estimate(evenly_scored(i => F64(i % 2 * i)), fifty, Options { width: 4.25 })
+  expect (found.ineligible_line.record_count, found.eligible_line.record_count) == (8, 9)
+  expect found.warnings == [few_outcomes(:eligible)]
+}
+
 // The rule in the plainest way. `line` only says how far the side's window reaches.
-fn should_warn(side: Side, line: Line, records: [Record], cutoff: Cutoff) -> Bool {
+fn due_warnings(side: Side, line: Line, records: [Record], cutoff: Cutoff) -> List<Warning> {
   window = records.filter(record => {
     cutoff.side_of(record.score) == side and (record.score - cutoff.score).abs() < line.width
   })
 
   is_yes_no = records.all(record => record.outcome == 0.0 or record.outcome == 1.0)
-  not is_yes_no and window.any(usual => {
+  has_few_outcomes = window.any(usual => {
     same = window.count(record => record.outcome == usual.outcome)
     F64(same) > F64(window.size) / 2.0 and window.size - same < 10
   })
+
+  var due = List<Warning>()
+  if has_few_outcomes and not is_yes_no { due.push(few_outcomes(side)) }
+  due
 }
 
 type Minimum = u8 where 4 <= it <= 8
@@ -54,15 +88,10 @@ test "a side is warned just when its window meets the rule" (
 
     var options = Options { min_distinct_scores: Int(minimum) }
     if rng.chance(0.5) { options.width = F64(1 + rng.below(16)) }
-    report = analyze(records, cutoff, [], options)
-    found = report.estimate
-    for (side, line) in [
-      (Side.ineligible, found.ineligible_line),
-      (Side.eligible, found.eligible_line),
-    ] {
-      expect "{report}".contains("few outcomes in the {side.name} window")
-        == should_warn(side, line, records, cutoff)
-    }
+    found = estimate(records, cutoff, options)
+    expect found.warnings
+      == due_warnings(:ineligible, found.ineligible_line, records, cutoff)
+        + due_warnings(:eligible, found.eligible_line, records, cutoff)
   }
 }
 
@@ -77,9 +106,9 @@ fn rates(count: Size, true_jump: F64, draw: fn(edit random.Rng) -> (F64, F64)) -
       Record { score, outcome, is_treated: score >= 50.0 }
     })
 
-    report = analyze(records, fifty, [], Options { false_cutoffs: [] })
-    jump = report.estimate.outcome_jump
-    if "{report}".contains("Warning") {
+    found = estimate(records, fifty)
+    jump = found.outcome_jump
+    if not found.warnings.is_empty() {
       warned += 1
     } else if not (jump.low <= true_jump <= jump.high) {
       silent_misses += 1

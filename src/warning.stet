@@ -1,0 +1,34 @@
+// Signs that an estimate's intervals may miss the truth more often than they say. The data can't
+// show how wide those intervals should be, so a warning changes no number.
+
+import ./design { Side }
+import ./jump { Fit }
+import ./yes_no { OutcomeKind }
+
+pub data Warning { kind: WarningKind, side: Side }
+
+pub type WarningKind =
+  // Most of the window's outcomes are the same, and too few differ to show how noisy they are.
+  | few_outcomes
+
+// It takes this many outcomes that differ from the rest to measure the noise.
+const enough_others = 10
+
+pub fn warnings_on(side: Side, fit: Fit, kind: OutcomeKind) -> List<Warning> {
+  var warnings = List<Warning>()
+
+  // A yes/no outcome's intervals already allow for rare events.
+  if kind != :yes_no and has_few_outcomes(fit.outcomes) {
+    warnings.push(Warning { kind: :few_outcomes, side })
+  }
+
+  warnings
+}
+
+fn has_few_outcomes(outcomes: [F64]) -> Bool {
+  // If too few differ from the usual outcome, they can't fill the first places by themselves.
+  outcomes.first_items(enough_others).any(usual => {
+    others = outcomes.count(outcome => outcome != usual)
+    others < enough_others and 2 * others < outcomes.size
+  })
+}
