@@ -47,6 +47,28 @@ test "the same outcome in just half of a window isn't enough for a warning" {
   expect found.warnings == [few_outcomes(:eligible)]
 }
 
+// It climbs ever faster up to 50, and is level from there, with no jump.
+fn strong_curve(score: F64) -> F64 { 10.0 * (0.5 * min(score - 50.0, 0.0)).exp() }
+
+// Each whole score has `count` records, whose noise runs evenly from -5 to 5.
+fn whole_scored(from: Int, to: Int, count: Size, outcome_of: fn(F64, F64) -> F64) -> List<Record> {
+  whole_numbers(from, to).flat_map(score => List.filled_by(count, i => {
+    Record { score, outcome: outcome_of(score, F64(7 * i % 11 - 5)), is_treated: score >= 50.0 }
+  }))
+}
+
+test "coarse scores on a strong curve are warned of, on the side that has only the minimum" {
+  records = whole_scored(40, 59, 110, (score, noise) => strong_curve(score) + noise / 5.0)
+  text = "{analyze(records, fifty)}"
+  lines = text.lines()
+  expect lines[0] == "Effect of treatment: 2.898 (0.7775 to 2.898)"
+  expect lines[3].ends_with(" 5 distinct scores") and lines[4].ends_with(" 6 distinct scores")
+  expect lines[5..7] == [
+    "Warning: intervals may miss, since the ineligible window holds only the minimum of distinct scores",
+    "Checks: passed",
+  ]
+}
+
 // The rule in the plainest way. `line` only says how far the side's window reaches.
 fn due_warnings(side: Side, line: Line, records: [Record], cutoff: Cutoff) -> List<Warning> {
   window = records.filter(record => {
