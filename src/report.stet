@@ -100,6 +100,7 @@ fn warning_text(warning: Warning) -> Text {
   match warning.kind {
     :few_outcomes =>
       "intervals may be too narrow, since few outcomes in {window} differ from the rest"
+    :few_scores => "intervals may miss, since {window} holds only the minimum of distinct scores"
   }
 }
 

@@ -10,6 +10,8 @@ pub data Warning { kind: WarningKind, side: Side }
 pub type WarningKind =
   // Most of the window's outcomes are the same, and too few differ to show how noisy they are.
   | few_outcomes
+  // The window holds just the minimum of distinct scores, so it may be wider than the curve allows.
+  | few_scores
 
 // It takes this many outcomes that differ from the rest to measure the noise.
 const enough_others = 10

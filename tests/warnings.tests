@@ -23,6 +23,8 @@ test "a rare yes/no outcome gets no warning" {
 
 fn few_outcomes(side: Side) -> Warning { Warning { kind: :few_outcomes, side } }
 
+fn few_scores(side: Side) -> Warning { Warning { kind: :few_scores, side } }
+
 test "one outcome that isn't 0 or 1 brings the warning to both sides" {
   var records = five_costs(1.0)
   records[199].outcome = 2.0
@@ -69,8 +71,14 @@ test "coarse scores on a strong curve are warned of, on the side that has only t
   ]
 }
 
-// The rule in the plainest way. `line` only says how far the side's window reaches.
-fn due_warnings(side: Side, line: Line, records: [Record], cutoff: Cutoff) -> List<Warning> {
+// The rules in the plainest way. `line` only says how far the side's window reaches.
+fn due_warnings(
+  side: Side,
+  line: Line,
+  records: [Record],
+  cutoff: Cutoff,
+  minimum: Int,
+) -> List<Warning> {
   window = records.filter(record => {
     cutoff.side_of(record.score) == side and (record.score - cutoff.score).abs() < line.width
   })
@@ -83,12 +91,16 @@ fn due_warnings(side: Side, line: Line, records: [Record], cutoff: Cutoff) -> Li
 
   var due = List<Warning>()
   if has_few_outcomes and not is_yes_no { due.push(few_outcomes(side)) }
+  if Set.of(window.map(record => record.score.bits())).size == minimum {
+    due.push(few_scores(side))
+  }
+
   due
 }
 
 type Minimum = u8 where 4 <= it <= 8
 
-test "a side is warned just when its window meets the rule" (
+test "a side is warned just when its window meets the rules" (
   seed: u16,
   rule: Rule,
   minimum: Minimum,
@@ -96,7 +108,7 @@ test "a side is warned just when its window meets the rule" (
   var rng = random.new(seed)
   cutoff = Cutoff { score: 0.0, rule }
   for _ in 0..20 {
-    // Small studies with few values often land on the rule's edges, and some are yes/no.
+    // Small studies with few values often land on the rules' edges, and some are yes/no.
     values = [0.0, -0.0, 1.0, 0.3, 0.1 + 0.2].first_items(3 + rng.below(3))
     usual = values[rng.below(values.size)]
     odd_share = rng.float()
@@ -112,8 +124,8 @@ test "a side is warned just when its window meets the rule" (
     if rng.chance(0.5) { options.width = F64(1 + rng.below(16)) }
     found = estimate(records, cutoff, options)
     expect found.warnings
-      == due_warnings(:ineligible, found.ineligible_line, records, cutoff)
-        + due_warnings(:eligible, found.eligible_line, records, cutoff)
+      == due_warnings(:ineligible, found.ineligible_line, records, cutoff, minimum)
+        + due_warnings(:eligible, found.eligible_line, records, cutoff, minimum)
   }
 }
 
@@ -155,5 +167,25 @@ test "a rare cost's interval seldom misses without a warning" {
 test "a rare cost is seldom warned of in a study that's large enough for it" {
   set_time_limit(120s)
   found = rates(30_000, -25.0, rare_cost)
+  expect found.silent_misses <= 8.0 and found.warned <= 5.0
+}
+
+test "an interval for coarse scores on a strong curve seldom misses without a warning" {
+  set_time_limit(120s)
+  found = rates(3000, 0.0, rng => {
+    score = F64(40 + rng.below(20))
+    (score, strong_curve(score) + rng.normal())
+  })
+
+  expect found.silent_misses <= 8.0
+}
+
+test "an ordinary study with whole scores is seldom warned" {
+  set_time_limit(120s)
+  found = rates(3000, 0.0, rng => {
+    score = (45.0 + 12.0 * rng.normal()).round()
+    (score, 0.5 * score + 8.0 * rng.normal())
+  })
+
   expect found.silent_misses <= 8.0 and found.warned <= 5.0
 }
