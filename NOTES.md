@@ -2,7 +2,6 @@
 
 ## Open questions
 - **Should the treated share's own interval be widened like a yes/no outcome's?** I left it as it was. It's too narrow when very few break the rule: from 2% to 98% with 1,000 records, it holds the truth in about 74 of 100 studies. Widening it unless everyone follows the rule makes that nearly 100, and costs no effects there. But with 200 records it gives the effect in 67 of 100 studies and not 91, and with 60 records in 25 and not 79. Either way it can miss zero on a steep, smooth climb, where the effect is withheld. Until this is settled, it's an exception to rule 5.
-- **Should a large study with very coarse scores be refused, or warned?** It's answered as usual. With ten scores on a side and a strong curve, the minimum keeps the window too wide, and with 3,000 records the interval can miss the truth most of the time. A test of the quadratic's fit could flag many of these, but would be a fourth check. It's an exception to rule 5.
 - **May the look for a smooth climb use fewer scores than a raised minimum?** I took it that it may, so long as that can only withhold an effect. With whole scores and a minimum of 20, a window that holds them all spans the climb, so rules 3 and 4 can't both cover that look. The alternative is to withhold whenever a raised minimum widens it, which would cost real jumps their effects.
 
 ## Rules that must always hold
@@ -13,8 +12,9 @@
 5. An interval holds the true value at least about as often as its confidence says, for yes/no outcomes too, or I'm warned. A yes/no outcome's intervals never have zero length, and its p-value goes with its interval.
 6. A check that couldn't be run never looks like one that passed, and the real jump never sets off a false cutoff.
 7. Bad data is refused with a reason. I never get a NaN or an infinity as an answer.
-8. I'm warned exactly when this rule says so, even if the effect is withheld, and a warning changes no number and no verdict. False cutoffs and traits get none.
+8. I'm warned exactly when these two rules say so, even if the effect is withheld, and a warning changes no number and no verdict. False cutoffs and traits get none.
    - A side gets *few outcomes* when more than half of the records in its window have exactly the same outcome, and fewer than 10 have any other. A yes/no outcome never gets it.
+   - A side gets *few scores* when its window holds exactly `min_distinct_scores` distinct scores, whether its width was chosen or given.
 
 ## Other rules
 - A window that's chosen from the data holds at least 10 records on each side, if the side has that many. It doesn't reach for outlying scores (past the upper quartile of the distances by three times their spread), unless it needs them for a minimum.

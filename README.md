@@ -67,13 +67,18 @@ A cutoff's rule says who is eligible: `:above`, `:at_or_above`, `:below` or `:at
 | `false_cutoffs` | the middle of each side | The scores at which to try false cutoffs. An empty list turns that check off. |
 
 ## Warnings
-Some studies can't show how wide their intervals should be. The estimate's `warnings` then list each reason's `kind` and `side`, even if the effect is withheld, and a report prints a line for each. A warning changes no number, no check and no verdict, so **look at the warnings as well as the verdict.** False cutoffs and traits get none.
+Some studies can't show how wide their intervals should be. The estimate's `warnings` then list each reason's `kind` and `side`, even if the effect is withheld, and a report prints a line for each. The ineligible side's come first, and within a side they're in the order below. A warning changes no number, no check and no verdict, so **look at the warnings as well as the verdict.** False cutoffs and traits get none.
 
-**Many warned studies are sound.** A warning says that the interval can't be vouched for, and not that it's wrong.
+**Many warned studies are sound.** A warning says that the interval can't be vouched for, and not that it's wrong. With a rare cost and 3,000 records, nearly every study is warned, yet 9 intervals of 10 hold the truth. With ten whole scores on a side, nearly every study is warned too, yet if the outcome is straight, 95 of 100 hold it.
 
 **`:few_outcomes`** means that more than half of the records in a side's window have exactly the same outcome, and fewer than 10 have any other, as with a cost that few people have. The noise is measured from those few, so the intervals may be far too narrow, or have no length at all. A yes/no outcome never gets this warning.
-- Get more records, if you can.
+- Get more records, if you can. If the outcome is about straight, a larger `width` takes in more of those that you have.
 - Or study whether there was any cost at all, as 0 or 1. Those intervals allow for rare events.
+
+**`:few_scores`** means that a side's window holds exactly `min_distinct_scores` distinct scores, whether its width was chosen or given. The minimum may have kept the window wider than the outcome's curve allows. The intervals may then miss, and more records make that likelier.
+- Use finer scores, such as the marks before they were rounded.
+- Or plot the mean outcome at each score in the window. If those means bend sharply, don't rely on the interval.
+- Don't raise `width` to be rid of this warning. That hides it, and makes any bias worse.
 
 ## How it works
 - **Lines** are fitted by least squares, with weights that fall to zero at the window's edge. Each side chooses its own width to minimize the estimated squared bias plus variance, after Calonico, Cattaneo and Titiunik (2014).
@@ -86,9 +91,10 @@ Some studies can't show how wide their intervals should be. The estimate's `warn
 ## Limits
 - Records are taken to be independent. There's no allowance for clusters, such as pupils in one class.
 - With about 50 records on a side, intervals are wider than they need be.
-- **With coarse scores, intervals can be far too narrow,** since `min_distinct_scores` forces the window wider than the curve allows. That happens at the default too, with about ten scores on a side and a strong curve, and more records make it worse.
+- **With coarse scores, intervals can be far too narrow,** since `min_distinct_scores` forces the window wider than the curve allows. That happens at the default too, with about ten scores on a side and a strong curve. You're warned only if the window holds just the minimum. One that's too wide for another reason gets no warning, as when you give a large `width`, or when it has to reach further for its 10 records. With 100 records over 100 whole scores and a strong curve, about 14 of 100 studies miss with no warning.
 - Intervals can also be too narrow if the outcome wiggles near the cutoff and the scores reach many times further. Leave out the far records, or give a `width`.
-- **An outcome that's nearly always one value,** such as a cost that few have, gets intervals that are too narrow unless it's 0 or 1. With 300 records and a rate of 3% or less, they hold the truth in about 6 studies of 10.
+- **An outcome that's nearly always one value,** such as a cost that few have, gets intervals that are too narrow unless it's 0 or 1. With 300 records and a rate of 3% or less, they hold the truth in about 2 studies of 3. You're warned only if the usual values are exactly equal. If everyone has some small cost of their own and a few have a large one, the intervals miss as often, with no warning.
+- The intervals of false cutoffs and traits have those limits too, and are never warned of.
 - **No data can tell a jump from a climb that's steeper than its scores can show,** and such a climb may be given an effect. That's one that is over within about three distinct scores, or that too few records fall on. A climb from 12% to 88% needs about 15 records on it, and one that's half as high needs several hundred.
 - A real jump is withheld more often if the treated share also climbs steeply beside it, since only the nearest records can tell the two apart. With 5,000 records, a jump of 0.4 in the middle of a steep climb of 0.6 gives its effect about three times in four. And a firm rule looks like a climb if several of the very nearest records break it.
 - The treated share's own interval isn't widened as a yes/no outcome's is, so it's too narrow when only a handful of records break the rule. It doesn't allow for a steep climb either, so don't quote it when the effect is withheld for that.

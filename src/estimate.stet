@@ -19,7 +19,8 @@ pub data Estimate {
   // What being eligible does to the share that really gets the treatment.
   treatment_jump: Jump,
   effect: Effect,
-  // Reasons to doubt the intervals, with the ineligible side's first.
+  // Reasons to doubt the intervals, with the ineligible side's first, and each side's in their
+  // kinds' order.
   warnings: List<Warning>,
 }
 
@@ -45,7 +46,8 @@ pub fn estimate(records: [Record], cutoff: Cutoff, options: Options) -> Estimate
       none =>
         :estimated(effect_size(outcome_jump, treatment_jump, ineligible, eligible, kind, options))
     },
-    warnings: warnings_on(:ineligible, ineligible, kind) + warnings_on(:eligible, eligible, kind),
+    warnings: warnings_on(:ineligible, ineligible, kind, options)
+      + warnings_on(:eligible, eligible, kind, options),
   }
 }
 

@@ -3,6 +3,7 @@
 
 import ./design { Side }
 import ./jump { Fit }
+import ./options { Options }
 import ./yes_no { OutcomeKind }
 
 pub data Warning { kind: WarningKind, side: Side }
@@ -16,12 +17,16 @@ pub type WarningKind =
 // It takes this many outcomes that differ from the rest to measure the noise.
 const enough_others = 10
 
-pub fn warnings_on(side: Side, fit: Fit, kind: OutcomeKind) -> List<Warning> {
+pub fn warnings_on(side: Side, fit: Fit, kind: OutcomeKind, options: Options) -> List<Warning> {
   var warnings = List<Warning>()
 
   // A yes/no outcome's intervals already allow for rare events.
   if kind != :yes_no and has_few_outcomes(fit.outcomes) {
     warnings.push(Warning { kind: :few_outcomes, side })
+  }
+
+  if fit.line.distinct_scores == options.min_distinct_scores {
+    warnings.push(Warning { kind: :few_scores, side })
   }
 
   warnings

@@ -1,4 +1,6 @@
-import discontinuity { Cutoff, Line, Options, Record, Rule, Side, Warning, analyze, estimate }
+import discontinuity {
+  Cutoff, Line, Options, Record, Rule, Side, Trait, Warning, analyze, estimate,
+}
 import random
 import ./studies { evenly_scored, fifty, one_if, whole_numbers }
 
@@ -69,6 +71,52 @@ test "coarse scores on a strong curve are warned of, on the side that has only t
     "Warning: intervals may miss, since the ineligible window holds only the minimum of distinct scores",
     "Checks: passed",
   ]
+}
+
+test "a window that's given is warned of if it holds just the minimum, whatever that is" {
+  records = whole_scored(0, 99, 11, (score, noise) => 0.3 * score + noise)
+  roomy = estimate(records, fifty, Options { width: 6.5 })
+  expect (roomy.ineligible_line.distinct_scores, roomy.eligible_line.distinct_scores) == (6, 7)
+  expect roomy.warnings.is_empty()
+
+  options = each(Options { width: 6.5, min_distinct_scores: 7 }, Options { width: 2.0 })
+  expect estimate(records, fifty, options).warnings
+    == [few_scores(:ineligible), few_scores(:eligible)]
+}
+
+test "warnings are given even if the effect is withheld" {
+  records = whole_scored(0, 99, 11, (score, noise) => 0.3 * score + noise)
+    .map(record => Record { ..record, is_treated: false })
+  found = estimate(records, fifty, Options { width: 2.0 })
+  expect found.effect is :withheld(_)
+  expect found.warnings == [few_scores(:ineligible), few_scores(:eligible)]
+}
+
+test "the ineligible side's warnings come first, and within a side few outcomes does" {
+  report = analyze(whole_scored(0, 99, 11, (_, _) => 0.3), fifty, [], Options { width: 2.0 })
+  expect report.estimate.warnings == [
+    few_outcomes(:ineligible),
+    few_scores(:ineligible),
+    few_outcomes(:eligible),
+    few_scores(:eligible),
+  ]
+
+  expect "{report}".lines()[5..10] == [
+    "Warning: intervals may be too narrow, since few outcomes in the ineligible window differ from the rest",
+    "Warning: intervals may miss, since the ineligible window holds only the minimum of distinct scores",
+    "Warning: intervals may be too narrow, since few outcomes in the eligible window differ from the rest",
+    "Warning: intervals may miss, since the eligible window holds only the minimum of distinct scores",
+    "Checks: passed",
+  ]
+}
+
+test "false cutoffs and traits get no warnings" {
+  // The outcome is constant at the false cutoff, and the trait is known at five scores on a side.
+  records = whole_scored(0, 99, 11, (score, noise) => if score < 40.0 { 0.3 } else { noise })
+  values = records.map(record => if 45.0 <= record.score < 55.0 { 0.3 } else { none })
+  options = Options { width: 8.0, false_cutoffs: [20.0] }
+  report = analyze(records, fifty, [Trait { name: "patchy", values }], options)
+  expect report.verdict() == :passed and not "{report}".contains("Warning")
 }
 
 // The rules in the plainest way. `line` only says how far the side's window reaches.
