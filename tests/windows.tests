@@ -1,7 +1,7 @@
 import discontinuity
 import discontinuity { Cutoff, MinDistinctScores, Options, Record, Rule, Side, estimate }
 import random
-import ./studies { noisy_study, sharp, step, uniform_scores, whole_numbers, zero }
+import ./studies { fifty, noisy_study, sharp, step, uniform_scores, whole_numbers, zero }
 
 // The mean width above the cutoff, over studies of a parabola.
 fn mean_width(count: Size, bend: F64, noise: F64) -> F64 {
@@ -66,6 +66,21 @@ test "a sharp bend in coarse scores narrows the window only as far as the minimu
 test "a chosen window holds ten records" {
   found = estimate(sharp(whole_numbers(-30, 29), x => x * x), zero)
   expect (found.ineligible_line.record_count, found.eligible_line.record_count) == (10, 10)
+}
+
+test "the pilot window holds ten records too, though only five are near the cutoff" {
+  distances = whole_numbers(1, 5) + List.filled_by(1000, i => 30.0 + F64(i) / 50.0)
+  var records = List<Record>()
+  for k, distance in distances {
+    for score in [50.0 - distance, 50.0 + distance] {
+      records.push(Record { score, outcome: F64(7 * k % 11 - 5), is_treated: score >= 50.0 })
+    }
+  }
+
+  found = estimate(records, fifty)
+  for line in [found.ineligible_line, found.eligible_line] {
+    expect line.width.is_near(33.088, 0.0005) and line.record_count == 160
+  }
 }
 
 test "the smallest study that's allowed has an answer" {
