@@ -118,10 +118,13 @@ These hold for every input on which a call gives an answer. Most are in proved.s
 - An effect is given exactly when the treated share's jump, before and after correction, reaches `min_treatment_jump`, its interval excludes zero, and it passes any closer look for a smooth change. To pass, the closest records' jump has to go the same way, exclude zero, reach that size and keep half of its own after correction, both with your minimum and with 5 if that's less. When that look is taken, how close it is and the jump that it measures are only tested.
 - The effect is the ratio of the two jumps. A reason for withholding it fits the treated share's numbers.
 
+**Warnings**
+- An estimate has a side's warning exactly when that side's window meets the rule for it, whether or not the effect is withheld. They come in the stated order, and none comes twice.
+
 **The checks**
 - Each false cutoff and trait that you ask for has a finding, in your order. By default there are two false cutoffs.
 - A check that's run is suspicious exactly when its p-value is under its share of `1 - confidence`. A false cutoff or a trait whose jump can't be measured is untested.
-- The verdict is `:suspicious` exactly when some check is, and `:passed` exactly when each one in the report passed. That can be bunching alone, if you asked for no other.
+- The verdict is `:suspicious` exactly when some check is, and `:passed` exactly when each one in the report passed, whatever the warnings are. That can be bunching alone, if you asked for no other.
 
 **Numbers**
 - A score, an outcome, a cutoff or a trait's value that isn't finite is refused, and so is a trait of the wrong length.
@@ -136,6 +139,7 @@ These are proved too, but only because the code tests its own answer. Otherwise 
 - That usable data gets an answer, and that no input causes a panic. Indexes are checked at run time.
 - The arithmetic of the lines, the intervals and the least noise of a yes/no outcome, against textbook formulas, and the chosen width, against the best one for known curves.
 - That intervals hold the truth about 95% of the time, by simulation, and at least that for yes/no outcomes. Also that a yes/no jump is significant when its interval excludes zero.
+- That with a rare cost, or coarse scores on a strong curve, an interval seldom misses without a warning, and that two ordinary studies are seldom warned, by simulation. That warned studies keep their numbers is tested on examples.
 - That smooth changes in treatment seldom give an effect, and that real jumps nearly always do when not everyone follows the rule, by simulation.
 - That the three checks find planted faults and seldom raise false alarms, and where the default false cutoffs go. No claim says that the densities or a check's p-value are right.
 - That a report's text and a refusal's message say what was found, with enough digits.

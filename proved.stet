@@ -1,7 +1,7 @@
 // The package's promises, stated of its public functions. This file is only here for its proofs.
 
 import ./discontinuity { Bunching, Cutoff, Estimate, FalseCutoff, Jump, Line, Options, Record }
-import ./discontinuity { Report, Side, Trait, TraitCheck }
+import ./discontinuity { Report, Side, Trait, TraitCheck, Warning }
 import ./discontinuity { analyze, check_bunching, check_false_cutoffs, check_traits, estimate }
 import ./src/climb { close_width }
 import ./src/design { records_on }
@@ -10,6 +10,7 @@ import ./src/estimate as estimation { kind_moves_no_gap, kind_moves_no_line, tre
 import ./src/jump { Fit, has_same_gap }
 import ./src/placebo { fits, is_sound, measured }
 import ./src/sample { Sample }
+import ./src/warning { is_mostly_one_value }
 import ./src/yes_no { outcome_kind }
 
 fn line_on(side: Side, found: Estimate) -> Line {
@@ -368,4 +369,43 @@ pub fn yes_no_admits_doubt(records: [Record], cutoff: Cutoff, options: Options) 
   }
 
   estimate(records, cutoff, options)
+}
+
+// A side is warned exactly when its window meets one of the two rules, whether or not the effect is
+// withheld. `window_holds_minimum` shows that the line's count of distinct scores is the true one.
+pub fn side_is_warned_exactly_when(
+  side: Side,
+  records: [Record],
+  cutoff: Cutoff,
+  options: Options,
+) -> Estimate {
+  claim if succeeds {
+    outcomes = records
+      .filter(record => cutoff.side_of(record.score) == side)
+      .filter(record => (record.score - cutoff.score).abs() < line_on(side, result).width)
+      .map(record => record.outcome)
+    result.warnings.has(Warning { kind: :few_outcomes, side })
+      == (is_mostly_one_value(outcomes) and not is_yes_no(records))
+  }
+
+  claim if succeeds {
+    result.warnings.has(Warning { kind: :few_scores, side })
+      == (line_on(side, result).distinct_scores == options.min_distinct_scores)
+  }
+
+  estimate(records, cutoff, options)
+}
+
+spec fn place_of(warning: Warning) -> Int {
+  (if warning.side == :ineligible { 0 } else { 2 })
+    + (if warning.kind == :few_outcomes { 0 } else { 1 })
+}
+
+// None is given twice. The ineligible side's come first, and within a side few outcomes does.
+pub fn warnings_are_in_order(records: [Record], cutoff: Cutoff, options: Options) -> List<Warning> {
+  claim if succeeds {
+    every i in 1..result.size { place_of(result[i - 1]) < place_of(result[i]) }
+  }
+
+  estimate(records, cutoff, options).warnings
 }

@@ -141,6 +141,15 @@ fn fit_side(
   }
 
   claim if succeeds {
+    identical(
+      result.outcomes,
+      (old records)
+        .filter(record => how_far(record, cutoff) < result.line.width)
+        .map(record => record.outcome),
+    )
+  }
+
+  claim if succeeds {
     result.line.slope.is_finite()
       and result.line.width.is_finite()
       and identical(result.line.level, result.outcome.level)

@@ -18,6 +18,12 @@ pub type WarningKind =
 const enough_others = 10
 
 pub fn warnings_on(side: Side, fit: Fit, kind: OutcomeKind, options: Options) -> List<Warning> {
+  claim every warning in result { warning.side == side }
+  claim result.has(Warning { kind: :few_outcomes, side })
+    == (kind != :yes_no and is_mostly_one_value(fit.outcomes))
+  claim result.has(Warning { kind: :few_scores, side })
+    == (fit.line.distinct_scores == options.min_distinct_scores)
+
   var warnings = List<Warning>()
 
   // A yes/no outcome's intervals already allow for rare events.
@@ -32,7 +38,18 @@ pub fn warnings_on(side: Side, fit: Fit, kind: OutcomeKind, options: Options) ->
   warnings
 }
 
+// Says that more than half of the outcomes are exactly the same, and fewer than 10 are any other.
+pub spec fn is_mostly_one_value(outcomes: [F64]) -> Bool {
+  opaque
+  any usual in outcomes {
+    2 * outcomes.count(outcome => outcome == usual) > outcomes.size
+      and outcomes.count(outcome => outcome != usual) < 10
+  }
+}
+
 fn has_few_outcomes(outcomes: [F64]) -> Bool {
+  claim result == is_mostly_one_value(outcomes)
+
   // If too few differ from the usual outcome, they can't fill the first places by themselves.
   outcomes.first_items(enough_others).any(usual => {
     others = outcomes.count(outcome => outcome != usual)
