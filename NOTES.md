@@ -17,7 +17,7 @@
    - A side gets *few scores* when its window holds exactly `min_distinct_scores` distinct scores, whether its width was chosen or given.
 
 ## Other rules
-- A window that's chosen from the data holds at least 10 records on each side, if the side has that many. It doesn't reach for outlying scores (past the upper quartile of the distances by three times their spread), unless it needs them for a minimum.
+- A line's window that's chosen from the data holds at least 10 records, if the side has that many, and so do the pilot window and the others that it's chosen in. It doesn't reach for outlying scores (past the upper quartile of the distances by three times their spread), unless it needs them for a minimum.
 - If a side's outcome is constant, its window takes in the whole side.
 - Scores that differ only by rounding count as one distinct score: their distances from the cutoff agree to 10 digits, or to the tenth digit of the side's upper quartile of distances, or to the last few bits of the cutoff. The side of a score is still decided exactly.
 - The treated share is fitted in the outcome's window. Both its jump and its bias-corrected jump have to reach `min_treatment_jump`. A share that falls at the cutoff counts as much as one that rises.

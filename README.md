@@ -112,6 +112,7 @@ These hold for every input on which a call gives an answer. Most are in proved.s
 **Windows**
 - A line's `record_count` and `distinct_scores` are the true counts for its side and its width, and the second is at least the minimum. The claim has its own definition of a distinct score, in src/distinct.stet. That its allowance for rounding is enough for real scores is only tested.
 - Every other window holds the minimum too: each false cutoff's and trait's, the check for bunching's, and the one that tells a jump from a climb. The one exception is that a minimum over 5 has that last look taken a second time with 5, which can only withhold the effect. That a window's records all count toward the numbers, and that `Bunching.width` describes its wider window, is only tested.
+- A line's chosen width is never under its side's floor, and nor are the pilot window and the others that it's chosen in. That the floor takes in 10 records, or else the whole side, is only tested.
 
 **The effect**
 - If everyone follows the rule, the treated share jumps by exactly 1 and the effect is never withheld.

@@ -21,6 +21,11 @@ table Stage        | degree: Size | power: Size | caution: F64 {
 
 // Returns the width that's estimated to give the line's level the least mean squared error.
 pub fn choose_width(sample: Sample) -> F64 {
+  // The floor holds for the pilot window and each stage's too, or a few records could decide the
+  // width. These don't say `>=`, since the prover can't tell that `pow` gives no NaN.
+  claim not (result < narrowest_width(sample))
+  claim before Sample.window(_, wanted) { not (wanted < narrowest_width(sample)) }
+
   narrowest = narrowest_width(sample)
   widest = max(widest_width(sample), narrowest)
   pilot = sample.window(max(pilot_width(sample), narrowest))
