@@ -35,7 +35,7 @@ pub type Jump = jump.Jump
 pub type Effect = effect.Effect
 pub type EffectSize = effect.EffectSize
 pub type Weakness = effect.Weakness
-pub type Warning = warning.Warning
+pub type IntervalWarning = warning.IntervalWarning
 pub type WarningKind = warning.WarningKind
 
 pub type Bunching = bunching.Bunching

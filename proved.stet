@@ -1,7 +1,7 @@
 // The package's promises, stated of its public functions. This file is only here for its proofs.
 
 import ./discontinuity { Bunching, Cutoff, Estimate, FalseCutoff, Jump, Line, Options, Record }
-import ./discontinuity { Report, Side, Trait, TraitCheck, Warning }
+import ./discontinuity { Report, Side, Trait, TraitCheck, IntervalWarning }
 import ./discontinuity { analyze, check_bunching, check_false_cutoffs, check_traits, estimate }
 import ./src/climb { close_width }
 import ./src/design { records_on }
@@ -384,25 +384,29 @@ pub fn side_is_warned_exactly_when(
       .filter(record => cutoff.side_of(record.score) == side)
       .filter(record => (record.score - cutoff.score).abs() < line_on(side, result).width)
       .map(record => record.outcome)
-    result.warnings.has(Warning { kind: :few_outcomes, side })
+    result.warnings.has(IntervalWarning { kind: :few_outcomes, side })
       == (is_mostly_one_value(outcomes) and not is_yes_no(records))
   }
 
   claim if succeeds {
-    result.warnings.has(Warning { kind: :few_scores, side })
+    result.warnings.has(IntervalWarning { kind: :few_scores, side })
       == (line_on(side, result).distinct_scores == options.min_distinct_scores)
   }
 
   estimate(records, cutoff, options)
 }
 
-spec fn place_of(warning: Warning) -> Int {
+spec fn place_of(warning: IntervalWarning) -> Int {
   (if warning.side == :ineligible { 0 } else { 2 })
     + (if warning.kind == :few_outcomes { 0 } else { 1 })
 }
 
 // None is given twice. The ineligible side's come first, and within a side few outcomes does.
-pub fn warnings_are_in_order(records: [Record], cutoff: Cutoff, options: Options) -> List<Warning> {
+pub fn warnings_are_in_order(
+  records: [Record],
+  cutoff: Cutoff,
+  options: Options,
+) -> List<IntervalWarning> {
   claim if succeeds {
     every i in 1..result.size { place_of(result[i - 1]) < place_of(result[i]) }
   }

@@ -8,7 +8,7 @@ import ./effect { Effect, effect_size, weakness }
 import ./jump { Fit, Jump, Line, has_same_gap }
 import ./options { Options, default_minimum }
 import ./sample { Sample }
-import ./warning { Warning, warnings_on }
+import ./warning { IntervalWarning, warnings_on }
 import ./yes_no { OutcomeKind, outcome_kind }
 
 pub data Estimate {
@@ -21,7 +21,7 @@ pub data Estimate {
   effect: Effect,
   // Reasons to doubt the intervals, with the ineligible side's first, and each side's in their
   // kinds' order.
-  warnings: List<Warning>,
+  warnings: List<IntervalWarning>,
 }
 
 pub fn estimate(records: [Record], cutoff: Cutoff, options: Options) -> Estimate fails Problem {

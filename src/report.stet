@@ -7,7 +7,7 @@ import ./estimate { Estimate, estimate }
 import ./jump { Jump, Line }
 import ./options { Options }
 import ./placebo { FalseCutoff, Finding, Trait, TraitCheck, check_false_cutoffs, check_traits }
-import ./warning { Warning }
+import ./warning { IntervalWarning }
 
 pub data Report {
   estimate: Estimate,
@@ -95,7 +95,7 @@ fn window_text(line: Line) -> Text {
   "width {rounded(line.width)}, {line.record_count} records, {line.distinct_scores} distinct scores"
 }
 
-fn warning_text(warning: Warning) -> Text {
+fn warning_text(warning: IntervalWarning) -> Text {
   window = "the {warning.side.name} window"
   match warning.kind {
     :few_outcomes =>

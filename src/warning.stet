@@ -6,7 +6,8 @@ import ./jump { Fit }
 import ./options { Options }
 import ./yes_no { OutcomeKind }
 
-pub data Warning { kind: WarningKind, side: Side }
+// In Python, the plain name would hide the built-in `Warning`.
+pub data IntervalWarning { kind: WarningKind, side: Side }
 
 pub type WarningKind =
   // Most of the window's outcomes are the same, and too few differ to show how noisy they are.
@@ -17,22 +18,27 @@ pub type WarningKind =
 // It takes this many outcomes that differ from the rest to measure the noise.
 const enough_others = 10
 
-pub fn warnings_on(side: Side, fit: Fit, kind: OutcomeKind, options: Options) -> List<Warning> {
+pub fn warnings_on(
+  side: Side,
+  fit: Fit,
+  kind: OutcomeKind,
+  options: Options,
+) -> List<IntervalWarning> {
   claim every warning in result { warning.side == side }
-  claim result.has(Warning { kind: :few_outcomes, side })
+  claim result.has(IntervalWarning { kind: :few_outcomes, side })
     == (kind != :yes_no and is_mostly_one_value(fit.outcomes))
-  claim result.has(Warning { kind: :few_scores, side })
+  claim result.has(IntervalWarning { kind: :few_scores, side })
     == (fit.line.distinct_scores == options.min_distinct_scores)
 
-  var warnings = List<Warning>()
+  var warnings = List<IntervalWarning>()
 
   // A yes/no outcome's intervals already allow for rare events.
   if kind != :yes_no and has_few_outcomes(fit.outcomes) {
-    warnings.push(Warning { kind: :few_outcomes, side })
+    warnings.push(IntervalWarning { kind: :few_outcomes, side })
   }
 
   if fit.line.distinct_scores == options.min_distinct_scores {
-    warnings.push(Warning { kind: :few_scores, side })
+    warnings.push(IntervalWarning { kind: :few_scores, side })
   }
 
   warnings

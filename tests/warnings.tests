@@ -1,5 +1,5 @@
 import discontinuity {
-  Cutoff, Line, Options, Record, Rule, Side, Trait, Warning, analyze, estimate,
+  Cutoff, Line, Options, Record, Rule, Side, Trait, IntervalWarning, analyze, estimate,
 }
 import random
 import ./studies { evenly_scored, fifty, one_if, whole_numbers }
@@ -23,9 +23,9 @@ test "a rare yes/no outcome gets no warning" {
   expect estimate(five_costs(1.0), fifty).warnings.is_empty()
 }
 
-fn few_outcomes(side: Side) -> Warning { Warning { kind: :few_outcomes, side } }
+fn few_outcomes(side: Side) -> IntervalWarning { IntervalWarning { kind: :few_outcomes, side } }
 
-fn few_scores(side: Side) -> Warning { Warning { kind: :few_scores, side } }
+fn few_scores(side: Side) -> IntervalWarning { IntervalWarning { kind: :few_scores, side } }
 
 test "one outcome that isn't 0 or 1 brings the warning to both sides" {
   var records = five_costs(1.0)
@@ -126,7 +126,7 @@ fn due_warnings(
   records: [Record],
   cutoff: Cutoff,
   minimum: Int,
-) -> List<Warning> {
+) -> List<IntervalWarning> {
   window = records.filter(record => {
     cutoff.side_of(record.score) == side and (record.score - cutoff.score).abs() < line.width
   })
@@ -137,7 +137,7 @@ fn due_warnings(
     F64(same) > F64(window.size) / 2.0 and window.size - same < 10
   })
 
-  var due = List<Warning>()
+  var due = List<IntervalWarning>()
   if has_few_outcomes and not is_yes_no { due.push(few_outcomes(side)) }
   if Set.of(window.map(record => record.score.bits())).size == minimum {
     due.push(few_scores(side))

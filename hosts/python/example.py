@@ -2,7 +2,7 @@
 
 import random
 
-from stet_discontinuity import Cutoff, Options, Record, Rule, analyze
+from stet_discontinuity import Cutoff, Options, Record, Rule, Side, WarningKind, analyze, estimate
 
 random.seed(1)
 scores = [random.uniform(0, 100) for _ in range(5000)]
@@ -16,3 +16,13 @@ print(report)
 
 jump = report.estimate.outcome_jump
 assert jump.low < 5 < jump.high and jump.high - jump.low < 2
+assert not report.estimate.warnings
+
+# Below the cutoff, almost nobody has this cost.
+costs = [
+    Record(score=score, outcome=random.expovariate(0.001) if score >= 70 or i < 3 else 0, is_treated=score >= 70)
+    for i, score in enumerate(scores)
+]
+
+warnings = estimate(costs, Cutoff(score=70, rule=Rule.at_or_above)).warnings
+assert [(warning.kind, warning.side) for warning in warnings] == [(WarningKind.few_outcomes, Side.ineligible)]
