@@ -1,15 +1,14 @@
 # Notes
 
 ## Open questions
-- **Should the treated share's own interval be widened like a yes/no outcome's?** I left it as it was. It's too narrow when very few break the rule: from 2% to 98% with 1,000 records, it holds the truth in about 74 of 100 studies. Widening it unless everyone follows the rule makes that nearly 100, and costs no effects there. But with 200 records it gives the effect in 67 of 100 studies and not 91, and with 60 records in 25 and not 79. Either way it can miss zero on a steep, smooth climb, where the effect is withheld. Until this is settled, it's an exception to rule 5.
-- **May the look for a smooth climb use fewer scores than a raised minimum?** I took it that it may, so long as that can only withhold an effect. With whole scores and a minimum of 20, a window that holds them all spans the climb, so rules 3 and 4 can't both cover that look. The alternative is to withhold whenever a raised minimum widens it, which would cost real jumps their effects.
+- **Should the check for bunching and the closer look at the treated share hold 10 records too?** I took the floor to be for a line's window alone. Those two choose their widths from the data, but need only the minimum of scores. With five records near the cutoff and the rest far off, the check for bunching looks at just those five. A floor there would move its numbers, which were to stay as they are.
 
 ## Rules that must always hold
 1. No record influences the line on the other side of the cutoff. That covers its window, so each side chooses its own width from its own records.
 2. A record exactly at the cutoff goes to the side that the declared rule names.
-3. The window holds the minimum number of distinct scores on each side, or there's no estimate. The minimum is an option, 5 by default and never under 4.
-4. I'm given no effect when treatment barely changes at the cutoff: when the treated share jumps by under 0.05 (an option), or its jump could be chance. Nor am I given one when treatment changes smoothly through the cutoff, however few or many records I have, beyond the false alarms that the confidence allows and README.md's limit on steepness. The reason that's given never contradicts the numbers beside it.
-5. An interval holds the true value at least about as often as its confidence says, for yes/no outcomes too, or I'm warned. A yes/no outcome's intervals never have zero length, and its p-value goes with its interval.
+3. The window holds the minimum number of distinct scores on each side, or there's no estimate. The minimum is an option, 5 by default and never under 4. The second look for a smooth climb may use 5 scores, so long as it can only withhold an effect. Every other window holds the full minimum.
+4. I'm given no effect when treatment barely changes at the cutoff: when the treated share jumps by under 0.05 (an option), or its jump could be chance. Nor am I given one when treatment changes smoothly through the cutoff, however few or many records I have, beyond the false alarms that the confidence allows and README.md's limits on steepness and on a bell-shaped share. The reason that's given never contradicts the numbers beside it.
+5. An interval holds the true value at least about as often as its confidence says, for yes/no outcomes too, or I'm warned. The exceptions are the treated share's own interval, which isn't widened, and README.md's other limits. An interval that's warned of isn't widened either, and its study isn't refused. A yes/no outcome's intervals never have zero length, and its p-value goes with its interval.
 6. A check that couldn't be run never looks like one that passed, and the real jump never sets off a false cutoff.
 7. Bad data is refused with a reason. I never get a NaN or an infinity as an answer.
 8. I'm warned exactly when these two rules say so, even if the effect is withheld, and a warning changes no number and no verdict. False cutoffs and traits get none.
@@ -17,7 +16,7 @@
    - A side gets *few scores* when its window holds exactly `min_distinct_scores` distinct scores, whether its width was chosen or given.
 
 ## Other rules
-- A line's window that's chosen from the data holds at least 10 records, if the side has that many, and so do the pilot window and the others that it's chosen in. It doesn't reach for outlying scores (past the upper quartile of the distances by three times their spread), unless it needs them for a minimum.
+- A line's window that's chosen from the data holds at least 10 records, if the side has that many, and so do the pilot window and the others that it's chosen in. The line's window doesn't reach for outlying scores (past the upper quartile of the distances by three times their spread), unless it needs them for a minimum.
 - If a side's outcome is constant, its window takes in the whole side.
 - Scores that differ only by rounding count as one distinct score: their distances from the cutoff agree to 10 digits, or to the tenth digit of the side's upper quartile of distances, or to the last few bits of the cutoff. The side of a score is still decided exactly.
 - The treated share is fitted in the outcome's window. Both its jump and its bias-corrected jump have to reach `min_treatment_jump`. A share that falls at the cutoff counts as much as one that rises.
@@ -27,5 +26,5 @@
 - On a grid, a score next to the cutoff that nobody has is a hole in the side that the rule gives it to. So a large study looks bunched if its records at the cutoff were dropped, or its scale skips that score.
 - A false cutoff takes the real cutoff's rule, and chooses its own window unless `width` is given. One that's exactly at the real cutoff is reported as untested.
 - Each trait chooses its own window unless `width` is given. A record whose value is unknown is left out of that trait's check alone.
-- Whether an outcome is yes/no is decided from all of the records, for a false cutoff too. For a trait, it's decided from its known values.
+- Whether an outcome is yes/no is decided from all of the records, for a false cutoff and a warning too. For a trait, it's decided from its known values.
 - A report prints four significant digits, or more if it takes more to show two digits of an interval's length. An interval of zero length is printed in full. A false cutoff's score gets six, or enough for two digits of the lines' narrower window.

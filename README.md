@@ -22,6 +22,7 @@ fn main() {
   report = discontinuity.analyze(records, Cutoff { score: 70.0, rule: :at_or_above }, [age])
   Console.print("{report}")
 
+  if not report.estimate.warnings.is_empty() { Console.print("The intervals may not hold.") }
   match report.estimate.effect {
     :estimated(size) => Console.print("It adds {size.low.to_fixed(1)} to {size.high.to_fixed(1)}.")
     :withheld(_) => Console.print("The rule makes no clear jump in who's treated.")
@@ -96,8 +97,9 @@ Some studies can't show how wide their intervals should be. The estimate's `warn
 - **An outcome that's nearly always one value,** such as a cost that few have, gets intervals that are too narrow unless it's 0 or 1. With 300 records and a rate of 3% or less, they hold the truth in about 2 studies of 3. You're warned only if the usual values are exactly equal. If everyone has some small cost of their own and a few have a large one, the intervals miss as often, with no warning.
 - The intervals of false cutoffs and traits have those limits too, and are never warned of.
 - **No data can tell a jump from a climb that's steeper than its scores can show,** and such a climb may be given an effect. That's one that is over within about three distinct scores, or that too few records fall on. A climb from 12% to 88% needs about 15 records on it, and one that's half as high needs several hundred.
+- **A bell-shaped treated share,** which rises and falls again near the cutoff with no jump, can be given an effect more often than the confidence allows. One such share got an effect in 9 of 100 studies of 1,000 records, and in 15 of 100 with a `width` of 50. There's no warning of that.
 - A real jump is withheld more often if the treated share also climbs steeply beside it, since only the nearest records can tell the two apart. With 5,000 records, a jump of 0.4 in the middle of a steep climb of 0.6 gives its effect about three times in four. And a firm rule looks like a climb if several of the very nearest records break it.
-- The treated share's own interval isn't widened as a yes/no outcome's is, so it's too narrow when only a handful of records break the rule. It doesn't allow for a steep climb either, so don't quote it when the effect is withheld for that.
+- The treated share's own interval isn't widened as a yes/no outcome's is, so it's too narrow when only a handful of records break the rule, and there's no warning of that. From 2% to 98% with 1,000 records, it holds the truth in about 3 studies of 4. It doesn't allow for a steep climb either, so don't quote it when the effect is withheld for that.
 - Scores can look bunched without any gaming if they heap at round numbers or lie on an uneven grid, or if a very large study has only a dozen or so distinct ones. A few records off the grid do no harm, but a tenth of a large study does. With under about 20 records on a side, in a steep tail, up to one honest study in four looks bunched.
 - With three checks at 0.95, about one honest study in seven has a `:suspicious` verdict. And a check that passes doesn't show that nobody gamed the rule.
 
