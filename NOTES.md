@@ -1,22 +1,28 @@
 # Notes
 
 ## Open questions
-- **Should the check for bunching and the closer look at the treated share hold 10 records too?** I took the floor to be for a line's window alone. Those two choose their widths from the data, but need only the minimum of scores. With five records near the cutoff and the rest far off, the check for bunching looks at just those five. A floor there would move its numbers, which were to stay as they are.
+None.
 
 ## Rules that must always hold
-1. No record influences the line on the other side of the cutoff. That covers its window, so each side chooses its own width from its own records.
+1. No record influences the line on the other side of the cutoff, even through a cluster that they share. That covers its window, so each side chooses its own width from its own records.
 2. A record exactly at the cutoff goes to the side that the declared rule names.
-3. The window holds the minimum number of distinct scores on each side, or there's no estimate. The minimum is an option, 5 by default and never under 4. The second look for a smooth climb may use 5 scores, so long as it can only withhold an effect. Every other window holds the full minimum.
+3. The window holds the minimum number of distinct scores on each side, or there's no estimate. The minimum is an option, 5 by default and never under 4. The second look for a smooth climb may use 5 scores, so long as it can only withhold an effect. Every other window holds the full minimum. With clusters, every window also holds at least 4 of them on each side, even if I gave the width.
 4. I'm given no effect when treatment barely changes at the cutoff: when the treated share jumps by under 0.05 (an option), or its jump could be chance. Nor am I given one when treatment changes smoothly through the cutoff, however few or many records I have, beyond the false alarms that the confidence allows and README.md's limits on steepness and on a bell-shaped share. The reason that's given never contradicts the numbers beside it.
 5. An interval holds the true value at least about as often as its confidence says, for yes/no outcomes too, or I'm warned. The exceptions are the treated share's own interval, which isn't widened, and README.md's other limits. An interval that's warned of isn't widened either, and its study isn't refused. A yes/no outcome's intervals never have zero length, and its p-value goes with its interval.
 6. A check that couldn't be run never looks like one that passed, and the real jump never sets off a false cutoff.
-7. Bad data is refused with a reason. I never get a NaN or an infinity as an answer.
-8. I'm warned exactly when these two rules say so, even if the effect is withheld, and a warning changes no number and no verdict. False cutoffs and traits get none.
-   - A side gets *few outcomes* when more than half of the records in its window have exactly the same outcome, and fewer than 10 have any other. A yes/no outcome never gets it.
+7. Bad data is refused with a reason, and that includes a study in which only some records name a cluster. I never get a NaN or an infinity as an answer.
+8. I'm warned exactly when these three rules say so, even if the effect is withheld, and a warning changes no number and no verdict. False cutoffs and traits get none.
+   - A side gets *few outcomes* when more than half of the records in its window have exactly the same outcome, and fewer than 10 have any other. With clusters, it's fewer than 10 clusters that have a record there with any other. A yes/no outcome gets it only if two records in that window share a cluster.
    - A side gets *few scores* when its window holds exactly `min_distinct_scores` distinct scores, whether its width was chosen or given.
+   - A side gets *few clusters* when the records name clusters and its window holds fewer than 10. It comes after that side's other warnings.
+9. Every interval and p-value allows for clusters, and so do a chosen width, the check for bunching and the decision to withhold an effect. A cluster on both sides is one cluster. A yes/no outcome keeps at least the least noise that it would have without clusters.
+10. Copies add no certainty. If I give a width, and copy every record the same number of times within its cluster, no jump's interval changes beyond rounding, unless that outcome or trait is yes/no.
+11. If each record has a cluster of its own, every number is as it is without clusters, apart from rounding.
 
 ## Other rules
-- A line's window that's chosen from the data holds at least 10 records, if the side has that many, and so do the pilot window and the others that it's chosen in. The line's window doesn't reach for outlying scores (past the upper quartile of the distances by three times their spread), unless it needs them for a minimum.
+- A line's window that's chosen from the data holds at least 10 records, if the side has that many, and so do the pilot window and the others that it's chosen in. Records that share both a cluster and a score count as one toward that. The check for bunching and the closer look at the treated share have no such floor. The line's window doesn't reach for outlying scores (past the upper quartile of the distances by three times their spread), unless it needs them for a minimum.
+- Clusters widen a window only if it would hold fewer than 4. Its edge then goes one average gap between scores past the fourth cluster's nearest record.
+- A side with fewer than 4 clusters is refused with its count, and a false cutoff or a trait is then untested. Too few scores, on either side, is reported first.
 - If a side's outcome is constant, its window takes in the whole side.
 - Scores that differ only by rounding count as one distinct score: their distances from the cutoff agree to 10 digits, or to the tenth digit of the side's upper quartile of distances, or to the last few bits of the cutoff. The side of a score is still decided exactly.
 - The treated share is fitted in the outcome's window. Both its jump and its bias-corrected jump have to reach `min_treatment_jump`. A share that falls at the cutoff counts as much as one that rises.
