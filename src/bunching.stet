@@ -7,7 +7,7 @@
 
 import math
 import ./bandwidth { pilot_width }
-import ./design { Cutoff, Problem, Record, check_finite, records_on }
+import ./design { Cutoff, Problem, Record, check_clusters_named, check_finite, records_on }
 import ./numbers { norm }
 import ./options { Options }
 import ./polynomial { Basis }
@@ -33,6 +33,7 @@ pub fn check_bunching(records: [Record], cutoff: Cutoff, options: Options) -> Bu
   }
 
   check_finite(records, cutoff)
+  check_clusters_named(records)
   ineligible = Sample.new(
     :ineligible,
     records_on(:ineligible, records, cutoff),

@@ -6,6 +6,9 @@ pub data Record {
   outcome: F64,
   // Whether it really got the treatment, whatever the rule says.
   is_treated: Bool,
+  // Any number that it shares with the records that it may be related to, such as its school's.
+  // Either all of a study's records have one, or none does.
+  cluster: Int? = none,
 }
 
 // Which scores the treatment is meant for. It decides the side of a score exactly at the cutoff.
@@ -66,6 +69,8 @@ pub type Problem =
   | scores_too_clustered(Side)
   // The numbers are so large, or so near zero, that the answer doesn't fit in a float.
   | out_of_range
+  // The record at this index is the first that names no cluster, though others do.
+  | cluster_missing(Int)
 
 // A side has fewer distinct scores than a window has to hold.
 pub data Shortage { side: Side, found: Int, needed: Int }
@@ -83,6 +88,7 @@ Problem is Shown {
           + "min_distinct_scores is {needed}"
       :scores_too_clustered(side) => "the scores on the {side.name} side are too tightly clustered to fit a line with an interval"
       :out_of_range => "the numbers are too large or too small to work with, so rescale them"
+      :cluster_missing(index) => "the record at index {index} names no cluster, though others do"
     }
   }
 }
@@ -100,5 +106,13 @@ pub fn check_finite(records: [Record], cutoff: Cutoff) fails Problem {
 
   if records.find_where(record => not record.outcome.is_finite()) is some(index) {
     fail :outcome_not_finite(index)
+  }
+}
+
+// Refuses a study in which only some records name a cluster, since the rest could belong to any.
+pub fn check_clusters_named(records: [Record]) fails Problem {
+  if records.all(record => record.cluster is none) { return }
+  if records.find_where(record => record.cluster is none) is some(index) {
+    fail :cluster_missing(index)
   }
 }

@@ -2,7 +2,7 @@
 
 import ./bandwidth { choose_width }
 import ./climb { close_width }
-import ./design { Cutoff, Problem, Record, Side, check_finite, records_on }
+import ./design { Cutoff, Problem, Record, Side, check_clusters_named, check_finite, records_on }
 import ./distinct { has_distinct, how_far }
 import ./effect { Effect, effect_size, weakness }
 import ./jump { Fit, Jump, Line, has_same_gap }
@@ -26,6 +26,7 @@ pub data Estimate {
 
 pub fn estimate(records: [Record], cutoff: Cutoff, options: Options) -> Estimate fails Problem {
   check_finite(records, cutoff)
+  check_clusters_named(records)
   kind = outcome_kind(records)
   ineligible =
     fit_side(:ineligible, records_on(:ineligible, records, cutoff), kind, cutoff, options)

@@ -17,6 +17,8 @@ pub data Line {
   width: F64,
   record_count: Int,
   distinct_scores: Int,
+  // How many clusters those records are in, or none if they name none.
+  cluster_count: Int? = none,
 }
 
 // Where one side's values are heading as its scores approach the cutoff.
@@ -86,6 +88,7 @@ pub fn Fit.new(window: Window, kind: OutcomeKind) -> Fit fails Problem {
     width: window.width,
     record_count: window.records.size,
     distinct_scores: window.distinct_scores,
+    cluster_count: window.clusters?.names.size,
   }
 
   var least_net_error = 0.0

@@ -1,6 +1,6 @@
 // Looks for jumps where there should be none.
 
-import ./design { Cutoff, Problem, Record, Side, check_finite, records_on }
+import ./design { Cutoff, Problem, Record, Side, check_clusters_named, check_finite, records_on }
 import ./estimate { jump_if_any, jump_in_outcome }
 import ./jump { Jump }
 import ./options { Options }
@@ -53,6 +53,7 @@ pub fn check_false_cutoffs(records: [Record], cutoff: Cutoff, options: Options) 
   }
 
   check_finite(records, cutoff)
+  check_clusters_named(records)
   scores = options.false_cutoffs else middle_scores(records, cutoff, options)
   if not scores.all(score => score.is_finite()) { fail :cutoff_not_finite }
   attempts = scores.map(score => attempt_false_cutoff(score, records, cutoff, options))
@@ -132,6 +133,7 @@ pub fn check_traits(
   }
 
   check_finite(records, cutoff)
+  check_clusters_named(records)
   attempts = traits.map(each => {
     known = with_trait_as_outcome(records, each)
     attempt(known, outcome_kind(known), cutoff, options)

@@ -93,6 +93,7 @@ fn effect_text(effect: Effect) -> Text {
 
 fn window_text(line: Line) -> Text {
   "width {rounded(line.width)}, {line.record_count} records, {line.distinct_scores} distinct scores"
+    + if line.cluster_count is some(count) { ", {count} clusters" } else { "" }
 }
 
 fn warning_text(warning: IntervalWarning) -> Text {

@@ -1,5 +1,6 @@
 // The records on one side of a cutoff, and the windows that they allow.
 
+import ./clusters { Clusters }
 import ./design { Cutoff, Problem, Record, Shortage, Side }
 import ./distinct { are_marks, blur, has_distinct, how_far, is_clearly_past, is_on_a_mark }
 import ./distinct { nearest_marks }
@@ -105,6 +106,7 @@ pub type Window {
   // Each record's distance from the cutoff, as a share of the scale.
   pub readonly positions: List<F64>,
   pub readonly distinct_scores: Int,
+  pub readonly clusters: Clusters?,
 }
 
 // Returns the window of this width, or the narrowest allowed if that would hold too few scores.
@@ -131,5 +133,6 @@ pub fn Sample.window(self, wanted_width: F64) -> Window {
     scale,
     positions: records.map(record => distance(record, @cutoff) / scale),
     distinct_scores,
+    clusters: Clusters.of(records),
   }
 }

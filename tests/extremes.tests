@@ -2,7 +2,7 @@
 
 import discontinuity
 import discontinuity { Cutoff, Finding, Jump, Options, Record, Report, Rule, Trait, analyze }
-import ./studies { whole_numbers }
+import ./studies { unclustered, whole_numbers }
 
 fn expect_sound_jump(jump: Jump) {
   expect [jump.value, jump.low, jump.high, jump.corrected, jump.standard_error].all(
@@ -56,8 +56,14 @@ test "any numbers at all are refused or give a finite answer" (
   rule: Rule,
   width: discontinuity.Width?,
   confidence: discontinuity.Confidence,
+  cluster_count: u8?,
 ) {
-  records = ordinary(score_unit, outcome_unit) + wild
+  // A study in which only some records name a cluster would be refused before its numbers are used.
+  var records = ordinary(score_unit, outcome_unit) + unclustered(wild)
+  if cluster_count is some(count) {
+    for i in 0..records.size { records[i].cluster = i % (Int(count) + 4) }
+  }
+
   echo = Trait { name: "echo", values: records.reversed().map(record => record.outcome) }
   options = Options { width, confidence }
   expect_sound(analyze(records, Cutoff { score: 0.0, rule }, [echo], options) catch _ { return })

@@ -125,6 +125,7 @@ test message {
   :outcome_not_finite(4)     => "the outcome at index 4 isn't a finite number"
   :trait_not_finite("age")   => "a value of the trait age isn't a finite number"
   :trait_size_differs("age") => "the trait age doesn't have one value for each record"
+  :cluster_missing(7)        => "the record at index 7 names no cluster, though others do"
   :out_of_range              => "the numbers are too large or too small to work with, so rescale them"
 }
 

@@ -42,3 +42,29 @@ pub fn evenly_scored(outcome_of: fn(Int) -> F64) -> List<Record> {
     Record { score: F64(i) / 2.0, outcome: outcome_of(i), is_treated: i >= 100 }
   })
 }
+
+pub fn unclustered(records: [Record]) -> List<Record> {
+  records.map(record => Record { ..record, cluster: none })
+}
+
+fn pupil(school: Int, score: F64, noise: F64) -> Record {
+  outcome = 0.3 * score + noise + 4.0 * one_if(score >= 50.0)
+  Record { score, outcome, is_treated: score >= 50.0, cluster: school }
+}
+
+// School g of 200 has the score g / 2, and this many identical records.
+pub fn graded_schools(size: Size) -> List<Record> {
+  List.filled_by(200 * size, i => {
+    school = i / size
+    pupil(school, F64(school) / 2.0, F64(7 * school % 11 - 5))
+  })
+}
+
+// School g of 12 has a record at each whole score from 30 to 69, and adds g times `shock` to each.
+pub fn shared_schools(shock: F64) -> List<Record> {
+  List.filled_by(12 * 40, i => {
+    (school, score) = (i / 40, 30 + i % 40)
+    noise = F64((7 * score + 3 * school * school) % 11 - 5)
+    pupil(school, F64(score), noise + shock * F64(school))
+  })
+}
