@@ -11,7 +11,7 @@ import ./design { Cutoff, Problem, Record, check_clusters_named, check_finite, r
 import ./numbers { norm }
 import ./options { Options }
 import ./polynomial { Basis }
-import ./sample { Sample, distance }
+import ./sample { Sample, check_scores_first, distance }
 import ./significance
 
 pub data Bunching {
@@ -34,6 +34,7 @@ pub fn check_bunching(records: [Record], cutoff: Cutoff, options: Options) -> Bu
 
   check_finite(records, cutoff)
   check_clusters_named(records)
+  check_scores_first(records, cutoff, options.min_distinct_scores)
   ineligible = Sample.new(
     :ineligible,
     records_on(:ineligible, records, cutoff),
@@ -160,7 +161,7 @@ fn Layout.new(grid: [F64], start: F64, shared_gap: F64) -> Layout {
 
 // Strays can fill the minimum of scores, but the kernel needs four steps of the grid itself.
 fn Layout.needed_width(self, sample: Sample, preferred: F64) -> F64 {
-  max(preferred, max(sample.min_width - @start, 4.0 * @gap))
+  max(preferred, max(sample.allowed_width(0.0) - @start, 4.0 * @gap))
 }
 
 // Returns what each record adds to the side's density, times `width`.

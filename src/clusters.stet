@@ -10,9 +10,13 @@ pub type Clusters {
   pub readonly places: List<Int>,
 }
 
+pub fn are_clustered(records: [Record]) -> Bool {
+  records.all(record => record.cluster is not none)
+}
+
 // Returns none unless every record names its cluster.
 pub fn Clusters.of(records: [Record]) -> Clusters? {
-  if records.any(record => record.cluster is none) { return none }
+  if not are_clustered(records) { return none }
   Clusters.named(records.filter_map(record => record.cluster))
 }
 

@@ -71,8 +71,9 @@ pub type Problem =
   | out_of_range
   // The record at this index is the first that names no cluster, though others do.
   | cluster_missing(Int)
+  | too_few_clusters(Shortage)
 
-// A side has fewer distinct scores than a window has to hold.
+// A side has fewer distinct scores, or clusters, than a window has to hold.
 pub data Shortage { side: Side, found: Int, needed: Int }
 
 Problem is Shown {
@@ -89,6 +90,7 @@ Problem is Shown {
       :scores_too_clustered(side) => "the scores on the {side.name} side are too tightly clustered to fit a line with an interval"
       :out_of_range => "the numbers are too large or too small to work with, so rescale them"
       :cluster_missing(index) => "the record at index {index} names no cluster, though others do"
+      :too_few_clusters(Shortage { side, found, needed }) => "the {side.name} side has {found.with_noun("cluster", "clusters")}, and a window needs {needed}"
     }
   }
 }

@@ -37,3 +37,6 @@ test "a number that isn't finite is refused, and its record is named" {
 
 expect "{Problem.too_few_scores(Shortage { side: :eligible, found: 1, needed: 10 })}"
   == "the eligible side has 1 distinct score, and min_distinct_scores is 10"
+
+expect "{Problem.too_few_clusters(Shortage { side: :ineligible, found: 3, needed: 4 })}"
+  == "the ineligible side has 3 clusters, and a window needs 4"

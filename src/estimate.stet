@@ -7,7 +7,7 @@ import ./distinct { has_distinct, how_far }
 import ./effect { Effect, effect_size, weakness }
 import ./jump { Fit, Jump, Line, has_same_gap }
 import ./options { Options, default_minimum }
-import ./sample { Sample }
+import ./sample { Sample, check_scores_first }
 import ./warning { IntervalWarning, warnings_on }
 import ./yes_no { OutcomeKind, outcome_kind }
 
@@ -27,6 +27,7 @@ pub data Estimate {
 pub fn estimate(records: [Record], cutoff: Cutoff, options: Options) -> Estimate fails Problem {
   check_finite(records, cutoff)
   check_clusters_named(records)
+  check_scores_first(records, cutoff, options.min_distinct_scores)
   kind = outcome_kind(records)
   ineligible =
     fit_side(:ineligible, records_on(:ineligible, records, cutoff), kind, cutoff, options)
@@ -108,6 +109,7 @@ pub fn jump_in_outcome(
       and records.any(record => cutoff.side_of(record.score) == :eligible)
   }
 
+  check_scores_first(records, cutoff, options.min_distinct_scores)
   ineligible =
     fit_side(:ineligible, records_on(:ineligible, records, cutoff), kind, cutoff, options)
   eligible = fit_side(:eligible, records_on(:eligible, records, cutoff), kind, cutoff, options)

@@ -15,7 +15,7 @@ pub data Options {
   // The effect is withheld if the treated share changes by less than this at the cutoff.
   min_treatment_jump: MinTreatmentJump = 0.05,
   // How far the lines' window reaches on each side, or none to have each side choose from its data.
-  // It's widened on a side where it would hold too few scores.
+  // It's widened on a side where it would hold too few scores or clusters.
   width: Width? = none,
   // The scores at which to try false cutoffs, or none for the middle of each side.
   false_cutoffs: List<F64>? = none,

@@ -4,7 +4,7 @@ import ./design { Cutoff, Problem, Record, Side, check_clusters_named, check_fin
 import ./estimate { jump_if_any, jump_in_outcome }
 import ./jump { Jump }
 import ./options { Options }
-import ./sample { Sample }
+import ./sample { Sample, check_scores_first }
 import ./significance { Confidence }
 import ./yes_no { OutcomeKind, outcome_kind }
 
@@ -77,6 +77,7 @@ fn attempt_false_cutoff(
 // Returns the middle of each side's distinct scores, where a false cutoff has the most on both
 // sides.
 fn middle_scores(records: [Record], cutoff: Cutoff, options: Options) -> List<F64> fails Problem {
+  check_scores_first(records, cutoff, options.min_distinct_scores)
   Side.all
     .map(side => {
       distances = Sample.new(

@@ -1,12 +1,15 @@
 // The records on one side of a cutoff, and the windows that they allow.
 
-import ./clusters { Clusters }
-import ./design { Cutoff, Problem, Record, Shortage, Side }
+import ./clusters { Clusters, are_clustered }
+import ./design { Cutoff, Problem, Record, Shortage, Side, records_on }
 import ./distinct { are_marks, blur, has_distinct, how_far, is_clearly_past, is_on_a_mark }
 import ./distinct { nearest_marks }
 
 // The interval comes from a quadratic, which takes three scores to fix and a fourth to show noise.
 pub type MinDistinctScores = Int where it >= 4
+
+// If each cluster has one score, it takes as many clusters.
+const fewest_clusters = 4
 
 pub type Sample {
   pub readonly side: Side,
@@ -16,7 +19,9 @@ pub type Sample {
   pub readonly distances: List<F64>,
   pub readonly minimum: MinDistinctScores,
   // The width of the narrowest window that holds the minimum number of distinct scores.
-  pub readonly min_width: F64,
+  min_width: F64,
+  // A window has to reach past this distance to hold the fewest clusters. It's 0 if there are none.
+  cluster_reach: F64,
 }
   claim are_marks(@distances, @records, @cutoff, F64.infinity())
   claim @minimum <= @distances.size and @distances[@minimum - 1] < @min_width
@@ -45,7 +50,44 @@ pub fn Sample.new(
   }
 
   min_width = width_to_hold(distances[minimum - 1], minimum)
-  Sample { side, cutoff, records, distances, minimum, min_width }
+  cluster_reach = if are_clustered(records) {
+    reach_of_clusters(side, records, cutoff)
+  } else {
+    0.0
+  }
+
+  Sample { side, cutoff, records, distances, minimum, min_width, cluster_reach }
+}
+
+// Returns the distance at which the records first come from `fewest_clusters` clusters.
+fn reach_of_clusters(side: Side, records: [Record], cutoff: Cutoff) -> F64 fails Problem {
+  var seen = List<Int?>(), reach = 0.0
+  for found in 0..fewest_clusters {
+    rest = records.filter(record => not seen.has(record.cluster))
+    nearest = rest.min_by(record => distance(record, cutoff))
+      else fail :too_few_clusters(Shortage { side, found, needed: fewest_clusters })
+    seen.push(nearest.cluster)
+    reach = max(reach, distance(nearest, cutoff))
+  }
+
+  reach
+}
+
+// Too few scores on either side is reported before too few clusters, but a sample sees just its
+// own.
+pub fn check_scores_first(records: [Record], cutoff: Cutoff, minimum: MinDistinctScores)
+    fails Problem {
+  if not are_clustered(records) { return }
+  for side in Side.all {
+    _ = Sample.new(
+      side,
+      records_on(side, records, cutoff),
+      cutoff,
+      minimum,
+    ) catch :too_few_clusters(_) {
+      continue
+    }
+  }
 }
 
 // Scores that differ only by rounding, as 0.1 + 0.2 and 0.3 do, count as one. They'd fill a
@@ -109,7 +151,14 @@ pub type Window {
   pub readonly clusters: Clusters?,
 }
 
-// Returns the window of this width, or the narrowest allowed if that would hold too few scores.
+// Returns this width, or a wider one if its window would hold too few scores or clusters.
+pub fn Sample.allowed_width(self, wanted: F64) -> F64 {
+  width = if wanted > @min_width { wanted } else { @min_width }
+  if width > @cluster_reach { return width }
+  width_to_hold(@cluster_reach, @distances.count(each => each <= @cluster_reach))
+}
+
+// Returns the window of this width, widened if need be.
 pub fn Sample.window(self, wanted_width: F64) -> Window {
   claim result.distinct_scores >= @minimum
   claim has_distinct(@records, @cutoff, result.width, result.distinct_scores)
@@ -118,7 +167,7 @@ pub fn Sample.window(self, wanted_width: F64) -> Window {
     @records.filter(record => how_far(record, @cutoff) < result.width),
   )
 
-  width = if wanted_width > @min_width { wanted_width } else { @min_width }
+  width = @allowed_width(wanted_width)
   records = @records.filter(record => distance(record, @cutoff) < width)
   distinct_scores = @distances.count(each => each < width)
   proof nearest_marks(@distances, @records, @cutoff, width)

@@ -68,3 +68,12 @@ pub fn shared_schools(shock: F64) -> List<Record> {
     pupil(school, F64(score), noise + shock * F64(school))
   })
 }
+
+// Each whole score from 0 to 99 has 11 records, and there's no jump.
+pub fn banded(cluster_of: fn(Int) -> Int) -> List<Record> {
+  List.filled_by(1100, i => {
+    score = F64(i / 11)
+    outcome = 0.3 * score + F64(7 * (i % 11) % 11 - 5)
+    Record { score, outcome, is_treated: score >= 50.0, cluster: cluster_of(i / 11) }
+  })
+}
