@@ -2,6 +2,7 @@
 // clusters are independent.
 
 import ./design { Record }
+import ./numbers { are_nil }
 
 pub type Clusters {
   // Each cluster's number, in the order of their first records.
@@ -25,4 +26,15 @@ pub fn Clusters.named(numbers: [Int]) -> Clusters {
   var seen = Map<Int, Bool>()
   places = numbers.map(number => seen.position_or_insert(number, true))
   Clusters { names: seen.keys(), places }
+}
+
+// Takes a value for each record, and returns each cluster's total.
+pub fn Clusters.totals(self, values: [F64]) -> List<F64> {
+  require values.size == @places.size
+
+  claim if are_nil(values) { are_nil(result) }
+
+  var totals = List.filled(@names.size, 0.0)
+  for i, value in values { totals[@places[i]] += value }
+  totals
 }

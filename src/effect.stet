@@ -2,7 +2,7 @@
 
 import math
 import ./design { Problem }
-import ./jump { Fit, Jump, interval_holding }
+import ./jump { Fit, Jump, Noise, interval_holding }
 import ./numbers { add_scaled, norm }
 import ./options { Options }
 import ./significance
@@ -52,11 +52,12 @@ pub fn effect_size(
   }
 
   ratio = outcome.corrected / treatment.corrected
-  treatment_errors = ineligible.treatment.errors + eligible.treatment.errors
-  var errors = ineligible.outcome.errors + eligible.outcome.errors
+  treatment_errors = Noise.between(ineligible.treatment, eligible.treatment).errors
+  noise = Noise.between(ineligible.outcome, eligible.outcome)
+  var errors = copy noise.errors
   add_scaled(edit errors, -ratio, treatment_errors)
   error = max(
-    norm(errors).hypot(ineligible.outcome.unseen_error.hypot(eligible.outcome.unseen_error)),
+    norm(errors).hypot(noise.unseen_error),
     ineligible.least_net_error.hypot(eligible.least_net_error),
   )
 

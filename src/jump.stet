@@ -1,5 +1,6 @@
 // Fits a line in a window, and compares the two sides' lines at the cutoff.
 
+import ./clusters { Clusters }
 import ./design { Problem, Side }
 import ./numbers { are_nil, is_nil, nil_hypot, norm }
 import ./polynomial { Basis, is_constant }
@@ -26,9 +27,12 @@ pub data Limit {
   level: F64,
   // The level of a quadratic, which is the line's level less the bias that curvature gives it.
   corrected: F64,
-  // The independent errors in `corrected`.
+  // The numbers of the window's clusters, if its records name any.
+  cluster_names: List<Int>?,
+  // The independent errors in `corrected`: one for each cluster or else record, and one for
+  // rounding.
   errors: List<F64>,
-  // The share of each record's variance that passes into `corrected`.
+  // The share of a record's variance that passes into `corrected`, through each cluster or record.
   variance_shares: List<F64>,
   // One more independent error, for the noise in a yes/no outcome that its residuals don't show.
   unseen_error: F64 = 0.0,
@@ -77,9 +81,11 @@ pub fn Fit.new(window: Window, kind: OutcomeKind) -> Fit fails Problem {
   linear = Basis.new(window.positions, 1) else fail :scores_too_clustered(window.side)
   quadratic = Basis.new(window.positions, 2) else fail :scores_too_clustered(window.side)
   outcomes = window.records.map(record => record.outcome)
-  var outcome = limit(linear, quadratic, outcomes) else fail :scores_too_clustered(window.side)
+  var outcome =
+    limit(linear, quadratic, outcomes, window.clusters) else fail :scores_too_clustered(window.side)
   treated = window.records.map(record => if record.is_treated { 1.0 } else { 0.0 })
-  treatment = limit(linear, quadratic, treated) else fail :scores_too_clustered(window.side)
+  treatment =
+    limit(linear, quadratic, treated, window.clusters) else fail :scores_too_clustered(window.side)
   rise = linear.coefficient(1, outcomes) / window.scale
   if not (rise.is_finite() and window.width.is_finite()) { fail :out_of_range }
   line = Line {
@@ -101,16 +107,57 @@ pub fn Fit.new(window: Window, kind: OutcomeKind) -> Fit fails Problem {
   Fit { line, outcomes, outcome, treatment, least_net_error }
 }
 
-fn limit(linear: Basis, quadratic: Basis, values: [F64]) -> Limit? {
+fn limit(linear: Basis, quadratic: Basis, values: [F64], clusters: Clusters?) -> Limit? {
   claim if result is some(found) and is_constant(values) {
     values.size > 0 and found.is_exactly(values[0])
   }
 
+  shares = quadratic.influences(0).map(influence => influence * influence)
   Limit {
     level: linear.coefficient(0, values),
     corrected: quadratic.coefficient(0, values),
-    errors: try quadratic.intercept_errors(values),
-    variance_shares: quadratic.influences(0).map(influence => influence * influence),
+    cluster_names: clusters?.names,
+    errors: try match clusters {
+      some(groups) => quadratic.cluster_errors(values, groups)
+      none => quadratic.intercept_errors(values)
+    },
+    variance_shares: if clusters is some(groups) { groups.totals(shares) } else { shares },
+  }
+}
+
+// The noise in the gap between two limits.
+pub data Noise {
+  // The independent errors that the residuals show, and one more for what they don't.
+  errors: List<F64>,
+  unseen_error: F64,
+  standard_error: F64,
+  degrees_of_freedom: F64,
+}
+
+pub fn Noise.between(ineligible: Limit, eligible: Limit) -> Noise {
+  unseen_error = ineligible.unseen_error.hypot(eligible.unseen_error)
+  shares = ineligible.variance_shares + eligible.variance_shares
+  (some(first), some(second)) = (ineligible.cluster_names, eligible.cluster_names)
+    else return Noise {
+      errors: ineligible.errors + eligible.errors,
+      unseen_error,
+      standard_error: ineligible.standard_error().hypot(eligible.standard_error()),
+      degrees_of_freedom: effective_count(shares),
+    }
+
+  // A cluster on both sides has one error, from which what its records have in common cancels.
+  clusters = Clusters.named(first + second)
+  var errors = clusters.totals(
+    ineligible.errors[..first.size].map(error => -error) + eligible.errors[..second.size]
+  )
+
+  errors.extend([ineligible.errors[first.size], eligible.errors[second.size]])
+  standard_error = norm(errors).hypot(unseen_error)
+  Noise {
+    errors,
+    unseen_error,
+    standard_error,
+    degrees_of_freedom: effective_count(clusters.totals(shares)),
   }
 }
 
@@ -170,8 +217,7 @@ pub fn between(
 
   value = eligible.level - ineligible.level
   corrected = eligible.corrected - ineligible.corrected
-  standard_error = ineligible.standard_error().hypot(eligible.standard_error())
-  degrees_of_freedom = effective_count(ineligible.variance_shares + eligible.variance_shares)
+  Noise { standard_error, degrees_of_freedom, .. } = Noise.between(ineligible, eligible)
   margin = significance.critical_value(confidence, degrees_of_freedom) * standard_error
   proof nil_hypot(ineligible.standard_error(), eligible.standard_error())
   prove if ineligible.is_exactly(0.0) and eligible.is_exactly(1.0) { is_nil(standard_error) }

@@ -41,6 +41,25 @@ pub fn add_scaled(edit totals: [F64], factor: F64, xs: [F64]) {
   for i, x in xs { totals[i] += factor * x }
 }
 
+// Inverts a symmetric matrix that's stored by rows. Returns false if it isn't positive definite.
+pub fn invert(edit cells: [F64], size: Size) -> Bool {
+  for k in 0..size {
+    pivot = cells[k * size + k]
+    if not (pivot > 0.0) { return false }
+    cells[k * size + k] = 1.0
+    for column in 0..size { cells[k * size + column] /= pivot }
+    for row in 0..size {
+      if row == k { continue }
+      factor = replace(edit cells[row * size + k], 0.0)
+      for column in 0..size {
+        cells[row * size + column] -= factor * cells[k * size + column]
+      }
+    }
+  }
+
+  true
+}
+
 expect norm([3.0, -4.0]).is_near(5.0, 1e-15)
 expect norm([3e-200, 4e-200]).is_near(5e-200, 1e-214)
 expect norm([3e200, 4e200]).is_near(5e200, 1e186)

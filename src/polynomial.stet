@@ -6,7 +6,8 @@
 // of the digits when the scores are clustered.
 
 import math
-import ./numbers { add_scaled, are_nil, is_nil, largest_magnitude, norm }
+import ./clusters { Clusters }
+import ./numbers { add_scaled, are_nil, invert, is_nil, largest_magnitude, norm }
 
 // A quantity that has canceled down to this share of its size is mostly rounding error.
 const rounding_level = 1e-10
@@ -160,6 +161,52 @@ pub fn Basis.intercept_errors(self, values: [F64]) -> List<F64>? {
 
   errors.push(rounding_error(values))
   errors
+}
+
+// The same with one error for each cluster, which is how far leaving all of it out would move the
+// fit (CR3). Returns none if the fit can't be made without some cluster.
+pub fn Basis.cluster_errors(self, values: [F64], clusters: Clusters) -> List<F64>? {
+  require values.size == @weights.size
+
+  claim if is_constant(values) and result is some(errors) { are_nil(errors) }
+
+  influences = try @influences_on_rest(clusters)
+  residuals = @residuals(values)
+  var errors = clusters.totals(List.filled_by(values.size, i => influences[i] * residuals[i]))
+  errors.push(rounding_error(values))
+  errors
+}
+
+// Returns how much each record's residual counts toward that move. For a record that's alone in its
+// cluster, it's the record's influence over 1 less its leverage.
+fn Basis.influences_on_rest(self, clusters: Clusters) -> List<F64>? {
+  size = @terms.size
+  own_products = @terms.flat_map(a => @terms.map(b => {
+    clusters.totals(List.filled_by(@weights.size, i => @weights[i] * a.values[i] * b.values[i]))
+  }))
+
+  var rest = List.filled(size * size, 0.0), factors = List<F64>()
+  for cluster in 0..clusters.names.size {
+    // The terms are orthonormal, so these are their inner products over the other clusters.
+    for cell, products in own_products { rest[cell] = -products[cluster] }
+    for k in 0..size { rest[k * size + k] += 1.0 }
+    if not invert(edit rest, size) { return none }
+    for k in 0..size {
+      if not (rest[k * size + k] < 1.0 / rounding_level) { return none }
+      var factor = 0.0
+      for j, term in @terms { factor += rest[k * size + j] * term.coefficients[0] }
+      factors.push(factor)
+    }
+  }
+
+  List.filled_by(@weights.size, i => {
+    var total = 0.0
+    for k, term in @terms {
+      total += factors[clusters.places[i] * size + k] * term.values[i]
+    }
+
+    @weights[i] * total
+  })
 }
 
 // Without this, rounding alone could look like a significant jump in values that have no noise.

@@ -77,3 +77,22 @@ pub fn banded(cluster_of: fn(Int) -> Int) -> List<Record> {
     Record { score, outcome, is_treated: score >= 50.0, cluster: cluster_of(i / 11) }
   })
 }
+
+// Schools of mixed sizes, whose pupils share a score, have scores near each other's, or have any.
+// Not everyone follows the rule.
+pub fn drawn_schools(edit rng: random.Rng) -> List<Record> {
+  var records = List<Record>()
+  for school in 0..40 {
+    (middle, shock) = (100.0 * rng.float(), rng.normal())
+    spread = [0.0, 3.0, 40.0][rng.below(3)]
+    for _ in 0..1 + rng.below(12) {
+      score = middle + spread * rng.normal()
+      is_treated = rng.chance(if score >= 50.0 { 0.95 } else { 0.05 })
+      outcome = (score / 20.0).sin() + shock + rng.normal() + 2.0 * one_if(is_treated)
+      records.push(Record { score, outcome, is_treated, cluster: school })
+    }
+  }
+
+  rng.shuffle(edit records)
+  records
+}

@@ -3,7 +3,7 @@
 import discontinuity { Options, Record, estimate }
 import random
 import ../src/significance
-import ./studies { noisy_study, one_if, uniform_scores, zero }
+import ./studies { drawn_schools, noisy_study, one_if, uniform_scores, zero }
 
 // The plain model. It solves the normal equations for a polynomial in the score itself, and returns
 // the coefficients.
@@ -143,4 +143,54 @@ test "a yes/no effect is uncertain on both sides, even if the treatment settles 
   expect found.effect is :estimated(size)
     and size.low.is_near(1.0 - reach, 1e-8)
     and size.high.is_near(1.0 + reach, 1e-8)
+}
+
+fn quadratic_gap(records: [Record], width: F64) -> F64 {
+  sides = sides_of(records)
+  textbook_fit(sides[1], width, 2)[0] - textbook_fit(sides[0], width, 2)[0]
+}
+
+// The jackknife again: it refits both sides without each cluster in turn.
+fn cluster_variance(records: [Record], width: F64) -> F64 {
+  gap = quadratic_gap(records, width)
+  Set.of(records.map(record => record.cluster)).keys().sum(cluster => {
+    (quadratic_gap(records.filter(record => record.cluster != cluster), width) - gap).powi(2)
+  })
+}
+
+fn cluster_freedom(records: [Record], width: F64) -> F64 {
+  var shares = Map<Int?, F64>()
+  for side in sides_of(records) {
+    for i, weight in textbook_weights(side, width) {
+      shares.get_or_insert(side[i].cluster, 0.0) += weight * weight
+    }
+  }
+
+  shares.values().sum().powi(2) / shares.values().sum(share => share * share)
+}
+
+fn centered_schools(seed: Int) -> List<Record> {
+  var rng = random.new(seed)
+  drawn_schools(edit rng).map(record => Record { ..record, score: record.score / 50.0 - 1.0 })
+}
+
+test "with clusters, the jump's interval is that of leaving each one out in turn" {
+  records = centered_schools(each(0..4))
+  jump = estimate(records, zero, Options { width: 0.9 }).outcome_jump
+  expect jump.corrected.is_near(quadratic_gap(records, 0.9), 1e-9)
+  expect jump.standard_error.is_near(cluster_variance(records, 0.9).sqrt(), 1e-8)
+  expect jump.degrees_of_freedom.is_near(cluster_freedom(records, 0.9), 1e-8)
+}
+
+test "with clusters, an effect at either end of its interval leaves a jump that's just significant" {
+  records = centered_schools(each(0..4))
+  :estimated(size) =
+    estimate(records, zero, Options { width: 0.9 }).effect else panic("most follow the rule")
+  critical = significance.critical_value(0.95, cluster_freedom(records, 0.9))
+  effect = each(size.low, size.high)
+  net = records.map(record => {
+    Record { ..record, outcome: record.outcome - effect * one_if(record.is_treated) }
+  })
+
+  expect quadratic_gap(net, 0.9).abs().is_near(critical * cluster_variance(net, 0.9).sqrt(), 1e-7)
 }

@@ -1,0 +1,120 @@
+// The intervals of a study that has clusters.
+
+import discontinuity { Jump, Options, Record, Report, Trait, analyze, estimate }
+import random
+import ./studies { drawn_schools, fifty, graded_schools, shared_schools, unclustered }
+
+test "schools of identical records get the intervals of one record for each school" {
+  options = Options { width: 20.0 }
+  plain = "{analyze(unclustered(graded_schools(30)), fifty, [], options)}"
+  expect plain.contains("Effect of treatment: 5.18 (5.18 to 7.207)\n")
+  expect plain.contains("False cutoff at 74.75: suspicious")
+
+  records = each(graded_schools(30), unclustered(graded_schools(1)))
+  report = analyze(records, fifty, [], options)
+  expect "{report}".contains("Effect of treatment: 5.18 (0.7921 to 12.1)\n")
+  expect "{report}".contains("False cutoff at 74.75: passed, jump -0.8642 (-7.43 to 3.779)")
+  expect report.verdict() == :passed and report.estimate.warnings.is_empty()
+
+  narrow = analyze(records, fifty, [], Options { width: 5.0 })
+  expect "{narrow}".contains("Effect of treatment: 8.9 (-15.1 to 36.39)\n")
+}
+
+test "the order of the records and the numbers of their clusters don't matter" {
+  options = each(Options { width: 20.0 }, Options {})
+  var rng = random.new(1), shuffled = graded_schools(30)
+  rng.shuffle(edit shuffled)
+  changed = each(
+    shuffled,
+    renumbered(graded_schools(30), school => -1_000_003 * school),
+    renumbered(graded_schools(30), school => if school % 2 == 0 {
+      Int.min_value() + school
+    } else {
+      Int.max_value() - school
+    }),
+  )
+
+  expect "{analyze(changed, fifty, [], options)}"
+    == "{analyze(graded_schools(30), fifty, [], options)}"
+}
+
+fn renumbered(records: [Record], number_of: fn(Int) -> Int) -> List<Record> {
+  records.map(record => Record {
+    ..record,
+    cluster: record.cluster.map(school => number_of(school)),
+  })
+}
+
+fn expect_same(a: Jump, b: Jump) {
+  tolerance = 1e-6 * (a.high - a.low) + 1e-9
+  expect a.value.is_near(b.value, tolerance)
+  expect a.low.is_near(b.low, tolerance) and a.high.is_near(b.high, tolerance)
+  expect a.p_value.is_near(b.p_value, 1e-6)
+}
+
+test "what a cluster has in common on both sides cancels from the jump" {
+  options = Options { width: 15.0 }
+  jump = estimate(shared_schools(0.0), fifty, options).outcome_jump
+  expect jump.value.is_near(4.793, 0.0005)
+  expect_same(jump, estimate(shared_schools(100.0), fifty, options).outcome_jump)
+
+  (shock, interval) = each((0.0, "(3.079 to 7.528)"), (100.0, "(-248.9 to 259.5)"))
+  expect "{analyze(unclustered(shared_schools(shock)), fifty, [], options)}".contains(
+    "Jump in outcome: 4.793 {interval}"
+  )
+}
+
+fn jumps_in(report: Report) -> List<Jump?> {
+  findings =
+    report.false_cutoffs.map(check => check.finding) + report.traits.map(check => check.finding)
+  var jumps: List<Jump?> = [report.estimate.outcome_jump, report.estimate.treatment_jump]
+  for finding in findings {
+    jumps.push(if finding is :passed(jump) | :suspicious(jump) { jump } else { none })
+  }
+
+  jumps
+}
+
+fn expect_same_jumps(a: Report, b: Report) {
+  others = jumps_in(b)
+  for i, each_jump in jumps_in(a) {
+    expect (each_jump is none) == (others[i] is none)
+    if each_jump is some(jump) and others[i] is some(other) { expect_same(jump, other) }
+  }
+}
+
+fn analyze_with_trait(records: [Record], options: Options) -> Report {
+  wave = Trait {
+    name: "wave",
+    values: records.map(record => (9.0 * record.outcome + record.score).sin()),
+  }
+
+  analyze(records, fifty, [wave], options)
+}
+
+type Copies = u8 where 2 <= it <= 7
+
+test "copies add no certainty" (seed: u16, copies: Copies, width: u8) {
+  var rng = random.new(seed)
+  records = drawn_schools(edit rng)
+  options = Options { width: 0.5 + F64(width) / 4.0 }
+  expect_same_jumps(
+    analyze_with_trait(records, options),
+    analyze_with_trait(records.repeat(copies), options),
+  )
+}
+
+test "a side whose curve would hang on a single cluster is refused" {
+  // Three of the eligible side's four clusters have just the scores 50 and 51.
+  records = shared_schools(0.0)
+    .filter(record => record.score < 52.0 or record.cluster == 0)
+    .filter(record => record.score < 50.0 or record.cluster is some(0..=3))
+  expect estimate(records, fifty) fails :scores_too_clustered(:eligible)
+}
+
+test "a cluster that dwarfs the rest gets an interval" {
+  records = shared_schools(0.0).filter(record => record.cluster is some(0..=3))
+  giant = records.filter(record => record.cluster == 0).repeat(10_000)
+  expect estimate(records + giant, fifty, Options { width: 15.0 }).outcome_jump.degrees_of_freedom
+    < 1.1
+}
