@@ -7,7 +7,7 @@
 
 import ./numbers { norm }
 import ./polynomial { Basis }
-import ./sample { Sample, Window, distance, width_to_hold }
+import ./sample { Sample, Window, width_to_hold }
 
 // In a window with fewer records than this, the interval is often too wide to be of any use.
 const fewest_records = 10
@@ -28,7 +28,7 @@ pub fn choose_width(sample: Sample) -> F64 {
 
   narrowest = narrowest_width(sample)
   widest = max(widest_width(sample), narrowest)
-  pilot = sample.window(max(pilot_width(sample), narrowest))
+  pilot = sample.window(max(pilot_width(sample, F64(sample.separate_distances().size)), narrowest))
   var width = widest
   for stage in Stage.all {
     // Where the data can't show a better width, the one that the stage began with stands.
@@ -41,19 +41,18 @@ pub fn choose_width(sample: Sample) -> F64 {
 }
 
 // A rule of thumb, for a window in which to measure how the scores are laid out near the cutoff.
-pub fn pilot_width(sample: Sample) -> F64 {
+// `count` is how many independent records the sample is worth.
+pub fn pilot_width(sample: Sample, count: F64) -> F64 {
   median = sample.distances[sample.distances.size / 2]
-  2.6 * F64(sample.records.size).pow(-0.2) * median
+  2.6 * count.pow(-0.2) * median
 }
 
-// Takes in `fewest_records`, or the whole side if it doesn't have that many.
+// Takes in `fewest_records`, or the whole side if it doesn't have that many. Copies count once.
 fn narrowest_width(sample: Sample) -> F64 {
   // Only the nearest records need sorting, and there's at least one for each distinct distance.
   distances = sample.distances.first_items(fewest_records)
-  nearest = sample.records
-    .map(record => distance(record, sample.cutoff))
-    .filter(each => each <= distances[distances.size - 1])
-    .sorted()
+  nearest =
+    sample.separate_distances().filter(each => each <= distances[distances.size - 1]).sorted()
 
   count = min(fewest_records, nearest.size)
   width_to_hold(nearest[count - 1], count)
@@ -76,7 +75,7 @@ fn balanced_width(stage: Stage, pilot: Window, wide: Window) -> F64? {
   omitted_power = stage.degree + 1
   outcomes = wide.records.map(record => record.outcome)
   wide_basis = try Basis.new(wide.positions, omitted_power)
-  noise = try wide_basis.noise(outcomes)
+  noise = try wide_basis.noise(outcomes, wide.clusters)
   if not (noise > 0.0) { return none }
 
   // The term is measured in units of the noise. It's padded by its own standard error, so that an

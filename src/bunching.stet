@@ -80,7 +80,7 @@ pub fn check_bunching(records: [Record], cutoff: Cutoff, options: Options) -> Bu
 
 // Stops at the side's last score, since the empty space past it would look like a fall in density.
 fn preferred_width(sample: Sample) -> F64 {
-  min(pilot_width(sample), sample.distances[sample.distances.size - 1])
+  min(pilot_width(sample, F64(sample.records.size)), sample.distances[sample.distances.size - 1])
 }
 
 // Returns how far into the eligible side the two sides really meet, given each one's nearest
@@ -125,10 +125,7 @@ fn nearest_on_grid(sample: Sample) -> List<F64> {
 // Returns how many records there are at each of the sample's distances.
 fn records_per_score(sample: Sample) -> List<Int> {
   var counts = List.filled(sample.distances.size, 0)
-  for record in sample.records {
-    own = distance(record, sample.cutoff)
-    counts[sample.distances.partition_point(each => each <= own) - 1] += 1
-  }
+  for record in sample.records { counts[sample.place_of(record)] += 1 }
 
   counts
 }

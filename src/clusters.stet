@@ -2,7 +2,7 @@
 // clusters are independent.
 
 import ./design { Record }
-import ./numbers { are_nil }
+import ./numbers { are_nil, norm }
 
 pub type Clusters {
   // Each cluster's number, in the order of their first records.
@@ -37,4 +37,13 @@ pub fn Clusters.totals(self, values: [F64]) -> List<F64> {
   var totals = List.filled(@names.size, 0.0)
   for i, value in values { totals[@places[i]] += value }
   totals
+}
+
+// Returns the variance of a weighted sum of the records' values, over what it would be if they were
+// independent. It's 1 if each record is alone, and k if each has k copies. Where no residual shows
+// how a cluster's records are related, they're taken to move as one.
+pub fn Clusters.design_effect(self, weights: [F64], residuals: [F64]) -> F64 {
+  var errors = List.filled_by(weights.size, i => weights[i] * residuals[i])
+  if errors.all(error => error == 0.0) { errors = copy weights }
+  (norm(@totals(errors)) / norm(errors)).powi(2)
 }

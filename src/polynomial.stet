@@ -128,15 +128,34 @@ fn Basis.leverages(self) -> List<F64> {
   )
 }
 
+// Returns how many times as much the values' noise counts for being in clusters. It's measured on
+// the highest term, since what a cluster has in common throughout the window cancels from that, and
+// no choice of width would change it.
+pub fn Basis.design_effect(self, values: [F64], clusters: Clusters?) -> F64 {
+  groups = clusters else return 1.0
+  highest = @terms[@terms.size - 1].values
+  groups.design_effect(
+    List.filled_by(@weights.size, i => @weights[i] * highest[i]),
+    @residuals(values),
+  )
+}
+
 // Returns the standard deviation of the values around the fit, taking it to be the same throughout.
-// Returns none if the fit passes through every record.
-pub fn Basis.noise(self, values: [F64]) -> F64? {
+// With clusters, it's what independent records would need for the fit to be as noisy. Returns none
+// if the fit passes through every record, or every cluster.
+pub fn Basis.noise(self, values: [F64], clusters: Clusters? = none) -> F64? {
   if values.size <= @terms.size { return none }
-  freedom =
-    math.sum_of_pairs(@weights, @leverages(), (weight, leverage) => weight * (1.0 - leverage))
+  inflation = @design_effect(values, clusters)
+  freedom = math.sum_of_pairs(
+    @weights,
+    @leverages(),
+    (weight, leverage) => weight * (1.0 - inflation * leverage),
+  )
+
+  if inflation > 1.0 and not (freedom > rounding_level * math.sum(@weights)) { return none }
   var residuals = @residuals(values)
   for i, weight in @weights { residuals[i] *= weight.sqrt() }
-  (norm(residuals) / freedom.sqrt()).hypot(rounding_error(values))
+  (inflation.sqrt() * norm(residuals) / freedom.sqrt()).hypot(rounding_error(values))
 }
 
 // Returns independent errors whose norm is the standard error of the fit at the cutoff (HC3). There

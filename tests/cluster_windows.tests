@@ -4,7 +4,9 @@ import discontinuity
 import discontinuity { Cutoff, Options, Record, Rule, Shortage, Side, Trait }
 import discontinuity { analyze, check_bunching, check_false_cutoffs, check_traits, estimate }
 import random
-import ./studies { banded, fifty, unclustered }
+import ./studies {
+  banded, fifty, graded_schools, noisy_study, sharp, unclustered, whole_numbers, zero,
+}
 
 fn shortage(side: Side, found: Int) -> Shortage { Shortage { side, found, needed: 4 } }
 
@@ -104,4 +106,50 @@ test "nothing on one side moves the other's line or window, even through a share
   window = own.filter(record => (record.score - 50.0).abs() < line.width)
   count = Set.of(window.filter_map(record => record.cluster)).size
   expect line.cluster_count == count and count >= 4
+}
+
+fn numbered(records: [Record]) -> List<Record> {
+  List.filled_by(records.size, i => Record { ..records[i], cluster: i })
+}
+
+test "clusters of copies get the widths of one record for each" {
+  single = numbered(noisy_study(each(0..4), each(24, 300)))
+  plain = estimate(unclustered(single), zero)
+  found = estimate(single.repeat(30), zero)
+  expect found.ineligible_line.width.is_near(plain.ineligible_line.width, 1e-9)
+  expect found.eligible_line.width.is_near(plain.eligible_line.width, 1e-9)
+}
+
+test "copies add nothing to a side that's too small to choose its width" {
+  single = graded_schools(1).filter(record => 47.0 < record.score < 52.5)
+  expect estimate(single.repeat(30), fifty).eligible_line.width
+    == estimate(unclustered(single), fifty).eligible_line.width
+}
+
+test "toward a chosen window's ten records, those that share a cluster and a score count as one" {
+  // The bend asks for the narrowest window.
+  single = numbered(sharp(whole_numbers(-30, 29), x => x * x))
+  blurred = single.map(record => Record { ..record, score: record.score * (1.0 + 1e-14) })
+  expect estimate(single.repeat(3) + blurred, zero).eligible_line.distinct_scores == 10
+
+  // Records that share just one of the two all count.
+  expect estimate(numbered(single.repeat(2)), zero).eligible_line.distinct_scores == 5
+  paired = List.filled_by(60, i => Record { ..single[i], cluster: i / 2 })
+  expect estimate(paired, zero).eligible_line.record_count == 10
+}
+
+// Each of 20 schools has a pupil at each score, and adds its own shock to a curve.
+fn panel(shock: F64) -> List<Record> {
+  var rng = random.new(5)
+  List.filled_by(4000, i => {
+    (school, score) = (i / 200, F64(i % 200) / 100.0 - 1.0)
+    outcome = 10.0 * score * score + shock * F64(school) + rng.normal()
+    Record { score, outcome, is_treated: score >= 0.0, cluster: school }
+  })
+}
+
+test "a shock that's the same at every score doesn't widen a chosen window" {
+  width = estimate(panel(0.0), zero).eligible_line.width
+  expect (estimate(panel(100.0), zero).eligible_line.width / width).is_near(1.0, 0.1)
+  expect estimate(unclustered(panel(100.0)), zero).eligible_line.width > 1.5 * width
 }
