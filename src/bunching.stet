@@ -7,6 +7,7 @@
 
 import math
 import ./bandwidth { pilot_width }
+import ./clusters { Clusters }
 import ./design { Cutoff, Problem, Record, check_clusters_named, check_finite, records_on }
 import ./numbers { norm }
 import ./options { Options }
@@ -47,27 +48,21 @@ pub fn check_bunching(records: [Record], cutoff: Cutoff, options: Options) -> Bu
     cutoff,
     options.min_distinct_scores,
   )
-  ineligible_grid = nearest_on_grid(ineligible)
-  eligible_grid = nearest_on_grid(eligible)
-  gap = median(gaps_in(ineligible_grid) + gaps_in(eligible_grid))
-  shift = boundary_shift(ineligible_grid[0], eligible_grid[0], gap, cutoff)
-  ineligible_layout = Layout.new(ineligible_grid, -shift, gap)
-  eligible_layout = Layout.new(eligible_grid, shift, gap)
-  preferred = min(preferred_width(ineligible), preferred_width(eligible))
-  width = max(
-    ineligible_layout.needed_width(ineligible, preferred),
-    eligible_layout.needed_width(eligible, preferred),
-  )
 
-  ineligible_weights = ineligible_layout.weights(ineligible, preferred, width)
-  eligible_weights = eligible_layout.weights(eligible, preferred, width)
-  ineligible_density = math.sum(ineligible_weights) / width
-  eligible_density = math.sum(eligible_weights) / width
+  // Clusters make the records worth fewer independent ones, which calls for a wider window.
+  var densities = Densities.measure(ineligible, eligible, 1.0)
+  if densities.design_effect > 1.0 {
+    densities = Densities.measure(ineligible, eligible, densities.design_effect)
+  }
 
-  // Each record arrives independently, so it adds its weight squared to the variance.
+  width = densities.width
+  ineligible_density = math.sum(densities.ineligible) / width
+  eligible_density = math.sum(densities.eligible) / width
+
+  // A record that arrives independently adds its weight squared to the variance.
   p_value = significance.normal_p_value(
-    math.sum(eligible_weights) - math.sum(ineligible_weights),
-    norm(eligible_weights).hypot(norm(ineligible_weights)),
+    math.sum(densities.eligible) - math.sum(densities.ineligible),
+    norm(densities.eligible).hypot(norm(densities.ineligible)) * densities.design_effect.sqrt(),
   )
 
   if not [ineligible_density, eligible_density, width, p_value].all(number => number.is_finite()) {
@@ -78,9 +73,53 @@ pub fn check_bunching(records: [Record], cutoff: Cutoff, options: Options) -> Bu
   Bunching { ineligible_density, eligible_density, width, p_value, is_suspicious }
 }
 
+type Densities {
+  width: F64,
+  // What each record in a side's window adds to its density, times `width`.
+  ineligible: List<F64>,
+  eligible: List<F64>,
+  // How many times as much the gap between them varies, for the records' being in clusters.
+  design_effect: F64,
+}
+
+// The width suits records of which it takes `per_independent` to be worth an independent one.
+fn Densities.measure(ineligible: Sample, eligible: Sample, per_independent: F64) -> Densities {
+  ineligible_grid = nearest_on_grid(ineligible)
+  eligible_grid = nearest_on_grid(eligible)
+  gap = median(gaps_in(ineligible_grid) + gaps_in(eligible_grid))
+  shift = boundary_shift(ineligible_grid[0], eligible_grid[0], gap, eligible.cutoff)
+  ineligible_layout = Layout.new(ineligible_grid, -shift, gap)
+  eligible_layout = Layout.new(eligible_grid, shift, gap)
+  preferred =
+    min(preferred_width(ineligible, per_independent), preferred_width(eligible, per_independent))
+  width = max(
+    ineligible_layout.needed_width(ineligible, preferred),
+    eligible_layout.needed_width(eligible, preferred),
+  )
+
+  first = ineligible_layout.arrivals(ineligible, preferred, width)
+  second = eligible_layout.arrivals(eligible, preferred, width)
+  design_effect = design_effect_between(first, second)
+  Densities { width, ineligible: first.weights, eligible: second.weights, design_effect }
+}
+
+// What each record in a window adds to its side's density, and its cluster if they name any.
+type Arrivals { weights: List<F64>, clusters: List<Int> }
+
+// A cluster arrives as one, so it adds the square of its whole part in the gap to the variance.
+// That's never taken to be less than independent records would add. Or clusters that all have the
+// same scores would agree on the slightest gap, and make it look certain.
+fn design_effect_between(ineligible: Arrivals, eligible: Arrivals) -> F64 {
+  if eligible.clusters.is_empty() { return 1.0 }
+  signs = List.filled(ineligible.weights.size, -1.0) + List.filled(eligible.weights.size, 1.0)
+  clusters = Clusters.named(ineligible.clusters + eligible.clusters)
+  max(clusters.design_effect(ineligible.weights + eligible.weights, signs), 1.0)
+}
+
 // Stops at the side's last score, since the empty space past it would look like a fall in density.
-fn preferred_width(sample: Sample) -> F64 {
-  min(pilot_width(sample, F64(sample.records.size)), sample.distances[sample.distances.size - 1])
+fn preferred_width(sample: Sample, per_independent: F64) -> F64 {
+  count = F64(sample.records.size) / per_independent
+  min(pilot_width(sample, count), sample.distances[sample.distances.size - 1])
 }
 
 // Returns how far into the eligible side the two sides really meet, given each one's nearest
@@ -162,13 +201,19 @@ fn Layout.needed_width(self, sample: Sample, preferred: F64) -> F64 {
 }
 
 // Returns what each record adds to the side's density, times `width`.
-fn Layout.weights(self, sample: Sample, preferred: F64, width: F64) -> List<F64> {
+fn Layout.arrivals(self, sample: Sample, preferred: F64, width: F64) -> Arrivals {
   // A sparse side's width could take this one past its last score, or around all of its curve.
   own_width = min(width, @needed_width(sample, preferred) + @gap)
 
   // Coarse scores can force a window so wide that the density's own curve would look like a step.
   kernel = Kernel.new(@gap / own_width, if width > preferred { 2 } else { 1 })
-  kernel.weights(sample, @start, own_width).map(weight => weight * (width / own_width))
+  records = sample.window(@start + own_width).records
+  Arrivals {
+    weights: records.map(record => {
+      kernel.weight_at((distance(record, sample.cutoff) - @start) / own_width) * (width / own_width)
+    }),
+    clusters: records.filter_map(record => record.cluster),
+  }
 }
 
 // A record at position u in the window adds (1 - u) times this polynomial to the density.
@@ -187,12 +232,8 @@ fn Kernel.new(typical_step: F64, degree: Size) -> Kernel {
   Kernel { coefficients: basis.intercept_polynomial().map(coefficient => coefficient / step) }
 }
 
-// Returns what each record adds, in a window that begins at distance `start` from the cutoff.
-fn Kernel.weights(self, sample: Sample, start: F64, width: F64) -> List<F64> {
-  sample.window(start + width).records.map(record => {
-    position = (distance(record, sample.cutoff) - start) / width
-    var total = 0.0
-    for _, coefficient in reverse @coefficients { total = total * position + coefficient }
-    total * (1.0 - position)
-  })
+fn Kernel.weight_at(self, position: F64) -> F64 {
+  var total = 0.0
+  for _, coefficient in reverse @coefficients { total = total * position + coefficient }
+  total * (1.0 - position)
 }

@@ -5,7 +5,7 @@ import discontinuity { Cutoff, Options, Record, Rule, Shortage, Side, Trait }
 import discontinuity { analyze, check_bunching, check_false_cutoffs, check_traits, estimate }
 import random
 import ./studies {
-  banded, fifty, graded_schools, noisy_study, sharp, unclustered, whole_numbers, zero,
+  banded, fifty, graded_schools, noisy_study, numbered, sharp, unclustered, whole_numbers, zero,
 }
 
 fn shortage(side: Side, found: Int) -> Shortage { Shortage { side, found, needed: 4 } }
@@ -31,7 +31,9 @@ test "a width that just holds four clusters stays as it's given" {
 }
 
 test "the check for bunching holds four clusters too" {
-  records = banded(score => score / 10)
+  // Three clusters share the scores from 20 to 79, and the fourth has the rest.
+  var records = banded(_ => 3)
+  for i in 220..880 { records[i].cluster = i % 3 }
   expect check_bunching(unclustered(records), fifty).width < 20.0
 
   // It measures from 49.5, where the sides meet.
@@ -106,10 +108,6 @@ test "nothing on one side moves the other's line or window, even through a share
   window = own.filter(record => (record.score - 50.0).abs() < line.width)
   count = Set.of(window.filter_map(record => record.cluster)).size
   expect line.cluster_count == count and count >= 4
-}
-
-fn numbered(records: [Record]) -> List<Record> {
-  List.filled_by(records.size, i => Record { ..records[i], cluster: i })
 }
 
 test "clusters of copies get the widths of one record for each" {

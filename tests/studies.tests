@@ -96,3 +96,8 @@ pub fn drawn_schools(edit rng: random.Rng) -> List<Record> {
   rng.shuffle(edit records)
   records
 }
+
+// Gives each record a cluster of its own.
+pub fn numbered(records: [Record]) -> List<Record> {
+  List.filled_by(records.size, i => Record { ..records[i], cluster: i })
+}
