@@ -34,19 +34,24 @@ pub data Limit {
   errors: List<F64>,
   // The share of a record's variance that passes into `corrected`, through each cluster or record.
   variance_shares: List<F64>,
-  // One more independent error, for the noise in a yes/no outcome that its residuals don't show.
-  unseen_error: F64 = 0.0,
+  // The least standard error that a yes/no outcome can be taken to have.
+  least_error: F64 = 0.0,
 }
 
 // Says that the limit is `level`, with no correction and no error.
 pub spec fn Limit.is_exactly(self, level: F64) -> Bool {
-  @level == level and @corrected == level and are_nil(@errors) and @unseen_error == 0.0
+  @level == level and @corrected == level and are_nil(@errors) and @least_error == 0.0
 }
 
 fn Limit.standard_error(self) -> F64 {
-  claim if are_nil(@errors) and @unseen_error == 0.0 { is_nil(result) }
+  claim if are_nil(@errors) and @least_error == 0.0 { is_nil(result) }
 
-  norm(@errors).hypot(@unseen_error)
+  norm(@errors).hypot(shortfall(@errors, @least_error))
+}
+
+// Returns one more independent error, for the noise that it takes to bring these up to `least`.
+fn shortfall(errors: [F64], least: F64) -> F64 {
+  if least == 0.0 { 0.0 } else { max(least.powi(2) - norm(errors).powi(2), 0.0).sqrt() }
 }
 
 // Returns what the standard error would be if each record had this variance.
@@ -99,9 +104,8 @@ pub fn Fit.new(window: Window, kind: OutcomeKind) -> Fit fails Problem {
 
   var least_net_error = 0.0
   if kind == :yes_no {
-    least_error = outcome.error_at(yes_no.least_variance(window, outcome.level))
-    outcome.unseen_error = max(least_error.powi(2) - norm(outcome.errors).powi(2), 0.0).sqrt()
-    least_net_error = outcome.error_at(yes_no.least_variance_given_treatment(window))
+    outcome.least_error = outcome.error_at(yes_no.least_variance(window, quadratic, outcome.level))
+    least_net_error = outcome.error_at(yes_no.least_variance_given_treatment(window, quadratic))
   }
 
   Fit { line, outcomes, outcome, treatment, least_net_error }
@@ -135,7 +139,8 @@ pub data Noise {
 }
 
 pub fn Noise.between(ineligible: Limit, eligible: Limit) -> Noise {
-  unseen_error = ineligible.unseen_error.hypot(eligible.unseen_error)
+  var unseen_error = shortfall(ineligible.errors, ineligible.least_error)
+    .hypot(shortfall(eligible.errors, eligible.least_error))
   shares = ineligible.variance_shares + eligible.variance_shares
   (some(first), some(second)) = (ineligible.cluster_names, eligible.cluster_names)
     else return Noise {
@@ -152,6 +157,10 @@ pub fn Noise.between(ineligible: Limit, eligible: Limit) -> Noise {
   )
 
   errors.extend([ineligible.errors[first.size], eligible.errors[second.size]])
+
+  // What cancels can't take a yes/no outcome under its least noise.
+  unseen_error =
+    max(unseen_error, shortfall(errors, ineligible.least_error.hypot(eligible.least_error)))
   standard_error = norm(errors).hypot(unseen_error)
   Noise {
     errors,

@@ -3,8 +3,11 @@
 // A standard error comes mostly from the residuals of the few records nearest the cutoff. If events
 // are rare, those often have none, and the outcome looks free of noise. But a yes/no outcome's
 // variance follows from its rate, which the whole window can measure.
+//
+// Clusters can make a window's records worth fewer independent ones, but never more.
 
 import ./design { Record }
+import ./polynomial { Basis }
 import ./sample { Window }
 
 pub type OutcomeKind = yes_no | other
@@ -24,19 +27,30 @@ const padding = 2.0
 
 // Returns the least variance of a record's outcome. `level` is the line's height at the cutoff,
 // which is the better guide if events are commonest there.
-pub fn least_variance(window: Window, level: F64) -> F64 {
+pub fn least_variance(window: Window, quadratic: Basis, level: F64) -> F64 {
   all = tally(window, _ => true)
-  max(all.variance_at(all.rate()), all.variance_at(level.clamp(0.0, 1.0)))
+  inflation = design_effect(window, quadratic, record => record.outcome)
+  max(all.variance_at(all.rate(), inflation), all.variance_at(level.clamp(0.0, 1.0), inflation))
 }
 
 // Returns the least variance that's left once a record's treatment is known. If the treatment
 // nearly settles the outcome, it's the exceptions that are rare, however common events are.
-pub fn least_variance_given_treatment(window: Window) -> F64 {
+pub fn least_variance_given_treatment(window: Window, quadratic: Basis) -> F64 {
   all = tally(window, _ => true)
-  [false, true]
-    .map(is_treated => tally(window, record => record.is_treated == is_treated))
+  untreated = tally(window, record => not record.is_treated)
+  treated = tally(window, record => record.is_treated)
+  inflation = design_effect(window, quadratic, record => {
+    record.outcome - if record.is_treated { treated.rate() } else { untreated.rate() }
+  })
+
+  [untreated, treated]
     .filter(group => group.weight > 0.0)
-    .sum(group => group.weight / all.weight * all.variance_at(group.rate()))
+    .sum(group => group.weight / all.weight * all.variance_at(group.rate(), inflation))
+}
+
+fn design_effect(window: Window, quadratic: Basis, value_of: fn(Record) -> F64) -> F64 {
+  if window.clusters is none { return 1.0 }
+  max(quadratic.design_effect(window.records.map(record => value_of(record)), window.clusters), 1.0)
 }
 
 // Counts of records and of their events, in which each has the weight that it has in the line.
@@ -55,7 +69,9 @@ fn tally(window: Window, is_counted: fn(Record) -> Bool) -> Tally {
 
 fn Tally.rate(self) -> F64 { @events / @weight }
 
-fn Tally.variance_at(self, rate: F64) -> F64 {
-  padded = (rate * @weight + padding) / (@weight + 2.0 * padding)
-  padded * (1.0 - padded)
+// It takes `inflation` records to be worth one that's independent.
+fn Tally.variance_at(self, rate: F64, inflation: F64) -> F64 {
+  worth = @weight / inflation
+  padded = (rate * worth + padding) / (worth + 2.0 * padding)
+  inflation * padded * (1.0 - padded)
 }

@@ -2,7 +2,7 @@
 
 import discontinuity { Jump, Options, Record, Report, Trait, analyze, estimate }
 import random
-import ./studies { drawn_schools, fifty, graded_schools, shared_schools, unclustered }
+import ./studies { drawn_schools, fifty, graded_schools, one_if, shared_schools, unclustered }
 
 test "schools of identical records get the intervals of one record for each school" {
   options = Options { width: 20.0 }
@@ -117,4 +117,18 @@ test "a cluster that dwarfs the rest gets an interval" {
   giant = records.filter(record => record.cluster == 0).repeat(10_000)
   expect estimate(records + giant, fifty, Options { width: 15.0 }).outcome_jump.degrees_of_freedom
     < 1.1
+}
+
+test "a rare event that whole schools have is as uncertain as with one record for each" {
+  events: List<Int> = each([], [70, 130], [99, 100, 101])
+  single = graded_schools(1).map(record => {
+    Record { ..record, outcome: one_if(record.cluster is some(school) and events.has(school)) }
+  })
+
+  plain = estimate(unclustered(single), fifty, Options { width: 20.0 })
+  found = estimate(single.repeat(30), fifty, Options { width: 20.0 })
+  expect_same(found.outcome_jump, plain.outcome_jump)
+  expect (found.effect, plain.effect) is (:estimated(a), :estimated(b))
+    and a.low.is_near(b.low, 1e-9)
+    and a.high.is_near(b.high, 1e-9)
 }

@@ -194,3 +194,31 @@ test "with clusters, an effect at either end of its interval leaves a jump that'
 
   expect quadratic_gap(net, 0.9).abs().is_near(critical * cluster_variance(net, 0.9).sqrt(), 1e-7)
 }
+
+test "a yes/no outcome keeps its least noise, though all that its clusters show cancels" {
+  // Each of 12 clusters has one outcome at every score, and a third of them have the event.
+  records = List.filled_by(480, i => {
+    (cluster, score) = (i / 40, (F64(i % 40) - 19.5) / 20.0)
+    Record { score, outcome: one_if(cluster < 4), is_treated: score >= 0.0, cluster }
+  })
+
+  found = estimate(records, zero, Options { width: 0.8 })
+  variance = sides_of(records).sum(side => padded_variance(side, 0.8, 1.0 / 3.0))
+  expect found.outcome_jump.standard_error.is_near(variance.sqrt(), 1e-8)
+  expect found.effect is :estimated(size)
+    and (size.high - size.low).is_near(found.outcome_jump.high - found.outcome_jump.low, 1e-8)
+}
+
+test "clusters never take a yes/no outcome under the least noise of independent records" (
+  seed: u16,
+  threshold: i8,
+) {
+  records = centered_schools(seed).map(record => {
+    Record { ..record, outcome: one_if(record.outcome > F64(threshold) / 16.0) }
+  })
+
+  variance =
+    sides_of(records).sum(side => padded_variance(side, 0.9, textbook_fit(side, 0.9, 0)[0]))
+  expect estimate(records, zero, Options { width: 0.9 }).outcome_jump.standard_error
+    >= variance.sqrt() - 1e-9
+}
