@@ -5,6 +5,7 @@
 // jump. The usual choice of width is no cure, since its polynomials miss a narrow climb too. So
 // this compares plain counts, which show a climb even among a few dozen records.
 
+import ./clusters { Clusters, are_clustered }
 import ./design { Cutoff, Record, Side, all_follow_rule }
 import ./sample { distance }
 
@@ -14,8 +15,9 @@ import ./sample { distance }
 const first_evidence = 3.0
 const further_evidence = 4.8
 
-// A lone exception beside the cutoff is very unlikely by chance, but one record shows no climb.
-const most_from_one_record = 2.5
+// A lone exception beside the cutoff is very unlikely by chance, but one record shows no climb, and
+// nor does one cluster.
+const most_from_one_witness = 2.5
 
 // Returns a width in which the treated share has no room to bend, or none if it's level throughout
 // each side. `direction` is the sign of the share's apparent jump.
@@ -23,8 +25,10 @@ pub fn close_width(records: [Record], cutoff: Cutoff, direction: F64) -> F64? {
   claim if all_follow_rule(records, cutoff) { result is none }
 
   bands = nested_bands(records, cutoff)
-  var level = try inner_band(bands, 0, direction, first_evidence)
-  while inner_band(bands, level, direction, further_evidence) is some(inner) { level = inner }
+  var level = try inner_band(bands, 0, direction, first_evidence, records, cutoff)
+  while inner_band(bands, level, direction, further_evidence, records, cutoff) is some(inner) {
+    level = inner
+  }
 
   // A quadratic can follow the share a little past where it's level. The reach may be zero.
   (1.5 * bands[level].reach).nextafter(F64.infinity())
@@ -32,10 +36,27 @@ pub fn close_width(records: [Record], cutoff: Cutoff, direction: F64) -> F64? {
 
 // Returns the band whose treated share differs most from the rest of the band at `outer`, or none
 // if none differs by `evidence` standard errors.
-fn inner_band(bands: [Band], outer: Int, direction: F64, evidence: F64) -> Int? {
+fn inner_band(
+  bands: [Band],
+  outer: Int,
+  direction: F64,
+  evidence: F64,
+  records: [Record],
+  cutoff: Cutoff,
+) -> Int? {
   claim if evidence > 0.0 and (every band in bands { band.follows_rule() }) { result is none }
 
-  contrasts = bands[outer + 1..].map(inner => inner.contrast(bands[outer], direction))
+  whole = bands[outer]
+  ineligible = Members.of(:ineligible, whole.reach, records, cutoff)
+  eligible = Members.of(:eligible, whole.reach, records, cutoff)
+  contrasts = bands[outer + 1..].map(
+    inner => contrast(
+      inner.ineligible.excess(whole.ineligible, inner.reach, ineligible),
+      inner.eligible.excess(whole.eligible, inner.reach, eligible),
+      direction,
+    )
+  )
+
   best = try contrasts.find_max_by(contrast => contrast)
   if contrasts[best] > evidence { outer + 1 + best } else { none }
 }
@@ -90,30 +111,79 @@ fn count_on(side: Side, points: [Point]) -> Count {
 
 // A climb through the cutoff draws the two sides' shares toward each other, so their evidence of
 // that is pooled. One side's change counts by itself too, either way up, but has to be clearer.
-fn Band.contrast(self, outer: Band, direction: F64) -> F64 {
-  claim if @follows_rule() and outer.follows_rule() { not (result > 0.0) }
+fn contrast(ineligible: F64, eligible: F64, direction: F64) -> F64 {
+  claim if ineligible == 0.0 and eligible == 0.0 { not (result > 0.0) }
 
-  ineligible = @ineligible.excess(outer.ineligible)
-  eligible = @eligible.excess(outer.eligible)
   pooled = direction * (ineligible - eligible) / 2.0.sqrt()
   max(pooled, 0.8 * max(ineligible.abs(), eligible.abs()))
 }
 
 // Returns how many standard errors the treated share here is above that in the rest of `outer`. It
 // goes by the likelihood ratio, since a plain z-test makes too much of one rare exception.
-fn Count.excess(self, outer: Count) -> F64 {
+fn Count.excess(self, outer: Count, reach: F64, members: Members?) -> F64 {
+  claim if (@treated == 0 and outer.treated == 0) or (@untreated == 0 and outer.untreated == 0) {
+    result == 0.0
+  }
+
   rest = Count { treated: outer.treated - @treated, untreated: outer.untreated - @untreated }
   lead = F64(@treated) * F64(rest.untreated) - F64(@untreated) * F64(rest.treated)
   if lead == 0.0 { return 0.0 }
   gain = @log_likelihood() + rest.log_likelihood() - outer.log_likelihood()
-  evidence = (2.0 * gain.abs()).sqrt()
-  witnesses = if lead > 0.0 { @treated } else { @untreated }
-  (if witnesses > 1 { evidence } else { min(evidence, most_from_one_record) }).copysign(lead)
+  var evidence = (2.0 * gain.abs()).sqrt()
+  var witnesses = if lead > 0.0 { @treated } else { @untreated }
+  if members is some(clustered) {
+    evidence /= clustered.design_effect(reach, self, rest).sqrt()
+    witnesses = clustered.witnesses(reach, lead > 0.0)
+  }
+
+  (if witnesses > 1 { evidence } else { min(evidence, most_from_one_witness) }).copysign(lead)
 }
 
+fn Count.size(self) -> F64 { F64(@treated + @untreated) }
+
 fn Count.log_likelihood(self) -> F64 {
-  size = F64(@treated + @untreated)
   [@treated, @untreated]
     .filter(count => count > 0)
-    .sum(count => F64(count) * (F64(count) / size).ln())
+    .sum(count => F64(count) * (F64(count) / @size()).ln())
+}
+
+// One side's records in a band, and their clusters.
+type Members { distances: List<F64>, is_treated: List<Bool>, clusters: Clusters }
+
+// Returns none if the records name no clusters.
+fn Members.of(side: Side, reach: F64, records: [Record], cutoff: Cutoff) -> Members? {
+  if not are_clustered(records) { return none }
+  own = records.filter(record => {
+    cutoff.side_of(record.score) == side and distance(record, cutoff) <= reach
+  })
+
+  Members {
+    distances: own.map(record => distance(record, cutoff)),
+    is_treated: own.map(record => record.is_treated),
+    clusters: try Clusters.of(own),
+  }
+}
+
+// Returns how many times as much the share within `reach`, less that of the rest, varies for the
+// records' being in clusters, after Rao and Scott (1981). Each record is compared with its own
+// part's share, or a climb that every cluster shows would be taken for their noise.
+fn Members.design_effect(self, reach: F64, inner: Count, rest: Count) -> F64 {
+  weights =
+    @distances.map(each => if each <= reach { 1.0 / inner.size() } else { -1.0 / rest.size() })
+  residuals = List.filled_by(@distances.size, i => {
+    part = if @distances[i] <= reach { inner } else { rest }
+    F64(if @is_treated[i] { part.untreated } else { -part.treated }) / part.size()
+  })
+
+  max(@clusters.design_effect(weights, residuals), 1.0)
+}
+
+// Returns how many clusters have a record within `reach` that's treated, or else that isn't.
+fn Members.witnesses(self, reach: F64, is_treated: Bool) -> Int {
+  var has_one = List.filled(@clusters.names.size, false)
+  for i, each in @distances {
+    if each <= reach and @is_treated[i] == is_treated { has_one[@clusters.places[i]] = true }
+  }
+
+  has_one.count(it_has => it_has)
 }

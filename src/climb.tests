@@ -1,3 +1,4 @@
+import random
 import ./design { Rule }
 
 const zero = Cutoff { score: 0.0, rule: :at_or_above }
@@ -48,4 +49,43 @@ test "two records that break a firm rule beside the cutoff show a climb, and one
   breakers = each(1, 2)
   records = study(x => if x == -0.5 { breakers } else if x < 0.0 { 0 } else { 100 })
   expect (close_width(records, zero, 1.0) is not none) == (breakers == 2)
+}
+
+test "many records that break a firm rule beside the cutoff show no climb if they're one cluster" {
+  clusters = each(1, 2)
+  var records = study(x => if x == -0.5 { 40 } else if x < 0.0 { 0 } else { 100 })
+  for i in 0..records.size {
+    is_breaker = records[i].is_treated and records[i].score < 0.0
+    records[i].cluster = if is_breaker { -1 - i % clusters } else { i }
+  }
+
+  expect (close_width(records, zero, 1.0) is not none) == (clusters == 2)
+}
+
+test "clusters of copies need the closer look that one record for each would" (
+  seed: u16,
+  is_climb: Bool,
+) {
+  var rng = random.new(seed)
+  single = List.filled_by(300, cluster => {
+    score = rng.normal()
+    chance = if is_climb {
+      (0.5 + 2.0 * score).clamp(0.0, 1.0)
+    } else if score < 0.0 {
+      0.1
+    } else {
+      0.8
+    }
+
+    Record { score, outcome: 0.0, is_treated: rng.chance(chance), cluster }
+  })
+
+  plain = single.map(record => Record { ..record, cluster: none })
+  expect close_width(single.repeat(10), zero, 1.0) == close_width(plain, zero, 1.0)
+}
+
+test "a climb is seen within a few clusters that each span it" {
+  var records = with_nearest(38, 80)
+  for i in 0..records.size { records[i].cluster = i % 4 }
+  expect close_width(records, zero, 1.0) is some(width) and width < 1.0
 }
