@@ -23,6 +23,7 @@ None.
 - A line's window that's chosen from the data holds at least 10 records, if the side has that many, and so do the pilot window and the others that it's chosen in. Records that share both a cluster and a score count as one toward that. The check for bunching and the closer look at the treated share have no such floor. The line's window doesn't reach for outlying scores (past the upper quartile of the distances by three times their spread), unless it needs them for a minimum.
 - Clusters widen a window only if it would hold fewer than 4. Its edge then goes one average gap between scores past the fourth cluster's nearest record.
 - A side with fewer than 4 clusters is refused with its count, and a false cutoff or a trait is then untested. Too few scores, on either side, is reported first.
+- If a window's other clusters have too few scores to fix a curve without one of them, the study still gets an interval. That cluster's noise is measured from their line, or else their mean.
 - If a side's outcome is constant, its window takes in the whole side.
 - Scores that differ only by rounding count as one distinct score: their distances from the cutoff agree to 10 digits, or to the tenth digit of the side's upper quartile of distances, or to the last few bits of the cutoff. The side of a score is still decided exactly.
 - The treated share is fitted in the outcome's window. Both its jump and its bias-corrected jump have to reach `min_treatment_jump`. A share that falls at the cutoff counts as much as one that rises.

@@ -41,8 +41,9 @@ pub fn add_scaled(edit totals: [F64], factor: F64, xs: [F64]) {
   for i, x in xs { totals[i] += factor * x }
 }
 
-// Inverts a symmetric matrix that's stored by rows. Returns false if it isn't positive definite.
-pub fn invert(edit cells: [F64], size: Size) -> Bool {
+// Inverts a symmetric matrix that's stored by rows. Returns false unless it's positive definite,
+// with no eigenvalue that's much under `least`.
+pub fn invert(edit cells: [F64], size: Size, least: F64) -> Bool {
   for k in 0..size {
     pivot = cells[k * size + k]
     if not (pivot > 0.0) { return false }
@@ -55,6 +56,10 @@ pub fn invert(edit cells: [F64], size: Size) -> Bool {
         cells[row * size + column] -= factor * cells[k * size + column]
       }
     }
+  }
+
+  for k in 0..size {
+    if not (cells[k * size + k] < 1.0 / least) { return false }
   }
 
   true

@@ -183,49 +183,67 @@ pub fn Basis.intercept_errors(self, values: [F64]) -> List<F64>? {
 }
 
 // The same with one error for each cluster, which is how far leaving all of it out would move the
-// fit (CR3). Returns none if the fit can't be made without some cluster.
+// fit (CR3). Returns none if the fit can't be made without some cluster that has just one position.
 pub fn Basis.cluster_errors(self, values: [F64], clusters: Clusters) -> List<F64>? {
   require values.size == @weights.size
 
   claim if is_constant(values) and result is some(errors) { are_nil(errors) }
 
-  influences = try @influences_on_rest(clusters)
   residuals = @residuals(values)
-  var errors = clusters.totals(List.filled_by(values.size, i => influences[i] * residuals[i]))
+  pulls = @terms.map(term => @cluster_products(term.values, residuals, clusters))
+  overlaps = @terms.flat_map(a => @terms.map(b => @cluster_products(a.values, b.values, clusters)))
+  size = @terms.size
+  var errors = List<F64>(), rest = List.filled(size * size, 0.0)
+  for cluster in 0..clusters.names.size {
+    // The terms are orthonormal, so these are their inner products over the other clusters.
+    for cell, overlap in overlaps { rest[cell] = -overlap[cluster] }
+    for k in 0..size { rest[k * size + k] += 1.0 }
+    if not invert(edit rest, size, rounding_level) {
+      errors.push(try @move_without(cluster, values, clusters))
+      continue
+    }
+
+    var error = 0.0
+    for j, pull in pulls {
+      for k, term in @terms {
+        error += term.coefficients[0] * rest[k * size + j] * pull[cluster]
+      }
+    }
+
+    errors.push(error)
+  }
+
   errors.push(rounding_error(values))
   errors
 }
 
-// Returns how much each record's residual counts toward that move. For a record that's alone in its
-// cluster, it's the record's influence over 1 less its leverage.
-fn Basis.influences_on_rest(self, clusters: Clusters) -> List<F64>? {
-  size = @terms.size
-  own_products = @terms.flat_map(a => @terms.map(b => {
-    clusters.totals(List.filled_by(@weights.size, i => @weights[i] * a.values[i] * b.values[i]))
-  }))
+// Returns each cluster's part in an inner product.
+fn Basis.cluster_products(self, a: [F64], b: [F64], clusters: Clusters) -> List<F64> {
+  claim if are_nil(b) { are_nil(result) }
 
-  var rest = List.filled(size * size, 0.0), factors = List<F64>()
-  for cluster in 0..clusters.names.size {
-    // The terms are orthonormal, so these are their inner products over the other clusters.
-    for cell, products in own_products { rest[cell] = -products[cluster] }
-    for k in 0..size { rest[k * size + k] += 1.0 }
-    if not invert(edit rest, size) { return none }
-    for k in 0..size {
-      if not (rest[k * size + k] < 1.0 / rounding_level) { return none }
-      var factor = 0.0
-      for j, term in @terms { factor += rest[k * size + j] * term.coefficients[0] }
-      factors.push(factor)
-    }
+  clusters.totals(List.filled_by(@weights.size, i => @weights[i] * a[i] * b[i]))
+}
+
+// A cluster can hold so many of the positions that the others can't fix the polynomial. Its error
+// is then measured from a fit of the highest degree that they can.
+fn Basis.move_without(self, cluster: Int, values: [F64], clusters: Clusters) -> F64? {
+  claim if is_constant(values) and result is some(error) { is_nil(error) }
+
+  var rest = Basis { weights: @weights, terms: [] }, own = List<F64>()
+  for i, place in clusters.places {
+    if place != cluster { continue }
+    rest.weights[i] = 0.0
+    own.push(@terms[1].values[i])
   }
 
-  List.filled_by(@weights.size, i => {
-    var total = 0.0
-    for k, term in @terms {
-      total += factors[clusters.places[i] * size + k] * term.values[i]
-    }
+  // That's the case of a lone record, for which `intercept_errors` has no answer either.
+  if own.all(value => value == own[0]) { return none }
+  for term in @terms {
+    next = rest.orthonormalize(term) else break
+    rest.terms.push(next)
+  }
 
-    @weights[i] * total
-  })
+  @coefficient(0, values) - rest.coefficient(0, values)
 }
 
 // Without this, rounding alone could look like a significant jump in values that have no noise.

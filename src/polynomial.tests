@@ -67,3 +67,13 @@ test "the noise is measured around the curve" {
     and spread.is_near(2.0.sqrt(), 1e-12)
   expect basis_of([0.1, 0.5], 1).noise([1.0, 2.0]) is none
 }
+
+test "a cluster's error is measured from a line, if the others can fix no more" {
+  positions: List<F64> = [0.1, 0.2, 0.3, 0.5, 0.5, 0.75]
+  values: List<F64> = [9.0, 7.0, 8.0, 1.0, 3.0, 1.0]
+  basis = basis_of(positions, 2)
+
+  // The line through the others' means, 2 at 0.5 and 1 at 0.75, is 4 at the cutoff.
+  expect basis.cluster_errors(values, Clusters.named([0, 0, 0, 1, 2, 3])) is some(errors)
+    and errors[0].is_near(basis.coefficient(0, values) - 4.0, 1e-12)
+}

@@ -2,7 +2,8 @@
 
 import discontinuity { Jump, Options, Record, Report, Trait, analyze, estimate }
 import random
-import ./studies { drawn_schools, fifty, graded_schools, one_if, shared_schools, unclustered }
+import ./studies { drawn_schools, fifty, graded_schools, numbered, one_if, shared_schools }
+import ./studies { sharp, step, unclustered, whole_numbers, zero }
 
 test "schools of identical records get the intervals of one record for each school" {
   options = Options { width: 20.0 }
@@ -104,12 +105,25 @@ test "copies add no certainty" (seed: u16, copies: Copies, width: u8) {
   )
 }
 
-test "a side whose curve would hang on a single cluster is refused" {
-  // Three of the eligible side's four clusters have just the scores 50 and 51.
+test "a cluster that the curve can't do without gets an interval that allows for its shock" {
+  // The eligible side's other clusters have just its one or two highest scores.
+  lowest = each(68.0, 69.0)
   records = shared_schools(0.0)
-    .filter(record => record.score < 52.0 or record.cluster == 0)
-    .filter(record => record.score < 50.0 or record.cluster is some(0..=3))
-  expect estimate(records, fifty) fails :scores_too_clustered(:eligible)
+    .filter(record => record.score < 50.0 or record.score >= lowest or record.cluster == 0)
+    .map(record => {
+      is_shocked = record.cluster == 0 and record.score >= 50.0
+      Record { ..record, outcome: record.outcome + 1000.0 * one_if(is_shocked) }
+    })
+
+  options = Options { width: 30.0 }
+  jump = estimate(records, fifty, options).outcome_jump
+  expect jump.low < 4.0 < jump.high
+  expect_same(jump, estimate(records.repeat(3), fifty, options).outcome_jump)
+}
+
+test "a side whose curve would hang on a single score's cluster is refused, as for a record" {
+  records = numbered(sharp(whole_numbers(-20, 3) + [1e9], step)).repeat(each(1, 3))
+  expect estimate(records, zero) fails :scores_too_clustered(:eligible)
 }
 
 test "a cluster that dwarfs the rest gets an interval" {
