@@ -5,7 +5,7 @@ import ./discontinuity { Report, Side, Trait, TraitCheck, IntervalWarning }
 import ./discontinuity { analyze, check_bunching, check_false_cutoffs, check_traits, estimate }
 import ./src/climb { close_width }
 import ./src/design { records_on }
-import ./src/distinct { has_distinct }
+import ./src/distinct { clusters_among, has_distinct }
 import ./src/estimate as estimation { kind_moves_no_gap, kind_moves_no_line, treatment_jump_within }
 import ./src/jump { Fit, has_same_gap }
 import ./src/placebo { fits, is_sound, measured }
@@ -371,8 +371,19 @@ pub fn yes_no_admits_doubt(records: [Record], cutoff: Cutoff, options: Options) 
   estimate(records, cutoff, options)
 }
 
-// A side is warned exactly when its window meets one of the two rules, whether or not the effect is
-// withheld. `window_holds_minimum` shows that the line's count of distinct scores is the true one.
+spec fn has_clusters(records: [Record]) -> Bool {
+  any record in records { record.cluster is not none }
+}
+
+spec fn window_of(side: Side, records: [Record], cutoff: Cutoff, line: Line) -> [Record] {
+  records
+    .filter(record => cutoff.side_of(record.score) == side)
+    .filter(record => (record.score - cutoff.score).abs() < line.width)
+}
+
+// A side is warned exactly when its window meets one of the three rules, whether or not the effect
+// is withheld. `window_holds_minimum` shows that the line's count of distinct scores is the true
+// one.
 pub fn side_is_warned_exactly_when(
   side: Side,
   records: [Record],
@@ -380,12 +391,16 @@ pub fn side_is_warned_exactly_when(
   options: Options,
 ) -> Estimate {
   claim if succeeds {
-    outcomes = records
-      .filter(record => cutoff.side_of(record.score) == side)
-      .filter(record => (record.score - cutoff.score).abs() < line_on(side, result).width)
-      .map(record => record.outcome)
+    window = window_of(side, records, cutoff, line_on(side, result))
+    is_any_shared = has_clusters(records) and clusters_among(window) < window.size
     result.warnings.has(IntervalWarning { kind: :few_outcomes, side })
-      == (is_mostly_one_value(outcomes) and not is_yes_no(records))
+      == (is_mostly_one_value(window) and (is_any_shared or not is_yes_no(records)))
+  }
+
+  claim if succeeds {
+    window = window_of(side, records, cutoff, line_on(side, result))
+    result.warnings.has(IntervalWarning { kind: :few_clusters, side })
+      == (has_clusters(records) and clusters_among(window) < 10)
   }
 
   claim if succeeds {
@@ -397,11 +412,15 @@ pub fn side_is_warned_exactly_when(
 }
 
 spec fn place_of(warning: IntervalWarning) -> Int {
-  (if warning.side == :ineligible { 0 } else { 2 })
-    + (if warning.kind == :few_outcomes { 0 } else { 1 })
+  (if warning.side == :ineligible { 0 } else { 3 }) + match warning.kind {
+    :few_outcomes => 0
+    :few_scores => 1
+    :few_clusters => 2
+  }
 }
 
-// None is given twice. The ineligible side's come first, and within a side few outcomes does.
+// None is given twice. The ineligible side's come first, and within a side it's few outcomes, few
+// scores and then few clusters.
 pub fn warnings_are_in_order(
   records: [Record],
   cutoff: Cutoff,

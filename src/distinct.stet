@@ -1,5 +1,6 @@
-// What it means for records to have some number of distinct scores. It's only used by claims, and
-// it calls none of the code that counts them, so that a slip there can't change both.
+// What it means for records to have some number of distinct scores, or of clusters. It's only used
+// by claims, and it calls none of the code that counts them, so that a slip there can't change
+// both.
 
 import ./design { Cutoff, Record }
 
@@ -47,6 +48,11 @@ pub spec fn blur(records: [Record], cutoff: Cutoff) -> F64 {
 }
 
 pub spec fn how_far(record: Record, cutoff: Cutoff) -> F64 { (record.score - cutoff.score).abs() }
+
+// How many different clusters the records name.
+pub spec fn clusters_among(records: [Record]) -> Int {
+  Set.of(records.filter_map(record => record.cluster)).size
+}
 
 // A window's marks are the first few of its side's.
 pub proof fn nearest_marks(marks: [F64], records: [Record], cutoff: Cutoff, width: F64) {

@@ -145,10 +145,8 @@ fn fit_side(
 
   claim if succeeds {
     identical(
-      result.outcomes,
-      (old records)
-        .filter(record => how_far(record, cutoff) < result.line.width)
-        .map(record => record.outcome),
+      result.records,
+      (old records).filter(record => how_far(record, cutoff) < result.line.width),
     )
   }
 

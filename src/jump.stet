@@ -1,7 +1,7 @@
 // Fits a line in a window, and compares the two sides' lines at the cutoff.
 
 import ./clusters { Clusters }
-import ./design { Problem, Side }
+import ./design { Problem, Record, Side }
 import ./numbers { are_nil, is_nil, nil_hypot, norm }
 import ./polynomial { Basis, is_constant }
 import ./sample { Window }
@@ -60,8 +60,8 @@ fn Limit.error_at(self, variance: F64) -> F64 { (variance * @variance_shares.sum
 // One side's fit. The treatment shares the outcome's window, so that their jumps can be divided.
 pub data Fit {
   line: Line,
-  // The outcomes that the line is fitted to.
-  outcomes: List<F64>,
+  // The records that the line is fitted to.
+  records: List<Record>,
   outcome: Limit,
   treatment: Limit,
   // The least standard error of the outcome's limit, once any effect of the treatment is taken out.
@@ -108,7 +108,7 @@ pub fn Fit.new(window: Window, kind: OutcomeKind) -> Fit fails Problem {
     least_net_error = outcome.error_at(yes_no.least_variance_given_treatment(window, quadratic))
   }
 
-  Fit { line, outcomes, outcome, treatment, least_net_error }
+  Fit { line, records: window.records, outcome, treatment, least_net_error }
 }
 
 fn limit(linear: Basis, quadratic: Basis, values: [F64], clusters: Clusters?) -> Limit? {

@@ -7,7 +7,7 @@ import ./estimate { Estimate, estimate }
 import ./jump { Jump, Line }
 import ./options { Options }
 import ./placebo { FalseCutoff, Finding, Trait, TraitCheck, check_false_cutoffs, check_traits }
-import ./warning { IntervalWarning }
+import ./warning { IntervalWarning, enough_clusters }
 
 pub data Report {
   estimate: Estimate,
@@ -102,6 +102,8 @@ fn warning_text(warning: IntervalWarning) -> Text {
     :few_outcomes =>
       "intervals may be too narrow, since few outcomes in {window} differ from the rest"
     :few_scores => "intervals may miss, since {window} holds only the minimum of distinct scores"
+    :few_clusters =>
+      "intervals may miss, since {window} holds fewer than {enough_clusters} clusters"
   }
 }
 

@@ -1,7 +1,8 @@
 // Signs that an estimate's intervals may miss the truth more often than they say. The data can't
 // show how wide those intervals should be, so a warning changes no number.
 
-import ./design { Side }
+import ./design { Record, Side }
+import ./distinct { clusters_among }
 import ./jump { Fit }
 import ./options { Options }
 import ./yes_no { OutcomeKind }
@@ -14,9 +15,12 @@ pub type WarningKind =
   | few_outcomes
   // The window holds just the minimum of distinct scores, so it may be wider than the curve allows.
   | few_scores
+  // The window holds too few clusters to show how much they differ.
+  | few_clusters
 
 // It takes this many outcomes that differ from the rest to measure the noise.
 const enough_others = 10
+pub const enough_clusters = 10
 
 pub fn warnings_on(
   side: Side,
@@ -26,14 +30,19 @@ pub fn warnings_on(
 ) -> List<IntervalWarning> {
   claim every warning in result { warning.side == side }
   claim result.has(IntervalWarning { kind: :few_outcomes, side })
-    == (kind != :yes_no and is_mostly_one_value(fit.outcomes))
+    == (is_mostly_one_value(fit.records)
+      and (kind != :yes_no
+        or (fit.line.cluster_count is some(count) and count < fit.line.record_count)))
   claim result.has(IntervalWarning { kind: :few_scores, side })
     == (fit.line.distinct_scores == options.min_distinct_scores)
+  claim result.has(IntervalWarning { kind: :few_clusters, side })
+    == (fit.line.cluster_count is some(count) and count < 10)
 
   var warnings = List<IntervalWarning>()
 
-  // A yes/no outcome's intervals already allow for rare events.
-  if kind != :yes_no and has_few_outcomes(fit.outcomes) {
+  // A yes/no outcome's intervals already allow for rare events, so long as those are independent.
+  is_any_shared = fit.line.cluster_count is some(count) and count < fit.line.record_count
+  if (kind != :yes_no or is_any_shared) and has_few_outcomes(fit.records) {
     warnings.push(IntervalWarning { kind: :few_outcomes, side })
   }
 
@@ -41,24 +50,41 @@ pub fn warnings_on(
     warnings.push(IntervalWarning { kind: :few_scores, side })
   }
 
+  if fit.line.cluster_count is some(count) and count < enough_clusters {
+    warnings.push(IntervalWarning { kind: :few_clusters, side })
+  }
+
   warnings
 }
 
-// Says that more than half of the outcomes are exactly the same, and fewer than 10 are any other.
-pub spec fn is_mostly_one_value(outcomes: [F64]) -> Bool {
+// Says that more than half of the records have exactly the same outcome, and fewer than 10 have any
+// other. Where they name clusters, it's those that are counted toward the 10.
+pub spec fn is_mostly_one_value(records: [Record]) -> Bool {
   opaque
-  any usual in outcomes {
-    2 * outcomes.count(outcome => outcome == usual) > outcomes.size
-      and outcomes.count(outcome => outcome != usual) < 10
+  any usual in records {
+    others = records.filter(record => record.outcome != usual.outcome)
+    2 * records.count(record => record.outcome == usual.outcome) > records.size
+      and others.count(record => record.cluster is none) + clusters_among(others) < 10
   }
 }
 
-fn has_few_outcomes(outcomes: [F64]) -> Bool {
-  claim result == is_mostly_one_value(outcomes)
+fn has_few_outcomes(records: [Record]) -> Bool {
+  claim result == is_mostly_one_value(records)
 
-  // If too few differ from the usual outcome, they can't fill the first places by themselves.
-  outcomes.first_items(enough_others).any(usual => {
-    others = outcomes.count(outcome => outcome != usual)
-    others < enough_others and 2 * others < outcomes.size
-  })
+  usual = likeliest_outcome(records)
+  if 2 * records.count(record => record.outcome == usual) <= records.size { return false }
+  others = records.filter(record => record.outcome != usual)
+  clusters = Set.of(others.filter_map(record => record.cluster))
+  others.count(record => record.cluster is none) + clusters.size < enough_others
+}
+
+// Returns the outcome that more than half of the records have, if there's one (Boyer and Moore).
+fn likeliest_outcome(records: [Record]) -> F64 {
+  var leader = 0.0, lead = 0
+  for record in records {
+    if lead == 0 { leader = record.outcome }
+    lead += if lead == 0 or record.outcome == leader { 1 } else { -1 }
+  }
+
+  leader
 }

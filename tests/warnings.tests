@@ -2,7 +2,7 @@ import discontinuity {
   Cutoff, Line, Options, Record, Rule, Side, Trait, IntervalWarning, analyze, estimate,
 }
 import random
-import ./studies { evenly_scored, fifty, one_if, whole_numbers }
+import ./studies { banded, evenly_scored, fifty, graded_schools, numbered, one_if, whole_numbers }
 
 fn five_costs(cost: F64) -> List<Record> {
   evenly_scored(i => cost * one_if([5, 20, 40, 160, 190].has(i)))
@@ -119,6 +119,37 @@ test "false cutoffs and traits get no warnings" {
   expect report.verdict() == :passed and not "{report}".contains("Warning")
 }
 
+fn few_clusters(side: Side) -> IntervalWarning { IntervalWarning { kind: :few_clusters, side } }
+
+test "nine clusters in a window are few, and ten aren't" {
+  report = analyze(graded_schools(30), fifty, [], Options { width: 5.0 })
+  expect report.estimate.warnings == [few_clusters(:ineligible)]
+  expect "{report}".lines()[5]
+    == "Warning: intervals may miss, since the ineligible window holds fewer than 10 clusters"
+}
+
+test "a window that's widened to four clusters has few" {
+  expect estimate(banded(score => score / 10), fifty, Options { width: 6.5 }).warnings
+    == [few_clusters(:ineligible), few_clusters(:eligible)]
+}
+
+test "with clusters, it's those that have to differ from the rest, for a yes/no outcome too" {
+  cost = each(1200.0, 1.0)
+  single = numbered(evenly_scored(i => cost * one_if(i % 5 == 2 and i != 147)))
+  options = Options { width: 25.0 }
+  expect estimate(single.flat_map(record => [record].repeat(3)), fifty, options).warnings
+    == [few_outcomes(:eligible)]
+  expect estimate(single, fifty, options).warnings.is_empty() == (cost == 1.0)
+}
+
+test "the outcomes that differ may be any number of the first records, if their clusters are few" {
+  records = graded_schools(30).map(record => {
+    Record { ..record, outcome: if record.score < 54.5 { record.score } else { 0.0 } }
+  })
+
+  expect estimate(records, fifty, Options { width: 25.0 }).warnings == [few_outcomes(:eligible)]
+}
+
 // The rules in the plainest way. `line` only says how far the side's window reaches.
 fn due_warnings(
   side: Side,
@@ -134,16 +165,26 @@ fn due_warnings(
   is_yes_no = records.all(record => record.outcome == 0.0 or record.outcome == 1.0)
   has_few_outcomes = window.any(usual => {
     same = window.count(record => record.outcome == usual.outcome)
-    F64(same) > F64(window.size) / 2.0 and window.size - same < 10
+    others = window.filter(record => record.outcome != usual.outcome)
+    F64(same) > F64(window.size) / 2.0 and (clusters_in(others) else others.size) < 10
   })
 
+  is_any_shared =
+    window.any(a => a.cluster is not none and window.count(b => b.cluster == a.cluster) > 1)
+
   var due = List<IntervalWarning>()
-  if has_few_outcomes and not is_yes_no { due.push(few_outcomes(side)) }
+  if has_few_outcomes and (is_any_shared or not is_yes_no) { due.push(few_outcomes(side)) }
   if Set.of(window.map(record => record.score.bits())).size == minimum {
     due.push(few_scores(side))
   }
 
+  if clusters_in(window) is some(count) and count < 10 { due.push(few_clusters(side)) }
   due
+}
+
+fn clusters_in(records: [Record]) -> Int? {
+  if records.any(record => record.cluster is none) { return none }
+  Set.of(records.map(record => record.cluster)).size
 }
 
 type Minimum = u8 where 4 <= it <= 8
@@ -152,6 +193,7 @@ test "a side is warned just when its window meets the rules" (
   seed: u16,
   rule: Rule,
   minimum: Minimum,
+  has_clusters: Bool,
 ) {
   var rng = random.new(seed)
   cutoff = Cutoff { score: 0.0, rule }
@@ -162,8 +204,10 @@ test "a side is warned just when its window meets the rules" (
     odd_share = rng.float()
     var scores = whole_numbers(-15, 15).flat_map(score => List.filled(1 + rng.below(3), score))
     rng.shuffle(edit scores)
+    cluster_count = [12, 30, 1000][rng.below(3)]
     records = scores.map(score => Record {
       score,
+      cluster: if has_clusters { rng.below(cluster_count) } else { none },
       outcome: if rng.chance(odd_share) { values[rng.below(values.size)] } else { usual },
       is_treated: rng.chance(if cutoff.side_of(score) == :eligible { 0.9 } else { 0.1 }),
     })
