@@ -1,6 +1,6 @@
 // The intervals of a study that has clusters.
 
-import discontinuity { Jump, Options, Record, Report, Trait, analyze, estimate }
+import discontinuity { Cutoff, Jump, Line, Options, Record, Report, Rule, Trait, analyze, estimate }
 import random
 import ./studies { drawn_schools, fifty, graded_schools, numbered, one_if, shared_schools }
 import ./studies { sharp, step, unclustered, whole_numbers, zero }
@@ -103,6 +103,58 @@ test "copies add no certainty" (seed: u16, copies: Copies, width: u8) {
     analyze_with_trait(records, options),
     analyze_with_trait(records.repeat(copies), options),
   )
+}
+
+// Smooth, jumping and yes/no studies, with fine or whole scores.
+fn varied_study(edit rng: random.Rng) -> List<Record> {
+  is_whole = rng.chance(0.5)
+  is_yes_no = rng.chance(0.3)
+  steepness = [0.1, 0.5, 1000.0][rng.below(3)]
+  List.filled_by(40 + rng.below(400), _ => {
+    exact = 50.0 + 10.0 * rng.normal()
+    score = if is_whole { exact.round() } else { exact }
+    is_treated = rng.chance(0.05 + 0.9 / (1.0 + (steepness * (49.9 - score)).exp()))
+    outcome = (score / 5.0).sin() + one_if(is_treated) + rng.normal()
+    Record { score, outcome: if is_yes_no { one_if(outcome > 2.0) } else { outcome }, is_treated }
+  })
+}
+
+test "if each record has a cluster of its own, every number is as it is without clusters" (
+  seed: u16,
+  rule: Rule,
+  width: u8?,
+) {
+  var rng = random.new(seed)
+  records = varied_study(edit rng)
+  cutoff = Cutoff { ..fifty, rule }
+  options = Options { width: width.map(each => 0.5 + F64(each) / 8.0) }
+  traits = [
+    Trait {
+      name: "patchy",
+      values: records.map(_ => if rng.chance(0.7) { rng.normal() } else { none }),
+    },
+  ]
+  plain = analyze(records, cutoff, traits, options)
+  found = analyze(numbered(records), cutoff, traits, options)
+  expect_same_jumps(plain, found)
+  expect found.bunching == plain.bunching and found.verdict() == plain.verdict()
+  for (line, other) in [
+    (plain.estimate.ineligible_line, found.estimate.ineligible_line),
+    (plain.estimate.eligible_line, found.estimate.eligible_line),
+  ] {
+    expect other == Line { ..line, cluster_count: line.record_count }
+  }
+
+  match plain.estimate.effect {
+    :withheld(_) => expect found.estimate.effect == plain.estimate.effect
+    :estimated(size) => {
+      tolerance = 1e-6 * (size.high - size.low)
+      expect found.estimate.effect is :estimated(other)
+        and other.value == size.value
+        and other.low.is_near(size.low, tolerance)
+        and other.high.is_near(size.high, tolerance)
+    }
+  }
 }
 
 test "a cluster that the curve can't do without gets an interval that allows for its shock" {
