@@ -163,8 +163,11 @@ fn nearest_on_grid(sample: Sample) -> List<F64> {
 
 // Returns how many records there are at each of the sample's distances.
 fn records_per_score(sample: Sample) -> List<Int> {
-  var counts = List.filled(sample.distances.size, 0)
-  for record in sample.records { counts[sample.place_of(record)] += 1 }
+  var counts = List.filled(sample.distances.size, 0), place = 0
+  for own in sample.records.map(record => distance(record, sample.cutoff)).sorted() {
+    if sample.distances.get(place + 1) is some(next) and next <= own { place += 1 }
+    counts[place] += 1
+  }
 
   counts
 }

@@ -7,6 +7,7 @@
 
 import ./clusters { Clusters, are_clustered }
 import ./design { Cutoff, Record, Side, all_follow_rule }
+import ./numbers { largest_magnitude }
 import ./sample { distance }
 
 // How many standard errors it takes to believe that the share isn't level. Many bands are compared,
@@ -75,38 +76,45 @@ fn nested_bands(records: [Record], cutoff: Cutoff) -> List<Band> {
     every band in result { band.follows_rule() }
   }
 
-  var bands = List<Band>()
-  var rest = records.map(record => Point {
-    distance: distance(record, cutoff),
-    side: cutoff.side_of(record.score),
-    is_treated: record.is_treated,
-  })
-
-  while rest.max_by(point => point.distance).map(point => point.distance) is some(reach) {
+  var bands = List<Band>(), ineligible = Distances {}, eligible = Distances {}
+  for record in records {
     invariant if all_follow_rule(records, cutoff) {
-      (every point in rest { point.is_treated == (point.side == :eligible) })
+      ineligible.treated.is_empty() and eligible.untreated.is_empty()
+    }
+
+    edit own = if cutoff.side_of(record.score) == :eligible { eligible } else { ineligible }
+    edit group = if record.is_treated { own.treated } else { own.untreated }
+    group.push(distance(record, cutoff))
+  }
+
+  while ineligible.count().size() + eligible.count().size() > 0.0 {
+    invariant if all_follow_rule(records, cutoff) {
+      ineligible.treated.is_empty()
+        and eligible.untreated.is_empty()
         and every band in bands { band.follows_rule() }
     }
 
-    bands.push(Band {
-      reach,
-      ineligible: count_on(:ineligible, rest),
-      eligible: count_on(:eligible, rest),
-    })
-
-    rest.retain(point => point.distance < 0.75 * reach)
+    reach = max(ineligible.reach(), eligible.reach())
+    bands.push(Band { reach, ineligible: ineligible.count(), eligible: eligible.count() })
+    ineligible.keep_within(0.75 * reach)
+    eligible.keep_within(0.75 * reach)
   }
 
   bands
 }
 
-type Point { distance: F64, side: Side, is_treated: Bool }
+// One side's distances from the cutoff. They're kept apart, so that a band needs no counting.
+type Distances { treated: List<F64> = [], untreated: List<F64> = [] }
 
-fn count_on(side: Side, points: [Point]) -> Count {
-  Count {
-    treated: points.count(point => point.side == side and point.is_treated),
-    untreated: points.count(point => point.side == side and not point.is_treated),
-  }
+fn Distances.count(self) -> Count { Count { treated: @treated.size, untreated: @untreated.size } }
+
+fn Distances.reach(self) -> F64 {
+  max(largest_magnitude(@treated), largest_magnitude(@untreated))
+}
+
+fn Distances.keep_within(edit self, limit: F64) {
+  @treated.retain(each => each < limit)
+  @untreated.retain(each => each < limit)
 }
 
 // A climb through the cutoff draws the two sides' shares toward each other, so their evidence of

@@ -127,19 +127,14 @@ fn distinct_distances(records: [Record], cutoff: Cutoff) -> List<F64> {
   distinct
 }
 
-// Returns which of the distinct distances one of its records is at.
-pub fn Sample.place_of(self, record: Record) -> Int {
-  own = distance(record, @cutoff)
-  @distances.partition_point(each => each <= own) - 1
-}
-
 // Returns the records' distances, with just one for those that share both a cluster and a score.
 pub fn Sample.separate_distances(self) -> List<F64> {
   if not are_clustered(@records) { return @records.map(record => distance(record, @cutoff)) }
   var nearest = Map<(Int?, Int), F64>()
   for record in @records {
     own = distance(record, @cutoff)
-    edit least = nearest.get_or_insert((record.cluster, @place_of(record)), own)
+    place = @distances.partition_point(each => each <= own)
+    edit least = nearest.get_or_insert((record.cluster, place), own)
     least = min(least, own)
   }
 
