@@ -26,3 +26,16 @@ costs = [
 
 warnings = estimate(costs, Cutoff(score=70, rule=Rule.at_or_above)).warnings
 assert [(warning.kind, warning.side) for warning in warnings] == [(WarningKind.few_outcomes, Side.ineligible)]
+
+# Here a whole school has one score, and its 20 pupils share a shock.
+schools = [(random.uniform(0, 100), random.gauss(0, 1)) for _ in range(200)]
+pupils = [
+    Record(score=score, outcome=shock + 5 * (score >= 70) + random.gauss(0, 1), is_treated=score >= 70, cluster=school)
+    for school, (score, shock) in enumerate(schools)
+    for _ in range(20)
+]
+
+found = estimate(pupils, Cutoff(score=70, rule=Rule.at_or_above))
+assert found.eligible_line.record_count == 20 * found.eligible_line.cluster_count
+assert found.outcome_jump.low < 5 < found.outcome_jump.high
+assert report.estimate.eligible_line.cluster_count is None
