@@ -53,7 +53,12 @@ export fn analyze(
   traits: [Trait] = [],
   options: Options = Options {},
 ) -> Report fails Problem {
-  report.analyze(records, cutoff, traits, options)
+  Report {
+    estimate: estimate(records, cutoff, options),
+    bunching: check_bunching(records, cutoff, options),
+    false_cutoffs: check_false_cutoffs(records, cutoff, options),
+    traits: check_traits(records, traits, cutoff, options),
+  }
 }
 
 // Fits a line on each side of the cutoff, and returns the jump between them and the treatment's

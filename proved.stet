@@ -5,7 +5,7 @@ import ./discontinuity { Report, Side, Trait, TraitCheck, IntervalWarning }
 import ./discontinuity { analyze, check_bunching, check_false_cutoffs, check_traits, estimate }
 import ./src/climb { close_width }
 import ./src/design { records_on }
-import ./src/distinct { clusters_among, has_distinct }
+import ./src/distinct { clusters_among, has_distinct, within }
 import ./src/estimate as estimation { kind_moves_no_gap, kind_moves_no_line, treatment_jump_within }
 import ./src/jump { Fit, has_same_gap }
 import ./src/placebo { fits, is_sound, measured }
@@ -64,6 +64,21 @@ pub fn window_holds_minimum(
 
   claim if succeeds {
     result.record_count == own.count(record => (record.score - cutoff.score).abs() < result.width)
+  }
+
+  line_on(side, estimate(records, cutoff, options))
+}
+
+// With clusters, it also reports the true number of those, which is at least 4.
+pub fn window_holds_four_clusters(
+  side: Side,
+  records: [Record],
+  cutoff: Cutoff,
+  options: Options,
+) -> Line {
+  claim if succeeds { (result.cluster_count is not none) == has_clusters(records) }
+  claim if succeeds and result.cluster_count is some(count) {
+    count == clusters_among(window_of(side, records, cutoff, result)) and count >= 4
   }
 
   line_on(side, estimate(records, cutoff, options))
@@ -153,14 +168,18 @@ spec fn has_bad_number(records: [Record], cutoff: Cutoff) -> Bool {
     or records.any(record => not record.score.is_finite() or not record.outcome.is_finite())
 }
 
+spec fn lacks_some_clusters(records: [Record]) -> Bool {
+  has_clusters(records) and any record in records { record.cluster is none }
+}
+
 spec fn is_finite(line: Line) -> Bool {
   line.level.is_finite() and line.slope.is_finite() and line.width.is_finite()
 }
 
-// Each of the four calls refuses a NaN or an infinity, and never gives one. And each jump or effect
-// is in its interval.
+// Each of the four calls refuses a NaN or an infinity, and never gives one. Each refuses a study in
+// which only some records name a cluster. And each jump or effect is in its interval.
 pub fn estimate_is_finite(records: [Record], cutoff: Cutoff, options: Options) -> Estimate {
-  claim if has_bad_number(records, cutoff) { fails }
+  claim if has_bad_number(records, cutoff) or lacks_some_clusters(records) { fails }
   claim if succeeds {
     result.outcome_jump.is_sound() and result.treatment_jump.is_sound()
   }
@@ -177,7 +196,7 @@ pub fn estimate_is_finite(records: [Record], cutoff: Cutoff, options: Options) -
 }
 
 pub fn bunching_is_finite(records: [Record], cutoff: Cutoff, options: Options) -> Bunching {
-  claim if has_bad_number(records, cutoff) { fails }
+  claim if has_bad_number(records, cutoff) or lacks_some_clusters(records) { fails }
   claim if succeeds {
     result.ineligible_density.is_finite()
       and result.eligible_density.is_finite()
@@ -193,7 +212,7 @@ pub fn false_cutoffs_are_finite(
   cutoff: Cutoff,
   options: Options,
 ) -> List<FalseCutoff> {
-  claim if has_bad_number(records, cutoff) { fails }
+  claim if has_bad_number(records, cutoff) or lacks_some_clusters(records) { fails }
   claim if options.false_cutoffs is some(scores) and scores.any(score => not score.is_finite()) {
     fails
   }
@@ -211,7 +230,7 @@ pub fn traits_are_finite(
   cutoff: Cutoff,
   options: Options,
 ) -> List<TraitCheck> {
-  claim if has_bad_number(records, cutoff) { fails }
+  claim if has_bad_number(records, cutoff) or lacks_some_clusters(records) { fails }
   claim if traits.any(column => not fits(column, records)) { fails }
   claim if succeeds {
     every check in result { is_sound(check.finding) }
@@ -376,9 +395,7 @@ spec fn has_clusters(records: [Record]) -> Bool {
 }
 
 spec fn window_of(side: Side, records: [Record], cutoff: Cutoff, line: Line) -> [Record] {
-  records
-    .filter(record => cutoff.side_of(record.score) == side)
-    .filter(record => (record.score - cutoff.score).abs() < line.width)
+  within(records.filter(record => cutoff.side_of(record.score) == side), cutoff, line.width)
 }
 
 // A side is warned exactly when its window meets one of the three rules, whether or not the effect

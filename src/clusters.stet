@@ -2,6 +2,7 @@
 // clusters are independent.
 
 import ./design { Record }
+import ./distinct { clusters_among }
 import ./numbers { are_nil, norm }
 
 pub type Clusters {
@@ -17,15 +18,20 @@ pub fn are_clustered(records: [Record]) -> Bool {
 
 // Returns none unless every record names its cluster.
 pub fn Clusters.of(records: [Record]) -> Clusters? {
+  claim (result is not none) == are_clustered(records)
+  claim if result is some(found) { found.names.size == clusters_among(records) }
+
   if not are_clustered(records) { return none }
   Clusters.named(records.filter_map(record => record.cluster))
 }
 
 // Takes the number of each record's cluster.
 pub fn Clusters.named(numbers: [Int]) -> Clusters {
-  var seen = Map<Int, Bool>()
-  places = numbers.map(number => seen.position_or_insert(number, true))
-  Clusters { names: seen.keys(), places }
+  claim result.names.size == SpecSet.of(numbers).size()
+
+  names = Set.of(numbers)
+  places = numbers.map(number => names.position(number) else panic("each number is in the set"))
+  Clusters { names: names.keys(), places }
 }
 
 // Takes a value for each record, and returns each cluster's total.

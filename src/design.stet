@@ -113,6 +113,10 @@ pub fn check_finite(records: [Record], cutoff: Cutoff) fails Problem {
 
 // Refuses a study in which only some records name a cluster, since the rest could belong to any.
 pub fn check_clusters_named(records: [Record]) fails Problem {
+  claim succeeds
+    == (records.all(record => record.cluster is none)
+      or records.all(record => record.cluster is not none))
+
   if records.all(record => record.cluster is none) { return }
   if records.find_where(record => record.cluster is none) is some(index) {
     fail :cluster_missing(index)

@@ -49,9 +49,46 @@ pub spec fn blur(records: [Record], cutoff: Cutoff) -> F64 {
 
 pub spec fn how_far(record: Record, cutoff: Cutoff) -> F64 { (record.score - cutoff.score).abs() }
 
+pub spec fn within(records: [Record], cutoff: Cutoff, width: F64) -> [Record] {
+  opaque
+  records.filter(record => how_far(record, cutoff) < width)
+}
+
 // How many different clusters the records name.
 pub spec fn clusters_among(records: [Record]) -> Int {
-  Set.of(records.filter_map(record => record.cluster)).size
+  opaque
+  SpecSet.of(records.filter_map(record => record.cluster)).size()
+}
+
+// Says that records which are at most `reach` from the cutoff come from four different clusters.
+pub spec fn has_four_clusters(records: [Record], cutoff: Cutoff, reach: F64) -> Bool {
+  any four: List<Int?> {
+    four.size == 4 and four.all_distinct(each => each) and every each in four {
+      any record in records { record.cluster == each and how_far(record, cutoff) <= reach }
+    }
+  }
+}
+
+// A window that goes past that reach has four clusters.
+pub proof fn four_within(records: [Record], cutoff: Cutoff, reach: F64, width: F64) {
+  require has_four_clusters(records, cutoff, reach), reach < width
+  require every record in records { record.cluster is not none }
+
+  spec window = records.filter(record => how_far(record, cutoff) < width)
+
+  claim clusters_among(window) >= 4
+
+  spec named = window.filter_map(record => record.cluster)
+  prove every four: List<Int?> {
+    if four.all_distinct(each => each)
+        and (every each in four {
+          any record in records { record.cluster == each and how_far(record, cutoff) <= reach }
+        }) {
+      four.size <= clusters_among(window)
+    }
+  } by {
+    pigeonhole(four, each => each else 0, SpecSet.of(named).keys())
+  }
 }
 
 // A window's marks are the first few of its side's.

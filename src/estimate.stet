@@ -2,8 +2,9 @@
 
 import ./bandwidth { choose_width }
 import ./climb { close_width }
+import ./clusters { are_clustered }
 import ./design { Cutoff, Problem, Record, Side, check_clusters_named, check_finite, records_on }
-import ./distinct { has_distinct, how_far }
+import ./distinct { clusters_among, has_distinct, how_far, within }
 import ./effect { Effect, effect_size, weakness }
 import ./jump { Fit, Jump, Line, has_same_gap }
 import ./options { Options, default_minimum }
@@ -138,17 +139,26 @@ fn fit_side(
   }
 
   claim if succeeds { result.line.distinct_scores >= options.min_distinct_scores }
+  claim if succeeds and are_clustered(old records) {
+    result.line.cluster_count is some(count)
+      and count == clusters_among(result.records)
+      and count >= 4
+  }
+
+  claim if succeeds and (old records).all(record => record.cluster is none) {
+    result.line.cluster_count is none
+  }
+
   claim if succeeds {
     result.line.record_count
       == (old records).count(record => how_far(record, cutoff) < result.line.width)
   }
 
   claim if succeeds {
-    identical(
-      result.records,
-      (old records).filter(record => how_far(record, cutoff) < result.line.width),
-    )
+    identical(result.records, within(old records, cutoff, result.line.width))
   }
+
+  claim if succeeds { result.line.record_count == result.records.size }
 
   claim if succeeds {
     result.line.slope.is_finite()

@@ -195,6 +195,8 @@ pub fn Basis.cluster_errors(self, values: [F64], clusters: Clusters) -> List<F64
   size = @terms.size
   var errors = List<F64>(), rest = List.filled(size * size, 0.0)
   for cluster in 0..clusters.names.size {
+    invariant if is_constant(values) { are_nil(errors) }
+
     // The terms are orthonormal, so these are their inner products over the other clusters.
     for cell, overlap in overlaps { rest[cell] = -overlap[cluster] }
     for k in 0..size { rest[k * size + k] += 1.0 }
@@ -205,9 +207,11 @@ pub fn Basis.cluster_errors(self, values: [F64], clusters: Clusters) -> List<F64
 
     var error = 0.0
     for j, pull in pulls {
-      for k, term in @terms {
-        error += term.coefficients[0] * rest[k * size + j] * pull[cluster]
-      }
+      invariant if is_constant(values) { is_nil(error) }
+
+      var influence = 0.0
+      for k, term in @terms { influence += term.coefficients[0] * rest[k * size + j] }
+      error += influence * pull[cluster]
     }
 
     errors.push(error)

@@ -1,12 +1,10 @@
-// Runs the estimate and all of the checks, and words them for a reader.
+// Holds the estimate and all of the checks, and words them for a reader.
 
-import ./bunching { Bunching, check_bunching }
-import ./design { Cutoff, Problem, Record }
+import ./bunching { Bunching }
 import ./effect { Effect }
-import ./estimate { Estimate, estimate }
+import ./estimate { Estimate }
 import ./jump { Jump, Line }
-import ./options { Options }
-import ./placebo { FalseCutoff, Finding, Trait, TraitCheck, check_false_cutoffs, check_traits }
+import ./placebo { FalseCutoff, Finding, TraitCheck }
 import ./warning { IntervalWarning, enough_clusters }
 
 pub data Report {
@@ -14,16 +12,6 @@ pub data Report {
   bunching: Bunching,
   false_cutoffs: List<FalseCutoff>,
   traits: List<TraitCheck>,
-}
-
-pub fn analyze(records: [Record], cutoff: Cutoff, traits: [Trait], options: Options) -> Report
-    fails Problem {
-  Report {
-    estimate: estimate(records, cutoff, options),
-    bunching: check_bunching(records, cutoff, options),
-    false_cutoffs: check_false_cutoffs(records, cutoff, options),
-    traits: check_traits(records, traits, cutoff, options),
-  }
 }
 
 // What the checks come to. It's `incomplete` if none was suspicious, but some couldn't be run.

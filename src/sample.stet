@@ -3,7 +3,7 @@
 import ./clusters { Clusters, are_clustered }
 import ./design { Cutoff, Problem, Record, Shortage, Side, records_on }
 import ./distinct { are_marks, blur, has_distinct, how_far, is_clearly_past, is_on_a_mark }
-import ./distinct { nearest_marks }
+import ./distinct { clusters_among, four_within, has_four_clusters, nearest_marks }
 
 // The interval comes from a quadratic, which takes three scores to fix and a fourth to show noise.
 pub type MinDistinctScores = Int where it >= 4
@@ -25,6 +25,8 @@ pub type Sample {
 }
   claim are_marks(@distances, @records, @cutoff, F64.infinity())
   claim @minimum <= @distances.size and @distances[@minimum - 1] < @min_width
+  claim 0.0 <= @cluster_reach < F64.max_value()
+  claim if are_clustered(@records) { has_four_clusters(@records, @cutoff, @cluster_reach) }
 
 // It's given only its own side's records, so nothing that's made from it can depend on the others.
 pub fn Sample.new(
@@ -61,8 +63,21 @@ pub fn Sample.new(
 
 // Returns the distance at which the records first come from `fewest_clusters` clusters.
 fn reach_of_clusters(side: Side, records: [Record], cutoff: Cutoff) -> F64 fails Problem {
+  proved require every record in records { how_far(record, cutoff) < F64.max_value() / 2.0 }
+
+  claim if succeeds {
+    0.0 <= result < F64.max_value() and has_four_clusters(records, cutoff, result)
+  }
+
   var seen = List<Int?>(), reach = 0.0
   for found in 0..fewest_clusters {
+    invariant seen.size == found
+      and seen.all_distinct(each => each)
+      and 0.0 <= reach < F64.max_value()
+    invariant every each in seen {
+      any record in records { record.cluster == each and how_far(record, cutoff) <= reach }
+    }
+
     rest = records.filter(record => not seen.has(record.cluster))
     nearest = rest.min_by(record => distance(record, cutoff))
       else fail :too_few_clusters(Shortage { side, found, needed: fewest_clusters })
@@ -167,6 +182,8 @@ pub type Window {
 
 // Returns this width, or a wider one if its window would hold too few scores or clusters.
 pub fn Sample.allowed_width(self, wanted: F64) -> F64 {
+  claim result > @cluster_reach and result >= @min_width
+
   width = if wanted > @min_width { wanted } else { @min_width }
   if width > @cluster_reach { return width }
   width_to_hold(@cluster_reach, @distances.count(each => each <= @cluster_reach))
@@ -175,6 +192,13 @@ pub fn Sample.allowed_width(self, wanted: F64) -> F64 {
 // Returns the window of this width, widened if need be.
 pub fn Sample.window(self, wanted_width: F64) -> Window {
   claim result.distinct_scores >= @minimum
+  claim if are_clustered(@records) {
+    result.clusters is some(found)
+      and found.names.size == clusters_among(result.records)
+      and found.names.size >= 4
+  }
+
+  claim if @records.all(record => record.cluster is none) { result.clusters is none }
   claim has_distinct(@records, @cutoff, result.width, result.distinct_scores)
   claim identical(
     result.records,
@@ -185,6 +209,9 @@ pub fn Sample.window(self, wanted_width: F64) -> Window {
   records = @records.filter(record => distance(record, @cutoff) < width)
   distinct_scores = @distances.count(each => each < width)
   proof nearest_marks(@distances, @records, @cutoff, width)
+  prove if are_clustered(@records) { clusters_among(records) >= 4 } by {
+    four_within(@records, @cutoff, @cluster_reach, width)
+  }
 
   // As shares of a vast width, positions would be so small that their squares lost their digits.
   scale = min(width, 1e20 * @distances[distinct_scores - 1])

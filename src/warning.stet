@@ -1,6 +1,7 @@
 // Signs that an estimate's intervals may miss the truth more often than they say. The data can't
 // show how wide those intervals should be, so a warning changes no number.
 
+import ./clusters { Clusters }
 import ./design { Record, Side }
 import ./distinct { clusters_among }
 import ./jump { Fit }
@@ -61,10 +62,24 @@ pub fn warnings_on(
 // other. Where they name clusters, it's those that are counted toward the 10.
 pub spec fn is_mostly_one_value(records: [Record]) -> Bool {
   opaque
-  any usual in records {
-    others = records.filter(record => record.outcome != usual.outcome)
-    2 * records.count(record => record.outcome == usual.outcome) > records.size
-      and others.count(record => record.cluster is none) + clusters_among(others) < 10
+  any usual in records { is_usual(usual.outcome, records) }
+}
+
+spec fn is_usual(outcome: F64, records: [Record]) -> Bool {
+  others = records.filter(record => record.outcome != outcome)
+  2 * records.count(record => record.outcome == outcome) > records.size
+    and others.count(record => record.cluster is none) + clusters_among(others) < 10
+}
+
+// Zero equals its negative, so equal outcomes needn't be identical.
+proof fn equals_are_as_usual(a: F64, b: F64, records: [Record]) {
+  claim if a == b { is_usual(a, records) == is_usual(b, records) }
+
+  prove if a == b {
+    identical(
+      records.filter(record => record.outcome != a),
+      records.filter(record => record.outcome != b),
+    )
   }
 }
 
@@ -72,16 +87,41 @@ fn has_few_outcomes(records: [Record]) -> Bool {
   claim result == is_mostly_one_value(records)
 
   usual = likeliest_outcome(records)
+  prove every record in records {
+    if record.outcome == usual {
+      is_usual(record.outcome, records) == is_usual(usual, records)
+    }
+  } by {
+    equals_are_as_usual(record.outcome, usual, records)
+  }
+
+  is_nearly_all(usual, records)
+}
+
+fn is_nearly_all(usual: F64, records: [Record]) -> Bool {
+  claim result == is_usual(usual, records)
+
   if 2 * records.count(record => record.outcome == usual) <= records.size { return false }
   others = records.filter(record => record.outcome != usual)
-  clusters = Set.of(others.filter_map(record => record.cluster))
-  others.count(record => record.cluster is none) + clusters.size < enough_others
+  clusters = Clusters.named(others.filter_map(record => record.cluster))
+  others.count(record => record.cluster is none) + clusters.names.size < enough_others
 }
 
 // Returns the outcome that more than half of the records have, if there's one (Boyer and Moore).
 fn likeliest_outcome(records: [Record]) -> F64 {
+  claim every other in records {
+    if 2 * records.count(record => record.outcome == other.outcome) > records.size {
+      other.outcome == result
+    }
+  }
+
   var leader = 0.0, lead = 0
-  for record in records {
+  for at, record in records {
+    invariant lead >= 0 and every other in records {
+      2 * records[..at].count(each => each.outcome == other.outcome)
+        <= at + if other.outcome == leader { lead } else { -lead }
+    }
+
     if lead == 0 { leader = record.outcome }
     lead += if lead == 0 or record.outcome == leader { 1 } else { -1 }
   }
