@@ -4,6 +4,7 @@ import ./discontinuity { Bunching, Cutoff, Estimate, FalseCutoff, Jump, Line, Op
 import ./discontinuity { Report, Side, Trait, TraitCheck, IntervalWarning }
 import ./discontinuity { analyze, check_bunching, check_false_cutoffs, check_traits, estimate }
 import ./src/climb { close_width }
+import ./src/clusters { are_clustered }
 import ./src/design { records_on }
 import ./src/distinct { clusters_among, has_distinct, within }
 import ./src/estimate as estimation { kind_moves_no_gap, kind_moves_no_line, treatment_jump_within }
@@ -264,7 +265,8 @@ pub fn analyze_is_the_four_calls(
 }
 
 // Every window of the three checks holds the minimum, as do those that their widths are chosen in.
-// `Sample.window` makes them all, and claims that it holds its sample's minimum.
+// `Sample.window` makes them all, and claims that it holds its sample's minimum, and four clusters
+// if its records name them.
 pub fn check_windows_hold_minimum(
   records: [Record],
   cutoff: Cutoff,
@@ -273,6 +275,9 @@ pub fn check_windows_hold_minimum(
 ) -> (Bunching, List<FalseCutoff>, List<TraitCheck>) {
   claim before Sample.window(sample, _) { sample.minimum == options.min_distinct_scores }
   claim before Fit.new(window, _) { window.distinct_scores >= options.min_distinct_scores }
+  claim before Sample.window(sample, _) {
+    if are_clustered(records) { are_clustered(sample.records) }
+  }
 
   (
     check_bunching(records, cutoff, options),
@@ -298,6 +303,10 @@ pub fn estimate_windows_hold_minimum(
   claim before Fit.new(window, _) {
     window.distinct_scores >= asked
       or (window.distinct_scores >= 5 and treatment_jump_within returned _)
+  }
+
+  claim before Sample.window(sample, _) {
+    if are_clustered(records) { are_clustered(sample.records) }
   }
 
   estimate(records, cutoff, options)

@@ -1,5 +1,7 @@
 // What the user supplies: the records, and the rule that divides them into two sides.
 
+import ./clusters { are_clustered }
+
 // One person, shop or other unit.
 pub data Record {
   score: F64,
@@ -45,6 +47,8 @@ pub fn Cutoff.side_above(self) -> Side {
 }
 
 pub fn records_on(side: Side, records: [Record], cutoff: Cutoff) -> List<Record> {
+  claim if are_clustered(records) { are_clustered(result) }
+
   records.filter(record => cutoff.side_of(record.score) == side)
 }
 

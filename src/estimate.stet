@@ -95,6 +95,7 @@ pub fn treatment_jump_within(
     Record { ..record, outcome: if record.is_treated { 1.0 } else { 0.0 } }
   })
 
+  prove if are_clustered(records) { are_clustered(treated) }
   jump_if_any(treated, :yes_no, cutoff, Options { ..options, width })
 }
 

@@ -1,5 +1,6 @@
 // Looks for jumps where there should be none.
 
+import ./clusters { are_clustered }
 import ./design { Cutoff, Problem, Record, Side, check_clusters_named, check_finite, records_on }
 import ./estimate { jump_if_any, jump_in_outcome }
 import ./jump { Jump }
@@ -146,6 +147,7 @@ pub fn check_traits(
 
 fn with_trait_as_outcome(records: [Record], column: Trait) -> List<Record> fails Problem {
   claim succeeds == fits(column, records)
+  claim if succeeds and are_clustered(records) { are_clustered(result) }
 
   if column.values.size != records.size { fail :trait_size_differs(column.name) }
   var known = List<Record>()
