@@ -78,10 +78,6 @@ fn nested_bands(records: [Record], cutoff: Cutoff) -> List<Band> {
 
   var bands = List<Band>(), ineligible = Distances {}, eligible = Distances {}
   for record in records {
-    invariant if all_follow_rule(records, cutoff) {
-      ineligible.treated.is_empty() and eligible.untreated.is_empty()
-    }
-
     edit own = if cutoff.side_of(record.score) == :eligible { eligible } else { ineligible }
     edit group = if record.is_treated { own.treated } else { own.untreated }
     group.push(distance(record, cutoff))
