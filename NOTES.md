@@ -1,7 +1,7 @@
 # Notes
 
 ## Open questions
-None.
+- **Should the check for bunching be refused when it has too few clusters ever to be suspicious?** It takes 4 clusters that agree to reach a confidence of 0.95, 7 to reach 0.99, and more if their sizes differ. Since 4 clusters are to be enough for a window, I let it run, so it can pass with no way to fail. README.md gives that as a limit.
 
 ## Rules that must always hold
 1. No record influences the line on the other side of the cutoff, even through a cluster that they share. That covers its window, so each side chooses its own width from its own records.
@@ -24,6 +24,7 @@ None.
 - Clusters widen a window only if it would hold fewer than 4. Its edge then goes one average gap between scores past the fourth cluster's nearest record.
 - A side with fewer than 4 clusters is refused with its count, and a false cutoff or a trait is then untested. Too few scores, on either side, is reported first.
 - If a window's other clusters have too few scores to fix a curve without one of them, the study still gets an interval. That cluster's noise is measured from their line, or else their mean.
+- In the check for bunching and the look for a climb, clusters are never taken to have less noise than independent records would. Toward a climb, exceptions on a side that all lie in one cluster count no more than a single record can.
 - If a side's outcome is constant, its window takes in the whole side.
 - Scores that differ only by rounding count as one distinct score: their distances from the cutoff agree to 10 digits, or to the tenth digit of the side's upper quartile of distances, or to the last few bits of the cutoff. The side of a score is still decided exactly.
 - The treated share is fitted in the outcome's window. Both its jump and its bias-corrected jump have to reach `min_treatment_jump`. A share that falls at the cutoff counts as much as one that rises.

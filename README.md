@@ -1,5 +1,5 @@
 # discontinuity
-When a scholarship or a discount goes to everyone past some score, those just either side of the cutoff make a natural experiment. This Stet package estimates the jump in their outcome (a regression discontinuity). It chooses the window from the data, gives an interval, and checks for signs that the scores were gamed.
+When a scholarship or a discount goes to everyone past some score, those just either side of the cutoff make a natural experiment. This Stet package estimates the jump in their outcome (a regression discontinuity). It chooses the window from the data, gives an interval that can allow for clusters, and checks for signs that the scores were gamed.
 
 ## Using it
 Add it to a project with `stet add PATH/TO/THIS/FOLDER stats/discontinuity`.
@@ -55,7 +55,7 @@ demo/main.stet compares an honest exam with a gamed one. Build it with `stet bui
 
 **The verdict covers only the checks that you asked for.** With an empty list of `false_cutoffs`, none is tried, and the verdict can still be `:passed`. The same goes for traits. With neither, it rests on the check for bunching alone.
 
-A cutoff's rule says who is eligible: `:above`, `:at_or_above`, `:below` or `:at_or_below`. Every jump is the eligible side less the other. A call fails with a `Problem` that says why if it's given a NaN or an infinity, or if a side has too few scores to fit. You can leave out `options`, and `analyze`'s `traits`.
+A cutoff's rule says who is eligible: `:above`, `:at_or_above`, `:below` or `:at_or_below`. Every jump is the eligible side less the other. A call fails with a `Problem` that says why if it's given a NaN or an infinity, or if a side has too few scores or clusters to fit. You can leave out `options`, and `analyze`'s `traits`.
 
 **Record a yes/no outcome or trait as 0 or 1.** It then gets intervals that stay honest when events are rare or nearly universal. Only 0 and 1 are recognized, so recode 1 and 2, or 0 and 100, first. A single other value, such as -1 for unknown, makes it an ordinary number, whose intervals are too narrow for rare events.
 
@@ -64,22 +64,70 @@ A cutoff's rule says who is eligible: `:above`, `:at_or_above`, `:below` or `:at
 | `confidence` | 0.95 | The level of the intervals. Each of the three checks raises a false alarm about `1 - confidence` of the time, however many cutoffs or traits it tries. |
 | `min_distinct_scores` | 5 | How many each side's window must hold, from 4 up. |
 | `min_treatment_jump` | 0.05 | The effect is withheld if the treated share jumps by less, or if that jump's interval includes zero. It's also withheld if the jump could be a smooth change. |
-| `width` | from the data | A fixed reach for the lines' window on each side. It's widened if it holds too few scores. A vast one weighs all of the records alike. |
+| `width` | from the data | A fixed reach for the lines' window on each side. It's widened if it holds too few scores or clusters. A vast one weighs all of the records alike. |
 | `false_cutoffs` | the middle of each side | The scores at which to try false cutoffs. An empty list turns that check off. |
+
+## Clusters
+If records aren't independent, as when a grant goes to a whole school or pupils share a teacher, give each one its `cluster`, which is any whole number. A cluster's records may be related in any way, and different clusters are taken to be independent. Its records needn't be adjacent or share a score, and may lie on both sides of the cutoff.
+
+```stet
+import random
+import stats/discontinuity { Cutoff, Record }
+
+fn main() {
+  // Each of 150 schools has one score, and a shock that its 30 pupils share. The grant adds 5.
+  var rng = random.new(1), records = List<Record>()
+  for school in 0..150 {
+    (score, shock) = (100.0 * rng.float(), rng.normal())
+    is_treated = score >= 50.0
+    for _ in 0..30 {
+      outcome = 0.3 * score + (if is_treated { 5.0 } else { 0.0 }) + shock + rng.normal()
+      records.push(Record { score, outcome, is_treated, cluster: school })
+    }
+  }
+
+  report = discontinuity.analyze(records, Cutoff { score: 50.0, rule: :at_or_above })
+  Console.print("{report}")
+  if report.estimate.eligible_line.cluster_count is some(count) {
+    Console.print("The eligible line rests on {count} schools.")
+  }
+}
+```
+```text
+Effect of treatment: 5.438 (3.263 to 7.605)
+Jump in outcome: 5.438 (3.263 to 7.605)
+Jump in treated share: 1 (1 to 1)
+Ineligible window: width 16.44, 690 records, 23 distinct scores, 23 clusters
+Eligible window: width 14.23, 660 records, 22 distinct scores, 22 clusters
+Checks: passed
+  Bunching: passed, density 18.1 ineligible and 50.84 eligible, p = 0.124
+  False cutoff at 23.9444: passed, jump 0.8665 (-4.216 to 6.128), p = 0.614
+  False cutoff at 70.2113: passed, jump -0.3566 (-2.508 to 2.351), p = 0.937
+The eligible line rests on 22 schools.
+```
+
+- **Name a cluster for every record, or for none.** Otherwise each call fails with `:cluster_missing`, and the index of the first record that has none.
+- **Every window holds at least 4 clusters on each side,** and is widened if need be, even if you gave its `width`. A side with fewer fails with `:too_few_clusters`, unless either side has too few scores. A false cutoff or a trait with fewer is untested.
+- **In a given window the lines don't change,** so a large cluster weighs more than a small one. Every interval and p-value allows for the clusters, as do a chosen width, the check for bunching and the decision to withhold an effect.
+- **Copies add no certainty.** With a given `width`, copying every record the same number of times within its cluster changes no jump's interval, though a yes/no outcome's or trait's may change. If each record has a cluster of its own, the numbers are those that you'd get without clusters.
 
 ## Warnings
 Some studies can't show how wide their intervals should be. The estimate's `warnings` then list each reason's `kind` and `side`, even if the effect is withheld, and a report prints a line for each. The ineligible side's come first, and within a side they're in the order below. A warning changes no number, no check and no verdict, so **look at the warnings as well as the verdict.** False cutoffs and traits get none.
 
 **Many warned studies are sound.** A warning says that the interval can't be vouched for, and not that it's wrong. With a rare cost and 3,000 records, nearly every study is warned, yet 9 intervals of 10 hold the truth. With ten whole scores on a side, nearly every study is warned too, yet if the outcome is straight, 95 of 100 hold it.
 
-**`:few_outcomes`** means that more than half of the records in a side's window have exactly the same outcome, and fewer than 10 have any other, as with a cost that few people have. The noise is measured from those few, so the intervals may be far too narrow, or have no length at all. A yes/no outcome never gets this warning.
+**`:few_outcomes`** means that more than half of the records in a side's window have exactly the same outcome, and fewer than 10 have any other, as with a cost that few people have. The noise is measured from those few, so the intervals may be far too narrow, or have no length at all. With clusters, it's fewer than 10 clusters that have a record there with any other outcome. A yes/no outcome gets this warning only if two records in the window share a cluster.
 - Get more records, if you can. If the outcome is about straight, a larger `width` takes in more of those that you have.
-- Or study whether there was any cost at all, as 0 or 1. Those intervals allow for rare events.
+- Or study whether there was any cost at all, as 0 or 1. Those intervals allow for rare events among independent records.
 
 **`:few_scores`** means that a side's window holds exactly `min_distinct_scores` distinct scores, whether its width was chosen or given. The minimum may have kept the window wider than the outcome's curve allows. The intervals may then miss, and more records make that likelier.
 - Use finer scores, such as the marks before they were rounded.
 - Or plot the mean outcome at each score in the window. If those means bend sharply, don't rely on the interval.
 - Don't raise `width` to be rid of this warning. That hides it, and makes any bias worse.
+
+**`:few_clusters`** means that a side's window holds fewer than 10 clusters. The noise is measured from how those few differ, so the intervals may miss, above all if the clusters are unlike in size or in noise.
+- Get more clusters, if you can. More records in the same ones don't help.
+- If the outcome is about straight, a larger `width` may take in more of those that you have.
 
 ## How it works
 - **Lines** are fitted by least squares, with weights that fall to zero at the window's edge. Each side chooses its own width to minimize the estimated squared bias plus variance, after Calonico, Cattaneo and Titiunik (2014).
@@ -88,9 +136,15 @@ Some studies can't show how wide their intervals should be. The estimate's `warn
 - **A smooth climb in treatment** can look like a jump in the outcome's window, which is where the treated share's reported jump is measured. So the share near the cutoff is compared with the share further out. If they differ, the window is narrowed until the share is about level, and the jump has to show there too. If you raise `min_distinct_scores`, it has to show with the default as well, since a wide window can span the whole climb. If it doesn't, the effect is withheld as `:smooth_treatment_change`.
 - **Bunching** compares local lines through the density of scores, after McCrary (2008). It allows for scores on an even grid, such as whole numbers, and fits quadratics if a side's scores force a wide window. A place on the grid that nobody has is a hole, so don't drop the records at the cutoff before this check.
 - **A false cutoff** uses only the records on its side of the real one.
+- **With clusters, an interval** comes from how far the jump moves when each cluster is left out in turn (the CR3 jackknife). A cluster is left out of both sides at once, so what its records have in common cancels. The degrees of freedom count clusters too, and fall if a few of them carry most of the weight.
+- **The other steps use a design effect,** which is how many of the clustered records it takes to be worth an independent one, as measured in the window at hand. It scales the noise that a chosen width is balanced against, a yes/no outcome's least noise, the evidence for a climb, and both the noise and the width of the check for bunching. In all but the first it's at least 1, so a yes/no outcome keeps the least noise of independent records. Toward a chosen window's 10 records, those that share both a cluster and a score count as one.
 
 ## Limits
-- Records are taken to be independent. There's no allowance for clusters, such as pupils in one class.
+- **There's one level of clusters, and records that name none are taken to be independent.** For classes within schools, give the school. Clusters that cross, such as school and year, aren't allowed for.
+- With few clusters, or one that dwarfs the rest, intervals are often very wide. With 20 schools that each have one score, they're about nine times as long as the outcome's standard deviation. A window can hold 10 clusters, and so get no warning, though one or two of them carry it.
+- **The check for bunching can't see gaming by just a few clusters,** since one cluster's scores may be related in any way. At 0.95 it takes at least 4 that agree, and at 0.99 it takes 7, so with fewer it passes whatever the scores are. Gaming that was always found in 5 equal schools was found in 58 of 100 studies of 4.
+- If no record in a window has a yes/no event, or all do, nothing shows how a cluster's records are related. They're then taken to move as one, so the interval is about as wide as with one record for each cluster that has one score.
+- If clusters of very different sizes are treated whole, chance looks like a climb more often. With 1,000 schools of 5 to 100 pupils, that cost a real jump its effect in 4 of 100 studies, against under 1 with equal schools.
 - With about 50 records on a side, intervals are wider than they need be.
 - **With coarse scores, intervals can be far too narrow,** since `min_distinct_scores` forces the window wider than the curve allows. That happens at the default too, with about ten scores on a side and a strong curve. You're warned only if the window holds just the minimum. One that's too wide for another reason gets no warning, as when you give a large `width`, or when it has to reach further for its 10 records. With 100 records over 100 whole scores and a strong curve, about 14 of 100 studies miss with no warning.
 - Intervals can also be too narrow if the outcome wiggles near the cutoff and the scores reach many times further. Leave out the far records, or give a `width`.
@@ -107,14 +161,15 @@ Some studies can't show how wide their intervals should be. The estimate's `warn
 These hold for every input on which a call gives an answer. Most are in proved.stet. `analyze` is proved to give just what the four separate calls do, and to answer whenever they all do, so each promise holds for it too.
 
 **Sides**
-- A side's line and window are the same to the last bit, whatever the records on the other side are.
+- A side's line and window are the same to the last bit, whatever the records on the other side are, and whatever clusters they name.
 - A score exactly at the cutoff is on the side that the rule names.
 - The gap between a false cutoff's lines is the same to the last bit, whatever the records across the real cutoff are. So is its interval, unless those records change whether the outcome is yes/no. One that's at the real cutoff is always untested.
 
 **Windows**
 - A line's `record_count` and `distinct_scores` are the true counts for its side and its width, and the second is at least the minimum. The claim has its own definition of a distinct score, in src/distinct.stet. That its allowance for rounding is enough for real scores is only tested.
 - Every other window holds the minimum too: each false cutoff's and trait's, the check for bunching's, and the one that tells a jump from a climb. The one exception is that a minimum over 5 has that last look taken a second time with 5, which can only withhold the effect. That a window's records all count toward the numbers, and that `Bunching.width` describes its wider window, is only tested.
-- A line's chosen width is never under its side's floor, and nor are the pilot window and the others that it's chosen in. That the floor takes in 10 records, or else the whole side, is only tested.
+- A line has a `cluster_count` exactly when the records name clusters. It's then the true count for its side and its width, and at least 4. Every other window holds 4 too. That a window is widened no further than that needs, and that a refusal has the right side and count, is only tested.
+- A line's chosen width is never under its side's floor, and nor are the pilot window and the others that it's chosen in. That the floor takes in 10 records, or else the whole side, and counts copies once, is only tested.
 
 **The effect**
 - If everyone follows the rule, the treated share jumps by exactly 1 and the effect is never withheld.
@@ -130,7 +185,7 @@ These hold for every input on which a call gives an answer. Most are in proved.s
 - The verdict is `:suspicious` exactly when some check is, and `:passed` exactly when each one in the report passed, whatever the warnings are. That can be bunching alone, if you asked for no other.
 
 **Numbers**
-- A score, an outcome, a cutoff or a trait's value that isn't finite is refused, and so is a trait of the wrong length.
+- A score, an outcome, a cutoff or a trait's value that isn't finite is refused, and so is a trait of the wrong length. So is a study in which only some records name a cluster, though the index that it's refused with is only tested.
 - A yes/no outcome's jump is never significant when its interval includes zero.
 
 ## What's checked on every call
@@ -145,5 +200,6 @@ These are proved too, but only because the code tests its own answer. Otherwise 
 - That with a rare cost, or coarse scores on a strong curve, an interval seldom misses without a warning, and that two ordinary studies are seldom warned, by simulation. That warned studies keep their numbers is tested on examples.
 - That smooth changes in treatment seldom give an effect, and that real jumps nearly always do when not everyone follows the rule, by simulation.
 - That the three checks find planted faults and seldom raise false alarms, and where the default false cutoffs go. No claim says that the densities or a check's p-value are right.
+- That intervals, p-values, chosen widths and the checks allow for clusters. No claim covers that arithmetic. Intervals are compared with refitting without each cluster, and drawn studies of schools count the misses, false alarms, effects and gaming found. That copies add no certainty, and that clusters of one change no number, is tested on generated studies.
 - That a report's text and a refusal's message say what was found, with enough digits.
-- Size: a million records with one trait get the right answer. Measured by hand, `analyze` takes under a second and about 150 MB for them.
+- Size: a million records with one trait get the right answer. Measured by hand, `analyze` takes under a second and about 190 MB for them. In 30,000 clusters, or each in its own, they're tested to take under 10 seconds, and take about 3.
