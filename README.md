@@ -202,4 +202,4 @@ These are proved too, but only because the code tests its own answer. Otherwise 
 - That the three checks find planted faults and seldom raise false alarms, and where the default false cutoffs go. No claim says that the densities or a check's p-value are right.
 - That intervals, p-values, chosen widths and the checks allow for clusters. No claim covers that arithmetic. Intervals are compared with refitting without each cluster, and drawn studies of schools count the misses, false alarms, effects and gaming found. That copies add no certainty, and that clusters of one change no number, is tested on generated studies.
 - That a report's text and a refusal's message say what was found, with enough digits.
-- Size: a million records with one trait get the right answer. Measured by hand, `analyze` takes under a second and about 190 MB for them. In 30,000 clusters, or each in its own, they're tested to take under 10 seconds, and take about 3.
+- Size: a million records with one trait get the right answer. Measured by hand, `analyze` takes under a second and about 190 MB for them. In 30,000 clusters, or each in its own, they're tested to take under 10 seconds, and take about 2.

@@ -145,15 +145,21 @@ fn distinct_distances(records: [Record], cutoff: Cutoff) -> List<F64> {
 // Returns the records' distances, with just one for those that share both a cluster and a score.
 pub fn Sample.separate_distances(self) -> List<F64> {
   if not are_clustered(@records) { return @records.map(record => distance(record, @cutoff)) }
-  var nearest = Map<(Int?, Int), F64>()
-  for record in @records {
-    own = distance(record, @cutoff)
-    place = @distances.partition_point(each => each <= own)
-    edit least = nearest.get_or_insert((record.cluster, place), own)
-    least = min(least, own)
+  var points = @records.map(record => (distance(record, @cutoff), record.cluster))
+
+  // The bits of floats that aren't negative are in their order, and are quicker to sort.
+  points.sort_by_int(point => Int(point.0.bits()))
+  var separate = List<F64>(), seen = Set<Int?>(), place = 0
+  for (own, cluster) in points {
+    if @distances.get(place + 1) is some(next) and next <= own {
+      place += 1
+      seen = Set()
+    }
+
+    if seen.add(cluster) { separate.push(own) }
   }
 
-  nearest.values()
+  separate
 }
 
 pub fn distance(record: Record, cutoff: Cutoff) -> F64 { (record.score - cutoff.score).abs() }
