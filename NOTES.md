@@ -1,16 +1,16 @@
 # Notes
 
 ## Open questions
-- **Should the check for bunching be refused when it has too few clusters ever to be suspicious?** It takes 4 clusters that agree to reach a confidence of 0.95, 7 to reach 0.99, and more if their sizes differ. Since 4 clusters are to be enough for a window, I let it run, so it can pass with no way to fail. README.md gives that as a limit.
+- **Should a smooth climb in treatment among the left-out records withhold the effect?** Leaving records out is meant to give the effect that dropping them by hand does. But dropping them can hide a climb, and rule 4 allows it no effect. I kept rule 4, so such an effect is withheld, though by hand it's given. The price is that a firm rule can lose its effect if many of the left-out records break it.
 
 ## Rules that must always hold
 1. No record influences the line on the other side of the cutoff, even through a cluster that they share. That covers its window, so each side chooses its own width from its own records.
 2. A record exactly at the cutoff goes to the side that the declared rule names.
 3. The window holds the minimum number of distinct scores on each side, or there's no estimate. The minimum is an option, 5 by default and never under 4. The second look for a smooth climb may use 5 scores, so long as it can only withhold an effect. Every other window holds the full minimum. With clusters, every window also holds at least 4 of them on each side, even if I gave the width.
-4. I'm given no effect when treatment barely changes at the cutoff: when the treated share jumps by under 0.05 (an option), or its jump could be chance. Nor am I given one when treatment changes smoothly through the cutoff, however few or many records I have, beyond the false alarms that the confidence allows and README.md's limits on steepness and on a bell-shaped share. The reason that's given never contradicts the numbers beside it.
+4. I'm given no effect when treatment barely changes at the cutoff: when the treated share jumps by under 0.05 (an option), or its jump could be chance. Nor am I given one when treatment changes smoothly through the cutoff, however few or many records I have, beyond the false alarms that the confidence allows and README.md's limits on steepness and on a bell-shaped share. That holds if I leave out the records that it climbs among, too. The reason that's given never contradicts the numbers beside it.
 5. An interval holds the true value at least about as often as its confidence says, for yes/no outcomes too, or I'm warned. The exceptions are the treated share's own interval, which isn't widened, and README.md's other limits. An interval that's warned of isn't widened either, and its study isn't refused. A yes/no outcome's intervals never have zero length, and its p-value goes with its interval.
 6. A check that couldn't be run never looks like one that passed, and the real jump never sets off a false cutoff.
-7. Bad data is refused with a reason, and that includes a study in which only some records name a cluster. I never get a NaN or an infinity as an answer.
+7. Bad data is refused with a reason, and that includes a study in which only some records name a cluster. It's refused even in a record that's left out, and an index counts every record. I never get a NaN or an infinity as an answer.
 8. I'm warned exactly when these three rules say so, even if the effect is withheld, and a warning changes no number and no verdict. False cutoffs and traits get none.
    - A side gets *few outcomes* when more than half of the records in its window have exactly the same outcome, and fewer than 10 have any other. With clusters, it's fewer than 10 clusters that have a record there with any other. A yes/no outcome gets it only if two records in that window share a cluster.
    - A side gets *few scores* when its window holds exactly `min_distinct_scores` distinct scores, whether its width was chosen or given.
@@ -18,8 +18,13 @@
 9. Every interval and p-value allows for clusters, and so do a chosen width, the check for bunching and the decision to withhold an effect. A cluster on both sides is one cluster. A yes/no outcome keeps at least the least noise that it would have without clusters.
 10. Copies add no certainty. If I give a width, and copy every record the same number of times within its cluster, no jump's interval changes beyond rounding, unless that outcome or trait is yes/no.
 11. If each record has a cluster of its own, every number is as it is without clusters, apart from rounding.
+12. Changing a left-out record's outcome or trait to any other finite number changes nothing that I get back.
+13. The check for bunching gives the same answer, whatever I leave out.
 
 ## Other rules
+- With `leave_out_within`, the records that are at most that far from the cutoff are left out of the estimate, the false cutoffs and the traits. Those are then what dropping the records by hand would give, but for rule 4.
+- A record that's further only by rounding is left out too. Rounding is as it is for distinct scores, below, and is judged from all of the scores on the record's own side, even for a trait that some of them lack.
+- If the records that are kept give an effect, the look for a smooth climb is taken again with the left-out ones put back, apart from any at the cutoff itself. It reads only their scores, treatment and clusters, and can only withhold the effect.
 - A line's window that's chosen from the data holds at least 10 records, if the side has that many, and so do the pilot window and the others that it's chosen in. Records that share both a cluster and a score count as one toward that. The check for bunching and the closer look at the treated share have no such floor. The line's window doesn't reach for outlying scores (past the upper quartile of the distances by three times their spread), unless it needs them for a minimum.
 - Clusters widen a window only if it would hold fewer than 4. Its edge then goes one average gap between scores past the fourth cluster's nearest record.
 - A side with fewer than 4 clusters is refused with its count, and a false cutoff or a trait is then untested. Too few scores, on either side, is reported first.
@@ -31,8 +36,9 @@
 - Where the treated share isn't level, its jump is also tested in a window of its own, whatever `width` says. That window has one width for both sides and holds the minimum of scores, and it moves no line. The jump there must go the same way, exclude zero, reach `min_treatment_jump`, and keep half of its size after correction. If the minimum is over 5, the jump must also do all that in a window that needs only 5. Otherwise, or if a window can't be fitted, the effect is withheld as `:smooth_treatment_change`.
 - The check for bunching flags an excess on either side. It uses one width for both sides, which it chooses itself, whatever `width` says. If one side needs more to hold the minimum, the other follows by at most one gap between scores, and the wider is reported.
 - The check for bunching reads the grid from the scores that are common near the cutoff. Those between them are passed over while they hold under a quarter as many records, but their records still count.
+- The check for bunching runs with 4 clusters on a side, even at a confidence that so few can never reach.
 - On a grid, a score next to the cutoff that nobody has is a hole in the side that the rule gives it to. So a large study looks bunched if its records at the cutoff were dropped, or its scale skips that score.
 - A false cutoff takes the real cutoff's rule, and chooses its own window unless `width` is given. One that's exactly at the real cutoff is reported as untested.
 - Each trait chooses its own window unless `width` is given. A record whose value is unknown is left out of that trait's check alone.
-- Whether an outcome is yes/no is decided from all of the records, for a false cutoff and a warning too. For a trait, it's decided from its known values.
+- Whether an outcome is yes/no is decided from all of the records that aren't left out, for a false cutoff and a warning too. For a trait, it's decided from its known values among those.
 - A report prints four significant digits, or more if it takes more to show two digits of an interval's length. An interval of zero length is printed in full. A false cutoff's score gets six, or enough for two digits of the lines' narrower window.
