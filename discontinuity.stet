@@ -25,6 +25,7 @@ pub type Confidence = significance.Confidence
 pub type MinDistinctScores = sample.MinDistinctScores
 pub type MinTreatmentJump = settings.MinTreatmentJump
 pub type Width = settings.Width
+pub type Distance = settings.Distance
 
 pub type Problem = design.Problem
 pub type Shortage = design.Shortage

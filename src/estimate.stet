@@ -6,8 +6,9 @@ import ./clusters { are_clustered }
 import ./design { Cutoff, Problem, Record, Side, check_clusters_named, check_finite, records_on }
 import ./distinct { clusters_among, has_distinct, how_far, within }
 import ./effect { Effect, effect_size, weakness }
+import ./hole { Hole }
 import ./jump { Fit, Jump, Line, has_same_gap }
-import ./options { Options, default_minimum }
+import ./options { Distance, Options, default_minimum }
 import ./sample { Sample, check_scores_first }
 import ./warning { IntervalWarning, warnings_on }
 import ./yes_no { OutcomeKind, outcome_kind }
@@ -23,11 +24,25 @@ pub data Estimate {
   // Reasons to doubt the intervals, with the ineligible side's first, and each side's in their
   // kinds' order.
   warnings: List<IntervalWarning>,
+  // How many records were left out, and the option that asked for it.
+  left_out_count: Int = 0,
+  left_out_within: Distance? = none,
 }
 
 pub fn estimate(records: [Record], cutoff: Cutoff, options: Options) -> Estimate fails Problem {
   check_finite(records, cutoff)
   check_clusters_named(records)
+  reach = options.leave_out_within else return estimate_from(records, cutoff, options)
+  kept = Hole.new(records, cutoff, reach).outside(records)
+  Estimate {
+    ..estimate_from(kept, cutoff, options),
+    left_out_count: records.size - kept.size,
+    left_out_within: reach,
+  }
+}
+
+// Uses all of these records, which are known to be finite.
+fn estimate_from(records: [Record], cutoff: Cutoff, options: Options) -> Estimate fails Problem {
   check_scores_first(records, cutoff, options.min_distinct_scores)
   kind = outcome_kind(records)
   ineligible =

@@ -2,6 +2,7 @@ import ./sample { MinDistinctScores }
 import ./significance { Confidence }
 
 pub type Width = F64 where 0.0 < it <= F64.max_value()
+pub type Distance = F64 where 0.0 <= it <= F64.max_value()
 pub type MinTreatmentJump = F64 where 0.0 < it <= 1.0
 
 pub const default_minimum = 5
@@ -19,4 +20,7 @@ pub data Options {
   width: Width? = none,
   // The scores at which to try false cutoffs, or none for the middle of each side.
   false_cutoffs: List<F64>? = none,
+  // The estimate, the false cutoffs and the traits go without the records that are at most this far
+  // from the cutoff. The check for bunching still sees them.
+  leave_out_within: Distance? = none,
 }

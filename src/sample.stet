@@ -114,13 +114,7 @@ fn distinct_distances(records: [Record], cutoff: Cutoff) -> List<F64> {
   claim are_marks(result, records, cutoff, F64.infinity())
 
   sorted = records.map(record => distance(record, cutoff)).sorted()
-  var different = copy sorted
-  different.dedup()
-
-  // Scores that were centered on the cutoff keep the errors that they had before, so beside it only
-  // the side's other distances can say how small a gap is.
-  upper_quartile = if different.is_empty() { 0.0 } else { different[different.size * 3 / 4] }
-  least_gap = 8.0 * F64.epsilon() * cutoff.score.abs() + 1e-10 * upper_quartile
+  least_gap = least_gap_among(sorted, cutoff)
   prove identical(least_gap, blur(records, cutoff))
   var distinct = List<F64>()
   for at, each in sorted {
@@ -134,12 +128,28 @@ fn distinct_distances(records: [Record], cutoff: Cutoff) -> List<F64> {
 
     invariant every i in 0..at { is_on_a_mark(sorted[i], distinct, least_gap) }
 
-    rounding = 1e-10 * each + least_gap
-    if distinct.last() is some(last) and not (each > last and each - last > rounding) { continue }
+    if distinct.last() is some(last) and not is_further(each, last, least_gap) { continue }
     distinct.push(each)
   }
 
   distinct
+}
+
+// Takes one side's distances, in order, and returns the gap that rounding could leave between any
+// two of them.
+pub fn least_gap_among(sorted: [F64], cutoff: Cutoff) -> F64 {
+  var different = copy sorted
+  different.dedup()
+
+  // Scores that were centered on the cutoff keep the errors that they had before, so beside it only
+  // the side's other distances can say how small a gap is.
+  upper_quartile = if different.is_empty() { 0.0 } else { different[different.size * 3 / 4] }
+  8.0 * F64.epsilon() * cutoff.score.abs() + 1e-10 * upper_quartile
+}
+
+// Says whether one distance is past another by more than rounding.
+pub fn is_further(far: F64, near: F64, least_gap: F64) -> Bool {
+  far > near and far - near > 1e-10 * far + least_gap
 }
 
 // Returns the records' distances, with just one for those that share both a cluster and a score.

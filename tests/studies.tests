@@ -101,3 +101,31 @@ pub fn drawn_schools(edit rng: random.Rng) -> List<Record> {
 pub fn numbered(records: [Record]) -> List<Record> {
   List.filled_by(records.size, i => Record { ..records[i], cluster: i })
 }
+
+// Each whole mark from 0 to 99 has 11 records, and this is the trait of record i.
+pub fn flair(i: Int) -> F64 { F64(7 * (i % 11) % 11 - 5) }
+
+// Those with a mark of 48 or 49 and a flair over 0 were nudged to 50.
+pub fn nudged() -> List<Record> {
+  List.filled_by(1100, i => {
+    mark = F64(i / 11)
+    score = if 48.0 <= mark <= 49.0 and flair(i) > 0.0 { 50.0 } else { mark }
+    outcome = 0.3 * mark + flair(i) + 4.0 * one_if(score >= 50.0)
+    Record { score, outcome, is_treated: score >= 50.0 }
+  })
+}
+
+// Schools 0 and 1 of these treat everyone, and 10 and 11 treat nobody.
+pub fn wayward_schools() -> List<Record> {
+  List.filled_by(12 * 40, i => {
+    (school, score) = (i / 40, 30 + i % 40)
+    is_treated = school < 2 or (school < 10 and score >= 50)
+    noise = F64((7 * score + 3 * school * school) % 11 - 5)
+    outcome = 0.3 * F64(score) + noise + 4.0 * one_if(is_treated)
+    Record { score: F64(score), outcome, is_treated, cluster: school }
+  })
+}
+
+pub fn dropped_by_hand(records: [Record], reach: F64) -> List<Record> {
+  records.filter(record => (record.score - 50.0).abs() > reach)
+}

@@ -1,0 +1,41 @@
+// The scores nearest the cutoff, which the user may leave out in case they were nudged.
+
+import ./design { Cutoff, Record, Side, records_on }
+import ./options { Distance }
+import ./sample { distance, is_further, least_gap_among }
+
+pub type Hole {
+  cutoff: Cutoff,
+  reach: Distance,
+  // Each side has its own allowance for rounding, so that it has no say in the other's line.
+  ineligible_gap: F64,
+  eligible_gap: F64,
+}
+
+// It has to be given all of the study's records, so that each job leaves out the same ones.
+pub fn Hole.new(records: [Record], cutoff: Cutoff, reach: Distance) -> Hole {
+  Hole {
+    cutoff,
+    reach,
+    ineligible_gap: least_gap_on(:ineligible, records, cutoff),
+    eligible_gap: least_gap_on(:eligible, records, cutoff),
+  }
+}
+
+fn least_gap_on(side: Side, records: [Record], cutoff: Cutoff) -> F64 {
+  distances = records_on(side, records, cutoff).map(record => distance(record, cutoff))
+  least_gap_among(distances.sorted(), cutoff)
+}
+
+// Returns the records that aren't left out.
+pub fn Hole.outside(self, records: [Record]) -> List<Record> {
+  records.filter(record => @keeps(record))
+}
+
+fn Hole.keeps(self, record: Record) -> Bool {
+  own = distance(record, @cutoff)
+  gap = if @cutoff.side_of(record.score) == :eligible { @eligible_gap } else { @ineligible_gap }
+
+  // A distance that has overflowed would otherwise pass for rounding, and not be refused.
+  is_further(own, @reach, gap) or not own.is_finite()
+}
