@@ -6,7 +6,7 @@ import ./clusters { are_clustered }
 import ./design { Cutoff, Problem, Record, Side, check_clusters_named, check_finite, records_on }
 import ./distinct { clusters_among, has_distinct, how_far, within }
 import ./effect { Effect, effect_size, weakness }
-import ./hole { Hole }
+import ./hole { hole_if_any }
 import ./jump { Fit, Jump, Line, has_same_gap }
 import ./options { Distance, Options, default_minimum }
 import ./sample { Sample, check_scores_first }
@@ -32,12 +32,12 @@ pub data Estimate {
 pub fn estimate(records: [Record], cutoff: Cutoff, options: Options) -> Estimate fails Problem {
   check_finite(records, cutoff)
   check_clusters_named(records)
-  reach = options.leave_out_within else return estimate_from(records, cutoff, options)
-  kept = Hole.new(records, cutoff, reach).outside(records)
+  hole = hole_if_any(records, cutoff, options) else return estimate_from(records, cutoff, options)
+  kept = hole.outside(records)
   Estimate {
     ..estimate_from(kept, cutoff, options),
     left_out_count: records.size - kept.size,
-    left_out_within: reach,
+    left_out_within: options.leave_out_within,
   }
 }
 

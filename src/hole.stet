@@ -1,7 +1,7 @@
 // The scores nearest the cutoff, which the user may leave out in case they were nudged.
 
 import ./design { Cutoff, Record, Side, records_on }
-import ./options { Distance }
+import ./options { Distance, Options }
 import ./sample { distance, is_further, least_gap_among }
 
 pub type Hole {
@@ -13,10 +13,10 @@ pub type Hole {
 }
 
 // It has to be given all of the study's records, so that each job leaves out the same ones.
-pub fn Hole.new(records: [Record], cutoff: Cutoff, reach: Distance) -> Hole {
+pub fn hole_if_any(records: [Record], cutoff: Cutoff, options: Options) -> Hole? {
   Hole {
     cutoff,
-    reach,
+    reach: try options.leave_out_within,
     ineligible_gap: least_gap_on(:ineligible, records, cutoff),
     eligible_gap: least_gap_on(:eligible, records, cutoff),
   }

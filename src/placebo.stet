@@ -3,6 +3,7 @@
 import ./clusters { are_clustered }
 import ./design { Cutoff, Problem, Record, Side, check_clusters_named, check_finite, records_on }
 import ./estimate { jump_if_any, jump_in_outcome }
+import ./hole { Hole, hole_if_any }
 import ./jump { Jump }
 import ./options { Options }
 import ./sample { Sample, check_scores_first }
@@ -55,6 +56,14 @@ pub fn check_false_cutoffs(records: [Record], cutoff: Cutoff, options: Options) 
 
   check_finite(records, cutoff)
   check_clusters_named(records)
+  hole =
+    hole_if_any(records, cutoff, options) else return try_false_cutoffs(records, cutoff, options)
+  try_false_cutoffs(hole.outside(records), cutoff, options)
+}
+
+// Uses all of these records, which are known to be finite.
+fn try_false_cutoffs(records: [Record], cutoff: Cutoff, options: Options) -> List<FalseCutoff>
+    fails Problem {
   scores = options.false_cutoffs else middle_scores(records, cutoff, options)
   if not scores.all(score => score.is_finite()) { fail :cutoff_not_finite }
   attempts = scores.map(score => attempt_false_cutoff(score, records, cutoff, options))
@@ -127,7 +136,8 @@ pub fn check_traits(
 
   claim if succeeds {
     every i, check in result {
-      if with_trait_as_outcome(records, traits[i]) returns known
+      if hole_if_any(records, cutoff, options) returns nearest
+          and with_trait_as_outcome(records, traits[i], nearest) returns known
           and jump_if_any(known, outcome_kind(known), cutoff, options) returns jump {
         identical(measured(check.finding), jump)
       }
@@ -136,8 +146,9 @@ pub fn check_traits(
 
   check_finite(records, cutoff)
   check_clusters_named(records)
+  hole = hole_if_any(records, cutoff, options)
   attempts = traits.map(each => {
-    known = with_trait_as_outcome(records, each)
+    known = with_trait_as_outcome(records, each, hole)
     attempt(known, outcome_kind(known), cutoff, options)
   })
 
@@ -145,7 +156,9 @@ pub fn check_traits(
   List.filled_by(traits.size, i => TraitCheck { name: traits[i].name, finding: findings[i] })
 }
 
-fn with_trait_as_outcome(records: [Record], column: Trait) -> List<Record> fails Problem {
+// Returns the records that are kept and have a known value. The rest have their values checked too.
+fn with_trait_as_outcome(records: [Record], column: Trait, hole: Hole?) -> List<Record>
+    fails Problem {
   claim succeeds == fits(column, records)
   claim if succeeds and are_clustered(records) { are_clustered(result) }
 
@@ -157,7 +170,7 @@ fn with_trait_as_outcome(records: [Record], column: Trait) -> List<Record> fails
     known.push(Record { ..records[i], outcome })
   }
 
-  known
+  if hole is some(nearest) { nearest.outside(known) } else { known }
 }
 
 type Attempt = measured(Jump) | refused(Problem)

@@ -3,12 +3,7 @@
 import discontinuity { Cutoff, Distance, Estimate, Options, Record, Rule, Shortage }
 import discontinuity { check_bunching, estimate }
 import ./studies { dropped_by_hand, fifty, flair, nudged, one_if, sharp, step, wayward_schools }
-import ./studies { whole_numbers, zero }
-
-// Compares them as a report's four digits would.
-fn expect_digits(found: [F64], wanted: [F64]) {
-  for i, number in wanted { expect found[i].is_near(number, 5e-4 * number.abs() + 1e-9) }
-}
+import ./studies { expect_digits, whole_numbers, zero }
 
 fn expect_effect(found: Estimate, wanted: [F64]) {
   :estimated(size) = found.effect else panic("the effect was withheld")

@@ -129,3 +129,8 @@ pub fn wayward_schools() -> List<Record> {
 pub fn dropped_by_hand(records: [Record], reach: F64) -> List<Record> {
   records.filter(record => (record.score - 50.0).abs() > reach)
 }
+
+// Compares numbers as a report's four digits would.
+pub fn expect_digits(found: [F64], wanted: [F64]) {
+  for i, number in wanted { expect found[i].is_near(number, 5e-4 * number.abs() + 1e-9) }
+}

@@ -1,0 +1,134 @@
+// Leaving the records nearest the cutoff out of the checks, and out of a whole report.
+
+import discontinuity { Cutoff, Estimate, Finding, Options, Record, Rule, Shortage, Trait, Width }
+import discontinuity { analyze, check_bunching, check_false_cutoffs, check_traits, estimate }
+import random
+import ./studies { drawn_schools, dropped_by_hand, expect_digits, fifty, flair, nudged, one_if }
+import ./studies { unclustered, wayward_schools }
+
+fn flairs() -> Trait {
+  Trait { name: "flair", values: List.filled_by(1100, i => flair(i)) }
+}
+
+fn expect_passed(finding: Finding, wanted: [F64]) {
+  :passed(jump) = finding else panic("it didn't pass")
+  expect_digits([jump.value, jump.low, jump.high], wanted)
+}
+
+test "a trait that jumps for the nudged records passes without them" {
+  whole = analyze(nudged(), fifty, [flairs()], Options { width: 20.0 })
+  expect whole.traits[0].finding is :suspicious(_)
+
+  report = analyze(nudged(), fifty, [flairs()], Options { width: 20.0, leave_out_within: 2.0 })
+  expect_passed(report.traits[0].finding, [0.0, -3.854, 3.854])
+  expect report.false_cutoffs.map(check => check.score) == [23.5, 75.5]
+  expect report.bunching == whole.bunching
+
+  var further = analyze(nudged(), fifty, [flairs()], Options { width: 20.0, leave_out_within: 2.5 })
+  further.estimate.left_out_within = 2.0
+  expect further == report
+}
+
+test "a false cutoff goes without them, and nothing more is left out around it" {
+  options = Options { width: 20.0, false_cutoffs: [49.0, 40.0], leave_out_within: 2.0 }
+  checks = check_false_cutoffs(nudged(), fifty, options)
+  expect checks[0].finding
+    == :untested(:too_few_scores(Shortage { side: :eligible, found: 0, needed: 5 }))
+  expect_passed(checks[1].finding, [0.0, -2.365, 2.365])
+}
+
+test "an honest study of schools passes its checks" {
+  options = Options { width: 15.0, leave_out_within: 1.0 }
+  expect analyze(wayward_schools(), fifty, [], options).verdict() == :passed
+}
+
+test "each call refuses a bad record even if it's left out, and its index counts every record" {
+  index = each(555, 1000)
+  var records = nudged()
+  records[index].outcome = F64.nan()
+  options = Options { leave_out_within: 2.0 }
+  expect estimate(records, fifty, options) fails :outcome_not_finite(index)
+  expect check_bunching(records, fifty, options) fails :outcome_not_finite(index)
+  expect check_false_cutoffs(records, fifty, options) fails :outcome_not_finite(index)
+  expect check_traits(records, [flairs()], fifty, options) fails :outcome_not_finite(index)
+  expect analyze(records, fifty, [flairs()], options) fails :outcome_not_finite(index)
+}
+
+test "a left-out record has to name its cluster" {
+  var records = wayward_schools()
+  records[60].cluster = none  // Its score is 50.
+  options = Options { leave_out_within: 1.0 }
+  expect estimate(records, fifty, options) fails :cluster_missing(60)
+  expect check_false_cutoffs(records, fifty, options) fails :cluster_missing(60)
+  expect check_traits(records, [], fifty, options) fails :cluster_missing(60)
+}
+
+test "a trait has a finite value for each record, even one that's left out" {
+  options = Options { leave_out_within: 2.0 }
+  var bad = flairs(), short = flairs()
+  bad.values[555] = F64.infinity()
+  short.values.truncate(1100 - 55)
+  expect check_traits(nudged(), [bad], fifty, options) fails :trait_not_finite("flair")
+  expect check_traits(nudged(), [short], fifty, options) fails :trait_size_differs("flair")
+}
+
+// The outcome, and so the trait, is yes/no or not, apart from one record at the cutoff.
+fn drawn_study(seed: Int, has_clusters: Bool, is_yes_no: Bool) -> List<Record> {
+  var rng = random.new(seed)
+  var records = drawn_schools(edit rng).map(record => {
+    outcome = if is_yes_no { one_if(record.outcome > 1.0) } else { record.outcome }
+    Record { ..record, outcome }
+  })
+
+  records.insert(7, Record { score: 50.0, outcome: 0.5, is_treated: true, cluster: 0 })
+  if has_clusters { records } else { unclustered(records) }
+}
+
+// It's unknown for some records.
+fn echo(records: [Record]) -> Trait {
+  values = records.map(record => {
+    if record.score.floor() % 7.0 == 0.0 { none } else { some(1.0 - record.outcome) }
+  })
+
+  Trait { name: "echo", values }
+}
+
+type Reach = u8 where it <= 12
+
+test "the estimate, false cutoffs and traits are what dropping the records by hand gives" (
+  seed: Int,
+  has_clusters: Bool,
+  is_yes_no: Bool,
+  reach: Reach,
+  rule: Rule,
+  width: Width?,
+) {
+  records = drawn_study(seed, has_clusters, is_yes_no)
+  kept = dropped_by_hand(records, F64(reach))
+  cutoff = Cutoff { score: 50.0, rule }
+  options = Options { width, leave_out_within: F64(reach) }
+  wanted = analyze(kept, cutoff, [echo(kept)], Options { width })
+  found = analyze(records, cutoff, [echo(records)], options)
+  expect found.estimate.left_out_count == records.size - kept.size
+  expect Estimate { ..found.estimate, left_out_count: 0, left_out_within: none } == wanted.estimate
+  expect (found.false_cutoffs, found.traits) == (wanted.false_cutoffs, wanted.traits)
+}
+
+type Finite = F64 where it.is_finite()
+
+test "a left-out record's outcome and trait change nothing" (
+  seed: Int,
+  has_clusters: Bool,
+  is_yes_no: Bool,
+  reach: Reach,
+  outcome: Finite,
+) {
+  records = drawn_study(seed, has_clusters, is_yes_no)
+  changed = records.map(record => {
+    if (record.score - 50.0).abs() <= F64(reach) { Record { ..record, outcome } } else { record }
+  })
+
+  options = Options { leave_out_within: F64(reach) }
+  wanted = analyze(records, fifty, [echo(records)], options)
+  expect analyze(changed, fifty, [echo(changed)], options) == wanted
+}
