@@ -50,6 +50,10 @@ Report is Shown {
       "Eligible window: {window_text(@estimate.eligible_line)}",
     ]
 
+    if @estimate.left_out_within is some(reach) {
+      lines.push("Left out: {left_out_text(@estimate.left_out_count, reach)}")
+    }
+
     for warning in @estimate.warnings { lines.push("Warning: {warning_text(warning)}") }
     lines.push("Checks: {@verdict().name}")
     lines.push("  Bunching: {bunching_text(@bunching)}")
@@ -82,6 +86,11 @@ fn effect_text(effect: Effect) -> Text {
 fn window_text(line: Line) -> Text {
   "width {rounded(line.width)}, {line.record_count} records, {line.distinct_scores} distinct scores"
     + if line.cluster_count is some(count) { ", {count} clusters" } else { "" }
+}
+
+fn left_out_text(count: Int, reach: F64) -> Text {
+  // A distance can be a negative zero.
+  "{count} {if count == 1 { "record" } else { "records" }} within {rounded(reach.abs())} of the cutoff"
 }
 
 fn warning_text(warning: IntervalWarning) -> Text {

@@ -29,6 +29,29 @@ test "a trait that jumps for the nudged records passes without them" {
   expect further == report
 }
 
+test "a report says how many were left out, after the windows" {
+  report = analyze(nudged(), fifty, [], Options { width: 20.0, leave_out_within: 2.0 })
+  expect "{report}".lines()[3..7] == [
+    "Ineligible window: width 20, 187 records, 17 distinct scores",
+    "Eligible window: width 20, 187 records, 17 distinct scores",
+    "Left out: 55 records within 2 of the cutoff",
+    "Checks: suspicious",
+  ]
+}
+
+test "if none were, it says so before any warning, and is otherwise the same" {
+  records = List.filled_by(1100, i => {
+    Record { score: F64(i / 11) + 0.5, outcome: 0.5 * one_if(i / 11 == 50), is_treated: i >= 550 }
+  })
+
+  plain = "{analyze(records, fifty, [], Options { width: 20.0 })}"
+  expect plain.lines()[5].starts_with("Warning:")
+  report = "{analyze(records, fifty, [], Options { width: 20.0, leave_out_within: 0.0 })}"
+  var lines = report.lines()
+  expect lines.remove(5) == "Left out: 0 records within 0 of the cutoff"
+  expect lines == plain.lines()
+}
+
 test "a false cutoff goes without them, and nothing more is left out around it" {
   options = Options { width: 20.0, false_cutoffs: [49.0, 40.0], leave_out_within: 2.0 }
   checks = check_false_cutoffs(nudged(), fifty, options)

@@ -1,5 +1,5 @@
 import discontinuity { Bunching, EffectSize, Estimate, FalseCutoff, Jump, Line, Options, Problem }
-import discontinuity { Record, Report, Trait, TraitCheck, Weakness, analyze }
+import discontinuity { Distance, Record, Report, Trait, TraitCheck, Weakness, analyze }
 import ./studies { sharp, step, whole_numbers, zero }
 
 test "a report says what was found, what was withheld and what couldn't be tested" {
@@ -115,6 +115,20 @@ test "a report gives the reason for which the effect was withheld" {
   var report = made_up_report()
   report.estimate.effect = :withheld(reason)
   expect "{report}".lines()[0].contains(words)
+}
+
+fn left_out_line(count: Int, reach: Distance) -> Text {
+  var report = made_up_report()
+  report.estimate.left_out_count = count
+  report.estimate.left_out_within = reach
+  "{report}".lines()[5]
+}
+
+test left_out_line {
+  55, 2.0         => "Left out: 55 records within 2 of the cutoff"
+  1, 0.1 + 0.2    => "Left out: 1 record within 0.3 of the cutoff"
+  12_345, 1.23456 => "Left out: 12345 records within 1.235 of the cutoff"
+  0, -0.0         => "Left out: 0 records within 0 of the cutoff"
 }
 
 fn message(problem: Problem) -> Text { "{problem}" }
