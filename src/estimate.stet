@@ -34,11 +34,18 @@ pub fn estimate(records: [Record], cutoff: Cutoff, options: Options) -> Estimate
   check_clusters_named(records)
   hole = hole_if_any(records, cutoff, options) else return estimate_from(records, cutoff, options)
   kept = hole.outside(records)
-  Estimate {
-    ..estimate_from(kept, cutoff, options),
-    left_out_count: records.size - kept.size,
-    left_out_within: options.leave_out_within,
+  var found = estimate_from(kept, cutoff, options)
+  found.left_out_count = records.size - kept.size
+  found.left_out_within = options.leave_out_within
+
+  // A climb that's hidden in the hole looks like a jump from outside it. The cutoff's own records
+  // stay out, since one score hides no climb, and ties there are often settled some other way.
+  if found.effect is :estimated(_)
+      and could_be_smooth(found.treatment_jump, hole.center().outside(records), cutoff, options) {
+    found.effect = :withheld(:smooth_treatment_change)
   }
+
+  found
 }
 
 // Uses all of these records, which are known to be finite.

@@ -27,6 +27,9 @@ fn least_gap_on(side: Side, records: [Record], cutoff: Cutoff) -> F64 {
   least_gap_among(distances.sorted(), cutoff)
 }
 
+// Returns the part of the hole that's at the cutoff itself.
+pub fn Hole.center(self) -> Hole { Hole { ..self, reach: 0.0 } }
+
 // Returns the records that aren't left out.
 pub fn Hole.outside(self, records: [Record]) -> List<Record> {
   records.filter(record => @keeps(record))

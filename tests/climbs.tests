@@ -1,7 +1,7 @@
 import discontinuity
 import discontinuity { Cutoff, Options, Record, Rule, analyze, estimate }
 import random
-import ./studies { fifty, one_if, whole_numbers }
+import ./studies { dropped_by_hand, fifty, one_if, whole_numbers }
 
 fn logistic(x: F64) -> F64 { 1.0 / (1.0 + (-x).exp()) }
 
@@ -179,4 +179,41 @@ test "one record that breaks the rule, wherever it is, doesn't cost a real jump 
   })
 
   expect estimate(records, fifty).effect is :estimated(_)
+}
+
+test "leaving out the records that a climb is among doesn't make a jump of it" {
+  reach = each(5.0, 12.0)
+  by_hand = estimate(dropped_by_hand(committee(), reach), fifty, Options { width: 30.0 })
+  expect by_hand.effect is :estimated(_)
+
+  found = estimate(committee(), fifty, Options { width: 30.0, leave_out_within: reach })
+  expect found.effect == :withheld(:smooth_treatment_change)
+  expect (found.outcome_jump, found.treatment_jump)
+    == (by_hand.outcome_jump, by_hand.treatment_jump)
+}
+
+test "a smooth change of any shape seldom gives an effect when its middle is left out" {
+  set_time_limit(120s)
+  curve = each(Curve.all)
+  options = Options { leave_out_within: each(2.0, 5.0) }
+  expect share_given(2000, x => curve.chance_at(x), options) <= 0.08
+}
+
+test "a real jump still gives its effect when the nearest records are left out" {
+  set_time_limit(120s)
+  options = Options { width: 30.0, leave_out_within: 2.0 }
+  expect share_given(2000, x => if x >= 0.0 { 0.9 } else { 0.1 }, options) >= 0.97
+}
+
+test "those who are left out at the cutoff itself can't cost a firm rule its effect" (
+  are_treated: [Bool; 11],
+  rule: Rule,
+) {
+  records = whole_numbers(30, 70).flat_map(score => List.filled_by(11, i => {
+    is_treated = if score == 50.0 { are_treated[i] } else { score > 50.0 }
+    Record { score, outcome: F64(i % 7), is_treated }
+  }))
+
+  options = Options { leave_out_within: each(0.0, 2.0) }
+  expect estimate(records, Cutoff { score: 50.0, rule }, options).effect is :estimated(_)
 }

@@ -130,8 +130,15 @@ test "the estimate, false cutoffs and traits are what dropping the records by ha
   kept = dropped_by_hand(records, F64(reach))
   cutoff = Cutoff { score: 50.0, rule }
   options = Options { width, leave_out_within: F64(reach) }
-  wanted = analyze(kept, cutoff, [echo(kept)], Options { width })
+  var wanted = analyze(kept, cutoff, [echo(kept)], Options { width })
   found = analyze(records, cutoff, [echo(records)], options)
+
+  // The left-out records can show a climb, but then the study has no effect with them either.
+  if wanted.estimate.effect is :estimated(_) and found.estimate.effect is :withheld(_) {
+    expect estimate(dropped_by_hand(records, 0.0), cutoff, Options { width }).effect is :withheld(_)
+    wanted.estimate.effect = :withheld(:smooth_treatment_change)
+  }
+
   expect found.estimate.left_out_count == records.size - kept.size
   expect Estimate { ..found.estimate, left_out_count: 0, left_out_within: none } == wanted.estimate
   expect (found.false_cutoffs, found.traits) == (wanted.false_cutoffs, wanted.traits)
