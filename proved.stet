@@ -6,12 +6,14 @@ import ./discontinuity { analyze, check_bunching, check_false_cutoffs, check_tra
 import ./src/climb { close_width }
 import ./src/clusters { are_clustered }
 import ./src/design { records_on }
-import ./src/distinct { clusters_among, has_distinct, within }
+import ./src/distinct { clusters_among, has_distinct, how_far, within }
 import ./src/estimate as estimation { kind_moves_no_gap, kind_moves_no_line, treatment_jump_within }
+import ./src/estimate as estimation { could_be_smooth, fit_side }
 import ./src/jump { Fit, has_same_gap }
+import ./src/kept { kept_of, same_side_keeps_the_same }
 import ./src/placebo { fits, is_sound, measured }
 import ./src/sample { Sample }
-import ./src/warning { is_mostly_one_value }
+import ./src/warning { WarningKind, is_mostly_one_value, warnings_on }
 import ./src/yes_no { outcome_kind }
 
 fn line_on(side: Side, found: Estimate) -> Line {
@@ -37,18 +39,29 @@ pub fn other_side_is_ignored(
 
   claim if succeeds { identical(result.0, result.1) }
 
+  spec kept_a = kept_of(a, cutoff, options.leave_out_within)
+  spec kept_b = kept_of(b, cutoff, options.leave_out_within)
+  proof same_side_keeps_the_same(side, a, b, cutoff, options.leave_out_within)
   proof kind_moves_no_line(
     side,
-    records_on(side, a, cutoff),
-    outcome_kind(a),
-    outcome_kind(b),
+    records_on(side, kept_a, cutoff),
+    outcome_kind(kept_a),
+    outcome_kind(kept_b),
     cutoff,
     options,
   )
-  (line_on(side, estimate(a, cutoff, options)), line_on(side, estimate(b, cutoff, options)))
+  (x, y) =
+    (line_on(side, estimate(a, cutoff, options)), line_on(side, estimate(b, cutoff, options)))
+  spec own = records_on(side, kept_a, cutoff)
+  prove identical(own, records_on(side, kept_b, cutoff))
+  prove fit_side(side, own, outcome_kind(kept_a), cutoff, options) returns fit
+    and identical(x, fit.line)
+  prove fit_side(side, own, outcome_kind(kept_b), cutoff, options) returns fit
+    and identical(y, fit.line)
+  (x, y)
 }
 
-// A line reports the true numbers of records and of distinct scores that its own side has within
+// A line reports the true numbers of records and of distinct scores that its own side keeps within
 // its width, and the second is at least the minimum.
 pub fn window_holds_minimum(
   side: Side,
@@ -56,7 +69,8 @@ pub fn window_holds_minimum(
   cutoff: Cutoff,
   options: Options,
 ) -> Line {
-  spec own = records.filter(record => cutoff.side_of(record.score) == side)
+  spec kept = kept_of(records, cutoff, options.leave_out_within)
+  spec own = kept.filter(record => cutoff.side_of(record.score) == side)
 
   claim if succeeds {
     has_distinct(own, cutoff, result.width, result.distinct_scores)
@@ -67,7 +81,12 @@ pub fn window_holds_minimum(
     result.record_count == own.count(record => (record.score - cutoff.score).abs() < result.width)
   }
 
-  line_on(side, estimate(records, cutoff, options))
+  line = line_on(side, estimate(records, cutoff, options))
+  prove identical(own, records_on(side, kept, cutoff))
+  prove fit_side(side, own, outcome_kind(kept), cutoff, options) returns fit
+    and identical(line, fit.line)
+  prove line.record_count == own.count(record => how_far(record, cutoff) < line.width)
+  line
 }
 
 // With clusters, it also reports the true number of those, which is at least 4.
@@ -77,12 +96,21 @@ pub fn window_holds_four_clusters(
   cutoff: Cutoff,
   options: Options,
 ) -> Line {
+  spec kept = kept_of(records, cutoff, options.leave_out_within)
+
   claim if succeeds { (result.cluster_count is not none) == has_clusters(records) }
   claim if succeeds and result.cluster_count is some(count) {
-    count == clusters_among(window_of(side, records, cutoff, result)) and count >= 4
+    count == clusters_among(window_of(side, kept, cutoff, result)) and count >= 4
   }
 
-  line_on(side, estimate(records, cutoff, options))
+  line = line_on(side, estimate(records, cutoff, options))
+  spec own = records_on(side, kept, cutoff)
+  prove not lacks_some_clusters(records)
+  proof clusters_are_kept(side, records, cutoff, options.leave_out_within)
+
+  prove fit_side(side, own, outcome_kind(kept), cutoff, options) returns fit
+    and identical(line, fit.line)
+  line
 }
 
 // An effect is given only if the treated share's jump is both large enough and clearly there. Such
@@ -119,30 +147,50 @@ spec fn bears_out(close: Jump, direction: F64, options: Options) -> Bool {
     and direction * close.corrected >= close.value.abs() / 2.0
 }
 
-// An effect is given exactly when the treated share's jump is large and clear, and either the share
-// is level or a closer look bears the jump out. If the minimum is over 5, it has to with 5 as well.
+// The treated share can't be changing smoothly exactly when it's level or a closer look bears the
+// jump out. If the minimum is over 5, it has to with 5 as well.
+pub fn climb_is_ruled_out_exactly_when(
+  jump: Jump,
+  records: [Record],
+  cutoff: Cutoff,
+  options: Options,
+) -> Bool {
+  spec direction = 1.0.copysign(jump.value)
+  spec with_five = Options { ..options, min_distinct_scores: 5 }
+
+  claim result == match close_width(records, cutoff, direction) {
+    none => true
+    some(width) => treatment_jump_within(width, records, cutoff, options) is some(close)
+      and bears_out(close, direction, options)
+      and (options.min_distinct_scores <= 5
+        or (treatment_jump_within(width, records, cutoff, with_five) is some(closer)
+          and bears_out(closer, direction, options)))
+  }
+
+  not could_be_smooth(jump, records, cutoff, options)
+}
+
+// An effect is given exactly when the treated share's jump is large and clear, and a climb is ruled
+// out. If records are left out, it has to be both in those that are kept and in all but the
+// cutoff's own.
 pub fn effect_is_given_exactly_when(
   records: [Record],
   cutoff: Cutoff,
   options: Options,
 ) -> Estimate {
+  spec kept = kept_of(records, cutoff, options.leave_out_within)
+  spec off_cutoff = kept_of(records, cutoff, 0.0).map(record => Record { ..record, outcome: 0.0 })
+
   claim if succeeds {
     jump = result.treatment_jump
     least = options.min_treatment_jump
-    direction = 1.0.copysign(jump.value)
-    with_five = Options { ..options, min_distinct_scores: 5 }
     (result.effect is :estimated(_))
       == (jump.value.abs() >= least
         and jump.corrected.abs() >= least
         and not (jump.low <= 0.0 <= jump.high)
-        and match close_width(records, cutoff, direction) {
-          none => true
-          some(width) => treatment_jump_within(width, records, cutoff, options) is some(close)
-            and bears_out(close, direction, options)
-            and (options.min_distinct_scores <= 5
-              or (treatment_jump_within(width, records, cutoff, with_five) is some(closer)
-                and bears_out(closer, direction, options)))
-        })
+        and not could_be_smooth(jump, kept, cutoff, options)
+        and (options.leave_out_within is none
+          or not could_be_smooth(jump, off_cutoff, cutoff, options)))
   }
 
   estimate(records, cutoff, options)
@@ -161,7 +209,12 @@ pub fn followed_rule_gives_effect(records: [Record], cutoff: Cutoff, options: Op
 
   claim if succeeds { result.effect is :estimated(_) }
 
-  estimate(records, cutoff, options)
+  spec kept = kept_of(records, cutoff, options.leave_out_within)
+  prove records_on(:eligible, kept, cutoff).all(record => record.is_treated)
+  prove records_on(:ineligible, kept, cutoff).all(record => not record.is_treated)
+  found = estimate(records, cutoff, options)
+  prove found.treatment_jump.is_exactly(1.0)
+  found
 }
 
 spec fn has_bad_number(records: [Record], cutoff: Cutoff) -> Bool {
@@ -333,10 +386,15 @@ pub fn false_cutoff_ignores_other_side(
     b.filter(record => cutoff.side_of(record.score) == side),
   )
 
+  spec kept_a = kept_of(a, cutoff, options.leave_out_within)
+  spec kept_b = kept_of(b, cutoff, options.leave_out_within)
+
   claim if succeeds {
     (x, y) = result
     if identical(x.score, y.score) and cutoff.side_of(x.score) == side {
-      (if is_yes_no(a) == is_yes_no(b) { identical(measured(x.finding), measured(y.finding)) })
+      (if is_yes_no(kept_a) == is_yes_no(kept_b) {
+        identical(measured(x.finding), measured(y.finding))
+      })
         and (if measured(x.finding) is some(p) and measured(y.finding) is some(q) {
           has_same_gap(p, q)
         })
@@ -345,9 +403,10 @@ pub fn false_cutoff_ignores_other_side(
 
   x = check_false_cutoffs(a, cutoff, options)[i]
   y = check_false_cutoffs(b, cutoff, options)[j]
-  spec own = records_on(side, a, cutoff)
+  proof same_side_keeps_the_same(side, a, b, cutoff, options.leave_out_within)
+  spec own = records_on(side, kept_a, cutoff)
   spec there = Cutoff { ..cutoff, score: x.score }
-  proof kind_moves_no_gap(own, outcome_kind(a), outcome_kind(b), there, options)
+  proof kind_moves_no_gap(own, outcome_kind(kept_a), outcome_kind(kept_b), there, options)
   (x, y)
 }
 
@@ -391,8 +450,10 @@ pub fn no_check_is_dropped(
 
 // A yes/no outcome's jump and effect are never given as certain.
 pub fn yes_no_admits_doubt(records: [Record], cutoff: Cutoff, options: Options) -> Estimate {
-  claim if succeeds and is_yes_no(records) { result.outcome_jump.admits_doubt(options.confidence) }
-  claim if succeeds and is_yes_no(records) and result.effect is :estimated(size) {
+  spec kept = kept_of(records, cutoff, options.leave_out_within)
+
+  claim if succeeds and is_yes_no(kept) { result.outcome_jump.admits_doubt(options.confidence) }
+  claim if succeeds and is_yes_no(kept) and result.effect is :estimated(size) {
     size.low < size.high
   }
 
@@ -401,6 +462,13 @@ pub fn yes_no_admits_doubt(records: [Record], cutoff: Cutoff, options: Options) 
 
 spec fn has_clusters(records: [Record]) -> Bool {
   any record in records { record.cluster is not none }
+}
+
+proof fn clusters_are_kept(side: Side, records: [Record], cutoff: Cutoff, reach: F64?) {
+  spec own = records_on(side, kept_of(records, cutoff, reach), cutoff)
+
+  claim if has_clusters(records) and not lacks_some_clusters(records) { are_clustered(own) }
+  claim if not has_clusters(records) { own.all(record => record.cluster is none) }
 }
 
 spec fn window_of(side: Side, records: [Record], cutoff: Cutoff, line: Line) -> [Record] {
@@ -416,15 +484,17 @@ pub fn side_is_warned_exactly_when(
   cutoff: Cutoff,
   options: Options,
 ) -> Estimate {
+  spec kept = kept_of(records, cutoff, options.leave_out_within)
+
   claim if succeeds {
-    window = window_of(side, records, cutoff, line_on(side, result))
+    window = window_of(side, kept, cutoff, line_on(side, result))
     is_any_shared = has_clusters(records) and clusters_among(window) < window.size
     result.warnings.has(IntervalWarning { kind: :few_outcomes, side })
-      == (is_mostly_one_value(window) and (is_any_shared or not is_yes_no(records)))
+      == (is_mostly_one_value(window) and (is_any_shared or not is_yes_no(kept)))
   }
 
   claim if succeeds {
-    window = window_of(side, records, cutoff, line_on(side, result))
+    window = window_of(side, kept, cutoff, line_on(side, result))
     result.warnings.has(IntervalWarning { kind: :few_clusters, side })
       == (has_clusters(records) and clusters_among(window) < 10)
   }
@@ -434,7 +504,26 @@ pub fn side_is_warned_exactly_when(
       == (line_on(side, result).distinct_scores == options.min_distinct_scores)
   }
 
-  estimate(records, cutoff, options)
+  found = estimate(records, cutoff, options)
+  spec line = line_on(side, found)
+  spec own = records_on(side, kept, cutoff)
+  spec its_window = window_of(side, kept, cutoff, line)
+  prove not lacks_some_clusters(records)
+  proof clusters_are_kept(side, records, cutoff, options.leave_out_within)
+  prove (outcome_kind(kept) == :yes_no) == is_yes_no(kept)
+  prove fit_side(side, own, outcome_kind(kept), cutoff, options) returns fit
+    and identical(line, fit.line)
+    and identical(its_window, fit.records)
+  prove line.record_count == its_window.size
+  prove (line.cluster_count is not none) == has_clusters(records)
+  prove if line.cluster_count is some(count) { count == clusters_among(its_window) }
+  prove fit_side(side, own, outcome_kind(kept), cutoff, options) returns fit
+    and every kind: WarningKind {
+      found.warnings.has(IntervalWarning { kind, side })
+        == warnings_on(side, fit, outcome_kind(kept), options).has(IntervalWarning { kind, side })
+    }
+
+  found
 }
 
 spec fn place_of(warning: IntervalWarning) -> Int {

@@ -4,10 +4,12 @@ import ./bandwidth { choose_width }
 import ./climb { close_width }
 import ./clusters { are_clustered }
 import ./design { Cutoff, Problem, Record, Side, check_clusters_named, check_finite, records_on }
+import ./design { all_follow_rule }
 import ./distinct { clusters_among, has_distinct, how_far, within }
 import ./effect { Effect, effect_size, weakness }
-import ./hole { hole_if_any }
+import ./hole { Hole, hole_if_any }
 import ./jump { Fit, Jump, Line, has_same_gap }
+import ./kept { kept_of }
 import ./options { Distance, Options, default_minimum }
 import ./sample { Sample, check_scores_first }
 import ./warning { IntervalWarning, warnings_on }
@@ -30,37 +32,69 @@ pub data Estimate {
 }
 
 pub fn estimate(records: [Record], cutoff: Cutoff, options: Options) -> Estimate fails Problem {
-  check_finite(records, cutoff)
-  check_clusters_named(records)
-  hole = hole_if_any(records, cutoff, options) else return estimate_from(records, cutoff, options)
-  kept = hole.outside(records)
-  var found = estimate_from(kept, cutoff, options)
-  found.left_out_count = records.size - kept.size
-  found.left_out_within = options.leave_out_within
+  // Both sides are fitted to just the records that are kept, and all else comes from those fits.
+  spec used = kept_of(records, cutoff, options.leave_out_within)
 
-  // A climb that's hidden in the hole looks like a jump from outside it. The cutoff's own records
-  // stay out, since one score hides no climb, and ties there are often settled some other way.
-  if found.effect is :estimated(_)
-      and could_be_smooth(found.treatment_jump, hole.center().outside(records), cutoff, options) {
-    found.effect = :withheld(:smooth_treatment_change)
+  claim if succeeds {
+    its_kind = outcome_kind(used)
+    fit_side(
+      :ineligible,
+      records_on(:ineligible, used, cutoff),
+      its_kind,
+      cutoff,
+      options,
+    ) returns a
+      and fit_side(
+        :eligible,
+        records_on(:eligible, used, cutoff),
+        its_kind,
+        cutoff,
+        options,
+      ) returns b
+      and identical(result.ineligible_line, a.line)
+      and identical(result.eligible_line, b.line)
+      and identical(
+        result.outcome_jump,
+        jump.between(a.outcome, b.outcome, its_kind, options.confidence),
+      )
+      and identical(
+        result.treatment_jump,
+        jump.between(a.treatment, b.treatment, :other, options.confidence),
+      )
+      and identical(
+        result.warnings,
+        warnings_on(:ineligible, a, its_kind, options)
+          + warnings_on(:eligible, b, its_kind, options),
+      )
   }
 
-  found
-}
+  claim if succeeds {
+    share = result.treatment_jump
+    off_cutoff = kept_of(records, cutoff, 0.0).map(record => Record { ..record, outcome: 0.0 })
+    (result.effect is :estimated(_))
+      == (weakness(share, could_be_smooth(share, used, cutoff, options), options) is none
+        and (options.leave_out_within is none
+          or not could_be_smooth(share, off_cutoff, cutoff, options)))
+  }
 
-// Uses all of these records, which are known to be finite.
-fn estimate_from(records: [Record], cutoff: Cutoff, options: Options) -> Estimate fails Problem {
-  check_scores_first(records, cutoff, options.min_distinct_scores)
-  kind = outcome_kind(records)
-  ineligible =
-    fit_side(:ineligible, records_on(:ineligible, records, cutoff), kind, cutoff, options)
-  eligible = fit_side(:eligible, records_on(:eligible, records, cutoff), kind, cutoff, options)
+  check_finite(records, cutoff)
+  check_clusters_named(records)
+
+  // The records aren't copied unless some are to be left out.
+  hole = hole_if_any(records, cutoff, options)
+  outside = hole?.outside(records)
+  kept: [Record] = if outside is some(rest) { rest } else { records }
+  prove identical(kept, kept_of(records, cutoff, options.leave_out_within))
+  check_scores_first(kept, cutoff, options.min_distinct_scores)
+  kind = outcome_kind(kept)
+  ineligible = fit_side(:ineligible, records_on(:ineligible, kept, cutoff), kind, cutoff, options)
+  eligible = fit_side(:eligible, records_on(:eligible, kept, cutoff), kind, cutoff, options)
   outcome_jump = jump.between(ineligible.outcome, eligible.outcome, kind, options.confidence)
 
   // The treated share isn't widened as a yes/no outcome is, so that it can jump by exactly 1.
   treatment_jump =
     jump.between(ineligible.treatment, eligible.treatment, :other, options.confidence)
-  is_doubtful = could_be_smooth(treatment_jump, records, cutoff, options)
+  is_doubtful = could_be_smooth(treatment_jump, kept, cutoff, options)
   Estimate {
     ineligible_line: ineligible.line,
     eligible_line: eligible.line,
@@ -68,16 +102,47 @@ fn estimate_from(records: [Record], cutoff: Cutoff, options: Options) -> Estimat
     treatment_jump,
     effect: match weakness(treatment_jump, is_doubtful, options) {
       some(reason) => :withheld(reason)
+      none if hides_climb(hole, treatment_jump, records, cutoff, options) =>
+        :withheld(:smooth_treatment_change)
       none =>
         :estimated(effect_size(outcome_jump, treatment_jump, ineligible, eligible, kind, options))
     },
     warnings: warnings_on(:ineligible, ineligible, kind, options)
       + warnings_on(:eligible, eligible, kind, options),
+    left_out_count: records.size - kept.size,
+    left_out_within: options.leave_out_within,
   }
 }
 
+// A climb that's in the hole looks like a jump from outside it. The cutoff's own records stay out,
+// since one score hides no climb, and ties there are often settled some other way.
+fn hides_climb(
+  hole: Hole?,
+  treatment: Jump,
+  records: [Record],
+  cutoff: Cutoff,
+  options: Options,
+) -> Bool {
+  claim if all_follow_rule(records, cutoff) { not result }
+
+  center = hole?.center() else return false
+
+  // The outcomes are erased, since a left-out record's must have no say.
+  off_cutoff = center.outside(records).map(record => Record { ..record, outcome: 0.0 })
+  prove if are_clustered(records) { are_clustered(off_cutoff) }
+  prove if all_follow_rule(records, cutoff) { all_follow_rule(off_cutoff, cutoff) }
+  could_be_smooth(treatment, off_cutoff, cutoff, options)
+}
+
 // Where the treated share isn't level, its jump has to show again in a window of its own.
-fn could_be_smooth(treatment: Jump, records: [Record], cutoff: Cutoff, options: Options) -> Bool {
+pub fn could_be_smooth(
+  treatment: Jump,
+  records: [Record],
+  cutoff: Cutoff,
+  options: Options,
+) -> Bool {
+  claim if all_follow_rule(records, cutoff) { not result }
+
   direction = 1.0.copysign(treatment.value)
   width = close_width(records, cutoff, direction) else return false
   if lacks_jump(width, direction, records, cutoff, options) { return true }
@@ -150,7 +215,7 @@ pub fn jump_if_any(
   jump_in_outcome(records, kind, cutoff, options) catch _ { return none }
 }
 
-fn fit_side(
+pub fn fit_side(
   side: Side,
   take records: List<Record>,
   kind: OutcomeKind,

@@ -1,6 +1,8 @@
 // The scores nearest the cutoff, which the user may leave out in case they were nudged.
 
 import ./design { Cutoff, Record, Side, records_on }
+import ./distinct { blur }
+import ./kept { is_left_out, kept_of }
 import ./options { Distance, Options }
 import ./sample { distance, is_further, least_gap_among }
 
@@ -14,15 +16,27 @@ pub type Hole {
 
 // It has to be given all of the study's records, so that each job leaves out the same ones.
 pub fn hole_if_any(records: [Record], cutoff: Cutoff, options: Options) -> Hole? {
-  Hole {
+  claim (result is none) == (options.leave_out_within is none)
+  claim if result is some(hole) {
+    identical(hole.outside(records), kept_of(records, cutoff, options.leave_out_within))
+      and identical(hole.center().outside(records), kept_of(records, cutoff, 0.0))
+  }
+
+  hole = Hole {
     cutoff,
     reach: try options.leave_out_within,
     ineligible_gap: least_gap_on(:ineligible, records, cutoff),
     eligible_gap: least_gap_on(:eligible, records, cutoff),
   }
+
+  proof keeps_the_rest(hole, records)
+  proof keeps_the_rest(hole.center(), records)
+  hole
 }
 
 fn least_gap_on(side: Side, records: [Record], cutoff: Cutoff) -> F64 {
+  claim identical(result, blur(records_on(side, records, cutoff), cutoff))
+
   distances = records_on(side, records, cutoff).map(record => distance(record, cutoff))
   least_gap_among(distances.sorted(), cutoff)
 }
@@ -41,4 +55,20 @@ fn Hole.keeps(self, record: Record) -> Bool {
 
   // A distance that has overflowed would otherwise pass for rounding, and not be refused.
   is_further(own, @reach, gap) or not own.is_finite()
+}
+
+proof fn keeps_the_rest(hole: Hole, records: [Record]) {
+  spec cutoff = hole.cutoff
+
+  require identical(hole.ineligible_gap, blur(records_on(:ineligible, records, cutoff), cutoff))
+  require identical(hole.eligible_gap, blur(records_on(:eligible, records, cutoff), cutoff))
+
+  claim identical(hole.outside(records), kept_of(records, cutoff, hole.reach))
+
+  prove every record in records {
+    hole.keeps(record) != is_left_out(record.score, records, cutoff, hole.reach)
+  } by {
+    unfold is_left_out(record.score, records, cutoff, hole.reach)
+    cases cutoff.side_of(record.score)
+  }
 }

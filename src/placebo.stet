@@ -5,6 +5,7 @@ import ./design { Cutoff, Problem, Record, Side, check_clusters_named, check_fin
 import ./estimate { jump_if_any, jump_in_outcome }
 import ./hole { Hole, hole_if_any }
 import ./jump { Jump }
+import ./kept { kept_of }
 import ./options { Options }
 import ./sample { Sample, check_scores_first }
 import ./significance { Confidence }
@@ -47,26 +48,22 @@ pub fn check_false_cutoffs(records: [Record], cutoff: Cutoff, options: Options) 
   }
 
   claim if succeeds {
+    used = kept_of(records, cutoff, options.leave_out_within)
     every check in result {
-      own = records_on(cutoff.side_of(check.score), records, cutoff)
+      own = records_on(cutoff.side_of(check.score), used, cutoff)
       there = Cutoff { ..cutoff, score: check.score }
-      identical(measured(check.finding), jump_if_any(own, outcome_kind(records), there, options))
+      identical(measured(check.finding), jump_if_any(own, outcome_kind(used), there, options))
     }
   }
 
   check_finite(records, cutoff)
   check_clusters_named(records)
-  hole =
-    hole_if_any(records, cutoff, options) else return try_false_cutoffs(records, cutoff, options)
-  try_false_cutoffs(hole.outside(records), cutoff, options)
-}
-
-// Uses all of these records, which are known to be finite.
-fn try_false_cutoffs(records: [Record], cutoff: Cutoff, options: Options) -> List<FalseCutoff>
-    fails Problem {
-  scores = options.false_cutoffs else middle_scores(records, cutoff, options)
+  outside = hole_if_any(records, cutoff, options)?.outside(records)
+  kept: [Record] = if outside is some(rest) { rest } else { records }
+  prove identical(kept, kept_of(records, cutoff, options.leave_out_within))
+  scores = options.false_cutoffs else middle_scores(kept, cutoff, options)
   if not scores.all(score => score.is_finite()) { fail :cutoff_not_finite }
-  attempts = scores.map(score => attempt_false_cutoff(score, records, cutoff, options))
+  attempts = scores.map(score => attempt_false_cutoff(score, kept, cutoff, options))
   findings = judge(attempts, options.confidence)
   List.filled_by(scores.size, i => FalseCutoff { score: scores[i], finding: findings[i] })
 }

@@ -134,8 +134,10 @@ test "the estimate, false cutoffs and traits are what dropping the records by ha
   found = analyze(records, cutoff, [echo(records)], options)
 
   // The left-out records can show a climb, but then the study has no effect with them either.
-  if wanted.estimate.effect is :estimated(_) and found.estimate.effect is :withheld(_) {
-    expect estimate(dropped_by_hand(records, 0.0), cutoff, Options { width }).effect is :withheld(_)
+  if wanted.estimate.effect is :estimated(_)
+      and found.estimate.effect is :withheld(_)
+      and estimate(dropped_by_hand(records, 0.0), cutoff, Options { width }).effect
+        is :withheld(_) {
     wanted.estimate.effect = :withheld(:smooth_treatment_change)
   }
 

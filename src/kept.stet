@@ -1,0 +1,108 @@
+// Which records a study keeps when the nearest are left out. It's only used by claims, and it calls
+// none of hole.stet, so that a slip there can't change both.
+
+import ./design { Cutoff, Record, Side, all_follow_rule }
+import ./distinct { blur, is_clearly_past }
+
+// The records that remain when those within `reach`, if there's one, are left out.
+pub spec fn kept_of(records: [Record], cutoff: Cutoff, reach: F64?) -> [Record] {
+  opaque
+
+  claim result.size <= records.size
+  claim if reach is none { identical(result, records) }
+  claim if records.all(record => record.cluster is none) {
+    result.all(record => record.cluster is none)
+  }
+
+  claim if records.all(record => record.cluster is not none) {
+    result.all(record => record.cluster is not none)
+  }
+
+  claim if all_follow_rule(records, cutoff) { all_follow_rule(result, cutoff) }
+
+  distance = reach else return records
+  records.filter(record => not is_left_out(record.score, records, cutoff, distance))
+}
+
+// Says that a score is at most `reach` from the cutoff, or is further only by the rounding in its
+// own side's scores.
+pub spec fn is_left_out(score: F64, records: [Record], cutoff: Cutoff, reach: F64) -> Bool {
+  opaque
+  own = records.filter(record => cutoff.side_of(record.score) == cutoff.side_of(score))
+  not is_past(score, cutoff, reach, blur(own, cutoff))
+}
+
+spec fn is_past(score: F64, cutoff: Cutoff, reach: F64, least_gap: F64) -> Bool {
+  distance = (score - cutoff.score).abs()
+  is_clearly_past(distance, reach, least_gap) or not distance.is_finite()
+}
+
+pub proof fn same_side_keeps_the_same(
+  side: Side,
+  a: [Record],
+  b: [Record],
+  cutoff: Cutoff,
+  reach: F64?,
+) {
+  require identical(
+    a.filter(record => cutoff.side_of(record.score) == side),
+    b.filter(record => cutoff.side_of(record.score) == side),
+  )
+
+  claim identical(
+    kept_of(a, cutoff, reach).filter(record => cutoff.side_of(record.score) == side),
+    kept_of(b, cutoff, reach).filter(record => cutoff.side_of(record.score) == side),
+  )
+
+  if reach is some(distance) {
+    side_is_kept_alone(side, a, cutoff, distance)
+    side_is_kept_alone(side, b, cutoff, distance)
+  }
+}
+
+// What a side keeps, given just its own records.
+spec fn kept_alone(own: [Record], cutoff: Cutoff, reach: F64) -> [Record] {
+  opaque
+  own.filter(record => is_past(record.score, cutoff, reach, blur(own, cutoff)))
+}
+
+proof fn side_is_kept_alone(side: Side, records: [Record], cutoff: Cutoff, reach: F64) {
+  spec own = records.filter(record => cutoff.side_of(record.score) == side)
+
+  claim identical(
+    kept_of(records, cutoff, reach).filter(record => cutoff.side_of(record.score) == side),
+    kept_alone(own, cutoff, reach),
+  )
+
+  unfold kept_of(records, cutoff, reach)
+  unfold kept_alone(own, cutoff, reach)
+  prove every record in records {
+    if cutoff.side_of(record.score) == side {
+      is_left_out(record.score, records, cutoff, reach)
+        != is_past(record.score, cutoff, reach, blur(own, cutoff))
+    }
+  } by {
+    unfold is_left_out(record.score, records, cutoff, reach)
+    cases side
+  }
+
+  filters_swap(
+    records,
+    record => cutoff.side_of(record.score) == side,
+    record => not is_left_out(record.score, records, cutoff, reach),
+    record => is_past(record.score, cutoff, reach, blur(own, cutoff)),
+  )
+}
+
+proof fn filters_swap(
+  records: [Record],
+  is_own: fn(Record) -> Bool,
+  f: fn(Record) -> Bool,
+  g: fn(Record) -> Bool,
+) {
+  require every record in records {
+    if is_own(record) { f(record) == g(record) }
+  }
+
+  claim identical(records.filter(f).filter(is_own), records.filter(is_own).filter(g))
+}
