@@ -1,7 +1,7 @@
 // The package's promises, stated of its public functions. This file is only here for its proofs.
 
 import ./discontinuity { Bunching, Cutoff, Estimate, FalseCutoff, Jump, Line, Options, Record }
-import ./discontinuity { Report, Side, Trait, TraitCheck, IntervalWarning }
+import ./discontinuity { Distance, Report, Side, Trait, TraitCheck, IntervalWarning }
 import ./discontinuity { analyze, check_bunching, check_false_cutoffs, check_traits, estimate }
 import ./src/climb { close_width }
 import ./src/clusters { are_clustered }
@@ -10,8 +10,8 @@ import ./src/distinct { clusters_among, has_distinct, how_far, within }
 import ./src/estimate as estimation { kind_moves_no_gap, kind_moves_no_line, treatment_jump_within }
 import ./src/estimate as estimation { could_be_smooth, fit_side }
 import ./src/jump { Fit, has_same_gap }
-import ./src/kept { kept_of, same_side_keeps_the_same }
-import ./src/placebo { fits, is_sound, measured }
+import ./src/kept { differ_only_within, kept_of, same_side_keeps_the_same, the_same_are_kept }
+import ./src/placebo { agree_outside, fits, is_sound, left_out_values_are_unused, measured }
 import ./src/sample { Sample }
 import ./src/warning { WarningKind, is_mostly_one_value, warnings_on }
 import ./src/yes_no { outcome_kind }
@@ -546,4 +546,101 @@ pub fn warnings_are_in_order(
   }
 
   estimate(records, cutoff, options).warnings
+}
+
+// The count is the true one. No record that's within the distance is kept, so none is in a window.
+pub fn nearest_are_left_out(records: [Record], cutoff: Cutoff, options: Options) -> Estimate {
+  spec kept = kept_of(records, cutoff, options.leave_out_within)
+
+  claim if succeeds {
+    result.left_out_count == records.size - kept.size
+      and identical(result.left_out_within, options.leave_out_within)
+  }
+
+  claim if options.leave_out_within is some(reach) {
+    every record in kept { not ((record.score - cutoff.score).abs() <= reach) }
+  }
+
+  estimate(records, cutoff, options)
+}
+
+// The check for bunching gives the same answer, whatever is left out.
+pub proof fn bunching_sees_every_record(
+  records: [Record],
+  cutoff: Cutoff,
+  options: Options,
+  reach: Distance?,
+) {
+  spec other = Options { ..options, leave_out_within: reach }
+
+  claim if check_bunching(records, cutoff, options) returns found {
+    identical(check_bunching(records, cutoff, other), found)
+  }
+}
+
+// Two studies that differ only in their left-out records' outcomes get the same estimate and false
+// cutoffs, to the last bit.
+pub fn left_out_outcomes_are_ignored(
+  a: [Record],
+  b: [Record],
+  cutoff: Cutoff,
+  options: Options,
+) -> (Estimate, Estimate) {
+  proved require options.leave_out_within is some(reach) and differ_only_within(reach, a, b, cutoff)
+
+  claim if succeeds { identical(result.0, result.1) }
+
+  proof if options.leave_out_within is some(reach) { the_same_are_kept(reach, a, b, cutoff) }
+  spec kept = kept_of(a, cutoff, options.leave_out_within)
+  prove identical(kept, kept_of(b, cutoff, options.leave_out_within))
+  (x, y) = (estimate(a, cutoff, options), estimate(b, cutoff, options))
+  prove identical(x.ineligible_line, y.ineligible_line)
+    and identical(x.eligible_line, y.eligible_line)
+  prove identical(x.outcome_jump, y.outcome_jump) and identical(x.treatment_jump, y.treatment_jump)
+  prove identical(x.warnings, y.warnings)
+  prove x.left_out_count == y.left_out_count
+  prove (x.effect is :estimated(_)) == (y.effect is :estimated(_))
+  prove identical(x.effect, y.effect)
+  (x, y)
+}
+
+pub fn false_cutoffs_ignore_left_out_outcomes(
+  a: [Record],
+  b: [Record],
+  cutoff: Cutoff,
+  options: Options,
+) -> (List<FalseCutoff>, List<FalseCutoff>) {
+  proved require options.leave_out_within is some(reach) and differ_only_within(reach, a, b, cutoff)
+
+  claim if succeeds { identical(result.0, result.1) }
+
+  proof if options.leave_out_within is some(reach) { the_same_are_kept(reach, a, b, cutoff) }
+  (check_false_cutoffs(a, cutoff, options), check_false_cutoffs(b, cutoff, options))
+}
+
+// They get the same jump for each trait too, even if the left-out records' values differ.
+pub fn traits_ignore_left_out_values(
+  a: [Record],
+  b: [Record],
+  xs: [Trait],
+  ys: [Trait],
+  cutoff: Cutoff,
+  options: Options,
+) -> (List<TraitCheck>, List<TraitCheck>) {
+  proved require options.leave_out_within is some(reach)
+    and differ_only_within(reach, a, b, cutoff)
+    and xs.size == ys.size
+    and every i in 0..xs.size { agree_outside(reach, xs[i], ys[i], a, cutoff) }
+
+  claim if succeeds {
+    every i in 0..xs.size {
+      identical(measured(result.0[i].finding), measured(result.1[i].finding))
+    }
+  } by {
+    if options.leave_out_within is some(reach) {
+      left_out_values_are_unused(reach, a, b, xs[i], ys[i], cutoff, options)
+    }
+  }
+
+  (check_traits(a, xs, cutoff, options), check_traits(b, ys, cutoff, options))
 }

@@ -22,6 +22,12 @@ pub fn hole_if_any(records: [Record], cutoff: Cutoff, options: Options) -> Hole?
       and identical(hole.center().outside(records), kept_of(records, cutoff, 0.0))
   }
 
+  claim if result is some(hole) and options.leave_out_within is some(reach) {
+    every record in records {
+      hole.keeps(record) != is_left_out(record.score, records, cutoff, reach)
+    }
+  }
+
   hole = Hole {
     cutoff,
     reach: try options.leave_out_within,
@@ -49,7 +55,7 @@ pub fn Hole.outside(self, records: [Record]) -> List<Record> {
   records.filter(record => @keeps(record))
 }
 
-fn Hole.keeps(self, record: Record) -> Bool {
+pub fn Hole.keeps(self, record: Record) -> Bool {
   own = distance(record, @cutoff)
   gap = if @cutoff.side_of(record.score) == :eligible { @eligible_gap } else { @ineligible_gap }
 
@@ -63,12 +69,12 @@ proof fn keeps_the_rest(hole: Hole, records: [Record]) {
   require identical(hole.ineligible_gap, blur(records_on(:ineligible, records, cutoff), cutoff))
   require identical(hole.eligible_gap, blur(records_on(:eligible, records, cutoff), cutoff))
 
-  claim identical(hole.outside(records), kept_of(records, cutoff, hole.reach))
-
-  prove every record in records {
+  claim every record in records {
     hole.keeps(record) != is_left_out(record.score, records, cutoff, hole.reach)
   } by {
     unfold is_left_out(record.score, records, cutoff, hole.reach)
     cases cutoff.side_of(record.score)
   }
+
+  claim identical(hole.outside(records), kept_of(records, cutoff, hole.reach))
 }

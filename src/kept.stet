@@ -2,7 +2,7 @@
 // none of hole.stet, so that a slip there can't change both.
 
 import ./design { Cutoff, Record, Side, all_follow_rule }
-import ./distinct { blur, is_clearly_past }
+import ./distinct { blur, how_far, is_clearly_past }
 
 // The records that remain when those within `reach`, if there's one, are left out.
 pub spec fn kept_of(records: [Record], cutoff: Cutoff, reach: F64?) -> [Record] {
@@ -105,4 +105,89 @@ proof fn filters_swap(
   }
 
   claim identical(records.filter(f).filter(is_own), records.filter(is_own).filter(g))
+}
+
+// Says that two studies are the same, but for the outcomes of records that are left out.
+pub spec fn differ_only_within(reach: F64, a: [Record], b: [Record], cutoff: Cutoff) -> Bool {
+  a.size == b.size and every i in 0..a.size {
+    identical(b[i], Record { ..a[i], outcome: b[i].outcome })
+      and (identical(a[i].outcome, b[i].outcome) or is_left_out(a[i].score, a, cutoff, reach))
+  }
+}
+
+pub proof fn the_same_are_kept(reach: F64, a: [Record], b: [Record], cutoff: Cutoff) {
+  require differ_only_within(reach, a, b, cutoff)
+
+  claim identical(kept_of(a, cutoff, reach), kept_of(b, cutoff, reach))
+  claim identical(
+    kept_of(a, cutoff, 0.0).map(record => Record { ..record, outcome: 0.0 }),
+    kept_of(b, cutoff, 0.0).map(record => Record { ..record, outcome: 0.0 }),
+  )
+
+  scores_decide(reach, a, b, cutoff)
+  scores_decide(0.0, a, b, cutoff)
+  in_step(
+    a,
+    b,
+    record => not is_left_out(record.score, a, cutoff, reach),
+    record => not is_left_out(record.score, b, cutoff, reach),
+    record => record,
+  )
+  in_step(
+    a,
+    b,
+    record => not is_left_out(record.score, a, cutoff, 0.0),
+    record => not is_left_out(record.score, b, cutoff, 0.0),
+    record => Record { ..record, outcome: 0.0 },
+  )
+  unfold kept_of(a, cutoff, reach)
+  unfold kept_of(b, cutoff, reach)
+  unfold kept_of(a, cutoff, 0.0)
+  unfold kept_of(b, cutoff, 0.0)
+}
+
+// Which records are left out depends on nothing but the scores.
+proof fn scores_decide(reach: F64, a: [Record], b: [Record], cutoff: Cutoff) {
+  require a.size == b.size and every i in 0..a.size { identical(a[i].score, b[i].score) }
+
+  claim every score: F64 {
+    is_left_out(score, a, cutoff, reach) == is_left_out(score, b, cutoff, reach)
+  } by {
+    same_blur(cutoff.side_of(score), a, b, cutoff)
+    unfold is_left_out(score, a, cutoff, reach)
+    unfold is_left_out(score, b, cutoff, reach)
+  }
+}
+
+pub proof fn same_blur(side: Side, a: [Record], b: [Record], cutoff: Cutoff) {
+  require a.size == b.size and every i in 0..a.size { identical(a[i].score, b[i].score) }
+
+  claim identical(
+    blur(a.filter(record => cutoff.side_of(record.score) == side), cutoff),
+    blur(b.filter(record => cutoff.side_of(record.score) == side), cutoff),
+  )
+
+  in_step(
+    a,
+    b,
+    record => cutoff.side_of(record.score) == side,
+    record => cutoff.side_of(record.score) == side,
+    record => how_far(record, cutoff),
+  )
+}
+
+proof fn in_step<T: Exact>(
+  a: [Record],
+  b: [Record],
+  in_a: fn(Record) -> Bool,
+  in_b: fn(Record) -> Bool,
+  f: fn(Record) -> T,
+) {
+  require a.size == b.size and every i in 0..a.size {
+    in_a(a[i]) == in_b(b[i]) and (not in_a(a[i]) or identical(f(a[i]), f(b[i])))
+  }
+
+  claim identical(a.filter(in_a).map(f), b.filter(in_b).map(f))
+
+  if a.size > 0 { in_step(a[..a.size - 1], b[..b.size - 1], in_a, in_b, f) }
 }

@@ -5,7 +5,7 @@ import ./design { Cutoff, Problem, Record, Side, check_clusters_named, check_fin
 import ./estimate { jump_if_any, jump_in_outcome }
 import ./hole { Hole, hole_if_any }
 import ./jump { Jump }
-import ./kept { kept_of }
+import ./kept { differ_only_within, is_left_out, kept_of, same_blur }
 import ./options { Options }
 import ./sample { Sample, check_scores_first }
 import ./significance { Confidence }
@@ -157,17 +157,96 @@ pub fn check_traits(
 fn with_trait_as_outcome(records: [Record], column: Trait, hole: Hole?) -> List<Record>
     fails Problem {
   claim succeeds == fits(column, records)
+  claim if succeeds and hole is some(nearest) {
+    identical(result, nearest.outside(known_among(records, column.values, records.size)))
+  }
+
   claim if succeeds and are_clustered(records) { are_clustered(result) }
 
   if column.values.size != records.size { fail :trait_size_differs(column.name) }
   var known = List<Record>()
   for i, value in column.values {
+    invariant identical(known, known_among(records, column.values, i))
+
     outcome = value else continue
     if not outcome.is_finite() { fail :trait_not_finite(column.name) }
     known.push(Record { ..records[i], outcome })
   }
 
   if hole is some(nearest) { nearest.outside(known) } else { known }
+}
+
+// Those of the first `count` records whose value is known, with that as their outcome.
+spec fn known_among(records: [Record], values: [F64?], count: Int) -> [Record] {
+  claim result.size <= max(count, 0)
+
+  if count <= 0 or count > records.size or count > values.size { return [] }
+  before = known_among(records, values, count - 1)
+  outcome = values[count - 1] else return before
+  before + [Record { ..records[count - 1], outcome }]
+}
+
+// Says that two traits are the same, but for the values of records that are left out.
+pub spec fn agree_outside(
+  reach: F64,
+  x: Trait,
+  y: Trait,
+  records: [Record],
+  cutoff: Cutoff,
+) -> Bool {
+  x.name == y.name
+    and x.values.size == y.values.size == records.size
+    and every i in 0..records.size {
+      identical(x.values[i], y.values[i]) or is_left_out(records[i].score, records, cutoff, reach)
+    }
+}
+
+pub proof fn left_out_values_are_unused(
+  reach: F64,
+  a: [Record],
+  b: [Record],
+  x: Trait,
+  y: Trait,
+  cutoff: Cutoff,
+  options: Options,
+) {
+  require options.leave_out_within is some(given) and identical(given, reach)
+  require differ_only_within(reach, a, b, cutoff), agree_outside(reach, x, y, a, cutoff)
+
+  claim if hole_if_any(a, cutoff, options) returns p
+      and hole_if_any(b, cutoff, options) returns q
+      and with_trait_as_outcome(a, x, p) returns first
+      and with_trait_as_outcome(b, y, q) returns second {
+    identical(first, second)
+  }
+
+  same_blur(:ineligible, a, b, cutoff)
+  same_blur(:eligible, a, b, cutoff)
+  if hole_if_any(a, cutoff, options) returns p
+      and hole_if_any(b, cutoff, options) returns q
+      and p is some(hole) {
+    prove identical(p, q)
+    known_are_the_same(hole, a, b, x.values, y.values, a.size)
+  }
+}
+
+proof fn known_are_the_same(
+  hole: Hole,
+  a: [Record],
+  b: [Record],
+  x: [F64?],
+  y: [F64?],
+  count: Int,
+) {
+  require a.size == b.size == x.size == y.size, 0 <= count <= a.size <= 1 << 48
+  require every i in 0..a.size {
+    identical(b[i], Record { ..a[i], outcome: b[i].outcome })
+      and (identical(x[i], y[i]) or not hole.keeps(a[i]))
+  }
+
+  claim identical(hole.outside(known_among(a, x, count)), hole.outside(known_among(b, y, count)))
+
+  if count > 0 { known_are_the_same(hole, a, b, x, y, count - 1) }
 }
 
 type Attempt = measured(Jump) | refused(Problem)
