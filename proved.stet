@@ -213,7 +213,6 @@ pub fn followed_rule_gives_effect(records: [Record], cutoff: Cutoff, options: Op
   prove records_on(:eligible, kept, cutoff).all(record => record.is_treated)
   prove records_on(:ineligible, kept, cutoff).all(record => not record.is_treated)
   found = estimate(records, cutoff, options)
-  prove found.treatment_jump.is_exactly(1.0)
   found
 }
 

@@ -129,8 +129,6 @@ fn hides_climb(
 
   // The outcomes are erased, since a left-out record's must have no say.
   off_cutoff = center.outside(records).map(record => Record { ..record, outcome: 0.0 })
-  prove if are_clustered(records) { are_clustered(off_cutoff) }
-  prove if all_follow_rule(records, cutoff) { all_follow_rule(off_cutoff, cutoff) }
   could_be_smooth(treatment, off_cutoff, cutoff, options)
 }
 

@@ -75,7 +75,6 @@ proof fn side_is_kept_alone(side: Side, records: [Record], cutoff: Cutoff, reach
   )
 
   unfold kept_of(records, cutoff, reach)
-  unfold kept_alone(own, cutoff, reach)
   prove every record in records {
     if cutoff.side_of(record.score) == side {
       is_left_out(record.score, records, cutoff, reach)
@@ -83,7 +82,6 @@ proof fn side_is_kept_alone(side: Side, records: [Record], cutoff: Cutoff, reach
     }
   } by {
     unfold is_left_out(record.score, records, cutoff, reach)
-    cases side
   }
 
   filters_swap(
@@ -140,8 +138,6 @@ pub proof fn the_same_are_kept(reach: F64, a: [Record], b: [Record], cutoff: Cut
     record => not is_left_out(record.score, b, cutoff, 0.0),
     record => Record { ..record, outcome: 0.0 },
   )
-  unfold kept_of(a, cutoff, reach)
-  unfold kept_of(b, cutoff, reach)
   unfold kept_of(a, cutoff, 0.0)
   unfold kept_of(b, cutoff, 0.0)
 }
@@ -154,8 +150,6 @@ proof fn scores_decide(reach: F64, a: [Record], b: [Record], cutoff: Cutoff) {
     is_left_out(score, a, cutoff, reach) == is_left_out(score, b, cutoff, reach)
   } by {
     same_blur(cutoff.side_of(score), a, b, cutoff)
-    unfold is_left_out(score, a, cutoff, reach)
-    unfold is_left_out(score, b, cutoff, reach)
   }
 }
 

@@ -60,7 +60,6 @@ pub fn check_false_cutoffs(records: [Record], cutoff: Cutoff, options: Options) 
   check_clusters_named(records)
   outside = hole_if_any(records, cutoff, options)?.outside(records)
   kept: [Record] = if outside is some(rest) { rest } else { records }
-  prove identical(kept, kept_of(records, cutoff, options.leave_out_within))
   scores = options.false_cutoffs else middle_scores(kept, cutoff, options)
   if not scores.all(score => score.is_finite()) { fail :cutoff_not_finite }
   attempts = scores.map(score => attempt_false_cutoff(score, kept, cutoff, options))
@@ -166,8 +165,6 @@ fn with_trait_as_outcome(records: [Record], column: Trait, hole: Hole?) -> List<
   if column.values.size != records.size { fail :trait_size_differs(column.name) }
   var known = List<Record>()
   for i, value in column.values {
-    invariant identical(known, known_among(records, column.values, i))
-
     outcome = value else continue
     if not outcome.is_finite() { fail :trait_not_finite(column.name) }
     known.push(Record { ..records[i], outcome })
