@@ -1,6 +1,6 @@
-// Analyzes a study of a million records.
+// Analyzes a study of a million records, and again without the nearest.
 
-import discontinuity { Cutoff, Record, Trait }
+import discontinuity { Cutoff, Options, Record, Report, Trait }
 import random
 
 fn main() -> u8 {
@@ -16,10 +16,20 @@ fn main() -> u8 {
   })
 
   age = Trait { name: "age", values: records.map(record => 40.0 + record.score + rng.normal()) }
-  report = discontinuity.analyze(records, Cutoff { score: 0.5, rule: :at_or_above }, [age])
-  Console.print("{report}")
+  cutoff = Cutoff { score: 0.5, rule: :at_or_above }
+  whole = discontinuity.analyze(records, cutoff, [age])
+  without = discontinuity.analyze(records, cutoff, [age], Options { leave_out_within: 0.01 })
+  Console.print("{whole}\n{without}")
 
-  :estimated(effect) = report.estimate.effect else return 1
-  is_right = effect.low < 2.0 < effect.high and effect.high - effect.low < 0.2
-  if is_right and report.verdict() == :passed { 0 } else { 1 }
+  nearest = records.count(record => (record.score - 0.5).abs() <= 0.01)
+  if is_right(whole) and is_right(without) and without.estimate.left_out_count == nearest {
+    0
+  } else {
+    1
+  }
+}
+
+fn is_right(report: Report) -> Bool {
+  :estimated(effect) = report.estimate.effect else return false
+  effect.low < 2.0 < effect.high and effect.high - effect.low < 0.2 and report.verdict() == :passed
 }

@@ -57,6 +57,7 @@ test "any numbers at all are refused or give a finite answer" (
   width: discontinuity.Width?,
   confidence: discontinuity.Confidence,
   cluster_count: u8?,
+  reach: discontinuity.Distance,
 ) {
   // A study in which only some records name a cluster would be refused before its numbers are used.
   var records = ordinary(score_unit, outcome_unit) + unclustered(wild)
@@ -65,7 +66,7 @@ test "any numbers at all are refused or give a finite answer" (
   }
 
   echo = Trait { name: "echo", values: records.reversed().map(record => record.outcome) }
-  options = Options { width, confidence }
+  options = Options { width, confidence, leave_out_within: each(none, some(reach)) }
   expect_sound(analyze(records, Cutoff { score: 0.0, rule }, [echo], options) catch _ { return })
 }
 

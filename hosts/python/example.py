@@ -18,6 +18,11 @@ jump = report.estimate.outcome_jump
 assert jump.low < 5 < jump.high and jump.high - jump.low < 2
 assert not report.estimate.warnings
 
+# Those nearest the cutoff may have been nudged. Only the check for bunching still sees them.
+without = analyze(records, Cutoff(score=70, rule=Rule.at_or_above), options=Options(leave_out_within=1))
+assert without.estimate.left_out_count == sum(abs(score - 70) <= 1 for score in scores)
+assert without.bunching.p_value == report.bunching.p_value
+
 # Below the cutoff, almost nobody has this cost.
 costs = [
     Record(score=score, outcome=random.expovariate(0.001) if score >= 70 or i < 3 else 0, is_treated=score >= 70)
