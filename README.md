@@ -66,6 +66,49 @@ A cutoff's rule says who is eligible: `:above`, `:at_or_above`, `:below` or `:at
 | `min_treatment_jump` | 0.05 | The effect is withheld if the treated share jumps by less, or if that jump's interval includes zero. It's also withheld if the jump could be a smooth change. |
 | `width` | from the data | A fixed reach for the lines' window on each side. It's widened if it holds too few scores or clusters. A vast one weighs all of the records alike. |
 | `false_cutoffs` | the middle of each side | The scores at which to try false cutoffs. An empty list turns that check off. |
+| `leave_out_within` | none | A distance, from 0 up. The records that are at most that far from the cutoff are left out of everything but the check for bunching. |
+
+## Leaving out the nearest scores
+If scores are bunched, those nearest the cutoff may have been nudged. Give `leave_out_within` to redo the study without them. Don't drop them by hand, since that spoils the check for bunching, which can then flag an honest study or pass a gamed one.
+
+```stet
+import random
+import stats/discontinuity { Cutoff, Options, Record }
+
+fn main() {
+  // The treatment adds 5. The abler of those who fell short by under 2 were nudged past the cutoff.
+  var rng = random.new(1)
+  records = List.filled_by(5000, _ => {
+    (mark, ability) = (100.0 * rng.float(), rng.normal())
+    score = if 48.0 < mark < 50.0 and ability > 0.0 { mark + 2.0 } else { mark }
+    is_treated = score >= 50.0
+    outcome = 0.3 * mark + ability + if is_treated { 5.0 } else { 0.0 }
+    Record { score, outcome, is_treated }
+  })
+
+  options = Options { width: 20.0, leave_out_within: 2.0 }
+  report = discontinuity.analyze(records, Cutoff { score: 50.0, rule: :at_or_above }, [], options)
+  Console.print("{report}")
+}
+```
+```text
+Effect of treatment: 5.012 (4.554 to 5.465)
+Jump in outcome: 5.012 (4.554 to 5.465)
+Jump in treated share: 1 (1 to 1)
+Ineligible window: width 20, 872 records, 872 distinct scores
+Eligible window: width 20, 855 records, 855 distinct scores
+Left out: 208 records within 2 of the cutoff
+Checks: suspicious
+  Bunching: suspicious, density 29.08 ineligible and 74.96 eligible, p < 0.001
+  False cutoff at 22.9285: passed, jump -0.009219 (-0.2701 to 0.3121), p = 0.887
+  False cutoff at 75.9572: passed, jump 0.2019 (-0.08663 to 0.477), p = 0.174
+```
+
+- **It lengthens intervals, greatly if the distance is much of the window,** since the lines have to reach across the hole to the cutoff. In a study like this one, a distance of 2 makes them nearly twice as long, 5 makes them 4 times as long, and 10 makes them 17 times. A chosen width doesn't allow for the hole, so it can do worse than a wide one that you give.
+- **The records go on both sides,** along with any that are further only by rounding. A distance of 0 leaves out those at the cutoff. The estimate has their `left_out_count`, and your distance as `left_out_within`.
+- **The estimate, the false cutoffs and the traits are what you'd get by dropping them yourself,** and so is whether an outcome is yes/no. Widths are still measured from the cutoff, and nothing more is left out around a false one.
+- **The one exception is a smooth climb in treatment,** which looks like a jump once its middle is gone. So the look for a climb is taken again with the left-out records, apart from any at the cutoff itself, and can withhold the effect. It doesn't read their outcomes.
+- **Give all of your data as usual.** A trait has a value for every record. Bad data is refused even in a record that's left out, and an index counts every record.
 
 ## Clusters
 If records aren't independent, as when a grant goes to a whole school or pupils share a teacher, give each one its `cluster`, which is any whole number. A cluster's records may be related in any way, and different clusters are taken to be independent. Its records needn't be adjacent or share a score, and may lie on both sides of the cutoff.
@@ -134,7 +177,7 @@ Some studies can't show how wide their intervals should be. The estimate's `warn
 - **A jump's interval** is built around a quadratic in the same window, which corrects for the lines' bias. So the estimate is seldom in the middle, and the interval is stretched to reach it if need be. It uses HC3 standard errors and Student's distribution. The effect's interval is Fieller's.
 - **A yes/no outcome's standard error** is never less than its rate in the window implies, counting two more records with the event and two more without. So its intervals err on the wide side, and have some length even if nobody has the event. Its p-value is under `1 - confidence` just when its interval excludes zero.
 - **A smooth climb in treatment** can look like a jump in the outcome's window, which is where the treated share's reported jump is measured. So the share near the cutoff is compared with the share further out. If they differ, the window is narrowed until the share is about level, and the jump has to show there too. If you raise `min_distinct_scores`, it has to show with the default as well, since a wide window can span the whole climb. If it doesn't, the effect is withheld as `:smooth_treatment_change`.
-- **Bunching** compares local lines through the density of scores, after McCrary (2008). It allows for scores on an even grid, such as whole numbers, and fits quadratics if a side's scores force a wide window. A place on the grid that nobody has is a hole, so don't drop the records at the cutoff before this check.
+- **Bunching** compares local lines through the density of scores, after McCrary (2008). It allows for scores on an even grid, such as whole numbers, and fits quadratics if a side's scores force a wide window. A place on the grid that nobody has is a hole, so don't drop the records at the cutoff yourself, but use `leave_out_within`.
 - **A false cutoff** uses only the records on its side of the real one.
 - **With clusters, an interval** comes from how far the jump moves when each cluster is left out in turn (the CR3 jackknife). A cluster is left out of both sides at once, so what its records have in common cancels. The degrees of freedom count clusters too, and fall if a few of them carry most of the weight.
 - **The other steps use a design effect,** which is how many of the clustered records it takes to be worth an independent one, as measured in the window at hand. It scales the noise that a chosen width is balanced against, a yes/no outcome's least noise, the evidence for a climb, and both the noise and the width of the check for bunching. In all but the first it's at least 1, so a yes/no outcome keeps the least noise of independent records. Toward a chosen window's 10 records, those that share both a cluster and a score count as one.
@@ -152,13 +195,13 @@ Some studies can't show how wide their intervals should be. The estimate's `warn
 - The intervals of false cutoffs and traits have those limits too, and are never warned of.
 - **No data can tell a jump from a climb that's steeper than its scores can show,** and such a climb may be given an effect. That's one that is over within about three distinct scores, or that too few records fall on. A climb from 12% to 88% needs about 15 records on it, and one that's half as high needs several hundred.
 - **A bell-shaped treated share,** which rises and falls again near the cutoff with no jump, can be given an effect more often than the confidence allows. One such share got an effect in 9 of 100 studies of 1,000 records, and in 15 of 100 with a `width` of 50. There's no warning of that.
-- A real jump is withheld more often if the treated share also climbs steeply beside it, since only the nearest records can tell the two apart. With 5,000 records, a jump of 0.4 in the middle of a steep climb of 0.6 gives its effect about three times in four. And a firm rule looks like a climb if several of the very nearest records break it.
+- A real jump is withheld more often if the treated share also climbs steeply beside it, since only the nearest records can tell the two apart. With 5,000 records, a jump of 0.4 in the middle of a steep climb of 0.6 gives its effect about three times in four. And a firm rule looks like a climb if several of the very nearest records break it, even if you leave them out, unless they're exactly at the cutoff.
 - The treated share's own interval isn't widened as a yes/no outcome's is, so it's too narrow when only a handful of records break the rule, and there's no warning of that. From 2% to 98% with 1,000 records, it holds the truth in about 3 studies of 4. It doesn't allow for a steep climb either, so don't quote it when the effect is withheld for that.
 - Scores can look bunched without any gaming if they heap at round numbers or lie on an uneven grid, or if a very large study has only a dozen or so distinct ones. A few records off the grid do no harm, but a tenth of a large study does. With under about 20 records on a side, in a steep tail, up to one honest study in four looks bunched.
 - With three checks at 0.95, about one honest study in seven has a `:suspicious` verdict. And a check that passes doesn't show that nobody gamed the rule.
 
 ## What's proved
-These hold for every input on which a call gives an answer. Most are in proved.stet. `analyze` is proved to give just what the four separate calls do, and to answer whenever they all do, so each promise holds for it too.
+These hold for every input on which a call gives an answer. Most are in proved.stet. `analyze` is proved to give just what the four separate calls do, and to answer whenever they all do, so each promise holds for it too. If records are left out, a window's records and a yes/no outcome mean those that are kept.
 
 **Sides**
 - A side's line and window are the same to the last bit, whatever the records on the other side are, and whatever clusters they name.
@@ -173,8 +216,13 @@ These hold for every input on which a call gives an answer. Most are in proved.s
 
 **The effect**
 - If everyone follows the rule, the treated share jumps by exactly 1 and the effect is never withheld.
-- An effect is given exactly when the treated share's jump, before and after correction, reaches `min_treatment_jump`, its interval excludes zero, and it passes any closer look for a smooth change. To pass, the closest records' jump has to go the same way, exclude zero, reach that size and keep half of its own after correction, both with your minimum and with 5 if that's less. When that look is taken, how close it is and the jump that it measures are only tested.
+- An effect is given exactly when the treated share's jump, before and after correction, reaches `min_treatment_jump`, its interval excludes zero, and it passes any closer look for a smooth change. To pass, the closest records' jump has to go the same way, exclude zero, reach that size and keep half of its own after correction, both with your minimum and with 5 if that's less. If records are left out, it has to pass both without them and with all but those at the cutoff. When that look is taken, how close it is and the jump that it measures are only tested.
 - The effect is the ratio of the two jumps. A reason for withholding it fits the treated share's numbers.
+
+**Leaving records out**
+- The estimate and the false cutoffs go without exactly the records that are within the distance, or further only by rounding, and `left_out_count` is the true count. The claim has its own definition of those records, in src/kept.stet. That the answers equal those of dropping them by hand is only tested.
+- Changing a left-out record's outcome or trait changes no bit of the estimate, the false cutoffs or a trait's jump. That no outcome changes the check for bunching, or turns an answer into a refusal, is only tested.
+- The check for bunching gives the same answer, whatever is left out.
 
 **Warnings**
 - An estimate has a side's warning exactly when that side's window meets the rule for it, whether or not the effect is withheld. They come in the stated order, and none comes twice.
@@ -198,8 +246,8 @@ These are proved too, but only because the code tests its own answer. Otherwise 
 - The arithmetic of the lines, the intervals and the least noise of a yes/no outcome, against textbook formulas, and the chosen width, against the best one for known curves.
 - That intervals hold the truth about 95% of the time, by simulation, and at least that for yes/no outcomes. Also that a yes/no jump is significant when its interval excludes zero.
 - That with a rare cost, or coarse scores on a strong curve, an interval seldom misses without a warning, and that two ordinary studies are seldom warned, by simulation. That warned studies keep their numbers is tested on examples.
-- That smooth changes in treatment seldom give an effect, and that real jumps nearly always do when not everyone follows the rule, by simulation.
+- That smooth changes in treatment seldom give an effect, and that real jumps nearly always do when not everyone follows the rule, by simulation, with and without the nearest records.
 - That the three checks find planted faults and seldom raise false alarms, and where the default false cutoffs go. No claim says that the densities or a check's p-value are right.
 - That intervals, p-values, chosen widths and the checks allow for clusters. No claim covers that arithmetic. Intervals are compared with refitting without each cluster, and drawn studies of schools count the misses, false alarms, effects and gaming found. That copies add no certainty, and that clusters of one change no number, is tested on generated studies.
 - That a report's text and a refusal's message say what was found, with enough digits.
-- Size: a million records with one trait get the right answer. Measured by hand, `analyze` takes under a second and about 190 MB for them. In 30,000 clusters, or each in its own, they're tested to take under 10 seconds, and take about 2.
+- Size: a million records with one trait get the right answer. Measured by hand, `analyze` takes under a second and about 190 MB for them, or 200 MB with `leave_out_within`. In 30,000 clusters, or each in its own, they're tested to take under 10 seconds, and take about 2.
