@@ -110,6 +110,7 @@ pub fn window_holds_four_clusters(
 
   prove fit_side(side, own, outcome_kind(kept), cutoff, options) returns fit
     and identical(line, fit.line)
+    and identical(window_of(side, kept, cutoff, line), fit.records)
   line
 }
 

@@ -68,6 +68,10 @@ pub fn estimate(records: [Record], cutoff: Cutoff, options: Options) -> Estimate
       )
   }
 
+  claim if succeeds and outcome_kind(used) == :yes_no {
+    result.outcome_jump.admits_doubt(options.confidence)
+  }
+
   claim if succeeds {
     share = result.treatment_jump
     off_cutoff = kept_of(records, cutoff, 0.0).map(record => Record { ..record, outcome: 0.0 })
