@@ -201,45 +201,52 @@ Some studies can't show how wide their intervals should be. The estimate's `warn
 - With three checks at 0.95, about one honest study in seven has a `:suspicious` verdict. And a check that passes doesn't show that nobody gamed the rule.
 
 ## What's proved
-These hold for every input on which a call gives an answer. Most are in proved.stet. `analyze` is proved to give just what the four separate calls do, and to answer whenever they all do, so each promise holds for it too. If records are left out, a window's records and a yes/no outcome mean those that are kept.
+These hold for every input on which a call gives an answer. Most are in proved.stet. `analyze` is proved to give just what the four separate calls do, and to answer whenever they all do, so each promise holds for it too. If you leave records out, a window holds only those that are kept, and they alone decide whether an outcome is yes/no.
+
+**No proof says that an interval or a p-value is right.** That's only tested, as the last section says.
 
 **Sides**
 - A side's line and window are the same to the last bit, whatever the records on the other side are, and whatever clusters they name.
 - A score exactly at the cutoff is on the side that the rule names.
-- The gap between a false cutoff's lines is the same to the last bit, whatever the records across the real cutoff are. So is its interval, unless those records change whether the outcome is yes/no. One that's at the real cutoff is always untested.
+- At a given false cutoff, the gap between the lines is the same to the last bit, whatever the records across the real cutoff are. So is its interval, unless those records change whether the outcome is yes/no. One that's at the real cutoff is always untested.
 
 **Windows**
-- A line's `record_count` and `distinct_scores` are the true counts for its side and its width, and the second is at least the minimum. The claim has its own definition of a distinct score, in src/distinct.stet. That its allowance for rounding is enough for real scores is only tested.
-- Every other window holds the minimum too: each false cutoff's and trait's, the check for bunching's, and the one that tells a jump from a climb. The one exception is that a minimum over 5 has that last look taken a second time with 5, which can only withhold the effect. That a window's records all count toward the numbers, and that `Bunching.width` describes its wider window, is only tested.
-- A line has a `cluster_count` exactly when the records name clusters. It's then the true count for its side and its width, and at least 4. Every other window holds 4 too. That a window is widened no further than that needs, and that a refusal has the right side and count, is only tested.
-- A line's chosen width is never under its side's floor, and nor are the pilot window and the others that it's chosen in. That the floor takes in 10 records, or else the whole side, and counts copies once, is only tested.
+- A line's `record_count` and `distinct_scores` are the true counts for its side and its width, and the second is at least the minimum. Scores that differ only by rounding count as one, as src/distinct.stet defines. That this allows for enough rounding in real scores is only tested.
+- Every other window holds the minimum too: each false cutoff's and trait's, the check for bunching's, and the closer look that tells a jump in treatment from a climb. If your minimum is over 5, that look is also taken with 5, which can only withhold the effect.
+- A line has a `cluster_count` exactly when the records name clusters. It's then the true count for its side and its width, and at least 4. Every other window holds 4 too. That a refusal for too few has the right side and count is only tested.
+- Each side works out a narrowest width, and never chooses less. That this width takes in 10 records, or else the whole side, and counts copies once, is only tested.
+
+Those counts are of what lies inside a window, however little it weighs. A score on the very edge can be let in by rounding, and is then counted though it has no say in the line. It's only tested that a line uses the width that was given or chosen, and that `Bunching.width` is right. No proof says that a window is widened only as far as it needs, and with `leave_out_within` it can go further.
 
 **The effect**
 - If everyone follows the rule, the treated share jumps by exactly 1 and the effect is never withheld.
-- An effect is given exactly when the treated share's jump, before and after correction, reaches `min_treatment_jump`, its interval excludes zero, and it passes any closer look for a smooth change. To pass, the closest records' jump has to go the same way, exclude zero, reach that size and keep half of its own after correction, both with your minimum and with 5 if that's less. If records are left out, it has to pass both without them and with all but those at the cutoff. When that look is taken, how close it is and the jump that it measures are only tested.
+- An effect is given exactly when the treated share's jump reaches `min_treatment_jump` both before and after the correction for bias, has an interval that excludes zero, and passes any closer look for a smooth climb.
+- To pass that look, the closest records' jump has to go the same way, exclude zero, and after correction both reach `min_treatment_jump` and keep half of its size. When the look is taken, how close it is and the jump that it measures are only tested.
+- If you leave records out, the jump has to pass twice: without them, and with all of them put back but those at the cutoff itself.
 - The effect is the ratio of the two jumps. A reason for withholding it fits the treated share's numbers.
 
 **Leaving records out**
-- The estimate and the false cutoffs go without exactly the records that are within the distance, or further only by rounding, and `left_out_count` is the true count. The claim has its own definition of those records, in src/kept.stet. That the answers equal those of dropping them by hand is only tested.
+- The lines, the jumps and the false cutoffs go without exactly the records that are within the distance, or further only by rounding, as src/kept.stet defines. `left_out_count` is their true count. That the answers equal those of dropping them by hand is only tested, and the look for a climb can still withhold an effect that you'd get by hand.
 - Changing a left-out record's outcome or trait changes no bit of the estimate, the false cutoffs or a trait's jump. That no outcome changes the check for bunching, or turns an answer into a refusal, is only tested.
 - The check for bunching gives the same answer, whatever is left out.
 
 **Warnings**
 - An estimate has a side's warning exactly when that side's window meets the rule for it, whether or not the effect is withheld. They come in the stated order, and none comes twice.
+- That doesn't show that a study with no warning is sound. A window that takes in one score or cluster too many can lose its warning. That happens with scores in tenths, and with `leave_out_within` on whole scores (REVIEWS.md).
 
 **The checks**
 - Each false cutoff and trait that you ask for has a finding, in your order. By default there are two false cutoffs.
-- A check that's run is suspicious exactly when its p-value is under its share of `1 - confidence`. A false cutoff or a trait whose jump can't be measured is untested.
+- Bunching is suspicious exactly when its p-value is under `1 - confidence`. For a false cutoff or a trait, that limit is divided by how many of its kind could be tested. One whose jump can't be measured is untested.
 - The verdict is `:suspicious` exactly when some check is, and `:passed` exactly when each one in the report passed, whatever the warnings are. That can be bunching alone, if you asked for no other.
 
 **Numbers**
 - A score, an outcome, a cutoff or a trait's value that isn't finite is refused, and so is a trait of the wrong length. So is a study in which only some records name a cluster, though the index that it's refused with is only tested.
-- A yes/no outcome's jump is never significant when its interval includes zero.
+- A yes/no outcome's jump at the real cutoff is never significant when its interval includes zero. For a false cutoff or a trait, that's only tested.
 
 ## What's checked on every call
 These are proved too, but only because the code tests its own answer. Otherwise the call fails with `:out_of_range`, or that false cutoff or trait is untested.
 - No number in an answer is a NaN or an infinity. An interval is stretched to contain its estimate.
-- A yes/no outcome's jump and effect have intervals of some length. It takes a `confidence` of about 1e-15 or less to fail that.
+- At the real cutoff, a yes/no outcome's jump and effect have intervals of some length. It takes a `confidence` of about 1e-15 or less to fail that.
 
 ## What's only tested
 - That usable data gets an answer, and that no input causes a panic. Indexes are checked at run time.
@@ -247,7 +254,7 @@ These are proved too, but only because the code tests its own answer. Otherwise 
 - That intervals hold the truth about 95% of the time, by simulation, and at least that for yes/no outcomes. Also that a yes/no jump is significant when its interval excludes zero.
 - That with a rare cost, or coarse scores on a strong curve, an interval seldom misses without a warning, and that two ordinary studies are seldom warned, by simulation. That warned studies keep their numbers is tested on examples.
 - That smooth changes in treatment seldom give an effect, and that real jumps nearly always do when not everyone follows the rule, by simulation, with and without the nearest records.
-- That the three checks find planted faults and seldom raise false alarms, and where the default false cutoffs go. No claim says that the densities or a check's p-value are right.
+- That the three checks find planted faults and seldom raise false alarms, and where the default false cutoffs go. No claim says that the densities or a check's p-value are right. Whole scores with long tails often look bunched when they aren't (REVIEWS.md).
 - That intervals, p-values, chosen widths and the checks allow for clusters. No claim covers that arithmetic. Intervals are compared with refitting without each cluster, and drawn studies of schools count the misses, false alarms, effects and gaming found. That copies add no certainty, and that clusters of one change no number, is tested on generated studies.
 - That a report's text and a refusal's message say what was found, with enough digits.
 - Size: a million records with one trait get the right answer. Measured by hand, `analyze` takes under a second and about 190 MB for them, or 200 MB with `leave_out_within`. In 30,000 clusters, or each in its own, they're tested to take under 10 seconds, and take about 2.
