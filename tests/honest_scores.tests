@@ -1,6 +1,7 @@
 // Smooth scores that aren't a plain bell, with and without gaming.
 
 import discontinuity { Cutoff, check_bunching }
+import random
 import ./studies { sharp, step, whole_numbers }
 
 fn looks_bunched(scores: [F64], cutoff: F64) -> Bool {
@@ -51,4 +52,68 @@ test "fine scores from a narrow group and a wide one pass, until some of them ar
 
 test "a cutoff between two humps passes" {
   expect not looks_bunched(bell(10_000, 30.0, 5.0) + bell(10_000, 70.0, 5.0), 45.0)
+}
+
+type Deviation = u8 where 4 <= it <= 40
+type Hundreds = u8 where 10 <= it <= 50
+
+// Its mean is within 32 of the cutoff.
+data Group { hundreds: Hundreds, quarters_off: i8, deviation: Deviation }
+
+// No group is narrow enough for README.md's limit. One is always at the cutoff, to give it records.
+test "no mix of bells looks bunched without noise, whether its scores are whole or fine" (
+  groups: [Group; 2],
+  deviation: Deviation,
+  is_whole: Bool,
+) {
+  scores = bell(2000, 0.0, F64(deviation)) + groups.flat_map(group => {
+    bell(100 * Int(group.hundreds), F64(group.quarters_off) / 4.0, F64(group.deviation))
+  })
+
+  expect not looks_bunched(if is_whole { scores.map(score => score.round()) } else { scores }, 0.0)
+}
+
+// Returns how many of 100 drawn studies look bunched.
+fn flagged(count: Size, cutoff: F64, draw: fn(edit random.Rng) -> F64) -> F64 {
+  var rng = random.new(2027), alarms = 0
+  for _ in 0..400 {
+    if looks_bunched(List.filled_by(count, _ => draw(edit rng)), cutoff) { alarms += 1 }
+  }
+
+  F64(alarms) / 4.0
+}
+
+table Shape    | count: Size | cutoff: F64 {
+  long_tails   | 20_000      | 55.0
+  two_groups   | 2000        | 51.0
+  two_humps    | 20_000      | 45.0
+  a_wide_tenth | 5000        | 55.0
+}
+
+test "honest scores with long tails, a peak or a valley raise about 5 false alarms in 100" {
+  set_time_limit(120s)
+  shape = each(Shape.all)
+  alarms = flagged(shape.count, shape.cutoff, rng => match shape {
+    :long_tails => (50.0 + 5.0 * (1.0 / rng.float() - 1.0).ln()).round().clamp(0.0, 100.0)
+    :two_groups => 50.0 + (if rng.chance(0.3) { 1.0 } else { 20.0 }) * rng.normal()
+    :two_humps => (if rng.chance(0.5) { 30.0 } else { 70.0 }) + 5.0 * rng.normal()
+    :a_wide_tenth => (50.0 + (if rng.chance(0.1) { 40.0 } else { 10.0 }) * rng.normal()).round()
+  })
+
+  expect 2.0 <= alarms <= 10.0
+}
+
+test "a fifth of the near misses being nudged is still found, in whole scores and in fine" {
+  set_time_limit(120s)
+  whole = flagged(5000, 70.0, rng => {
+    score = (65.0 + 12.0 * rng.normal()).round()
+    if 68.0 <= score < 70.0 and rng.chance(0.2) { 70.0 } else { score }
+  })
+
+  fine = flagged(5000, 70.0, rng => {
+    score = 65.0 + 12.0 * rng.normal()
+    if 68.0 <= score < 70.0 and rng.chance(0.2) { 70.0 + 2.0 * rng.float() } else { score }
+  })
+
+  expect whole >= 98.0 and fine >= 93.0
 }
