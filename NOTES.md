@@ -35,6 +35,7 @@
 - The treated share is fitted in the outcome's window. Both its jump and its bias-corrected jump have to reach `min_treatment_jump`. A share that falls at the cutoff counts as much as one that rises.
 - Where the treated share isn't level, its jump is also tested in a window of its own, whatever `width` says. That window has one width for both sides and holds the minimum of scores, and it moves no line. The jump there must go the same way, exclude zero, reach `min_treatment_jump`, and keep half of its size after correction. If the minimum is over 5, the jump must also do all that in a window that needs only 5. Otherwise, or if a window can't be fitted, the effect is withheld as `:smooth_treatment_change`.
 - The check for bunching flags an excess on either side. It uses one width for both sides, which it chooses itself, whatever `width` says. If one side needs more to hold the minimum, the other follows by at most one gap between scores, and the wider is reported.
+- The check for bunching cuts its width by a quarter for as long as the density bends by 3 standard errors within twice that width, on either side, or until the minimum stops it. A bend is looked for only from a side's first common score, so an empty hole next to the cutoff isn't one.
 - The check for bunching reads the grid from the scores that are common near the cutoff. Those between them are passed over while they hold under a quarter as many records, but their records still count.
 - The check for bunching runs with 4 clusters on a side, even at a confidence that so few can never reach.
 - On a grid, a score next to the cutoff that nobody has is a hole in the side that the rule gives it to. So a large study looks bunched if its records at the cutoff were dropped, or its scale skips that score.

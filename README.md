@@ -99,7 +99,7 @@ Ineligible window: width 20, 872 records, 872 distinct scores
 Eligible window: width 20, 855 records, 855 distinct scores
 Left out: 208 records within 2 of the cutoff
 Checks: suspicious
-  Bunching: suspicious, density 29.08 ineligible and 74.96 eligible, p < 0.001
+  Bunching: suspicious, density 11.2 ineligible and 109.2 eligible, p < 0.001
   False cutoff at 22.9285: passed, jump -0.009219 (-0.2701 to 0.3121), p = 0.887
   False cutoff at 75.9572: passed, jump 0.2019 (-0.08663 to 0.477), p = 0.174
 ```
@@ -177,7 +177,7 @@ Some studies can't show how wide their intervals should be. The estimate's `warn
 - **A jump's interval** is built around a quadratic in the same window, which corrects for the lines' bias. So the estimate is seldom in the middle, and the interval is stretched to reach it if need be. It uses HC3 standard errors and Student's distribution. The effect's interval is Fieller's.
 - **A yes/no outcome's standard error** is never less than its rate in the window implies, counting two more records with the event and two more without. So its intervals err on the wide side, and have some length even if nobody has the event. Its p-value is under `1 - confidence` just when its interval excludes zero.
 - **A smooth climb in treatment** can look like a jump in the outcome's window, which is where the treated share's reported jump is measured. So the share near the cutoff is compared with the share further out. If they differ, the window is narrowed until the share is about level, and the jump has to show there too. If you raise `min_distinct_scores`, it has to show with the default as well, since a wide window can span the whole climb. If it doesn't, the effect is withheld as `:smooth_treatment_change`.
-- **Bunching** compares local lines through the density of scores, after McCrary (2008). It allows for scores on an even grid, such as whole numbers, and fits quadratics if a side's scores force a wide window. A place on the grid that nobody has is a hole, so don't drop the records at the cutoff yourself, but use `leave_out_within`.
+- **Bunching** compares local lines through the density of scores, after McCrary (2008). Lines that span a peak or a valley would miss each other, so its window is narrowed for as long as the density clearly bends within twice its width. It allows for scores on an even grid, such as whole numbers, and fits quadratics if a side's scores force a wider window than it would choose. A place on the grid that nobody has is a hole, so don't drop the records at the cutoff yourself, but use `leave_out_within`.
 - **A false cutoff** uses only the records on its side of the real one.
 - **With clusters, an interval** comes from how far the jump moves when each cluster is left out in turn (the CR3 jackknife). A cluster is left out of both sides at once, so what its records have in common cancels. The degrees of freedom count clusters too, and fall if a few of them carry most of the weight.
 - **The other steps use a design effect,** which is how many of the clustered records it takes to be worth an independent one, as measured in the window at hand. It scales the noise that a chosen width is balanced against, a yes/no outcome's least noise, the evidence for a climb, and both the noise and the width of the check for bunching. In all but the first it's at least 1, so a yes/no outcome keeps the least noise of independent records. Toward a chosen window's 10 records, those that share both a cluster and a score count as one.
@@ -197,6 +197,18 @@ Some studies can't show how wide their intervals should be. The estimate's `warn
 - **A bell-shaped treated share,** which rises and falls again near the cutoff with no jump, can be given an effect more often than the confidence allows. One such share got an effect in 9 of 100 studies of 1,000 records, and in 15 of 100 with a `width` of 50. There's no warning of that.
 - A real jump is withheld more often if the treated share also climbs steeply beside it, since only the nearest records can tell the two apart. With 5,000 records, a jump of 0.4 in the middle of a steep climb of 0.6 gives its effect about three times in four. And a firm rule looks like a climb if several of the very nearest records break it, even if you leave them out, unless they're exactly at the cutoff.
 - The treated share's own interval isn't widened as a yes/no outcome's is, so it's too narrow when only a handful of records break the rule, and there's no warning of that. From 2% to 98% with 1,000 records, it holds the truth in about 3 studies of 4. It doesn't allow for a steep climb either, so don't quote it when the effect is withheld for that.
+- **No data can tell every narrow peak of scores from gaming.** The check for bunching follows a peak only as far as its records show the bend, and never closer than five scores on a side. Of 100 honest studies, these look bunched:
+
+  | Scores | Records | False alarms |
+  |-|-|-|
+  | Even, or a plain bell | 2,000 | 5 |
+  | A bell of whole marks with long tails | 5,000 to 20,000 | 5 to 8 |
+  | Two humps, with the cutoff between them | 20,000 | 6 |
+  | A wide bell, and beside the cutoff a peak of 600 that's a twentieth as wide | 2,000 | 7 |
+  | The same, with a peak of 300 that's a fortieth as wide | 2,000 | 22 |
+  | The same, with a peak of 120 that's a hundredth as wide | 2,000 | 60 |
+
+  If a fifth of those within 2 below the cutoff are nudged over it, in a bell of 5,000 with a deviation of 12, that's found in nearly every study of whole scores, and in 97 of 100 with fine ones.
 - Scores can look bunched without any gaming if they heap at round numbers or lie on an uneven grid, or if a very large study has only a dozen or so distinct ones. A few records off the grid do no harm, but a tenth of a large study does. With under about 20 records on a side, in a steep tail, up to one honest study in four looks bunched.
 - With three checks at 0.95, about one honest study in seven has a `:suspicious` verdict. And a check that passes doesn't show that nobody gamed the rule.
 
@@ -254,7 +266,7 @@ These are proved too, but only because the code tests its own answer. Otherwise 
 - That intervals hold the truth about 95% of the time, by simulation, and at least that for yes/no outcomes. Also that a yes/no jump is significant when its interval excludes zero.
 - That with a rare cost, or coarse scores on a strong curve, an interval seldom misses without a warning, and that two ordinary studies are seldom warned, by simulation. That warned studies keep their numbers is tested on examples.
 - That smooth changes in treatment seldom give an effect, and that real jumps nearly always do when not everyone follows the rule, by simulation, with and without the nearest records.
-- That the three checks find planted faults and seldom raise false alarms, and where the default false cutoffs go. No claim says that the densities or a check's p-value are right. Whole scores with long tails often look bunched when they aren't (REVIEWS.md).
+- That the three checks find planted faults and seldom raise false alarms, and where the default false cutoffs go. No claim says that the densities or a check's p-value are right.
 - That intervals, p-values, chosen widths and the checks allow for clusters. No claim covers that arithmetic. Intervals are compared with refitting without each cluster, and drawn studies of schools count the misses, false alarms, effects and gaming found. That copies add no certainty, and that clusters of one change no number, is tested on generated studies.
 - That a report's text and a refusal's message say what was found, with enough digits.
 - Size: a million records with one trait get the right answer. Measured by hand, `analyze` takes under a second and about 190 MB for them, or 200 MB with `leave_out_within`. In 30,000 clusters, or each in its own, they're tested to take under 10 seconds, and take about 2.

@@ -7,13 +7,17 @@
 
 import math
 import ./bandwidth { pilot_width }
-import ./clusters { Clusters }
+import ./clusters { Clusters, are_clustered }
 import ./design { Cutoff, Problem, Record, check_clusters_named, check_finite, records_on }
 import ./numbers { norm }
 import ./options { Options }
 import ./polynomial { Basis }
 import ./sample { Sample, check_scores_first, distance }
 import ./significance
+
+// How many standard errors it takes to believe that a density bends. A false alarm only narrows the
+// window, but that makes gaming harder to find.
+const bend_evidence = 3.0
 
 pub data Bunching {
   // Records for each unit of score, at the cutoff. Each is a line's height, so it can be below zero
@@ -50,11 +54,16 @@ pub fn check_bunching(records: [Record], cutoff: Cutoff, options: Options) -> Bu
   )
 
   // Clusters make the records worth fewer independent ones, which calls for a wider window.
-  var densities = Densities.measure(ineligible, eligible, 1.0)
-  if densities.design_effect > 1.0 {
-    densities = Densities.measure(ineligible, eligible, densities.design_effect)
+  layouts = Layouts.new(ineligible, eligible)
+  per_independent = if are_clustered(records) {
+    first_width = usual_width(ineligible, eligible, 1.0)
+    Densities.measure(ineligible, eligible, layouts, first_width).design_effect
+  } else {
+    1.0
   }
 
+  preferred = straight_width(ineligible, eligible, layouts, per_independent)
+  densities = Densities.measure(ineligible, eligible, layouts, preferred)
   width = densities.width
   ineligible_density = math.sum(densities.ineligible) / width
   eligible_density = math.sum(densities.eligible) / width
@@ -82,23 +91,15 @@ type Densities {
   design_effect: F64,
 }
 
-// The width suits records of which it takes `per_independent` to be worth an independent one.
-fn Densities.measure(ineligible: Sample, eligible: Sample, per_independent: F64) -> Densities {
-  ineligible_grid = nearest_on_grid(ineligible)
-  eligible_grid = nearest_on_grid(eligible)
-  gap = median(gaps_in(ineligible_grid) + gaps_in(eligible_grid))
-  shift = boundary_shift(ineligible_grid[0], eligible_grid[0], gap, eligible.cutoff)
-  ineligible_layout = Layout.new(ineligible_grid, -shift, gap)
-  eligible_layout = Layout.new(eligible_grid, shift, gap)
-  preferred =
-    min(preferred_width(ineligible, per_independent), preferred_width(eligible, per_independent))
-  width = max(
-    ineligible_layout.needed_width(ineligible, preferred),
-    eligible_layout.needed_width(eligible, preferred),
-  )
-
-  first = ineligible_layout.arrivals(ineligible, preferred, width)
-  second = eligible_layout.arrivals(eligible, preferred, width)
+fn Densities.measure(
+  ineligible: Sample,
+  eligible: Sample,
+  layouts: Layouts,
+  preferred: F64,
+) -> Densities {
+  width = max(preferred, layouts.needed_width())
+  first = layouts.ineligible.arrivals(ineligible, preferred, width)
+  second = layouts.eligible.arrivals(eligible, preferred, width)
   design_effect = design_effect_between(first, second)
   Densities { width, ineligible: first.weights, eligible: second.weights, design_effect }
 }
@@ -116,10 +117,34 @@ fn design_effect_between(ineligible: Arrivals, eligible: Arrivals) -> F64 {
   max(clusters.design_effect(ineligible.weights + eligible.weights, signs), 1.0)
 }
 
+// The width suits records of which it takes `per_independent` to be worth an independent one.
+fn usual_width(ineligible: Sample, eligible: Sample, per_independent: F64) -> F64 {
+  min(usual_width_on(ineligible, per_independent), usual_width_on(eligible, per_independent))
+}
+
 // Stops at the side's last score, since the empty space past it would look like a fall in density.
-fn preferred_width(sample: Sample, per_independent: F64) -> F64 {
+fn usual_width_on(sample: Sample, per_independent: F64) -> F64 {
   count = F64(sample.records.size) / per_independent
   min(pilot_width(sample, count), sample.distances[sample.distances.size - 1])
+}
+
+// Narrows the usual width until the density is straight for twice as far on each side. Lines that
+// span a peak or a valley miss each other, as they would at a step. A bend that can do that barely
+// shows in the window itself, but is plain in one that's twice as wide.
+fn straight_width(
+  ineligible: Sample,
+  eligible: Sample,
+  layouts: Layouts,
+  per_independent: F64,
+) -> F64 {
+  var width = usual_width(ineligible, eligible, per_independent)
+  while width > layouts.needed_width()
+      and (layouts.ineligible.bends_within(2.0 * width, ineligible, per_independent)
+        or layouts.eligible.bends_within(2.0 * width, eligible, per_independent)) {
+    width *= 0.75
+  }
+
+  width
 }
 
 // Returns how far into the eligible side the two sides really meet, given each one's nearest
@@ -184,29 +209,61 @@ fn usual_count(counts: [Int]) -> Int {
   by_record.sorted()[by_record.size / 2]
 }
 
+type Layouts { ineligible: Layout, eligible: Layout }
+
+fn Layouts.new(ineligible: Sample, eligible: Sample) -> Layouts {
+  ineligible_grid = nearest_on_grid(ineligible)
+  eligible_grid = nearest_on_grid(eligible)
+  gap = median(gaps_in(ineligible_grid) + gaps_in(eligible_grid))
+  shift = boundary_shift(ineligible_grid[0], eligible_grid[0], gap, eligible.cutoff)
+  Layouts {
+    ineligible: Layout.new(ineligible, ineligible_grid, -shift, gap),
+    eligible: Layout.new(eligible, eligible_grid, shift, gap),
+  }
+}
+
+fn Layouts.needed_width(self) -> F64 { max(@ineligible.needed_width, @eligible.needed_width) }
+
 // How one side's scores lie.
 type Layout {
   // The distance from the cutoff at which the side really begins.
   start: F64,
+  // The distance at which its scores begin, which is further if it has a hole next to the cutoff.
+  past_hole: F64,
   // The step of a grid, such as whole numbers. For other scores it's too small to matter.
   gap: F64,
+  // The narrowest window that the scores allow, measured from `start`.
+  needed_width: F64,
 }
 
-// A side whose scores are finer than the two sides' together goes by its own gap.
-fn Layout.new(grid: [F64], start: F64, shared_gap: F64) -> Layout {
+fn Layout.new(sample: Sample, grid: [F64], shift: F64, shared_gap: F64) -> Layout {
+  // A side whose scores are finer than the two sides' together goes by its own gap.
   gap = min(shared_gap, median(gaps_in(grid)))
-  Layout { start: start.clamp(-gap / 2.0, gap / 2.0), gap }
+  start = shift.clamp(-gap / 2.0, gap / 2.0)
+
+  // Strays can fill the minimum of scores, but the kernel needs four steps of the grid itself.
+  needed_width = max(sample.allowed_width(0.0) - start, 4.0 * gap)
+  Layout { start, past_hole: grid[0] - gap / 2.0, gap, needed_width }
 }
 
-// Strays can fill the minimum of scores, but the kernel needs four steps of the grid itself.
-fn Layout.needed_width(self, sample: Sample, preferred: F64) -> F64 {
-  max(preferred, max(sample.allowed_width(0.0) - @start, 4.0 * @gap))
+// Says whether a quadratic through the side's density clearly differs from a line. A hole next
+// to the cutoff is what the check looks for, so it isn't taken for a bend.
+fn Layout.bends_within(self, reach: F64, sample: Sample, per_independent: F64) -> Bool {
+  width = min(reach, sample.distances[sample.distances.size - 1] - @past_hole)
+  (line, quadratic) = (Kernel.new(@gap / width, 1), Kernel.new(@gap / width, 2))
+  pulls = sample.records.filter_map(record => {
+    position = (distance(record, sample.cutoff) - @past_hole) / width
+    if not (0.0 <= position < 1.0) { return none }
+    quadratic.weight_at(position) - line.weight_at(position)
+  })
+
+  math.sum(pulls).abs() > bend_evidence * norm(pulls) * per_independent.sqrt()
 }
 
 // Returns what each record adds to the side's density, times `width`.
 fn Layout.arrivals(self, sample: Sample, preferred: F64, width: F64) -> Arrivals {
   // A sparse side's width could take this one past its last score, or around all of its curve.
-  own_width = min(width, @needed_width(sample, preferred) + @gap)
+  own_width = min(width, max(preferred, @needed_width) + @gap)
 
   // Coarse scores can force a window so wide that the density's own curve would look like a step.
   kernel = Kernel.new(@gap / own_width, if width > preferred { 2 } else { 1 })
