@@ -1,14 +1,9 @@
 // Leaving the records nearest the cutoff out of the estimate.
 
-import discontinuity { Cutoff, Distance, Estimate, Options, Record, Rule, Shortage }
+import discontinuity { Cutoff, Distance, Options, Record, Rule, Shortage }
 import discontinuity { check_bunching, estimate }
 import ./studies { dropped_by_hand, fifty, flair, nudged, one_if, sharp, step, wayward_schools }
-import ./studies { expect_digits, whole_numbers, zero }
-
-fn expect_effect(found: Estimate, wanted: [F64]) {
-  :estimated(size) = found.effect else panic("the effect was withheld")
-  expect_digits([size.value, size.low, size.high], wanted)
-}
+import ./studies { expect_digits, expect_effect, whole_numbers, zero }
 
 test "leaving out the nudged records takes their bias out of the effect" {
   (reach, count, effect) = each<(Distance?, Int, [F64; 3])>(

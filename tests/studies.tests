@@ -1,6 +1,6 @@
 // Made-up studies for the other tests.
 
-import discontinuity { Cutoff, Record }
+import discontinuity { Cutoff, Estimate, Record }
 import random
 
 pub const zero = Cutoff { score: 0.0, rule: :at_or_above }
@@ -133,4 +133,21 @@ pub fn dropped_by_hand(records: [Record], reach: F64) -> List<Record> {
 // Compares numbers as a report's four digits would.
 pub fn expect_digits(found: [F64], wanted: [F64]) {
   for i, number in wanted { expect found[i].is_near(number, 5e-4 * number.abs() + 1e-9) }
+}
+
+// Noise that runs evenly from -1 to 1 in each 11 records.
+pub fn wobble(i: Int) -> F64 { F64(7 * i % 11 - 5) / 5.0 }
+
+// Each whole score from 40 to 59 has 110 records. The outcome climbs ever faster up to 50, and is
+// level from there, with no jump.
+pub fn coarse_curve() -> List<Record> {
+  whole_numbers(40, 59).flat_map(score => List.filled_by(110, i => {
+    outcome = 10.0 * (0.5 * min(score - 50.0, 0.0)).exp() + wobble(i)
+    Record { score, outcome, is_treated: score >= 50.0 }
+  }))
+}
+
+pub fn expect_effect(found: Estimate, wanted: [F64]) {
+  :estimated(size) = found.effect else panic("the effect was withheld")
+  expect_digits([size.value, size.low, size.high], wanted)
 }
