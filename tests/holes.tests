@@ -1,7 +1,8 @@
 // Windows beside a hole in the scores, whether records were left out or the data has none there.
 
 import discontinuity { IntervalWarning, Options, Record, Side, estimate }
-import ./studies { coarse_curve, dropped_by_hand, expect_effect, fifty, wobble }
+import ./studies { coarse_curve, dropped_by_hand, expect_effect, fifty, sharp, whole_numbers }
+import ./studies { wobble, zero }
 
 fn few_scores(side: Side) -> IntervalWarning { IntervalWarning { kind: :few_scores, side } }
 
@@ -34,4 +35,54 @@ test "a width that holds many fine scores stands, however little of it is past t
   for line in [found.ineligible_line, found.eligible_line] {
     expect (line.width, line.record_count) == (11.5, 149)
   }
+}
+
+type Minimum = u8 where 4 <= it <= 9
+type Copies = u8 where 1 <= it <= 12
+
+// Each side has 40 whole scores, which begin past the hole. Bands of them may be clusters.
+data Grid { hole: u8, copies: Copies, band: Minimum? }
+
+fn Grid.records(self, outcome_at: fn(F64) -> F64) -> List<Record> {
+  distances = whole_numbers(1, 40).map(place => place + F64(@hole)).repeat(Int(@copies))
+  sharp(distances + distances.map(each => -each), score => outcome_at(score)).map(record => {
+    place = (record.score.abs() - F64(@hole) - 1.0).to_int_clamped(0, 39)
+    Record { ..record, cluster: @band.map(size => place / Int(size)) }
+  })
+}
+
+// What decides how far a window goes.
+type Need = the_minimum | ten_records | the_whole_side
+
+test "a hole puts a window's edge no further past what it needs" (
+  grid: Grid,
+  need: Need,
+  minimum: Minimum,
+) {
+  width: F64? = if need == :the_minimum { 0.1 } else { none }
+  options = Options { width, min_distinct_scores: Int(minimum) }
+
+  // A noiseless bend asks for the narrowest window, and a constant outcome for the widest.
+  lines = [grid, Grid { ..grid, hole: 0 }].map(each => {
+    records = each.records(x => if need == :the_whole_side { 0.3 } else { x * x })
+    estimate(records, zero, options).eligible_line
+  })
+
+  expect (lines[0].width - F64(grid.hole)).is_near(lines[1].width, 1e-9)
+  expect lines[0].distinct_scores == lines[1].distinct_scores
+}
+
+test "a given width stands exactly when it holds enough scores and clusters" (
+  grid: Grid,
+  eighths: u8,
+  minimum: Minimum,
+) {
+  width = F64(grid.hole) + (F64(eighths) + 1.0) / 8.0
+  records = grid.records(x => x.sin())
+  held = records.filter(record => 0.0 < record.score < width)
+  is_enough = Set.of(held.map(record => record.score.bits())).size >= minimum
+    and (grid.band is none or Set.of(held.map(record => record.cluster)).size >= 4)
+
+  found = estimate(records, zero, Options { width, min_distinct_scores: Int(minimum) })
+  expect (found.eligible_line.width == width) == is_enough
 }
