@@ -26,7 +26,7 @@
 - A record that's further only by rounding is left out too. Rounding is as it is for distinct scores, below, and is judged from all of the scores on the record's own side, even for a trait that some of them lack.
 - If the records that are kept give an effect, the look for a smooth climb is taken again with the left-out ones put back, apart from any at the cutoff itself. It reads only their scores, treatment and clusters, and can only withhold the effect.
 - A line's window that's chosen from the data holds at least 10 records, if the side has that many, and so do the pilot window and the others that it's chosen in. Records that share both a cluster and a score count as one toward that. The check for bunching and the closer look at the treated share have no such floor. The line's window doesn't reach for outlying scores (past the upper quartile of the distances by three times their spread), unless it needs them for a minimum.
-- Clusters widen a window only if it would hold fewer than 4. Its edge then goes one average gap between scores past the fourth cluster's nearest record.
+- A given width stands if it holds the minimum of scores, and 4 clusters. A window that's widened has its edge one average gap past the last score or record that it needs, or past the fourth cluster's nearest record. A hole beside the cutoff is no part of that average, whether I asked for it or my data has it.
 - A side with fewer than 4 clusters is refused with its count, and a false cutoff or a trait is then untested. Too few scores, on either side, is reported first.
 - If a window's other clusters have too few scores to fix a curve without one of them, the study still gets an interval. That cluster's noise is measured from their line, or else their mean.
 - In the check for bunching and the look for a climb, clusters are never taken to have less noise than independent records would. Toward a climb, exceptions on a side that all lie in one cluster count no more than a single record can.

@@ -64,7 +64,7 @@ A cutoff's rule says who is eligible: `:above`, `:at_or_above`, `:below` or `:at
 | `confidence` | 0.95 | The level of the intervals. Each of the three checks raises a false alarm about `1 - confidence` of the time, however many cutoffs or traits it tries. |
 | `min_distinct_scores` | 5 | How many each side's window must hold, from 4 up. |
 | `min_treatment_jump` | 0.05 | The effect is withheld if the treated share jumps by less, or if that jump's interval includes zero. It's also withheld if the jump could be a smooth change. |
-| `width` | from the data | A fixed reach for the lines' window on each side. It's widened if it holds too few scores or clusters. A vast one weighs all of the records alike. |
+| `width` | from the data | A fixed reach for the lines' window on each side. It's widened only if it holds too few scores or clusters. A vast one weighs all of the records alike. |
 | `false_cutoffs` | the middle of each side | The scores at which to try false cutoffs. An empty list turns that check off. |
 | `leave_out_within` | none | A distance, from 0 up. The records that are at most that far from the cutoff are left out of everything but the check for bunching. |
 
@@ -228,7 +228,7 @@ These hold for every input on which a call gives an answer. Most are in proved.s
 - A line has a `cluster_count` exactly when the records name clusters. It's then the true count for its side and its width, and at least 4. Every other window holds 4 too. That a refusal for too few has the right side and count is only tested.
 - Each side works out a narrowest width, and never chooses less. That this width takes in 10 records, or else the whole side, and counts copies once, is only tested.
 
-Those counts are of what lies inside a window, however little it weighs. A score on the very edge can be let in by rounding, and is then counted though it has no say in the line. It's only tested that a line uses the width that was given or chosen, and that `Bunching.width` is right. No proof says that a window is widened only as far as it needs, and with `leave_out_within` it can go further.
+Those counts are of what lies inside a window, however little it weighs. A score on the very edge can be let in by rounding, and is then counted though it has no say in the line. It's only tested that a line uses the width that was given or chosen, and that `Bunching.width` is right. So is that a window is widened only if it holds too little, and no further for a hole beside the cutoff.
 
 **The effect**
 - If everyone follows the rule, the treated share jumps by exactly 1 and the effect is never withheld.
@@ -244,7 +244,7 @@ Those counts are of what lies inside a window, however little it weighs. A score
 
 **Warnings**
 - An estimate has a side's warning exactly when that side's window meets the rule for it, whether or not the effect is withheld. They come in the stated order, and none comes twice.
-- That doesn't show that a study with no warning is sound. A window that takes in one score or cluster too many can lose its warning. That happens with scores in tenths, and with `leave_out_within` on whole scores (REVIEWS.md).
+- That doesn't show that a study with no warning is sound. A window that takes in one score or cluster too many can lose its warning. That happens with scores in tenths (REVIEWS.md).
 
 **The checks**
 - Each false cutoff and trait that you ask for has a finding, in your order. By default there are two false cutoffs.

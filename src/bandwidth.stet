@@ -37,7 +37,9 @@ pub fn choose_width(sample: Sample) -> F64 {
     }
   }
 
-  width
+  // A hole beside the cutoff gives the stages more room past the last score, but not the line.
+  count = sample.distances.size
+  max(min(width, width_to_hold(sample.distances[count - 1], count, sample.distances)), narrowest)
 }
 
 // A rule of thumb, for a window in which to measure how the scores are laid out near the cutoff.
@@ -47,7 +49,8 @@ pub fn pilot_width(sample: Sample, count: F64) -> F64 {
   2.6 * count.pow(-0.2) * median
 }
 
-// Takes in `fewest_records`, or the whole side if it doesn't have that many. Copies count once.
+// Takes in the minimum of scores and `fewest_records`, or the whole side if it doesn't have that
+// many. Copies count once.
 fn narrowest_width(sample: Sample) -> F64 {
   // Only the nearest records need sorting, and there's at least one for each distinct distance.
   distances = sample.distances.first_items(fewest_records)
@@ -55,7 +58,7 @@ fn narrowest_width(sample: Sample) -> F64 {
     sample.separate_distances().filter(each => each <= distances[distances.size - 1]).sorted()
 
   count = min(fewest_records, nearest.size)
-  width_to_hold(nearest[count - 1], count)
+  max(width_to_hold(nearest[count - 1], count, sample.distances), sample.min_width)
 }
 
 // Takes in the whole side, apart from scores beyond Tukey's outer fence. One of those would decide
@@ -65,7 +68,8 @@ fn widest_width(sample: Sample) -> F64 {
   lower_quartile = sample.distances[count / 4]
   upper_quartile = sample.distances[count * 3 / 4]
   fence = upper_quartile + 3.0 * (upper_quartile - lower_quartile)
-  min(width_to_hold(sample.distances[count - 1], count), fence)
+  last = sample.distances[count - 1]
+  min(last + last / F64(count), fence)
 }
 
 // The first term that the stage's polynomial leaves out is what biases it, and that term is

@@ -18,8 +18,8 @@ pub type Sample {
   // The distinct distances from the cutoff, nearest first.
   pub readonly distances: List<F64>,
   pub readonly minimum: MinDistinctScores,
-  // The width of the narrowest window that holds the minimum number of distinct scores.
-  min_width: F64,
+  // What a width is widened to if it holds too few distinct scores.
+  pub readonly min_width: F64,
   // A window has to reach past this distance to hold the fewest clusters. It's 0 if there are none.
   cluster_reach: F64,
 }
@@ -51,7 +51,7 @@ pub fn Sample.new(
     fail :too_few_scores(Shortage { side, found: distances.size, needed: minimum })
   }
 
-  min_width = width_to_hold(distances[minimum - 1], minimum)
+  min_width = width_to_hold(distances[minimum - 1], minimum, distances)
   cluster_reach = if are_clustered(records) {
     reach_of_clusters(side, records, cutoff)
   } else {
@@ -174,12 +174,17 @@ pub fn Sample.separate_distances(self) -> List<F64> {
 
 pub fn distance(record: Record, cutoff: Cutoff) -> F64 { (record.score - cutoff.score).abs() }
 
-// Returns a width for `count` scores, the last of which is at distance `farthest`. A record on a
-// window's edge has no weight, so the edge goes one average gap further out.
-pub fn width_to_hold(farthest: F64, count: Int) -> F64 {
-  claim if 0.0 <= farthest < F64.max_value() and count > 0 { result > farthest }
+// Returns a width for `count` scores or records, the last of which is at distance `farthest`. A
+// record on a window's edge has no weight, so the edge goes one average gap further out. A hole
+// beside the cutoff is no part of that average. `distances` are the side's distinct ones.
+pub fn width_to_hold(farthest: F64, count: Int, distances: [F64]) -> F64 {
+  claim if 0.0 <= farthest < F64.max_value() { result > farthest }
 
-  max(farthest + farthest / F64(count), farthest.nextafter(F64.infinity()))
+  // The hole is whatever the nearest score has before it, beyond one gap between scores.
+  gaps = max(distances.partition_point(each => each <= farthest) - 1, 1)
+  hole = max(distances[0] - (distances[gaps] - distances[0]) / F64(gaps), 0.0)
+  width = farthest + (farthest - hole) / F64(count)
+  if width > farthest { width } else { farthest.nextafter(F64.infinity()) }
 }
 
 // The records that are nearer to the cutoff than some width.
@@ -198,11 +203,11 @@ pub type Window {
 
 // Returns this width, or a wider one if its window would hold too few scores or clusters.
 pub fn Sample.allowed_width(self, wanted: F64) -> F64 {
-  claim result > @cluster_reach and result >= @min_width
+  claim result > @cluster_reach and result > @distances[@minimum - 1]
 
-  width = if wanted > @min_width { wanted } else { @min_width }
+  width = if wanted > @distances[@minimum - 1] { wanted } else { @min_width }
   if width > @cluster_reach { return width }
-  width_to_hold(@cluster_reach, @distances.count(each => each <= @cluster_reach))
+  width_to_hold(@cluster_reach, @distances.count(each => each <= @cluster_reach), @distances)
 }
 
 // Returns the window of this width, widened if need be.
