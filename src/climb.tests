@@ -89,3 +89,24 @@ test "a climb is seen within a few clusters that each span it" {
   for i in 0..records.size { records[i].cluster = i % 4 }
   expect close_width(records, zero, 1.0) is some(width) and width < 1.0
 }
+
+type Reach = u8 where 8 <= it <= 40
+
+test "the closer look is as close in tenths as in whole numbers" (
+  origin: i16,
+  reach: Reach,
+  bend_at: Reach,
+) {
+  widths = [1.0, 10.0].map(divisor => {
+    records = List.filled_by(40 * Int(reach), i => {
+      place = i / 20 - Int(reach)
+      is_treated = if 4 * place.abs() <= bend_at { i % 2 == 0 } else { place > 0 }
+      Record { score: F64(Int(origin) + place) / divisor, outcome: 0.0, is_treated }
+    })
+
+    cutoff = Cutoff { ..zero, score: F64(origin) / divisor }
+    close_width(records, cutoff, 1.0).map(width => (width * divisor).round_to(6))
+  })
+
+  expect widths[1] == widths[0]
+}
