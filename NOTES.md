@@ -20,6 +20,7 @@
 11. If each record has a cluster of its own, every number is as it is without clusters, apart from rounding.
 12. Changing a left-out record's outcome or trait to any other finite number changes nothing that I get back.
 13. The check for bunching gives the same answer, whatever I leave out.
+14. Changing the scores' unit, as from whole numbers to tenths, changes no count, no warning and no verdict.
 
 ## Other rules
 - With `leave_out_within`, the records that are at most that far from the cutoff are left out of the estimate, the false cutoffs and the traits. Those are then what dropping the records by hand would give, but for rule 4.
@@ -32,6 +33,7 @@
 - In the check for bunching and the look for a climb, clusters are never taken to have less noise than independent records would. Toward a climb, exceptions on a side that all lie in one cluster count no more than a single record can.
 - If a side's outcome is constant, its window takes in the whole side.
 - Scores that differ only by rounding count as one distinct score: their distances from the cutoff agree to 10 digits, or to the tenth digit of the side's upper quartile of distances, or to the last few bits of the cutoff. The side of a score is still decided exactly.
+- A record that's on a window's edge but for rounding is outside it, for every count, minimum and warning.
 - The treated share is fitted in the outcome's window. Both its jump and its bias-corrected jump have to reach `min_treatment_jump`. A share that falls at the cutoff counts as much as one that rises.
 - Where the treated share isn't level, its jump is also tested in a window of its own, whatever `width` says. That window has one width for both sides and holds the minimum of scores, and it moves no line. The jump there must go the same way, exclude zero, reach `min_treatment_jump`, and keep half of its size after correction. If the minimum is over 5, the jump must also do all that in a window that needs only 5. Otherwise, or if a window can't be fitted, the effect is withheld as `:smooth_treatment_change`.
 - The check for bunching flags an excess on either side. It uses one width for both sides, which it chooses itself, whatever `width` says. If one side needs more to hold the minimum, the other follows by at most one gap between scores, and the wider is reported.

@@ -228,7 +228,7 @@ These hold for every input on which a call gives an answer. Most are in proved.s
 - A line has a `cluster_count` exactly when the records name clusters. It's then the true count for its side and its width, and at least 4. Every other window holds 4 too. That a refusal for too few has the right side and count is only tested.
 - Each side works out a narrowest width, and never chooses less. That this width takes in 10 records, or else the whole side, and counts copies once, is only tested.
 
-Those counts are of what lies inside a window, however little it weighs. A score on the very edge can be let in by rounding, and is then counted though it has no say in the line. It's only tested that a line uses the width that was given or chosen, and that `Bunching.width` is right. So is that a window is widened only if it holds too little, and no further for a hole beside the cutoff.
+Those counts are of what lies inside a window, however little it weighs. A record that's on the edge but for rounding is outside. It's only tested that a line uses the width that was given or chosen, and that `Bunching.width` is right. So is that a window is widened only if it holds too little, and no further for a hole beside the cutoff.
 
 **The effect**
 - If everyone follows the rule, the treated share jumps by exactly 1 and the effect is never withheld.
@@ -244,7 +244,7 @@ Those counts are of what lies inside a window, however little it weighs. A score
 
 **Warnings**
 - An estimate has a side's warning exactly when that side's window meets the rule for it, whether or not the effect is withheld. They come in the stated order, and none comes twice.
-- That doesn't show that a study with no warning is sound. A window that takes in one score or cluster too many can lose its warning. That happens with scores in tenths (REVIEWS.md).
+- That doesn't show that a study with no warning is sound.
 
 **The checks**
 - Each false cutoff and trait that you ask for has a finding, in your order. By default there are two false cutoffs.
@@ -268,5 +268,6 @@ These are proved too, but only because the code tests its own answer. Otherwise 
 - That smooth changes in treatment seldom give an effect, and that real jumps nearly always do when not everyone follows the rule, by simulation, with and without the nearest records.
 - That the three checks find planted faults and seldom raise false alarms, and where the default false cutoffs go. No claim says that the densities or a check's p-value are right.
 - That intervals, p-values, chosen widths and the checks allow for clusters. No claim covers that arithmetic. Intervals are compared with refitting without each cluster, and drawn studies of schools count the misses, false alarms, effects and gaming found. That copies add no certainty, and that clusters of one change no number, is tested on generated studies.
+- That the scores' unit changes no count, no warning and no verdict, on generated studies.
 - That a report's text and a refusal's message say what was found, with enough digits.
 - Size: a million records with one trait get the right answer. Measured by hand, `analyze` takes under a second and about 190 MB for them, or 200 MB with `leave_out_within`. In 30,000 clusters, or each in its own, they're tested to take under 10 seconds, and take about 2.

@@ -6,7 +6,7 @@ import ./discontinuity { analyze, check_bunching, check_false_cutoffs, check_tra
 import ./src/climb { close_width }
 import ./src/clusters { are_clustered }
 import ./src/design { records_on }
-import ./src/distinct { clusters_among, has_distinct, how_far, within }
+import ./src/distinct { clusters_among, has_distinct, how_far, limit_of, within }
 import ./src/estimate as estimation { kind_moves_no_gap, kind_moves_no_line, treatment_jump_within }
 import ./src/estimate as estimation { could_be_smooth, fit_side }
 import ./src/jump { Fit, has_same_gap }
@@ -78,14 +78,17 @@ pub fn window_holds_minimum(
   }
 
   claim if succeeds {
-    result.record_count == own.count(record => (record.score - cutoff.score).abs() < result.width)
+    result.record_count == own.count(
+      record => (record.score - cutoff.score).abs() < limit_of(own, cutoff, result.width)
+    )
   }
 
   line = line_on(side, estimate(records, cutoff, options))
   prove identical(own, records_on(side, kept, cutoff))
   prove fit_side(side, own, outcome_kind(kept), cutoff, options) returns fit
     and identical(line, fit.line)
-  prove line.record_count == own.count(record => how_far(record, cutoff) < line.width)
+  prove line.record_count
+    == own.count(record => how_far(record, cutoff) < limit_of(own, cutoff, line.width))
   line
 }
 

@@ -7,7 +7,7 @@
 
 import ./numbers { norm }
 import ./polynomial { Basis }
-import ./sample { Sample, Window, width_to_hold }
+import ./sample { Sample, Window, is_further }
 
 // In a window with fewer records than this, the interval is often too wide to be of any use.
 const fewest_records = 10
@@ -39,7 +39,7 @@ pub fn choose_width(sample: Sample) -> F64 {
 
   // A hole beside the cutoff gives the stages more room past the last score, but not the line.
   count = sample.distances.size
-  max(min(width, width_to_hold(sample.distances[count - 1], count, sample.distances)), narrowest)
+  max(min(width, sample.width_to_hold(sample.distances[count - 1], count)), narrowest)
 }
 
 // A rule of thumb, for a window in which to measure how the scores are laid out near the cutoff.
@@ -53,12 +53,13 @@ pub fn pilot_width(sample: Sample, count: F64) -> F64 {
 // many. Copies count once.
 fn narrowest_width(sample: Sample) -> F64 {
   // Only the nearest records need sorting, and there's at least one for each distinct distance.
-  distances = sample.distances.first_items(fewest_records)
-  nearest =
-    sample.separate_distances().filter(each => each <= distances[distances.size - 1]).sorted()
+  last = sample.distances[min(fewest_records, sample.distances.size) - 1]
+  nearest = sample.separate_distances()
+    .filter(each => not is_further(each, last, sample.least_gap))
+    .sorted()
 
   count = min(fewest_records, nearest.size)
-  max(width_to_hold(nearest[count - 1], count, sample.distances), sample.min_width)
+  max(sample.width_to_hold(nearest[count - 1], count), sample.min_width)
 }
 
 // Takes in the whole side, apart from scores beyond Tukey's outer fence. One of those would decide

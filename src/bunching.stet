@@ -12,7 +12,7 @@ import ./design { Cutoff, Problem, Record, check_clusters_named, check_finite, r
 import ./numbers { norm }
 import ./options { Options }
 import ./polynomial { Basis }
-import ./sample { Sample, check_scores_first, distance }
+import ./sample { Sample, check_scores_first, distance, is_further }
 import ./significance
 
 // How many standard errors it takes to believe that a density bends. A false alarm only narrows the
@@ -98,8 +98,11 @@ fn Densities.measure(
   preferred: F64,
 ) -> Densities {
   width = max(preferred, layouts.needed_width())
-  first = layouts.ineligible.arrivals(ineligible, preferred, width)
-  second = layouts.eligible.arrivals(eligible, preferred, width)
+
+  // Coarse scores can force a window so wide that the density's own curve would look like a step.
+  degree: Size = if is_further(width, preferred, layouts.least_gap) { 2 } else { 1 }
+  first = layouts.ineligible.arrivals(ineligible, preferred, width, degree)
+  second = layouts.eligible.arrivals(eligible, preferred, width, degree)
   design_effect = design_effect_between(first, second)
   Densities { width, ineligible: first.weights, eligible: second.weights, design_effect }
 }
@@ -138,7 +141,7 @@ fn straight_width(
   per_independent: F64,
 ) -> F64 {
   var width = usual_width(ineligible, eligible, per_independent)
-  while width > layouts.needed_width()
+  while is_further(width, layouts.needed_width(), layouts.least_gap)
       and (layouts.ineligible.bends_within(2.0 * width, ineligible, per_independent)
         or layouts.eligible.bends_within(2.0 * width, eligible, per_independent)) {
     width *= 0.75
@@ -152,8 +155,9 @@ fn straight_width(
 // from 50 would make the 50s look like a heap. They meet there even if nobody scores 50, or the
 // sides would share that hole and it wouldn't show.
 fn boundary_shift(ineligible: F64, eligible: F64, gap: F64, cutoff: Cutoff) -> F64 {
-  // The grid goes on evenly between the two. A float can't count more steps than this.
-  steps = ((ineligible + eligible) / gap).round().clamp(1.0, 1e15)
+  // The grid goes on evenly between the two. Half a step counts as one, however it was rounded, and
+  // a float can't count more steps than this.
+  steps = ((ineligible + eligible) / gap + 1e-6).round().clamp(1.0, 1e15)
   step = (ineligible + eligible) / steps
 
   // A place on it that's at the cutoff, but for rounding, goes to the side that the rule names.
@@ -209,7 +213,8 @@ fn usual_count(counts: [Int]) -> Int {
   by_record.sorted()[by_record.size / 2]
 }
 
-type Layouts { ineligible: Layout, eligible: Layout }
+// Widths that differ by `least_gap` are the same but for rounding.
+type Layouts { ineligible: Layout, eligible: Layout, least_gap: F64 }
 
 fn Layouts.new(ineligible: Sample, eligible: Sample) -> Layouts {
   ineligible_grid = nearest_on_grid(ineligible)
@@ -219,6 +224,7 @@ fn Layouts.new(ineligible: Sample, eligible: Sample) -> Layouts {
   Layouts {
     ineligible: Layout.new(ineligible, ineligible_grid, -shift, gap),
     eligible: Layout.new(eligible, eligible_grid, shift, gap),
+    least_gap: max(ineligible.least_gap, eligible.least_gap),
   }
 }
 
@@ -253,7 +259,7 @@ fn Layout.bends_within(self, reach: F64, sample: Sample, per_independent: F64) -
   (line, quadratic) = (Kernel.new(@gap / width, 1), Kernel.new(@gap / width, 2))
   pulls = sample.records.filter_map(record => {
     position = (distance(record, sample.cutoff) - @past_hole) / width
-    if not (0.0 <= position < 1.0) { return none }
+    if not (-1e-6 < position < 1.0) { return none }
     quadratic.weight_at(position) - line.weight_at(position)
   })
 
@@ -261,12 +267,11 @@ fn Layout.bends_within(self, reach: F64, sample: Sample, per_independent: F64) -
 }
 
 // Returns what each record adds to the side's density, times `width`.
-fn Layout.arrivals(self, sample: Sample, preferred: F64, width: F64) -> Arrivals {
+fn Layout.arrivals(self, sample: Sample, preferred: F64, width: F64, degree: Size) -> Arrivals {
   // A sparse side's width could take this one past its last score, or around all of its curve.
   own_width = min(width, max(preferred, @needed_width) + @gap)
 
-  // Coarse scores can force a window so wide that the density's own curve would look like a step.
-  kernel = Kernel.new(@gap / own_width, if width > preferred { 2 } else { 1 })
+  kernel = Kernel.new(@gap / own_width, degree)
   records = sample.window(@start + own_width).records
   Arrivals {
     weights: records.map(record => {

@@ -8,7 +8,7 @@
 import ./clusters { Clusters, are_clustered }
 import ./design { Cutoff, Record, Side, all_follow_rule }
 import ./numbers { largest_magnitude }
-import ./sample { distance }
+import ./sample { distance, is_inside, least_gap_on }
 
 // How many standard errors it takes to believe that the share isn't level. Many bands are compared,
 // and a false alarm can cost a real jump its effect, so it's high. It's higher still for narrowing
@@ -76,7 +76,9 @@ fn nested_bands(records: [Record], cutoff: Cutoff) -> List<Band> {
     every band in result { band.follows_rule() }
   }
 
-  var bands = List<Band>(), ineligible = Distances {}, eligible = Distances {}
+  var bands = List<Band>()
+  var ineligible = Distances { least_gap: least_gap_on(:ineligible, records, cutoff) }
+  var eligible = Distances { least_gap: least_gap_on(:eligible, records, cutoff) }
   for record in records {
     edit own = if cutoff.side_of(record.score) == :eligible { eligible } else { ineligible }
     edit group = if record.is_treated { own.treated } else { own.untreated }
@@ -100,7 +102,7 @@ fn nested_bands(records: [Record], cutoff: Cutoff) -> List<Band> {
 }
 
 // One side's distances from the cutoff. They're kept apart, so that a band needs no counting.
-type Distances { treated: List<F64> = [], untreated: List<F64> = [] }
+type Distances { least_gap: F64, treated: List<F64> = [], untreated: List<F64> = [] }
 
 fn Distances.count(self) -> Count { Count { treated: @treated.size, untreated: @untreated.size } }
 
@@ -109,8 +111,8 @@ fn Distances.reach(self) -> F64 {
 }
 
 fn Distances.keep_within(edit self, limit: F64) {
-  @treated.retain(each => each < limit)
-  @untreated.retain(each => each < limit)
+  @treated.retain(each => is_inside(each, limit, @least_gap))
+  @untreated.retain(each => is_inside(each, limit, @least_gap))
 }
 
 // A climb through the cutoff draws the two sides' shares toward each other, so their evidence of

@@ -4,12 +4,17 @@
 
 import ./design { Cutoff, Record }
 
-// Says that the records which are less than `width` from the cutoff have exactly `count` distinct
-// scores.
+// Says that one side's records have exactly `count` distinct scores in the window of this width.
 pub spec fn has_distinct(records: [Record], cutoff: Cutoff, width: F64, count: Int) -> Bool {
   any marks: List<F64> {
-    marks.size == count and are_marks(marks, records, cutoff, width)
+    marks.size == count and are_marks(marks, records, cutoff, limit_of(records, cutoff, width))
   }
+}
+
+// One side's records are in the window of this width if they're nearer than this. So one that's on
+// the edge but for rounding is outside.
+pub spec fn limit_of(records: [Record], cutoff: Cutoff, width: F64) -> F64 {
+  (1.0 - 1e-10) * width - blur(records, cutoff)
 }
 
 // Says that there's one mark for each distinct score within the width. Each is some record's
@@ -51,7 +56,7 @@ pub spec fn how_far(record: Record, cutoff: Cutoff) -> F64 { (record.score - cut
 
 pub spec fn within(records: [Record], cutoff: Cutoff, width: F64) -> [Record] {
   opaque
-  records.filter(record => how_far(record, cutoff) < width)
+  records.filter(record => how_far(record, cutoff) < limit_of(records, cutoff, width))
 }
 
 // How many different clusters the records name.
@@ -95,13 +100,14 @@ pub proof fn four_within(records: [Record], cutoff: Cutoff, reach: F64, width: F
 pub proof fn nearest_marks(marks: [F64], records: [Record], cutoff: Cutoff, width: F64) {
   require are_marks(marks, records, cutoff, F64.infinity()), marks.size <= 1 << 48
 
-  spec count = marks.count(mark => mark < width)
+  spec limit = limit_of(records, cutoff, width)
+  spec count = marks.count(mark => mark < limit)
 
-  claim every i in 0..marks.size { (marks[i] < width) == (i < count) }
+  claim every i in 0..marks.size { (marks[i] < limit) == (i < count) }
   claim has_distinct(records, cutoff, width, count)
 
-  rising_count(marks, width)
-  prove are_marks(marks[..count], records, cutoff, width)
+  rising_count(marks, limit)
+  prove are_marks(marks[..count], records, cutoff, limit)
 }
 
 proof fn rising_count(marks: [F64], width: F64) {

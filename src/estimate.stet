@@ -5,7 +5,7 @@ import ./climb { close_width }
 import ./clusters { are_clustered }
 import ./design { Cutoff, Problem, Record, Side, check_clusters_named, check_finite, records_on }
 import ./design { all_follow_rule }
-import ./distinct { clusters_among, has_distinct, how_far, within }
+import ./distinct { clusters_among, has_distinct, how_far, limit_of, within }
 import ./effect { Effect, effect_size, weakness }
 import ./hole { Hole, hole_if_any }
 import ./jump { Fit, Jump, Line, has_same_gap }
@@ -240,8 +240,9 @@ pub fn fit_side(
   }
 
   claim if succeeds {
-    result.line.record_count
-      == (old records).count(record => how_far(record, cutoff) < result.line.width)
+    result.line.record_count == (old records).count(
+      record => how_far(record, cutoff) < limit_of(old records, cutoff, result.line.width)
+    )
   }
 
   claim if succeeds {

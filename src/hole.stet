@@ -1,10 +1,10 @@
 // The scores nearest the cutoff, which the user may leave out in case they were nudged.
 
-import ./design { Cutoff, Record, Side, records_on }
+import ./design { Cutoff, Record, records_on }
 import ./distinct { blur }
 import ./kept { is_left_out, kept_of }
 import ./options { Distance, Options }
-import ./sample { distance, is_further, least_gap_among }
+import ./sample { distance, is_further, least_gap_on }
 
 pub type Hole {
   cutoff: Cutoff,
@@ -38,13 +38,6 @@ pub fn hole_if_any(records: [Record], cutoff: Cutoff, options: Options) -> Hole?
   proof keeps_the_rest(hole, records)
   proof keeps_the_rest(hole.center(), records)
   hole
-}
-
-fn least_gap_on(side: Side, records: [Record], cutoff: Cutoff) -> F64 {
-  claim identical(result, blur(records_on(side, records, cutoff), cutoff))
-
-  distances = records_on(side, records, cutoff).map(record => distance(record, cutoff))
-  least_gap_among(distances.sorted(), cutoff)
 }
 
 // Returns the part of the hole that's at the cutoff itself.

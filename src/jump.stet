@@ -14,7 +14,8 @@ pub data Line {
   level: F64,
   // The change in the outcome for each unit that the score rises.
   slope: F64,
-  // The line is fitted to the side's records that are less than this far from the cutoff.
+  // The line is fitted to the side's records that are less than this far from the cutoff, by more
+  // than rounding.
   width: F64,
   record_count: Int,
   distinct_scores: Int,

@@ -3,7 +3,7 @@
 import ./clusters { Clusters, are_clustered }
 import ./design { Cutoff, Problem, Record, Shortage, Side, records_on }
 import ./distinct { are_marks, blur, has_distinct, how_far, is_clearly_past, is_on_a_mark }
-import ./distinct { clusters_among, four_within, has_four_clusters, nearest_marks }
+import ./distinct { clusters_among, four_within, has_four_clusters, limit_of, nearest_marks }
 
 // The interval comes from a quadratic, which takes three scores to fix and a fourth to show noise.
 pub type MinDistinctScores = Int where it >= 4
@@ -17,6 +17,8 @@ pub type Sample {
   pub readonly records: List<Record>,
   // The distinct distances from the cutoff, nearest first.
   pub readonly distances: List<F64>,
+  // The gap that rounding could leave between any two distances.
+  pub readonly least_gap: F64,
   pub readonly minimum: MinDistinctScores,
   // What a width is widened to if it holds too few distinct scores.
   pub readonly min_width: F64,
@@ -24,7 +26,8 @@ pub type Sample {
   cluster_reach: F64,
 }
   claim are_marks(@distances, @records, @cutoff, F64.infinity())
-  claim @minimum <= @distances.size and @distances[@minimum - 1] < @min_width
+  claim identical(@least_gap, blur(@records, @cutoff))
+  claim @minimum <= @distances.size and is_inside(@distances[@minimum - 1], @min_width, @least_gap)
   claim 0.0 <= @cluster_reach < F64.max_value()
   claim if are_clustered(@records) { has_four_clusters(@records, @cutoff, @cluster_reach) }
 
@@ -46,19 +49,19 @@ pub fn Sample.new(
     fail :out_of_range
   }
 
-  distances = distinct_distances(records, cutoff)
+  (distances, least_gap) = distinct_distances(records, cutoff)
   if distances.size < minimum {
     fail :too_few_scores(Shortage { side, found: distances.size, needed: minimum })
   }
 
-  min_width = width_to_hold(distances[minimum - 1], minimum, distances)
+  min_width = width_to_hold(distances[minimum - 1], minimum, distances, least_gap)
   cluster_reach = if are_clustered(records) {
     reach_of_clusters(side, records, cutoff)
   } else {
     0.0
   }
 
-  Sample { side, cutoff, records, distances, minimum, min_width, cluster_reach }
+  Sample { side, cutoff, records, distances, least_gap, minimum, min_width, cluster_reach }
 }
 
 // Returns the distance at which the records first come from `fewest_clusters` clusters.
@@ -107,11 +110,12 @@ pub fn check_scores_first(records: [Record], cutoff: Cutoff, minimum: MinDistinc
 
 // Scores that differ only by rounding, as 0.1 + 0.2 and 0.3 do, count as one. They'd fill a
 // window's minimum without helping to fix its line, and would hide a grid from the check for
-// bunching.
-fn distinct_distances(records: [Record], cutoff: Cutoff) -> List<F64> {
+// bunching. Returns the distances, and the least gap that they were told apart by.
+fn distinct_distances(records: [Record], cutoff: Cutoff) -> (List<F64>, F64) {
   proved require every record in records { how_far(record, cutoff) < F64.infinity() }
 
-  claim are_marks(result, records, cutoff, F64.infinity())
+  claim are_marks(result.0, records, cutoff, F64.infinity())
+  claim identical(result.1, blur(records, cutoff))
 
   sorted = records.map(record => distance(record, cutoff)).sorted()
   least_gap = least_gap_among(sorted, cutoff)
@@ -132,12 +136,19 @@ fn distinct_distances(records: [Record], cutoff: Cutoff) -> List<F64> {
     distinct.push(each)
   }
 
-  distinct
+  (distinct, least_gap)
+}
+
+pub fn least_gap_on(side: Side, records: [Record], cutoff: Cutoff) -> F64 {
+  claim identical(result, blur(records_on(side, records, cutoff), cutoff))
+
+  distances = records_on(side, records, cutoff).map(record => distance(record, cutoff))
+  least_gap_among(distances.sorted(), cutoff)
 }
 
 // Takes one side's distances, in order, and returns the gap that rounding could leave between any
 // two of them.
-pub fn least_gap_among(sorted: [F64], cutoff: Cutoff) -> F64 {
+fn least_gap_among(sorted: [F64], cutoff: Cutoff) -> F64 {
   var different = copy sorted
   different.dedup()
 
@@ -150,6 +161,12 @@ pub fn least_gap_among(sorted: [F64], cutoff: Cutoff) -> F64 {
 // Says whether one distance is past another by more than rounding.
 pub fn is_further(far: F64, near: F64, least_gap: F64) -> Bool {
   far > near and far - near > 1e-10 * far + least_gap
+}
+
+// Says whether a distance is inside a window. One that's on the edge has no weight, so it's
+// outside, and it mustn't be let in by rounding, or a count would depend on the scores' unit.
+pub fn is_inside(own: F64, width: F64, least_gap: F64) -> Bool {
+  own < (1.0 - 1e-10) * width - least_gap
 }
 
 // Returns the records' distances, with just one for those that share both a cluster and a score.
@@ -174,20 +191,26 @@ pub fn Sample.separate_distances(self) -> List<F64> {
 
 pub fn distance(record: Record, cutoff: Cutoff) -> F64 { (record.score - cutoff.score).abs() }
 
-// Returns a width for `count` scores or records, the last of which is at distance `farthest`. A
-// record on a window's edge has no weight, so the edge goes one average gap further out. A hole
-// beside the cutoff is no part of that average. `distances` are the side's distinct ones.
-pub fn width_to_hold(farthest: F64, count: Int, distances: [F64]) -> F64 {
-  claim if 0.0 <= farthest < F64.max_value() { result > farthest }
+// Returns a width for `count` scores or records, the last of which is at distance `farthest`. The
+// edge goes one average gap further out, and a hole beside the cutoff is no part of that average.
+pub fn Sample.width_to_hold(self, farthest: F64, count: Int) -> F64 {
+  width_to_hold(farthest, count, @distances, @least_gap)
+}
+
+fn width_to_hold(farthest: F64, count: Int, distances: [F64], least_gap: F64) -> F64 {
+  claim is_inside(farthest, result, least_gap)
 
   // The hole is whatever the nearest score has before it, beyond one gap between scores.
   gaps = max(distances.partition_point(each => each <= farthest) - 1, 1)
   hole = max(distances[0] - (distances[gaps] - distances[0]) / F64(gaps), 0.0)
-  width = farthest + (farthest - hole) / F64(count)
-  if width > farthest { width } else { farthest.nextafter(F64.infinity()) }
+  var margin = max((farthest - hole) / F64(count), farthest.nextafter(F64.infinity()) - farthest)
+
+  // Scores can be so close that such a margin would be lost in rounding.
+  while not is_inside(farthest, farthest + margin, least_gap) { margin *= 2.0 }
+  farthest + margin
 }
 
-// The records that are nearer to the cutoff than some width.
+// The records that are clearly nearer to the cutoff than some width.
 pub type Window {
   pub readonly side: Side,
   pub readonly is_above_cutoff: Bool,
@@ -203,11 +226,12 @@ pub type Window {
 
 // Returns this width, or a wider one if its window would hold too few scores or clusters.
 pub fn Sample.allowed_width(self, wanted: F64) -> F64 {
-  claim result > @cluster_reach and result > @distances[@minimum - 1]
+  claim is_inside(@distances[@minimum - 1], result, @least_gap)
+  claim is_inside(@cluster_reach, result, @least_gap)
 
-  width = if wanted > @distances[@minimum - 1] { wanted } else { @min_width }
-  if width > @cluster_reach { return width }
-  width_to_hold(@cluster_reach, @distances.count(each => each <= @cluster_reach), @distances)
+  width = if is_inside(@distances[@minimum - 1], wanted, @least_gap) { wanted } else { @min_width }
+  if is_inside(@cluster_reach, width, @least_gap) { return width }
+  @width_to_hold(@cluster_reach, @distances.count(each => each <= @cluster_reach))
 }
 
 // Returns the window of this width, widened if need be.
@@ -223,15 +247,15 @@ pub fn Sample.window(self, wanted_width: F64) -> Window {
   claim has_distinct(@records, @cutoff, result.width, result.distinct_scores)
   claim identical(
     result.records,
-    @records.filter(record => how_far(record, @cutoff) < result.width),
+    @records.filter(record => how_far(record, @cutoff) < limit_of(@records, @cutoff, result.width)),
   )
 
   width = @allowed_width(wanted_width)
-  records = @records.filter(record => distance(record, @cutoff) < width)
-  distinct_scores = @distances.count(each => each < width)
+  records = @records.filter(record => is_inside(distance(record, @cutoff), width, @least_gap))
+  distinct_scores = @distances.count(each => is_inside(each, width, @least_gap))
   proof nearest_marks(@distances, @records, @cutoff, width)
   prove if are_clustered(@records) { clusters_among(records) >= 4 } by {
-    four_within(@records, @cutoff, @cluster_reach, width)
+    four_within(@records, @cutoff, @cluster_reach, limit_of(@records, @cutoff, width))
   }
 
   // As shares of a vast width, positions would be so small that their squares lost their digits.
