@@ -13,6 +13,7 @@ import ./src/jump { Fit, has_same_gap }
 import ./src/kept { differ_only_within, kept_of, same_side_keeps_the_same, the_same_are_kept }
 import ./src/placebo { agree_outside, fits, is_sound, left_out_values_are_unused, measured }
 import ./src/sample { Sample }
+import ./src/unchanged { is_treatment_unchanged }
 import ./src/warning { WarningKind, is_mostly_one_value, warnings_on }
 import ./src/yes_no { outcome_kind }
 
@@ -139,6 +140,20 @@ pub fn weak_effect_is_withheld(records: [Record], cutoff: Cutoff, options: Optio
   claim if succeeds and result.effect is :estimated(size) {
     size.value == result.outcome_jump.value / result.treatment_jump.value
   }
+
+  estimate(records, cutoff, options)
+}
+
+// There's no effect if the nearest score on each side has plenty of records, and they're all
+// treated, or none is. It doesn't matter what the lines make of the scores further out.
+pub fn unchanged_treatment_gives_no_effect(
+  records: [Record],
+  cutoff: Cutoff,
+  options: Options,
+) -> Estimate {
+  spec kept = kept_of(records, cutoff, options.leave_out_within)
+
+  claim if succeeds and is_treatment_unchanged(kept, cutoff) { result.effect is :withheld(_) }
 
   estimate(records, cutoff, options)
 }

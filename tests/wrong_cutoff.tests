@@ -1,6 +1,7 @@
 // Studies in which treatment really starts at some other score than the cutoff that's declared.
 
-import discontinuity { Cutoff, Record, estimate }
+import discontinuity { Cutoff, Options, Record, Rule, Width, estimate }
+import random
 import ./studies { expect_effect, one_if, whole_numbers, wobble }
 
 const seventy = Cutoff { score: 70.0, rule: :at_or_above }
@@ -23,4 +24,84 @@ test "there's no effect if treatment starts at another score, and the reason fit
     :uncertain_treatment_jump => jump.low <= 0.0 <= jump.high
     :smooth_treatment_change => jump.value.abs() >= 0.05 and not (jump.low <= 0.0 <= jump.high)
   }
+}
+
+type Plenty = u8 where 30 <= it <= 80
+type Percent = u8 where it <= 100
+
+// The treated share is drawn for each of the three scores that come next on a side, and for the
+// rest.
+test "there's no effect if the nearest scores are all treated, or none is, whatever lies beyond" (
+  count: Plenty,
+  is_treated: Bool,
+  shares: [[Percent; 4]; 2],
+  rule: Rule,
+  width: Width?,
+  has_clusters: Bool,
+) {
+  var records = List<Record>()
+  for side, direction in [-1.0, 1.0] {
+    for place in 0..12 {
+      for i in 0..Int(count) {
+        records.push(Record {
+          score: direction * (F64(place) + 0.5),
+          outcome: wobble(i),
+          is_treated: if place == 0 {
+            is_treated
+          } else {
+            100 * i < Int(count) * Int(shares[side][min(place - 1, 3)])
+          },
+          cluster: if has_clusters { i % 4 } else { none },
+        })
+      }
+    }
+  }
+
+  expect estimate(records, Cutoff { score: 0.0, rule }, Options { width }).effect is :withheld(_)
+}
+
+// Returns how many of 100 drawn studies of whole scores are given an effect.
+fn given(count: Size, is_even: Bool, chance_at: fn(F64) -> F64) -> F64 {
+  var rng = random.new(2027), effects = 0
+  for _ in 0..200 {
+    records = List.filled_by(count, _ => {
+      score = if is_even { F64(40 + rng.below(61)) } else { (65.0 + 12.0 * rng.normal()).round() }
+      is_treated = rng.chance(chance_at(score))
+      Record { score, outcome: 0.3 * score + one_if(is_treated) + rng.normal(), is_treated }
+    })
+
+    if estimate(records, seventy).effect is :estimated(_) { effects += 1 }
+  }
+
+  F64(effects) / 2.0
+}
+
+test "a drawn study whose treatment starts at another score seldom gets an effect" {
+  set_time_limit(120s)
+  start = F64(each(65, 66, 67, 68, 69, 71, 72, 73, 74, 75))
+  expect given(5000, each(true, false), score => one_if(score >= start)) <= 5.0
+}
+
+test "nor does one that's smaller, or in which not everyone follows the rule" {
+  set_time_limit(120s)
+  start = each(68.0, 69.0, 72.0)
+  (count, low, high) = each((1200, 0.0, 1.0), (1200, 0.1, 0.9), (5000, 0.2, 0.6))
+  expect given(count, false, score => if score >= start { high } else { low }) <= 5.0
+}
+
+test "a real jump in whole scores still gets its effect" {
+  (low, high) = each((0.2, 0.6), (0.0, 0.15))
+  expect given(5000, true, score => if score >= 70.0 { high } else { low }) >= 95.0
+}
+
+// Two schools are no evidence, however many pupils they have.
+test "a real jump keeps its effect if the nearest school on each side happens to be treated" {
+  records = List.filled_by(400 * 50, i => {
+    (school, score) = (i / 50, 20.125 + F64(i / 50) / 4.0)
+    is_treated = if score < 70.0 { school % 5 == 4 } else { school % 5 != 2 }
+    Record { score, outcome: wobble(school), is_treated, cluster: school }
+  })
+
+  expect records.all(record => record.is_treated or (record.score - 70.0).abs() > 0.2)
+  expect estimate(records, seventy).effect is :estimated(_)
 }
