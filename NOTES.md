@@ -1,7 +1,7 @@
 # Notes
 
 ## Open questions
-- **Should a smooth climb in treatment among the left-out records withhold the effect?** Leaving records out is meant to give the effect that dropping them by hand does. But dropping them can hide a climb, and rule 4 allows it no effect. I kept rule 4, so such an effect is withheld, though by hand it's given. The price is that a firm rule can lose its effect if many of the left-out records break it.
+- **Can a score's records be "plenty" if they're in just one school?** Rule 15 withholds the effect when the nearest scores are treated alike, and rule 9 has that decision allow for clusters. If schools are treated whole, the nearest two often agree by chance, however many pupils they have. I kept rule 9, so with clusters it takes 4 of them at each of those scores. With fewer, the closer look decides, as it did before.
 
 ## Rules that must always hold
 1. No record influences the line on the other side of the cutoff, even through a cluster that they share. That covers its window, so each side chooses its own width from its own records.
@@ -21,6 +21,7 @@
 12. Changing a left-out record's outcome or trait to any other finite number changes nothing that I get back.
 13. The check for bunching gives the same answer, whatever I leave out.
 14. Changing the scores' unit, as from whole numbers to tenths, changes no count, no warning and no verdict.
+15. With nothing left out, I get no effect when the nearest score on each side has plenty of records, and they're all treated, or none is. Plenty is 30, in at least 4 clusters if they name any.
 
 ## Other rules
 - With `leave_out_within`, the records that are at most that far from the cutoff are left out of the estimate, the false cutoffs and the traits. Those are then what dropping the records by hand would give, but for rule 4.
@@ -35,7 +36,8 @@
 - Scores that differ only by rounding count as one distinct score: their distances from the cutoff agree to 10 digits, or to the tenth digit of the side's upper quartile of distances, or to the last few bits of the cutoff. The side of a score is still decided exactly.
 - A record that's on a window's edge but for rounding is outside it, for every count, minimum and warning.
 - The treated share is fitted in the outcome's window. Both its jump and its bias-corrected jump have to reach `min_treatment_jump`. A share that falls at the cutoff counts as much as one that rises.
-- Where the treated share isn't level, its jump is also tested in a window of its own, whatever `width` says. That window has one width for both sides and holds the minimum of scores, and it moves no line. The jump there must go the same way, exclude zero, reach `min_treatment_jump`, and keep half of its size after correction. If the minimum is over 5, the jump must also do all that in a window that needs only 5. Otherwise, or if a window can't be fitted, the effect is withheld as `:smooth_treatment_change`.
+- Where the treated share isn't level, its jump is also tested in a window of its own, whatever `width` says. That window has one width for both sides and holds the minimum of scores, and it moves no line. The jump there must go the same way, exclude zero, reach `min_treatment_jump`, and keep half of its size after correction. Nor may the nearest scores belie it, as they do if each has 10 records (or clusters, if they name any), and the gap between their shares is under half of the jump and short of it by two standard errors. If the minimum is over 5, the jump must also do all that in a window that needs only 5. Otherwise, or if a window can't be fitted, the effect is withheld as `:smooth_treatment_change`.
+- An effect that rule 15 withholds is a `:smooth_treatment_change`, unless the treated share's jump is too small or could be chance. If records are left out, that rule goes by the nearest scores that are kept, and again by the nearest that aren't at the cutoff.
 - The check for bunching flags an excess on either side. It uses one width for both sides, which it chooses itself, whatever `width` says. If one side needs more to hold the minimum, the other follows by at most one gap between scores, and the wider is reported.
 - The check for bunching cuts its width by a quarter for as long as the density bends by 3 standard errors within twice that width, on either side, or until the minimum stops it. A bend is looked for only from a side's first common score, so an empty hole next to the cutoff isn't one.
 - The check for bunching reads the grid from the scores that are common near the cutoff. Those between them are passed over while they hold under a quarter as many records, but their records still count.

@@ -63,7 +63,7 @@ A cutoff's rule says who is eligible: `:above`, `:at_or_above`, `:below` or `:at
 |-|-|-|
 | `confidence` | 0.95 | The level of the intervals. Each of the three checks raises a false alarm about `1 - confidence` of the time, however many cutoffs or traits it tries. |
 | `min_distinct_scores` | 5 | How many each side's window must hold, from 4 up. |
-| `min_treatment_jump` | 0.05 | The effect is withheld if the treated share jumps by less, or if that jump's interval includes zero. It's also withheld if the jump could be a smooth change. |
+| `min_treatment_jump` | 0.05 | The effect is withheld if the treated share jumps by less, or if that jump's interval includes zero. It's also withheld if the jump could be a smooth change, or isn't there at the nearest scores. |
 | `width` | from the data | A fixed reach for the lines' window on each side. It's widened only if it holds too few scores or clusters. A vast one weighs all of the records alike. |
 | `false_cutoffs` | the middle of each side | The scores at which to try false cutoffs. An empty list turns that check off. |
 | `leave_out_within` | none | A distance, from 0 up. The records that are at most that far from the cutoff are left out of everything but the check for bunching. |
@@ -177,6 +177,7 @@ Some studies can't show how wide their intervals should be. The estimate's `warn
 - **A jump's interval** is built around a quadratic in the same window, which corrects for the lines' bias. So the estimate is seldom in the middle, and the interval is stretched to reach it if need be. It uses HC3 standard errors and Student's distribution. The effect's interval is Fieller's.
 - **A yes/no outcome's standard error** is never less than its rate in the window implies, counting two more records with the event and two more without. So its intervals err on the wide side, and have some length even if nobody has the event. Its p-value is under `1 - confidence` just when its interval excludes zero.
 - **A smooth climb in treatment** can look like a jump in the outcome's window, which is where the treated share's reported jump is measured. So the share near the cutoff is compared with the share further out. If they differ, the window is narrowed until the share is about level, and the jump has to show there too. If you raise `min_distinct_scores`, it has to show with the default as well, since a wide window can span the whole climb. If it doesn't, the effect is withheld as `:smooth_treatment_change`.
+- **If treatment really starts a score or two from your cutoff,** a curve through that step overshoots, and can make a jump of either sign. So the nearest score on each side is compared too. The effect is withheld if each has 30 records or more, in at least 4 clusters if they name any, and they're all treated or none is. It's also withheld if their shares clearly differ by less than half of the narrowed window's jump. The reason is `:smooth_treatment_change` here too, so **if you get that for a firm rule, check your cutoff.**
 - **Bunching** compares local lines through the density of scores, after McCrary (2008). Lines that span a peak or a valley would miss each other, so its window is narrowed for as long as the density clearly bends within twice its width. It allows for scores on an even grid, such as whole numbers, and fits quadratics if a side's scores force a wider window than it would choose. A place on the grid that nobody has is a hole, so don't drop the records at the cutoff yourself, but use `leave_out_within`.
 - **A false cutoff** uses only the records on its side of the real one.
 - **With clusters, an interval** comes from how far the jump moves when each cluster is left out in turn (the CR3 jackknife). A cluster is left out of both sides at once, so what its records have in common cancels. The degrees of freedom count clusters too, and fall if a few of them carry most of the weight.
@@ -194,6 +195,7 @@ Some studies can't show how wide their intervals should be. The estimate's `warn
 - **An outcome that's nearly always one value,** such as a cost that few have, gets intervals that are too narrow unless it's 0 or 1. With 300 records and a rate of 3% or less, they hold the truth in about 2 studies of 3. You're warned only if the usual values are exactly equal. If everyone has some small cost of their own and a few have a large one, the intervals miss as often, with no warning.
 - The intervals of false cutoffs and traits have those limits too, and are never warned of.
 - **No data can tell a jump from a climb that's steeper than its scores can show,** and such a climb may be given an effect. That's one that is over within about three distinct scores, or that too few records fall on. A climb from 12% to 88% needs about 15 records on it, and one that's half as high needs several hundred.
+- A cutoff that's wrong by a score or two can still get an effect if the nearest scores have under 10 records each, or are in under 4 clusters. With 500 records on 61 whole scores, one that's too high by 1 gets an effect in 17 of 100 studies.
 - **A bell-shaped treated share,** which rises and falls again near the cutoff with no jump, can be given an effect more often than the confidence allows. One such share got an effect in 9 of 100 studies of 1,000 records, and in 15 of 100 with a `width` of 50. There's no warning of that.
 - A real jump is withheld more often if the treated share also climbs steeply beside it, since only the nearest records can tell the two apart. With 5,000 records, a jump of 0.4 in the middle of a steep climb of 0.6 gives its effect about three times in four. And a firm rule looks like a climb if several of the very nearest records break it, even if you leave them out, unless they're exactly at the cutoff.
 - The treated share's own interval isn't widened as a yes/no outcome's is, so it's too narrow when only a handful of records break the rule, and there's no warning of that. From 2% to 98% with 1,000 records, it holds the truth in about 3 studies of 4. It doesn't allow for a steep climb either, so don't quote it when the effect is withheld for that.
@@ -232,8 +234,9 @@ Those counts are of what lies inside a window, however little it weighs. A recor
 
 **The effect**
 - If everyone follows the rule, the treated share jumps by exactly 1 and the effect is never withheld.
-- An effect is given exactly when the treated share's jump reaches `min_treatment_jump` both before and after the correction for bias, has an interval that excludes zero, and passes any closer look for a smooth climb.
-- To pass that look, the closest records' jump has to go the same way, exclude zero, and after correction both reach `min_treatment_jump` and keep half of its size. When the look is taken, how close it is and the jump that it measures are only tested.
+- There's no effect if the nearest score on each side has 30 records or more, in at least 4 clusters if they name any, and they're all treated or none is.
+- Otherwise an effect is given exactly when the treated share's jump reaches `min_treatment_jump` both before and after the correction for bias, has an interval that excludes zero, and passes any closer look for a smooth climb.
+- To pass that look, the closest records' jump has to go the same way, exclude zero, and after correction both reach `min_treatment_jump` and keep half of its size, and the nearest scores mustn't belie it. When they do, when the look is taken, how close it is and the jump that it measures are only tested.
 - If you leave records out, the jump has to pass twice: without them, and with all of them put back but those at the cutoff itself.
 - The effect is the ratio of the two jumps. A reason for withholding it fits the treated share's numbers.
 
@@ -265,7 +268,7 @@ These are proved too, but only because the code tests its own answer. Otherwise 
 - The arithmetic of the lines, the intervals and the least noise of a yes/no outcome, against textbook formulas, and the chosen width, against the best one for known curves.
 - That intervals hold the truth about 95% of the time, by simulation, and at least that for yes/no outcomes. Also that a yes/no jump is significant when its interval excludes zero.
 - That with a rare cost, or coarse scores on a strong curve, an interval seldom misses without a warning, and that two ordinary studies are seldom warned, by simulation. That warned studies keep their numbers is tested on examples.
-- That smooth changes in treatment seldom give an effect, and that real jumps nearly always do when not everyone follows the rule, by simulation, with and without the nearest records.
+- That smooth changes in treatment and wrong cutoffs seldom give an effect, and that real jumps nearly always do when not everyone follows the rule, by simulation, with and without the nearest records.
 - That the three checks find planted faults and seldom raise false alarms, and where the default false cutoffs go. No claim says that the densities or a check's p-value are right.
 - That intervals, p-values, chosen widths and the checks allow for clusters. No claim covers that arithmetic. Intervals are compared with refitting without each cluster, and drawn studies of schools count the misses, false alarms, effects and gaming found. That copies add no certainty, and that clusters of one change no number, is tested on generated studies.
 - That the scores' unit changes no count, no warning and no verdict, on generated studies.

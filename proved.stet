@@ -11,6 +11,7 @@ import ./src/estimate as estimation { kind_moves_no_gap, kind_moves_no_line, tre
 import ./src/estimate as estimation { could_be_smooth, fit_side }
 import ./src/jump { Fit, has_same_gap }
 import ./src/kept { differ_only_within, kept_of, same_side_keeps_the_same, the_same_are_kept }
+import ./src/nearest { NearestScores }
 import ./src/placebo { agree_outside, fits, is_sound, left_out_values_are_unused, measured }
 import ./src/sample { Sample }
 import ./src/unchanged { is_treatment_unchanged }
@@ -158,16 +159,18 @@ pub fn unchanged_treatment_gives_no_effect(
   estimate(records, cutoff, options)
 }
 
-// Says that the closest records' jump goes this way, excludes zero, is large enough, and keeps half
-// of its size after correction.
-spec fn bears_out(close: Jump, direction: F64, options: Options) -> Bool {
+// Says that the closest records' jump goes this way, excludes zero, is large enough, keeps half of
+// its size after correction, and isn't belied by the nearest scores.
+spec fn bears_out(close: Jump, direction: F64, nearest: NearestScores, options: Options) -> Bool {
   not (close.low <= 0.0 <= close.high)
     and direction * close.corrected >= options.min_treatment_jump
     and direction * close.corrected >= close.value.abs() / 2.0
+    and not nearest.belie(close.corrected)
 }
 
-// The treated share can't be changing smoothly exactly when it's level or a closer look bears the
-// jump out. If the minimum is over 5, it has to with 5 as well.
+// The treated share can't be changing smoothly exactly when the nearest scores don't show it to be
+// unchanged, and it's level or a closer look bears the jump out. If the minimum is over 5, that has
+// to with 5 as well.
 pub fn climb_is_ruled_out_exactly_when(
   jump: Jump,
   records: [Record],
@@ -177,14 +180,17 @@ pub fn climb_is_ruled_out_exactly_when(
   spec direction = 1.0.copysign(jump.value)
   spec with_five = Options { ..options, min_distinct_scores: 5 }
 
-  claim result == match close_width(records, cutoff, direction) {
-    none => true
-    some(width) => treatment_jump_within(width, records, cutoff, options) is some(close)
-      and bears_out(close, direction, options)
-      and (options.min_distinct_scores <= 5
-        or (treatment_jump_within(width, records, cutoff, with_five) is some(closer)
-          and bears_out(closer, direction, options)))
-  }
+  spec nearest = NearestScores.of(records, cutoff)
+
+  claim result
+    == (not nearest.show_no_change() and match close_width(records, cutoff, direction) {
+      none => true
+      some(width) => treatment_jump_within(width, records, cutoff, options) is some(close)
+        and bears_out(close, direction, nearest, options)
+        and (options.min_distinct_scores <= 5
+          or (treatment_jump_within(width, records, cutoff, with_five) is some(closer)
+            and bears_out(closer, direction, nearest, options)))
+    })
 
   not could_be_smooth(jump, records, cutoff, options)
 }

@@ -10,8 +10,10 @@ import ./effect { Effect, effect_size, weakness }
 import ./hole { Hole, hole_if_any }
 import ./jump { Fit, Jump, Line, has_same_gap }
 import ./kept { kept_of }
+import ./nearest { NearestScores }
 import ./options { Distance, Options, default_minimum }
 import ./sample { Sample, check_scores_first }
+import ./unchanged { is_treatment_unchanged }
 import ./warning { IntervalWarning, warnings_on }
 import ./yes_no { OutcomeKind, outcome_kind }
 
@@ -136,7 +138,8 @@ fn hides_climb(
   could_be_smooth(treatment, off_cutoff, cutoff, options)
 }
 
-// Where the treated share isn't level, its jump has to show again in a window of its own.
+// Treatment has to change between the nearest scores. And where the treated share isn't level, its
+// jump has to show again in a window of its own.
 pub fn could_be_smooth(
   treatment: Jump,
   records: [Record],
@@ -144,15 +147,18 @@ pub fn could_be_smooth(
   options: Options,
 ) -> Bool {
   claim if all_follow_rule(records, cutoff) { not result }
+  claim if is_treatment_unchanged(records, cutoff) { result }
 
+  nearest = NearestScores.of(records, cutoff)
+  if nearest.show_no_change() { return true }
   direction = 1.0.copysign(treatment.value)
   width = close_width(records, cutoff, direction) else return false
-  if lacks_jump(width, direction, records, cutoff, options) { return true }
+  if lacks_jump(width, direction, nearest, records, cutoff, options) { return true }
 
   // A raised minimum can stretch that window over the whole climb, so it can't have the last word.
   if options.min_distinct_scores <= default_minimum { return false }
   usual = Options { ..options, min_distinct_scores: default_minimum }
-  lacks_jump(width, direction, records, cutoff, usual)
+  lacks_jump(width, direction, nearest, records, cutoff, usual)
 }
 
 // The jump has to be the same way up, large enough and beyond chance. A window that can't be fitted
@@ -160,6 +166,7 @@ pub fn could_be_smooth(
 fn lacks_jump(
   width: F64,
   direction: F64,
+  nearest: NearestScores,
   records: [Record],
   cutoff: Cutoff,
   options: Options,
@@ -170,7 +177,7 @@ fn lacks_jump(
   // of the lines' jump, what's left is no surer than the correction.
   size = direction * close.corrected
   is_large = size >= options.min_treatment_jump and size >= close.value.abs() / 2.0
-  close.low <= 0.0 <= close.high or not is_large
+  close.low <= 0.0 <= close.high or not is_large or nearest.belie(close.corrected)
 }
 
 // Returns the treated share's jump in a window of this width, or none if that can't be fitted.

@@ -20,7 +20,7 @@ test "there's no effect if treatment starts at another score, and the reason fit
 
   jump = found.treatment_jump
   expect found.effect is :withheld(reason) and match reason {
-    :small_treatment_jump => min(jump.value.abs(), jump.corrected.abs()) < 0.05
+    :small_treatment_jump => jump.value.abs() < 0.05
     :uncertain_treatment_jump => jump.low <= 0.0 <= jump.high
     :smooth_treatment_change => jump.value.abs() >= 0.05 and not (jump.low <= 0.0 <= jump.high)
   }
