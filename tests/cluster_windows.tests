@@ -105,7 +105,8 @@ test "nothing on one side moves the other's line or window, even through a share
   line = if side == :eligible { after.eligible_line } else { after.ineligible_line }
   expect line == if side == :eligible { before.eligible_line } else { before.ineligible_line }
 
-  window = own.filter(record => (record.score - 50.0).abs() < line.width)
+  // A record that's on the edge but for rounding is outside.
+  window = own.filter(record => (record.score - 50.0).abs() < line.width - 1e-9)
   count = Set.of(window.filter_map(record => record.cluster)).size
   expect line.cluster_count == count and count >= 4
 }

@@ -150,7 +150,8 @@ test "the outcomes that differ may be any number of the first records, if their 
   expect estimate(records, fifty, Options { width: 25.0 }).warnings == [few_outcomes(:eligible)]
 }
 
-// The rules in the plainest way. `line` only says how far the side's window reaches.
+// The rules in the plainest way. `line` only says how far the side's window reaches. A record
+// that's on its edge but for rounding is outside.
 fn due_warnings(
   side: Side,
   line: Line,
@@ -159,7 +160,7 @@ fn due_warnings(
   minimum: Int,
 ) -> List<IntervalWarning> {
   window = records.filter(record => {
-    cutoff.side_of(record.score) == side and (record.score - cutoff.score).abs() < line.width
+    cutoff.side_of(record.score) == side and (record.score - cutoff.score).abs() < line.width - 1e-9
   })
 
   is_yes_no = records.all(record => record.outcome == 0.0 or record.outcome == 1.0)
