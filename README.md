@@ -174,6 +174,7 @@ Some studies can't show how wide their intervals should be. The estimate's `warn
 
 ## How it works
 - **Lines** are fitted by least squares, with weights that fall to zero at the window's edge. Each side chooses its own width to minimize the estimated squared bias plus variance, after Calonico, Cattaneo and Titiunik (2014).
+- **A tie-breaker doesn't make scores distinct.** If a side's scores lie in clumps, and the widest clump is under a hundredth of the narrowest gap between clumps, each clump counts as one score. So whole marks with lottery numbers added, or summed in 32-bit floats, get about the report that they would without. Whatever this page says of rounding goes for such ties too. The exact score still decides a record's side, though the check for bunching counts a mark that the cutoff splits on the side that has most of it.
 - **A jump's interval** is built around a quadratic in the same window, which corrects for the lines' bias. So the estimate is seldom in the middle, and the interval is stretched to reach it if need be. It uses HC3 standard errors and Student's distribution. The effect's interval is Fieller's.
 - **A yes/no outcome's standard error** is never less than its rate in the window implies, counting two more records with the event and two more without. So its intervals err on the wide side, and have some length even if nobody has the event. Its p-value is under `1 - confidence` just when its interval excludes zero.
 - **A smooth climb in treatment** can look like a jump in the outcome's window, which is where the treated share's reported jump is measured. So the share near the cutoff is compared with the share further out. If they differ, the window is narrowed until the share is about level, and the jump has to show there too. If you raise `min_distinct_scores`, it has to show with the default as well, since a wide window can span the whole climb. If it doesn't, the effect is withheld as `:smooth_treatment_change`.
@@ -191,6 +192,7 @@ Some studies can't show how wide their intervals should be. The estimate's `warn
 - If clusters of very different sizes are treated whole, chance looks like a climb more often. With 1,000 schools of 5 to 100 pupils, that cost a real jump its effect in 4 of 100 studies, against under 1 with equal schools.
 - With about 50 records on a side, intervals are wider than they need be.
 - **With coarse scores, intervals can be far too narrow,** since `min_distinct_scores` forces the window wider than the curve allows. That happens at the default too, with about ten scores on a side and a strong curve. You're warned only if the window holds just the minimum. One that's too wide for another reason gets no warning, as when you give a large `width`, or when it has to reach further for its 10 records. With 100 records over 100 whole scores and a strong curve, about 14 of 100 studies miss with no warning.
+- **Scores can't show whether a tiny difference is real.** A tie-breaker that spans a hundredth of the gap between marks, or more, is taken to be real. Intervals can then be vast, with no warning, and the marks look bunched. The same goes if a stray score lies so near a mark that it makes such a narrow gap, or if a side has fewer than five ties. Scale the tie-breaker down, or round it off. The other way round, real scores in clumps that tight count as one for each clump, and may be refused as too few.
 - Intervals can also be too narrow if the outcome wiggles near the cutoff and the scores reach many times further. Leave out the far records, or give a `width`.
 - **An outcome that's nearly always one value,** such as a cost that few have, gets intervals that are too narrow unless it's 0 or 1. With 300 records and a rate of 3% or less, they hold the truth in about 2 studies of 3. You're warned only if the usual values are exactly equal. If everyone has some small cost of their own and a few have a large one, the intervals miss as often, with no warning.
 - The intervals of false cutoffs and traits have those limits too, and are never warned of.
@@ -225,7 +227,7 @@ These hold for every input on which a call gives an answer. Most are in proved.s
 - At a given false cutoff, the gap between the lines is the same to the last bit, whatever the records across the real cutoff are. So is its interval, unless those records change whether the outcome is yes/no. One that's at the real cutoff is always untested.
 
 **Windows**
-- A line's `record_count` and `distinct_scores` are the true counts for its side and its width, and the second is at least the minimum. Scores that differ only by rounding count as one, as src/distinct.stet defines. That this allows for enough rounding in real scores is only tested.
+- A line's `record_count` and `distinct_scores` are the true counts for its side and its width, and the second is at least the minimum. Scores that differ only by rounding or a tie-breaker count as one, as src/distinct.stet defines. Finding a tie-breaker is only tested, and so is that enough rounding is allowed for.
 - Every other window holds the minimum too: each false cutoff's and trait's, the check for bunching's, and the closer look that tells a jump in treatment from a climb. If your minimum is over 5, that look is also taken with 5, which can only withhold the effect.
 - A line has a `cluster_count` exactly when the records name clusters. It's then the true count for its side and its width, and at least 4. Every other window holds 4 too. That a refusal for too few has the right side and count is only tested.
 - Each side works out a narrowest width, and never chooses less. That this width takes in 10 records, or else the whole side, and counts copies once, is only tested.
@@ -271,6 +273,6 @@ These are proved too, but only because the code tests its own answer. Otherwise 
 - That smooth changes in treatment and wrong cutoffs seldom give an effect, and that real jumps nearly always do when not everyone follows the rule, by simulation, with and without the nearest records.
 - That the three checks find planted faults and seldom raise false alarms, and where the default false cutoffs go. No claim says that the densities or a check's p-value are right.
 - That intervals, p-values, chosen widths and the checks allow for clusters. No claim covers that arithmetic. Intervals are compared with refitting without each cluster, and drawn studies of schools count the misses, false alarms, effects and gaming found. That copies add no certainty, and that clusters of one change no number, is tested on generated studies.
-- That the scores' unit changes no count, no warning and no verdict, on generated studies.
+- That the scores' unit changes no count, no warning and no verdict, and that a tie-breaker leaves a report about as it is, on generated studies.
 - That a report's text and a refusal's message say what was found, with enough digits.
 - Size: a million records with one trait get the right answer. Measured by hand, `analyze` takes under a second and about 190 MB for them, or 200 MB with `leave_out_within`. In 30,000 clusters, or each in its own, they're tested to take under 10 seconds, and take about 2.

@@ -12,7 +12,7 @@ import ./design { Cutoff, Problem, Record, check_clusters_named, check_finite, r
 import ./numbers { norm }
 import ./options { Options }
 import ./polynomial { Basis }
-import ./sample { Sample, check_scores_first, distance, is_further }
+import ./sample { MinDistinctScores, Sample, check_scores_first, distance, is_further }
 import ./significance
 
 // How many standard errors it takes to believe that a density bends. A false alarm only narrows the
@@ -40,18 +40,10 @@ pub fn check_bunching(records: [Record], cutoff: Cutoff, options: Options) -> Bu
   check_finite(records, cutoff)
   check_clusters_named(records)
   check_scores_first(records, cutoff, options.min_distinct_scores)
-  ineligible = Sample.new(
-    :ineligible,
-    records_on(:ineligible, records, cutoff),
-    cutoff,
-    options.min_distinct_scores,
-  )
-  eligible = Sample.new(
-    :eligible,
-    records_on(:eligible, records, cutoff),
-    cutoff,
-    options.min_distinct_scores,
-  )
+  var (ineligible, eligible) = samples_at(cutoff, records, options.min_distinct_scores)
+  if past_split_score(ineligible, eligible) is some(moved) {
+    (ineligible, eligible) = samples_at(moved, records, options.min_distinct_scores)
+  }
 
   // Clusters make the records worth fewer independent ones, which calls for a wider window.
   layouts = Layouts.new(ineligible, eligible)
@@ -80,6 +72,29 @@ pub fn check_bunching(records: [Record], cutoff: Cutoff, options: Options) -> Bu
 
   is_suspicious = significance.is_significant(p_value, 1, options.confidence)
   Bunching { ineligible_density, eligible_density, width, p_value, is_suspicious }
+}
+
+fn samples_at(cutoff: Cutoff, records: [Record], minimum: MinDistinctScores) -> (Sample, Sample)
+    fails Problem {
+  (
+    Sample.new(:ineligible, records_on(:ineligible, records, cutoff), cutoff, minimum),
+    Sample.new(:eligible, records_on(:eligible, records, cutoff), cutoff, minimum),
+  )
+}
+
+// A tie-breaker can split one score between the sides, and unequal parts would look like a step.
+// Returns a cutoff that puts all of it with most of its records, or none if no score is split.
+fn past_split_score(ineligible: Sample, eligible: Sample) -> Cutoff? {
+  between = ineligible.distances[0] + eligible.distances[0]
+  if between > max(ineligible.least_gap, eligible.least_gap) { return none }
+  is_mostly_eligible = records_per_score(eligible)[0] >= records_per_score(ineligible)[0]
+  lesser = if is_mostly_eligible { ineligible } else { eligible }
+  shift = (lesser.distances[0] + lesser.distances[1]) / 2.0
+  cutoff = lesser.cutoff
+  Cutoff {
+    ..cutoff,
+    score: cutoff.score + if lesser.side == cutoff.side_above() { shift } else { -shift },
+  }
 }
 
 type Densities {

@@ -1,8 +1,9 @@
 // What it means for records to have some number of distinct scores, or of clusters. It's only used
 // by claims, and it calls none of the code that counts them, so that a slip there can't change
-// both.
+// both. The one exception is `tie_gap`, which is only tested.
 
 import ./design { Cutoff, Record }
+import ./ties { tie_gap }
 
 // Says that one side's records have exactly `count` distinct scores in the window of this width.
 pub spec fn has_distinct(records: [Record], cutoff: Cutoff, width: F64, count: Int) -> Bool {
@@ -45,11 +46,22 @@ pub spec fn is_clearly_past(far: F64, near: F64, least_gap: F64) -> Bool {
 }
 
 // The rounding in a side's scores: the cutoff's last bits, and the tenth digit of the upper
-// quartile of the side's different distances.
+// quartile of the side's different distances. Any tie-breaker counts as rounding too.
 pub spec fn blur(records: [Record], cutoff: Cutoff) -> F64 {
-  distances = records.map(record => how_far(record, cutoff)).sorted().deduped()
+  sorted = records.map(record => how_far(record, cutoff)).sorted()
+  distances = sorted.deduped()
   upper_quartile = if distances.is_empty() { 0.0 } else { distances[distances.size * 3 / 4] }
-  8.0 * F64.epsilon() * cutoff.score.abs() + 1e-10 * upper_quartile
+  rounding = 8.0 * F64.epsilon() * cutoff.score.abs() + 1e-10 * upper_quartile
+  rounding + ties_among(sorted, upper_quartile, rounding)
+}
+
+spec fn ties_among(sorted: [F64], upper_quartile: F64, rounding: F64) -> F64 {
+  opaque
+  if sorted.size <= 1 << 48 and tie_gap(sorted, upper_quartile, rounding) is some(gap) {
+    gap
+  } else {
+    0.0
+  }
 }
 
 pub spec fn how_far(record: Record, cutoff: Cutoff) -> F64 { (record.score - cutoff.score).abs() }

@@ -4,6 +4,7 @@ import ./clusters { Clusters, are_clustered }
 import ./design { Cutoff, Problem, Record, Shortage, Side, records_on }
 import ./distinct { are_marks, blur, has_distinct, how_far, is_clearly_past, is_on_a_mark }
 import ./distinct { clusters_among, four_within, has_four_clusters, limit_of, nearest_marks }
+import ./ties { tie_gap }
 
 // The interval comes from a quadratic, which takes three scores to fix and a fourth to show noise.
 pub type MinDistinctScores = Int where it >= 4
@@ -17,7 +18,7 @@ pub type Sample {
   pub readonly records: List<Record>,
   // The distinct distances from the cutoff, nearest first.
   pub readonly distances: List<F64>,
-  // The gap that rounding could leave between any two distances.
+  // The gap that rounding or a tie-breaker could leave between any two distances.
   pub readonly least_gap: F64,
   pub readonly minimum: MinDistinctScores,
   // What a width is widened to if it holds too few distinct scores.
@@ -146,8 +147,8 @@ pub fn least_gap_on(side: Side, records: [Record], cutoff: Cutoff) -> F64 {
   least_gap_among(distances.sorted(), cutoff)
 }
 
-// Takes one side's distances, in order, and returns the gap that rounding could leave between any
-// two of them.
+// Takes one side's distances, in order, and returns the gap that rounding or a tie-breaker could
+// leave between any two of them.
 fn least_gap_among(sorted: [F64], cutoff: Cutoff) -> F64 {
   var different = copy sorted
   different.dedup()
@@ -155,7 +156,8 @@ fn least_gap_among(sorted: [F64], cutoff: Cutoff) -> F64 {
   // Scores that were centered on the cutoff keep the errors that they had before, so beside it only
   // the side's other distances can say how small a gap is.
   upper_quartile = if different.is_empty() { 0.0 } else { different[different.size * 3 / 4] }
-  8.0 * F64.epsilon() * cutoff.score.abs() + 1e-10 * upper_quartile
+  rounding = 8.0 * F64.epsilon() * cutoff.score.abs() + 1e-10 * upper_quartile
+  rounding + (tie_gap(sorted, upper_quartile, rounding) else 0.0)
 }
 
 // Says whether one distance is past another by more than rounding.
