@@ -13,7 +13,7 @@ import ./src/jump { Fit, has_same_gap }
 import ./src/kept { differ_only_within, kept_of, same_side_keeps_the_same, the_same_are_kept }
 import ./src/nearest { NearestScores }
 import ./src/placebo { agree_outside, fits, is_sound, left_out_values_are_unused, measured }
-import ./src/sample { Sample }
+import ./src/sample { LeastGaps, Sample }
 import ./src/unchanged { is_treatment_unchanged }
 import ./src/warning { WarningKind, is_mostly_one_value, warnings_on }
 import ./src/yes_no { outcome_kind }
@@ -180,10 +180,11 @@ pub fn climb_is_ruled_out_exactly_when(
   spec direction = 1.0.copysign(jump.value)
   spec with_five = Options { ..options, min_distinct_scores: 5 }
 
-  spec nearest = NearestScores.of(records, cutoff)
+  spec gaps = LeastGaps.of(records, cutoff)
+  spec nearest = NearestScores.of(records, cutoff, gaps)
 
   claim result
-    == (not nearest.show_no_change() and match close_width(records, cutoff, direction) {
+    == (not nearest.show_no_change() and match close_width(records, cutoff, gaps, direction) {
       none => true
       some(width) => treatment_jump_within(width, records, cutoff, options) is some(close)
         and bears_out(close, direction, nearest, options)

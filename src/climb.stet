@@ -8,7 +8,7 @@
 import ./clusters { Clusters, are_clustered }
 import ./design { Cutoff, Record, Side, all_follow_rule }
 import ./numbers { largest_magnitude }
-import ./sample { distance, is_inside, least_gap_on }
+import ./sample { LeastGaps, distance, is_inside }
 
 // How many standard errors it takes to believe that the share isn't level. Many bands are compared,
 // and a false alarm can cost a real jump its effect, so it's high. It's higher still for narrowing
@@ -22,10 +22,10 @@ const most_from_one_witness = 2.5
 
 // Returns a width in which the treated share has no room to bend, or none if it's level throughout
 // each side. `direction` is the sign of the share's apparent jump.
-pub fn close_width(records: [Record], cutoff: Cutoff, direction: F64) -> F64? {
+pub fn close_width(records: [Record], cutoff: Cutoff, gaps: LeastGaps, direction: F64) -> F64? {
   claim if all_follow_rule(records, cutoff) { result is none }
 
-  bands = nested_bands(records, cutoff)
+  bands = nested_bands(records, cutoff, gaps)
   var level = try inner_band(bands, 0, direction, first_evidence, records, cutoff)
   while inner_band(bands, level, direction, further_evidence, records, cutoff) is some(inner) {
     level = inner
@@ -71,14 +71,14 @@ type Count { treated: Int, untreated: Int }
 
 // The first band has all of the records, and each of the rest stops short of three quarters of the
 // last one's reach.
-fn nested_bands(records: [Record], cutoff: Cutoff) -> List<Band> {
+fn nested_bands(records: [Record], cutoff: Cutoff, gaps: LeastGaps) -> List<Band> {
   claim if all_follow_rule(records, cutoff) {
     every band in result { band.follows_rule() }
   }
 
   var bands = List<Band>()
-  var ineligible = Distances { least_gap: least_gap_on(:ineligible, records, cutoff) }
-  var eligible = Distances { least_gap: least_gap_on(:eligible, records, cutoff) }
+  var ineligible = Distances { least_gap: gaps.ineligible }
+  var eligible = Distances { least_gap: gaps.eligible }
   for record in records {
     edit own = if cutoff.side_of(record.score) == :eligible { eligible } else { ineligible }
     edit group = if record.is_treated { own.treated } else { own.untreated }

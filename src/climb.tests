@@ -3,6 +3,10 @@ import ./design { Rule }
 
 const zero = Cutoff { score: 0.0, rule: :at_or_above }
 
+fn width_for(records: [Record], cutoff: Cutoff, direction: F64) -> F64? {
+  close_width(records, cutoff, LeastGaps.of(records, cutoff), direction)
+}
+
 // The scores are -99.5 to 99.5. Each has 100 records, of which this many are treated.
 fn study(treated_at: fn(F64) -> Int) -> List<Record> {
   List.filled_by(20_000, i => {
@@ -17,12 +21,12 @@ fn with_nearest(below: Int, above: Int) -> List<Record> {
 }
 
 test "a share that's level on each side needs no closer look" {
-  expect close_width(with_nearest(20, 80), zero, 1.0) is none
+  expect width_for(with_nearest(20, 80), zero, 1.0) is none
 }
 
 test "a change on just one side is seen, whichever way it goes" {
   (below, above) = each((38, 80), (5, 80), (20, 62), (20, 95))
-  expect close_width(with_nearest(below, above), zero, 1.0) is some(width) and width < 1.0
+  expect width_for(with_nearest(below, above), zero, 1.0) is some(width) and width < 1.0
 }
 
 test "two small changes add up if they draw the sides together, and not if they part them" {
@@ -31,9 +35,9 @@ test "two small changes add up if they draw the sides together, and not if they 
   direction = if is_rising { 1.0 } else { -1.0 }
 
   // Each side is about 2.3 standard errors out, which come to 3.3.
-  expect close_width(with_nearest(30, 70), cutoff, direction) is not none
-  expect close_width(with_nearest(11, 89), cutoff, direction) is none
-  expect close_width(with_nearest(30, 80), cutoff, direction) is none
+  expect width_for(with_nearest(30, 70), cutoff, direction) is not none
+  expect width_for(with_nearest(11, 89), cutoff, direction) is none
+  expect width_for(with_nearest(30, 80), cutoff, direction) is none
 }
 
 test "a narrow climb inside a wider one narrows the width again" {
@@ -42,13 +46,13 @@ test "a narrow climb inside a wider one narrows the width again" {
     if x < 0.0 { away } else { 100 - away }
   })
 
-  expect close_width(records, zero, 1.0) is some(width) and width.is_near(0.75, 1e-12)
+  expect width_for(records, zero, 1.0) is some(width) and width.is_near(0.75, 1e-12)
 }
 
 test "two records that break a firm rule beside the cutoff show a climb, and one doesn't" {
   breakers = each(1, 2)
   records = study(x => if x == -0.5 { breakers } else if x < 0.0 { 0 } else { 100 })
-  expect (close_width(records, zero, 1.0) is not none) == (breakers == 2)
+  expect (width_for(records, zero, 1.0) is not none) == (breakers == 2)
 }
 
 test "many records that break a firm rule beside the cutoff show no climb if they're one cluster" {
@@ -59,7 +63,7 @@ test "many records that break a firm rule beside the cutoff show no climb if the
     records[i].cluster = if is_breaker { -1 - i % clusters } else { i }
   }
 
-  expect (close_width(records, zero, 1.0) is not none) == (clusters == 2)
+  expect (width_for(records, zero, 1.0) is not none) == (clusters == 2)
 }
 
 test "clusters of copies need the closer look that one record for each would" (
@@ -81,13 +85,13 @@ test "clusters of copies need the closer look that one record for each would" (
   })
 
   plain = single.map(record => Record { ..record, cluster: none })
-  expect close_width(single.repeat(10), zero, 1.0) == close_width(plain, zero, 1.0)
+  expect width_for(single.repeat(10), zero, 1.0) == width_for(plain, zero, 1.0)
 }
 
 test "a climb is seen within a few clusters that each span it" {
   var records = with_nearest(38, 80)
   for i in 0..records.size { records[i].cluster = i % 4 }
-  expect close_width(records, zero, 1.0) is some(width) and width < 1.0
+  expect width_for(records, zero, 1.0) is some(width) and width < 1.0
 }
 
 type Reach = u8 where 8 <= it <= 40
@@ -105,7 +109,7 @@ test "the closer look is as close in tenths as in whole numbers" (
     })
 
     cutoff = Cutoff { ..zero, score: F64(origin) / divisor }
-    close_width(records, cutoff, 1.0).map(width => (width * divisor).round_to(6))
+    width_for(records, cutoff, 1.0).map(width => (width * divisor).round_to(6))
   })
 
   expect widths[1] == widths[0]

@@ -12,7 +12,7 @@ import ./jump { Fit, Jump, Line, has_same_gap }
 import ./kept { kept_of }
 import ./nearest { NearestScores }
 import ./options { Distance, Options, default_minimum }
-import ./sample { Sample, check_scores_first }
+import ./sample { LeastGaps, Sample, check_scores_first }
 import ./unchanged { is_treatment_unchanged }
 import ./warning { IntervalWarning, warnings_on }
 import ./yes_no { OutcomeKind, outcome_kind }
@@ -149,10 +149,11 @@ pub fn could_be_smooth(
   claim if all_follow_rule(records, cutoff) { not result }
   claim if is_treatment_unchanged(records, cutoff) { result }
 
-  nearest = NearestScores.of(records, cutoff)
+  gaps = LeastGaps.of(records, cutoff)
+  nearest = NearestScores.of(records, cutoff, gaps)
   if nearest.show_no_change() { return true }
   direction = 1.0.copysign(treatment.value)
-  width = close_width(records, cutoff, direction) else return false
+  width = close_width(records, cutoff, gaps, direction) else return false
   if lacks_jump(width, direction, nearest, records, cutoff, options) { return true }
 
   // A raised minimum can stretch that window over the whole climb, so it can't have the last word.

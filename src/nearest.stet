@@ -6,7 +6,8 @@
 
 import ./clusters { Clusters }
 import ./design { Cutoff, Record, Side, all_follow_rule, records_on }
-import ./sample { distance, is_further, least_gap_on }
+import ./distinct { blur }
+import ./sample { LeastGaps, distance, distances_on, is_further }
 import ./unchanged { are_plenty_and_all, at_nearest_score, is_treatment_unchanged }
 
 // With fewer records, a small but real jump would often leave both scores all of one kind.
@@ -20,26 +21,33 @@ const fewest_witnesses = 10
 
 pub data NearestScores { ineligible: List<Record>, eligible: List<Record> }
 
-pub fn NearestScores.of(records: [Record], cutoff: Cutoff) -> NearestScores {
+pub fn NearestScores.of(records: [Record], cutoff: Cutoff, gaps: LeastGaps) -> NearestScores {
   claim if all_follow_rule(records, cutoff) { not result.show_no_change() }
-  claim result.show_no_change() == is_treatment_unchanged(records, cutoff)
+  claim if identical(gaps.ineligible, blur(records_on(:ineligible, records, cutoff), cutoff))
+      and identical(gaps.eligible, blur(records_on(:eligible, records, cutoff), cutoff)) {
+    result.show_no_change() == is_treatment_unchanged(records, cutoff)
+  }
 
   NearestScores {
-    ineligible: nearest_on(:ineligible, records, cutoff),
-    eligible: nearest_on(:eligible, records, cutoff),
+    ineligible: nearest_on(:ineligible, records, cutoff, gaps.ineligible),
+    eligible: nearest_on(:eligible, records, cutoff, gaps.eligible),
   }
 }
 
-fn nearest_on(side: Side, records: [Record], cutoff: Cutoff) -> List<Record> {
-  claim identical(result, at_nearest_score(side, records, cutoff))
+fn nearest_on(side: Side, records: [Record], cutoff: Cutoff, least_gap: F64) -> List<Record> {
+  claim if identical(least_gap, blur(records_on(side, records, cutoff), cutoff)) {
+    identical(result, at_nearest_score(side, records, cutoff))
+  }
+
   claim if all_follow_rule(records, cutoff) {
     result.all(record => record.is_treated == (side == :eligible))
   }
 
-  own = records_on(side, records, cutoff)
-  first = own.map(record => distance(record, cutoff)).min() else return []
-  least_gap = least_gap_on(side, records, cutoff)
-  own.filter(record => not is_further(distance(record, cutoff), first, least_gap))
+  first = distances_on(side, records, cutoff).min() else return []
+  records.filter(record => {
+    not is_further(distance(record, cutoff), first, least_gap)
+      and cutoff.side_of(record.score) == side
+  })
 }
 
 // Says that both have plenty of records, and that they're all treated or none is.

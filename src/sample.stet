@@ -140,11 +140,28 @@ fn distinct_distances(records: [Record], cutoff: Cutoff) -> (List<F64>, F64) {
   (distinct, least_gap)
 }
 
+// Each side's gap within which scores count as one. Finding them takes a sort, so they're shared.
+pub data LeastGaps { ineligible: F64, eligible: F64 }
+
+pub fn LeastGaps.of(records: [Record], cutoff: Cutoff) -> LeastGaps {
+  LeastGaps {
+    ineligible: least_gap_on(:ineligible, records, cutoff),
+    eligible: least_gap_on(:eligible, records, cutoff),
+  }
+}
+
 pub fn least_gap_on(side: Side, records: [Record], cutoff: Cutoff) -> F64 {
   claim identical(result, blur(records_on(side, records, cutoff), cutoff))
 
-  distances = records_on(side, records, cutoff).map(record => distance(record, cutoff))
-  least_gap_among(distances.sorted(), cutoff)
+  least_gap_among(distances_on(side, records, cutoff).sorted(), cutoff)
+}
+
+pub fn distances_on(side: Side, records: [Record], cutoff: Cutoff) -> List<F64> {
+  claim identical(result, records_on(side, records, cutoff).map(record => how_far(record, cutoff)))
+
+  records.filter_map(record => {
+    if cutoff.side_of(record.score) == side { distance(record, cutoff) } else { none }
+  })
 }
 
 // Takes one side's distances, in order, and returns the gap that rounding or a tie-breaker could

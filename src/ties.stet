@@ -42,9 +42,9 @@ fn are_ties_under(least: F64, gaps: [F64], rounding: F64) -> Bool {
   var clump = 0.0, widest_clump = 0.0
   for gap in gaps {
     clump = if gap < least { clump + gap } else { 0.0 }
+    if clump >= least / gap_per_clump - rounding { return false }
     widest_clump = max(widest_clump, clump)
   }
 
-  rounding < widest_clump < least / gap_per_clump - rounding
-    and gaps.count(gap => gap < least) >= fewest_ties
+  widest_clump > rounding and gaps.count(gap => gap < least) >= fewest_ties
 }

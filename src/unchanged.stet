@@ -19,7 +19,10 @@ pub spec fn at_nearest_score(side: Side, records: [Record], cutoff: Cutoff) -> [
   opaque
   own = records.filter(record => cutoff.side_of(record.score) == side)
   least = own.map(record => how_far(record, cutoff)).min() else return []
-  own.filter(record => not is_clearly_past(how_far(record, cutoff), least, blur(own, cutoff)))
+  records.filter(record => {
+    cutoff.side_of(record.score) == side
+      and not is_clearly_past(how_far(record, cutoff), least, blur(own, cutoff))
+  })
 }
 
 pub spec fn are_plenty_and_all(is_treated: Bool, records: [Record]) -> Bool {
