@@ -29,6 +29,7 @@
 - If the records that are kept give an effect, the look for a smooth climb is taken again with the left-out ones put back, apart from any at the cutoff itself. It reads only their scores, treatment and clusters, and can only withhold the effect.
 - A line's window that's chosen from the data holds at least 10 records, if the side has that many, and so do the pilot window and the others that it's chosen in. Records that share both a cluster and a score count as one toward that. The check for bunching and the closer look at the treated share have no such floor. The line's window doesn't reach for outlying scores (past the upper quartile of the distances by three times their spread), unless it needs them for a minimum.
 - A given width stands if it holds the minimum of scores, and 4 clusters. A window that's widened has its edge one average gap past the last score or record that it needs, or past the fourth cluster's nearest record. A hole beside the cutoff is no part of that average, whether I asked for it or my data has it.
+- A chosen width that's under a quarter past the nearest score is compared with one that's a quarter past it, and the one with less estimated error is taken. The pilot window always goes that far.
 - A side with fewer than 4 clusters is refused with its count, and a false cutoff or a trait is then untested. Too few scores, on either side, is reported first.
 - If a window's other clusters have too few scores to fix a curve without one of them, the study still gets an interval. That cluster's noise is measured from their line, or else their mean.
 - In the check for bunching and the look for a climb, clusters are never taken to have less noise than independent records would. Toward a climb, exceptions on a side that all lie in one cluster count no more than a single record can.

@@ -28,12 +28,21 @@ pub fn choose_width(sample: Sample) -> F64 {
 
   narrowest = narrowest_width(sample)
   widest = max(widest_width(sample), narrowest)
-  pilot = sample.window(max(pilot_width(sample, F64(sample.separate_distances().size)), narrowest))
+
+  // Beside a hole, the narrowest window can be a sliver of scores, and this one has some room.
+  roomy = max(min(1.25 * sample.distances[0], widest), narrowest)
+  pilot = sample.window(max(pilot_width(sample, F64(sample.separate_distances().size)), roomy))
   var width = widest
   for stage in Stage.all {
     // Where the data can't show a better width, the one that the stage began with stands.
-    if balanced_width(stage, pilot, sample.window(width)) is some(balanced) {
-      width = max(min(balanced, widest), narrowest)
+    bend = Bend.measure(stage, sample.window(width)) else continue
+    balanced = bend.balanced_width(pilot) else continue
+    width = max(min(balanced, widest), narrowest)
+
+    // That balance takes the scores to reach the cutoff, so it can't see how noisy a sliver is.
+    if sample.allowed_width(width) < roomy
+        and bend.error_in(sample.window(roomy)) < bend.error_in(sample.window(width)) {
+      width = roomy
     }
   }
 
@@ -73,33 +82,52 @@ fn widest_width(sample: Sample) -> F64 {
   min(last + last / F64(count), fence)
 }
 
-// The first term that the stage's polynomial leaves out is what biases it, and that term is
-// estimated in `wide`. Returns none if a window has too few scores for its polynomial, or if the
-// outcome doesn't vary there.
-fn balanced_width(stage: Stage, pilot: Window, wide: Window) -> F64? {
+// The first term that a stage's polynomial leaves out, which is what biases it. Its size is in
+// units of the noise, for positions that are shares of `scale`.
+type Bend { stage: Stage, size: F64, scale: F64 }
+
+// Returns none if the window has too few scores for that term, or if the outcome doesn't vary
+// there.
+fn Bend.measure(stage: Stage, wide: Window) -> Bend? {
   omitted_power = stage.degree + 1
   outcomes = wide.records.map(record => record.outcome)
-  wide_basis = try Basis.new(wide.positions, omitted_power)
-  noise = try wide_basis.noise(outcomes, wide.clusters)
+  basis = try Basis.new(wide.positions, omitted_power)
+  noise = try basis.noise(outcomes, wide.clusters)
   if not (noise > 0.0) { return none }
 
-  // The term is measured in units of the noise. It's padded by its own standard error, so that an
-  // estimate that's near zero by chance doesn't ask for a vast window.
-  omitted_term = (wide_basis.coefficient(omitted_power, outcomes) / noise).hypot(
-    stage.caution.sqrt() * norm(wide_basis.influences(omitted_power))
+  // It's padded by its own standard error, so that an estimate that's near zero by chance doesn't
+  // ask for a vast window.
+  size = (basis.coefficient(omitted_power, outcomes) / noise).hypot(
+    stage.caution.sqrt() * norm(basis.influences(omitted_power))
   )
 
-  // These are what the fit's bias and standard error would be in the pilot window.
-  basis = try Basis.new(pilot.positions, stage.degree)
-  omitted_shape = pilot.positions.map(position => position.powi(omitted_power))
-  bias = omitted_term * (pilot.scale / wide.scale).powi(omitted_power)
-    * basis.coefficient(stage.power, omitted_shape).abs()
-  standard_error = norm(basis.influences(stage.power))
+  Bend { stage, size, scale: wide.scale }
+}
+
+// Returns what the stage's bias and standard error would be in a window, or none if it has too few
+// scores.
+fn Bend.errors_in(self, window: Window) -> (F64, F64)? {
+  omitted_power = @stage.degree + 1
+  basis = try Basis.new(window.positions, @stage.degree)
+  omitted_shape = window.positions.map(position => position.powi(omitted_power))
+  bias = @size * (window.scale / @scale).powi(omitted_power)
+    * basis.coefficient(@stage.power, omitted_shape).abs()
+  (bias, norm(basis.influences(@stage.power)))
+}
+
+// Returns the two together, in a unit that's the same for any window.
+fn Bend.error_in(self, window: Window) -> F64 {
+  (bias, standard_error) = @errors_in(window) else return F64.infinity()
+  bias.hypot(standard_error) * (@scale / window.scale).powi(@stage.power)
+}
+
+fn Bend.balanced_width(self, pilot: Window) -> F64? {
+  (bias, standard_error) = try @errors_in(pilot)
 
   // At t times that width, the variance falls as t^a and the squared bias grows as t^b. Their sum
   // is least where t^(a + b) = (a * variance) / (b * squared bias).
-  a = F64(2 * stage.power + 1)
-  b = F64(2 * (omitted_power - stage.power))
+  a = F64(2 * @stage.power + 1)
+  b = F64(2 * (@stage.degree + 1 - @stage.power))
   width = pilot.scale * ((a / b).sqrt() * standard_error / bias).pow(2.0 / (a + b))
   if width.is_nan() { none } else { width }
 }

@@ -1,8 +1,9 @@
 // Windows beside a hole in the scores, whether records were left out or the data has none there.
 
 import discontinuity { IntervalWarning, Options, Record, Side, estimate }
+import random
 import ./studies { coarse_curve, dropped_by_hand, expect_effect, fifty, sharp, whole_numbers }
-import ./studies { wobble, zero }
+import ./studies { uniform_scores, wobble, zero }
 
 fn few_scores(side: Side) -> IntervalWarning { IntervalWarning { kind: :few_scores, side } }
 
@@ -85,4 +86,19 @@ test "a given width stands exactly when it holds enough scores and clusters" (
 
   found = estimate(records, zero, Options { width, min_distinct_scores: Int(minimum) })
   expect (found.eligible_line.width == width) == is_enough
+}
+
+// Beside a hole, the ten records that a window needs lie in a sliver, from which no line can reach.
+test "a chosen window isn't a sliver of noisy scores beside the hole" {
+  reach = each(4.0, 5.0, 10.0)
+  var rng = random.new(2027)
+  lengths = List.filled_by(50, _ => {
+    scores = uniform_scores(edit rng, 10_000).map(x => 50.0 * x)
+    records = sharp(scores, x => 10.0 * (x / 15.0).sin() + rng.normal())
+    jump = estimate(records, zero, Options { leave_out_within: reach }).outcome_jump
+    jump.high - jump.low
+  })
+
+  // A width that goes 10 past the hole gives about 3, and README.md allows 80 times that.
+  expect lengths.sorted()[25] < 270.0
 }
