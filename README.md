@@ -193,13 +193,15 @@ Some studies can't show how wide their intervals should be. The estimate's `warn
 - With about 50 records on a side, intervals are wider than they need be.
 - **With coarse scores, intervals can be far too narrow,** since `min_distinct_scores` forces the window wider than the curve allows. That happens at the default too, with about ten scores on a side and a strong curve. You're warned only if the window holds just the minimum. One that's too wide for another reason gets no warning, as when you give a large `width`, or when it has to reach further for its 10 records. With 100 records over 100 whole scores and a strong curve, about 14 of 100 studies miss with no warning.
 - **Scores can't show whether a tiny difference is real.** A tie-breaker that spans a hundredth of the gap between marks, or more, is taken to be real. Intervals can then be vast, with no warning, and the marks look bunched. The same goes if a stray score lies so near a mark that it makes such a narrow gap, or if a side has fewer than five ties. Scale the tie-breaker down, or round it off. The other way round, real scores in clumps that tight count as one for each clump, and may be refused as too few.
+- With records left out, a chosen width can make intervals 80 times as long as a given one does.
 - Intervals can also be too narrow if the outcome wiggles near the cutoff and the scores reach many times further. Leave out the far records, or give a `width`.
 - **An outcome that's nearly always one value,** such as a cost that few have, gets intervals that are too narrow unless it's 0 or 1. With 300 records and a rate of 3% or less, they hold the truth in about 2 studies of 3. You're warned only if the usual values are exactly equal. If everyone has some small cost of their own and a few have a large one, the intervals miss as often, with no warning.
 - The intervals of false cutoffs and traits have those limits too, and are never warned of.
 - **No data can tell a jump from a climb that's steeper than its scores can show,** and such a climb may be given an effect. That's one that is over within about three distinct scores, or that too few records fall on. A climb from 12% to 88% needs about 15 records on it, and one that's half as high needs several hundred.
-- A cutoff that's wrong by a score or two can still get an effect if the nearest scores have under 10 records each, or are in under 4 clusters. With 500 records on 61 whole scores, one that's too high by 1 gets an effect in 17 of 100 studies.
+- A cutoff that's wrong by a score or two can still get an effect if the nearest scores have under 10 records each, as a stray score between whole ones does, or are in under 4 clusters. With 500 records on 61 whole scores, one that's too high by 1 gets an effect in 17 of 100 studies.
 - **A bell-shaped treated share,** which rises and falls again near the cutoff with no jump, can be given an effect more often than the confidence allows. One such share got an effect in 9 of 100 studies of 1,000 records, and in 15 of 100 with a `width` of 50. There's no warning of that.
 - A real jump is withheld more often if the treated share also climbs steeply beside it, since only the nearest records can tell the two apart. With 5,000 records, a jump of 0.4 in the middle of a steep climb of 0.6 gives its effect about three times in four. And a firm rule looks like a climb if several of the very nearest records break it, even if you leave them out, unless they're exactly at the cutoff.
+- In a small study, a firm rule that stops further out can lose its effect as a smooth change. Dropping the records past that point brings it back.
 - The treated share's own interval isn't widened as a yes/no outcome's is, so it's too narrow when only a handful of records break the rule, and there's no warning of that. From 2% to 98% with 1,000 records, it holds the truth in about 3 studies of 4. It doesn't allow for a steep climb either, so don't quote it when the effect is withheld for that.
 - **No data can tell every narrow peak of scores from gaming.** The check for bunching follows a peak only as far as its records show the bend, and never closer than five scores on a side. Of 100 honest studies, these look bunched:
 
@@ -214,6 +216,7 @@ Some studies can't show how wide their intervals should be. The estimate's `warn
 
   If a fifth of those within 2 below the cutoff are nudged over it, in a bell of 5,000 with a deviation of 12, that's found in nearly every study of whole scores, and in 97 of 100 with fine ones.
 - Scores can look bunched without any gaming if they heap at round numbers or lie on an uneven grid, or if a very large study has only a dozen or so distinct ones. A few records off the grid do no harm, but a tenth of a large study does. With under about 20 records on a side, in a steep tail, up to one honest study in four looks bunched.
+- Scores that are ratios of small counts lie on an uneven grid, and can look bunched.
 - With three checks at 0.95, about one honest study in seven has a `:suspicious` verdict. And a check that passes doesn't show that nobody gamed the rule.
 
 ## What's proved
