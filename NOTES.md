@@ -42,7 +42,7 @@
 - Where the treated share isn't level, its jump is also tested in a window of its own, whatever `width` says. That window has one width for both sides and holds the minimum of scores, and it moves no line. The jump there must go the same way, exclude zero, reach `min_treatment_jump`, and keep half of its size after correction. Nor may the nearest scores belie it, as they do if each has 10 records (or clusters, if they name any), and the gap between their shares is under half of the jump and short of it by two standard errors. If the minimum is over 5, the jump must also do all that in a window that needs only 5. Otherwise, or if a window can't be fitted, the effect is withheld as `:smooth_treatment_change`.
 - An effect that rule 15 withholds is a `:smooth_treatment_change`, unless the treated share's jump is too small or could be chance. If records are left out, that rule goes by the nearest scores that are kept, and again by the nearest that aren't at the cutoff.
 - The check for bunching flags an excess on either side. It uses one width for both sides, which it chooses itself, whatever `width` says. If one side needs more to hold the minimum, the other follows by at most one gap between scores, and the wider is reported.
-- The check for bunching cuts its width by a quarter for as long as the density bends by 3 standard errors within twice that width, on either side, or until the minimum stops it. A bend is looked for only from a side's first common score, so an empty hole next to the cutoff isn't one.
+- The check for bunching cuts its width by a quarter for as long as the density bends by 5 standard errors within one, two or four times that width, on either side. If the minimum stops that, it fits quadratics only if the density bends as much within twice the minimum's width. A bend is looked for only from a side's first common score, so an empty hole next to the cutoff isn't one.
 - If a tie-breaker or rounding splits one score between the sides, the check for bunching counts all of it on the side that has most of its records. The other side needs its minimum of scores without it. Everywhere else the exact score decides.
 - The check for bunching reads the grid from the scores that are common near the cutoff. Those between them are passed over while they hold under a quarter as many records, but their records still count.
 - The check for bunching runs with 4 clusters on a side, even at a confidence that so few can never reach.

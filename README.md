@@ -99,7 +99,7 @@ Ineligible window: width 20, 872 records, 872 distinct scores
 Eligible window: width 20, 855 records, 855 distinct scores
 Left out: 208 records within 2 of the cutoff
 Checks: suspicious
-  Bunching: suspicious, density 11.2 ineligible and 109.2 eligible, p < 0.001
+  Bunching: suspicious, density 24.67 ineligible and 84.26 eligible, p < 0.001
   False cutoff at 22.9285: passed, jump -0.009219 (-0.2701 to 0.3121), p = 0.887
   False cutoff at 75.9572: passed, jump 0.2019 (-0.08663 to 0.477), p = 0.174
 ```
@@ -179,7 +179,7 @@ Some studies can't show how wide their intervals should be. The estimate's `warn
 - **A yes/no outcome's standard error** is never less than its rate in the window implies, counting two more records with the event and two more without. So its intervals err on the wide side, and have some length even if nobody has the event. Its p-value is under `1 - confidence` just when its interval excludes zero.
 - **A smooth climb in treatment** can look like a jump in the outcome's window, which is where the treated share's reported jump is measured. So the share near the cutoff is compared with the share further out. If they differ, the window is narrowed until the share is about level, and the jump has to show there too. If you raise `min_distinct_scores`, it has to show with the default as well, since a wide window can span the whole climb. If it doesn't, the effect is withheld as `:smooth_treatment_change`.
 - **If treatment really starts a score or two from your cutoff,** a curve through that step overshoots, and can make a jump of either sign. So the nearest score on each side is compared too. The effect is withheld if each has 30 records or more, in at least 4 clusters if they name any, and they're all treated or none is. It's also withheld if their shares clearly differ by less than half of the narrowed window's jump. The reason is `:smooth_treatment_change` here too, so **if you get that for a firm rule, check your cutoff.**
-- **Bunching** compares local lines through the density of scores, after McCrary (2008). Lines that span a peak or a valley would miss each other, so its window is narrowed for as long as the density clearly bends within twice its width. It allows for scores on an even grid, such as whole numbers, and fits quadratics if a side's scores force a wider window than it would choose. A place on the grid that nobody has is a hole, so don't drop the records at the cutoff yourself, but use `leave_out_within`.
+- **Bunching** compares local lines through the density of scores, after McCrary (2008). Lines that span a peak or a valley would miss each other, so its window is narrowed for as long as the density clearly bends within four times its width. It allows for scores on an even grid, such as whole numbers, and fits quadratics if a side's scores force a wider window than it would choose. A place on the grid that nobody has is a hole, so don't drop the records at the cutoff yourself, but use `leave_out_within`.
 - **A false cutoff** uses only the records on its side of the real one.
 - **With clusters, an interval** comes from how far the jump moves when each cluster is left out in turn (the CR3 jackknife). A cluster is left out of both sides at once, so what its records have in common cancels. The degrees of freedom count clusters too, and fall if a few of them carry most of the weight.
 - **The other steps use a design effect,** which is how many of the clustered records it takes to be worth an independent one, as measured in the window at hand. It scales the noise that a chosen width is balanced against, a yes/no outcome's least noise, the evidence for a climb, and both the noise and the width of the check for bunching. In all but the first it's at least 1, so a yes/no outcome keeps the least noise of independent records. Toward a chosen window's 10 records, those that share both a cluster and a score count as one.
@@ -207,14 +207,15 @@ Some studies can't show how wide their intervals should be. The estimate's `warn
 
   | Scores | Records | False alarms |
   |-|-|-|
-  | Even, or a plain bell | 2,000 | 5 |
-  | A bell of whole marks with long tails | 5,000 to 20,000 | 5 to 8 |
-  | Two humps, with the cutoff between them | 20,000 | 6 |
-  | A wide bell, and beside the cutoff a peak of 600 that's a twentieth as wide | 2,000 | 7 |
-  | The same, with a peak of 300 that's a fortieth as wide | 2,000 | 22 |
-  | The same, with a peak of 120 that's a hundredth as wide | 2,000 | 60 |
+  | Even, or a plain bell | 2,000 | 5 to 7 |
+  | A bell of whole marks with long tails | 5,000 to 200,000 | 5 to 7 |
+  | Two humps, with the cutoff between them | 20,000 | 4 |
+  | A wide bell, and beside the cutoff a peak of 600 that's a twentieth as wide | 2,000 | 8 |
+  | The same, with a peak of 300 that's a fortieth as wide | 2,000 | 20 |
+  | The same, with a peak of 40 that's a four-hundredth as wide | 2,000 | 65 |
+  | Whole marks, with a peak of 600 whose deviation is just 3 marks | 2,000 | 27 |
 
-  If a fifth of those within 2 below the cutoff are nudged over it, in a bell of 5,000 with a deviation of 12, that's found in nearly every study of whole scores, and in 97 of 100 with fine ones.
+  If a fifth of those within 2 below the cutoff are nudged over it, in a bell of 5,000 with a deviation of 12, that's found in nearly every study of whole scores, and in 96 of 100 with fine ones. Gaming that lands well past the cutoff can pass for a bend, and is missed more often.
 - Scores can look bunched without any gaming if they heap at round numbers or lie on an uneven grid, or if a very large study has only a dozen or so distinct ones. A few records off the grid do no harm, but a tenth of a large study does. With under about 20 records on a side, in a steep tail, up to one honest study in four looks bunched.
 - Scores that are ratios of small counts lie on an uneven grid, and can look bunched.
 - With three checks at 0.95, about one honest study in seven has a `:suspicious` verdict. And a check that passes doesn't show that nobody gamed the rule.

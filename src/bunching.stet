@@ -17,7 +17,7 @@ import ./significance
 
 // How many standard errors it takes to believe that a density bends. A false alarm only narrows the
 // window, but that makes gaming harder to find.
-const bend_evidence = 3.0
+const bend_evidence = 5.0
 
 pub data Bunching {
   // Records for each unit of score, at the cutoff. Each is a line's height, so it can be below zero
@@ -146,20 +146,28 @@ fn usual_width_on(sample: Sample, per_independent: F64) -> F64 {
   min(pilot_width(sample, count), sample.distances[sample.distances.size - 1])
 }
 
-// Narrows the usual width until the density is straight for twice as far on each side. Lines that
-// span a peak or a valley miss each other, as they would at a step. A bend that can do that barely
-// shows in the window itself, but is plain in one that's twice as wide.
+// Narrows the usual width until the density is straight for four times as far on each side. Lines
+// that span a peak or a valley miss each other, as they would at a step. Such a bend may barely
+// show in the window itself, and two can cancel out in any one wider window, so several are tried.
 fn straight_width(
   ineligible: Sample,
   eligible: Sample,
   layouts: Layouts,
   per_independent: F64,
 ) -> F64 {
+  needed = layouts.needed_width()
   var width = usual_width(ineligible, eligible, per_independent)
-  while is_further(width, layouts.needed_width(), layouts.least_gap)
-      and (layouts.ineligible.bends_within(2.0 * width, ineligible, per_independent)
-        or layouts.eligible.bends_within(2.0 * width, eligible, per_independent)) {
+  while is_further(width, needed, layouts.least_gap)
+      and [1.0, 2.0, 4.0].any(
+        times => layouts.bend_within(times * width, ineligible, eligible, per_independent)
+      ) {
     width *= 0.75
+
+    // Any less than is needed brings quadratics, which miss more gaming, so that takes a near bend.
+    if width < needed
+        and not layouts.bend_within(2.0 * needed, ineligible, eligible, per_independent) {
+      return needed
+    }
   }
 
   width
@@ -244,6 +252,17 @@ fn Layouts.new(ineligible: Sample, eligible: Sample) -> Layouts {
 }
 
 fn Layouts.needed_width(self) -> F64 { max(@ineligible.needed_width, @eligible.needed_width) }
+
+fn Layouts.bend_within(
+  self,
+  reach: F64,
+  ineligible: Sample,
+  eligible: Sample,
+  per_independent: F64,
+) -> Bool {
+  @ineligible.bends_within(reach, ineligible, per_independent)
+    or @eligible.bends_within(reach, eligible, per_independent)
+}
 
 // How one side's scores lie.
 type Layout {

@@ -54,6 +54,15 @@ test "a cutoff between two humps passes" {
   expect not looks_bunched(bell(10_000, 30.0, 5.0) + bell(10_000, 70.0, 5.0), 45.0)
 }
 
+test "whole scores pass, though their bends cancel out at twice the usual width" {
+  scores = each(
+    bell(2000, 0.0, 22.0) + bell(2600, -12.25, 4.0) + bell(1000, 0.0, 29.0),
+    bell(2000, 0.0, 20.0) + bell(2900, 7.0, 4.0) + bell(4900, -1.0, 32.0),
+  )
+
+  expect not looks_bunched(scores.map(score => score.round()), 0.0)
+}
+
 type Deviation = u8 where 4 <= it <= 40
 type Hundreds = u8 where 10 <= it <= 50
 
@@ -116,4 +125,13 @@ test "a fifth of the near misses being nudged is still found, in whole scores an
   })
 
   expect whole >= 98.0 and fine >= 93.0
+}
+
+test "so is gaming that lands past the first whole score, which a quadratic would miss" {
+  found = flagged(4000, 70.0, rng => {
+    score = (65.0 + 12.0 * rng.normal()).round()
+    if 67.0 <= score < 70.0 and rng.chance(0.3) { 140.0 - score } else { score }
+  })
+
+  expect found >= 93.0
 }
