@@ -1,7 +1,7 @@
 # Notes
 
 ## Open questions
-- **Can a score's records be "plenty" if they're in just one school?** Rule 15 withholds the effect when the nearest scores are treated alike, and rule 9 has that decision allow for clusters. If schools are treated whole, the nearest two often agree by chance, however many pupils they have. I kept rule 9, so with clusters it takes 4 of them at each of those scores. With fewer, the closer look decides, as it did before.
+- **Can a score's records be "plenty" if they're in just one school?** Rule 15 withholds the effect when the nearest scores are treated alike, and rule 9 has that decision allow for clusters. If schools are treated whole, the nearest two often agree by chance, however many pupils they have. I kept rule 9, so a score whose records are all in one cluster doesn't have plenty. The closer look alone then decides.
 
 ## Rules that must always hold
 1. No record influences the line on the other side of the cutoff, even through a cluster that they share. That covers its window, so each side chooses its own width from its own records.
@@ -21,7 +21,7 @@
 12. Changing a left-out record's outcome or trait to any other finite number changes nothing that I get back.
 13. The check for bunching gives the same answer, whatever I leave out.
 14. Changing the scores' unit, as from whole numbers to tenths, changes no count, no warning and no verdict.
-15. With nothing left out, I get no effect when the nearest score on each side has plenty of records, and they're all treated, or none is. Plenty is 30, in at least 4 clusters if they name any.
+15. With nothing left out, I get no effect when the nearest score on each side has plenty of records, and they're all treated, or none is. Plenty is 30, not all in one cluster.
 
 ## Other rules
 - With `leave_out_within`, the records that are at most that far from the cutoff are left out of the estimate, the false cutoffs and the traits. Those are then what dropping the records by hand would give, but for rule 4.

@@ -178,7 +178,7 @@ Some studies can't show how wide their intervals should be. The estimate's `warn
 - **A jump's interval** is built around a quadratic in the same window, which corrects for the lines' bias. So the estimate is seldom in the middle, and the interval is stretched to reach it if need be. It uses HC3 standard errors and Student's distribution. The effect's interval is Fieller's.
 - **A yes/no outcome's standard error** is never less than its rate in the window implies, counting two more records with the event and two more without. So its intervals err on the wide side, and have some length even if nobody has the event. Its p-value is under `1 - confidence` just when its interval excludes zero.
 - **A smooth climb in treatment** can look like a jump in the outcome's window, which is where the treated share's reported jump is measured. So the share near the cutoff is compared with the share further out. If they differ, the window is narrowed until the share is about level, and the jump has to show there too. If you raise `min_distinct_scores`, it has to show with the default as well, since a wide window can span the whole climb. If it doesn't, the effect is withheld as `:smooth_treatment_change`.
-- **If treatment really starts a score or two from your cutoff,** a curve through that step overshoots, and can make a jump of either sign. So the nearest score on each side is compared too. The effect is withheld if each has 30 records or more, in at least 4 clusters if they name any, and they're all treated or none is. It's also withheld if their shares clearly differ by less than half of the narrowed window's jump. The reason is `:smooth_treatment_change` here too, so **if you get that for a firm rule, check your cutoff.**
+- **If treatment really starts a score or two from your cutoff,** a curve through that step overshoots, and can make a jump of either sign. So the nearest score on each side is compared too. The effect is withheld if each has 30 records or more, not all in one cluster, and they're all treated or none is. It's also withheld if their shares clearly differ by less than half of the narrowed window's jump. The reason is `:smooth_treatment_change` here too, so **if you get that for a firm rule, check your cutoff.**
 - **Bunching** compares local lines through the density of scores, after McCrary (2008). Lines that span a peak or a valley would miss each other, so its window is narrowed for as long as the density clearly bends within four times its width. It allows for scores on an even grid, such as whole numbers, and fits quadratics if a side's scores force a wider window than it would choose. A place on the grid that nobody has is a hole, so don't drop the records at the cutoff yourself, but use `leave_out_within`.
 - **A false cutoff** uses only the records on its side of the real one.
 - **With clusters, an interval** comes from how far the jump moves when each cluster is left out in turn (the CR3 jackknife). A cluster is left out of both sides at once, so what its records have in common cancels. The degrees of freedom count clusters too, and fall if a few of them carry most of the weight.
@@ -198,7 +198,7 @@ Some studies can't show how wide their intervals should be. The estimate's `warn
 - **An outcome that's nearly always one value,** such as a cost that few have, gets intervals that are too narrow unless it's 0 or 1. With 300 records and a rate of 3% or less, they hold the truth in about 2 studies of 3. You're warned only if the usual values are exactly equal. If everyone has some small cost of their own and a few have a large one, the intervals miss as often, with no warning.
 - The intervals of false cutoffs and traits have those limits too, and are never warned of.
 - **No data can tell a jump from a climb that's steeper than its scores can show,** and such a climb may be given an effect. That's one that is over within about three distinct scores, or that too few records fall on. A climb from 12% to 88% needs about 15 records on it, and one that's half as high needs several hundred.
-- A cutoff that's wrong by a score or two can still get an effect if the nearest scores have under 10 records each, as a stray score between whole ones does, or are in under 4 clusters. With 500 records on 61 whole scores, one that's too high by 1 gets an effect in 17 of 100 studies.
+- A cutoff that's wrong by a score or two can still get an effect if the nearest scores have under 10 records each, as a stray score between whole ones does, or one's are all in one cluster. With 500 records on 61 whole scores, one that's too high by 1 gets an effect in 17 of 100 studies.
 - **A bell-shaped treated share,** which rises and falls again near the cutoff with no jump, can be given an effect more often than the confidence allows. One such share got an effect in 9 of 100 studies of 1,000 records, and in 15 of 100 with a `width` of 50. There's no warning of that.
 - A real jump is withheld more often if the treated share also climbs steeply beside it, since only the nearest records can tell the two apart. With 5,000 records, a jump of 0.4 in the middle of a steep climb of 0.6 gives its effect about three times in four. And a firm rule looks like a climb if several of the very nearest records break it, even if you leave them out, unless they're exactly at the cutoff.
 - In a small study, a firm rule that stops further out can lose its effect as a smooth change. Dropping the records past that point brings it back.
@@ -240,7 +240,7 @@ Those counts are of what lies inside a window, however little it weighs. A recor
 
 **The effect**
 - If everyone follows the rule, the treated share jumps by exactly 1 and the effect is never withheld.
-- There's no effect if the nearest score on each side has 30 records or more, in at least 4 clusters if they name any, and they're all treated or none is.
+- There's no effect if the nearest score on each side has 30 records or more, not all in one cluster, and they're all treated or none is.
 - Otherwise an effect is given exactly when the treated share's jump reaches `min_treatment_jump` both before and after the correction for bias, has an interval that excludes zero, and passes any closer look for a smooth climb.
 - To pass that look, the closest records' jump has to go the same way, exclude zero, and after correction both reach `min_treatment_jump` and keep half of its size, and the nearest scores mustn't belie it. When they do, when the look is taken, how close it is and the jump that it measures are only tested.
 - If you leave records out, the jump has to pass twice: without them, and with all of them put back but those at the cutoff itself.

@@ -13,8 +13,8 @@ import ./unchanged { are_plenty_and_all, at_nearest_score, is_treatment_unchange
 // With fewer records, a small but real jump would often leave both scores all of one kind.
 const plenty_of_records = 30
 
-// So would fewer clusters, if they're treated whole.
-const plenty_of_clusters = 4
+// One cluster may be treated whole, and then its records show no more than one of them does.
+const plenty_of_clusters = 2
 
 // It takes this many independent records to measure a score's treated share.
 const fewest_witnesses = 10

@@ -27,6 +27,6 @@ pub spec fn at_nearest_score(side: Side, records: [Record], cutoff: Cutoff) -> [
 
 pub spec fn are_plenty_and_all(is_treated: Bool, records: [Record]) -> Bool {
   records.size >= 30
-    and (records.any(record => record.cluster is none) or clusters_among(records) >= 4)
+    and (records.any(record => record.cluster is none) or clusters_among(records) >= 2)
     and records.all(record => record.is_treated == is_treated)
 }

@@ -26,6 +26,17 @@ test "there's no effect if treatment starts at another score, and the reason fit
   }
 }
 
+test "nor is there one if the records are in clusters, which may each have just one score" {
+  var records = treated_from(F64(each(67, 68, 69, 71, 72, 73)))
+  (scores_in_band, per_band) =
+    each((1, 1), (2, 1), (3, 1), (5, 1), (7, 1), (1, 2), (10, 3), (61, 4), (61, 20))
+  for i in 0..records.size {
+    records[i].cluster = i / 100 / scores_in_band * per_band + i % per_band
+  }
+
+  expect estimate(records, seventy).effect is :withheld(_)
+}
+
 type Plenty = u8 where 30 <= it <= 80
 type Percent = u8 where it <= 100
 
