@@ -43,7 +43,7 @@
 - An effect that rule 15 withholds is a `:smooth_treatment_change`, unless the treated share's jump is too small or could be chance. If records are left out, that rule goes by the nearest scores that are kept, and again by the nearest that aren't at the cutoff.
 - The check for bunching flags an excess on either side. It uses one width for both sides, which it chooses itself, whatever `width` says. If one side needs more to hold the minimum, the other follows by at most one gap between scores, and the wider is reported.
 - The check for bunching cuts its width by a quarter for as long as the density bends by 5 standard errors within one, two or four times that width, on either side. If the minimum stops that, it fits quadratics only if the density bends as much within twice the minimum's width. A bend is looked for only from a side's first common score, so an empty hole next to the cutoff isn't one.
-- If a tie-breaker or rounding splits one score between the sides, the check for bunching counts all of it on the side that has most of its records. The other side needs its minimum of scores without it. Everywhere else the exact score decides.
+- If a tie-breaker or rounding splits one score between the sides, the check for bunching counts all of it on one side. That's the rule's side if a record is exactly at the cutoff, and otherwise the one that has most of its records. The other side needs its minimum of scores without it. Everywhere else the exact score decides.
 - The check for bunching reads the grid from the scores that are common near the cutoff. Those between them are passed over while they hold under a quarter as many records, but their records still count.
 - The check for bunching runs with 4 clusters on a side, even at a confidence that so few can never reach.
 - On a grid, a score next to the cutoff that nobody has is a hole in the side that the rule gives it to. So a large study looks bunched if its records at the cutoff were dropped, or its scale skips that score.

@@ -174,7 +174,7 @@ Some studies can't show how wide their intervals should be. The estimate's `warn
 
 ## How it works
 - **Lines** are fitted by least squares, with weights that fall to zero at the window's edge. Each side chooses its own width to minimize the estimated squared bias plus variance, after Calonico, Cattaneo and Titiunik (2014).
-- **A tie-breaker doesn't make scores distinct.** If a side's scores lie in clumps, and the widest clump is under a hundredth of the narrowest gap between clumps, each clump counts as one score. So whole marks with lottery numbers added, or summed in 32-bit floats, get about the report that they would without. Whatever this page says of rounding goes for such ties too. The exact score still decides a record's side, though the check for bunching counts a mark that the cutoff splits on the side that has most of it.
+- **A tie-breaker doesn't make scores distinct.** If a side's scores lie in clumps, and the widest clump is under a hundredth of the narrowest gap between clumps, each clump counts as one score. So whole marks with lottery numbers added, or summed in 32-bit floats, get about the report that they would without. Whatever this page says of rounding goes for such ties too. The exact score still decides a record's side, though the check for bunching counts all of a mark that the cutoff splits on one side, or its parts would look like a step.
 - **A jump's interval** is built around a quadratic in the same window, which corrects for the lines' bias. So the estimate is seldom in the middle, and the interval is stretched to reach it if need be. It uses HC3 standard errors and Student's distribution. The effect's interval is Fieller's.
 - **A yes/no outcome's standard error** is never less than its rate in the window implies, counting two more records with the event and two more without. So its intervals err on the wide side, and have some length even if nobody has the event. Its p-value is under `1 - confidence` just when its interval excludes zero.
 - **A smooth climb in treatment** can look like a jump in the outcome's window, which is where the treated share's reported jump is measured. So the share near the cutoff is compared with the share further out. If they differ, the window is narrowed until the share is about level, and the jump has to show there too. If you raise `min_distinct_scores`, it has to show with the default as well, since a wide window can span the whole climb. If it doesn't, the effect is withheld as `:smooth_treatment_change`.
@@ -240,7 +240,7 @@ Those counts are of what lies inside a window, however little it weighs. A recor
 
 **The effect**
 - If everyone follows the rule, the treated share jumps by exactly 1 and the effect is never withheld.
-- There's no effect if the nearest score on each side has 30 records or more, not all in one cluster, and they're all treated or none is.
+- There's no effect if the nearest score that's kept on each side has 30 records or more, not all in one cluster, and they're all treated or none is.
 - Otherwise an effect is given exactly when the treated share's jump reaches `min_treatment_jump` both before and after the correction for bias, has an interval that excludes zero, and passes any closer look for a smooth climb.
 - To pass that look, the closest records' jump has to go the same way, exclude zero, and after correction both reach `min_treatment_jump` and keep half of its size, and the nearest scores mustn't belie it. When they do, when the look is taken, how close it is and the jump that it measures are only tested.
 - If you leave records out, the jump has to pass twice: without them, and with all of them put back but those at the cutoff itself.

@@ -83,17 +83,20 @@ fn samples_at(cutoff: Cutoff, records: [Record], minimum: MinDistinctScores) -> 
 }
 
 // A tie-breaker can split one score between the sides, and unequal parts would look like a step.
-// Returns a cutoff that puts all of it with most of its records, or none if no score is split.
+// Returns a cutoff that puts all of it on one side, or none if no score is split. A record that's
+// exactly at the cutoff has to follow the rule, and otherwise it's the side that has most of them.
 fn past_split_score(ineligible: Sample, eligible: Sample) -> Cutoff? {
   between = ineligible.distances[0] + eligible.distances[0]
   if between > max(ineligible.least_gap, eligible.least_gap) { return none }
-  is_mostly_eligible = records_per_score(eligible)[0] >= records_per_score(ineligible)[0]
-  lesser = if is_mostly_eligible { ineligible } else { eligible }
-  shift = (lesser.distances[0] + lesser.distances[1]) / 2.0
-  cutoff = lesser.cutoff
+  goes_to_eligible = eligible.distances[0] == 0.0
+    or (ineligible.distances[0] > 0.0
+      and records_per_score(eligible)[0] >= records_per_score(ineligible)[0])
+  giver = if goes_to_eligible { ineligible } else { eligible }
+  shift = (giver.distances[0] + giver.distances[1]) / 2.0
+  cutoff = giver.cutoff
   Cutoff {
     ..cutoff,
-    score: cutoff.score + if lesser.side == cutoff.side_above() { shift } else { -shift },
+    score: cutoff.score + if giver.side == cutoff.side_above() { shift } else { -shift },
   }
 }
 

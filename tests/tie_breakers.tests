@@ -155,6 +155,18 @@ test "the exact score decides the side, and marks that a lottery splits don't lo
   expect report.bunching.p_value > 0.95
 }
 
+test "a split mark that has a record exactly at the cutoff follows the rule, as it would whole" {
+  marks = even_marks() + even_marks().filter(record => record.score == 50.0)
+  cutoff = Cutoff { score: 50.0, rule: each(Rule.all) }
+  found = check_bunching(with_lottery(marks), cutoff)
+  (heaped, even) = match cutoff.side_of(50.0) {
+    :eligible => (found.eligible_density, found.ineligible_density)
+    :ineligible => (found.ineligible_density, found.eligible_density)
+  }
+
+  expect heaped > 220.0 and even.is_near(110.0, 0.1)
+}
+
 test "marks that really are nudged look bunched, with a tie-breaker too" {
   (from, to, cutoff) = each(
     (50.0, 49.0, Cutoff { score: 50.0, rule: :below }),
