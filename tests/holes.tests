@@ -102,3 +102,19 @@ test "a chosen window isn't a sliver of noisy scores beside the hole" {
   // A width that goes 10 past the hole gives about 3, and README.md allows 80 times that.
   expect lengths.sorted()[25] < 270.0
 }
+
+test "a chosen window beside the left-out records goes a quarter past its nearest score" {
+  records = List.filled_by(10_000, k => {
+    score = F64(k) / 100.0
+    outcome = 10.0 * ((score - 50.0) / 15.0).sin() + wobble(k)
+    Record { score, outcome, is_treated: score >= 50.0 }
+  })
+
+  found = estimate(records, fifty, Options { leave_out_within: 5.0 })
+  expect found.left_out_count == 1001 and found.warnings.is_empty()
+  for line in [found.ineligible_line, found.eligible_line] {
+    expect line.width.is_near(6.2625, 1e-9) and line.record_count == 126
+  }
+
+  expect_effect(found, [1.01, -42.18, 72.26])
+}

@@ -1,8 +1,8 @@
 // Smooth scores that aren't a plain bell, with and without gaming.
 
-import discontinuity { Cutoff, check_bunching }
+import discontinuity { Bunching, Cutoff, check_bunching }
 import random
-import ./studies { sharp, step, whole_numbers }
+import ./studies { expect_digits, fifty, numbered, sharp, step, whole_numbers }
 
 fn looks_bunched(scores: [F64], cutoff: F64) -> Bool {
   check_bunching(sharp(scores, step), Cutoff { score: cutoff, rule: :at_or_above }).is_suspicious
@@ -28,12 +28,37 @@ fn bell(count: Size, mean: F64, deviation: F64) -> List<F64> {
 
 expect bell(20, 0.0, 1.0)[19].is_near(1.959964, 1e-6)
 
-test "a bell of whole marks with longish tails passes, until some of them are nudged" {
-  var marks = whole_numbers(0, 100).flat_map(mark => {
+fn long_tailed_marks() -> List<F64> {
+  whole_numbers(0, 100).flat_map(mark => {
     e = (-(mark - 50.0).abs() / 5.0).exp()
     List.filled((4000.0 * e / (1.0 + e).powi(2)).round().to_int_clamped(0, 1000), mark)
   })
+}
 
+fn narrow_and_wide() -> List<F64> { (bell(600, 50.0, 1.0) + bell(1400, 50.0, 20.0)).sorted() }
+
+fn expect_numbers(found: Bunching, width: F64, densities: [F64; 2], p_value: Str) {
+  expect_digits([found.width], [width])
+  expect_digits([found.ineligible_density, found.eligible_density], densities)
+  expect found.p_value.to_fixed(3) == p_value
+}
+
+test "a bell of whole marks with longish tails narrows the check to the minimum" {
+  found = check_bunching(sharp(long_tailed_marks(), step), Cutoff { ..fifty, score: 55.0 })
+  expect_numbers(found, 5.5, [819.4, 824.3], "0.936")
+}
+
+test "a narrow peak narrows the check, and just as far if each record is a cluster of copies" {
+  records = sharp(narrow_and_wide(), step)
+  cutoff = Cutoff { ..fifty, score: 51.0 }
+  expect_numbers(check_bunching(records, cutoff), 1.067, [179.4, 168.5], "0.782")
+
+  copies = numbered(records).repeat(3)
+  expect_numbers(check_bunching(copies, cutoff), 1.067, [538.2, 505.4], "0.782")
+}
+
+test "a bell of whole marks with longish tails passes, until some of them are nudged" {
+  var marks = long_tailed_marks()
   expect not looks_bunched(marks, 55.0)
 
   first = marks.partition_point(mark => mark < 54.0)
@@ -42,7 +67,7 @@ test "a bell of whole marks with longish tails passes, until some of them are nu
 }
 
 test "fine scores from a narrow group and a wide one pass, until some of them are nudged" {
-  var scores = (bell(600, 50.0, 1.0) + bell(1400, 50.0, 20.0)).sorted()
+  var scores = narrow_and_wide()
   expect not looks_bunched(scores, 51.0)
 
   end = scores.partition_point(score => score < 51.0)

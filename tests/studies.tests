@@ -147,6 +147,14 @@ pub fn coarse_curve() -> List<Record> {
   }))
 }
 
+// Each whole mark has `count` records, and the treatment adds 4 from the mark `start` up.
+pub fn marks(from: Int, to: Int, count: Size, start: F64 = 50.0) -> List<Record> {
+  whole_numbers(from, to).flat_map(score => List.filled_by(count, i => {
+    is_treated = score >= start
+    Record { score, outcome: 0.3 * score + wobble(i) + 4.0 * one_if(is_treated), is_treated }
+  }))
+}
+
 pub fn expect_effect(found: Estimate, wanted: [F64]) {
   :estimated(size) = found.effect else panic("the effect was withheld")
   expect_digits([size.value, size.low, size.high], wanted)

@@ -1,9 +1,10 @@
 // Whole marks with a tiny number added to each, as when a lottery breaks ties.
 
-import discontinuity { Cutoff, Options, Record, Report, Rule, Shortage }
+import discontinuity { Cutoff, IntervalWarning, Options, Record, Report, Rule, Shortage }
 import discontinuity { analyze, check_bunching, estimate }
 import random
-import ./studies { coarse_curve, fifty, one_if, sharp, step, whole_numbers, wobble, zero }
+import ./studies { coarse_curve, expect_digits, expect_effect, fifty, one_if, sharp, step }
+import ./studies { whole_numbers, wobble, zero }
 
 // Each mark has 110 records in a row, and record i of those gains i millionths.
 fn with_lottery(records: [Record]) -> List<Record> {
@@ -165,6 +166,34 @@ test "a split mark that has a record exactly at the cutoff follows the rule, as 
   }
 
   expect heaped > 220.0 and even.is_near(110.0, 0.1)
+}
+
+const splitting = Cutoff { score: 50.0000025, rule: :at_or_above }
+
+// Each mark up to 60 has 11 records, of which three at 50 lose the lottery.
+fn split_marks(from: Int) -> List<Record> {
+  whole_numbers(from, 60).flat_map(mark => List.filled_by(11, i => {
+    score = mark + F64(i) / 1e6
+    is_treated = score >= splitting.score
+    Record { score, outcome: 0.3 * mark + wobble(i) + 4.0 * one_if(is_treated), is_treated }
+  }))
+}
+
+test "part of a split mark counts toward a line's minimum of scores" {
+  found = estimate(split_marks(46), splitting, Options { width: 8.0 })
+  expect_effect(found, [4.172, 3.41, 5.261])
+  expect (found.ineligible_line.record_count, found.ineligible_line.distinct_scores) == (47, 5)
+  expect found.warnings == [IntervalWarning { kind: :few_scores, side: :ineligible }]
+}
+
+test "the check for bunching needs a side's minimum of scores without the split mark" {
+  shortage = Shortage { side: :ineligible, found: 4, needed: 5 }
+  expect check_bunching(split_marks(46), splitting) fails :too_few_scores(shortage)
+  expect analyze(split_marks(46), splitting) fails :too_few_scores(shortage)
+
+  found = check_bunching(split_marks(45), splitting)
+  expect not found.is_suspicious
+  expect_digits([found.ineligible_density, found.eligible_density], [11.0, 11.0])
 }
 
 test "marks that really are nudged look bunched, with a tie-breaker too" {

@@ -2,7 +2,8 @@
 
 import discontinuity { Cutoff, Options, Record, Rule, Width, estimate }
 import random
-import ./studies { expect_effect, one_if, whole_numbers, wobble }
+import ./studies { dropped_by_hand, expect_digits, expect_effect, fifty, marks, one_if }
+import ./studies { whole_numbers, wobble }
 
 const seventy = Cutoff { score: 70.0, rule: :at_or_above }
 
@@ -115,4 +116,26 @@ test "a real jump keeps its effect if the nearest school on each side happens to
 
   expect records.all(record => record.is_treated or (record.score - 70.0).abs() > 0.2)
   expect estimate(records, seventy).effect is :estimated(_)
+}
+
+test "a wrong cutoff among the left-out records withholds an effect that the rest would give" {
+  records = marks(30, 70, 44, start: 48.0)
+  found = estimate(records, fifty, Options { width: 15.0, leave_out_within: 2.0 })
+  jump = found.outcome_jump
+  expect found.left_out_count == 220 and found.treatment_jump.value == 1.0
+  expect_digits([jump.value, jump.low, jump.high], [4.0, 3.46, 4.54])
+  expect found.effect == :withheld(:smooth_treatment_change)
+
+  by_hand = estimate(dropped_by_hand(records, 2.0), fifty, Options { width: 15.0 })
+  expect_effect(by_hand, [4.0, 3.46, 4.54])
+}
+
+test "a cutoff that's wrong only for its own score gets its effect once that's left out" {
+  records = marks(30, 70, 44, start: 51.0)
+  expect estimate(records, fifty, Options { width: 15.0 }).effect
+    == :withheld(:smooth_treatment_change)
+
+  found = estimate(records, fifty, Options { width: 15.0, leave_out_within: 0.0 })
+  expect found.left_out_count == 44
+  expect_effect(found, [4.0, 3.733, 4.267])
 }
