@@ -7,13 +7,16 @@ import ./src/climb { close_width }
 import ./src/clusters { are_clustered }
 import ./src/design { records_on }
 import ./src/distinct { clusters_among, has_distinct, how_far, limit_of, within }
-import ./src/estimate as estimation { kind_moves_no_gap, kind_moves_no_line, treatment_jump_within }
+import ./src/estimate as estimation {
+  kind_moves_no_difference, kind_moves_no_line, treatment_jump_within,
+}
 import ./src/estimate as estimation { could_be_smooth, fit_side }
-import ./src/jump { Fit, has_same_gap }
+import ./src/jump { Fit, has_same_difference }
 import ./src/kept { differ_only_within, kept_of, same_side_keeps_the_same, the_same_are_kept }
 import ./src/nearest { NearestScores }
 import ./src/placebo { agree_outside, fits, is_sound, left_out_values_are_unused, measured }
-import ./src/sample { LeastGaps, Sample }
+import ./src/sample { Sample }
+import ./src/tolerance { Tolerances }
 import ./src/unchanged { is_treatment_unchanged }
 import ./src/warning { WarningKind, is_mostly_one_value, warnings_on }
 import ./src/yes_no { outcome_kind }
@@ -180,11 +183,11 @@ pub fn climb_is_ruled_out_exactly_when(
   spec direction = 1.0.copysign(jump.value)
   spec with_five = Options { ..options, min_distinct_scores: 5 }
 
-  spec gaps = LeastGaps.of(records, cutoff)
-  spec nearest = NearestScores.of(records, cutoff, gaps)
+  spec tolerances = Tolerances.of(records, cutoff)
+  spec nearest = NearestScores.of(records, cutoff, tolerances)
 
   claim result
-    == (not nearest.show_no_change() and match close_width(records, cutoff, gaps, direction) {
+    == (not nearest.show_no_change() and match close_width(records, cutoff, tolerances, direction) {
       none => true
       some(width) => treatment_jump_within(width, records, cutoff, options) is some(close)
         and bears_out(close, direction, nearest, options)
@@ -394,9 +397,9 @@ spec fn is_yes_no(records: [Record]) -> Bool {
   every record in records { record.outcome == 0.0 or record.outcome == 1.0 }
 }
 
-// Two studies that have the same records on one side of the real cutoff get the same gap between
-// the lines at a false cutoff there, to the last bit. So the real jump can't show in it. The other
-// side only has a say in whether the outcome is yes/no, which can widen the interval.
+// Two studies that have the same records on one side of the real cutoff get the same difference
+// between the lines at a false cutoff there, to the last bit. So the real jump can't show in it.
+// The other side only has a say in whether the outcome is yes/no, which can widen the interval.
 pub fn false_cutoff_ignores_other_side(
   side: Side,
   a: [Record],
@@ -421,7 +424,7 @@ pub fn false_cutoff_ignores_other_side(
         identical(measured(x.finding), measured(y.finding))
       })
         and (if measured(x.finding) is some(p) and measured(y.finding) is some(q) {
-          has_same_gap(p, q)
+          has_same_difference(p, q)
         })
     }
   }
@@ -431,7 +434,7 @@ pub fn false_cutoff_ignores_other_side(
   proof same_side_keeps_the_same(side, a, b, cutoff, options.leave_out_within)
   spec own = records_on(side, kept_a, cutoff)
   spec there = Cutoff { ..cutoff, score: x.score }
-  proof kind_moves_no_gap(own, outcome_kind(kept_a), outcome_kind(kept_b), there, options)
+  proof kind_moves_no_difference(own, outcome_kind(kept_a), outcome_kind(kept_b), there, options)
   (x, y)
 }
 

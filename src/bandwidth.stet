@@ -7,7 +7,7 @@
 
 import ./numbers { norm }
 import ./polynomial { Basis }
-import ./sample { Sample, Window, is_further }
+import ./sample { Sample, Window }
 
 // In a window with fewer records than this, the interval is often too wide to be of any use.
 const fewest_records = 10
@@ -63,9 +63,8 @@ pub fn pilot_width(sample: Sample, count: F64) -> F64 {
 fn narrowest_width(sample: Sample) -> F64 {
   // Only the nearest records need sorting, and there's at least one for each distinct distance.
   last = sample.distances[min(fewest_records, sample.distances.size) - 1]
-  nearest = sample.separate_distances()
-    .filter(each => not is_further(each, last, sample.least_gap))
-    .sorted()
+  nearest =
+    sample.separate_distances().filter(each => not sample.tolerance.is_further(each, last)).sorted()
 
   count = min(fewest_records, nearest.size)
   max(sample.width_to_hold(nearest[count - 1], count), sample.min_width)

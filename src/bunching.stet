@@ -8,12 +8,14 @@
 import math
 import ./bandwidth { pilot_width }
 import ./clusters { Clusters, are_clustered }
-import ./design { Cutoff, Problem, Record, check_clusters_named, check_finite, records_on }
+import ./design { Cutoff, Problem, Record, check_clusters_named, check_finite, distance }
+import ./design { records_on }
 import ./numbers { norm }
 import ./options { Options }
 import ./polynomial { Basis }
-import ./sample { MinDistinctScores, Sample, check_scores_first, distance, is_further }
+import ./sample { MinDistinctScores, Sample, check_scores_first }
 import ./significance
+import ./tolerance { Tolerance }
 
 // How many standard errors it takes to believe that a density bends. A false alarm only narrows the
 // window, but that makes gaming harder to find.
@@ -26,7 +28,7 @@ pub data Bunching {
   eligible_density: F64,
   // How far the test looked. If a sparse side needed this much, it looked less far on the other.
   width: F64,
-  // The chance of a gap this large between the densities, if there's really none.
+  // The chance of a difference this large between the densities, if there's really none.
   p_value: F64,
   is_suspicious: Bool,
 }
@@ -87,7 +89,7 @@ fn samples_at(cutoff: Cutoff, records: [Record], minimum: MinDistinctScores) -> 
 // exactly at the cutoff has to follow the rule, and otherwise it's the side that has most of them.
 fn past_split_score(ineligible: Sample, eligible: Sample) -> Cutoff? {
   between = ineligible.distances[0] + eligible.distances[0]
-  if between > max(ineligible.least_gap, eligible.least_gap) { return none }
+  if between > ineligible.tolerance.shared_with(eligible.tolerance).size { return none }
   goes_to_eligible = eligible.distances[0] == 0.0
     or (ineligible.distances[0] > 0.0
       and records_per_score(eligible)[0] >= records_per_score(ineligible)[0])
@@ -105,7 +107,7 @@ type Densities {
   // What each record in a side's window adds to its density, times `width`.
   ineligible: List<F64>,
   eligible: List<F64>,
-  // How many times as much the gap between them varies, for the records' being in clusters.
+  // How many times as much their difference varies, for the records' being in clusters.
   design_effect: F64,
 }
 
@@ -118,7 +120,7 @@ fn Densities.measure(
   width = max(preferred, layouts.needed_width())
 
   // Coarse scores can force a window so wide that the density's own curve would look like a step.
-  degree: Size = if is_further(width, preferred, layouts.least_gap) { 2 } else { 1 }
+  degree: Size = if layouts.tolerance.is_further(width, preferred) { 2 } else { 1 }
   first = layouts.ineligible.arrivals(ineligible, preferred, width, degree)
   second = layouts.eligible.arrivals(eligible, preferred, width, degree)
   design_effect = design_effect_between(first, second)
@@ -128,9 +130,9 @@ fn Densities.measure(
 // What each record in a window adds to its side's density, and its cluster if they name any.
 type Arrivals { weights: List<F64>, clusters: List<Int> }
 
-// A cluster arrives as one, so it adds the square of its whole part in the gap to the variance.
-// That's never taken to be less than independent records would add. Or clusters that all have the
-// same scores would agree on the slightest gap, and make it look certain.
+// A cluster arrives as one, so it adds the square of its whole part in the difference to the
+// variance. That's never taken to be less than independent records would add. Or clusters that all
+// have the same scores would agree on the slightest difference, and make it look certain.
 fn design_effect_between(ineligible: Arrivals, eligible: Arrivals) -> F64 {
   if eligible.clusters.is_empty() { return 1.0 }
   signs = List.filled(ineligible.weights.size, -1.0) + List.filled(eligible.weights.size, 1.0)
@@ -160,7 +162,7 @@ fn straight_width(
 ) -> F64 {
   needed = layouts.needed_width()
   var width = usual_width(ineligible, eligible, per_independent)
-  while is_further(width, needed, layouts.least_gap)
+  while layouts.tolerance.is_further(width, needed)
       and [1.0, 2.0, 4.0].any(
         times => layouts.bend_within(times * width, ineligible, eligible, per_independent)
       ) {
@@ -239,8 +241,7 @@ fn usual_count(counts: [Int]) -> Int {
   by_record.sorted()[by_record.size / 2]
 }
 
-// Widths that differ by `least_gap` are the same but for rounding.
-type Layouts { ineligible: Layout, eligible: Layout, least_gap: F64 }
+type Layouts { ineligible: Layout, eligible: Layout, tolerance: Tolerance }
 
 fn Layouts.new(ineligible: Sample, eligible: Sample) -> Layouts {
   ineligible_grid = nearest_on_grid(ineligible)
@@ -250,7 +251,7 @@ fn Layouts.new(ineligible: Sample, eligible: Sample) -> Layouts {
   Layouts {
     ineligible: Layout.new(ineligible, ineligible_grid, -shift, gap),
     eligible: Layout.new(eligible, eligible_grid, shift, gap),
-    least_gap: max(ineligible.least_gap, eligible.least_gap),
+    tolerance: ineligible.tolerance.shared_with(eligible.tolerance),
   }
 }
 

@@ -6,9 +6,9 @@
 // this compares plain counts, which show a climb even among a few dozen records.
 
 import ./clusters { Clusters, are_clustered }
-import ./design { Cutoff, Record, Side, all_follow_rule }
+import ./design { Cutoff, Record, Side, all_follow_rule, distance }
 import ./numbers { largest_magnitude }
-import ./sample { LeastGaps, distance, is_inside }
+import ./tolerance { Tolerance, Tolerances }
 
 // How many standard errors it takes to believe that the share isn't level. Many bands are compared,
 // and a false alarm can cost a real jump its effect, so it's high. It's higher still for narrowing
@@ -22,10 +22,15 @@ const most_from_one_witness = 2.5
 
 // Returns a width in which the treated share has no room to bend, or none if it's level throughout
 // each side. `direction` is the sign of the share's apparent jump.
-pub fn close_width(records: [Record], cutoff: Cutoff, gaps: LeastGaps, direction: F64) -> F64? {
+pub fn close_width(
+  records: [Record],
+  cutoff: Cutoff,
+  tolerances: Tolerances,
+  direction: F64,
+) -> F64? {
   claim if all_follow_rule(records, cutoff) { result is none }
 
-  bands = nested_bands(records, cutoff, gaps)
+  bands = nested_bands(records, cutoff, tolerances)
   var level = try inner_band(bands, 0, direction, first_evidence, records, cutoff)
   while inner_band(bands, level, direction, further_evidence, records, cutoff) is some(inner) {
     level = inner
@@ -71,14 +76,14 @@ type Count { treated: Int, untreated: Int }
 
 // The first band has all of the records, and each of the rest stops short of three quarters of the
 // last one's reach.
-fn nested_bands(records: [Record], cutoff: Cutoff, gaps: LeastGaps) -> List<Band> {
+fn nested_bands(records: [Record], cutoff: Cutoff, tolerances: Tolerances) -> List<Band> {
   claim if all_follow_rule(records, cutoff) {
     every band in result { band.follows_rule() }
   }
 
   var bands = List<Band>()
-  var ineligible = Distances { least_gap: gaps.ineligible }
-  var eligible = Distances { least_gap: gaps.eligible }
+  var ineligible = Distances { tolerance: tolerances.ineligible }
+  var eligible = Distances { tolerance: tolerances.eligible }
   for record in records {
     edit own = if cutoff.side_of(record.score) == :eligible { eligible } else { ineligible }
     edit group = if record.is_treated { own.treated } else { own.untreated }
@@ -102,7 +107,7 @@ fn nested_bands(records: [Record], cutoff: Cutoff, gaps: LeastGaps) -> List<Band
 }
 
 // One side's distances from the cutoff. They're kept apart, so that a band needs no counting.
-type Distances { least_gap: F64, treated: List<F64> = [], untreated: List<F64> = [] }
+type Distances { tolerance: Tolerance, treated: List<F64> = [], untreated: List<F64> = [] }
 
 fn Distances.count(self) -> Count { Count { treated: @treated.size, untreated: @untreated.size } }
 
@@ -111,8 +116,8 @@ fn Distances.reach(self) -> F64 {
 }
 
 fn Distances.keep_within(edit self, limit: F64) {
-  @treated.retain(each => is_inside(each, limit, @least_gap))
-  @untreated.retain(each => is_inside(each, limit, @least_gap))
+  @treated.retain(each => @tolerance.is_inside(each, limit))
+  @untreated.retain(each => @tolerance.is_inside(each, limit))
 }
 
 // A climb through the cutoff draws the two sides' shares toward each other, so their evidence of

@@ -4,7 +4,7 @@ import ./design { Rule }
 const zero = Cutoff { score: 0.0, rule: :at_or_above }
 
 fn width_for(records: [Record], cutoff: Cutoff, direction: F64) -> F64? {
-  close_width(records, cutoff, LeastGaps.of(records, cutoff), direction)
+  close_width(records, cutoff, Tolerances.of(records, cutoff), direction)
 }
 
 // The scores are -99.5 to 99.5. Each has 100 records, of which this many are treated.

@@ -1,6 +1,7 @@
 // What the user supplies: the records, and the rule that divides them into two sides.
 
 import ./clusters { are_clustered }
+import ./distinct { how_far }
 
 // One person, shop or other unit.
 pub data Record {
@@ -50,6 +51,16 @@ pub fn records_on(side: Side, records: [Record], cutoff: Cutoff) -> List<Record>
   claim if are_clustered(records) { are_clustered(result) }
 
   records.filter(record => cutoff.side_of(record.score) == side)
+}
+
+pub fn distance(record: Record, cutoff: Cutoff) -> F64 { (record.score - cutoff.score).abs() }
+
+pub fn distances_on(side: Side, records: [Record], cutoff: Cutoff) -> List<F64> {
+  claim identical(result, records_on(side, records, cutoff).map(record => how_far(record, cutoff)))
+
+  records.filter_map(record => {
+    if cutoff.side_of(record.score) == side { distance(record, cutoff) } else { none }
+  })
 }
 
 // Says that those who are eligible are treated, and nobody else is.

@@ -1,9 +1,9 @@
 // What it means for records to have some number of distinct scores, or of clusters. It's only used
 // by claims, and it calls none of the code that counts them, so that a slip there can't change
-// both. The one exception is `tie_gap`, which is only tested.
+// both. The one exception is `tie_tolerance`, which is only tested.
 
 import ./design { Cutoff, Record }
-import ./ties { tie_gap }
+import ./ties { tie_tolerance }
 
 // Says that one side's records have exactly `count` distinct scores in the window of this width.
 pub spec fn has_distinct(records: [Record], cutoff: Cutoff, width: F64, count: Int) -> Bool {
@@ -34,15 +34,15 @@ pub spec fn are_marks(marks: [F64], records: [Record], cutoff: Cutoff, width: F6
     })
 }
 
-pub spec fn is_on_a_mark(distance: F64, marks: [F64], least_gap: F64) -> Bool {
+pub spec fn is_on_a_mark(distance: F64, marks: [F64], tolerance: F64) -> Bool {
   any mark in marks {
-    mark <= distance and not is_clearly_past(distance, mark, least_gap)
+    mark <= distance and not is_clearly_past(distance, mark, tolerance)
   }
 }
 
-// Two distances differ only by rounding if they agree to 10 digits, or to within `least_gap`.
-pub spec fn is_clearly_past(far: F64, near: F64, least_gap: F64) -> Bool {
-  far > near and far - near > 1e-10 * far + least_gap
+// Two distances differ only by rounding if they agree to 10 digits, or to within `tolerance`.
+pub spec fn is_clearly_past(far: F64, near: F64, tolerance: F64) -> Bool {
+  far > near and far - near > 1e-10 * far + tolerance
 }
 
 // The rounding in a side's scores: the cutoff's last bits, and the tenth digit of the upper
@@ -57,8 +57,8 @@ pub spec fn blur(records: [Record], cutoff: Cutoff) -> F64 {
 
 spec fn ties_among(sorted: [F64], upper_quartile: F64, rounding: F64) -> F64 {
   opaque
-  if sorted.size <= 1 << 48 and tie_gap(sorted, upper_quartile, rounding) is some(gap) {
-    gap
+  if sorted.size <= 1 << 48 and tie_tolerance(sorted, upper_quartile, rounding) is some(size) {
+    size
   } else {
     0.0
   }

@@ -7,12 +7,13 @@ import ./design { Cutoff, Problem, Record, Side, check_clusters_named, check_fin
 import ./design { all_follow_rule }
 import ./distinct { clusters_among, has_distinct, how_far, limit_of, within }
 import ./effect { Effect, effect_size, weakness }
-import ./hole { Hole, hole_if_any }
-import ./jump { Fit, Jump, Line, has_same_gap }
+import ./left_out { LeftOut }
+import ./jump { Fit, Jump, Line, has_same_difference }
 import ./kept { kept_of }
 import ./nearest { NearestScores }
 import ./options { Distance, Options, default_minimum }
-import ./sample { LeastGaps, Sample, check_scores_first }
+import ./sample { Sample, check_scores_first }
+import ./tolerance { Tolerances }
 import ./unchanged { is_treatment_unchanged }
 import ./warning { IntervalWarning, warnings_on }
 import ./yes_no { OutcomeKind, outcome_kind }
@@ -87,8 +88,8 @@ pub fn estimate(records: [Record], cutoff: Cutoff, options: Options) -> Estimate
   check_clusters_named(records)
 
   // The records aren't copied unless some are to be left out.
-  hole = hole_if_any(records, cutoff, options)
-  outside = hole?.outside(records)
+  left_out = LeftOut.of(records, cutoff, options)
+  outside = left_out?.outside(records)
   kept: [Record] = if outside is some(rest) { rest } else { records }
   prove identical(kept, kept_of(records, cutoff, options.leave_out_within))
   check_scores_first(kept, cutoff, options.min_distinct_scores)
@@ -108,7 +109,7 @@ pub fn estimate(records: [Record], cutoff: Cutoff, options: Options) -> Estimate
     treatment_jump,
     effect: match weakness(treatment_jump, is_doubtful, options) {
       some(reason) => :withheld(reason)
-      none if hides_climb(hole, treatment_jump, records, cutoff, options) =>
+      none if hides_climb(left_out, treatment_jump, records, cutoff, options) =>
         :withheld(:smooth_treatment_change)
       none =>
         :estimated(effect_size(outcome_jump, treatment_jump, ineligible, eligible, kind, options))
@@ -120,10 +121,10 @@ pub fn estimate(records: [Record], cutoff: Cutoff, options: Options) -> Estimate
   }
 }
 
-// A climb that's in the hole looks like a jump from outside it. The cutoff's own records stay out,
-// since one score hides no climb, and ties there are often settled some other way.
+// A climb among the left-out records looks like a jump without them. The cutoff's own records stay
+// out, since one score hides no climb, and ties there are often settled some other way.
 fn hides_climb(
-  hole: Hole?,
+  left_out: LeftOut?,
   treatment: Jump,
   records: [Record],
   cutoff: Cutoff,
@@ -131,7 +132,7 @@ fn hides_climb(
 ) -> Bool {
   claim if all_follow_rule(records, cutoff) { not result }
 
-  center = hole?.center() else return false
+  center = left_out?.center() else return false
 
   // The outcomes are erased, since a left-out record's must have no say.
   off_cutoff = center.outside(records).map(record => Record { ..record, outcome: 0.0 })
@@ -149,11 +150,11 @@ pub fn could_be_smooth(
   claim if all_follow_rule(records, cutoff) { not result }
   claim if is_treatment_unchanged(records, cutoff) { result }
 
-  gaps = LeastGaps.of(records, cutoff)
-  nearest = NearestScores.of(records, cutoff, gaps)
+  tolerances = Tolerances.of(records, cutoff)
+  nearest = NearestScores.of(records, cutoff, tolerances)
   if nearest.show_no_change() { return true }
   direction = 1.0.copysign(treatment.value)
-  width = close_width(records, cutoff, gaps, direction) else return false
+  width = close_width(records, cutoff, tolerances, direction) else return false
   if lacks_jump(width, direction, nearest, records, cutoff, options) { return true }
 
   // A raised minimum can stretch that window over the whole climb, so it can't have the last word.
@@ -278,7 +279,7 @@ pub fn fit_side(
 }
 
 // Whether the outcome is yes/no is decided from both sides, so it mustn't move a line.
-pub proof fn kind_moves_no_gap(
+pub proof fn kind_moves_no_difference(
   records: [Record],
   a: OutcomeKind,
   b: OutcomeKind,
@@ -287,7 +288,7 @@ pub proof fn kind_moves_no_gap(
 ) {
   claim if jump_if_any(records, a, cutoff, options) is some(p)
       and jump_if_any(records, b, cutoff, options) is some(q) {
-    has_same_gap(p, q)
+    has_same_difference(p, q)
   }
 
   kind_moves_no_line(:ineligible, records_on(:ineligible, records, cutoff), a, b, cutoff, options)

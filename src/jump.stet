@@ -130,7 +130,7 @@ fn limit(linear: Basis, quadratic: Basis, values: [F64], clusters: Clusters?) ->
   }
 }
 
-// The noise in the gap between two limits.
+// The noise in the difference between two limits.
 pub data Noise {
   // The independent errors that the residuals show, and one more for what they don't.
   errors: List<F64>,
@@ -173,17 +173,17 @@ pub fn Noise.between(ineligible: Limit, eligible: Limit) -> Noise {
 
 // The eligible side less the ineligible side, at the cutoff.
 pub data Jump {
-  // The gap between the two lines.
+  // The difference between the two lines.
   value: F64,
   // The interval. It allows for the lines' bias, so `value` is in it but seldom at its middle.
   low: F64,
   high: F64,
-  // The gap once the lines' bias is taken out, and the standard error of that.
+  // The difference once the lines' bias is taken out, and the standard error of that.
   corrected: F64,
   standard_error: F64,
   // Those of the Student's distribution that gives the interval and the p-value.
   degrees_of_freedom: F64,
-  // The chance of a corrected gap this large if there's really no jump.
+  // The chance of a corrected difference this large if there's really no jump.
   p_value: F64,
 }
 
@@ -208,7 +208,7 @@ pub spec fn Jump.is_exactly(self, size: F64) -> Bool {
   @value == size and @corrected == size and @low == size and @high == size
 }
 
-pub spec fn has_same_gap(a: Jump, b: Jump) -> Bool {
+pub spec fn has_same_difference(a: Jump, b: Jump) -> Bool {
   identical(a.value, b.value) and identical(a.corrected, b.corrected)
 }
 

@@ -1,5 +1,5 @@
 // Which records a study keeps when the nearest are left out. It's only used by claims, and it calls
-// none of hole.stet, so that a slip there can't change both.
+// none of left_out.stet, so that a slip there can't change both.
 
 import ./design { Cutoff, Record, Side, all_follow_rule }
 import ./distinct { blur, how_far, is_clearly_past }
@@ -32,9 +32,9 @@ pub spec fn is_left_out(score: F64, records: [Record], cutoff: Cutoff, reach: F6
   not is_past(score, cutoff, reach, blur(own, cutoff))
 }
 
-spec fn is_past(score: F64, cutoff: Cutoff, reach: F64, least_gap: F64) -> Bool {
+spec fn is_past(score: F64, cutoff: Cutoff, reach: F64, tolerance: F64) -> Bool {
   distance = (score - cutoff.score).abs()
-  is_clearly_past(distance, reach, least_gap) or not distance.is_finite()
+  is_clearly_past(distance, reach, tolerance) or not distance.is_finite()
 }
 
 pub proof fn same_side_keeps_the_same(

@@ -5,9 +5,9 @@
 // nearest scores need no curve, so they can show that, though only if they have enough records.
 
 import ./clusters { Clusters }
-import ./design { Cutoff, Record, Side, all_follow_rule, records_on }
+import ./design { Cutoff, Record, Side, all_follow_rule, distance, distances_on, records_on }
 import ./distinct { blur }
-import ./sample { LeastGaps, distance, distances_on, is_further }
+import ./tolerance { Tolerance, Tolerances }
 import ./unchanged { are_plenty_and_all, at_nearest_score, is_treatment_unchanged }
 
 // With fewer records, a small but real jump would often leave both scores all of one kind.
@@ -21,21 +21,24 @@ const fewest_witnesses = 10
 
 pub data NearestScores { ineligible: List<Record>, eligible: List<Record> }
 
-pub fn NearestScores.of(records: [Record], cutoff: Cutoff, gaps: LeastGaps) -> NearestScores {
+pub fn NearestScores.of(
+  records: [Record],
+  cutoff: Cutoff,
+  tolerances: Tolerances,
+) -> NearestScores {
   claim if all_follow_rule(records, cutoff) { not result.show_no_change() }
-  claim if identical(gaps.ineligible, blur(records_on(:ineligible, records, cutoff), cutoff))
-      and identical(gaps.eligible, blur(records_on(:eligible, records, cutoff), cutoff)) {
+  claim if tolerances.are_for(records, cutoff) {
     result.show_no_change() == is_treatment_unchanged(records, cutoff)
   }
 
   NearestScores {
-    ineligible: nearest_on(:ineligible, records, cutoff, gaps.ineligible),
-    eligible: nearest_on(:eligible, records, cutoff, gaps.eligible),
+    ineligible: nearest_on(:ineligible, records, cutoff, tolerances.ineligible),
+    eligible: nearest_on(:eligible, records, cutoff, tolerances.eligible),
   }
 }
 
-fn nearest_on(side: Side, records: [Record], cutoff: Cutoff, least_gap: F64) -> List<Record> {
-  claim if identical(least_gap, blur(records_on(side, records, cutoff), cutoff)) {
+fn nearest_on(side: Side, records: [Record], cutoff: Cutoff, tolerance: Tolerance) -> List<Record> {
+  claim if identical(tolerance.size, blur(records_on(side, records, cutoff), cutoff)) {
     identical(result, at_nearest_score(side, records, cutoff))
   }
 
@@ -45,7 +48,7 @@ fn nearest_on(side: Side, records: [Record], cutoff: Cutoff, least_gap: F64) -> 
 
   first = distances_on(side, records, cutoff).min() else return []
   records.filter(record => {
-    not is_further(distance(record, cutoff), first, least_gap)
+    not tolerance.is_further(distance(record, cutoff), first)
       and cutoff.side_of(record.score) == side
   })
 }
@@ -64,13 +67,13 @@ fn are_all(is_treated: Bool, records: [Record]) -> Bool {
     and witnesses(records) >= plenty_of_clusters
 }
 
-// Says that the gap between their treated shares is under half of this jump, and is short of it by
-// two standard errors.
+// Says that the difference between their treated shares is under half of this jump, and is short of
+// it by two standard errors.
 pub fn NearestScores.belie(self, jump: F64) -> Bool {
   if min(witnesses(@ineligible), witnesses(@eligible)) < fewest_witnesses { return false }
-  gap = 1.0.copysign(jump) * (share_of(@eligible) - share_of(@ineligible))
+  difference = 1.0.copysign(jump) * (share_of(@eligible) - share_of(@ineligible))
   standard_error = (variance_of(@eligible) + variance_of(@ineligible)).sqrt()
-  gap < jump.abs() / 2.0 and gap + 2.0 * standard_error < jump.abs()
+  difference < jump.abs() / 2.0 and difference + 2.0 * standard_error < jump.abs()
 }
 
 // A cluster's records are taken to move as one.

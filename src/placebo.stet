@@ -3,7 +3,7 @@
 import ./clusters { are_clustered }
 import ./design { Cutoff, Problem, Record, Side, check_clusters_named, check_finite, records_on }
 import ./estimate { jump_if_any, jump_in_outcome }
-import ./hole { Hole, hole_if_any }
+import ./left_out { LeftOut }
 import ./jump { Jump }
 import ./kept { differ_only_within, is_left_out, kept_of, same_blur }
 import ./options { Options }
@@ -58,7 +58,7 @@ pub fn check_false_cutoffs(records: [Record], cutoff: Cutoff, options: Options) 
 
   check_finite(records, cutoff)
   check_clusters_named(records)
-  outside = hole_if_any(records, cutoff, options)?.outside(records)
+  outside = LeftOut.of(records, cutoff, options)?.outside(records)
   kept: [Record] = if outside is some(rest) { rest } else { records }
   scores = options.false_cutoffs else middle_scores(kept, cutoff, options)
   if not scores.all(score => score.is_finite()) { fail :cutoff_not_finite }
@@ -132,7 +132,7 @@ pub fn check_traits(
 
   claim if succeeds {
     every i, check in result {
-      if hole_if_any(records, cutoff, options) returns nearest
+      if LeftOut.of(records, cutoff, options) returns nearest
           and with_trait_as_outcome(records, traits[i], nearest) returns known
           and jump_if_any(known, outcome_kind(known), cutoff, options) returns jump {
         identical(measured(check.finding), jump)
@@ -142,9 +142,9 @@ pub fn check_traits(
 
   check_finite(records, cutoff)
   check_clusters_named(records)
-  hole = hole_if_any(records, cutoff, options)
+  left_out = LeftOut.of(records, cutoff, options)
   attempts = traits.map(each => {
-    known = with_trait_as_outcome(records, each, hole)
+    known = with_trait_as_outcome(records, each, left_out)
     attempt(known, outcome_kind(known), cutoff, options)
   })
 
@@ -153,10 +153,10 @@ pub fn check_traits(
 }
 
 // Returns the records that are kept and have a known value. The rest have their values checked too.
-fn with_trait_as_outcome(records: [Record], column: Trait, hole: Hole?) -> List<Record>
+fn with_trait_as_outcome(records: [Record], column: Trait, left_out: LeftOut?) -> List<Record>
     fails Problem {
   claim succeeds == fits(column, records)
-  claim if succeeds and hole is some(nearest) {
+  claim if succeeds and left_out is some(nearest) {
     identical(result, nearest.outside(known_among(records, column.values, records.size)))
   }
 
@@ -170,7 +170,7 @@ fn with_trait_as_outcome(records: [Record], column: Trait, hole: Hole?) -> List<
     known.push(Record { ..records[i], outcome })
   }
 
-  if hole is some(nearest) { nearest.outside(known) } else { known }
+  if left_out is some(nearest) { nearest.outside(known) } else { known }
 }
 
 // Those of the first `count` records whose value is known, with that as their outcome.
@@ -210,8 +210,8 @@ pub proof fn left_out_values_are_unused(
   require options.leave_out_within is some(given) and identical(given, reach)
   require differ_only_within(reach, a, b, cutoff), agree_outside(reach, x, y, a, cutoff)
 
-  claim if hole_if_any(a, cutoff, options) returns p
-      and hole_if_any(b, cutoff, options) returns q
+  claim if LeftOut.of(a, cutoff, options) returns p
+      and LeftOut.of(b, cutoff, options) returns q
       and with_trait_as_outcome(a, x, p) returns first
       and with_trait_as_outcome(b, y, q) returns second {
     identical(first, second)
@@ -219,16 +219,16 @@ pub proof fn left_out_values_are_unused(
 
   same_blur(:ineligible, a, b, cutoff)
   same_blur(:eligible, a, b, cutoff)
-  if hole_if_any(a, cutoff, options) returns p
-      and hole_if_any(b, cutoff, options) returns q
-      and p is some(hole) {
+  if LeftOut.of(a, cutoff, options) returns p
+      and LeftOut.of(b, cutoff, options) returns q
+      and p is some(left_out) {
     prove identical(p, q)
-    known_are_the_same(hole, a, b, x.values, y.values, a.size)
+    known_are_the_same(left_out, a, b, x.values, y.values, a.size)
   }
 }
 
 proof fn known_are_the_same(
-  hole: Hole,
+  left_out: LeftOut,
   a: [Record],
   b: [Record],
   x: [F64?],
@@ -238,12 +238,15 @@ proof fn known_are_the_same(
   require a.size == b.size == x.size == y.size, 0 <= count <= a.size <= 1 << 48
   require every i in 0..a.size {
     identical(b[i], Record { ..a[i], outcome: b[i].outcome })
-      and (identical(x[i], y[i]) or not hole.keeps(a[i]))
+      and (identical(x[i], y[i]) or not left_out.keeps(a[i]))
   }
 
-  claim identical(hole.outside(known_among(a, x, count)), hole.outside(known_among(b, y, count)))
+  claim identical(
+    left_out.outside(known_among(a, x, count)),
+    left_out.outside(known_among(b, y, count)),
+  )
 
-  if count > 0 { known_are_the_same(hole, a, b, x, y, count - 1) }
+  if count > 0 { known_are_the_same(left_out, a, b, x, y, count - 1) }
 }
 
 type Attempt = measured(Jump) | refused(Problem)

@@ -1,10 +1,10 @@
 // The records on one side of a cutoff, and the windows that they allow.
 
 import ./clusters { Clusters, are_clustered }
-import ./design { Cutoff, Problem, Record, Shortage, Side, records_on }
+import ./design { Cutoff, Problem, Record, Shortage, Side, distance, records_on }
 import ./distinct { are_marks, blur, has_distinct, how_far, is_clearly_past, is_on_a_mark }
 import ./distinct { clusters_among, four_within, has_four_clusters, limit_of, nearest_marks }
-import ./ties { tie_gap }
+import ./tolerance { Tolerance }
 
 // The interval comes from a quadratic, which takes three scores to fix and a fourth to show noise.
 pub type MinDistinctScores = Int where it >= 4
@@ -18,8 +18,7 @@ pub type Sample {
   pub readonly records: List<Record>,
   // The distinct distances from the cutoff, nearest first.
   pub readonly distances: List<F64>,
-  // The gap that rounding or a tie-breaker could leave between any two distances.
-  pub readonly least_gap: F64,
+  pub readonly tolerance: Tolerance,
   pub readonly minimum: MinDistinctScores,
   // What a width is widened to if it holds too few distinct scores.
   pub readonly min_width: F64,
@@ -27,8 +26,8 @@ pub type Sample {
   cluster_reach: F64,
 }
   claim are_marks(@distances, @records, @cutoff, F64.infinity())
-  claim identical(@least_gap, blur(@records, @cutoff))
-  claim @minimum <= @distances.size and is_inside(@distances[@minimum - 1], @min_width, @least_gap)
+  claim identical(@tolerance.size, blur(@records, @cutoff))
+  claim @minimum <= @distances.size and @tolerance.is_inside(@distances[@minimum - 1], @min_width)
   claim 0.0 <= @cluster_reach < F64.max_value()
   claim if are_clustered(@records) { has_four_clusters(@records, @cutoff, @cluster_reach) }
 
@@ -50,19 +49,19 @@ pub fn Sample.new(
     fail :out_of_range
   }
 
-  (distances, least_gap) = distinct_distances(records, cutoff)
+  (distances, tolerance) = distinct_distances(records, cutoff)
   if distances.size < minimum {
     fail :too_few_scores(Shortage { side, found: distances.size, needed: minimum })
   }
 
-  min_width = width_to_hold(distances[minimum - 1], minimum, distances, least_gap)
+  min_width = width_to_hold(distances[minimum - 1], minimum, distances, tolerance)
   cluster_reach = if are_clustered(records) {
     reach_of_clusters(side, records, cutoff)
   } else {
     0.0
   }
 
-  Sample { side, cutoff, records, distances, least_gap, minimum, min_width, cluster_reach }
+  Sample { side, cutoff, records, distances, tolerance, minimum, min_width, cluster_reach }
 }
 
 // Returns the distance at which the records first come from `fewest_clusters` clusters.
@@ -109,83 +108,35 @@ pub fn check_scores_first(records: [Record], cutoff: Cutoff, minimum: MinDistinc
   }
 }
 
-// Scores that differ only by rounding, as 0.1 + 0.2 and 0.3 do, count as one. They'd fill a
-// window's minimum without helping to fix its line, and would hide a grid from the check for
-// bunching. Returns the distances, and the least gap that they were told apart by.
-fn distinct_distances(records: [Record], cutoff: Cutoff) -> (List<F64>, F64) {
+// Scores that differ only by rounding count as one. They'd fill a window's minimum without helping
+// to fix its line, and would hide a grid from the check for bunching. Returns the distances, and
+// the tolerance that they were told apart by.
+fn distinct_distances(records: [Record], cutoff: Cutoff) -> (List<F64>, Tolerance) {
   proved require every record in records { how_far(record, cutoff) < F64.infinity() }
 
   claim are_marks(result.0, records, cutoff, F64.infinity())
-  claim identical(result.1, blur(records, cutoff))
+  claim identical(result.1.size, blur(records, cutoff))
 
   sorted = records.map(record => distance(record, cutoff)).sorted()
-  least_gap = least_gap_among(sorted, cutoff)
-  prove identical(least_gap, blur(records, cutoff))
+  tolerance = Tolerance.of(sorted, cutoff)
+  prove identical(tolerance.size, blur(records, cutoff))
   var distinct = List<F64>()
   for at, each in sorted {
     invariant every i in 1..distinct.size {
-      is_clearly_past(distinct[i], distinct[i - 1], least_gap)
+      is_clearly_past(distinct[i], distinct[i - 1], tolerance.size)
     }
 
     invariant every mark in distinct {
       any i in 0..at { identical(sorted[i], mark) }
     }
 
-    invariant every i in 0..at { is_on_a_mark(sorted[i], distinct, least_gap) }
+    invariant every i in 0..at { is_on_a_mark(sorted[i], distinct, tolerance.size) }
 
-    if distinct.last() is some(last) and not is_further(each, last, least_gap) { continue }
+    if distinct.last() is some(last) and not tolerance.is_further(each, last) { continue }
     distinct.push(each)
   }
 
-  (distinct, least_gap)
-}
-
-// Each side's gap within which scores count as one. Finding them takes a sort, so they're shared.
-pub data LeastGaps { ineligible: F64, eligible: F64 }
-
-pub fn LeastGaps.of(records: [Record], cutoff: Cutoff) -> LeastGaps {
-  LeastGaps {
-    ineligible: least_gap_on(:ineligible, records, cutoff),
-    eligible: least_gap_on(:eligible, records, cutoff),
-  }
-}
-
-pub fn least_gap_on(side: Side, records: [Record], cutoff: Cutoff) -> F64 {
-  claim identical(result, blur(records_on(side, records, cutoff), cutoff))
-
-  least_gap_among(distances_on(side, records, cutoff).sorted(), cutoff)
-}
-
-pub fn distances_on(side: Side, records: [Record], cutoff: Cutoff) -> List<F64> {
-  claim identical(result, records_on(side, records, cutoff).map(record => how_far(record, cutoff)))
-
-  records.filter_map(record => {
-    if cutoff.side_of(record.score) == side { distance(record, cutoff) } else { none }
-  })
-}
-
-// Takes one side's distances, in order, and returns the gap that rounding or a tie-breaker could
-// leave between any two of them.
-fn least_gap_among(sorted: [F64], cutoff: Cutoff) -> F64 {
-  var different = copy sorted
-  different.dedup()
-
-  // Scores that were centered on the cutoff keep the errors that they had before, so beside it only
-  // the side's other distances can say how small a gap is.
-  upper_quartile = if different.is_empty() { 0.0 } else { different[different.size * 3 / 4] }
-  rounding = 8.0 * F64.epsilon() * cutoff.score.abs() + 1e-10 * upper_quartile
-  rounding + (tie_gap(sorted, upper_quartile, rounding) else 0.0)
-}
-
-// Says whether one distance is past another by more than rounding.
-pub fn is_further(far: F64, near: F64, least_gap: F64) -> Bool {
-  far > near and far - near > 1e-10 * far + least_gap
-}
-
-// Says whether a distance is inside a window. One that's on the edge has no weight, so it's
-// outside, and it mustn't be let in by rounding, or a count would depend on the scores' unit.
-pub fn is_inside(own: F64, width: F64, least_gap: F64) -> Bool {
-  own < (1.0 - 1e-10) * width - least_gap
+  (distinct, tolerance)
 }
 
 // Returns the records' distances, with just one for those that share both a cluster and a score.
@@ -208,16 +159,14 @@ pub fn Sample.separate_distances(self) -> List<F64> {
   separate
 }
 
-pub fn distance(record: Record, cutoff: Cutoff) -> F64 { (record.score - cutoff.score).abs() }
-
 // Returns a width for `count` scores or records, the last of which is at distance `farthest`. The
 // edge goes one average gap further out, and a hole beside the cutoff is no part of that average.
 pub fn Sample.width_to_hold(self, farthest: F64, count: Int) -> F64 {
-  width_to_hold(farthest, count, @distances, @least_gap)
+  width_to_hold(farthest, count, @distances, @tolerance)
 }
 
-fn width_to_hold(farthest: F64, count: Int, distances: [F64], least_gap: F64) -> F64 {
-  claim is_inside(farthest, result, least_gap)
+fn width_to_hold(farthest: F64, count: Int, distances: [F64], tolerance: Tolerance) -> F64 {
+  claim tolerance.is_inside(farthest, result)
 
   // The hole is whatever the nearest score has before it, beyond one gap between scores.
   gaps = max(distances.partition_point(each => each <= farthest) - 1, 1)
@@ -225,7 +174,7 @@ fn width_to_hold(farthest: F64, count: Int, distances: [F64], least_gap: F64) ->
   var margin = max((farthest - hole) / F64(count), farthest.nextafter(F64.infinity()) - farthest)
 
   // Scores can be so close that such a margin would be lost in rounding.
-  while not is_inside(farthest, farthest + margin, least_gap) { margin *= 2.0 }
+  while not tolerance.is_inside(farthest, farthest + margin) { margin *= 2.0 }
   farthest + margin
 }
 
@@ -245,11 +194,11 @@ pub type Window {
 
 // Returns this width, or a wider one if its window would hold too few scores or clusters.
 pub fn Sample.allowed_width(self, wanted: F64) -> F64 {
-  claim is_inside(@distances[@minimum - 1], result, @least_gap)
-  claim is_inside(@cluster_reach, result, @least_gap)
+  claim @tolerance.is_inside(@distances[@minimum - 1], result)
+  claim @tolerance.is_inside(@cluster_reach, result)
 
-  width = if is_inside(@distances[@minimum - 1], wanted, @least_gap) { wanted } else { @min_width }
-  if is_inside(@cluster_reach, width, @least_gap) { return width }
+  width = if @tolerance.is_inside(@distances[@minimum - 1], wanted) { wanted } else { @min_width }
+  if @tolerance.is_inside(@cluster_reach, width) { return width }
   @width_to_hold(@cluster_reach, @distances.count(each => each <= @cluster_reach))
 }
 
@@ -270,8 +219,8 @@ pub fn Sample.window(self, wanted_width: F64) -> Window {
   )
 
   width = @allowed_width(wanted_width)
-  records = @records.filter(record => is_inside(distance(record, @cutoff), width, @least_gap))
-  distinct_scores = @distances.count(each => is_inside(each, width, @least_gap))
+  records = @records.filter(record => @tolerance.is_inside(distance(record, @cutoff), width))
+  distinct_scores = @distances.count(each => @tolerance.is_inside(each, width))
   proof nearest_marks(@distances, @records, @cutoff, width)
   prove if are_clustered(@records) { clusters_among(records) >= 4 } by {
     four_within(@records, @cutoff, @cluster_reach, limit_of(@records, @cutoff, width))

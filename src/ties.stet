@@ -10,9 +10,9 @@ const gap_per_clump = 100.0
 const fewest_ties = 5
 
 // Takes the distances of one side's records in order, the upper quartile of the different ones, and
-// the gap that rounding could leave. Returns the gap within which scores are tied, or none if they
-// don't lie in clumps.
-pub fn tie_gap(distances: [F64], upper_quartile: F64, rounding: F64) -> F64? {
+// the tolerance for rounding alone. Returns how far apart tied scores can be, or none if they don't
+// lie in clumps.
+pub fn tie_tolerance(distances: [F64], upper_quartile: F64, rounding: F64) -> F64? {
   // Far scores are passed over, or a wild one would make one clump of all the rest. But half of the
   // records can't be wild, though a lottery at the nearest mark can have most of the scores.
   reach = max(upper_quartile, try distances.get(distances.size / 2))

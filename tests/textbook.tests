@@ -145,16 +145,16 @@ test "a yes/no effect is uncertain on both sides, even if the treatment settles 
     and size.high.is_near(1.0 + reach, 1e-8)
 }
 
-fn quadratic_gap(records: [Record], width: F64) -> F64 {
+fn quadratic_jump(records: [Record], width: F64) -> F64 {
   sides = sides_of(records)
   textbook_fit(sides[1], width, 2)[0] - textbook_fit(sides[0], width, 2)[0]
 }
 
 // The jackknife again: it refits both sides without each cluster in turn.
 fn cluster_variance(records: [Record], width: F64) -> F64 {
-  gap = quadratic_gap(records, width)
+  jump = quadratic_jump(records, width)
   Set.of(records.map(record => record.cluster)).keys().sum(cluster => {
-    (quadratic_gap(records.filter(record => record.cluster != cluster), width) - gap).powi(2)
+    (quadratic_jump(records.filter(record => record.cluster != cluster), width) - jump).powi(2)
   })
 }
 
@@ -177,7 +177,7 @@ fn centered_schools(seed: Int) -> List<Record> {
 test "with clusters, the jump's interval is that of leaving each one out in turn" {
   records = centered_schools(each(0..4))
   jump = estimate(records, zero, Options { width: 0.9 }).outcome_jump
-  expect jump.corrected.is_near(quadratic_gap(records, 0.9), 1e-9)
+  expect jump.corrected.is_near(quadratic_jump(records, 0.9), 1e-9)
   expect jump.standard_error.is_near(cluster_variance(records, 0.9).sqrt(), 1e-8)
   expect jump.degrees_of_freedom.is_near(cluster_freedom(records, 0.9), 1e-8)
 }
@@ -192,7 +192,7 @@ test "with clusters, an effect at either end of its interval leaves a jump that'
     Record { ..record, outcome: record.outcome - effect * one_if(record.is_treated) }
   })
 
-  expect quadratic_gap(net, 0.9).abs().is_near(critical * cluster_variance(net, 0.9).sqrt(), 1e-7)
+  expect quadratic_jump(net, 0.9).abs().is_near(critical * cluster_variance(net, 0.9).sqrt(), 1e-7)
 }
 
 test "a yes/no outcome keeps its least noise, though all that its clusters show cancels" {
