@@ -8,8 +8,7 @@
 import math
 import ./bandwidth { pilot_width }
 import ./clusters { Clusters, are_clustered }
-import ./design { Cutoff, Problem, Record, check_clusters_named, check_finite, distance }
-import ./design { records_on }
+import ./design { Cutoff, Problem, Record, check_records, distance, records_on }
 import ./numbers { norm }
 import ./options { Options }
 import ./polynomial { Basis }
@@ -39,8 +38,7 @@ pub fn check_bunching(records: [Record], cutoff: Cutoff, options: Options) -> Bu
     result.is_suspicious == (result.p_value < 1.0 - options.confidence)
   }
 
-  check_finite(records, cutoff)
-  check_clusters_named(records)
+  check_records(records, cutoff)
   check_scores_first(records, cutoff, options.min_distinct_scores)
   var (ineligible, eligible) = samples_at(cutoff, records, options.min_distinct_scores)
   if past_split_score(ineligible, eligible) is some(moved) {

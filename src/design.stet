@@ -110,8 +110,14 @@ Problem is Shown {
   }
 }
 
+// Every call begins with this. It's given all of the records, even those that will be left out.
+pub fn check_records(records: [Record], cutoff: Cutoff) fails Problem {
+  check_finite(records, cutoff)
+  check_clusters_named(records)
+}
+
 // Refuses a NaN or an infinity, since dropping its record in silence could bias the answer.
-pub fn check_finite(records: [Record], cutoff: Cutoff) fails Problem {
+fn check_finite(records: [Record], cutoff: Cutoff) fails Problem {
   claim succeeds
     == (cutoff.score.is_finite()
       and records.all(record => record.score.is_finite() and record.outcome.is_finite()))
@@ -127,7 +133,7 @@ pub fn check_finite(records: [Record], cutoff: Cutoff) fails Problem {
 }
 
 // Refuses a study in which only some records name a cluster, since the rest could belong to any.
-pub fn check_clusters_named(records: [Record]) fails Problem {
+fn check_clusters_named(records: [Record]) fails Problem {
   claim succeeds
     == (records.all(record => record.cluster is none)
       or records.all(record => record.cluster is not none))

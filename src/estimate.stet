@@ -3,8 +3,7 @@
 import ./bandwidth { choose_width }
 import ./climb { close_width }
 import ./clusters { are_clustered }
-import ./design { Cutoff, Problem, Record, Side, check_clusters_named, check_finite, records_on }
-import ./design { all_follow_rule }
+import ./design { Cutoff, Problem, Record, Side, all_follow_rule, records_on }
 import ./distinct { clusters_among, has_distinct, how_far, limit_of, within }
 import ./effect { Effect, effect_size, weakness }
 import ./left_out { LeftOut }
@@ -13,6 +12,7 @@ import ./kept { kept_of }
 import ./nearest { NearestScores }
 import ./options { Distance, Options, default_minimum }
 import ./sample { Sample, check_scores_first }
+import ./study { Study }
 import ./tolerance { Tolerances }
 import ./unchanged { is_treatment_unchanged }
 import ./warning { IntervalWarning, warnings_on }
@@ -84,14 +84,8 @@ pub fn estimate(records: [Record], cutoff: Cutoff, options: Options) -> Estimate
           or not could_be_smooth(share, off_cutoff, cutoff, options)))
   }
 
-  check_finite(records, cutoff)
-  check_clusters_named(records)
-
-  // The records aren't copied unless some are to be left out.
-  left_out = LeftOut.of(records, cutoff, options)
-  outside = left_out?.outside(records)
-  kept: [Record] = if outside is some(rest) { rest } else { records }
-  prove identical(kept, kept_of(records, cutoff, options.leave_out_within))
+  study = Study.new(records, cutoff, options)
+  kept = study.kept()
   check_scores_first(kept, cutoff, options.min_distinct_scores)
   kind = outcome_kind(kept)
   ineligible = fit_side(:ineligible, records_on(:ineligible, kept, cutoff), kind, cutoff, options)
@@ -109,7 +103,7 @@ pub fn estimate(records: [Record], cutoff: Cutoff, options: Options) -> Estimate
     treatment_jump,
     effect: match weakness(treatment_jump, is_doubtful, options) {
       some(reason) => :withheld(reason)
-      none if hides_climb(left_out, treatment_jump, records, cutoff, options) =>
+      none if hides_climb(study.left_out, treatment_jump, records, cutoff, options) =>
         :withheld(:smooth_treatment_change)
       none =>
         :estimated(effect_size(outcome_jump, treatment_jump, ineligible, eligible, kind, options))

@@ -1,7 +1,7 @@
 // Looks for jumps where there should be none.
 
 import ./clusters { are_clustered }
-import ./design { Cutoff, Problem, Record, Side, check_clusters_named, check_finite, records_on }
+import ./design { Cutoff, Problem, Record, Side, check_records, records_on }
 import ./estimate { jump_if_any, jump_in_outcome }
 import ./left_out { LeftOut }
 import ./jump { Jump }
@@ -9,6 +9,7 @@ import ./kept { differ_only_within, is_left_out, kept_of, same_blur }
 import ./options { Options }
 import ./sample { Sample, check_scores_first }
 import ./significance { Confidence }
+import ./study { Study }
 import ./yes_no { OutcomeKind, outcome_kind }
 
 pub type Finding =
@@ -56,10 +57,8 @@ pub fn check_false_cutoffs(records: [Record], cutoff: Cutoff, options: Options) 
     }
   }
 
-  check_finite(records, cutoff)
-  check_clusters_named(records)
-  outside = LeftOut.of(records, cutoff, options)?.outside(records)
-  kept: [Record] = if outside is some(rest) { rest } else { records }
+  study = Study.new(records, cutoff, options)
+  kept = study.kept()
   scores = options.false_cutoffs else middle_scores(kept, cutoff, options)
   if not scores.all(score => score.is_finite()) { fail :cutoff_not_finite }
   attempts = scores.map(score => attempt_false_cutoff(score, kept, cutoff, options))
@@ -140,8 +139,7 @@ pub fn check_traits(
     }
   }
 
-  check_finite(records, cutoff)
-  check_clusters_named(records)
+  check_records(records, cutoff)
   left_out = LeftOut.of(records, cutoff, options)
   attempts = traits.map(each => {
     known = with_trait_as_outcome(records, each, left_out)
