@@ -8,11 +8,11 @@
 import math
 import ./bandwidth { pilot_width }
 import ./clusters { Clusters, are_clustered }
-import ./design { Cutoff, Problem, Record, check_records, distance, records_on }
+import ./design { Cutoff, Problem, Record, check_records, distance }
 import ./numbers { norm }
 import ./options { Options }
 import ./polynomial { Basis }
-import ./sample { MinDistinctScores, Sample, check_scores_first }
+import ./sample { MinDistinctScores, Sample, map_samples }
 import ./significance
 import ./tolerance { Tolerance }
 
@@ -39,8 +39,8 @@ pub fn check_bunching(records: [Record], cutoff: Cutoff, options: Options) -> Bu
   }
 
   check_records(records, cutoff)
-  check_scores_first(records, cutoff, options.min_distinct_scores)
-  var (ineligible, eligible) = samples_at(cutoff, records, options.min_distinct_scores)
+  var (ineligible, eligible) =
+    map_samples(records, cutoff, options.min_distinct_scores, sample => sample)
   if past_split_score(ineligible, eligible) is some(moved) {
     (ineligible, eligible) = samples_at(moved, records, options.min_distinct_scores)
   }
@@ -76,10 +76,7 @@ pub fn check_bunching(records: [Record], cutoff: Cutoff, options: Options) -> Bu
 
 fn samples_at(cutoff: Cutoff, records: [Record], minimum: MinDistinctScores) -> (Sample, Sample)
     fails Problem {
-  (
-    Sample.new(:ineligible, records_on(:ineligible, records, cutoff), cutoff, minimum),
-    Sample.new(:eligible, records_on(:eligible, records, cutoff), cutoff, minimum),
-  )
+  (Sample.on(:ineligible, records, cutoff, minimum), Sample.on(:eligible, records, cutoff, minimum))
 }
 
 // A tie-breaker can split one score between the sides, and unequal parts would look like a step.
@@ -92,12 +89,7 @@ fn past_split_score(ineligible: Sample, eligible: Sample) -> Cutoff? {
     or (ineligible.distances[0] > 0.0
       and records_per_score(eligible)[0] >= records_per_score(ineligible)[0])
   giver = if goes_to_eligible { ineligible } else { eligible }
-  shift = (giver.distances[0] + giver.distances[1]) / 2.0
-  cutoff = giver.cutoff
-  Cutoff {
-    ..cutoff,
-    score: cutoff.score + if giver.side == cutoff.side_above() { shift } else { -shift },
-  }
+  Cutoff { ..giver.cutoff, score: giver.score_at((giver.distances[0] + giver.distances[1]) / 2.0) }
 }
 
 type Densities {

@@ -11,7 +11,7 @@ import ./jump { Fit, Jump, Line, has_same_difference }
 import ./kept { kept_of }
 import ./nearest { NearestScores }
 import ./options { Distance, Options, default_minimum }
-import ./sample { Sample, check_scores_first }
+import ./sample { Sample, map_samples }
 import ./study { Study }
 import ./tolerance { Tolerances }
 import ./unchanged { is_treatment_unchanged }
@@ -86,10 +86,8 @@ pub fn estimate(records: [Record], cutoff: Cutoff, options: Options) -> Estimate
 
   study = Study.new(records, cutoff, options)
   kept = study.kept()
-  check_scores_first(kept, cutoff, options.min_distinct_scores)
   kind = outcome_kind(kept)
-  ineligible = fit_side(:ineligible, records_on(:ineligible, kept, cutoff), kind, cutoff, options)
-  eligible = fit_side(:eligible, records_on(:eligible, kept, cutoff), kind, cutoff, options)
+  (ineligible, eligible) = fit_sides(kept, kind, cutoff, options)
   outcome_jump = jump.between(ineligible.outcome, eligible.outcome, kind, options.confidence)
 
   // The treated share isn't widened as a yes/no outcome is, so that it can jump by exactly 1.
@@ -203,10 +201,7 @@ pub fn jump_in_outcome(
       and records.any(record => cutoff.side_of(record.score) == :eligible)
   }
 
-  check_scores_first(records, cutoff, options.min_distinct_scores)
-  ineligible =
-    fit_side(:ineligible, records_on(:ineligible, records, cutoff), kind, cutoff, options)
-  eligible = fit_side(:eligible, records_on(:eligible, records, cutoff), kind, cutoff, options)
+  (ineligible, eligible) = fit_sides(records, kind, cutoff, options)
   jump.between(ineligible.outcome, eligible.outcome, kind, options.confidence)
 }
 
@@ -220,6 +215,39 @@ pub fn jump_if_any(
   jump_in_outcome(records, kind, cutoff, options) catch _ { return none }
 }
 
+// Returns the ineligible side's fit, and then the eligible side's.
+pub fn fit_sides(
+  records: [Record],
+  kind: OutcomeKind,
+  cutoff: Cutoff,
+  options: Options,
+) -> (Fit, Fit) fails Problem {
+  claim if succeeds {
+    fit_side(:ineligible, records_on(:ineligible, records, cutoff), kind, cutoff, options) returns a
+      and fit_side(
+        :eligible,
+        records_on(:eligible, records, cutoff),
+        kind,
+        cutoff,
+        options,
+      ) returns b
+      and identical(result.0, a)
+      and identical(result.1, b)
+  }
+
+  map_samples(
+    records,
+    cutoff,
+    options.min_distinct_scores,
+    sample => fit_sample(sample, kind, options),
+  )
+}
+
+fn fit_sample(sample: Sample, kind: OutcomeKind, options: Options) -> Fit fails Problem {
+  Fit.new(sample.window(options.width else choose_width(sample)), kind)
+}
+
+// One side's fit, given nothing but its own records. Claims use this form.
 pub fn fit_side(
   side: Side,
   take records: List<Record>,
@@ -268,8 +296,7 @@ pub fn fit_side(
     result.treatment.is_exactly(0.0)
   }
 
-  sample = Sample.new(side, records, cutoff, options.min_distinct_scores)
-  Fit.new(sample.window(options.width else choose_width(sample)), kind)
+  fit_sample(Sample.new(side, records, cutoff, options.min_distinct_scores), kind, options)
 }
 
 // Whether the outcome is yes/no is decided from both sides, so it mustn't move a line.

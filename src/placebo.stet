@@ -1,13 +1,13 @@
 // Looks for jumps where there should be none.
 
 import ./clusters { are_clustered }
-import ./design { Cutoff, Problem, Record, Side, check_records, records_on }
+import ./design { Cutoff, Problem, Record, check_records, records_on }
 import ./estimate { jump_if_any, jump_in_outcome }
 import ./left_out { LeftOut }
 import ./jump { Jump }
 import ./kept { differ_only_within, is_left_out, kept_of, same_blur }
 import ./options { Options }
-import ./sample { Sample, check_scores_first }
+import ./sample { Sample, map_samples }
 import ./significance { Confidence }
 import ./study { Study }
 import ./yes_no { OutcomeKind, outcome_kind }
@@ -79,22 +79,17 @@ fn attempt_false_cutoff(
   attempt(one_side, outcome_kind(records), Cutoff { ..cutoff, score }, options)
 }
 
-// Returns the middle of each side's distinct scores, where a false cutoff has the most on both
-// sides.
+// Returns the default false cutoffs, in order.
 fn middle_scores(records: [Record], cutoff: Cutoff, options: Options) -> List<F64> fails Problem {
-  check_scores_first(records, cutoff, options.min_distinct_scores)
-  Side.all
-    .map(side => {
-      distances = Sample.new(
-        side,
-        records_on(side, records, cutoff),
-        cutoff,
-        options.min_distinct_scores,
-      ).distances
-      middle = (distances[distances.size / 2 - 1] + distances[distances.size / 2]) / 2.0
-      if side == cutoff.side_above() { cutoff.score + middle } else { cutoff.score - middle }
-    })
-    .sorted()
+  (ineligible, eligible) =
+    map_samples(records, cutoff, options.min_distinct_scores, sample => middle_score(sample))
+  [ineligible, eligible].sorted()
+}
+
+// Returns the middle of a side's distinct scores, where a false cutoff has the most on both sides.
+fn middle_score(sample: Sample) -> F64 {
+  half = sample.distances.size / 2
+  sample.score_at((sample.distances[half - 1] + sample.distances[half]) / 2.0)
 }
 
 // Something that was settled before the treatment, such as age. It has a value for each record, in

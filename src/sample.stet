@@ -91,20 +91,51 @@ fn reach_of_clusters(side: Side, records: [Record], cutoff: Cutoff) -> F64 fails
   reach
 }
 
-// Too few scores on either side is reported before too few clusters, but a sample sees just its
-// own.
-pub fn check_scores_first(records: [Record], cutoff: Cutoff, minimum: MinDistinctScores)
+// Makes each side's sample and gives it to `job`, and returns the ineligible side's result first.
+//
+// This decides which of several problems is reported. The ineligible side's come first, except that
+// with clusters both sides' scores are counted before anything else is refused.
+pub fn map_samples<T: Owned>(
+  records: [Record],
+  cutoff: Cutoff,
+  minimum: MinDistinctScores,
+  job: fn(take Sample) -> T fails Problem,
+) -> (T, T) fails Problem {
+  ineligible = Counted.on(:ineligible, records, cutoff, minimum)
+  if are_clustered(records) {
+    eligible = Counted.on(:eligible, records, cutoff, minimum)
+    return (job(ineligible.sample()), job(eligible.sample()))
+  }
+
+  (job(ineligible.sample()), job(Sample.on(:eligible, records, cutoff, minimum)))
+}
+
+// Takes the records of both sides.
+pub fn Sample.on(
+  side: Side,
+  records: [Record],
+  cutoff: Cutoff,
+  minimum: MinDistinctScores,
+) -> Sample fails Problem {
+  Sample.new(side, records_on(side, records, cutoff), cutoff, minimum)
+}
+
+// A side that has enough scores. If it has too few clusters, that refusal waits for its turn.
+type Counted = ready(Sample) | short_of_clusters(Shortage)
+
+fn Counted.on(side: Side, records: [Record], cutoff: Cutoff, minimum: MinDistinctScores) -> Counted
     fails Problem {
-  if not are_clustered(records) { return }
-  for side in Side.all {
-    _ = Sample.new(
-      side,
-      records_on(side, records, cutoff),
-      cutoff,
-      minimum,
-    ) catch :too_few_clusters(_) {
-      continue
-    }
+  sample = Sample.on(side, records, cutoff, minimum) catch :too_few_clusters(shortage) {
+    return :short_of_clusters(shortage)
+  }
+
+  :ready(sample)
+}
+
+fn Counted.sample(take self) -> Sample fails Problem {
+  match take self {
+    :ready(sample) => sample
+    :short_of_clusters(shortage) => fail :too_few_clusters(shortage)
   }
 }
 
@@ -137,6 +168,11 @@ fn distinct_distances(records: [Record], cutoff: Cutoff) -> (List<F64>, Toleranc
   }
 
   (distinct, tolerance)
+}
+
+// Returns the score on this side that's so far from the cutoff.
+pub fn Sample.score_at(self, away: F64) -> F64 {
+  if @side == @cutoff.side_above() { @cutoff.score + away } else { @cutoff.score - away }
 }
 
 // Returns the records' distances, with just one for those that share both a cluster and a score.
