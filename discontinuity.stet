@@ -14,6 +14,7 @@ import ./src/report
 import ./src/sample
 import ./src/significance
 import ./src/warning
+import ./src/withholding
 
 pub type Record = design.Record
 pub type Rule = design.Rule
@@ -35,7 +36,7 @@ pub type Line = jump.Line
 pub type Jump = jump.Jump
 pub type Effect = effect.Effect
 pub type EffectSize = effect.EffectSize
-pub type Weakness = effect.Weakness
+pub type Weakness = withholding.Weakness
 pub type IntervalWarning = warning.IntervalWarning
 pub type WarningKind = warning.WarningKind
 

@@ -7,18 +7,18 @@ import ./src/climb { close_width }
 import ./src/clusters { are_clustered }
 import ./src/design { records_on }
 import ./src/distinct { clusters_among, has_distinct, how_far, limit_of, within }
-import ./src/estimate as estimation {
-  kind_moves_no_difference, kind_moves_no_line, treatment_jump_within,
-}
-import ./src/estimate as estimation { could_be_smooth, fit_side }
+import ./src/fitting { fit_side, kind_moves_no_difference, kind_moves_no_line }
 import ./src/jump { Fit, has_same_difference }
-import ./src/kept { differ_only_within, kept_of, same_side_keeps_the_same, the_same_are_kept }
+import ./src/kept {
+  differ_only_within, kept_of, put_back_of, same_side_keeps_the_same, the_same_are_kept,
+}
 import ./src/nearest { NearestScores }
 import ./src/placebo { agree_outside, fits, is_sound, left_out_values_are_unused, measured }
 import ./src/sample { Sample }
 import ./src/tolerance { Tolerances }
 import ./src/unchanged { is_treatment_unchanged }
 import ./src/warning { WarningKind, is_mostly_one_value, warnings_on }
+import ./src/withholding { is_borne_out, treatment_jump_within }
 import ./src/yes_no { outcome_kind }
 
 fn line_on(side: Side, found: Estimate) -> Line {
@@ -196,7 +196,7 @@ pub fn climb_is_ruled_out_exactly_when(
             and bears_out(closer, direction, nearest, options)))
     })
 
-  not could_be_smooth(jump, records, cutoff, options)
+  is_borne_out(jump, records, cutoff, options)
 }
 
 // An effect is given exactly when the treated share's jump is large and clear, and a climb is ruled
@@ -208,7 +208,6 @@ pub fn effect_is_given_exactly_when(
   options: Options,
 ) -> Estimate {
   spec kept = kept_of(records, cutoff, options.leave_out_within)
-  spec off_cutoff = kept_of(records, cutoff, 0.0).map(record => Record { ..record, outcome: 0.0 })
 
   claim if succeeds {
     jump = result.treatment_jump
@@ -217,9 +216,9 @@ pub fn effect_is_given_exactly_when(
       == (jump.value.abs() >= least
         and jump.corrected.abs() >= least
         and not (jump.low <= 0.0 <= jump.high)
-        and not could_be_smooth(jump, kept, cutoff, options)
+        and is_borne_out(jump, kept, cutoff, options)
         and (options.leave_out_within is none
-          or not could_be_smooth(jump, off_cutoff, cutoff, options)))
+          or is_borne_out(jump, put_back_of(records, cutoff), cutoff, options)))
   }
 
   estimate(records, cutoff, options)

@@ -6,33 +6,13 @@ import ./jump { Fit, Jump, Noise, interval_holding }
 import ./numbers { add_scaled, norm }
 import ./options { Options }
 import ./significance
+import ./withholding { Weakness }
 import ./yes_no { OutcomeKind }
 
 pub type Effect = estimated(EffectSize) | withheld(Weakness)
 
 // What the treatment does to the outcome, for those at the cutoff whose treatment the rule decides.
 pub data EffectSize { value: F64, low: F64, high: F64 }
-
-// Why an effect is withheld.
-pub type Weakness =
-  // The treated share jumps by less than `min_treatment_jump`.
-  | small_treatment_jump
-  // The interval for the treated share's jump includes zero.
-  | uncertain_treatment_jump
-  // The treated share changes near the cutoff, and the closest records don't bear out its jump.
-  | smooth_treatment_change
-
-// Returns why this jump is unfit to divide by, or none if it's fit.
-pub fn weakness(treatment: Jump, could_be_smooth: Bool, options: Options) -> Weakness? {
-  least = options.min_treatment_jump
-  if not (treatment.value.abs() >= least) { return :small_treatment_jump }
-  if not (treatment.low > 0.0 or treatment.high < 0.0) { return :uncertain_treatment_jump }
-  if could_be_smooth { return :smooth_treatment_change }
-
-  // The lines alone can make a jump out of a curve, which the correction then takes away.
-  if not (treatment.corrected.abs() >= least) { return :small_treatment_jump }
-  none
-}
 
 // The interval is Fieller's, also known as Anderson and Rubin's. It holds each effect e for which
 // the outcome less e times the treatment shows no significant jump. Unlike the usual approximation,

@@ -24,6 +24,15 @@ pub spec fn kept_of(records: [Record], cutoff: Cutoff, reach: F64?) -> [Record] 
   records.filter(record => not is_left_out(record.score, records, cutoff, distance))
 }
 
+// The records that a jump in treatment has to be borne out by as well, if any are left out. They're
+// all but the cutoff's own.
+pub spec fn put_back_of(records: [Record], cutoff: Cutoff) -> [Record] {
+  kept_of(records, cutoff, 0.0).map(record => without_outcome(record))
+}
+
+// A left-out record's outcome must have no say.
+spec fn without_outcome(record: Record) -> Record { Record { ..record, outcome: 0.0 } }
+
 // Says that a score is at most `reach` from the cutoff, or is further only by the rounding in its
 // own side's scores.
 pub spec fn is_left_out(score: F64, records: [Record], cutoff: Cutoff, reach: F64) -> Bool {
@@ -117,10 +126,7 @@ pub proof fn the_same_are_kept(reach: F64, a: [Record], b: [Record], cutoff: Cut
   require differ_only_within(reach, a, b, cutoff)
 
   claim identical(kept_of(a, cutoff, reach), kept_of(b, cutoff, reach))
-  claim identical(
-    kept_of(a, cutoff, 0.0).map(record => Record { ..record, outcome: 0.0 }),
-    kept_of(b, cutoff, 0.0).map(record => Record { ..record, outcome: 0.0 }),
-  )
+  claim identical(put_back_of(a, cutoff), put_back_of(b, cutoff))
 
   scores_decide(reach, a, b, cutoff)
   scores_decide(0.0, a, b, cutoff)
@@ -136,7 +142,7 @@ pub proof fn the_same_are_kept(reach: F64, a: [Record], b: [Record], cutoff: Cut
     b,
     record => not is_left_out(record.score, a, cutoff, 0.0),
     record => not is_left_out(record.score, b, cutoff, 0.0),
-    record => Record { ..record, outcome: 0.0 },
+    record => without_outcome(record),
   )
   unfold kept_of(a, cutoff, 0.0)
   unfold kept_of(b, cutoff, 0.0)

@@ -2,7 +2,7 @@
 
 import ./clusters { are_clustered }
 import ./design { Cutoff, Problem, Record, check_records, records_on }
-import ./estimate { jump_if_any, jump_in_outcome }
+import ./fitting { jump_if_any, jump_in_outcome }
 import ./left_out { LeftOut }
 import ./jump { Jump }
 import ./kept { differ_only_within, is_left_out, kept_of, same_blur }
