@@ -145,17 +145,17 @@ pub fn Basis.design_effect(self, values: [F64], clusters: Clusters?) -> F64 {
 // if the fit passes through every record, or every cluster.
 pub fn Basis.noise(self, values: [F64], clusters: Clusters? = none) -> F64? {
   if values.size <= @terms.size { return none }
-  inflation = @design_effect(values, clusters)
+  design_effect = @design_effect(values, clusters)
   freedom = math.sum_of_pairs(
     @weights,
     @leverages(),
-    (weight, leverage) => weight * (1.0 - inflation * leverage),
+    (weight, leverage) => weight * (1.0 - design_effect * leverage),
   )
 
-  if inflation > 1.0 and not (freedom > rounding_level * math.sum(@weights)) { return none }
+  if design_effect > 1.0 and not (freedom > rounding_level * math.sum(@weights)) { return none }
   var residuals = @residuals(values)
   for i, weight in @weights { residuals[i] *= weight.sqrt() }
-  (inflation.sqrt() * norm(residuals) / freedom.sqrt()).hypot(rounding_error(values))
+  (design_effect.sqrt() * norm(residuals) / freedom.sqrt()).hypot(rounding_error(values))
 }
 
 // Returns independent errors whose norm is the standard error of the fit at the cutoff (HC3). There

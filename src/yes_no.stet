@@ -29,8 +29,11 @@ const padding = 2.0
 // which is the better guide if events are commonest there.
 pub fn least_variance(window: Window, quadratic: Basis, level: F64) -> F64 {
   all = tally(window, _ => true)
-  inflation = design_effect(window, quadratic, record => record.outcome)
-  max(all.variance_at(all.rate(), inflation), all.variance_at(level.clamp(0.0, 1.0), inflation))
+  design_effect = design_effect_of(window, quadratic, record => record.outcome)
+  max(
+    all.variance_at(all.rate(), design_effect),
+    all.variance_at(level.clamp(0.0, 1.0), design_effect),
+  )
 }
 
 // Returns the least variance that's left once a record's treatment is known. If the treatment
@@ -39,16 +42,16 @@ pub fn least_variance_given_treatment(window: Window, quadratic: Basis) -> F64 {
   all = tally(window, _ => true)
   untreated = tally(window, record => not record.is_treated)
   treated = tally(window, record => record.is_treated)
-  inflation = design_effect(window, quadratic, record => {
+  design_effect = design_effect_of(window, quadratic, record => {
     record.outcome - if record.is_treated { treated.rate() } else { untreated.rate() }
   })
 
   [untreated, treated]
     .filter(group => group.weight > 0.0)
-    .sum(group => group.weight / all.weight * all.variance_at(group.rate(), inflation))
+    .sum(group => group.weight / all.weight * all.variance_at(group.rate(), design_effect))
 }
 
-fn design_effect(window: Window, quadratic: Basis, value_of: fn(Record) -> F64) -> F64 {
+fn design_effect_of(window: Window, quadratic: Basis, value_of: fn(Record) -> F64) -> F64 {
   if window.clusters is none { return 1.0 }
   max(quadratic.design_effect(window.records.map(record => value_of(record)), window.clusters), 1.0)
 }
@@ -69,9 +72,9 @@ fn tally(window: Window, is_counted: fn(Record) -> Bool) -> Tally {
 
 fn Tally.rate(self) -> F64 { @events / @weight }
 
-// It takes `inflation` records to be worth one that's independent.
-fn Tally.variance_at(self, rate: F64, inflation: F64) -> F64 {
-  worth = @weight / inflation
+// It takes `design_effect` records to be worth one that's independent.
+fn Tally.variance_at(self, rate: F64, design_effect: F64) -> F64 {
+  worth = @weight / design_effect
   padded = (rate * worth + padding) / (worth + 2.0 * padding)
-  inflation * padded * (1.0 - padded)
+  design_effect * padded * (1.0 - padded)
 }
