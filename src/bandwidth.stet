@@ -47,8 +47,7 @@ pub fn choose_width(sample: Sample) -> F64 {
   }
 
   // A hole beside the cutoff gives the stages more room past the last score, but not the line.
-  count = sample.distances.size
-  max(min(width, sample.width_to_hold(sample.distances[count - 1], count)), narrowest)
+  max(min(width, sample.width_to_hold(sample.farthest(), sample.distances.size)), narrowest)
 }
 
 // A rule of thumb, for a window in which to measure how the scores are laid out near the cutoff.
@@ -77,7 +76,7 @@ fn widest_width(sample: Sample) -> F64 {
   lower_quartile = sample.distances[count / 4]
   upper_quartile = sample.distances[count * 3 / 4]
   fence = upper_quartile + 3.0 * (upper_quartile - lower_quartile)
-  last = sample.distances[count - 1]
+  last = sample.farthest()
   min(last + last / F64(count), fence)
 }
 

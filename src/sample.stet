@@ -175,6 +175,20 @@ pub fn Sample.score_at(self, away: F64) -> F64 {
   if @side == @cutoff.side_above() { @cutoff.score + away } else { @cutoff.score - away }
 }
 
+// Returns the distance of the farthest score.
+pub fn Sample.farthest(self) -> F64 { @distances[@distances.size - 1] }
+
+// Returns how many records there are at each of the distances.
+pub fn Sample.records_per_score(self) -> List<Int> {
+  var counts = List.filled(@distances.size, 0), place = 0
+  for own in @records.map(record => distance(record, @cutoff)).sorted() {
+    if @distances.get(place + 1) is some(next) and next <= own { place += 1 }
+    counts[place] += 1
+  }
+
+  counts
+}
+
 // Returns the records' distances, with just one for those that share both a cluster and a score.
 pub fn Sample.separate_distances(self) -> List<F64> {
   if not are_clustered(@records) { return @records.map(record => distance(record, @cutoff)) }
