@@ -5,6 +5,11 @@
 import ./design { Cutoff, Record }
 import ./ties { tie_tolerance }
 
+// No list in a running program has more items than this, but a list in a proof can have any number.
+// So a proof that hands a list to ordinary code, or keeps it in a `List`, needs this bound. It
+// rules out no study.
+pub const longest_list = 1 << 48
+
 // Says that one side's records have exactly `count` distinct scores in the window of this width.
 pub spec fn has_distinct(records: [Record], cutoff: Cutoff, width: F64, count: Int) -> Bool {
   any marks: List<F64> {
@@ -57,7 +62,7 @@ pub spec fn blur(records: [Record], cutoff: Cutoff) -> F64 {
 
 spec fn ties_among(sorted: [F64], upper_quartile: F64, rounding: F64) -> F64 {
   opaque
-  if sorted.size <= 1 << 48 and tie_tolerance(sorted, upper_quartile, rounding) is some(size) {
+  if sorted.size <= longest_list and tie_tolerance(sorted, upper_quartile, rounding) is some(size) {
     size
   } else {
     0.0
@@ -110,7 +115,7 @@ pub proof fn four_within(records: [Record], cutoff: Cutoff, reach: F64, width: F
 
 // A window's marks are the first few of its side's.
 pub proof fn nearest_marks(marks: [F64], records: [Record], cutoff: Cutoff, width: F64) {
-  require are_marks(marks, records, cutoff, F64.infinity()), marks.size <= 1 << 48
+  require are_marks(marks, records, cutoff, F64.infinity()), marks.size <= longest_list
 
   spec limit = limit_of(records, cutoff, width)
   spec count = marks.count(mark => mark < limit)

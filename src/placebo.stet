@@ -2,6 +2,7 @@
 
 import ./clusters { are_clustered }
 import ./design { Cutoff, Problem, Record, check_records, records_on }
+import ./distinct { longest_list }
 import ./fitting { jump_if_any, jump_in_outcome }
 import ./left_out { LeftOut }
 import ./jump { Jump }
@@ -228,7 +229,7 @@ proof fn known_are_the_same(
   y: [F64?],
   count: Int,
 ) {
-  require a.size == b.size == x.size == y.size, 0 <= count <= a.size <= 1 << 48
+  require a.size == b.size == x.size == y.size, 0 <= count <= a.size <= longest_list
   require every i in 0..a.size {
     identical(b[i], Record { ..a[i], outcome: b[i].outcome })
       and (identical(x[i], y[i]) or not left_out.keeps(a[i]))
