@@ -1,6 +1,6 @@
 // Estimates the jump at a cutoff.
 
-import ./design { Cutoff, Problem, Record, records_on }
+import ./design { Cutoff, Problem, Record, all_follow_rule, records_on }
 import ./effect { Effect, effect_size }
 import ./fitting { fit_side, fit_sides }
 import ./jump { Jump, Line }
@@ -64,6 +64,7 @@ pub fn estimate(records: [Record], cutoff: Cutoff, options: Options) -> Estimate
       )
   }
 
+  claim if succeeds and all_follow_rule(records, cutoff) { result.treatment_jump.is_exactly(1.0) }
   claim if succeeds and outcome_kind(used) == :yes_no {
     result.outcome_jump.admits_doubt(options.confidence)
   }

@@ -2,7 +2,7 @@
 
 import ./bandwidth { choose_width }
 import ./clusters { are_clustered }
-import ./design { Cutoff, Problem, Record, Side, records_on }
+import ./design { Cutoff, Problem, Record, Side, all_follow_rule, records_on }
 import ./distinct { clusters_among, has_distinct, how_far, limit_of, within }
 import ./jump { Fit, Jump, has_same_difference }
 import ./options { Options }
@@ -27,6 +27,15 @@ pub fn fit_sides(
       ) returns b
       and identical(result.0, a)
       and identical(result.1, b)
+  }
+
+  claim if succeeds and all_follow_rule(records, cutoff) {
+    result.0.treatment.is_exactly(0.0) and result.1.treatment.is_exactly(1.0)
+  }
+
+  prove if all_follow_rule(records, cutoff) {
+    records_on(:ineligible, records, cutoff).all(record => not record.is_treated)
+      and records_on(:eligible, records, cutoff).all(record => record.is_treated)
   }
 
   map_samples(
