@@ -1,7 +1,7 @@
 import discontinuity
 import discontinuity { Cutoff, Options, Record, Rule, analyze, estimate }
 import random
-import ./studies { dropped_by_hand, fifty, one_if, whole_numbers }
+import ./studies { dropped_by_hand, fifty, one_if, whole_numbers, wobble }
 
 fn logistic(x: F64) -> F64 { 1.0 / (1.0 + (-x).exp()) }
 
@@ -9,7 +9,7 @@ fn logistic(x: F64) -> F64 { 1.0 / (1.0 + (-x).exp()) }
 fn committee() -> List<Record> {
   whole_numbers(0, 99).flat_map(score => List.filled_by(100, i => Record {
     score,
-    outcome: 0.3 * score + F64(7 * i % 11) - 5.0,
+    outcome: 0.3 * score + wobble(i, 5.0),
     is_treated: F64(i) < (100.0 * logistic((score - 49.5) / 2.0)).round(),
   }))
 }

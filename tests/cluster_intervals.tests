@@ -2,8 +2,8 @@
 
 import discontinuity { Cutoff, Jump, Line, Options, Record, Report, Rule, Trait, analyze, estimate }
 import random
-import ./studies { drawn_schools, fifty, graded_schools, numbered, one_if, shared_schools }
-import ./studies { sharp, step, unclustered, whole_numbers, zero }
+import ./studies { drawn_schools, fifty, graded_schools, numbered, one_if, shared_schools, sharp }
+import ./studies { step, unclustered, whole_numbers, zero }
 
 test "schools of identical records get the intervals of one record for each school" {
   options = Options { width: 20.0 }

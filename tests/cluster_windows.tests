@@ -4,9 +4,8 @@ import discontinuity
 import discontinuity { Cutoff, Options, Record, Rule, Shortage, Side, Trait }
 import discontinuity { analyze, check_bunching, check_false_cutoffs, check_traits, estimate }
 import random
-import ./studies {
-  banded, fifty, graded_schools, noisy_study, numbered, sharp, unclustered, whole_numbers, zero,
-}
+import ./studies { banded, fifty, graded_schools, noisy_study, numbered, sharp, unclustered }
+import ./studies { whole_numbers, zero }
 
 fn shortage(side: Side, found: Int) -> Shortage { Shortage { side, found, needed: 4 } }
 

@@ -1,7 +1,7 @@
 import discontinuity
 import discontinuity { Cutoff, EffectSize, Estimate, Options, Record, Rule, estimate }
 import random
-import ./studies { noisy_study, sharp, uniform_scores, whole_numbers, zero }
+import ./studies { noisy_study, uniform_scores, whole_numbers, zero }
 
 // The treatment adds 2. Keen people are likelier to take it, and do better anyway.
 fn fuzzy_study(seed: Int, count: Size, share_below: F64, share_above: F64) -> List<Record> {

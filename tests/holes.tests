@@ -2,8 +2,8 @@
 
 import discontinuity { IntervalWarning, Options, Record, Side, estimate }
 import random
-import ./studies { coarse_curve, dropped_by_hand, expect_effect, fifty, sharp, whole_numbers }
-import ./studies { uniform_scores, wobble, zero }
+import ./studies { coarse_curve, dropped_by_hand, expect_effect, fifty, sharp, uniform_scores }
+import ./studies { whole_numbers, wobble, zero }
 
 fn few_scores(side: Side) -> IntervalWarning { IntervalWarning { kind: :few_scores, side } }
 

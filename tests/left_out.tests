@@ -2,8 +2,8 @@
 
 import discontinuity { Cutoff, Distance, Options, Record, Rule, Shortage }
 import discontinuity { check_bunching, estimate }
-import ./studies { dropped_by_hand, fifty, flair, nudged, one_if, sharp, step, wayward_schools }
-import ./studies { expect_digits, expect_effect, whole_numbers, zero }
+import ./studies { dropped_by_hand, expect_digits, expect_effect, fifty, nudged, one_if, sharp }
+import ./studies { step, wayward_schools, whole_numbers, wobble, zero }
 
 test "leaving out the nudged records takes their bias out of the effect" {
   (reach, count, effect) = each<(Distance?, Int, [F64; 3])>(
@@ -54,7 +54,11 @@ test "a distance isn't negative, a NaN or an infinity" {
 test "a record that's further only by rounding is left out too" {
   records = List.filled_by(71 * 11, i => {
     score = F64(i / 11) / 10.0
-    Record { score, outcome: score + flair(i) + 4.0 * one_if(score < 3.5), is_treated: score < 3.5 }
+    Record {
+      score,
+      outcome: score + wobble(i, 5.0) + 4.0 * one_if(score < 3.5),
+      is_treated: score < 3.5,
+    }
   })
 
   options = Options { width: 1.95, leave_out_within: 0.1 }

@@ -3,11 +3,11 @@
 import discontinuity { Cutoff, Estimate, Finding, Options, Record, Rule, Shortage, Trait, Width }
 import discontinuity { analyze, check_bunching, check_false_cutoffs, check_traits, estimate }
 import random
-import ./studies { drawn_schools, dropped_by_hand, expect_digits, fifty, flair, nudged, one_if }
-import ./studies { unclustered, wayward_schools }
+import ./studies { drawn_schools, dropped_by_hand, expect_digits, fifty, nudged, one_if }
+import ./studies { unclustered, wayward_schools, wobble }
 
 fn flairs() -> Trait {
-  Trait { name: "flair", values: List.filled_by(1100, i => flair(i)) }
+  Trait { name: "flair", values: List.filled_by(1100, i => wobble(i, 5.0)) }
 }
 
 fn expect_passed(finding: Finding, wanted: [F64]) {

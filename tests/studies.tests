@@ -36,6 +36,23 @@ pub fn one_if(has_event: Bool) -> F64 {
   if has_event { 1.0 } else { 0.0 }
 }
 
+// Noise that runs evenly from -size to size in each 11 records.
+pub fn wobble(i: Int, size: F64 = 1.0) -> F64 { F64(7 * i % 11 - 5) * size / 5.0 }
+
+// Each whole score has `count` records, and those from `start` up are treated. `outcome_of` is
+// given a record's score, and its number among those with that score.
+pub fn whole_scored(
+  from: Int,
+  to: Int,
+  count: Size,
+  outcome_of: fn(F64, Int) -> F64,
+  start: F64 = 50.0,
+) -> List<Record> {
+  whole_numbers(from, to).flat_map(score => List.filled_by(count, i => {
+    Record { score, outcome: outcome_of(score, i), is_treated: score >= start }
+  }))
+}
+
 // Record i of 200 has the score i / 2, and everyone follows the rule.
 pub fn evenly_scored(outcome_of: fn(Int) -> F64) -> List<Record> {
   List.filled_by(200, i => {
@@ -56,7 +73,7 @@ fn pupil(school: Int, score: F64, noise: F64) -> Record {
 pub fn graded_schools(size: Size) -> List<Record> {
   List.filled_by(200 * size, i => {
     school = i / size
-    pupil(school, F64(school) / 2.0, F64(7 * school % 11 - 5))
+    pupil(school, F64(school) / 2.0, wobble(school, 5.0))
   })
 }
 
@@ -64,7 +81,7 @@ pub fn graded_schools(size: Size) -> List<Record> {
 pub fn shared_schools(shock: F64) -> List<Record> {
   List.filled_by(12 * 40, i => {
     (school, score) = (i / 40, 30 + i % 40)
-    noise = F64((7 * score + 3 * school * school) % 11 - 5)
+    noise = wobble(score + 2 * school * school, 5.0)
     pupil(school, F64(score), noise + shock * F64(school))
   })
 }
@@ -73,7 +90,7 @@ pub fn shared_schools(shock: F64) -> List<Record> {
 pub fn banded(cluster_of: fn(Int) -> Int) -> List<Record> {
   List.filled_by(1100, i => {
     score = F64(i / 11)
-    outcome = 0.3 * score + F64(7 * (i % 11) % 11 - 5)
+    outcome = 0.3 * score + wobble(i, 5.0)
     Record { score, outcome, is_treated: score >= 50.0, cluster: cluster_of(i / 11) }
   })
 }
@@ -102,15 +119,13 @@ pub fn numbered(records: [Record]) -> List<Record> {
   List.filled_by(records.size, i => Record { ..records[i], cluster: i })
 }
 
-// Each whole mark from 0 to 99 has 11 records, and this is the trait of record i.
-pub fn flair(i: Int) -> F64 { F64(7 * (i % 11) % 11 - 5) }
-
-// Those with a mark of 48 or 49 and a flair over 0 were nudged to 50.
+// Each whole mark from 0 to 99 has 11 records, whose flair adds to their outcome. Those with a mark
+// of 48 or 49 and a flair over 0 were nudged to 50.
 pub fn nudged() -> List<Record> {
   List.filled_by(1100, i => {
-    mark = F64(i / 11)
-    score = if 48.0 <= mark <= 49.0 and flair(i) > 0.0 { 50.0 } else { mark }
-    outcome = 0.3 * mark + flair(i) + 4.0 * one_if(score >= 50.0)
+    (mark, flair) = (F64(i / 11), wobble(i, 5.0))
+    score = if 48.0 <= mark <= 49.0 and flair > 0.0 { 50.0 } else { mark }
+    outcome = 0.3 * mark + flair + 4.0 * one_if(score >= 50.0)
     Record { score, outcome, is_treated: score >= 50.0 }
   })
 }
@@ -120,7 +135,7 @@ pub fn wayward_schools() -> List<Record> {
   List.filled_by(12 * 40, i => {
     (school, score) = (i / 40, 30 + i % 40)
     is_treated = school < 2 or (school < 10 and score >= 50)
-    noise = F64((7 * score + 3 * school * school) % 11 - 5)
+    noise = wobble(score + 2 * school * school, 5.0)
     outcome = 0.3 * F64(score) + noise + 4.0 * one_if(is_treated)
     Record { score: F64(score), outcome, is_treated, cluster: school }
   })
@@ -135,24 +150,22 @@ pub fn expect_digits(found: [F64], wanted: [F64]) {
   for i, number in wanted { expect found[i].is_near(number, 5e-4 * number.abs() + 1e-9) }
 }
 
-// Noise that runs evenly from -1 to 1 in each 11 records.
-pub fn wobble(i: Int) -> F64 { F64(7 * i % 11 - 5) / 5.0 }
+// It climbs ever faster up to 50, and is level from there, with no jump.
+pub fn strong_curve(score: F64) -> F64 { 10.0 * (0.5 * min(score - 50.0, 0.0)).exp() }
 
-// Each whole score from 40 to 59 has 110 records. The outcome climbs ever faster up to 50, and is
-// level from there, with no jump.
 pub fn coarse_curve() -> List<Record> {
-  whole_numbers(40, 59).flat_map(score => List.filled_by(110, i => {
-    outcome = 10.0 * (0.5 * min(score - 50.0, 0.0)).exp() + wobble(i)
-    Record { score, outcome, is_treated: score >= 50.0 }
-  }))
+  whole_scored(40, 59, 110, (score, i) => strong_curve(score) + wobble(i))
 }
 
 // Each whole mark has `count` records, and the treatment adds 4 from the mark `start` up.
-pub fn marks(from: Int, to: Int, count: Size, start: F64 = 50.0) -> List<Record> {
-  whole_numbers(from, to).flat_map(score => List.filled_by(count, i => {
-    is_treated = score >= start
-    Record { score, outcome: 0.3 * score + wobble(i) + 4.0 * one_if(is_treated), is_treated }
-  }))
+pub fn marks(from: Int, to: Int, count: Size, start: F64 = 50.0, noise: F64 = 1.0) -> List<Record> {
+  whole_scored(
+    from,
+    to,
+    count,
+    (mark, i) => 0.3 * mark + wobble(i, noise) + 4.0 * one_if(mark >= start),
+    start,
+  )
 }
 
 pub fn expect_effect(found: Estimate, wanted: [F64]) {

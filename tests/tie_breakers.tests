@@ -4,7 +4,7 @@ import discontinuity { Cutoff, IntervalWarning, Options, Record, Report, Rule, S
 import discontinuity { analyze, check_bunching, estimate }
 import random
 import ./studies { coarse_curve, expect_digits, expect_effect, fifty, one_if, sharp, step }
-import ./studies { whole_numbers, wobble, zero }
+import ./studies { whole_numbers, whole_scored, wobble, zero }
 
 // Each mark has 110 records in a row, and record i of those gains i millionths.
 fn with_lottery(records: [Record]) -> List<Record> {
@@ -14,11 +14,9 @@ fn with_lottery(records: [Record]) -> List<Record> {
 }
 
 fn even_marks() -> List<Record> {
-  whole_numbers(0, 99).flat_map(score => List.filled_by(110, i => {
-    is_treated = score >= 50.0
-    outcome = 10.0 * (score / 5.0).sin() + wobble(i) + 4.0 * one_if(is_treated)
-    Record { score, outcome, is_treated }
-  }))
+  whole_scored(0, 99, 110, (score, i) => {
+    10.0 * (score / 5.0).sin() + wobble(i) + 4.0 * one_if(score >= 50.0)
+  })
 }
 
 test "lottery numbers in millionths leave the intervals short, and the checks passed" {
@@ -60,8 +58,9 @@ test "drawn marks with up to a thousandth added get short intervals that hold th
 type Marks = u8 where it <= 12
 type Digits = u8 where 3 <= it <= 12
 
-// There are 2 to 26 marks on a side. The treated share climbs beside its jump, or is level.
-fn drawn_marks(edit rng: random.Rng) -> List<Record> {
+// There are 2 to 26 marks on a side, each with enough records to show a tie-breaker. The treated
+// share climbs beside its jump, or is level.
+fn drawn_crowded_marks(edit rng: random.Rng) -> List<Record> {
   (reach, least) = (2.0 + F64(rng.below(25)), 8 + rng.below(60))
   (bend, climb, has_clusters) = (rng.float().powi(3), 0.3 * F64(rng.below(2)), rng.chance(0.3))
   List
@@ -105,7 +104,7 @@ test "with a given width, a tie-breaker changes no count, no warning and no refu
   reach: Marks?,
 ) {
   var rng = random.new(seed)
-  marks = drawn_marks(edit rng)
+  marks = drawn_crowded_marks(edit rng)
   broken = with_draws(marks, digits, edit rng)
   cutoff = Cutoff { score: 0.0, rule: if is_below { Rule.below } else { Rule.at_or_above } }
   options = Options {
@@ -128,7 +127,7 @@ test "with chosen widths, a tie-breaker leaves nearly every report about as it i
   digits = each(3, 6, 9)
   var rng = random.new(2027), studies = 0, alike = 0
   while studies < 300 {
-    marks = drawn_marks(edit rng)
+    marks = drawn_crowded_marks(edit rng)
     plain = analyze(marks, zero) catch :too_few_scores(_) { continue }
     found = analyze(with_draws(marks, digits, edit rng), zero)
     studies += 1

@@ -44,7 +44,7 @@ test "a cluster that's only on the window's edge isn't counted, in tenths either
 
 // Whole scores around `origin`, with some missing. The treated share may be level or climb, and the
 // records may be in clusters that span the scores or are bands of them.
-fn drawn_marks(edit rng: random.Rng, origin: F64) -> List<Record> {
+fn drawn_patchy_marks(edit rng: random.Rng, origin: F64) -> List<Record> {
   (reach, most) = (8 + rng.below(25), [1, 3, 12, 40][rng.below(4)])
   (step, missing) = (1 + rng.below(2), [0.0, 0.0, 0.3][rng.below(3)])
   (bend, spread, clustering) = (rng.float().powi(3), [0.01, 1.0, 4.0][rng.below(3)], rng.below(4))
@@ -99,7 +99,7 @@ test "the scores' unit changes no count, no warning and no verdict" (
   reach: Marks?,
 ) {
   var rng = random.new(seed)
-  records = drawn_marks(edit rng, F64(origin))
+  records = drawn_patchy_marks(edit rng, F64(origin))
   score = F64(origin) - [0.0, 0.0, 0.5][rng.below(3)]
   age = Trait { name: "age", values: records.map(_ => rng.normal()) }
   answers = [1.0, 10.0, [100.0, 3.0, 0.7, 2.54][rng.below(4)]].map(divisor => {

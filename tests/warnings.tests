@@ -2,7 +2,8 @@ import discontinuity {
   Cutoff, Line, Options, Record, Rule, Side, Trait, IntervalWarning, analyze, estimate,
 }
 import random
-import ./studies { banded, evenly_scored, fifty, graded_schools, numbered, one_if, whole_numbers }
+import ./studies { banded, coarse_curve, evenly_scored, fifty, graded_schools, numbered, one_if }
+import ./studies { strong_curve, whole_numbers, whole_scored, wobble }
 
 fn five_costs(cost: F64) -> List<Record> {
   evenly_scored(i => cost * one_if([5, 20, 40, 160, 190].has(i)))
@@ -51,19 +52,13 @@ test "the same outcome in just half of a window isn't enough for a warning" {
   expect found.warnings == [few_outcomes(:eligible)]
 }
 
-// It climbs ever faster up to 50, and is level from there, with no jump.
-fn strong_curve(score: F64) -> F64 { 10.0 * (0.5 * min(score - 50.0, 0.0)).exp() }
-
-// Each whole score has `count` records, whose noise runs evenly from -5 to 5.
-fn whole_scored(from: Int, to: Int, count: Size, outcome_of: fn(F64, F64) -> F64) -> List<Record> {
-  whole_numbers(from, to).flat_map(score => List.filled_by(count, i => {
-    Record { score, outcome: outcome_of(score, F64(7 * i % 11 - 5)), is_treated: score >= 50.0 }
-  }))
+// Each whole score from 0 to 99 has 11 noisy records, and there's no jump.
+fn straight_line() -> List<Record> {
+  whole_scored(0, 99, 11, (score, i) => 0.3 * score + wobble(i, 5.0))
 }
 
 test "coarse scores on a strong curve are warned of, on the side that has only the minimum" {
-  records = whole_scored(40, 59, 110, (score, noise) => strong_curve(score) + noise / 5.0)
-  text = "{analyze(records, fifty)}"
+  text = "{analyze(coarse_curve(), fifty)}"
   lines = text.lines()
   expect lines[0] == "Effect of treatment: 2.898 (0.7775 to 2.898)"
   expect lines[3].ends_with(" 5 distinct scores") and lines[4].ends_with(" 6 distinct scores")
@@ -74,7 +69,7 @@ test "coarse scores on a strong curve are warned of, on the side that has only t
 }
 
 test "a window that's given is warned of if it holds just the minimum, whatever that is" {
-  records = whole_scored(0, 99, 11, (score, noise) => 0.3 * score + noise)
+  records = straight_line()
   roomy = estimate(records, fifty, Options { width: 6.5 })
   expect (roomy.ineligible_line.distinct_scores, roomy.eligible_line.distinct_scores) == (6, 7)
   expect roomy.warnings.is_empty()
@@ -85,8 +80,7 @@ test "a window that's given is warned of if it holds just the minimum, whatever 
 }
 
 test "warnings are given even if the effect is withheld" {
-  records = whole_scored(0, 99, 11, (score, noise) => 0.3 * score + noise)
-    .map(record => Record { ..record, is_treated: false })
+  records = straight_line().map(record => Record { ..record, is_treated: false })
   found = estimate(records, fifty, Options { width: 2.0 })
   expect found.effect is :withheld(_)
   expect found.warnings == [few_scores(:ineligible), few_scores(:eligible)]
@@ -112,7 +106,7 @@ test "the ineligible side's warnings come first, and within a side few outcomes 
 
 test "false cutoffs and traits get no warnings" {
   // The outcome is constant at the false cutoff, and the trait is known at five scores on a side.
-  records = whole_scored(0, 99, 11, (score, noise) => if score < 40.0 { 0.3 } else { noise })
+  records = whole_scored(0, 99, 11, (score, i) => if score < 40.0 { 0.3 } else { wobble(i, 5.0) })
   values = records.map(record => if 45.0 <= record.score < 55.0 { 0.3 } else { none })
   options = Options { width: 8.0, false_cutoffs: [20.0] }
   report = analyze(records, fifty, [Trait { name: "patchy", values }], options)

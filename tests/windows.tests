@@ -1,7 +1,7 @@
 import discontinuity
 import discontinuity { Cutoff, MinDistinctScores, Options, Record, Rule, Side, estimate }
 import random
-import ./studies { fifty, noisy_study, sharp, step, uniform_scores, whole_numbers, zero }
+import ./studies { fifty, noisy_study, sharp, step, uniform_scores, whole_numbers, wobble, zero }
 
 // The mean width above the cutoff, over studies of a parabola.
 fn mean_width(count: Size, bend: F64, noise: F64) -> F64 {
@@ -73,7 +73,7 @@ test "the pilot window holds ten records too, though only five are near the cuto
   var records = List<Record>()
   for k, distance in distances {
     for score in [50.0 - distance, 50.0 + distance] {
-      records.push(Record { score, outcome: F64(7 * k % 11 - 5), is_treated: score >= 50.0 })
+      records.push(Record { score, outcome: wobble(k, 5.0), is_treated: score >= 50.0 })
     }
   }
 

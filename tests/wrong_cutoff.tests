@@ -2,17 +2,11 @@
 
 import discontinuity { Cutoff, Options, Record, Rule, Width, estimate }
 import random
-import ./studies { dropped_by_hand, expect_digits, expect_effect, fifty, marks, one_if }
-import ./studies { whole_numbers, wobble }
+import ./studies { dropped_by_hand, expect_digits, expect_effect, fifty, marks, one_if, wobble }
 
 const seventy = Cutoff { score: 70.0, rule: :at_or_above }
 
-fn treated_from(start: F64) -> List<Record> {
-  whole_numbers(40, 100).flat_map(score => List.filled_by(100, i => {
-    is_treated = score >= start
-    Record { score, outcome: 0.3 * score + 5.0 * wobble(i) + 4.0 * one_if(is_treated), is_treated }
-  }))
-}
+fn treated_from(start: F64) -> List<Record> { marks(40, 100, 100, start, noise: 5.0) }
 
 test "there's no effect if treatment starts at another score, and the reason fits the numbers" {
   start = each(65..=75)
