@@ -1,6 +1,7 @@
 import discontinuity
 import discontinuity { Cutoff, Options, Record, Rule, analyze, estimate }
 import random
+import ./answers { expect_withheld }
 import ./studies { dropped_by_hand, fifty, one_if, whole_numbers, wobble }
 
 fn logistic(x: F64) -> F64 { 1.0 / (1.0 + (-x).exp()) }
@@ -99,13 +100,7 @@ test "a smooth change without noise gives no effect, whatever the rule and the w
   }))
 
   options = Options { width, min_distinct_scores: Int(minimum) }
-  found = estimate(records, Cutoff { score: 0.0, rule }, options)
-  jump = found.treatment_jump
-  expect found.effect is :withheld(reason) and match reason {
-    :small_treatment_jump => jump.value.abs() < 0.05
-    :uncertain_treatment_jump => jump.low <= 0.0 <= jump.high
-    :smooth_treatment_change => jump.value.abs() >= 0.05 and not (jump.low <= 0.0 <= jump.high)
-  }
+  expect_withheld(estimate(records, Cutoff { score: 0.0, rule }, options))
 }
 
 test "a climb over a few whole scores gives no effect, though each has many records" {

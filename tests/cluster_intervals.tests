@@ -2,6 +2,7 @@
 
 import discontinuity { Cutoff, Jump, Line, Options, Record, Report, Rule, Trait, analyze, estimate }
 import random
+import ./answers { jumps_in }
 import ./studies { drawn_schools, fifty, graded_schools, numbered, one_if, shared_schools, sharp }
 import ./studies { step, unclustered, whole_numbers, zero }
 
@@ -63,17 +64,6 @@ test "what a cluster has in common on both sides cancels from the jump" {
   expect "{analyze(unclustered(shared_schools(shock)), fifty, [], options)}".contains(
     "Jump in outcome: 4.793 {interval}"
   )
-}
-
-fn jumps_in(report: Report) -> List<Jump?> {
-  findings =
-    report.false_cutoffs.map(check => check.finding) + report.traits.map(check => check.finding)
-  var jumps: List<Jump?> = [report.estimate.outcome_jump, report.estimate.treatment_jump]
-  for finding in findings {
-    jumps.push(if finding is :passed(jump) | :suspicious(jump) { jump } else { none })
-  }
-
-  jumps
 }
 
 fn expect_same_jumps(a: Report, b: Report) {

@@ -1,7 +1,8 @@
 // Numbers at the ends of what a float can hold.
 
 import discontinuity
-import discontinuity { Cutoff, Finding, Jump, Options, Record, Report, Rule, Trait, analyze }
+import discontinuity { Cutoff, Jump, Options, Record, Report, Rule, Trait, analyze }
+import ./answers { findings_in, jumps_in }
 import ./studies { unclustered, whole_numbers }
 
 fn expect_sound_jump(jump: Jump) {
@@ -14,10 +15,6 @@ fn expect_sound_jump(jump: Jump) {
   expect 0.0 <= jump.p_value <= 1.0
 }
 
-fn findings(report: Report) -> List<Finding> {
-  report.false_cutoffs.map(check => check.finding) + report.traits.map(check => check.finding)
-}
-
 // Looks at every number in a report.
 fn expect_sound(report: Report) {
   found = report.estimate
@@ -25,8 +22,7 @@ fn expect_sound(report: Report) {
     expect line.level.is_finite() and line.slope.is_finite() and line.width.is_finite()
   }
 
-  expect_sound_jump(found.outcome_jump)
-  expect_sound_jump(found.treatment_jump)
+  for jump in jumps_in(report).filter_map(each => each) { expect_sound_jump(jump) }
   if found.effect is :estimated(size) {
     expect size.value.is_finite() and size.low.is_finite() and size.high.is_finite()
   }
@@ -35,10 +31,6 @@ fn expect_sound(report: Report) {
   expect bunching.ineligible_density.is_finite() and bunching.eligible_density.is_finite()
   expect bunching.width.is_finite() and 0.0 <= bunching.p_value <= 1.0
   expect report.false_cutoffs.all(check => check.score.is_finite())
-  for finding in findings(report) {
-    if finding is :passed(jump) | :suspicious(jump) { expect_sound_jump(jump) }
-  }
-
   expect not "{report}".contains("NaN")
 }
 
@@ -98,7 +90,7 @@ test "units from tiny to vast give a finite answer, with every check run" {
   column = Trait { name: "wave", values: records.map(record => record.outcome.abs()) }
   report = analyze(records, Cutoff { score: 0.0, rule: each(Rule.all) }, [column])
   expect_sound(report)
-  expect not findings(report).any(finding => finding is :untested(_))
+  expect not findings_in(report).any(finding => finding is :untested(_))
 }
 
 test "a slope or a density too large for a float is refused" {

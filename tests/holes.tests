@@ -1,11 +1,10 @@
 // Windows beside a hole in the scores, whether records were left out or the data has none there.
 
-import discontinuity { IntervalWarning, Options, Record, Side, estimate }
+import discontinuity { Options, Record, estimate }
 import random
-import ./studies { coarse_curve, dropped_by_hand, expect_effect, fifty, sharp, uniform_scores }
-import ./studies { whole_numbers, wobble, zero }
-
-fn few_scores(side: Side) -> IntervalWarning { IntervalWarning { kind: :few_scores, side } }
+import ./answers { expect_effect, few_scores }
+import ./studies { coarse_curve, dropped_by_hand, fifty, sharp, uniform_scores, whole_numbers }
+import ./studies { wobble, zero }
 
 test "a width that holds five scores past the left-out ones stands, and is warned of" {
   found = estimate(coarse_curve(), fifty, Options { width: 8.0, leave_out_within: 2.0 })

@@ -2,7 +2,8 @@
 
 import discontinuity { Bunching, Cutoff, check_bunching }
 import random
-import ./studies { expect_digits, fifty, numbered, sharp, step, whole_numbers }
+import ./answers { expect_digits }
+import ./studies { fifty, numbered, sharp, step, whole_numbers }
 
 fn looks_bunched(scores: [F64], cutoff: F64) -> Bool {
   check_bunching(sharp(scores, step), Cutoff { score: cutoff, rule: :at_or_above }).is_suspicious

@@ -2,8 +2,9 @@
 
 import discontinuity { Cutoff, Distance, Options, Record, Rule, Shortage }
 import discontinuity { check_bunching, estimate }
-import ./studies { dropped_by_hand, expect_digits, expect_effect, fifty, nudged, one_if, sharp }
-import ./studies { step, wayward_schools, whole_numbers, wobble, zero }
+import ./answers { expect_digits, expect_effect }
+import ./studies { dropped_by_hand, fifty, nudged, one_if, sharp, step, wayward_schools }
+import ./studies { whole_numbers, wobble, zero }
 
 test "leaving out the nudged records takes their bias out of the effect" {
   (reach, count, effect) = each<(Distance?, Int, [F64; 3])>(

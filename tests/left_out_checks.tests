@@ -1,18 +1,14 @@
 // Leaving the records nearest the cutoff out of the checks, and out of a whole report.
 
-import discontinuity { Cutoff, Estimate, Finding, Options, Record, Rule, Shortage, Trait, Width }
+import discontinuity { Cutoff, Estimate, Options, Record, Rule, Shortage, Trait, Width }
 import discontinuity { analyze, check_bunching, check_false_cutoffs, check_traits, estimate }
 import random
-import ./studies { drawn_schools, dropped_by_hand, expect_digits, fifty, nudged, one_if }
-import ./studies { unclustered, wayward_schools, wobble }
+import ./answers { expect_passed }
+import ./studies { drawn_schools, dropped_by_hand, fifty, nudged, one_if, unclustered }
+import ./studies { wayward_schools, wobble }
 
 fn flairs() -> Trait {
   Trait { name: "flair", values: List.filled_by(1100, i => wobble(i, 5.0)) }
-}
-
-fn expect_passed(finding: Finding, wanted: [F64]) {
-  :passed(jump) = finding else panic("it didn't pass")
-  expect_digits([jump.value, jump.low, jump.high], wanted)
 }
 
 test "a trait that jumps for the nudged records passes without them" {

@@ -1,15 +1,9 @@
 // The checks don't report their windows' records, so these tests look for a record's influence.
 
-import discontinuity { Cutoff, Finding, Jump, Options, Record, Rule, Side, Trait }
+import discontinuity { Cutoff, Options, Record, Rule, Side, Trait }
 import discontinuity { check_bunching, check_false_cutoffs, check_traits }
+import ./answers { jump_of }
 import ./studies { one_if, sharp, whole_numbers, zero }
-
-fn jump_of(finding: Finding) -> Jump {
-  match finding {
-    :passed(jump) | :suspicious(jump) => jump
-    :untested(problem) => panic("untested, since {problem}")
-  }
-}
 
 // Coarse scores and a sharp bend, which ask for the narrowest window.
 fn bent() -> List<Record> { sharp(whole_numbers(-40, 40).repeat(50), x => x * x) }

@@ -2,7 +2,8 @@
 
 import discontinuity { Cutoff, Options, Problem, Record, Shortage, Side, Trait }
 import discontinuity { analyze, check_false_cutoffs, check_traits, estimate }
-import ./studies { expect_digits, fifty, marks, numbered, sharp, step, whole_numbers, zero }
+import ./answers { expect_passed }
+import ./studies { fifty, marks, numbered, sharp, step, whole_numbers, zero }
 
 fn too_few_scores(side: Side, found: Int) -> Problem {
   :too_few_scores(Shortage { side, found, needed: 5 })
@@ -39,8 +40,7 @@ test "a side that's too short is refused only by a check that needs it" {
 
   checks = check_false_cutoffs(records, fifty, Options { width: 10.0, false_cutoffs: [48.5, 65.5] })
   expect checks[0].finding == :untested(too_few_scores(:ineligible, 2))
-  :passed(jump) = checks[1].finding else panic("it didn't pass")
-  expect_digits([jump.value, jump.low, jump.high], [0.0, -0.5979, 0.5979])
+  expect_passed(checks[1].finding, [0.0, -0.5979, 0.5979])
 }
 
 // The ineligible side's curve would hang on its one far record.

@@ -1,6 +1,6 @@
 // Made-up studies for the other tests.
 
-import discontinuity { Cutoff, Estimate, Record }
+import discontinuity { Cutoff, Record }
 import random
 
 pub const zero = Cutoff { score: 0.0, rule: :at_or_above }
@@ -145,11 +145,6 @@ pub fn dropped_by_hand(records: [Record], reach: F64) -> List<Record> {
   records.filter(record => (record.score - 50.0).abs() > reach)
 }
 
-// Compares numbers as a report's four digits would.
-pub fn expect_digits(found: [F64], wanted: [F64]) {
-  for i, number in wanted { expect found[i].is_near(number, 5e-4 * number.abs() + 1e-9) }
-}
-
 // It climbs ever faster up to 50, and is level from there, with no jump.
 pub fn strong_curve(score: F64) -> F64 { 10.0 * (0.5 * min(score - 50.0, 0.0)).exp() }
 
@@ -166,9 +161,4 @@ pub fn marks(from: Int, to: Int, count: Size, start: F64 = 50.0, noise: F64 = 1.
     (mark, i) => 0.3 * mark + wobble(i, noise) + 4.0 * one_if(mark >= start),
     start,
   )
-}
-
-pub fn expect_effect(found: Estimate, wanted: [F64]) {
-  :estimated(size) = found.effect else panic("the effect was withheld")
-  expect_digits([size.value, size.low, size.high], wanted)
 }

@@ -1,10 +1,11 @@
 // Whole marks with a tiny number added to each, as when a lottery breaks ties.
 
-import discontinuity { Cutoff, IntervalWarning, Options, Record, Report, Rule, Shortage }
+import discontinuity { Cutoff, Options, Record, Report, Rule, Shortage }
 import discontinuity { analyze, check_bunching, estimate }
 import random
-import ./studies { coarse_curve, expect_digits, expect_effect, fifty, one_if, sharp, step }
-import ./studies { whole_numbers, whole_scored, wobble, zero }
+import ./answers { expect_digits, expect_effect, few_scores }
+import ./studies { coarse_curve, fifty, one_if, sharp, step, whole_numbers, whole_scored, wobble }
+import ./studies { zero }
 
 // Each mark has 110 records in a row, and record i of those gains i millionths.
 fn with_lottery(records: [Record]) -> List<Record> {
@@ -182,7 +183,7 @@ test "part of a split mark counts toward a line's minimum of scores" {
   found = estimate(split_marks(46), splitting, Options { width: 8.0 })
   expect_effect(found, [4.172, 3.41, 5.261])
   expect (found.ineligible_line.record_count, found.ineligible_line.distinct_scores) == (47, 5)
-  expect found.warnings == [IntervalWarning { kind: :few_scores, side: :ineligible }]
+  expect found.warnings == [few_scores(:ineligible)]
 }
 
 test "the check for bunching needs a side's minimum of scores without the split mark" {

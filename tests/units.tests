@@ -1,11 +1,9 @@
 // The same study, with its scores in another unit.
 
-import discontinuity {
-  Cutoff, Finding, IntervalWarning, Options, Record, Report, Rule, Side, Trait,
-}
-import discontinuity { analyze, estimate }
+import discontinuity { Cutoff, Finding, Options, Record, Report, Rule, Trait, analyze, estimate }
 import random
-import ./studies { coarse_curve, expect_effect, one_if, wobble }
+import ./answers { expect_effect, few_clusters, few_scores, findings_in }
+import ./studies { coarse_curve, one_if, wobble }
 
 fn divided(records: [Record], divisor: F64) -> List<Record> {
   records.map(record => Record { ..record, score: record.score / divisor })
@@ -19,7 +17,7 @@ test "scores in tenths get the counts and the warning that whole ones do" {
   expect line.width.is_near(6.0 / divisor, 1e-12)
   expect (line.record_count, line.distinct_scores) == (550, 5)
   expect_effect(found, [2.898, 0.7775, 2.898])
-  expect found.warnings == [IntervalWarning { kind: :few_scores, side: :ineligible }]
+  expect found.warnings == [few_scores(:ineligible)]
 }
 
 test "a cluster that's only on the window's edge isn't counted, in tenths either" {
@@ -39,7 +37,7 @@ test "a cluster that's only on the window's edge isn't counted, in tenths either
   expect_effect(found, [3.731, 2.494, 4.571])
   expect (found.ineligible_line.record_count, found.eligible_line.record_count) == (63, 72)
   expect (found.ineligible_line.cluster_count, found.eligible_line.cluster_count) == (9, 9)
-  expect found.warnings == Side.all.map(side => IntervalWarning { kind: :few_clusters, side })
+  expect found.warnings == [few_clusters(:ineligible), few_clusters(:eligible)]
 }
 
 // Whole scores around `origin`, with some missing. The treated share may be level or climb, and the
@@ -82,9 +80,7 @@ fn unitless_parts(report: Report) -> List<Text> {
   parts.push("{found.left_out_count} {found.warnings}")
   parts.push(if found.effect is :withheld(reason) { "{reason}" } else { "estimated" })
   parts.push("{report.verdict()} {report.bunching.p_value.to_fixed(3)}")
-  parts
-    + report.false_cutoffs.map(check => kind_of(check.finding))
-    + report.traits.map(check => kind_of(check.finding))
+  parts + findings_in(report).map(finding => kind_of(finding))
 }
 
 type Marks = u8 where it <= 12

@@ -2,6 +2,7 @@ import discontinuity {
   Cutoff, Line, Options, Record, Rule, Side, Trait, IntervalWarning, analyze, estimate,
 }
 import random
+import ./answers { few_clusters, few_outcomes, few_scores }
 import ./studies { banded, coarse_curve, evenly_scored, fifty, graded_schools, numbered, one_if }
 import ./studies { strong_curve, whole_numbers, whole_scored, wobble }
 
@@ -23,10 +24,6 @@ test "a cost that five of 200 people have is warned of on both sides, and its ch
 test "a rare yes/no outcome gets no warning" {
   expect estimate(five_costs(1.0), fifty).warnings.is_empty()
 }
-
-fn few_outcomes(side: Side) -> IntervalWarning { IntervalWarning { kind: :few_outcomes, side } }
-
-fn few_scores(side: Side) -> IntervalWarning { IntervalWarning { kind: :few_scores, side } }
 
 test "one outcome that isn't 0 or 1 brings the warning to both sides" {
   var records = five_costs(1.0)
@@ -112,8 +109,6 @@ test "false cutoffs and traits get no warnings" {
   report = analyze(records, fifty, [Trait { name: "patchy", values }], options)
   expect report.verdict() == :passed and not "{report}".contains("Warning")
 }
-
-fn few_clusters(side: Side) -> IntervalWarning { IntervalWarning { kind: :few_clusters, side } }
 
 test "nine clusters in a window are few, and ten aren't" {
   report = analyze(graded_schools(30), fifty, [], Options { width: 5.0 })

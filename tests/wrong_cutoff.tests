@@ -2,7 +2,8 @@
 
 import discontinuity { Cutoff, Options, Record, Rule, Width, estimate }
 import random
-import ./studies { dropped_by_hand, expect_digits, expect_effect, fifty, marks, one_if, wobble }
+import ./answers { expect_digits, expect_effect, expect_withheld }
+import ./studies { dropped_by_hand, fifty, marks, one_if, wobble }
 
 const seventy = Cutoff { score: 70.0, rule: :at_or_above }
 
@@ -11,14 +12,7 @@ fn treated_from(start: F64) -> List<Record> { marks(40, 100, 100, start, noise: 
 test "there's no effect if treatment starts at another score, and the reason fits the numbers" {
   start = each(65..=75)
   found = estimate(treated_from(F64(start)), seventy)
-  if start == 70 { return expect_effect(found, [4.0, 3.1, 4.9]) }
-
-  jump = found.treatment_jump
-  expect found.effect is :withheld(reason) and match reason {
-    :small_treatment_jump => jump.value.abs() < 0.05
-    :uncertain_treatment_jump => jump.low <= 0.0 <= jump.high
-    :smooth_treatment_change => jump.value.abs() >= 0.05 and not (jump.low <= 0.0 <= jump.high)
-  }
+  if start == 70 { expect_effect(found, [4.0, 3.1, 4.9]) } else { expect_withheld(found) }
 }
 
 test "nor is there one if the records are in clusters, which may each have just one score" {

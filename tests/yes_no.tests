@@ -1,6 +1,7 @@
 import discontinuity
 import discontinuity { Jump, Options, Record, Trait, check_false_cutoffs, check_traits, estimate }
 import random
+import ./answers { findings_in, jump_of }
 import ./studies { evenly_scored, fifty, one_if, whole_numbers, zero }
 
 fn five_events() -> List<Record> { evenly_scored(i => one_if([5, 20, 40, 160, 190].has(i))) }
@@ -97,15 +98,7 @@ test "no yes/no interval has zero length, and each p-value goes with its interva
   options = Options { confidence: F64(percent) / 100.0 }
   column = Trait { name: "same", values: records.map(record => record.outcome) }
   report = discontinuity.analyze(records, fifty, [column], options)
-  var jumps: List<Jump> = [report.estimate.outcome_jump]
-  for finding in report.false_cutoffs.map(check => check.finding) + [report.traits[0].finding] {
-    match finding {
-      :passed(jump) | :suspicious(jump) => jumps.push(jump)
-      :untested(problem) => panic("untested, since {problem}")
-    }
-  }
-
-  for jump in jumps {
+  for jump in [report.estimate.outcome_jump] + findings_in(report).map(each => jump_of(each)) {
     expect jump.low < jump.high
     expect (jump.p_value < 1.0 - options.confidence) == not (jump.low <= 0.0 <= jump.high)
   }
