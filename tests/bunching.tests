@@ -1,6 +1,6 @@
 import discontinuity { Bunching, Cutoff, Options, Rule, Side, check_bunching }
 import random
-import ./studies { sharp, step, uniform_scores, whole_numbers, zero }
+import ./studies { percent_of, sharp, step, uniform_scores, whole_numbers, zero }
 
 fn check(scores: [F64], cutoff: Cutoff = zero) -> Bunching {
   check_bunching(sharp(scores, step), cutoff)
@@ -102,8 +102,7 @@ type Shape = bell | bell_tail | whole_bell | coarse_bell | skewed
 test "about 5 of 100 honest studies raise a false alarm" {
   set_time_limit(120s)
   shape = each(Shape.all)
-  var rng = random.new(5), alarms = 0
-  for _ in 0..400 {
+  alarms = percent_of(400, rng => {
     scores = List.filled_by(2000, _ => match shape {
       :bell => rng.normal()
       :bell_tail => rng.normal() - 1.5
@@ -112,10 +111,10 @@ test "about 5 of 100 honest studies raise a false alarm" {
       :skewed => rng.normal().exp() - 0.5
     })
 
-    if check(scores).is_suspicious { alarms += 1 }
-  }
+    check(scores).is_suspicious
+  }, seed: 5)
 
-  expect 8 <= alarms <= 34
+  expect 2.0 <= alarms <= 8.5
 }
 
 test "scores on a grid aren't bunched just because arithmetic left them slightly uneven" {
@@ -213,18 +212,17 @@ type Mixture = few_fine | few_fine_in_coarse_bell | fine_near_cutoff
 test "whole scores with some finer ones raise about 5 false alarms in 100" {
   set_time_limit(120s)
   mixture = each(Mixture.all)
-  var rng = random.new(5), alarms = 0
-  for _ in 0..200 {
+  alarms = percent_of(200, rng => {
     scores = List.filled_by(8000, _ => {
       x = (if mixture == :few_fine_in_coarse_bell { 2.5 } else { 20.0 }) * rng.normal() - 1.0
       is_fine = if mixture == :fine_near_cutoff { x.abs() < 2.5 } else { rng.chance(0.005) }
       if is_fine { x } else { x.round() }
     })
 
-    if check(scores).is_suspicious { alarms += 1 }
-  }
+    check(scores).is_suspicious
+  }, seed: 5)
 
-  expect 3 <= alarms <= 20
+  expect 1.5 <= alarms <= 10.0
 }
 
 test "firms whose sizes thin out smoothly aren't bunched at a cutoff of 20 staff" {
@@ -262,15 +260,14 @@ test "a crowded side is found, though all of it would fit in one of the other si
 }
 
 test "about 5 of 100 honest studies raise a false alarm, with 15 records in a long tail" {
-  var rng = random.new(5), alarms = 0
-  for _ in 0..400 {
+  alarms = percent_of(400, rng => {
     sizes = List.filled_by(300, _ => (1.0 / (1.0 - rng.float())).floor())
     found = check(sizes, Cutoff { score: 20.0, rule: :at_or_above }) catch :too_few_scores(_) {
-      continue
+      return false
     }
 
-    if found.is_suspicious { alarms += 1 }
-  }
+    found.is_suspicious
+  }, seed: 5)
 
-  expect 8 <= alarms <= 34
+  expect 2.0 <= alarms <= 8.5
 }

@@ -2,7 +2,7 @@ import discontinuity
 import discontinuity { Cutoff, Options, Record, Rule, analyze, estimate }
 import random
 import ./answers { expect_withheld }
-import ./studies { dropped_by_hand, fifty, one_if, whole_numbers, wobble }
+import ./studies { dropped_by_hand, fifty, one_if, percent_of, whole_numbers, wobble }
 
 fn logistic(x: F64) -> F64 { 1.0 / (1.0 + (-x).exp()) }
 
@@ -33,31 +33,28 @@ test "the report's reason for withholding fits the numbers beside it" {
   ]
 }
 
-// Returns the share of 500 drawn studies that are given an effect. `chance_at` is the chance of
+// Returns how many in 100 drawn studies are given an effect. `chance_at` is the chance of
 // treatment, by how far a score is above the cutoff.
-fn share_given(count: Size, chance_at: fn(F64) -> F64, options: Options = Options {}) -> F64 {
-  var rng = random.new(2027), given = 0
-  for _ in 0..500 {
+fn percent_given(count: Size, chance_at: fn(F64) -> F64, options: Options = Options {}) -> F64 {
+  percent_of(500, rng => {
     records = List.filled_by(count, _ => {
       score = 100.0 * rng.float()
       is_treated = rng.chance(chance_at(score - 50.0))
       Record { score, outcome: 0.3 * score + one_if(is_treated) + 5.0 * rng.normal(), is_treated }
     })
 
-    if estimate(records, fifty, options).effect is :estimated(_) { given += 1 }
-  }
-
-  F64(given) / 500.0
+    estimate(records, fifty, options).effect is :estimated(_)
+  })
 }
 
 test "a guideline with no firm rule seldom gives an effect, with few records or many" {
   set_time_limit(120s)
-  expect share_given(each(200, 1000, 5000), x => logistic(x / 2.0)) <= 0.08
+  expect percent_given(each(200, 1000, 5000), x => logistic(x / 2.0)) <= 8.0
 }
 
 test "a guideline with no firm rule seldom gives an effect with 20,000 records" {
   set_time_limit(120s)
-  expect share_given(20_000, x => logistic(x / 2.0)) <= 0.08
+  expect percent_given(20_000, x => logistic(x / 2.0)) <= 8.0
 }
 
 // Ways for the chance of treatment to change without a jump.
@@ -77,12 +74,12 @@ fn Curve.chance_at(self, x: F64) -> F64 {
 test "a smooth change of any shape seldom gives an effect" {
   set_time_limit(120s)
   curve = each(Curve.all)
-  expect share_given(4000, x => curve.chance_at(x)) <= 0.08
+  expect percent_given(4000, x => curve.chance_at(x)) <= 8.0
 }
 
 test "a wide window for the outcome doesn't make a jump of a climb" {
   set_time_limit(120s)
-  expect share_given(each(300, 2000), x => logistic(x / 2.0), Options { width: 50.0 }) <= 0.08
+  expect percent_given(each(300, 2000), x => logistic(x / 2.0), Options { width: 50.0 }) <= 8.0
 }
 
 type Minimum = u8 where 4 <= it <= 40
@@ -114,13 +111,13 @@ test "a climb over a few whole scores gives no effect, though each has many reco
 
 test "a real jump in treatment still gives its effect" {
   set_time_limit(120s)
-  expect share_given(5000, x => if x >= 0.0 { 0.6 } else { 0.2 }) >= 0.97
+  expect percent_given(5000, x => if x >= 0.0 { 0.6 } else { 0.2 }) >= 97.0
 }
 
 test "a real jump gives its effect when the treated share also slopes or curves" {
   set_time_limit(120s)
-  expect share_given(5000, x => 0.3 + 0.006 * x + 0.4 * one_if(x >= 0.0)) >= 0.97
-  expect share_given(5000, x => 0.3 * logistic(x / 2.0) + 0.7 * one_if(x >= 0.0)) >= 0.97
+  expect percent_given(5000, x => 0.3 + 0.006 * x + 0.4 * one_if(x >= 0.0)) >= 97.0
+  expect percent_given(5000, x => 0.3 * logistic(x / 2.0) + 0.7 * one_if(x >= 0.0)) >= 97.0
 }
 
 test "a real jump beside a climb gives its effect, whatever the minimum" (minimum: Minimum) {
@@ -134,7 +131,7 @@ test "a real jump beside a climb gives its effect, whatever the minimum" (minimu
 }
 
 test "a large jump gives its effect in a small study" {
-  expect share_given(500, x => if x >= 0.0 { 0.95 } else { 0.05 }) >= 0.95
+  expect percent_given(500, x => if x >= 0.0 { 0.95 } else { 0.05 }) >= 95.0
 }
 
 test "a real jump gives its effect if the scores are whole, and those at the cutoff are split" {
@@ -191,13 +188,13 @@ test "a smooth change of any shape seldom gives an effect when its middle is lef
   set_time_limit(120s)
   curve = each(Curve.all)
   options = Options { leave_out_within: each(2.0, 5.0) }
-  expect share_given(2000, x => curve.chance_at(x), options) <= 0.08
+  expect percent_given(2000, x => curve.chance_at(x), options) <= 8.0
 }
 
 test "a real jump still gives its effect when the nearest records are left out" {
   set_time_limit(120s)
   options = Options { width: 30.0, leave_out_within: 2.0 }
-  expect share_given(2000, x => if x >= 0.0 { 0.9 } else { 0.1 }, options) >= 0.97
+  expect percent_given(2000, x => if x >= 0.0 { 0.9 } else { 0.1 }, options) >= 97.0
 }
 
 test "those who are left out at the cutoff itself can't cost a firm rule its effect" (

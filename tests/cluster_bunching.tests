@@ -1,8 +1,7 @@
 // The check for bunching, in a study that has clusters.
 
 import discontinuity { Cutoff, Record, check_bunching }
-import random
-import ./studies { fifty, noisy_study, numbered, shared_schools, unclustered, zero }
+import ./studies { fifty, noisy_study, numbered, percent_of, shared_schools, unclustered, zero }
 
 test "clusters of copies are judged as one record for each" {
   single = numbered(noisy_study(each(0..5), 150))
@@ -20,11 +19,10 @@ test "clusters that all have the same scores don't look bunched for agreeing" {
   expect not check_bunching(records, cutoff).is_suspicious
 }
 
-// Returns how many of 100 drawn studies look bunched. Half of the scores within `reach` below the
+// Returns how many in 100 drawn studies look bunched. Half of the scores within `reach` below the
 // cutoff have their sign flipped.
-fn flagged(schools: Size, size: Size, is_score_shared: Bool, reach: F64) -> F64 {
-  var rng = random.new(2027), count = 0
-  for _ in 0..500 {
+fn percent_flagged_in_schools(schools: Size, size: Size, is_score_shared: Bool, reach: F64) -> F64 {
+  percent_of(500, rng => {
     var score = 0.0
     records = List.filled_by(schools * size, i => {
       if i % size == 0 or not is_score_shared {
@@ -35,18 +33,16 @@ fn flagged(schools: Size, size: Size, is_score_shared: Bool, reach: F64) -> F64 
       Record { score, outcome: 0.0, is_treated: score >= 0.0, cluster: i / size }
     })
 
-    if check_bunching(records, zero).is_suspicious { count += 1 }
-  }
-
-  F64(count) / 5.0
+    check_bunching(records, zero).is_suspicious
+  })
 }
 
 test "gaming by whole schools is found" {
   set_time_limit(120s)
-  expect flagged(1000, 10, true, 0.5) >= 90.0
+  expect percent_flagged_in_schools(1000, 10, true, 0.5) >= 90.0
 }
 
 test "gaming by pupils within a few large schools is found" {
   set_time_limit(120s)
-  expect flagged(20, 500, false, 0.2) >= 90.0
+  expect percent_flagged_in_schools(20, 500, false, 0.2) >= 90.0
 }

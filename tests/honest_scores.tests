@@ -3,7 +3,7 @@
 import discontinuity { Bunching, Cutoff, check_bunching }
 import random
 import ./answers { expect_digits }
-import ./studies { fifty, numbered, sharp, step, whole_numbers }
+import ./studies { fifty, numbered, percent_of, sharp, step, whole_numbers }
 
 fn looks_bunched(scores: [F64], cutoff: F64) -> Bool {
   check_bunching(sharp(scores, step), Cutoff { score: cutoff, rule: :at_or_above }).is_suspicious
@@ -108,14 +108,9 @@ test "no mix of bells looks bunched without noise, whether its scores are whole 
   expect not looks_bunched(if is_whole { scores.map(score => score.round()) } else { scores }, 0.0)
 }
 
-// Returns how many of 100 drawn studies look bunched.
-fn flagged(count: Size, cutoff: F64, draw: fn(edit random.Rng) -> F64) -> F64 {
-  var rng = random.new(2027), alarms = 0
-  for _ in 0..400 {
-    if looks_bunched(List.filled_by(count, _ => draw(edit rng)), cutoff) { alarms += 1 }
-  }
-
-  F64(alarms) / 4.0
+// Returns how many in 100 drawn studies look bunched.
+fn percent_flagged(count: Size, cutoff: F64, draw: fn(edit random.Rng) -> F64) -> F64 {
+  percent_of(400, rng => looks_bunched(List.filled_by(count, _ => draw(edit rng)), cutoff))
 }
 
 table Shape    | count: Size | cutoff: F64 {
@@ -128,7 +123,7 @@ table Shape    | count: Size | cutoff: F64 {
 test "honest scores with long tails, a peak or a valley raise about 5 false alarms in 100" {
   set_time_limit(120s)
   shape = each(Shape.all)
-  alarms = flagged(shape.count, shape.cutoff, rng => match shape {
+  alarms = percent_flagged(shape.count, shape.cutoff, rng => match shape {
     :long_tails => (50.0 + 5.0 * (1.0 / rng.float() - 1.0).ln()).round().clamp(0.0, 100.0)
     :two_groups => 50.0 + (if rng.chance(0.3) { 1.0 } else { 20.0 }) * rng.normal()
     :two_humps => (if rng.chance(0.5) { 30.0 } else { 70.0 }) + 5.0 * rng.normal()
@@ -140,12 +135,12 @@ test "honest scores with long tails, a peak or a valley raise about 5 false alar
 
 test "a fifth of the near misses being nudged is still found, in whole scores and in fine" {
   set_time_limit(120s)
-  whole = flagged(5000, 70.0, rng => {
+  whole = percent_flagged(5000, 70.0, rng => {
     score = (65.0 + 12.0 * rng.normal()).round()
     if 68.0 <= score < 70.0 and rng.chance(0.2) { 70.0 } else { score }
   })
 
-  fine = flagged(5000, 70.0, rng => {
+  fine = percent_flagged(5000, 70.0, rng => {
     score = 65.0 + 12.0 * rng.normal()
     if 68.0 <= score < 70.0 and rng.chance(0.2) { 70.0 + 2.0 * rng.float() } else { score }
   })
@@ -154,7 +149,7 @@ test "a fifth of the near misses being nudged is still found, in whole scores an
 }
 
 test "so is gaming that lands past the first whole score, which a quadratic would miss" {
-  found = flagged(4000, 70.0, rng => {
+  found = percent_flagged(4000, 70.0, rng => {
     score = (65.0 + 12.0 * rng.normal()).round()
     if 67.0 <= score < 70.0 and rng.chance(0.3) { 140.0 - score } else { score }
   })

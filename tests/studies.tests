@@ -25,6 +25,16 @@ pub fn noisy_study(seed: Int, count: Size) -> List<Record> {
   sharp(scores, x => (3.0 * x).sin() + 2.0 * step(x) + 0.3 * rng.normal())
 }
 
+// Draws this many studies, and returns how many in 100 of them count.
+pub fn percent_of(studies: Size, counts: fn(edit random.Rng) -> Bool, seed: Int = 2027) -> F64 {
+  var rng = random.new(seed), total = 0
+  for _ in 0..studies {
+    if counts(edit rng) { total += 1 }
+  }
+
+  100.0 * F64(total) / F64(studies)
+}
+
 pub fn whole_numbers(from: Int, to: Int) -> List<F64> {
   List.filled_by(to - from + 1, i => F64(from + i))
 }

@@ -1,9 +1,8 @@
 // Studies in which treatment really starts at some other score than the cutoff that's declared.
 
 import discontinuity { Cutoff, Options, Record, Rule, Width, estimate }
-import random
 import ./answers { expect_digits, expect_effect, expect_withheld }
-import ./studies { dropped_by_hand, fifty, marks, one_if, wobble }
+import ./studies { dropped_by_hand, fifty, marks, one_if, percent_of, wobble }
 
 const seventy = Cutoff { score: 70.0, rule: :at_or_above }
 
@@ -60,38 +59,36 @@ test "there's no effect if the nearest scores are all treated, or none is, whate
   expect estimate(records, Cutoff { score: 0.0, rule }, Options { width }).effect is :withheld(_)
 }
 
-// Returns how many of 100 drawn studies of whole scores are given an effect.
-fn given(count: Size, is_even: Bool, chance_at: fn(F64) -> F64) -> F64 {
-  var rng = random.new(2027), effects = 0
-  for _ in 0..200 {
+// Returns how many in 100 drawn studies of whole scores are given an effect.
+fn percent_given_on_marks(count: Size, is_even: Bool, chance_at: fn(F64) -> F64) -> F64 {
+  percent_of(200, rng => {
     records = List.filled_by(count, _ => {
       score = if is_even { F64(40 + rng.below(61)) } else { (65.0 + 12.0 * rng.normal()).round() }
       is_treated = rng.chance(chance_at(score))
       Record { score, outcome: 0.3 * score + one_if(is_treated) + rng.normal(), is_treated }
     })
 
-    if estimate(records, seventy).effect is :estimated(_) { effects += 1 }
-  }
-
-  F64(effects) / 2.0
+    estimate(records, seventy).effect is :estimated(_)
+  })
 }
 
 test "a drawn study whose treatment starts at another score seldom gets an effect" {
   set_time_limit(120s)
   start = F64(each(65, 66, 67, 68, 69, 71, 72, 73, 74, 75))
-  expect given(5000, each(true, false), score => one_if(score >= start)) <= 5.0
+  expect percent_given_on_marks(5000, each(true, false), score => one_if(score >= start)) <= 5.0
 }
 
 test "nor does one that's smaller, or in which not everyone follows the rule" {
   set_time_limit(120s)
   start = each(68.0, 69.0, 72.0)
   (count, low, high) = each((1200, 0.0, 1.0), (1200, 0.1, 0.9), (5000, 0.2, 0.6))
-  expect given(count, false, score => if score >= start { high } else { low }) <= 5.0
+  expect percent_given_on_marks(count, false, score => if score >= start { high } else { low })
+    <= 5.0
 }
 
 test "a real jump in whole scores still gets its effect" {
   (low, high) = each((0.2, 0.6), (0.0, 0.15))
-  expect given(5000, true, score => if score >= 70.0 { high } else { low }) >= 95.0
+  expect percent_given_on_marks(5000, true, score => if score >= 70.0 { high } else { low }) >= 95.0
 }
 
 // Two schools are no evidence, however many pupils they have.
