@@ -24,12 +24,12 @@ test "a share that's level on each side needs no closer look" {
   expect width_for(with_nearest(20, 80), zero, 1.0) is none
 }
 
-test "a change on just one side is seen, whichever way it goes" {
+test "a change in the treated share on just one side is seen, whichever way it goes" {
   (below, above) = each((38, 80), (5, 80), (20, 62), (20, 95))
   expect width_for(with_nearest(below, above), zero, 1.0) is some(width) and width < 1.0
 }
 
-test "two small changes add up if they draw the sides together, and not if they part them" {
+test "small changes in both sides' shares add up if they draw them together, and not otherwise" {
   is_rising = each(true, false)
   cutoff = Cutoff { score: 0.0, rule: if is_rising { Rule.at_or_above } else { Rule.below } }
   direction = if is_rising { 1.0 } else { -1.0 }

@@ -62,13 +62,13 @@ test "a hole next to the cutoff is found, though its records went nowhere else" 
   expect check(whole_numbers(-30, 30).filter(x => x != -1.0).repeat(50)).is_suspicious
 }
 
-test "the check's window holds the minimum of distinct scores too" {
+test "the window for bunching holds the minimum of distinct scores" {
   records = sharp(whole_numbers(-40, 40).repeat(100), step)
   expect check_bunching(records, zero, Options { min_distinct_scores: 30 }).width > 29.5
   expect check_bunching(records, zero, Options { min_distinct_scores: 41 }) fails :too_few_scores(_)
 }
 
-test "the check's one width holds the minimum on the side with the coarser scores" {
+test "the one width for bunching holds the minimum on the side with the coarser scores" {
   direction = each(-1.0, 1.0)
   scores = whole_numbers(1, 40).flat_map(x => [3.0 * x * direction, -x * direction])
   found = check_bunching(sharp(scores, step), zero, Options { min_distinct_scores: 30 })
@@ -77,14 +77,14 @@ test "the check's one width holds the minimum on the side with the coarser score
   expect found.width.is_near(93.0 - 1.0, 1e-9)
 }
 
-test "the check chooses its own width, whatever the lines' is" {
+test "the check for bunching chooses its own width, whatever the lines' is" {
   var rng = random.new(1)
   records = sharp(uniform_scores(edit rng, 500), step)
   expect check_bunching(records, zero, Options { width: each(0.01, 5.0) })
     == check_bunching(records, zero)
 }
 
-test "the check is the same if the rule is declared the other way round" {
+test "the check for bunching is the same if the rule is declared the other way round" {
   var rng = random.new(1)
   scores = uniform_scores(edit rng, 2000).filter(x => x >= 0.0 or rng.chance(0.7))
   plain = check(scores)
@@ -106,7 +106,7 @@ test "a step in the density has the standard error that McCrary gives" {
 
 type Shape = bell | bell_tail | whole_bell | coarse_bell | skewed
 
-test "about 5 of 100 honest studies raise a false alarm" {
+test "about 5 of 100 honest studies look bunched" {
   set_time_limit(120s)
   shape = each(Shape.all)
   alarms = percent_of(400, rng => {
@@ -266,7 +266,7 @@ test "a crowded side is found, though all of it would fit in one of the other si
   expect max(found.eligible_density, found.ineligible_density).is_near(1000.0, 1e-6)
 }
 
-test "about 5 of 100 honest studies raise a false alarm, with 15 records in a long tail" {
+test "about 5 of 100 honest studies look bunched, with 15 records in a long tail" {
   alarms = percent_of(400, rng => {
     sizes = List.filled_by(300, _ => (1.0 / (1.0 - rng.float())).floor())
     looks_bunched(sizes, 20.0) catch :too_few_scores(_) { false }
@@ -310,12 +310,12 @@ fn expect_numbers(found: Bunching, width: F64, densities: [F64; 2], p_value: Str
   expect found.p_value.to_fixed(3) == p_value
 }
 
-test "a bell of whole marks with longish tails narrows the check to the minimum" {
+test "a bell of whole marks with longish tails narrows the window for bunching to the minimum" {
   found = check(long_tailed_marks(), Cutoff { ..fifty, score: 55.0 })
   expect_numbers(found, 5.5, [819.4, 824.3], "0.936")
 }
 
-test "a narrow peak narrows the check, and just as far if each record is a cluster of copies" {
+test "a peak narrows the window for bunching, and as far if each record is a cluster of copies" {
   records = sharp(narrow_and_wide(), step)
   cutoff = Cutoff { ..fifty, score: 51.0 }
   expect_numbers(check_bunching(records, cutoff), 1.067, [179.4, 168.5], "0.782")
@@ -324,7 +324,7 @@ test "a narrow peak narrows the check, and just as far if each record is a clust
   expect_numbers(check_bunching(copies, cutoff), 1.067, [538.2, 505.4], "0.782")
 }
 
-test "a bell of whole marks with longish tails passes, until some of them are nudged" {
+test "a bell of whole marks with longish tails isn't bunched, until some of them are nudged" {
   var marks = long_tailed_marks()
   expect not looks_bunched(marks, 55.0)
 
@@ -333,7 +333,7 @@ test "a bell of whole marks with longish tails passes, until some of them are nu
   expect looks_bunched(marks, 55.0)
 }
 
-test "fine scores from a narrow group and a wide one pass, until some of them are nudged" {
+test "fine scores from a narrow group and a wide one aren't bunched, until some are nudged" {
   var scores = narrow_and_wide()
   expect not looks_bunched(scores, 51.0)
 
@@ -342,11 +342,11 @@ test "fine scores from a narrow group and a wide one pass, until some of them ar
   expect looks_bunched(scores, 51.0)
 }
 
-test "a cutoff between two humps passes" {
+test "scores aren't bunched at a cutoff between two humps" {
   expect not looks_bunched(bell(10_000, 30.0, 5.0) + bell(10_000, 70.0, 5.0), 45.0)
 }
 
-test "whole scores pass, though their bends cancel out at twice the usual width" {
+test "whole scores aren't bunched, though their bends cancel out at twice the usual width" {
   scores = each(
     bell(2000, 0.0, 22.0) + bell(2600, -12.25, 4.0) + bell(1000, 0.0, 29.0),
     bell(2000, 0.0, 20.0) + bell(2900, 7.0, 4.0) + bell(4900, -1.0, 32.0),
@@ -379,16 +379,16 @@ fn percent_flagged(count: Size, cutoff: F64, draw: fn(edit random.Rng) -> F64) -
   percent_of(400, rng => looks_bunched(List.filled_by(count, _ => draw(edit rng)), cutoff))
 }
 
-table Awkward  | count: Size | cutoff: F64 {
-  long_tails   | 20_000      | 55.0
-  two_groups   | 2000        | 51.0
-  two_humps    | 20_000      | 45.0
-  a_wide_tenth | 5000        | 55.0
+table HardShape | count: Size | cutoff: F64 {
+  long_tails    | 20_000      | 55.0
+  two_groups    | 2000        | 51.0
+  two_humps     | 20_000      | 45.0
+  a_wide_tenth  | 5000        | 55.0
 }
 
 test "honest scores with long tails, a peak or a valley raise about 5 false alarms in 100" {
   set_time_limit(120s)
-  shape = each(Awkward.all)
+  shape = each(HardShape.all)
   alarms = percent_flagged(shape.count, shape.cutoff, rng => match shape {
     :long_tails => (50.0 + 5.0 * (1.0 / rng.float() - 1.0).ln()).round().clamp(0.0, 100.0)
     :two_groups => 50.0 + (if rng.chance(0.3) { 1.0 } else { 20.0 }) * rng.normal()
@@ -399,7 +399,7 @@ test "honest scores with long tails, a peak or a valley raise about 5 false alar
   expect 2.0 <= alarms <= 10.0
 }
 
-test "a fifth of the near misses being nudged is still found, in whole scores and in fine" {
+test "a fifth of the near misses being nudged is found, in whole scores and in fine" {
   set_time_limit(120s)
   whole = percent_flagged(5000, 70.0, rng => {
     score = (65.0 + 12.0 * rng.normal()).round()
@@ -414,7 +414,7 @@ test "a fifth of the near misses being nudged is still found, in whole scores an
   expect whole >= 98.0 and fine >= 93.0
 }
 
-test "so is gaming that lands past the first whole score, which a quadratic would miss" {
+test "gaming that lands past the first whole score is found, though a quadratic would miss it" {
   found = percent_flagged(4000, 70.0, rng => {
     score = (65.0 + 12.0 * rng.normal()).round()
     if 67.0 <= score < 70.0 and rng.chance(0.3) { 140.0 - score } else { score }

@@ -21,7 +21,7 @@ test "the effect is withheld when treatment climbs smoothly through the cutoff" 
   expect found.effect == :withheld(:smooth_treatment_change)
 }
 
-test "asking for more distinct scores doesn't make a jump of the climb" {
+test "asking for more distinct scores doesn't make a jump of a smooth climb" {
   expect estimate(committee(), fifty, Options { min_distinct_scores: each(10, 20, 30, 50) }).effect
     is :withheld(_)
 }

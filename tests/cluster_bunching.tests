@@ -3,7 +3,7 @@
 import discontinuity { Cutoff, Record, check_bunching }
 import ./studies { fifty, noisy_study, numbered, percent_of, shared_schools, unclustered, zero }
 
-test "clusters of copies are judged as one record for each" {
+test "the check for bunching judges clusters of copies as one record for each" {
   single = numbered(noisy_study(each(0..5), 150))
   plain = check_bunching(unclustered(single), zero)
   found = check_bunching(single.repeat(30), zero)

@@ -29,7 +29,7 @@ test "a width that just holds four clusters stays as it's given" {
   expect (found.ineligible_line.width, found.eligible_line.width) == (32.0, 30.5)
 }
 
-test "the check for bunching holds four clusters too" {
+test "the check for bunching holds four clusters" {
   // Three clusters share the scores from 20 to 79, and the fourth has the rest.
   var records = banded(_ => 3)
   for i in 220..880 { records[i].cluster = i % 3 }

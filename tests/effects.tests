@@ -102,7 +102,7 @@ test "the effect is the same if the rule is declared the other way round" {
   expect mirrored.low.is_near(plain.low, 1e-12) and mirrored.high.is_near(plain.high, 1e-12)
 }
 
-test "taking away either end of the interval leaves a jump that's just significant" {
+test "taking away either end of the effect's interval leaves a jump that's just significant" {
   records = fuzzy_study(each(0..3), 2000, 0.2, 0.7)
   options = Options { width: 0.8 }
   size = size_of(estimate(records, zero, options))

@@ -34,7 +34,7 @@ test "a false cutoff takes the real one's rule" {
   }
 }
 
-test "a second jump is found" {
+test "a false cutoff finds a second jump" {
   records = noisy_study(1, 4000).map(record => {
     Record { ..record, outcome: record.outcome + step(record.score - 0.4) }
   })

@@ -20,7 +20,7 @@ test "leaving out the nudged records takes their bias out of the effect" {
   expect_effect(found, effect)
 }
 
-test "a given width is still measured from the cutoff" {
+test "a given width is measured from the cutoff, though the nearest records are left out" {
   found = estimate(nudged(), fifty, Options { width: 20.0, leave_out_within: 2.0 })
   for line in [found.ineligible_line, found.eligible_line] {
     expect (line.width, line.record_count, line.distinct_scores) == (20.0, 187, 17)
@@ -47,12 +47,12 @@ test "a distance that leaves a side too few scores is refused" {
   })
 }
 
-test "a distance isn't negative, a NaN or an infinity" {
+test "a distance to leave out isn't negative, a NaN or an infinity" {
   expect Distance.of(each(-1.0, -1e-300, F64.nan(), F64.infinity(), -F64.infinity())) is none
   expect Distance.of(0.0) is not none
 }
 
-test "a record that's further only by rounding is left out too" {
+test "a record that's past the distance only by rounding is left out" {
   records = List.filled_by(71 * 11, i => {
     score = F64(i / 11) / 10.0
     Record {
@@ -85,7 +85,7 @@ test "as many tenths are left out on each side, wherever the scores' origin is p
   expect found.left_out_count == 2 * Int(steps) + 1
 }
 
-test "a record that's a little further is kept, however vast the other side's scores are" {
+test "a record just past the distance is kept, however vast the other side's scores are" {
   records = sharp(whole_numbers(-10, -1).map(k => 1e12 * k) + whole_numbers(1, 10), step)
   expect estimate(records, zero, Options { leave_out_within: 1.0 }).left_out_count == 1
   expect estimate(records, zero, Options { leave_out_within: 0.99999999 }).left_out_count == 0
@@ -108,7 +108,7 @@ test "records are left out of clusters, and of the treated share" {
   }
 }
 
-test "whether the outcome is yes/no is decided without them" {
+test "whether the outcome is yes/no is decided without the left-out records" {
   records = sharp(List.filled_by(1100, i => F64(i / 11 - 50)), x => 0.5 * one_if(x == 0.0))
   found = estimate(records, zero, Options { width: 20.0, leave_out_within: 0.0 })
   expect_effect(found, [0.0, -0.09396, 0.09396])
@@ -120,7 +120,7 @@ test "the check for bunching sees every record, whatever is left out" (reach: Di
   expect found == check_bunching(nudged(), fifty)
 }
 
-test "so it flags a gamed study and passes an honest one, unlike dropping them by hand" {
+test "leaving records out keeps the verdict on bunching right, and dropping them by hand doesn't" {
   gamed = check_bunching(nudged(), fifty, Options { leave_out_within: each(0.0, 2.0, 45.0) })
   expect gamed.is_suspicious and gamed.p_value.to_fixed(3) == "0.017"
   expect_digits([gamed.ineligible_density, gamed.eligible_density], [8.228, 14.02])

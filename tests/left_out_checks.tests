@@ -25,7 +25,7 @@ test "a trait that jumps for the nudged records passes without them" {
   expect further == report
 }
 
-test "a report says how many were left out, after the windows" {
+test "a report says how many records were left out, after the windows" {
   report = analyze(nudged(), fifty, [], Options { width: 20.0, leave_out_within: 2.0 })
   expect "{report}".lines()[3..7] == [
     "Ineligible window: width 20, 187 records, 17 distinct scores",
@@ -35,7 +35,7 @@ test "a report says how many were left out, after the windows" {
   ]
 }
 
-test "if none were, it says so before any warning, and is otherwise the same" {
+test "a report says that no record was left out before any warning, and is otherwise the same" {
   records = List.filled_by(1100, i => {
     Record { score: F64(i / 11) + 0.5, outcome: 0.5 * one_if(i / 11 == 50), is_treated: i >= 550 }
   })
@@ -48,7 +48,7 @@ test "if none were, it says so before any warning, and is otherwise the same" {
   expect lines == plain.lines()
 }
 
-test "a false cutoff goes without them, and nothing more is left out around it" {
+test "a false cutoff goes without the left-out records, and nothing more is left out around it" {
   options = Options { width: 20.0, false_cutoffs: [49.0, 40.0], leave_out_within: 2.0 }
   checks = check_false_cutoffs(nudged(), fifty, options)
   expect checks[0].finding
@@ -56,7 +56,7 @@ test "a false cutoff goes without them, and nothing more is left out around it" 
   expect_passed(checks[1].finding, [0.0, -2.365, 2.365])
 }
 
-test "an honest study of schools passes its checks" {
+test "an honest study of schools passes its checks with the nearest records left out" {
   options = Options { width: 15.0, leave_out_within: 1.0 }
   expect analyze(wayward_schools(), fifty, [], options).verdict() == :passed
 }

@@ -32,7 +32,7 @@ test "lottery numbers in millionths leave the intervals short, and the checks pa
   }
 }
 
-test "marks that are too few for their curve are still warned of" {
+test "marks that are too few for their curve are warned of, in spite of a tie-breaker" {
   found = estimate(with_lottery(coarse_curve()), fifty)
   expect found.outcome_jump.high - found.outcome_jump.low < 10.0
   expect found.warnings == estimate(coarse_curve(), fifty).warnings

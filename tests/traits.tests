@@ -24,7 +24,7 @@ test "a trait with no noise passes" {
   expect check_traits(records, traits, zero).all(check => check.finding is :passed(_))
 }
 
-test "unknown values are left out, and the rest stay with their records" {
+test "a trait's unknown values are left out, and the rest stay with their records" {
   records = noisy_study(1, 400)
   var patchy = trait_of("patchy", records, x => 5.0 * step(x))
   for i in 0..400 by 3 { patchy.values[i] = none }

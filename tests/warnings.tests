@@ -25,7 +25,7 @@ test "a rare yes/no outcome gets no warning" {
   expect estimate(five_costs(1.0), fifty).warnings.is_empty()
 }
 
-test "one outcome that isn't 0 or 1 brings the warning to both sides" {
+test "one outcome that isn't 0 or 1 brings the warning of few outcomes to both sides" {
   var records = five_costs(1.0)
   records[199].outcome = 2.0
   expect estimate(records, fifty).warnings == [few_outcomes(:ineligible), few_outcomes(:eligible)]
@@ -38,7 +38,7 @@ test "nine outcomes that differ from the rest are few, and ten aren't" {
   expect found.warnings == [few_outcomes(:eligible)]
 }
 
-test "the nine that differ may be the first nine records" {
+test "nine outcomes that differ from the rest are few, even if they're the first nine" {
   records = evenly_scored(i => if i < 109 { F64(i) } else { 0.0 })
   expect estimate(records, fifty, Options { width: 25.0 }).warnings == [few_outcomes(:eligible)]
 }
@@ -117,12 +117,12 @@ test "nine clusters in a window are few, and ten aren't" {
     == "Warning: intervals may miss, since the ineligible window holds fewer than 10 clusters"
 }
 
-test "a window that's widened to four clusters has few" {
+test "a window that's widened to four clusters is warned of few clusters" {
   expect estimate(banded(score => score / 10), fifty, Options { width: 6.5 }).warnings
     == [few_clusters(:ineligible), few_clusters(:eligible)]
 }
 
-test "with clusters, it's those that have to differ from the rest, for a yes/no outcome too" {
+test "the warning of few outcomes counts the clusters that differ, even for a yes/no outcome" {
   cost = each(1200.0, 1.0)
   single = numbered(evenly_scored(i => cost * one_if(i % 5 == 2 and i != 147)))
   options = Options { width: 25.0 }
@@ -131,7 +131,7 @@ test "with clusters, it's those that have to differ from the rest, for a yes/no 
   expect estimate(single, fifty, options).warnings.is_empty() == (cost == 1.0)
 }
 
-test "the outcomes that differ may be any number of the first records, if their clusters are few" {
+test "many outcomes that differ are few if their clusters are, even if they come first" {
   records = graded_schools(30).map(record => {
     Record { ..record, outcome: if record.score < 54.5 { record.score } else { 0.0 } }
   })

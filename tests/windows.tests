@@ -68,7 +68,7 @@ test "a chosen window holds ten records" {
   expect (found.ineligible_line.record_count, found.eligible_line.record_count) == (10, 10)
 }
 
-test "the pilot window holds ten records too, though only five are near the cutoff" {
+test "the pilot window holds ten records, though only five are near the cutoff" {
   distances = whole_numbers(1, 5) + List.filled_by(1000, i => 30.0 + F64(i) / 50.0)
   var records = List<Record>()
   for k, distance in distances {

@@ -14,7 +14,7 @@ test "there's no effect if treatment starts at another score, and the reason fit
   if start == 70 { expect_effect(found, [4.0, 3.1, 4.9]) } else { expect_withheld(found) }
 }
 
-test "nor is there one if the records are in clusters, which may each have just one score" {
+test "a wrong cutoff gives no effect with clusters, even if each has just one score" {
   var records = treated_from(F64(each(67, 68, 69, 71, 72, 73)))
   (scores_in_band, per_band) =
     each((1, 1), (2, 1), (3, 1), (5, 1), (7, 1), (1, 2), (10, 3), (61, 4), (61, 20))
@@ -78,7 +78,7 @@ test "a drawn study whose treatment starts at another score seldom gets an effec
   expect percent_given_on_marks(5000, each(true, false), score => one_if(score >= start)) <= 5.0
 }
 
-test "nor does one that's smaller, or in which not everyone follows the rule" {
+test "a wrong cutoff seldom gives an effect in a small study, or if not everyone follows the rule" {
   set_time_limit(120s)
   start = each(68.0, 69.0, 72.0)
   (count, low, high) = each((1200, 0.0, 1.0), (1200, 0.1, 0.9), (5000, 0.2, 0.6))
