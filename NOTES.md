@@ -31,7 +31,7 @@
 ### Windows
 - A line's chosen window holds at least 10 records, if the side has that many, and so do the pilot window and the others that it's chosen in. Records that share both a cluster and a score count as one toward that.
 - A chosen window doesn't reach for outlying scores (past the upper quartile of the distances by three times their spread), unless it needs them for a minimum. If a side's outcome is constant, its window takes in all the rest of the side.
-- A window that's widened has its edge one average gap past the last score or record that it needs, or past the fourth cluster's nearest record. A hole beside the cutoff is no part of that average, whether I asked for it or my data has it.
+- A window that's widened has its edge one average gap past the last score or record that it needs, or past the fourth cluster's nearest record. A hole, which is an empty stretch beside the cutoff, is no part of that average, whether I asked for it or my data has it.
 - A chosen width that's under a quarter past the nearest score is compared with one that's a quarter past it, and the one with less estimated error is taken. The pilot window always goes that far.
 - If a window's other clusters have too few scores to fix a curve without one of them, the study still gets an interval. That cluster's noise is measured from their line, or else their mean.
 
