@@ -14,6 +14,7 @@ pub fn unsplit_samples(
   moved = past_split_score(ineligible, eligible) else return (ineligible, eligible)
 
   // It takes the samples' tolerances to see a split, and moving the cutoff changes every distance.
+  // Here any problem with the ineligible side comes first, even with clusters.
   (Sample.on(:ineligible, records, moved, minimum), Sample.on(:eligible, records, moved, minimum))
 }
 
